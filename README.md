@@ -1,0 +1,3 @@
+# kintree
+
+Turns a list of relatives into a GEDCOM file, for a family tree program to import.

@@ -1,0 +1,68 @@
+// The command: reads the family's files, and writes the tree.
+import cli
+import io
+import ./gedcom
+import ./listing { Listing }
+import ./source { Mistakes }
+import ./tree { Person, Tree }
+
+// Turns a list of relatives into a GEDCOM family tree.
+data Options {
+  list: cli.File,  // one person on each line
+  out: cli.File?,  // where to write the tree, in place of standard output
+}
+
+Options is cli.Cli { list as "LIST", out as "-o --out FILE" }
+
+// The ways that a run can fail. Each one holds the messages for the user.
+type Failure = bad_input(List<Text>) | write_failed(Text)
+
+// Reads a file, and makes sure that the tree won't be written over it.
+fn read_input(file: cli.File, out: cli.File?) -> Text {
+  {
+    if out is some(target) and io.is_same_file(file.path(), target.path()) {
+      fail Failure.bad_input(["--out would overwrite {file.text()}"])
+    }
+
+    io.read_text(file.path())
+  } catch io.Error(e) {
+    fail Failure.bad_input(["{e}"])
+  }
+}
+
+fn mistakes_in(file: cli.File, mistakes: Mistakes) -> Failure {
+  :bad_input(mistakes.all.map(mistake => "{file.text()}:{mistake.line}: {mistake.message}"))
+}
+
+fn read_listing(options: Options) -> Listing {
+  text = read_input(options.list, options.out)
+  listing.parse(text) catch e { fail mistakes_in(options.list, e) }
+}
+
+fn run(options: Options) -> u8 {
+  people = read_listing(options).entries.map(entry => {
+    Person { name: entry.name, sex: entry.sex, note: "Line {entry.line.number}: {entry.line.text}" }
+  })
+
+  records = gedcom.write(Tree { people })
+  io.save_or_print(options.out?.path(), add => add(records)) catch e {
+    fail Failure.write_failed("the tree couldn't be written: {e}")
+  }
+
+  0
+}
+
+fn report_errors(exit_code: u8, messages: [Text]) -> u8 {
+  for message in messages { io.print_error("kintree: {message}") }
+  exit_code
+}
+
+fn main() -> u8 {
+  options = cli.read<Options>("kintree") catch e { return cli.report(e) }
+  run(options) catch failure {
+    match failure {
+      :bad_input(messages) => report_errors(2, messages)
+      :write_failed(message) => report_errors(3, [message])
+    }
+  }
+}

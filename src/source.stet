@@ -1,0 +1,47 @@
+// The lines of a file that the family wrote, and the mistakes in them.
+import unicode
+
+pub data Line { number: Int, text: Text }
+pub data Mistake { line: Int, message: Text }
+
+// Every mistake in one file, so that they can all be mended at once.
+pub data Mistakes { all: List<Mistake> }
+
+// What's wrong with a line, from code that doesn't know which line it's reading.
+pub data Unreadable { message: Text }
+
+// Returns the lines that aren't blank or comments, with single spaces between their words.
+pub fn lines(text: Str, edit mistakes: List<Mistake>) -> List<Line> {
+  var found = List<Line>()
+  for index, raw in text.trim_prefix("\u{feff}").lines() {
+    tidied = unicode.words(raw).join(" ")
+    if raw.char_list().any(is_control) {
+      mistakes.push(Mistake { line: index + 1, message: "the line has a control character in it" })
+    } else if not tidied.is_empty() and not tidied.starts_with("#") {
+      found.push(Line { number: index + 1, text: tidied })
+    }
+  }
+
+  found
+}
+
+fn is_control(c: Char) -> Bool { c != '\t' and (Int(c) < 0x20 or 0x7f <= Int(c) <= 0x9f) }
+
+pub fn fail_if_any(mistakes: [Mistake]) {
+  if not mistakes.is_empty() {
+    fail Mistakes { all: mistakes.sorted_by(mistake => mistake.line) }
+  }
+}
+
+test "blank lines, comments, a byte-order mark and extra spaces are dropped" {
+  var mistakes = List<Mistake>()
+  expect lines("\u{feff}# ours\r\n\r\n  Ravi \t\u{a0}Kumar \r\nరవి", edit mistakes)
+    == [Line { number: 3, text: "Ravi Kumar" }, Line { number: 4, text: "రవి" }]
+  expect mistakes.is_empty()
+}
+
+test "a control character is a mistake, even after a comment" {
+  var mistakes = List<Mistake>()
+  expect lines("# ours\rRavi\nSita\u{1b}", edit mistakes).is_empty()
+  expect mistakes.map(mistake => mistake.line) == [1, 2]
+}
