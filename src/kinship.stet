@@ -1,3 +1,85 @@
 // The basic relationships, which every other kinship word is defined by.
 
 pub type Sex = male | female
+
+// `same` stays with one person, so that a meaning can say whether they're a man or a woman.
+pub type Move = same | parent | spouse | sibling | child
+
+// A move from one person to the next, with whatever it says about the sex of each.
+pub data Step { move: Move, from: Sex? = none, to: Sex? = none }
+
+// One way to get from a person to their relative.
+pub data Meaning { text: Text, steps: List<Step> } where steps.size > 0
+
+pub table Step.word(self) -> Str {
+  Step { move: :same, to: some(:male), .. }      => "man"
+  Step { move: :same, .. }                       => "woman"
+  Step { move: :parent, to: some(:male), .. }    => "father"
+  Step { move: :parent, .. }                     => "mother"
+  Step { move: :spouse, to: some(:male), .. }    => "husband"
+  Step { move: :spouse, .. }                     => "wife"
+  Step { move: :sibling, to: some(:male), .. }   => "brother"
+  Step { move: :sibling, to: some(:female), .. } => "sister"
+  Step { move: :sibling, .. }                    => "sibling"
+  Step { move: :child, to: some(:male), .. }     => "son"
+  Step { move: :child, to: some(:female), .. }   => "daughter"
+  Step { move: :child, .. }                      => "child"
+}
+
+// Returns the steps that a basic word may stand for, or none if it isn't a basic word.
+table basic_steps(word: Str) -> List<Step>? {
+  "man"      => [Step { move: :same, from: :male, to: :male }]
+  "woman"    => [Step { move: :same, from: :female, to: :female }]
+  "father"   => [father]
+  "mother"   => [mother]
+  "parent"   => [father, mother]
+  "husband"  => [husband]
+  "wife"     => [wife]
+  "spouse"   => [husband, wife]
+  "brother"  => [Step { move: :sibling, to: :male }]
+  "sister"   => [Step { move: :sibling, to: :female }]
+  "sibling"  => [Step { move: :sibling }]
+  "son"      => child_steps(:male)
+  "daughter" => child_steps(:female)
+  "child"    => child_steps(none)
+  else       => none
+}
+
+pub const father = Step { move: :parent, to: :male }
+pub const mother = Step { move: :parent, to: :female }
+const husband = Step { move: :spouse, from: :female, to: :male }
+const wife = Step { move: :spouse, from: :male, to: :female }
+
+// A link to a child has to say whether it's from the father or the mother, so there are two.
+fn child_steps(to: Sex?) -> List<Step> {
+  [Step { move: :child, from: :male, to }, Step { move: :child, from: :female, to }]
+}
+
+pub fn basic_meanings(word: Str) -> List<Meaning>? {
+  (try basic_steps(word)).map(step => Meaning { text: step.word(), steps: [step] })
+}
+
+// Returns the meanings of "A's B", given those of A and of B.
+pub fn chain(firsts: [Meaning], seconds: [Meaning]) -> List<Meaning> {
+  var chained = List<Meaning>()
+  for first in firsts {
+    for second in seconds {
+      if not is_for_other_parent(second.steps[0], first.last_step().to) {
+        chained.push(first.then(second))
+      }
+    }
+  }
+
+  chained
+}
+
+// "Father's son" needs only one of the two steps that "son" stands for.
+fn is_for_other_parent(step: Step, parent: Sex?) -> Bool {
+  step.move == :child and parent is not none and step.from != parent
+}
+
+pub fn Meaning.last_step(self) -> Step { @steps[@steps.size - 1] }
+
+fn Meaning.then(self, next: Meaning) -> Meaning {
+  Meaning { text: "{@text}'s {next.text}", steps: @steps + next.steps }
+}

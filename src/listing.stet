@@ -1,40 +1,77 @@
 // Reads the family's list, which has one person on each line:
 //
-//     Lakshmi [Warangal] (f, remarried)
+//     Lakshmi [Warangal] (f, remarried): Ravi's father's sister; Anil's mother
 import unicode
-import ./kinship { Sex }
+import ./kinship { Meaning, Sex }
 import ./source { Line, Mistake, Unreadable }
+import ./vocabulary { Vocabulary }
 
 pub data Entry {
   line: Line,
-  name: Text,
+  name: Text,      // This is empty if the list doesn't give one.
   tag: Text = "",  // Tells apart people who share a name.
   sex: Sex? = none,
   is_remarried: Bool = false,
 }
 
-pub data Listing { entries: List<Entry> }
+// One way to read a description. The anchor is the entry that it starts from.
+pub data Reading { anchor: Int, meaning: Meaning }
 
-pub fn parse(text: Str) -> Listing {
-  var mistakes = List<Mistake>(), entries = List<Entry>()
+// Says how the subject, which is an entry's position, is related to someone else.
+pub data Description { subject: Int, text: Text, readings: List<Reading> }
+
+pub data Listing { entries: List<Entry>, descriptions: List<Description> }
+
+// The positions of the entries that go by each name, with and without its tag.
+type Directory = Map<(Text, Text), List<Int>>
+
+pub fn parse(text: Str, vocabulary: Vocabulary) -> Listing {
+  var mistakes = List<Mistake>(), entries = List<Entry>(), phrases = List<(Int, Text)>()
   for line in source.lines(text, edit mistakes) {
-    entry = parse_entry(line) catch e {
+    (person, described) = split_line(line.text)
+    entry = parse_entry(line, person) catch e {
       mistakes.push(Mistake { line: line.number, message: e.message })
       continue
+    }
+
+    for phrase in described.split(';') {
+      if not phrase.is_blank() { phrases.push((entries.size, phrase.trim())) }
     }
 
     entries.push(entry)
   }
 
+  // A description may name someone who comes later, so these wait until everyone is known.
+  directory = directory_of(entries)
+  var descriptions = List<Description>()
+  for (subject, phrase) in phrases {
+    description = parse_description(subject, phrase, directory, vocabulary) catch e {
+      mistakes.push(Mistake { line: entries[subject].line.number, message: e.message })
+      continue
+    }
+
+    descriptions.push(description)
+  }
+
   source.fail_if_any(mistakes)
-  Listing { entries }
+  Listing { entries, descriptions }
 }
 
-fn parse_entry(line: Line) -> Entry {
-  (tagged_name, marks) = cut_bracketed(line.text, "(", ")")
+// Returns the part about the person, and their descriptions. A line may have just one of those.
+fn split_line(text: Str) -> (Str, Str) {
+  if text.cut(':') is (person, some(described)) { return (person, described) }
+  if source.split_possessives(text).size > 1 { ("", text) } else { (text, "") }
+}
+
+fn parse_entry(line: Line, person: Str) -> Entry {
+  (tagged_name, marks) = cut_bracketed(person, "(", ")")
   (name, tag) = cut_bracketed(tagged_name, "[", "]")
   if name.bytes.any(byte => byte is '(' | ')' | '[' | ']') {
     fail Unreadable { message: "expected a name, then any [tag], then any (marks)" }
+  }
+
+  if source.split_possessives(name).size > 1 {
+    fail Unreadable { message: "the name goes before the colon, and the description after it" }
   }
 
   var entry = Entry { line, name, tag }
@@ -61,4 +98,45 @@ fn Entry.add_mark(edit self, mark: Str) {
       message: "unexpected \"{mark}\": the marks are m or f, and remarried. A tag goes in [ ]",
     }
   }
+}
+
+fn directory_key(name: Str, tag: Str) -> (Text, Text) {
+  (unicode.name_key(name), unicode.name_key(tag))
+}
+
+fn directory_of(entries: [Entry]) -> Directory {
+  var directory = Directory()
+  for position, entry in entries {
+    if not entry.name.is_empty() {
+      directory.get_or_insert(directory_key(entry.name, ""), []).push(position)
+    }
+
+    if not entry.tag.is_empty() {
+      directory.get_or_insert(directory_key(entry.name, entry.tag), []).push(position)
+    }
+  }
+
+  directory
+}
+
+fn parse_description(
+  subject: Int,
+  phrase: Str,
+  directory: Directory,
+  vocabulary: Vocabulary,
+) -> Description {
+  parts = source.split_possessives(phrase)
+  if parts.size < 2 or parts.any(part => part.is_empty()) {
+    fail Unreadable { message: "expected a description like \"Ravi's father\", not \"{phrase}\"" }
+  }
+
+  (name, tag) = cut_bracketed(parts[0], "[", "]")
+  namesakes = directory.get(directory_key(name, tag))
+    else fail Unreadable { message: "nobody called \"{parts[0]}\" has a line in the list" }
+  meanings = vocabulary.meanings(parts[1..])
+
+  // A shared name may stand for any of its owners, apart from the one who's being described.
+  anchors = namesakes.filter(anchor => anchor != subject or namesakes.size == 1)
+  readings = anchors.flat_map(anchor => meanings.map(meaning => Reading { anchor, meaning }))
+  Description { subject, text: phrase, readings }
 }

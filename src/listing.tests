@@ -1,5 +1,5 @@
 fn mistakes_in(text: Str) -> List<Text> {
-  _ = parse(text) catch e {
+  _ = parse(text, vocabulary.basic()) catch e {
     return e.all.map(mistake => "{mistake.line}: {mistake.message}")
   }
 
@@ -7,8 +7,10 @@ fn mistakes_in(text: Str) -> List<Text> {
 }
 
 test "a line has a name, and may have a tag and marks" {
-  [ravi, lakshmi] = parse("Ravi Kumar\nLakshmi [Warangal] (F, remarried)").entries
-    else panic("expected two entries")
+  [ravi, lakshmi] = parse(
+    "Ravi Kumar\nLakshmi [Warangal] (F, remarried)",
+    vocabulary.basic(),
+  ).entries else panic("expected two entries")
   expect ravi == Entry { line: Line { number: 1, text: "Ravi Kumar" }, name: "Ravi Kumar" }
   expect lakshmi.name == "Lakshmi" and lakshmi.tag == "Warangal"
   expect lakshmi.sex == :female and lakshmi.is_remarried
@@ -18,5 +20,42 @@ test "every bad line is reported" {
   expect mistakes_in("Ravi (m, f)\nSita\nAnil (m) [2]") == [
     "1: unexpected \"f\": the marks are m or f, and remarried. A tag goes in [ ]",
     "3: expected a name, then any [tag], then any (marks)",
+  ]
+}
+
+// Each reading, as the positions of its subject and its anchor, and what it says.
+fn readings_in(text: Str) -> List<(Int, Int, Text)> {
+  parse(text, vocabulary.basic()).descriptions.flat_map(description => {
+    description.readings.map(reading => (description.subject, reading.anchor, reading.meaning.text))
+  })
+}
+
+test "a person may have several descriptions, which may name later lines" {
+  expect readings_in("Sita: ravi's mother; Anil's father's sister\nRavi\nAnil:")
+    == [(0, 1, "mother"), (0, 2, "father's sister")]
+}
+
+test "a description by itself lists a person who has no name" {
+  expect readings_in("Ravi\nRavi's father's brother") == [(1, 0, "father's brother")]
+}
+
+test "a shared name stands for each of its other owners, and a tag picks one" {
+  expect readings_in("Sita [a]\nSita [b]\nSita: Sita's mother\nRavi: Sita [B]'s father")
+    == [(2, 0, "mother"), (2, 1, "mother"), (3, 1, "father")]
+}
+
+test "a description needs a listed name and known words" {
+  list = """
+    Ravi: Ravi's uncle
+    Sita: Rvai's wife
+    Anil: son of Ravi; Ravi's
+    Ravi's father: Suresh
+    """
+  expect mistakes_in(list) == [
+    "1: \"uncle\" isn't a kinship word that has been defined",
+    "2: nobody called \"Rvai\" has a line in the list",
+    "3: expected a description like \"Ravi's father\", not \"son of Ravi\"",
+    "3: expected a description like \"Ravi's father\", not \"Ravi's\"",
+    "4: the name goes before the colon, and the description after it",
   ]
 }

@@ -5,6 +5,7 @@ import ./gedcom
 import ./listing { Listing }
 import ./source { Mistakes }
 import ./tree { Person, Tree }
+import ./vocabulary
 
 // Turns a list of relatives into a GEDCOM family tree.
 data Options {
@@ -36,7 +37,7 @@ fn mistakes_in(file: cli.File, mistakes: Mistakes) -> Failure {
 
 fn read_listing(options: Options) -> Listing {
   text = read_input(options.list, options.out)
-  listing.parse(text) catch e { fail mistakes_in(options.list, e) }
+  listing.parse(text, vocabulary.basic()) catch e { fail mistakes_in(options.list, e) }
 }
 
 fn run(options: Options) -> u8 {

@@ -33,6 +33,37 @@ pub fn fail_if_any(mistakes: [Mistake]) {
   }
 }
 
+// Splits "Ravi's father's elder brother" into "Ravi", "father" and "elder brother".
+pub fn split_possessives(phrase: Str) -> List<Text> {
+  var parts = List<Text>(), words = List<Str>()
+  for word in phrase.words() {
+    if owner_in(word) is some(owner) {
+      words.push(owner)
+      parts.push(words.join(" "))
+      words.clear()
+    } else {
+      words.push(word)
+    }
+  }
+
+  parts.push(words.join(" "))
+  parts
+}
+
+// Returns "Ravi" for "Ravi's", and "Srinivas" for "Srinivas'". The apostrophe may be curly.
+fn owner_in(word: Str) -> Str? {
+  for ending in ["'s", "'S", "\u{2019}s", "\u{2019}S"] {
+    if word.strip_suffix(ending) is some(owner) { return owner }
+  }
+
+  owner = try (word.strip_suffix("'") else word.strip_suffix("\u{2019}"))
+  if owner.ends_with("s") or owner.ends_with("S") { owner } else { none }
+}
+
+expect split_possessives("Ravi\u{2019}s pedda amma's son") == ["Ravi", "pedda amma", "son"]
+expect split_possessives("Srinivas' wife") == ["Srinivas", "wife"]
+expect split_possessives("Mary D'Souza") == ["Mary D'Souza"]
+
 test "blank lines, comments, a byte-order mark and extra spaces are dropped" {
   var mistakes = List<Mistake>()
   expect lines("\u{feff}# ours\r\n\r\n  Ravi \t\u{a0}Kumar \r\nరవి", edit mistakes)
