@@ -14,6 +14,14 @@ pub data Entry {
   is_remarried: Bool = false,
 }
 
+// Names the person in a message.
+pub fn Entry.title(self) -> Text {
+  if not @tag.is_empty() { return "{@name} [{@tag}]".trim() }
+  if not @name.is_empty() { return @name }
+  first_description = split_line(@line.text).1.cut(';').0.trim()
+  if first_description.is_empty() { "someone" } else { first_description }
+}
+
 // One way to read a description. The anchor is the entry that it starts from.
 pub data Reading { anchor: Int, meaning: Meaning }
 

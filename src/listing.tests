@@ -59,3 +59,8 @@ test "a description needs a listed name and known words" {
     "4: the name goes before the colon, and the description after it",
   ]
 }
+
+test "a message names someone by their name and tag, or else by their first description" {
+  entries = parse("A\nA [b] (m)\n(f): A's wife; A's son's mother\n(m)", vocabulary.basic()).entries
+  expect entries.map(entry => entry.title()) == ["A", "A [b]", "A's wife", "someone"]
+}

@@ -1,0 +1,271 @@
+// What's known about the family so far. Following a description adds a placeholder for each person
+// on the way, and two people are joined when someone would otherwise have two fathers, two mothers,
+// or a second marriage that the list doesn't allow.
+//
+// People are known by their ids. A listed person's id is their entry's position. The people who've
+// been joined form a set, whose root holds all that's known about them.
+import ./kinship { Sex, Step }
+import ./listing { Entry, Reading }
+
+part family_checks
+
+// Why a reading can't be true, in the user's words.
+pub data Conflict { reason: Text }
+
+pub data Couple { husband: Int, wife: Int }
+
+type Origin = listed | relative(of: Int, step: Step, line: Int)
+
+// The ids in here may since have been joined to others, so pass them to `root`.
+type Node {
+  origin: Origin,
+  first: Int,  // The lowest id in the set, which is the listed person's if it has one.
+  joined_to: Int? = none,
+  set_size: Int = 1,
+  sex: Sex? = none,
+  parents: Couple? = none,
+  spouses: List<Int> = [],
+  children: List<Int> = [],
+  siblings: List<Int> = [],  // Just those that a description gave, who must stay other people.
+}
+
+// Two ids that have to be one person, because they're both this relative of `of`.
+data Join { a: Int, b: Int, of: Int, role: Role }
+type Role = oneself | father | mother | spouse
+
+pub type Family {
+  entries: List<Entry>,
+  has_remarriage: Bool,
+  nodes: List<Node>,
+  undo_log: List<(Int, Node)> = [],
+  line: Int = 0,  // The line whose description is being followed.
+}
+
+data Checkpoint { node_count: Int, log_size: Int }
+
+pub fn Family.new(entries: [Entry]) -> Family {
+  nodes = List.filled_by(entries.size, id => {
+    Node { origin: :listed, first: id, sex: entries[id].sex }
+  })
+
+  Family { entries, has_remarriage: entries.any(entry => entry.is_remarried), nodes }
+}
+
+// Records that the reading is true of the subject. If that's impossible, it changes nothing.
+pub fn Family.link(edit self, subject: Int, reading: Reading) -> Conflict? {
+  start = @checkpoint()
+  conflict = @suppose(subject, reading)
+  if conflict is not none { @roll_back(start) }
+  @undo_log.clear()
+  conflict
+}
+
+// Returns what would stop `link` from recording the reading, and changes nothing.
+pub fn Family.conflict_with(edit self, subject: Int, reading: Reading) -> Conflict? {
+  start = @checkpoint()
+  conflict = @suppose(subject, reading)
+  @roll_back(start)
+  conflict
+}
+
+fn Family.checkpoint(self) -> Checkpoint {
+  Checkpoint { node_count: @nodes.size, log_size: @undo_log.size }
+}
+
+fn Family.roll_back(edit self, to: Checkpoint) {
+  for (id, node) in reverse @undo_log.split_off(to.log_size) { @nodes[id] = node }
+  @nodes.truncate(to.node_count)
+}
+
+// Every change to a node has to come after this, so that it can be rolled back and is checked.
+// Returns the root to change.
+fn Family.prepare_change(edit self, id: Int) -> Int {
+  root = @root(id)
+  @undo_log.push((root, @nodes[root]))
+  root
+}
+
+pub fn Family.root(self, id: Int) -> Int {
+  var at = id
+  while @nodes[at].joined_to is some(next) { at = next }
+  at
+}
+
+fn Family.node(self, id: Int) -> read Node { @nodes[@root(id)] }
+
+pub fn Family.sex(self, id: Int) -> Sex? { @node(id).sex }
+
+pub fn Family.parents(self, id: Int) -> Couple? {
+  couple = try @node(id).parents
+  Couple { husband: @root(couple.husband), wife: @root(couple.wife) }
+}
+
+fn Family.is_listed(self, id: Int) -> Bool { @node(id).first < @entries.size }
+
+// A placeholder may yet turn out to be anyone on the list, including someone who has remarried.
+fn Family.may_remarry(self, id: Int) -> Bool {
+  if @is_listed(id) { @entries[@node(id).first].is_remarried } else { @has_remarriage }
+}
+
+// Names a person for the user, as in "Ravi (line 1)" or "Ravi's father (unnamed, line 3)".
+pub fn Family.label(self, id: Int) -> Text {
+  first = @node(id).first
+  match @nodes[first].origin {
+    :listed => "{@short_label(id)} (line {@entries[first].line.number})"
+    :relative(_, _, line) => "{@short_label(id)} (unnamed, line {line})"
+  }
+}
+
+fn Family.short_label(self, id: Int) -> Text {
+  var first = @node(id).first, path = ""
+  while @nodes[first].origin is :relative(of, step, _) {
+    path = "'s {step.word()}{path}"
+    first = @node(of).first
+  }
+
+  @entries[first].title() + path
+}
+
+// Adds the reading's facts. After a conflict they're half added, and the caller has to roll back.
+fn Family.suppose(edit self, subject: Int, reading: Reading) -> Conflict? {
+  start = @checkpoint()
+  @line = @entries[subject].line.number
+  @follow(subject, reading) catch conflict { return conflict }
+  @impossibility(@changed_since(start))
+}
+
+fn Family.changed_since(self, start: Checkpoint) -> List<Int> {
+  Set.of(@undo_log[start.log_size..].map(change => @root(change.0))).keys()
+}
+
+fn Family.follow(edit self, subject: Int, reading: Reading) {
+  var at = reading.anchor
+  for index, step in reading.meaning.steps {
+    is_last = index == reading.meaning.steps.size - 1
+    next = if is_last { subject } else { @add_placeholder(at, step) }
+    @relate(at, step, next)
+    at = next
+  }
+}
+
+fn Family.add_placeholder(edit self, of: Int, step: Step) -> Int {
+  id = @nodes.size
+  @nodes.push(Node { origin: :relative(of, step, @line), first: id, sex: step.to })
+  id
+}
+
+fn Family.relate(edit self, from: Int, step: Step, to: Int) {
+  if step.from is some(sex) { @set_sex(from, sex) }
+  if step.to is some(sex) { @set_sex(to, sex) }
+  match step.move {
+    :same => @join_all([Join { a: from, b: to, of: from, role: :oneself }])
+    :parent => @set_parent(from, to)
+    :child => @set_parent(to, from)
+    :spouse => @marry(from, to)
+    :sibling => @make_siblings(from, to)
+  }
+}
+
+fn Family.set_sex(edit self, id: Int, sex: Sex) {
+  if @sex(id) == sex { return }
+  if @sex(id) is not none { fail @both_sexes(id) }
+  root = @prepare_change(id)
+  @nodes[root].sex = sex
+}
+
+// Returns a person's parents, who are new placeholders if none were known.
+fn Family.ensure_parents(edit self, child: Int) -> Couple {
+  if @parents(child) is some(known) { return known }
+
+  husband = @add_placeholder(child, kinship.father)
+  wife = @add_placeholder(child, kinship.mother)
+  @nodes[husband].spouses.push(wife)
+  @nodes[wife].spouses.push(husband)
+  for parent in [husband, wife] { @nodes[parent].children.push(child) }
+  root = @prepare_change(child)
+  @nodes[root].parents = Couple { husband, wife }
+  Couple { husband, wife }
+}
+
+fn Family.set_parent(edit self, child: Int, parent: Int) {
+  sex = @sex(parent) else panic("a step between a parent and a child gives the parent's sex")
+  known = @ensure_parents(child)
+  @join_all([
+    match sex {
+      :male => Join { a: known.husband, b: parent, of: child, role: :father }
+      :female => Join { a: known.wife, b: parent, of: child, role: :mother }
+    },
+  ])
+}
+
+fn Family.marry(edit self, a: Int, b: Int) {
+  var joins = List<Join>()
+  for (person, spouse) in [(a, b), (b, a)] {
+    root = @prepare_change(person)
+    @nodes[root].spouses.push(spouse)
+    joins.append(@limit_marriages(root))
+  }
+
+  @join_all(joins)
+}
+
+fn Family.make_siblings(edit self, a: Int, b: Int) {
+  if @root(a) == @root(b) { fail @own_sibling(a) }
+  for (person, sibling) in [(a, b), (b, a)] {
+    root = @prepare_change(person)
+    @nodes[root].siblings.push(sibling)
+  }
+
+  @join_all(parent_joins(@ensure_parents(a), @ensure_parents(b), b))
+}
+
+fn parent_joins(a: Couple, b: Couple, of: Int) -> List<Join> {
+  [
+    Join { a: a.husband, b: b.husband, of, role: :father },
+    Join { a: a.wife, b: b.wife, of, role: :mother },
+  ]
+}
+
+// Leaves someone who married once with one spouse, and returns the joins that make up for that.
+fn Family.limit_marriages(edit self, root: Int) -> List<Join> {
+  if @may_remarry(root) or @nodes[root].spouses.size <= 1 { return [] }
+  spouse = @nodes[root].spouses[0]
+  others = @nodes[root].spouses.split_off(1)
+  others.map(other => Join { a: spouse, b: other, of: root, role: :spouse })
+}
+
+// Makes these joins, and all that follow from them.
+fn Family.join_all(edit self, take joins: List<Join>) {
+  var done = 0
+  while done < joins.size {
+    further = @join_one(joins[done])
+    joins.append(further)
+    done += 1
+  }
+}
+
+// Returns the further joins that this one requires.
+fn Family.join_one(edit self, join: Join) -> List<Join> {
+  if @root(join.a) == @root(join.b) { return [] }
+  if @obstacle_to(join) is some(conflict) { fail conflict }
+
+  var root = @prepare_change(join.a), other = @prepare_change(join.b)
+  if @nodes[root].set_size < @nodes[other].set_size { swap(edit root, edit other) }
+  absorbed = copy @nodes[other]
+  @nodes[other].joined_to = root
+
+  edit node = @nodes[root]
+  var further = List<Join>()
+  if node.parents is some(ours) and absorbed.parents is some(theirs) {
+    further = parent_joins(ours, theirs, root)
+  }
+
+  node.first = min(node.first, absorbed.first)
+  node.set_size += absorbed.set_size
+  node.sex = node.sex else absorbed.sex
+  node.parents = node.parents else absorbed.parents
+  node.spouses.extend(absorbed.spouses)
+  node.children.extend(absorbed.children)
+  node.siblings.extend(absorbed.siblings)
+  further + @limit_marriages(root)
+}

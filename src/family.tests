@@ -1,0 +1,82 @@
+import ./vocabulary
+
+// Links the first reading of each description in turn. Returns the family and the conflicts.
+fn build(list: Str) -> (Family, List<Text>) {
+  parsed = listing.parse(list, vocabulary.basic())
+  var family = Family.new(parsed.entries), reasons = List<Text>()
+  for description in parsed.descriptions {
+    before = copy family.nodes
+    foreseen = family.conflict_with(description.subject, description.readings[0])
+    expect family.nodes == before
+
+    conflict = family.link(description.subject, description.readings[0])
+    expect conflict == foreseen
+    if conflict is some(found) {
+      expect family.nodes == before
+      reasons.push(found.reason)
+    }
+  }
+
+  (family, reasons)
+}
+
+fn conflicts(list: Str) -> List<Text> { build(list).1 }
+
+fn parent_labels(list: Str, id: Int) -> List<Text> {
+  (family, reasons) = build(list)
+  expect reasons.is_empty()
+  parents = family.parents(id) else return []
+  [family.label(parents.husband), family.label(parents.wife)]
+}
+
+test "a placeholder is joined to the person who turns out to have its place" {
+  list = "Ravi\nAnil: Ravi's brother\nSuresh: Anil's father"
+  expect parent_labels(list, 0) == ["Suresh (line 3)", "Ravi's mother (unnamed, line 2)"]
+}
+
+test "a father's wife is the mother, unless he may have remarried" {
+  list = "Ravi\nSita: Ravi's father's wife\nSuresh"
+  expect parent_labels("{list}: Ravi's father", 0) == ["Suresh (line 3)", "Sita (line 2)"]
+  expect parent_labels("{list} (remarried): Ravi's father", 0)
+    == ["Suresh (line 3)", "Ravi's mother (unnamed, line 2)"]
+}
+
+test "nobody becomes their own ancestor" {
+  expect conflicts("A: A's father") == ["A (line 1) would be their own ancestor"]
+  expect conflicts("A: B's father\nB: A's mother's father")
+    == ["A (line 1) would be their own ancestor"]
+  expect conflicts("A: B's father\nB: A's brother") == ["A (line 1) would be their own ancestor"]
+}
+
+test "two listed people are never joined, even with one name" {
+  expect conflicts("Ravi\nSita: Ravi's mother\nSita: Ravi's brother's mother") == [
+    "the mother of Ravi's brother (unnamed, line 3) would be both Sita (line 2) and Sita (line 3)",
+  ]
+}
+
+test "a second marriage needs the mark" {
+  wives = "\nSita: Rao's wife\nGita: Rao's wife"
+  expect conflicts("Rao (remarried){wives}").is_empty()
+  expect conflicts("Rao{wives}") == [
+    "Rao (line 1), who isn't marked as remarried, would be married to both Sita (line 2) and Gita (line 3)",
+  ]
+}
+
+test "nobody has two sexes, or is their own sibling" {
+  expect conflicts("Ravi\nSita (f): Ravi's brother")
+    == ["Sita (line 2) would be both a man and a woman"]
+  expect conflicts("Ravi: Ravi's brother") == ["Ravi (line 1) would be their own brother or sister"]
+  expect conflicts("Ravi\nAnil: Ravi's brother's son\nSita: Anil's mother; Ravi's wife")
+    == ["Ravi's brother (unnamed, line 2) would be their own brother or sister"]
+}
+
+test "cousins may marry, and so may an uncle and a niece, but not closer kin" {
+  expect conflicts("Ravi\nSita: Ravi's wife; Ravi's mother's brother's daughter").is_empty()
+  expect conflicts("Ravi\nSita: Ravi's wife; Ravi's sister's daughter").is_empty()
+  expect conflicts("Ravi\nSita: Ravi's wife; Ravi's daughter")  // His one wife is her mother.
+    == ["Sita (line 2) would be their own ancestor"]
+  expect conflicts("Ravi (remarried)\nSita: Ravi's wife; Ravi's daughter")
+    == ["Sita (line 2) would be married to a parent, Ravi (line 1)"]
+  expect conflicts("Ravi\nSita: Ravi's wife\nRao (remarried): Ravi's father; Sita's father")
+    == ["Sita (line 2) and Ravi (line 1) would be married, and share a parent"]
+}

@@ -1,0 +1,104 @@
+// The things that can't happen in a family.
+part of family
+
+fn Family.obstacle_to(self, join: Join) -> Conflict? {
+  if @is_listed(join.a) and @is_listed(join.b) { return @two_people(join) }
+  if @have_opposite_sexes(join.a, join.b) { return @both_sexes(min(join.a, join.b)) }
+  if @were_called_siblings(join.a, join.b) { return @own_sibling(join.a) }
+  none
+}
+
+fn Family.have_opposite_sexes(self, a: Int, b: Int) -> Bool {
+  @sex(a) is some(one) and @sex(b) is some(other) and one != other
+}
+
+fn Family.were_called_siblings(self, a: Int, b: Int) -> Bool {
+  @node(b).siblings.any(sibling => @root(sibling) == @root(a))
+}
+
+fn Family.two_people(self, join: Join) -> Conflict {
+  both = "both {@label(join.a)} and {@label(join.b)}"
+  reason = match join.role {
+    :oneself => "one person would be {both}"
+    :father => "the father of {@label(join.of)} would be {both}"
+    :mother => "the mother of {@label(join.of)} would be {both}"
+    :spouse => "{@label(join.of)}, who isn't marked as remarried, would be married to {both}"
+  }
+
+  Conflict { reason }
+}
+
+fn Family.both_sexes(self, id: Int) -> Conflict {
+  Conflict { reason: "{@label(id)} would be both a man and a woman" }
+}
+
+fn Family.own_sibling(self, id: Int) -> Conflict {
+  Conflict { reason: "{@label(id)} would be their own brother or sister" }
+}
+
+// Looks for a loop of ancestors or a forbidden marriage. Any new one involves someone who changed.
+fn Family.impossibility(self, changed: [Int]) -> Conflict? {
+  _ = @birth_order(changed) catch loop_found {
+    return Conflict { reason: "{@label(loop_found.person)} would be their own ancestor" }
+  }
+
+  for root in changed {
+    if @forbidden_marriage(root) is some(conflict) { return conflict }
+    for child in @nodes[root].children {
+      if @forbidden_marriage(child) is some(conflict) { return conflict }
+    }
+  }
+
+  none
+}
+
+fn Family.forbidden_marriage(self, id: Int) -> Conflict? {
+  parents = try @parents(id)
+  for spouse in @node(id).spouses {
+    if @root(spouse) == parents.husband or @root(spouse) == parents.wife {
+      return Conflict { reason: "{@label(id)} would be married to a parent, {@label(spouse)}" }
+    }
+
+    if @parents(spouse) is some(in_laws)
+        and (in_laws.husband == parents.husband or in_laws.wife == parents.wife) {
+      return Conflict {
+        reason: "{@label(id)} and {@label(spouse)} would be married, and share a parent",
+      }
+    }
+  }
+
+  none
+}
+
+// A person who would have been born before themselves.
+data BirthLoop { person: Int }
+
+type Visit = enter(Int) | leave(Int)
+
+// Returns the roots of these people and of their ancestors, with parents before their children.
+fn Family.birth_order(self, people: [Int]) -> List<Int> {
+  var order = List<Int>(), is_finished = Map<Int, Bool>()
+  var visits: List<Visit> = people.reversed().map(id => Visit.enter(@root(id)))
+  while visits.pop() is some(visit) {
+    match visit {
+      :leave(root) => {
+        is_finished[root] = true
+        order.push(root)
+      }
+      :enter(root) => {
+        if is_finished.get(root) is some(finished) {
+          if finished { continue }
+          fail BirthLoop { person: root }
+        }
+
+        is_finished[root] = false
+        visits.push(:leave(root))
+        if @parents(root) is some(parents) {
+          visits.extend([Visit.enter(parents.wife), Visit.enter(parents.husband)])
+        }
+      }
+    }
+  }
+
+  order
+}
