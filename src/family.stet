@@ -6,8 +6,9 @@
 // been joined form a set, whose root holds all that's known about them.
 import ./kinship { Sex, Step }
 import ./listing { Entry, Reading }
+import ./tree { Marriage, Member, Tree }
 
-part family_checks
+part family_checks, family_tree
 
 // Why a reading can't be true, in the user's words.
 pub data Conflict { reason: Text }
@@ -22,6 +23,7 @@ type Node {
   first: Int,  // The lowest id in the set, which is the listed person's if it has one.
   joined_to: Int? = none,
   set_size: Int = 1,
+  is_mentioned: Bool = false,  // Whether they're listed, or a description passes through them.
   sex: Sex? = none,
   parents: Couple? = none,
   spouses: List<Int> = [],
@@ -45,7 +47,7 @@ data Checkpoint { node_count: Int, log_size: Int }
 
 pub fn Family.new(entries: [Entry]) -> Family {
   nodes = List.filled_by(entries.size, id => {
-    Node { origin: :listed, first: id, sex: entries[id].sex }
+    Node { origin: :listed, first: id, is_mentioned: true, sex: entries[id].sex }
   })
 
   Family { entries, has_remarriage: entries.any(entry => entry.is_remarried), nodes }
@@ -143,6 +145,7 @@ fn Family.follow(edit self, subject: Int, reading: Reading) {
   for index, step in reading.meaning.steps {
     is_last = index == reading.meaning.steps.size - 1
     next = if is_last { subject } else { @add_placeholder(at, step) }
+    if not is_last { @nodes[next].is_mentioned = true }
     @relate(at, step, next)
     at = next
   }
@@ -262,6 +265,7 @@ fn Family.join_one(edit self, join: Join) -> List<Join> {
 
   node.first = min(node.first, absorbed.first)
   node.set_size += absorbed.set_size
+  node.is_mentioned = node.is_mentioned or absorbed.is_mentioned
   node.sex = node.sex else absorbed.sex
   node.parents = node.parents else absorbed.parents
   node.spouses.extend(absorbed.spouses)

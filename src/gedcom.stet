@@ -1,5 +1,5 @@
 // Writes a tree as GEDCOM 5.5.1.
-import ./tree { Person, Tree }
+import ./tree { Marriage, Person, Tree }
 
 const header = """
   0 HEAD
@@ -18,9 +18,31 @@ const header = """
 const max_value_bytes = 240
 
 pub fn write(tree: Tree) -> Text {
+  // GEDCOM wants each link in both directions, so each person lists their marriages too.
+  var links = List.filled(tree.people.size, Text())
+  for index, marriage in tree.marriages {
+    for child in marriage.children { links[child].add("1 FAMC @F{index + 1}@\n") }
+    for partner in [marriage.husband, marriage.wife] {
+      if partner is some(person) { links[person].add("1 FAMS @F{index + 1}@\n") }
+    }
+  }
+
   var out: Text = header
-  for index, person in tree.people { add_person(edit out, index, person) }
+  for index, person in tree.people {
+    add_person(edit out, index, person)
+    out.add(links[index])
+  }
+
+  for index, marriage in tree.marriages { add_marriage(edit out, index, marriage) }
   out + "0 TRLR\n"
+}
+
+fn add_marriage(edit out: Text, index: Int, marriage: Marriage) {
+  out.add("0 @F{index + 1}@ FAM\n")
+  if marriage.husband is some(husband) { out.add("1 HUSB @I{husband + 1}@\n") }
+  if marriage.wife is some(wife) { out.add("1 WIFE @I{wife + 1}@\n") }
+  out.add("1 MARR Y\n")
+  for child in marriage.children { out.add("1 CHIL @I{child + 1}@\n") }
 }
 
 fn add_person(edit out: Text, index: Int, person: Person) {

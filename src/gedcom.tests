@@ -1,6 +1,6 @@
 test "a person's record keeps @ and / from being read as GEDCOM's own" {
   var out = ""
-  add_person(edit out, 0, Person { name: "Ravi s/o Suresh", sex: :male, note: "@I2@" })
+  add_person(edit out, 0, Person { entry: 0, name: "Ravi s/o Suresh", sex: :male, note: "@I2@" })
   expect out == "0 @I1@ INDI\n1 NAME Ravi s\u{2215}o Suresh\n1 SEX M\n1 NOTE @@I2@@\n"
 }
 

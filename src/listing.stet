@@ -28,6 +28,11 @@ pub data Reading { anchor: Int, meaning: Meaning }
 // Says how the subject, which is an entry's position, is related to someone else.
 pub data Description { subject: Int, text: Text, readings: List<Reading> }
 
+// Returns false if the description starts from a name that several people share.
+pub fn Description.has_one_anchor(self) -> Bool {
+  @readings.all(reading => reading.anchor == @readings[0].anchor)
+}
+
 pub data Listing { entries: List<Entry>, descriptions: List<Description> }
 
 // The positions of the entries that go by each name, with and without its tag.

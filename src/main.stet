@@ -1,10 +1,11 @@
-// The command: reads the family's files, and writes the tree.
+// The command: reads the family's files, writes the tree, and reports what isn't in it.
 import cli
 import io
 import ./gedcom
 import ./listing { Listing }
+import ./report
+import ./resolve
 import ./source { Mistakes }
-import ./tree { Person, Tree }
 import ./vocabulary
 
 // Turns a list of relatives into a GEDCOM family tree.
@@ -41,16 +42,16 @@ fn read_listing(options: Options) -> Listing {
 }
 
 fn run(options: Options) -> u8 {
-  people = read_listing(options).entries.map(entry => {
-    Person { name: entry.name, sex: entry.sex, note: "Line {entry.line.number}: {entry.line.text}" }
-  })
-
-  records = gedcom.write(Tree { people })
+  list = read_listing(options)
+  resolution = resolve.resolve(list)
+  records = gedcom.write(resolution.family.tree())
   io.save_or_print(options.out?.path(), add => add(records)) catch e {
     fail Failure.write_failed("the tree couldn't be written: {e}")
   }
 
-  0
+  findings = report.write(list, resolution)
+  if not findings.lines.is_empty() { io.print_error(findings.lines.join("\n")) }
+  if findings.is_complete { 0 } else { 1 }
 }
 
 fn report_errors(exit_code: u8, messages: [Text]) -> u8 {

@@ -37,6 +37,88 @@ test "people who share a name get a record each" with scenarios {
   })
 }
 
+test "connecting relatives are added where they're needed, and not elsewhere" with scenarios {
+  with_list("Ravi\nVenkat: Ravi's father's brother\n", () => {
+    result = run_command("list")
+    expect result.exit_code == 0 and result.stderr == ""
+    expect result.stdout.cut_text("1 NAME The family\n").1 == """
+      0 @I1@ INDI
+      1 NAME Ravi
+      1 SEX U
+      1 NOTE Line 1: Ravi
+      1 FAMC @F1@
+      0 @I2@ INDI
+      1 NAME Venkat
+      1 SEX M
+      1 NOTE Line 2: Venkat: Ravi's father's brother
+      1 FAMC @F2@
+      0 @I3@ INDI
+      1 NAME Unknown
+      1 SEX M
+      1 NOTE Connecting relative: Ravi's father (unnamed, line 2)
+      1 FAMS @F1@
+      1 FAMC @F2@
+      0 @I4@ INDI
+      1 NAME Unknown
+      1 SEX M
+      1 NOTE Connecting relative: Ravi's father's father (unnamed, line 2)
+      1 FAMS @F2@
+      0 @I5@ INDI
+      1 NAME Unknown
+      1 SEX F
+      1 NOTE Connecting relative: Ravi's father's mother (unnamed, line 2)
+      1 FAMS @F2@
+      0 @F1@ FAM
+      1 HUSB @I3@
+      1 MARR Y
+      1 CHIL @I1@
+      0 @F2@ FAM
+      1 HUSB @I4@
+      1 WIFE @I5@
+      1 MARR Y
+      1 CHIL @I3@
+      1 CHIL @I2@
+      0 TRLR
+
+      """
+  })
+}
+
+test "contradictions and ambiguities are reported, and the tree is still written" with scenarios {
+  list = """
+    Ravi
+    Sita: Ravi's mother
+    Sita: Ravi's mother
+    Venkat: Ravi's parent's brother
+    Anil: Ravi's son
+    Padma: Sita's sister
+    """
+  with_list(list, () => {
+    expect run_command("list -o tree") == CommandResult {
+      exit_code: 1,
+      stderr: """
+        Contradictions, left out of the tree:
+          line 3: Sita is Ravi's mother
+            but the mother of Ravi (line 1) would be both Sita (line 2) and Sita (line 3)
+        Ambiguous, so not linked:
+          line 4: Venkat is Ravi's parent's brother
+            may be Ravi's father's brother
+            may be Ravi's mother's brother
+          line 5: Anil is Ravi's son
+            may be Ravi's son, once it's known whether the parent is (m) or (f)
+          line 6: Padma is Sita's sister
+            may be Sita's sister (the Sita of line 2)
+            may be Sita's sister (the Sita of line 3)
+
+        """,
+    }
+
+    expect read_file("tree") is some(tree)
+      and tree.count(" INDI") == 6
+      and tree.count(" FAM\n") == 1
+  })
+}
+
 test "input that can't be read is refused, and no tree is written" with scenarios {
   with_list("Ravi\nSita [", () => {
     expect run_command("list -o tree")

@@ -1,10 +1,65 @@
-// The finished tree, as records that are ready to write.
+// The finished tree, as records that are ready to write. A Tree can only be made here.
 import ./kinship { Sex }
+import ./listing { Entry }
 
 pub data Person {
-  name: Text,  // This is empty if the name isn't known.
+  entry: Int?,  // Their position in the list, or none for a connecting relative.
+  name: Text,   // This is empty if the name isn't known.
   sex: Sex?,
   note: Text,
 }
 
-pub data Tree { people: List<Person> }
+// The numbers are positions among the tree's people. A partner who connects nobody is left out.
+pub data Marriage { husband: Int?, wife: Int?, children: List<Int> }
+
+// What the family's facts say of a person who's in the tree.
+pub data Member { sex: Sex?, label: Text }
+
+pub type Tree { pub readonly people: List<Person>, pub readonly marriages: List<Marriage> }
+
+// The members are the listed people, in order, and then the connecting relatives. `birth_ranks`
+// shows that there's no loop of ancestors, by giving each member a higher number than their
+// parents.
+pub fn Tree.new(
+  entries: [Entry],
+  members: [Member],
+  take marriages: List<Marriage>,
+  birth_ranks: [Int],
+) -> Tree {
+  require entries.size <= members.size
+  require marriages.all(marriage => are_parents_born_first(marriage, birth_ranks))
+
+  people = List.filled_by(members.size, at => {
+    member = members[at]
+    if entries.get(at) is some(entry) {
+      note = "Line {entry.line.number}: {entry.line.text}"
+      Person { entry: at, name: entry.name, sex: member.sex, note }
+    } else {
+      Person { entry: none, name: "", sex: member.sex, note: "Connecting relative: {member.label}" }
+    }
+  })
+
+  Tree { people, marriages }
+}
+
+fn are_parents_born_first(marriage: Marriage, birth_ranks: [Int]) -> Bool {
+  marriage.children.all(child => {
+    is_born_first(marriage.husband, child, birth_ranks)
+      and is_born_first(marriage.wife, child, birth_ranks)
+  })
+}
+
+fn is_born_first(partner: Int?, child: Int, birth_ranks: [Int]) -> Bool {
+  parent = partner else return true
+  birth_ranks.get(parent) is some(earlier)
+    and birth_ranks.get(child) is some(later)
+    and earlier < later
+}
+
+test "a child has to be ranked after each parent" {
+  marriage = Marriage { husband: 0, wife: 1, children: [2] }
+  expect are_parents_born_first(marriage, [0, 1, 2])
+  expect not are_parents_born_first(marriage, [2, 0, 1])
+  expect not are_parents_born_first(marriage, [0, 1, 1])
+  expect not are_parents_born_first(marriage, [0, 1])
+}

@@ -1,0 +1,64 @@
+// Turns what's known about the family into person and marriage records.
+part of family
+
+pub fn Family.tree(self) -> Tree {
+  everyone = @everyone()
+  born = @birth_order(everyone) catch _ { panic("`link` refuses a loop of births") }
+  shown = everyone.filter(root => @is_needed(root))
+  var positions = Map<Int, Int>()
+  for position, root in shown { positions[root] = position }
+  for id in 0..@entries.size {
+    if positions.get(@root(id)) != id { panic("two listed people are never joined") }
+  }
+
+  var birth_ranks = List.filled(shown.size, 0)
+  for rank, root in born {
+    if positions.get(root) is some(position) { birth_ranks[position] = rank }
+  }
+
+  var marriages = List<Marriage>()
+  for couple, children in @children_by_couple(everyone, born) {
+    marriages.push(Marriage {
+      husband: positions.get(couple.husband),
+      wife: positions.get(couple.wife),
+      children: children.map(child => positions.get(child) else panic("every child is shown")),
+    })
+  }
+
+  members = shown.map(root => Member { sex: @sex(root), label: @label(root) })
+  Tree.new(@entries, members, marriages, birth_ranks)
+}
+
+// Returns each person's root: the listed people in order, and then the placeholders.
+fn Family.everyone(self) -> List<Int> {
+  var roots = List<Int>()
+  for id in 0..@nodes.size {
+    if @node(id).first == id { roots.push(@root(id)) }
+  }
+
+  roots
+}
+
+// Everyone has two parents, but one that no description mentions is only needed to connect brothers
+// and sisters who'd otherwise have none.
+fn Family.is_needed(self, root: Int) -> Bool {
+  node = @nodes[root]
+  node.is_mentioned or not node.spouses.any(spouse => @node(spouse).is_mentioned)
+}
+
+// Returns every marriage, with its children in the order that `born` has them.
+fn Family.children_by_couple(self, everyone: [Int], born: [Int]) -> Map<Couple, List<Int>> {
+  var couples = Map<Couple, List<Int>>()
+  for husband in everyone {
+    if @sex(husband) != :male { continue }
+    for wife in @nodes[husband].spouses { couples[Couple { husband, wife: @root(wife) }] = [] }
+  }
+
+  for child in born {
+    parents = @parents(child) else continue
+    edit children = couples.get(parents) else panic("a child's parents are married")
+    children.push(child)
+  }
+
+  couples
+}

@@ -1,0 +1,66 @@
+// Tells the family what couldn't go into the tree.
+import ./family { Conflict }
+import ./listing { Description, Listing, Reading }
+import ./resolve { Resolution }
+
+// `is_complete` is true if every description is in the tree.
+pub data Report { lines: List<Text>, is_complete: Bool }
+
+pub fn write(listing: Listing, resolution: Resolution) -> Report {
+  var contradictions = List<Text>(), ambiguities = List<Text>()
+  for at, description in listing.descriptions {
+    match resolution.outcomes[at] {
+      :linked(_) => {}
+      :ambiguous(conflicts) => ambiguities.append(explain(listing, description, conflicts))
+      :contradicted(conflicts) => contradictions.append(explain(listing, description, conflicts))
+    }
+  }
+
+  lines = section("Contradictions, left out of the tree:", contradictions)
+    + section("Ambiguous, so not linked:", ambiguities)
+  Report { lines, is_complete: contradictions.is_empty() and ambiguities.is_empty() }
+}
+
+fn section(title: Str, items: [Text]) -> List<Text> {
+  if items.is_empty() { return [] }
+  ["{title}"] + items.map(item => "  {item}")
+}
+
+fn heading(listing: Listing, description: Description) -> Text {
+  entry = listing.entries[description.subject]
+  if entry.name.is_empty() { return "line {entry.line.number}: {description.text}" }
+  "line {entry.line.number}: {entry.title()} is {description.text}"
+}
+
+// Lists the readings that are left, and then what rules out the others. Readings that differ only
+// in a parent's sex have the same words, so they share a line.
+fn explain(listing: Listing, description: Description, conflicts: [Conflict?]) -> List<Text> {
+  var possible = Map<Text, Int>(), ruled_out = Map<Text, Text>()
+  for at, reading in description.readings {
+    words = in_words(listing, description, reading)
+    match conflicts[at] {
+      none => possible.increment(words)
+      some(conflict) => if not ruled_out.has(words) { ruled_out[words] = conflict.reason }
+    }
+  }
+
+  var lines: List<Text> = [heading(listing, description)]
+  for words, count in possible {
+    caveat = if count > 1 { ", once it's known whether the parent is (m) or (f)" } else { "" }
+    lines.push("  may be {words}{caveat}")
+  }
+
+  for words, reason in ruled_out {
+    if possible.has(words) { continue }
+    lines.push(if words == description.text { "  but {reason}" } else { "  not {words}: {reason}" })
+  }
+
+  lines
+}
+
+fn in_words(listing: Listing, description: Description, reading: Reading) -> Text {
+  anchor = listing.entries[reading.anchor]
+  words = "{anchor.title()}'s {reading.meaning.text}"
+  if description.has_one_anchor() { return words }
+  "{words} (the {anchor.name} of line {anchor.line.number})"
+}
