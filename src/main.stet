@@ -6,15 +6,18 @@ import ./listing { Listing }
 import ./report
 import ./resolve
 import ./source { Mistakes }
-import ./vocabulary
+import ./vocabulary { Vocabulary }
 
 // Turns a list of relatives into a GEDCOM family tree.
 data Options {
-  list: cli.File,  // one person on each line
-  out: cli.File?,  // where to write the tree, in place of standard output
+  list: cli.File,    // one person on each line
+  terms: cli.File?,  // the family's kinship words, with one definition on each line
+  out: cli.File?,    // where to write the tree, in place of standard output
 }
 
-Options is cli.Cli { list as "LIST", out as "-o --out FILE" }
+Options is cli.Cli {
+  list as "LIST", terms as "-t --terms FILE", out as "-o --out FILE"
+}
 
 // The ways that a run can fail. Each one holds the messages for the user.
 type Failure = bad_input(List<Text>) | write_failed(Text)
@@ -36,9 +39,16 @@ fn mistakes_in(file: cli.File, mistakes: Mistakes) -> Failure {
   :bad_input(mistakes.all.map(mistake => "{file.text()}:{mistake.line}: {mistake.message}"))
 }
 
+fn read_vocabulary(options: Options) -> Vocabulary {
+  file = options.terms else return vocabulary.basic()
+  text = read_input(file, options.out)
+  vocabulary.parse(text) catch e { fail mistakes_in(file, e) }
+}
+
 fn read_listing(options: Options) -> Listing {
+  words = read_vocabulary(options)
   text = read_input(options.list, options.out)
-  listing.parse(text, vocabulary.basic()) catch e { fail mistakes_in(options.list, e) }
+  listing.parse(text, words) catch e { fail mistakes_in(options.list, e) }
 }
 
 fn run(options: Options) -> u8 {

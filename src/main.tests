@@ -130,10 +130,23 @@ test "input that can't be read is refused, and no tree is written" with scenario
   })
 }
 
-test "the list is never overwritten" with scenarios {
+test "the family's own words are used, and a mistake in them names their file" with scenarios {
+  with_list("Ravi\nSita: Ravi's amma", () => {
+    write_file("terms", "amma = mother")
+    result = run_command("list --terms terms")
+    expect result.exit_code == 0 and result.stdout.contains("1 WIFE @I2@\n1 MARR Y\n1 CHIL @I1@\n")
+    write_file("terms", "\namma = mum")
+    expect run_command("list -t terms")
+      == refusal("terms:2: \"mum\" isn't a kinship word that has been defined")
+  })
+}
+
+test "the list and the definitions are never overwritten" with scenarios {
   with_list("Ravi", () => {
+    write_file("terms", "amma = mother")
     expect run_command("list -o ./list") == refusal("--out would overwrite list")
-    expect read_file("list") == "Ravi"
+    expect run_command("list -t terms -o terms") == refusal("--out would overwrite terms")
+    expect read_file("list") == "Ravi" and read_file("terms") == "amma = mother"
   })
 }
 

@@ -1,11 +1,98 @@
-// The kinship words that a list may use, and what each may mean.
+// The kinship words that a list may use, and what each may mean. The family defines its own:
+//
+//     babai, chinnanna = father's brother | mother's sister's husband
+import graph
 import unicode
 import ./kinship { Meaning }
-import ./source { Unreadable }
+import ./source { Line, Mistake, Unreadable }
 
-pub type Vocabulary {}
+pub type Vocabulary { defined: Map<Text, List<Meaning>> = Map() }
+
+// Each alternative is a chain of words.
+data Definition { line: Int, alternatives: List<List<Text>> }
 
 pub fn basic() -> Vocabulary { Vocabulary {} }
+
+pub fn parse(text: Str) -> Vocabulary {
+  var mistakes = List<Mistake>(), definitions = Map<Text, Definition>()
+  for line in source.lines(text, edit mistakes) {
+    add_definition(edit definitions, line) catch e {
+      mistakes.push(Mistake { line: line.number, message: e.message })
+    }
+  }
+
+  // A word whose line was refused would otherwise be reported again wherever it's used.
+  source.fail_if_any(mistakes)
+
+  var vocabulary = basic()
+  for word in definition_order(definitions) {
+    definition = definitions.get(word) else panic("only defined words are ordered")
+    meanings = vocabulary.meanings_of_any(definition.alternatives) catch e {
+      mistakes.push(Mistake { line: definition.line, message: e.message })
+      List<Meaning>()
+    }
+
+    vocabulary.defined[word] = meanings
+  }
+
+  source.fail_if_any(without_repeats(mistakes))
+  vocabulary
+}
+
+fn add_definition(edit definitions: Map<Text, Definition>, line: Line) {
+  malformed = Unreadable { message: "expected a definition like \"word = meaning | meaning\"" }
+  (spellings, some(meanings)) = line.text.cut('=') else fail malformed
+  alternatives = meanings.split('|').map(meaning => source.split_possessives(meaning))
+  if alternatives.any(words => words.any(word => word.is_empty())) { fail malformed }
+
+  for spelling in spellings.split(',') {
+    word = unicode.name_key(spelling)
+    if word.is_empty() or word.has('|') or source.split_possessives(word).size > 1 {
+      fail malformed
+    }
+
+    if kinship.basic_meanings(word) is not none {
+      fail Unreadable { message: "\"{word}\" is a basic word, whose meaning can't be changed" }
+    }
+
+    if definitions.get(word) is some(earlier) {
+      fail Unreadable {
+        message: "\"{word}\" is defined on line {earlier.line} too. Put | between its meanings",
+      }
+    }
+
+    definitions[word] = Definition { line: line.number, alternatives }
+  }
+}
+
+// Returns the defined words, each after those that its definition uses.
+fn definition_order(definitions: Map<Text, Definition>) -> List<Text> {
+  var uses = List<(Text, Text)>()
+  for word, definition in definitions {
+    for words in definition.alternatives {
+      for used in words {
+        key = unicode.name_key(used)
+        if definitions.has(key) { uses.push((word, key)) }
+      }
+    }
+  }
+
+  match graph.dependency_order(definitions.keys(), uses) {
+    :sorted(words) => words
+    :cycle(words) => {
+      definition = definitions.get(words[0]) else panic("only defined words are ordered")
+      message = "\"{words[0]}\" is defined in terms of itself"
+      fail source.Mistakes { all: [Mistake { line: definition.line, message }] }
+    }
+  }
+}
+
+// A meaning that's given twice is still one meaning.
+fn Vocabulary.meanings_of_any(self, alternatives: [List<Text>]) -> List<Meaning> {
+  without_repeats(alternatives.flat_map(words => @meanings(words)))
+}
+
+fn without_repeats<T: Key + Copy + Owned>(items: [T]) -> List<T> { Set.of(items).keys() }
 
 // Returns all that a chain of words, such as the two in "father's brother", may mean.
 pub fn Vocabulary.meanings(self, words: [Text]) -> List<Meaning> {
@@ -13,10 +100,12 @@ pub fn Vocabulary.meanings(self, words: [Text]) -> List<Meaning> {
 
   var meanings = @word_meanings(words[0])
   for word in words[1..] { meanings = kinship.chain(meanings, @word_meanings(word)) }
-  meanings
+  without_repeats(meanings)
 }
 
 fn Vocabulary.word_meanings(self, word: Str) -> List<Meaning> {
-  kinship.basic_meanings(unicode.name_key(word))
+  key = unicode.name_key(word)
+  if @defined.get(key) is some(meanings) { return meanings }
+  kinship.basic_meanings(key)
     else fail Unreadable { message: "\"{word}\" isn't a kinship word that has been defined" }
 }

@@ -14,3 +14,42 @@ test "a child has two meanings only where the parent's sex isn't given" {
 }
 
 expect texts(basic(), "father's uncle") fails Unreadable { .. }
+
+fn mistakes_in(text: Str) -> List<Text> {
+  _ = parse(text) catch e {
+    return e.all.map(mistake => "{mistake.line}: {mistake.message}")
+  }
+
+  []
+}
+
+test "a definition may use words from any line, and have several spellings and meanings" {
+  vocabulary = parse("""
+    Thatha, తాత = nanna's nanna | kanna amma's nanna
+    nanna = father
+    kanna amma = mother
+    """)
+  expect texts(vocabulary, each("thatha", "తాత")) == ["father's father", "mother's father"]
+  expect texts(vocabulary, "Kanna Amma's brother") == ["mother's brother"]
+}
+
+test "a meaning that's given twice counts once" {
+  expect texts(parse("nanna = father | dad\ndad = father"), "nanna") == ["father"]
+}
+
+test "a line that isn't a definition of a new word is refused" {
+  malformed = "expected a definition like \"word = meaning | meaning\""
+  expect mistakes_in(each("amma", "amma =", "= mother", "amma = mother |", "a's b = mother"))
+    == ["1: {malformed}"]
+  expect mistakes_in("Brother = father's son\namma = mother\namma = father's wife") == [
+    "1: \"brother\" is a basic word, whose meaning can't be changed",
+    "3: \"amma\" is defined on line 2 too. Put | between its meanings",
+  ]
+}
+
+test "an unknown word is reported once, and so is a circle" {
+  expect mistakes_in("a = b's son\nb, c = fahter")
+    == ["2: \"fahter\" isn't a kinship word that has been defined"]
+  expect mistakes_in("a = father | a's father") == ["1: \"a\" is defined in terms of itself"]
+  expect mistakes_in("a = b\nb = a").size == 1
+}
