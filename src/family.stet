@@ -8,7 +8,7 @@ import ./kinship { Sex, Step }
 import ./listing { Entry, Reading }
 import ./tree { Marriage, Member, Tree }
 
-part family_checks, family_tree
+part family_checks, family_queries, family_tree
 
 // Why a reading can't be true, in the user's words.
 pub data Conflict { reason: Text }
@@ -70,6 +70,14 @@ pub fn Family.conflict_with(edit self, subject: Int, reading: Reading) -> Confli
   conflict
 }
 
+// Records the sex of someone whose sex wasn't known. Returns false if it was.
+pub fn Family.learn_sex(edit self, id: Int, sex: Sex) -> Bool {
+  root = @root(id)
+  if @nodes[root].sex is not none { return false }
+  @nodes[root].sex = sex
+  true
+}
+
 fn Family.checkpoint(self) -> Checkpoint {
   Checkpoint { node_count: @nodes.size, log_size: @undo_log.size }
 }
@@ -79,8 +87,8 @@ fn Family.roll_back(edit self, to: Checkpoint) {
   @nodes.truncate(to.node_count)
 }
 
-// Every change to a node has to come after this, so that it can be rolled back and is checked.
-// Returns the root to change.
+// While a reading is being followed, every change to a node has to come after this, so that it's
+// checked and can be rolled back. Returns the root to change.
 fn Family.prepare_change(edit self, id: Int) -> Int {
   root = @root(id)
   @undo_log.push((root, @nodes[root]))

@@ -33,6 +33,11 @@ pub fn Description.has_one_anchor(self) -> Bool {
   @readings.all(reading => reading.anchor == @readings[0].anchor)
 }
 
+// Returns true if the readings differ at most in whether a parent is a man or a woman.
+pub fn Description.has_one_meaning(self) -> Bool {
+  @has_one_anchor() and @readings.all(reading => reading.meaning.text == @readings[0].meaning.text)
+}
+
 pub data Listing { entries: List<Entry>, descriptions: List<Description> }
 
 // The positions of the entries that go by each name, with and without its tag.

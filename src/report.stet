@@ -1,4 +1,4 @@
-// Tells the family what couldn't go into the tree.
+// Tells the family what couldn't go into the tree, and which meanings were chosen.
 import ./family { Conflict }
 import ./listing { Description, Listing, Reading }
 import ./resolve { Resolution }
@@ -7,10 +7,13 @@ import ./resolve { Resolution }
 pub data Report { lines: List<Text>, is_complete: Bool }
 
 pub fn write(listing: Listing, resolution: Resolution) -> Report {
-  var contradictions = List<Text>(), ambiguities = List<Text>()
+  var contradictions = List<Text>(), ambiguities = List<Text>(), settled = List<Text>()
   for at, description in listing.descriptions {
     match resolution.outcomes[at] {
-      :linked(_) => {}
+      :linked(reading) | :already_true(reading) => if not description.has_one_meaning() {
+        words = in_words(listing, description, description.readings[reading])
+        settled.push("{heading(listing, description)}: {words}")
+      }
       :ambiguous(conflicts) => ambiguities.append(explain(listing, description, conflicts))
       :contradicted(conflicts) => contradictions.append(explain(listing, description, conflicts))
     }
@@ -18,6 +21,7 @@ pub fn write(listing: Listing, resolution: Resolution) -> Report {
 
   lines = section("Contradictions, left out of the tree:", contradictions)
     + section("Ambiguous, so not linked:", ambiguities)
+    + section("Settled by the other entries:", settled)
   Report { lines, is_complete: contradictions.is_empty() and ambiguities.is_empty() }
 }
 

@@ -1,36 +1,124 @@
 // Decides what to do with each description: link it, or leave it out and say why.
 import ./family { Conflict, Family }
-import ./listing { Description, Listing }
+import ./kinship { Sex }
+import ./listing { Description, Listing, Reading }
 
 // What became of a description. The lists have an item for each reading, which says what rules it
 // out, if anything does.
 pub type Outcome =
   | linked(reading: Int)
+  | already_true(reading: Int)  // The other entries say as much, so it needs no link.
   | ambiguous(conflicts: List<Conflict?>)
   | contradicted(conflicts: List<Conflict?>)
 
 // There's an outcome for each of the listing's descriptions.
 pub data Resolution { family: Family, outcomes: List<Outcome> }
 
-pub fn resolve(listing: Listing) -> Resolution {
-  var family = Family.new(listing.entries), outcomes = List<Outcome>()
-  for description in listing.descriptions { outcomes.push(decide(edit family, description)) }
-  Resolution { family, outcomes }
+type Resolver {
+  descriptions: [Description],
+  family: Family,
+  outcomes: List<Outcome?>,  // This is none for a description that hasn't been looked at.
 }
 
-fn decide(edit family: Family, description: Description) -> Outcome {
+fn Resolver.new(listing: Listing) -> Resolver {
+  Resolver {
+    descriptions: listing.descriptions,
+    family: Family.new(listing.entries),
+    outcomes: List.filled_by(listing.descriptions.size, _ => none),
+  }
+}
+
+pub fn resolve(listing: Listing) -> Resolution {
+  // Plain descriptions go first. They're the ones to keep in a contradiction, and a longer one then
+  // finds the people on its way in the tree, and needs no placeholders for them.
+  order = List
+    .filled_by(listing.descriptions.size, at => at)
+    .sorted_by(at => listing.descriptions[at].readings[0].meaning.steps.size)
+  plain = order.filter(at => listing.descriptions[at].has_one_meaning())
+
+  // "Kiran's son" has to wait for Kiran's sex. A rehearsal finds that, so it doesn't lose its turn.
+  var rehearsal = Resolver(listing), resolver = Resolver(listing)
+  while rehearsal.sweep(plain) {}
+  for id in 0..listing.entries.size {
+    if rehearsal.family.sex(id) is some(sex) { _ = resolver.family.learn_sex(id, sex) }
+  }
+
+  while resolver.sweep(plain) {}
+  while resolver.sweep(order) {}
+
+  outcomes = resolver.outcomes.map(outcome => outcome else panic("a sweep looked at each one"))
+  Resolution { family: take resolver.family, outcomes }
+}
+
+fn Resolver.is_open(self, at: Int) -> Bool { @outcomes[at] is none | some(:ambiguous(_)) }
+
+// Looks at each of these descriptions that's still open. Returns true if the family changed, which
+// may settle others.
+fn Resolver.sweep(edit self, order: [Int]) -> Bool {
+  var has_changed = false
+  for at in order {
+    if not @is_open(at) { continue }
+    outcome = @weigh(at)
+    if apply(edit @family, @descriptions[at], outcome) { has_changed = true }
+    @outcomes[at] = outcome
+  }
+
+  has_changed
+}
+
+fn Resolver.weigh(edit self, at: Int) -> Outcome {
+  description = @descriptions[at]
+  shown =
+    description.readings.find_where(reading => @family.already_shows(description.subject, reading))
+  if shown is some(reading) { return :already_true(reading) }
+
   var conflicts = List<Conflict?>()
   for reading in description.readings {
-    conflicts.push(family.conflict_with(description.subject, reading))
+    conflicts.push(@family.conflict_with(description.subject, reading))
   }
 
-  outcome = judge(conflicts)
-  if outcome is :linked(only)
-      and family.link(description.subject, description.readings[only]) is not none {
-    panic("a reading that has no conflict can be linked")
+  judge(conflicts)
+}
+
+// Returns true if the family changed.
+fn apply(edit family: Family, description: Description, outcome: Outcome) -> Bool {
+  match outcome {
+    :linked(only) => {
+      conflict = family.link(description.subject, description.readings[only])
+      if conflict is not none { panic("a reading that has no conflict can be linked") }
+      true
+    }
+    :ambiguous(conflicts) => {
+      var possible = List<Reading>()
+      for at, reading in description.readings {
+        if conflicts[at] is none { possible.push(reading) }
+      }
+
+      learn_sexes(edit family, description.subject, possible)
+    }
+    :already_true(_) | :contradicted(_) => false
+  }
+}
+
+// An uncle is a man, whichever kind he is. Returns true if that was news.
+fn learn_sexes(edit family: Family, subject: Int, possible: [Reading]) -> Bool {
+  var has_learned = false
+  if agreed(possible.map(reading => reading.meaning.last_step().to)) is some(sex) {
+    has_learned = family.learn_sex(subject, sex)
   }
 
-  outcome
+  anchor = possible[0].anchor
+  if possible.all(reading => reading.anchor == anchor)
+      and agreed(possible.map(reading => reading.meaning.steps[0].from)) is some(sex)
+      and family.learn_sex(anchor, sex) {
+    has_learned = true
+  }
+
+  has_learned
+}
+
+fn agreed(sexes: [Sex?]) -> Sex? {
+  if sexes.all(sex => sex == sexes[0]) { sexes[0] } else { none }
 }
 
 // A description is linked only if all of its readings but one are ruled out.

@@ -1,0 +1,38 @@
+import ./listing
+import ./report
+import ./resolve
+import ./tree { Tree }
+import ./vocabulary
+
+pub const terms = """
+  uncle = father's brother | mother's brother
+  thatha = father's father | mother's father
+  mama = mother's brother | father's sister's husband
+  cousin = parent's sibling's child
+  menalludu = man's sister's son | woman's brother's son
+  """
+
+pub fn tree_of(list: Str) -> Tree {
+  resolve.resolve(listing.parse(list, vocabulary.parse(terms))).family.tree()
+}
+
+pub fn report_of(list: Str) -> Text {
+  parsed = listing.parse(list, vocabulary.parse(terms))
+  report.write(parsed, resolve.resolve(parsed)).lines.join("\n")
+}
+
+// Each marriage as "husband+wife>child,child", in sorted order. A connecting relative is a "?".
+pub fn marriages_of(list: Str) -> List<Text> {
+  tree = tree_of(list)
+  tree.marriages
+    .map(marriage => {
+      children = marriage.children.map(child => name_in(tree, child)).join(",")
+      "{name_in(tree, marriage.husband)}+{name_in(tree, marriage.wife)}>{children}"
+    })
+    .sorted()
+}
+
+fn name_in(tree: Tree, position: Int?) -> Text {
+  person = tree.people[position else return ""]
+  if person.entry is none { "?" } else { person.name }
+}

@@ -1,0 +1,99 @@
+import ./helpers { marriages_of, report_of, tree_of }
+
+test "an ambiguous word links nobody, but gives the sex that its meanings share" {
+  tree = tree_of("Ravi\nVenkat: Ravi's uncle")
+  expect tree.marriages.is_empty() and tree.people.map(person => person.sex) == [none, :male]
+  expect tree_of("Ravi\nVenkat: Ravi's wife's uncle").people[0].sex == :male
+}
+
+test "later lines can rule out a meaning" {
+  list = """
+    Venkat: Ravi's mama; Rao's son
+    Ravi
+    Rao (m)
+    Murthy: Ravi's mother's father
+    """
+  expect report_of(list) == """
+    Settled by the other entries:
+      line 1: Venkat is Ravi's mama: Ravi's father's sister's husband
+    """
+  expect marriages_of(list) == ["?+?>?,?", "?+?>Ravi", "Murthy+>?", "Rao+>Venkat", "Venkat+?>"]
+}
+
+test "settling one word can settle another that came before it" {
+  list = """
+    Rao: Ravi's thatha
+    Murthy: Ravi's parent's father; Anil's thatha
+    Ravi
+    Anil: Ravi's father's brother's son
+    Sastry: Anil's mother's father
+    """
+  expect report_of(list) == """
+    Settled by the other entries:
+      line 1: Rao is Ravi's thatha: Ravi's mother's father
+      line 2: Murthy is Ravi's parent's father: Ravi's father's father
+      line 2: Murthy is Anil's thatha: Anil's father's father
+    """
+}
+
+test "a word whose meanings are all ruled out is a contradiction" {
+  list = """
+    Ravi
+    Rao: Anil's thatha
+    Murthy: Ravi's thatha
+    Sastry: Ravi's mother's father
+    Anil: Ravi's brother
+    """
+  expect report_of(list) == """
+    Contradictions, left out of the tree:
+      line 3: Murthy is Ravi's thatha
+        not Ravi's father's father: the father of Ravi's father (unnamed, line 5) would be both Rao (line 2) and Murthy (line 3)
+        not Ravi's mother's father: the father of Ravi's mother (unnamed, line 5) would be both Sastry (line 4) and Murthy (line 3)
+    Settled by the other entries:
+      line 2: Rao is Anil's thatha: Anil's father's father
+    """
+}
+
+test "a meaning that's merely likely isn't chosen" {
+  // Suresh's sister may be married to a brother of Suresh's wife.
+  list =
+    "Ravi\nSuresh: Ravi's father\nPadma: Suresh's sister\nVenkat: Ravi's mama; Rao's son\nRao (m)"
+  expect report_of(list).starts_with("Ambiguous, so not linked:\n  line 4: Venkat is Ravi's mama\n")
+  expect marriages_of(list) == ["?+?>Suresh,Padma", "Rao+>Venkat", "Suresh+>Ravi"]
+}
+
+test "a meaning that the tree already shows needs no link" {
+  list = "Ravi\nSuresh: Ravi's father\nPadma: Suresh's sister\nVenkat: Ravi's mama; Padma's husband"
+  expect report_of(list).ends_with("Venkat is Ravi's mama: Ravi's father's sister's husband")
+  expect marriages_of(list) == ["?+?>Suresh,Padma", "Suresh+>Ravi", "Venkat+Padma>"]
+}
+
+test "a long description adds no placeholder for someone whom shorter ones put there" {
+  expect marriages_of("Sita: Ravi's son's mother\nRavi (m)\nAnil: Sita's son; Ravi's son")
+    == ["Ravi+Sita>Anil"]
+}
+
+test "two mentions of a brother aren't taken for one man" {
+  expect marriages_of("Ravi\nAnil: Ravi's brother\nSita: Ravi's brother's wife")
+    == ["?+?>Ravi,Anil,?", "?+Sita>"]
+}
+
+test "a parent's sex can come from another line" {
+  expect marriages_of("Anil: Kiran's son\nKiran: Rao's thatha's wife\nRao") == ["+Kiran>Anil"]
+}
+
+test "a word can depend on who is speaking" {
+  expect marriages_of("Sita (f)\nAnil: Sita's menalludu") == ["?+>Anil", "?+?>Sita,?"]
+  expect marriages_of("Ravi (m)\nAnil: Ravi's menalludu") == ["+?>Anil", "?+?>Ravi,?"]
+}
+
+test "a shared name is settled like a word" {
+  list = "Kiran (m)\nKiran (f)\nSita: Kiran's wife"
+  expect report_of(list).ends_with("Sita is Kiran's wife: Kiran's wife (the Kiran of line 1)")
+  expect tree_of(list).marriages[0].husband == 0
+}
+
+test "a plain description is kept, over an earlier one with several meanings" {
+  list = "Ravi\nRao: Ravi's thatha\nSastry: Ravi's mother's father\nMurthy: Ravi's father's father"
+  expect report_of(list).starts_with("Contradictions, left out of the tree:\n  line 2: Rao")
+}
