@@ -5,7 +5,7 @@
 // People are known by their ids. A listed person's id is their entry's position. The people who've
 // been joined form a set, whose root holds all that's known about them.
 import ./kinship { Sex, Step }
-import ./listing { Entry, Reading }
+import ./listing { Description, Entry, Reading }
 import ./tree { Marriage, Member, Tree }
 
 part family_checks, family_queries, family_tree
@@ -68,6 +68,22 @@ pub fn Family.conflict_with(edit self, subject: Int, reading: Reading) -> Confli
   conflict = @suppose(subject, reading)
   @roll_back(start)
   conflict
+}
+
+// Returns true if the reading is possible, but would leave the other description with no reading.
+pub fn Family.would_exclude(edit self, subject: Int, reading: Reading, other: Description) -> Bool {
+  start = @checkpoint()
+  is_excluded = @suppose(subject, reading) is none and not @allows(other)
+  @roll_back(start)
+  is_excluded and @allows(other)
+}
+
+fn Family.allows(edit self, description: Description) -> Bool {
+  for reading in description.readings {
+    if @conflict_with(description.subject, reading) is none { return true }
+  }
+
+  false
 }
 
 // Records the sex of someone whose sex wasn't known. Returns false if it was.

@@ -8,6 +8,7 @@ pub const terms = """
   uncle = father's brother | mother's brother
   thatha = father's father | mother's father
   mama = mother's brother | father's sister's husband
+  pedda = father | father's father
   cousin = parent's sibling's child
   menalludu = man's sister's son | woman's brother's son
   """

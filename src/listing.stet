@@ -28,6 +28,10 @@ pub data Reading { anchor: Int, meaning: Meaning }
 // Says how the subject, which is an entry's position, is related to someone else.
 pub data Description { subject: Int, text: Text, readings: List<Reading> }
 
+pub fn Description.anchors(self) -> List<Int> {
+  Set.of(@readings.map(reading => reading.anchor)).keys()
+}
+
 // Returns false if the description starts from a name that several people share.
 pub fn Description.has_one_anchor(self) -> Bool {
   @readings.all(reading => reading.anchor == @readings[0].anchor)

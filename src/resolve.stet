@@ -1,7 +1,7 @@
 // Decides what to do with each description: link it, or leave it out and say why.
 import ./family { Conflict, Family }
 import ./kinship { Sex }
-import ./listing { Description, Listing, Reading }
+import ./listing { Description, Entry, Listing, Reading }
 
 // What became of a description. The lists have an item for each reading, which says what rules it
 // out, if anything does.
@@ -15,6 +15,7 @@ pub type Outcome =
 pub data Resolution { family: Family, outcomes: List<Outcome> }
 
 type Resolver {
+  entries: [Entry],
   descriptions: [Description],
   family: Family,
   outcomes: List<Outcome?>,  // This is none for a description that hasn't been looked at.
@@ -22,6 +23,7 @@ type Resolver {
 
 fn Resolver.new(listing: Listing) -> Resolver {
   Resolver {
+    entries: listing.entries,
     descriptions: listing.descriptions,
     family: Family.new(listing.entries),
     outcomes: List.filled_by(listing.descriptions.size, _ => none),
@@ -44,7 +46,7 @@ pub fn resolve(listing: Listing) -> Resolution {
   }
 
   while resolver.sweep(plain) {}
-  while resolver.sweep(order) {}
+  while resolver.sweep(order) or resolver.sweep_in_pairs(order) {}
 
   outcomes = resolver.outcomes.map(outcome => outcome else panic("a sweep looked at each one"))
   Resolution { family: take resolver.family, outcomes }
@@ -58,15 +60,46 @@ fn Resolver.sweep(edit self, order: [Int]) -> Bool {
   var has_changed = false
   for at in order {
     if not @is_open(at) { continue }
-    outcome = @weigh(at)
-    if apply(edit @family, @descriptions[at], outcome) { has_changed = true }
-    @outcomes[at] = outcome
+    if @decide(at, []) { has_changed = true }
   }
 
   has_changed
 }
 
-fn Resolver.weigh(edit self, at: Int) -> Outcome {
+// Like `sweep`, but a reading is also ruled out if it fits no reading of another open description.
+// Trying every combination could take for ever, so this tries pairs in which one description is of
+// someone whom the other names or describes.
+fn Resolver.sweep_in_pairs(edit self, order: [Int]) -> Bool {
+  open = order.filter(at => @is_open(at))
+  var describing = List.filled(@entries.size, List<Int>()), naming = copy describing
+  for at in open {
+    describing[@descriptions[at].subject].push(at)
+    for anchor in @descriptions[at].anchors() { naming[anchor].push(at) }
+  }
+
+  // Going backward leaves out the later of two descriptions that can't both be true.
+  var has_changed = false
+  for at in reverse open {
+    description = @descriptions[at]
+    related = describing[description.subject]
+      + naming[description.subject]
+      + description.anchors().flat_map(anchor => describing[anchor])
+    rivals = related.filter(other => other != at and @is_open(other))
+    if @decide(at, rivals) or not @is_open(at) { has_changed = true }
+  }
+
+  has_changed
+}
+
+// Returns true if the family changed.
+fn Resolver.decide(edit self, at: Int, rivals: [Int]) -> Bool {
+  outcome = @weigh(at, rivals)
+  has_changed = apply(edit @family, @descriptions[at], outcome)
+  @outcomes[at] = outcome
+  has_changed
+}
+
+fn Resolver.weigh(edit self, at: Int, rivals: [Int]) -> Outcome {
   description = @descriptions[at]
   shown =
     description.readings.find_where(reading => @family.already_shows(description.subject, reading))
@@ -74,10 +107,22 @@ fn Resolver.weigh(edit self, at: Int) -> Outcome {
 
   var conflicts = List<Conflict?>()
   for reading in description.readings {
-    conflicts.push(@family.conflict_with(description.subject, reading))
+    conflicts.push(@objection_to(description.subject, reading, rivals))
   }
 
   judge(conflicts)
+}
+
+fn Resolver.objection_to(edit self, subject: Int, reading: Reading, rivals: [Int]) -> Conflict? {
+  if @family.conflict_with(subject, reading) is some(conflict) { return conflict }
+  for at in rivals {
+    rival = @descriptions[at]
+    if @family.would_exclude(subject, reading, rival) {
+      return Conflict { reason: "{@family.label(rival.subject)} couldn't then be {rival.text}" }
+    }
+  }
+
+  none
 }
 
 // Returns true if the family changed.

@@ -97,3 +97,30 @@ test "a plain description is kept, over an earlier one with several meanings" {
   list = "Ravi\nRao: Ravi's thatha\nSastry: Ravi's mother's father\nMurthy: Ravi's father's father"
   expect report_of(list).starts_with("Contradictions, left out of the tree:\n  line 2: Rao")
 }
+
+test "two ambiguous descriptions of one person can settle each other" {
+  list = "Ravi\nAnil: Ravi's brother\nRao: Ravi's pedda; Anil's thatha"
+  expect report_of(list) == """
+    Settled by the other entries:
+      line 3: Rao is Ravi's pedda: Ravi's father's father
+      line 3: Rao is Anil's thatha: Anil's father's father
+    """
+}
+
+test "a meaning stays open if an uncle's marriage to his niece would allow it" {
+  list = "Ravi\nAnil: Ravi's father's brother's son\nRao: Ravi's pedda; Anil's thatha"
+  expect report_of(list).starts_with("Ambiguous") and not report_of(list).contains("Settled")
+}
+
+test "of two ambiguous descriptions that can't both be true, the later is left out" {
+  expect report_of("Ravi: Rao's thatha\nRao: Ravi's thatha") == """
+    Contradictions, left out of the tree:
+      line 2: Rao is Ravi's thatha
+        not Ravi's father's father: Ravi (line 1) couldn't then be Rao's thatha
+        not Ravi's mother's father: Ravi (line 1) couldn't then be Rao's thatha
+    Ambiguous, so not linked:
+      line 1: Ravi is Rao's thatha
+        may be Rao's father's father
+        may be Rao's mother's father
+    """
+}
