@@ -17,6 +17,9 @@ pub data Couple { husband: Int, wife: Int }
 
 type Origin = listed | relative(of: Int, step: Step, line: Int)
 
+// Someone who was born earlier, and the line that says so.
+data Elder { id: Int, line: Int }
+
 // The ids in here may since have been joined to others, so pass them to `root`.
 type Node {
   origin: Origin,
@@ -29,6 +32,7 @@ type Node {
   spouses: List<Int> = [],
   children: List<Int> = [],
   siblings: List<Int> = [],  // Just those that a description gave, who must stay other people.
+  elders: List<Elder> = [],
 }
 
 // Two ids that have to be one person, because they're both this relative of `of`.
@@ -165,13 +169,18 @@ fn Family.changed_since(self, start: Checkpoint) -> List<Int> {
 }
 
 fn Family.follow(edit self, subject: Int, reading: Reading) {
-  var at = reading.anchor
+  var path: List<Int> = [reading.anchor]
   for index, step in reading.meaning.steps {
     is_last = index == reading.meaning.steps.size - 1
-    next = if is_last { subject } else { @add_placeholder(at, step) }
+    next = if is_last { subject } else { @add_placeholder(path[index], step) }
     if not is_last { @nodes[next].is_mentioned = true }
-    @relate(at, step, next)
-    at = next
+    @relate(path[index], step, next)
+    path.push(next)
+  }
+
+  for pair in reading.meaning.seniorities {
+    younger = @prepare_change(path[pair.younger])
+    @nodes[younger].elders.push(Elder { id: path[pair.elder], line: @line })
   }
 }
 
@@ -295,5 +304,6 @@ fn Family.join_one(edit self, join: Join) -> List<Join> {
   node.spouses.extend(absorbed.spouses)
   node.children.extend(absorbed.children)
   node.siblings.extend(absorbed.siblings)
+  node.elders.extend(absorbed.elders)
   further + @limit_marriages(root)
 }

@@ -36,11 +36,9 @@ fn Family.own_sibling(self, id: Int) -> Conflict {
   Conflict { reason: "{@label(id)} would be their own brother or sister" }
 }
 
-// Looks for a loop of ancestors or a forbidden marriage. Any new one involves someone who changed.
+// Looks for a loop of births or a forbidden marriage. Any new one involves someone who changed.
 fn Family.impossibility(self, changed: [Int]) -> Conflict? {
-  _ = @birth_order(changed) catch loop_found {
-    return Conflict { reason: "{@label(loop_found.person)} would be their own ancestor" }
-  }
+  _ = @birth_order(changed) catch loop_found { return @explain_loop(loop_found) }
 
   for root in changed {
     if @forbidden_marriage(root) is some(conflict) { return conflict }
@@ -50,6 +48,14 @@ fn Family.impossibility(self, changed: [Int]) -> Conflict? {
   }
 
   none
+}
+
+fn Family.explain_loop(self, found: BirthLoop) -> Conflict {
+  _ = @birth_order([found.person], with_elders: false) catch of_ancestors {
+    return Conflict { reason: "{@label(of_ancestors.person)} would be their own ancestor" }
+  }
+
+  Conflict { reason: "{@label(found.person)} would be older than themselves" }
 }
 
 fn Family.forbidden_marriage(self, id: Int) -> Conflict? {
@@ -75,8 +81,9 @@ data BirthLoop { person: Int }
 
 type Visit = enter(Int) | leave(Int)
 
-// Returns the roots of these people and of their ancestors, with parents before their children.
-fn Family.birth_order(self, people: [Int]) -> List<Int> {
+// Returns the roots of these people and of all who are known to have been born before them, with
+// each one after their parents and elders.
+fn Family.birth_order(self, people: [Int], with_elders: Bool = true) -> List<Int> {
   var order = List<Int>(), is_finished = Map<Int, Bool>()
   var visits: List<Visit> = people.reversed().map(id => Visit.enter(@root(id)))
   while visits.pop() is some(visit) {
@@ -93,6 +100,10 @@ fn Family.birth_order(self, people: [Int]) -> List<Int> {
 
         is_finished[root] = false
         visits.push(:leave(root))
+        if with_elders {
+          for elder in reverse @nodes[root].elders { visits.push(:enter(@root(elder.id))) }
+        }
+
         if @parents(root) is some(parents) {
           visits.extend([Visit.enter(parents.wife), Visit.enter(parents.husband)])
         }

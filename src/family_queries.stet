@@ -1,16 +1,57 @@
 // Questions about the family, which add nothing to it.
 part of family
 
-// Returns true if what's known already makes the reading true, whoever is joined later.
+// Returns true if what's known already makes the reading true, whoever is joined later. It keeps
+// one path to each person, so it may miss a seniority that only another path has. That's harmless,
+// since the reading is then treated as news.
 pub fn Family.already_shows(self, subject: Int, reading: Reading) -> Bool {
-  var reached = Set.of([@root(reading.anchor)])
-  for step in reading.meaning.steps {
-    var next = Set<Int>()
-    for from in reached { next.extend(@relatives(from, step)) }
-    reached = next
+  var paths: List<List<Int>> = [[@root(reading.anchor)]]
+  for index, step in reading.meaning.steps {
+    is_last = index == reading.meaning.steps.size - 1
+    var longer = Map<Int, List<Int>>()
+    for path in paths {
+      for next in @relatives(path[index], step) {
+        if longer.has(next) or (is_last and next != @root(subject)) { continue }
+        extended = path + [next]
+        if @has_seniorities(extended, reading.meaning) { longer[next] = extended }
+      }
+    }
+
+    paths = longer.values()
   }
 
-  reached.has(@root(subject))
+  not paths.is_empty()
+}
+
+// Checks the seniorities that the path's last person completes.
+fn Family.has_seniorities(self, path: [Int], meaning: kinship.Meaning) -> Bool {
+  meaning.seniorities.all(pair => {
+    max(pair.elder, pair.younger) != path.size - 1
+      or @is_older(path[pair.elder], path[pair.younger])
+  })
+}
+
+fn Family.is_older(self, elder: Int, younger: Int) -> Bool {
+  @root(elder) != @root(younger) and @eldest_first([younger]).has(@root(elder))
+}
+
+// `birth_order`, for use when no reading is being followed.
+fn Family.eldest_first(self, people: [Int]) -> List<Int> {
+  @birth_order(people) catch _ { panic("`link` refuses a loop of births") }
+}
+
+// That one person was born before another, as a line of the list says.
+pub data KnownSeniority { elder: Int, younger: Int, line: Int }
+
+pub fn Family.seniorities(self) -> List<KnownSeniority> {
+  var found = List<KnownSeniority>()
+  for younger in @everyone() {
+    for elder in @nodes[younger].elders {
+      found.push(KnownSeniority { elder: @root(elder.id), younger, line: elder.line })
+    }
+  }
+
+  found
 }
 
 // Returns the roots of the people whom this step is known to lead to.

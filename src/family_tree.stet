@@ -3,7 +3,7 @@ part of family
 
 pub fn Family.tree(self) -> Tree {
   everyone = @everyone()
-  born = @birth_order(everyone) catch _ { panic("`link` refuses a loop of births") }
+  born = @eldest_first(everyone)
   shown = everyone.filter(root => @is_needed(root))
   var positions = Map<Int, Int>()
   for position, root in shown { positions[root] = position }

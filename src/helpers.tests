@@ -8,8 +8,10 @@ pub const terms = """
   uncle = father's brother | mother's brother
   thatha = father's father | mother's father
   mama = mother's brother | father's sister's husband
+  babai = father's younger brother | mother's younger sister's husband
   pedda = father | father's father
   cousin = parent's sibling's child
+  paternal cousin = father's brother's child
   menalludu = man's sister's son | woman's brother's son
   """
 

@@ -8,8 +8,26 @@ pub type Move = same | parent | spouse | sibling | child
 // A move from one person to the next, with whatever it says about the sex of each.
 pub data Step { move: Move, from: Sex? = none, to: Sex? = none }
 
+// Two positions along a meaning's steps, where 0 is the person that they start from.
+pub data Seniority { elder: Int, younger: Int }
+
 // One way to get from a person to their relative.
-pub data Meaning { text: Text, steps: List<Step> } where steps.size > 0
+pub data Meaning {
+  text: Text,
+  steps: List<Step>,
+  seniorities: List<Seniority> = [],
+  rankings: List<Text> = [],  // Words such as "eldest son", which don't say who is compared.
+} where steps.size > 0
+
+// A word that may come before a kinship word.
+pub type Comparison = elder | younger | ranking
+
+pub table comparison_named(word: Str) -> Comparison? {
+  "elder" or "older"                 => :elder
+  "younger"                          => :younger
+  "eldest" or "oldest" or "youngest" => :ranking
+  else                               => none
+}
 
 pub table Step.word(self) -> Str {
   Step { move: :same, to: some(:male), .. }      => "man"
@@ -81,5 +99,35 @@ fn is_for_other_parent(step: Step, parent: Sex?) -> Bool {
 pub fn Meaning.last_step(self) -> Step { @steps[@steps.size - 1] }
 
 fn Meaning.then(self, next: Meaning) -> Meaning {
-  Meaning { text: "{@text}'s {next.text}", steps: @steps + next.steps }
+  shifted = next.seniorities.map(pair => {
+    Seniority { elder: pair.elder + @steps.size, younger: pair.younger + @steps.size }
+  })
+
+  Meaning {
+    text: "{@text}'s {next.text}",
+    steps: @steps + next.steps,
+    seniorities: @seniorities + shifted,
+    rankings: @rankings + next.rankings,
+  }
+}
+
+// Puts a word such as "elder" before the meaning. Ravi's elder brother or cousin is older than
+// Ravi, but his elder son or wife is older than someone who isn't named, so that's just a ranking.
+pub fn Meaning.compared(self, word: Str, comparison: Comparison) -> Meaning {
+  var compared = copy self
+  compared.text = if @steps.size == 1 { "{word} {@text}" } else { "{word} ({@text})" }
+  match comparison {
+    :elder if @is_peer() => compared.seniorities.push(Seniority { elder: @steps.size, younger: 0 })
+    :younger if @is_peer() =>
+      compared.seniorities.push(Seniority { elder: 0, younger: @steps.size })
+    else => compared.rankings.push(compared.text)
+  }
+
+  compared
+}
+
+// Returns true for a blood relative of the same generation, such as a sister or a cousin.
+fn Meaning.is_peer(self) -> Bool {
+  @steps.count(step => step.move == :parent) == @steps.count(step => step.move == :child)
+    and not @steps.any(step => step.move == :spouse)
 }

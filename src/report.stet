@@ -21,8 +21,32 @@ pub fn write(listing: Listing, resolution: Resolution) -> Report {
 
   lines = section("Contradictions, left out of the tree:", contradictions)
     + section("Ambiguous, so not linked:", ambiguities)
+    + section("Seniority that the tree has no field for:", seniority_lines(listing, resolution))
     + section("Settled by the other entries:", settled)
   Report { lines, is_complete: contradictions.is_empty() and ambiguities.is_empty() }
+}
+
+// GEDCOM can't say that one person is older than another without their dates of birth.
+fn seniority_lines(listing: Listing, resolution: Resolution) -> List<Text> {
+  var found = List<(Int, Text)>()
+  known = resolution.family
+  for fact in known.seniorities() {
+    parents = known.parents(fact.elder)
+    are_siblings = parents is not none and parents == known.parents(fact.younger)
+    fate = if are_siblings { "kept only as the order of the children" } else { "not kept" }
+    comparison = "{known.label(fact.elder)} is older than {known.label(fact.younger)}"
+    found.push((fact.line, "{comparison}: {fate}"))
+  }
+
+  for at, description in listing.descriptions {
+    :linked(reading) | :already_true(reading) = resolution.outcomes[at] else continue
+    line = listing.entries[description.subject].line.number
+    for ranking in description.readings[reading].meaning.rankings {
+      found.push((line, "\"{ranking}\" doesn't say who is compared, so its rank is not kept"))
+    }
+  }
+
+  found.sorted_by(item => item.0).map(((line, text)) => "line {line}: {text}")
 }
 
 fn section(title: Str, items: [Text]) -> List<Text> {

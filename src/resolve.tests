@@ -124,3 +124,35 @@ test "of two ambiguous descriptions that can't both be true, the later is left o
         may be Rao's mother's father
     """
 }
+
+test "children are in order of seniority, whatever the order of the list" {
+  list = "C: B's younger sister\nD: C's younger brother\nB\nA: B's elder brother"
+  expect marriages_of(list) == ["?+?>A,B,C,D"]
+}
+
+test "seniority can't go in a circle" {
+  list = "A\nB: A's elder brother\nC: B's elder brother; A's younger brother"
+  expect report_of(list).contains("""
+    line 3: C is A's younger brother
+        but A (line 1) would be older than themselves
+    """)
+}
+
+test "seniority rules out a meaning" {
+  list = "Ravi\nSuresh: Ravi's father\nVenkat: Suresh's elder brother; Ravi's babai"
+  expect report_of(list).ends_with("Ravi's babai: Ravi's mother's younger sister's husband")
+}
+
+test "seniority that's lost, or is only an order, is reported" {
+  list = """
+    Ravi (m)
+    Venkat: Ravi's father's elder brother
+    Anil: Venkat's eldest son; Ravi's younger paternal cousin
+    """
+  expect report_of(list) == """
+    Seniority that the tree has no field for:
+      line 2: Venkat (line 2) is older than Ravi's father (unnamed, line 2): kept only as the order of the children
+      line 3: Ravi (line 1) is older than Anil (line 3): not kept
+      line 3: "eldest son" doesn't say who is compared, so its rank is not kept
+    """
+}

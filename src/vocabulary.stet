@@ -1,6 +1,6 @@
 // The kinship words that a list may use, and what each may mean. The family defines its own:
 //
-//     babai, chinnanna = father's brother | mother's sister's husband
+//     babai, chinnanna = father's younger brother | mother's younger sister's husband
 import graph
 import unicode
 import ./kinship { Meaning }
@@ -72,7 +72,11 @@ fn definition_order(definitions: Map<Text, Definition>) -> List<Text> {
     for words in definition.alternatives {
       for used in words {
         key = unicode.name_key(used)
-        if definitions.has(key) { uses.push((word, key)) }
+        if definitions.has(key) {
+          uses.push((word, key))
+        } else if cut_comparison(key) is some((_, _, rest)) and definitions.has(rest) {
+          uses.push((word, rest))
+        }
       }
     }
   }
@@ -105,7 +109,20 @@ pub fn Vocabulary.meanings(self, words: [Text]) -> List<Meaning> {
 
 fn Vocabulary.word_meanings(self, word: Str) -> List<Meaning> {
   key = unicode.name_key(word)
-  if @defined.get(key) is some(meanings) { return meanings }
-  kinship.basic_meanings(key)
-    else fail Unreadable { message: "\"{word}\" isn't a kinship word that has been defined" }
+  if @look_up(key) is some(meanings) { return meanings }
+  if cut_comparison(key) is some((prefix, comparison, rest)) and @look_up(rest) is some(meanings) {
+    return meanings.map(meaning => meaning.compared(prefix, comparison))
+  }
+
+  fail Unreadable { message: "\"{word}\" isn't a kinship word that has been defined" }
+}
+
+fn Vocabulary.look_up(self, key: Str) -> List<Meaning>? {
+  if @defined.get(key) is some(meanings) { meanings } else { kinship.basic_meanings(key) }
+}
+
+// Splits "elder brother" into "elder", what that says, and "brother".
+fn cut_comparison(key: Str) -> (Str, kinship.Comparison, Str)? {
+  (prefix, rest) = key.cut(' ')
+  (prefix, try kinship.comparison_named(prefix), try rest)
 }

@@ -53,3 +53,16 @@ test "an unknown word is reported once, and so is a circle" {
   expect mistakes_in("a = father | a's father") == ["1: \"a\" is defined in terms of itself"]
   expect mistakes_in("a = b\nb = a").size == 1
 }
+
+test "elder and younger compare a relative with the person they're counted from" {
+  vocabulary = parse("bava = elder cousin\ncousin = mother's younger brother's son")
+  [meaning] = vocabulary.meanings(["wife", "bava"]) else panic("expected one meaning")
+  expect meaning.text == "wife's elder (mother's younger brother's son)"
+  expect meaning.seniorities.map(pair => (pair.elder, pair.younger)) == [(2, 3), (4, 1)]
+}
+
+test "a rank among other people is no seniority" {
+  word = each("elder son", "younger wife", "eldest brother", "youngest daughter")
+  meaning = basic().meanings([word])[0]
+  expect meaning.seniorities.is_empty() and meaning.rankings == [word]
+}
