@@ -40,6 +40,11 @@ fn Family.eldest_first(self, people: [Int]) -> List<Int> {
   @birth_order(people) catch _ { panic("`link` refuses a loop of births") }
 }
 
+// Returns true if nothing links this person to anyone.
+pub fn Family.is_alone(self, id: Int) -> Bool {
+  @node(id).parents is none and @node(id).spouses.is_empty()
+}
+
 // That one person was born before another, as a line of the list says.
 pub data KnownSeniority { elder: Int, younger: Int, line: Int }
 

@@ -33,6 +33,7 @@ test "people who share a name get a record each" with scenarios {
         0 TRLR
 
         """,
+      stderr: "Linked to nobody:\n  line 1: Ravi\n  line 2: Ravi\n",
     }
   })
 }
@@ -109,6 +110,11 @@ test "contradictions and ambiguities are reported, and the tree is still written
           line 6: Padma is Sita's sister
             may be Sita's sister (the Sita of line 2)
             may be Sita's sister (the Sita of line 3)
+        Linked to nobody:
+          line 3: Sita
+          line 4: Venkat
+          line 5: Anil
+          line 6: Padma
 
         """,
     }

@@ -22,6 +22,8 @@ pub fn write(listing: Listing, resolution: Resolution) -> Report {
   lines = section("Contradictions, left out of the tree:", contradictions)
     + section("Ambiguous, so not linked:", ambiguities)
     + section("Seniority that the tree has no field for:", seniority_lines(listing, resolution))
+    + section("Kept apart, since nothing says that they're one person:", double_lines(resolution))
+    + section("Linked to nobody:", loner_lines(listing, resolution))
     + section("Settled by the other entries:", settled)
   Report { lines, is_complete: contradictions.is_empty() and ambiguities.is_empty() }
 }
@@ -47,6 +49,24 @@ fn seniority_lines(listing: Listing, resolution: Resolution) -> List<Text> {
   }
 
   found.sorted_by(item => item.0).map(((line, text)) => "line {line}: {text}")
+}
+
+fn double_lines(resolution: Resolution) -> List<Text> {
+  known = resolution.family
+  resolution.doubles.map(double => {
+    others = double.others.map(other => known.label(other)).join(" or ")
+    "{known.label(double.placeholder)} may be {others}"
+  })
+}
+
+// This also shows up a line whose description was taken for part of a name.
+fn loner_lines(listing: Listing, resolution: Resolution) -> List<Text> {
+  var lines = List<Text>()
+  for id, entry in listing.entries {
+    if resolution.family.is_alone(id) { lines.push("line {entry.line.number}: {entry.title()}") }
+  }
+
+  lines
 }
 
 fn section(title: Str, items: [Text]) -> List<Text> {

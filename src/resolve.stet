@@ -1,5 +1,5 @@
 // Decides what to do with each description: link it, or leave it out and say why.
-import ./family { Conflict, Family }
+import ./family { Conflict, Family, PossibleDouble }
 import ./kinship { Sex }
 import ./listing { Description, Entry, Listing, Reading }
 
@@ -12,7 +12,7 @@ pub type Outcome =
   | contradicted(conflicts: List<Conflict?>)
 
 // There's an outcome for each of the listing's descriptions.
-pub data Resolution { family: Family, outcomes: List<Outcome> }
+pub data Resolution { family: Family, outcomes: List<Outcome>, doubles: List<PossibleDouble> }
 
 type Resolver {
   entries: [Entry],
@@ -49,7 +49,8 @@ pub fn resolve(listing: Listing) -> Resolution {
   while resolver.sweep(order) or resolver.sweep_in_pairs(order) {}
 
   outcomes = resolver.outcomes.map(outcome => outcome else panic("a sweep looked at each one"))
-  Resolution { family: take resolver.family, outcomes }
+  doubles = resolver.family.possible_doubles()
+  Resolution { family: take resolver.family, outcomes, doubles }
 }
 
 fn Resolver.is_open(self, at: Int) -> Bool { @outcomes[at] is none | some(:ambiguous(_)) }

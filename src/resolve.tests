@@ -49,6 +49,8 @@ test "a word whose meanings are all ruled out is a contradiction" {
       line 3: Murthy is Ravi's thatha
         not Ravi's father's father: the father of Ravi's father (unnamed, line 5) would be both Rao (line 2) and Murthy (line 3)
         not Ravi's mother's father: the father of Ravi's mother (unnamed, line 5) would be both Sastry (line 4) and Murthy (line 3)
+    Linked to nobody:
+      line 3: Murthy
     Settled by the other entries:
       line 2: Rao is Anil's thatha: Anil's father's father
     """
@@ -122,6 +124,9 @@ test "of two ambiguous descriptions that can't both be true, the later is left o
       line 1: Ravi is Rao's thatha
         may be Rao's father's father
         may be Rao's mother's father
+    Linked to nobody:
+      line 1: Ravi
+      line 2: Rao
     """
 }
 

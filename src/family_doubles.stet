@@ -1,0 +1,46 @@
+// Finds placeholders who may be someone else in the tree, though the facts don't require it.
+part of family
+
+pub data PossibleDouble { placeholder: Int, others: List<Int> }
+
+// Only an unnamed sibling, child or further spouse can be a double of someone nearby, since a
+// second father or mother would have been joined. Each pair is given once.
+pub fn Family.possible_doubles(edit self) -> List<PossibleDouble> {
+  var doubles = List<PossibleDouble>()
+  for placeholder in @everyone() {
+    if @is_listed(placeholder) { continue }
+    var others = List<Int>()
+    for other in @earlier_peers(placeholder) {
+      if @could_be_one(placeholder, other) { others.push(other) }
+    }
+
+    if not others.is_empty() { doubles.push(PossibleDouble { placeholder, others }) }
+  }
+
+  doubles
+}
+
+// Returns those who share a parent or a spouse with this person, and were mentioned before them.
+fn Family.earlier_peers(self, id: Int) -> List<Int> {
+  var peers = @node(id).spouses.flat_map(spouse => @node(spouse).spouses)
+  if @parents(id) is some(parents) {
+    peers.extend(@node(parents.husband).children)
+    peers.extend(@node(parents.wife).children)
+  }
+
+  Set.of(peers.map(peer => @root(peer)))
+    .keys()
+    .filter(peer => @node(peer).is_mentioned and @node(peer).first < @node(id).first)
+}
+
+fn Family.could_be_one(edit self, a: Int, b: Int) -> Bool {
+  start = @checkpoint()
+  @join_all([Join { a, b, of: a, role: :oneself }]) catch _ {
+    @roll_back(start)
+    return false
+  }
+
+  is_possible = @impossibility(@changed_since(start)) is none
+  @roll_back(start)
+  is_possible
+}
