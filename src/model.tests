@@ -1,0 +1,184 @@
+// A slow and obvious model of a family, which uses none of the program's code. People are numbers,
+// with the listed ones first.
+
+pub data Person { is_male: Bool?, is_remarried: Bool }
+
+// That the subject is the anchor's relative, by basic words. A word for a child begins with "his"
+// or "her", for the parent's sex.
+pub data Statement { subject: Int, anchor: Int, words: List<Text> }
+
+pub data World {
+  listed: List<Person>,
+  labels: List<Int>,                   // Two numbers are one person if they have the same label.
+  births: List<(Int, Int, Int)> = [],  // The child, the father and the mother.
+  marriages: List<(Int, Int)> = [],    // The husband and the wife.
+  sexes: List<(Int, Bool)> = [],       // True for a man.
+  siblings: List<(Int, Int)> = [],
+  ages: List<(Int, Int)> = [],  // The elder and the younger.
+}
+
+pub fn World.new(listed: [Person], statements: [Statement]) -> World {
+  var world = World { listed, labels: List.filled_by(listed.size, id => id) }
+  for id, person in listed {
+    if person.is_male is some(is_male) { world.sexes.push((id, is_male)) }
+  }
+
+  for statement in statements {
+    var at = statement.anchor
+    for word in statement.words { at = world.relative(at, word) }
+    _ = world.make_one(at, statement.subject)
+  }
+
+  while world.join_some() {}
+  world
+}
+
+fn World.someone(edit self) -> Int {
+  @labels.push(@labels.size)
+  @labels.size - 1
+}
+
+fn World.wed(edit self, husband: Int, wife: Int) {
+  @marriages.push((husband, wife))
+  @sexes.extend([(husband, true), (wife, false)])
+}
+
+fn World.relative(edit self, of: Int, word: Str) -> Int {
+  relative = @someone()
+  father = @someone()
+  mother = @someone()
+  @wed(father, mother)
+  (prefix, noun) = word.cut(' ')
+  match noun else prefix {
+    "father" | "mother" => {
+      @births.push((of, father, mother))
+      return if word == "father" { father } else { mother }
+    }
+    "husband" => @wed(relative, of)
+    "wife" => @wed(of, relative)
+    "brother" | "sister" => {
+      @births.extend([(of, father, mother), (relative, father, mother)])
+      @siblings.push((of, relative))
+      @sexes.push((relative, word.ends_with("brother")))
+      if prefix == "elder" { @ages.push((relative, of)) }
+      if prefix == "younger" { @ages.push((of, relative)) }
+    }
+    "son" | "daughter" => {
+      @births.push((relative, father, mother))
+      @sexes.push((relative, word.ends_with("son")))
+      _ = @make_one(of, if prefix == "his" { father } else { mother })
+    }
+    else => panic("the model doesn't know {word}")
+  }
+
+  relative
+}
+
+pub fn World.same(self, a: Int, b: Int) -> Bool { @labels[a] == @labels[b] }
+
+fn World.make_one(edit self, a: Int, b: Int) -> Bool {
+  (kept, dropped) = (@labels[a], @labels[b])
+  @labels = @labels.map(label => if label == dropped { kept } else { label })
+  kept != dropped
+}
+
+fn World.marries_once(self, id: Int) -> Bool {
+  for at, person in @listed {
+    if @same(at, id) { return not person.is_remarried }
+  }
+
+  not @listed.any(person => person.is_remarried)
+}
+
+fn World.join_some(edit self) -> Bool {
+  var joins = List<(Int, Int)>()
+  for a in @births {
+    for b in @births {
+      if @same(a.0, b.0) { joins.extend([(a.1, b.1), (a.2, b.2)]) }
+    }
+  }
+
+  for a in @marriages {
+    for b in @marriages {
+      if @same(a.0, b.0) and @marries_once(a.0) { joins.push((a.1, b.1)) }
+      if @same(a.1, b.1) and @marries_once(a.1) { joins.push((a.0, b.0)) }
+    }
+  }
+
+  (a, b) = joins.first_where(pair => not @same(pair.0, pair.1)) else return false
+  @make_one(a, b)
+}
+
+// Returns the labels of a person's "father", "mother" or "spouse".
+pub fn World.kin(self, of: Int, word: Str) -> List<Int> {
+  ids: List<Int> = match word {
+    "father" => @births.filter(birth => @same(birth.0, of)).map(birth => birth.1)
+    "mother" => @births.filter(birth => @same(birth.0, of)).map(birth => birth.2)
+    else => @marriages.filter(pair => @same(pair.0, of)).map(pair => pair.1)
+      + @marriages.filter(pair => @same(pair.1, of)).map(pair => pair.0)
+  }
+
+  ids.map(id => @labels[id])
+}
+
+pub fn World.is_possible(self) -> Bool {
+  Set.of(@labels[..@listed.size]).size == @listed.size
+    and not @siblings.any(pair => @same(pair.0, pair.1))
+    and not @sexes.any(a => @sexes.any(b => @same(a.0, b.0) and a.1 != b.1))
+    and not @marriages.any(pair => @are_close_kin(pair.0, pair.1))
+    and not @has_loop()
+}
+
+// Returns true if one is the other's parent, or they share a parent.
+fn World.are_close_kin(self, a: Int, b: Int) -> Bool {
+  ours = [@labels[a]] + @kin(a, "father") + @kin(a, "mother")
+  ours.any(label => {
+    label == @labels[b] or @kin(b, "father").has(label) or @kin(b, "mother").has(label)
+  })
+}
+
+// Sets aside those whom nobody was born before, until only loops are left.
+pub fn World.has_loop(self) -> Bool {
+  var earlier = @ages + @births.flat_map(birth => [(birth.1, birth.0), (birth.2, birth.0)])
+  loop {
+    left = earlier.filter(pair => earlier.any(other => @same(other.1, pair.0)))
+    if left.size == earlier.size { return not left.is_empty() }
+    earlier = left
+  }
+}
+
+// Returns true if one statement of each choice can be true, along with those that are given.
+pub fn is_possible(listed: [Person], given: [Statement], choices: [List<Statement>]) -> Bool {
+  if not World(listed, given).is_possible() { return false }
+  choice = choices.first() else return true
+  choice.any(statement => is_possible(listed, given + [statement], choices[1..]))
+}
+
+// Reads a GEDCOM file's people, in order, and its marriages. A missing partner becomes someone new.
+pub fn read_gedcom(text: Str) -> World {
+  records = text.split_text("\n0 ")
+  var world = World { listed: [], labels: [] }
+  for record in records.filter(record => record.contains("@ INDI\n")) {
+    expect record.starts_with("@I{world.labels.size + 1}@ ")
+    id = world.someone()
+    if not record.contains("1 SEX U") { world.sexes.push((id, record.contains("1 SEX M"))) }
+  }
+
+  for record in records.filter(record => record.contains("@ FAM\n")) {
+    husband = pointers(record, "HUSB").first() else world.someone()
+    wife = pointers(record, "WIFE").first() else world.someone()
+    world.wed(husband, wife)
+    children = pointers(record, "CHIL")
+    for child in children { world.births.push((child, husband, wife)) }
+    for at in 1..children.size { world.ages.push((children[at - 1], children[at])) }
+  }
+
+  world
+}
+
+fn pointers(record: Str, tag: Str) -> List<Int> {
+  record.lines().filter_map(line => {
+    number = try (try line.strip_prefix("1 {tag} @I")).strip_suffix("@")
+    (try number.to_int()) - 1
+  })
+}
