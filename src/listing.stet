@@ -28,14 +28,13 @@ pub data Reading { anchor: Int, meaning: Meaning }
 // Says how the subject, which is an entry's position, is related to someone else.
 pub data Description { subject: Int, text: Text, readings: List<Reading> }
 
-pub fn Description.anchors(self) -> List<Int> {
-  Set.of(@readings.map(reading => reading.anchor)).keys()
+// Returns the entry that all of these readings start from, or none if they start from namesakes.
+pub fn sole_anchor(readings: [Reading]) -> Int? {
+  anchor = readings[0].anchor
+  if readings.all(reading => reading.anchor == anchor) { anchor } else { none }
 }
 
-// Returns false if the description starts from a name that several people share.
-pub fn Description.has_one_anchor(self) -> Bool {
-  @readings.all(reading => reading.anchor == @readings[0].anchor)
-}
+pub fn Description.has_one_anchor(self) -> Bool { sole_anchor(@readings) is not none }
 
 // Returns true if the readings differ at most in whether a parent is a man or a woman.
 pub fn Description.has_one_meaning(self) -> Bool {

@@ -1,7 +1,7 @@
 // Decides what to do with each description: link it, or leave it out and say why.
 import ./family { Conflict, Family, PossibleDouble }
 import ./kinship { Sex }
-import ./listing { Description, Entry, Listing, Reading }
+import ./listing { Description, Listing, Reading, sole_anchor }
 
 // What became of a description. The lists have an item for each reading, which says what rules it
 // out, if anything does.
@@ -15,15 +15,26 @@ pub type Outcome =
 pub data Resolution { family: Family, outcomes: List<Outcome>, doubles: List<PossibleDouble> }
 
 type Resolver {
-  entries: [Entry],
   descriptions: [Description],
   family: Family,
   outcomes: List<Outcome?>,  // This is none for a description that hasn't been looked at.
 }
 
+// Open descriptions, by the person whom each describes, and by the one whom it surely starts from.
+data Rivals { describing: Map<Int, List<Int>> = Map(), naming: Map<Int, List<Int>> = Map() }
+
+// Returns those that a reading is most likely to clash with.
+fn Rivals.of(self, subject: Int, reading: Reading) -> List<Int> {
+  var found = List<Int>()
+  for group in [@describing.get(subject), @naming.get(subject), @describing.get(reading.anchor)] {
+    if group is some(positions) { found.extend(positions) }
+  }
+
+  found
+}
+
 fn Resolver.new(listing: Listing) -> Resolver {
   Resolver {
-    entries: listing.entries,
     descriptions: listing.descriptions,
     family: Family.new(listing.entries),
     outcomes: List.filled_by(listing.descriptions.size, _ => none),
@@ -61,7 +72,7 @@ fn Resolver.sweep(edit self, order: [Int]) -> Bool {
   var has_changed = false
   for at in order {
     if not @is_open(at) { continue }
-    if @decide(at, []) { has_changed = true }
+    if @decide(at, Rivals {}) { has_changed = true }
   }
 
   has_changed
@@ -72,20 +83,19 @@ fn Resolver.sweep(edit self, order: [Int]) -> Bool {
 // someone whom the other names or describes.
 fn Resolver.sweep_in_pairs(edit self, order: [Int]) -> Bool {
   open = order.filter(at => @is_open(at))
-  var describing = List.filled(@entries.size, List<Int>()), naming = copy describing
+  var rivals = Rivals {}
   for at in open {
-    describing[@descriptions[at].subject].push(at)
-    for anchor in @descriptions[at].anchors() { naming[anchor].push(at) }
+    description = @descriptions[at]
+    rivals.describing.get_or_insert(description.subject, []).push(at)
+    if @outcomes[at] is some(:ambiguous(conflicts))
+        and sole_anchor(possible_readings(description, conflicts)) is some(anchor) {
+      rivals.naming.get_or_insert(anchor, []).push(at)
+    }
   }
 
   // Going backward leaves out the later of two descriptions that can't both be true.
   var has_changed = false
   for at in reverse open {
-    description = @descriptions[at]
-    related = describing[description.subject]
-      + naming[description.subject]
-      + description.anchors().flat_map(anchor => describing[anchor])
-    rivals = related.filter(other => other != at and @is_open(other))
     if @decide(at, rivals) or not @is_open(at) { has_changed = true }
   }
 
@@ -93,31 +103,31 @@ fn Resolver.sweep_in_pairs(edit self, order: [Int]) -> Bool {
 }
 
 // Returns true if the family changed.
-fn Resolver.decide(edit self, at: Int, rivals: [Int]) -> Bool {
+fn Resolver.decide(edit self, at: Int, rivals: Rivals) -> Bool {
   outcome = @weigh(at, rivals)
   has_changed = apply(edit @family, @descriptions[at], outcome)
   @outcomes[at] = outcome
   has_changed
 }
 
-fn Resolver.weigh(edit self, at: Int, rivals: [Int]) -> Outcome {
+fn Resolver.weigh(edit self, at: Int, rivals: Rivals) -> Outcome {
   description = @descriptions[at]
   shown =
     description.readings.find_where(reading => @family.already_shows(description.subject, reading))
   if shown is some(reading) { return :already_true(reading) }
 
   var conflicts = List<Conflict?>()
-  for reading in description.readings {
-    conflicts.push(@objection_to(description.subject, reading, rivals))
-  }
+  for reading in description.readings { conflicts.push(@objection_to(at, reading, rivals)) }
 
   judge(conflicts)
 }
 
-fn Resolver.objection_to(edit self, subject: Int, reading: Reading, rivals: [Int]) -> Conflict? {
+fn Resolver.objection_to(edit self, at: Int, reading: Reading, rivals: Rivals) -> Conflict? {
+  subject = @descriptions[at].subject
   if @family.conflict_with(subject, reading) is some(conflict) { return conflict }
-  for at in rivals {
-    rival = @descriptions[at]
+  for other in rivals.of(subject, reading) {
+    if other == at or not @is_open(other) { continue }
+    rival = @descriptions[other]
     if @family.would_exclude(subject, reading, rival) {
       return Conflict { reason: "{@family.label(rival.subject)} couldn't then be {rival.text}" }
     }
@@ -135,15 +145,19 @@ fn apply(edit family: Family, description: Description, outcome: Outcome) -> Boo
       true
     }
     :ambiguous(conflicts) => {
-      var possible = List<Reading>()
-      for at, reading in description.readings {
-        if conflicts[at] is none { possible.push(reading) }
-      }
-
-      learn_sexes(edit family, description.subject, possible)
+      learn_sexes(edit family, description.subject, possible_readings(description, conflicts))
     }
     :already_true(_) | :contradicted(_) => false
   }
+}
+
+fn possible_readings(description: Description, conflicts: [Conflict?]) -> List<Reading> {
+  var possible = List<Reading>()
+  for at, reading in description.readings {
+    if conflicts[at] is none { possible.push(reading) }
+  }
+
+  possible
 }
 
 // An uncle is a man, whichever kind he is. Returns true if that was news.
@@ -153,8 +167,7 @@ fn learn_sexes(edit family: Family, subject: Int, possible: [Reading]) -> Bool {
     has_learned = family.learn_sex(subject, sex)
   }
 
-  anchor = possible[0].anchor
-  if possible.all(reading => reading.anchor == anchor)
+  if sole_anchor(possible) is some(anchor)
       and agreed(possible.map(reading => reading.meaning.steps[0].from)) is some(sex)
       and family.learn_sex(anchor, sex) {
     has_learned = true
