@@ -42,6 +42,8 @@ fn Resolver.new(listing: Listing) -> Resolver {
 }
 
 pub fn resolve(listing: Listing) -> Resolution {
+  claim before Family.link(_, _, _) { last judge returned :linked(_) }
+
   // Plain descriptions go first. They're the ones to keep in a contradiction, and a longer one then
   // finds the people on its way in the tree, and needs no placeholders for them.
   order = List
@@ -138,6 +140,12 @@ fn Resolver.objection_to(edit self, at: Int, reading: Reading, rivals: Rivals) -
 
 // Returns true if the family changed.
 fn apply(edit family: Family, description: Description, outcome: Outcome) -> Bool {
+  claim before Family.link(_, subject, reading) {
+    outcome is :linked(only)
+      and subject == description.subject
+      and description.readings.get(only) == reading
+  }
+
   match outcome {
     :linked(only) => {
       conflict = family.link(description.subject, description.readings[only])
@@ -182,6 +190,14 @@ fn agreed(sexes: [Sex?]) -> Sex? {
 
 // A description is linked only if all of its readings but one are ruled out.
 fn judge(conflicts: [Conflict?]) -> Outcome {
+  claim if result is :linked(only) {
+    0 <= only < conflicts.size
+      and every at, conflict in conflicts { (conflict is none) == (at == only) }
+  }
+
+  claim (result is :linked(_)) == (conflicts.count(conflict => conflict is none) == 1)
+  claim (result is :contradicted(_)) == conflicts.all(conflict => conflict is not none)
+
   first = conflicts.find_where(conflict => conflict is none) else return :contradicted(conflicts)
   if conflicts[first + 1..].any(conflict => conflict is none) { return :ambiguous(conflicts) }
   :linked(first)

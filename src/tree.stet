@@ -15,7 +15,39 @@ pub data Marriage { husband: Int?, wife: Int?, children: List<Int> }
 // What the family's facts say of a person who's in the tree.
 pub data Member { sex: Sex?, label: Text }
 
-pub type Tree { pub readonly people: List<Person>, pub readonly marriages: List<Marriage> }
+pub type Tree {
+  pub readonly people: List<Person>,
+  pub readonly marriages: List<Marriage>,
+  birth_ranks: List<Int>,
+}
+  claim every marriage in @marriages { are_parents_born_first(marriage, @birth_ranks) }
+
+spec fn is_parent(tree: Tree, parent: Int, child: Int) -> Bool {
+  any marriage in tree.marriages {
+    (marriage.husband == parent or marriage.wife == parent) and marriage.children.has(child)
+  }
+}
+
+// Returns true if each of these people is a parent of the next.
+spec fn is_line_of_descent(tree: Tree, line: [Int]) -> Bool {
+  line.size >= 2 and every at in 1..line.size { is_parent(tree, line[at - 1], line[at]) }
+}
+
+pub proof fn nobody_is_their_own_ancestor(tree: Tree, line: [Int]) {
+  require is_line_of_descent(tree, line)
+  claim line[0] != line[line.size - 1]
+
+  ancestors_are_born_first(tree, line)
+}
+
+proof fn ancestors_are_born_first(tree: Tree, line: [Int]) {
+  require is_line_of_descent(tree, line)
+  claim is_born_first(line[0], line[line.size - 1], tree.birth_ranks)
+
+  prove is_parent(tree, line[line.size - 2], line[line.size - 1])
+
+  if line.size > 2 { ancestors_are_born_first(tree, line[..line.size - 1]) }
+}
 
 // The members are the listed people, in order, and then the connecting relatives. `birth_ranks`
 // shows that there's no loop of ancestors, by giving each member a higher number than their
@@ -24,10 +56,17 @@ pub fn Tree.new(
   entries: [Entry],
   members: [Member],
   take marriages: List<Marriage>,
-  birth_ranks: [Int],
+  take birth_ranks: List<Int>,
 ) -> Tree {
   require entries.size <= members.size
   require marriages.all(marriage => are_parents_born_first(marriage, birth_ranks))
+
+  // Each entry has a record with its name, and no other record is for that entry.
+  claim result.people.size == members.size
+  claim every at, entry in entries { result.people[at].name == entry.name }
+  claim every at, person in result.people {
+    person.entry == if at < entries.size { some(at) } else { none }
+  }
 
   people = List.filled_by(members.size, at => {
     member = members[at]
@@ -39,7 +78,7 @@ pub fn Tree.new(
     }
   })
 
-  Tree { people, marriages }
+  Tree { people, marriages, birth_ranks }
 }
 
 fn are_parents_born_first(marriage: Marriage, birth_ranks: [Int]) -> Bool {
