@@ -62,6 +62,9 @@ pub fn parse(text: Str, vocabulary: Vocabulary) -> Listing {
     entries.push(entry)
   }
 
+  // Someone whose line was refused would otherwise be reported missing wherever they're named.
+  source.fail_if_any(mistakes)
+
   // A description may name someone who comes later, so these wait until everyone is known.
   directory = directory_of(entries)
   var descriptions = List<Description>()

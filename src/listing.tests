@@ -49,18 +49,21 @@ test "a description needs a listed name and known words" {
     Ravi: Ravi's uncle
     Sita: Rvai's wife
     Anil: son of Ravi; Ravi's
-    Ravi's father: Suresh
     """
   expect mistakes_in(list) == [
     "1: \"uncle\" isn't a kinship word that has been defined",
     "2: nobody called \"Rvai\" has a line in the list",
     "3: expected a description like \"Ravi's father\", not \"son of Ravi\"",
     "3: expected a description like \"Ravi's father\", not \"Ravi's\"",
-    "4: the name goes before the colon, and the description after it",
   ]
 }
 
 test "a message names someone by their name and tag, or else by their first description" {
   entries = parse("A\nA [b] (m)\n(f): A's wife; A's son's mother\n(m)", vocabulary.basic()).entries
   expect entries.map(entry => entry.title()) == ["A", "A [b]", "A's wife", "someone"]
+}
+
+test "a bad line isn't reported again by the descriptions that name its person" {
+  expect mistakes_in("Ravi's father: Suresh\nSita: Suresh's wife")
+    == ["1: the name goes before the colon, and the description after it"]
 }

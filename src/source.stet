@@ -4,7 +4,7 @@ import unicode
 pub data Line { number: Int, text: Text }
 pub data Mistake { line: Int, message: Text }
 
-// Every mistake in one file, so that they can all be mended at once.
+// The mistakes in one file, so that they can be mended together.
 pub data Mistakes { all: List<Mistake> }
 
 // What's wrong with a line, from code that doesn't know which line it's reading.
