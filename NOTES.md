@@ -14,3 +14,20 @@
 5. The tree says nothing that our list doesn't: unnamed relatives are joined when the facts require it, and only then.
 6. Nothing that we wrote is dropped silently: each description is true in the tree, or is in the report.
 7. Our list and our definitions are never overwritten.
+
+## Other rules
+- A brother or sister has the same two parents. A half-brother is a "father's son" or a "mother's son".
+- If anyone is marked `(remarried)`, no unnamed relative is assumed to have married only once, since they might be that person. Someone who has remarried needs a line of their own.
+- Of two descriptions that can't both be true, the plainer is kept: one meaning before several, then fewer steps, then the earlier line. One that still lacks a parent's sex waits its turn. The person of a description that's left out is still in the tree.
+- A meaning is ruled out only if it's impossible, and not because it's unlikely. Two brothers may marry two sisters.
+- A meaning is weighed against all that's linked, and against one other ambiguous description at a time: one of the same person, one that starts from that person, or one of the person it starts from. What only a larger combination would settle is reported as ambiguous.
+- If the tree already makes one of a description's meanings true, it adds no link and counts as settled.
+- An ambiguous description still gives a person the sex that all its remaining meanings agree on. That sex, and any meaning that it helped to rule out, stands even if the description is later found contradictory.
+- A parent whom no description passes through is left out of the tree, unless brothers and sisters would otherwise have no parent.
+- Names, tags and words are compared without regard to case or extra spaces. A shared name in someone's own description stands for its other owners.
+- A basic word can't be redefined, and a word can't be defined twice or in terms of itself.
+- An unknown word or name is a mistake in the file, and stops the run.
+- Each person's record has a note with their line of the list, or the path to them if they're a connecting relative. Someone with no name is called "Unknown". Tags aren't part of the name.
+- A `/` in a name is written as the look-alike U+2215, since GEDCOM would take it for the start of a surname.
+- Children whose seniority isn't known are in no meaningful order.
+- There's no limit on size. A description has a meaning for every choice along it, so a long chain of ambiguous words is slow, and has a long report.

@@ -1,3 +1,68 @@
 # kintree
 
-Turns a list of relatives into a GEDCOM file, for a family tree program to import.
+Turns a list of relatives, with entries such as "Ravi's father's elder brother", into a GEDCOM file that a family tree program can import. It adds unnamed relatives to connect people, joins them when the facts require it, and reports what it couldn't decide or store.
+
+Build it with `stet build`, and try it on the example:
+
+    tmp/main example/family.txt --terms example/terms.txt --out tmp/family.ged
+
+Without `--out`, the tree goes to standard output. The report goes to standard error.
+
+| Exit code | Meaning |
+|-|-|
+| 0 | The tree was written, and every description is in it. |
+| 1 | The tree was written, without the ambiguous or contradictory descriptions in the report. |
+| 2 | A file couldn't be read, or has mistakes, which are listed by line. Nothing was written. |
+| 3 | The tree couldn't be written. |
+
+## The list
+Each line is one person: a name, a colon, and any number of descriptions with `;` between them. Both files are UTF-8, in any script, and a line that starts with `#` is a comment.
+
+    Ravi (m)
+    Venkat: Ravi's father's elder brother
+    Lakshmi [Guntur]: Venkat's wife
+    Lakshmi [Warangal]: Ravi's mother
+    Anil: Lakshmi [Guntur]'s son; Rao's son's son
+    Rao (m, remarried)
+    Ravi's mother's sister
+
+- A description starts from someone who has a line, anywhere in the list.
+- `(m)` or `(f)` is needed only where no kinship word gives a parent's sex.
+- Everyone is taken to have married once, so a father's wife is the mother. Mark anyone else `(remarried)`.
+- A `[tag]` tells apart people who share a name. Without it, the name is as ambiguous as a word with two meanings.
+- A description by itself lists someone whose name you don't know.
+
+## Your kinship words
+Each line defines a word, with `,` between its spellings and `|` between its meanings.
+
+    nanna = father
+    babai, chinnanna = nanna's younger brother | mother's younger sister's husband
+    menalludu = man's sister's son | woman's brother's son
+
+The basic words are father, mother, parent, husband, wife, spouse, brother, sister, sibling, son, daughter and child. A meaning that starts with `man's` or `woman's` depends on whose relative it is. `elder` (or `older`) and `younger` go before a sibling, or your own word for a cousin, and compare them with the person they're counted from. A rank, as in "eldest son" or "younger wife", is accepted and reported, but isn't used.
+
+## The report
+| Section | What to do |
+|-|-|
+| Contradictions | Mend the description, or the lines that the reason names. |
+| Ambiguous | Write the meaning that you intend, or add the fact that's missing. |
+| Seniority that the tree has no field for | Add dates of birth in your tree program. Children are written eldest first where that's known, but a program may not keep the order. |
+| Kept apart | If the unnamed relative is one of those people, describe the line through that person's name. |
+| Linked to nobody | Give them a description, if they should have one. |
+| Settled by the other entries | Check that it's the meaning you intended. |
+
+NOTES.md has what the program assumes about families, and its finer rules.
+
+## What's proved, checked and tested
+**Proved**
+- A description is linked only after its meanings have been judged, only when exactly one isn't ruled out, and with that one. Finding what rules a meaning out is only tested.
+- The tree has exactly one person record for each line of the list, under that line's name. Reading the list and writing the records as GEDCOM text are only tested.
+
+**Checked on every run, before anything is written**
+- Nobody is their own ancestor. It's proved that no tree which passes this check has such a loop.
+- No two listed people have been joined, whatever their names.
+
+**Only tested**
+- Placeholders are joined just when the facts require it, contradictions are real ones, and children are in order of seniority. These are compared with a separate, plain model on random lists, and a tree of 16,000 listed people is checked against the made-up family that they came from. That list takes about a second, and one of 400,000 takes about 40 seconds and 1 GB.
+- The wording of the report, and that the input files are never overwritten.
+- The GEDCOM is read back by the tests' own readers. It hasn't been tried in a real family tree program.

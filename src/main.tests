@@ -162,3 +162,37 @@ test "whatever fails, the file holds the old tree or the new one" with scenarios
     check_all_or_nothing("list -o tree")
   })
 }
+
+const example_list: [u8] = embed "../example/family.txt"
+const example_terms: [u8] = embed "../example/terms.txt"
+
+test "the example in README.md" with scenarios {
+  with_list("", () => {
+    write_file("list", example_list)
+    write_file("terms", example_terms)
+    expect run_command("list --terms terms --out tree") == CommandResult {
+      exit_code: 1,
+      stderr: """
+        Contradictions, left out of the tree:
+          line 11: Padma is Suresh's amma's amma
+            not Suresh's mother's mother: Suresh's mother (unnamed, line 5) would be their own ancestor
+        Ambiguous, so not linked:
+          line 10: Prasad is Ravi's mama
+            may be Ravi's mother's brother
+            may be Ravi's father's sister's husband
+            may be Ravi's wife's father
+            not Ravi's husband's father: Ravi (line 2) would be both a man and a woman
+        Seniority that the tree has no field for:
+          line 5: Venkat (line 5) is older than Suresh (line 3): kept only as the order of the children
+          line 7: "eldest son" doesn't say who is compared, so its rank is not kept
+        Linked to nobody:
+          line 10: Prasad
+        Settled by the other entries:
+          line 9: Sastry is Ravi's thatha: Ravi's mother's father
+
+        """,
+    }
+
+    expect read_file("tree") is some(tree) and tree.count(" INDI") == 10
+  })
+}
