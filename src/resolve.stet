@@ -106,6 +106,11 @@ fn Resolver.sweep_in_pairs(edit self, order: [Int]) -> Bool {
 
 // Returns true if the family changed.
 fn Resolver.decide(edit self, at: Int, rivals: Rivals) -> Bool {
+  claim before apply(_, description, outcome) {
+    description == old @descriptions[at]
+      and (outcome is not :linked(_) or (last judge returned judged and judged == outcome))
+  }
+
   outcome = @weigh(at, rivals)
   has_changed = apply(edit @family, @descriptions[at], outcome)
   @outcomes[at] = outcome
@@ -113,6 +118,8 @@ fn Resolver.decide(edit self, at: Int, rivals: Rivals) -> Bool {
 }
 
 fn Resolver.weigh(edit self, at: Int, rivals: Rivals) -> Outcome {
+  claim before judge(weighed) { weighed.size == old @descriptions[at].readings.size }
+
   description = @descriptions[at]
   shown =
     description.readings.find_where(reading => @family.already_shows(description.subject, reading))
