@@ -161,3 +161,44 @@ test "seniority that's lost, or is only an order, is reported" {
       line 3: "eldest son" doesn't say who is compared, so its rank is not kept
     """
 }
+
+test "a remarried man gives no unnamed woman a second marriage" {
+  list = """
+    Ravi (m)
+    Lakshmi: Ravi's father's wife
+    Suresh: Ravi's mother's husband
+    Rao (m, remarried)
+    """
+  expect marriages_of(list) == ["Suresh+Lakshmi>Ravi"] and tree_of(list).people.size == 4
+  expect report_of(list) == "Linked to nobody:\n  line 4: Rao"
+}
+
+test "a remarried woman gives no unnamed man a second marriage" {
+  expect marriages_of("Ravi (m)\nLakshmi: Ravi's father's wife\nGita (f, remarried)")
+    == ["?+Lakshmi>Ravi"]
+}
+
+test "an unnamed relative may have remarried if someone of their sex has" {
+  list = "Ravi (m)\nLakshmi: Ravi's father's wife\nRao (m, remarried)"
+  expect marriages_of(list) == ["?+>Ravi", "?+Lakshmi>"]
+  expect report_of(list).contains("may be Lakshmi (line 2)")
+}
+
+test "a bare (remarried) counts for both sexes, even if a kinship word gives one" {
+  list = "Ravi (m)\nSuresh: Ravi's mother's husband\nKiran (remarried)"
+  expect marriages_of(list) == ["+?>Ravi", "Suresh+?>"]
+  expect report_of(list).contains("may be Suresh (line 2)")
+  expect marriages_of("{list}: Ravi's uncle") == ["+?>Ravi", "Suresh+?>"]
+  expect marriages_of("{list}: Ravi's son") == ["+?>Ravi", "Ravi+>Kiran", "Suresh+?>"]
+}
+
+test "an unnamed woman's second husband is a contradiction if only men have remarried" {
+  list = "Ravi\nSuresh: Ravi's mother's husband\nRao (m, remarried): Ravi's mother's husband"
+  expect report_of(list) == """
+    Contradictions, left out of the tree:
+      line 3: Rao is Ravi's mother's husband
+        but Ravi's mother (unnamed, line 2), who isn't marked as remarried, would be married to both Suresh (line 2) and Rao (line 3)
+    Linked to nobody:
+      line 3: Rao
+    """
+}
