@@ -17,6 +17,9 @@ const words: List<Text> = [
   "younger sister", "son", "daughter", "thatha", "babai", "vadina",
 ]
 
+// Long chains of these often lead to one person's spouse by two ways.
+const marriage_words: List<Text> = ["father", "mother", "spouse", "spouse", "son", "sister"]
+
 // The model's own account of each word, with | between meanings and a comma between steps.
 table in_model(word: Str) -> Text {
   "parent"   => "father|mother"
@@ -32,25 +35,17 @@ table in_model(word: Str) -> Text {
 // `choices` has the ways to read each description.
 data Sample { text: Text, people: List<Person>, choices: List<List<Statement>> }
 
-fn sample(seed: u32) -> Sample {
+fn sample(seed: u32, pool: [Text] = words, max_chain: Int = 2) -> Sample {
   var rng = random.new(seed)
   count = 2 + rng.below(4)
   names = List.filled_by(count, id => if rng.below(6) == 0 { "Twin" } else { "P{id}" })
   var made = Sample { text: "", people: [], choices: [] }
   for subject, name in names {
     is_male: Bool? = if rng.below(3) == 0 { rng.below(2) == 0 } else { none }
-    person = Person { is_male, is_remarried: rng.below(10) == 0 }
-    var marks = List<Text>()
-    if is_male is some(male) {
-      marks.push(if male { "m" } else { "f" })
-    }
-
-    if person.is_remarried { marks.push("remarried") }
-    made.people.push(person)
-    made.text.add("{name} ({marks.join(",")}):")
+    made.start_line(name, Person { is_male, is_remarried: rng.below(10) == 0 })
     for _ in 0..rng.below(3) {
       other = (subject + 1 + rng.below(count - 1)) % count
-      chain = List.filled_by(1 + rng.below(2), _ => copy words[rng.below(words.size)])
+      chain = List.filled_by(1 + rng.below(max_chain), _ => copy pool[rng.below(pool.size)])
       made.text.add(" {names[other]}'s {chain.join("'s ")};")
       anchors =
         List.filled_by(count, id => id).filter(id => id != subject and names[id] == names[other])
@@ -61,6 +56,17 @@ fn sample(seed: u32) -> Sample {
   }
 
   made
+}
+
+fn Sample.start_line(edit self, name: Str, person: Person) {
+  var marks = List<Text>()
+  if person.is_male is some(male) {
+    marks.push(if male { "m" } else { "f" })
+  }
+
+  if person.is_remarried { marks.push("remarried") }
+  @people.push(person)
+  @text.add("{name} ({marks.join(",")}):")
 }
 
 fn statements(subject: Int, anchors: [Int], chain: [Text]) -> List<Statement> {
@@ -136,11 +142,7 @@ fn compare(made: Sample) -> List<Outcome> {
     }
   }
 
-  sexed = List.filled_by(made.people.size, id => {
-    is_male = written.sexes.first_where(sex => sex.0 == id).map(sex => sex.1)
-    Person { ..made.people[id], is_male }
-  })
-
+  sexes = written.sexes.filter(sex => sex.0 < made.people.size)
   for at, outcome in resolution.outcomes {
     choice = made.choices[at]
     match outcome {
@@ -149,7 +151,9 @@ fn compare(made: Sample) -> List<Outcome> {
         rest = made.choices[..at] + made.choices[at + 1..]
         expect not model.is_possible(made.people, [], [others] + rest)
       }
-      :ambiguous(_) => expect choice.count(one => World(sexed, kept + [one]).is_possible()) > 1
+      :ambiguous(_) => {
+        expect choice.count(one => World(made.people, kept + [one], sexes).is_possible()) > 1
+      }
       :contradicted(_) => expect not model.is_possible(made.people, [], made.choices)
       :already_true(_) => {}
     }
@@ -159,6 +163,15 @@ fn compare(made: Sample) -> List<Outcome> {
 }
 
 test "the tree and each decision agree with the model" (seed: u32) { _ = compare(sample(seed)) }
+
+test "unnamed relatives marry as often as the model allows, whoever has remarried" (
+  seed: u32,
+  is_male: Bool?,
+) {
+  var made = sample(seed, marriage_words, max_chain: 3)
+  made.start_line("Remarried", Person { is_male, is_remarried: true })
+  _ = compare(made)
+}
 
 test "the samples reach every kind of decision" {
   set_time_limit(120s)

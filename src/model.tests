@@ -1,6 +1,7 @@
 // A slow and obvious model of a family, which uses none of the program's code. People are numbers,
 // with the listed ones first.
 
+// The marks on a listed person's line.
 pub data Person { is_male: Bool?, is_remarried: Bool }
 
 // That the subject is the anchor's relative, by basic words. A word for a child begins with "his"
@@ -17,8 +18,9 @@ pub data World {
   ages: List<(Int, Int)> = [],  // The elder and the younger.
 }
 
-pub fn World.new(listed: [Person], statements: [Statement]) -> World {
-  var world = World { listed, labels: List.filled_by(listed.size, id => id) }
+// `sexes` are those that are known in some other way than by a mark.
+pub fn World.new(listed: [Person], statements: [Statement], sexes: [(Int, Bool)] = []) -> World {
+  var world = World { listed, labels: List.filled_by(listed.size, id => id), sexes }
   for id, person in listed {
     if person.is_male is some(is_male) { world.sexes.push((id, is_male)) }
   }
@@ -82,12 +84,12 @@ fn World.make_one(edit self, a: Int, b: Int) -> Bool {
   kept != dropped
 }
 
-fn World.marries_once(self, id: Int) -> Bool {
+fn World.marries_once(self, id: Int, is_male: Bool) -> Bool {
   for at, person in @listed {
     if @same(at, id) { return not person.is_remarried }
   }
 
-  not @listed.any(person => person.is_remarried)
+  @listed.filter(person => person.is_remarried).all(person => person.is_male == some(not is_male))
 }
 
 fn World.join_some(edit self) -> Bool {
@@ -100,8 +102,8 @@ fn World.join_some(edit self) -> Bool {
 
   for a in @marriages {
     for b in @marriages {
-      if @same(a.0, b.0) and @marries_once(a.0) { joins.push((a.1, b.1)) }
-      if @same(a.1, b.1) and @marries_once(a.1) { joins.push((a.0, b.0)) }
+      if @same(a.0, b.0) and @marries_once(a.0, is_male: true) { joins.push((a.1, b.1)) }
+      if @same(a.1, b.1) and @marries_once(a.1, is_male: false) { joins.push((a.0, b.0)) }
     }
   }
 
