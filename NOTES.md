@@ -14,10 +14,11 @@
 5. The tree says nothing that our list doesn't: unnamed relatives are joined when the facts require it, and only then.
 6. Nothing that we wrote is dropped silently: each description is true in the tree, or is in the report.
 7. Our list and our definitions are never overwritten.
+8. An unnamed relative who could be someone marked remarried, going by the marks on that line, is never assumed to have married once.
 
 ## Other rules
 - A brother or sister has the same two parents. A half-brother is a "father's son" or a "mother's son".
-- If anyone is marked `(remarried)`, no unnamed relative is assumed to have married only once, since they might be that person. Someone who has remarried needs a line of their own.
+- Someone who has remarried needs a line of their own.
 - Of two descriptions that can't both be true, the plainer is kept: one meaning before several, then fewer steps, then the earlier line. One that still lacks a parent's sex waits its turn. The person of a description that's left out is still in the tree.
 - A meaning is ruled out only if it's impossible, and not because it's unlikely. Two brothers may marry two sisters.
 - A meaning is weighed against all that's linked, and against one other ambiguous description at a time: one of the same person, one that starts from that person, or one of the person it starts from. What only a larger combination would settle is reported as ambiguous.

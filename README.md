@@ -27,8 +27,9 @@ Each line is one person: a name, a colon, and any number of descriptions with `;
     Ravi's mother's sister
 
 - A description starts from someone who has a line, anywhere in the list.
-- `(m)` or `(f)` is needed only where no kinship word gives a parent's sex.
-- Everyone is taken to have married once, so a father's wife is the mother. Mark anyone else `(remarried)`.
+- Everyone is taken to have married once, so a father's wife is the mother. Mark anyone else `(m, remarried)` or `(f, remarried)`.
+- An unnamed man may have married more than once only if some line is marked `remarried` and isn't marked `f`, and an unnamed woman only if one is marked `remarried` and isn't marked `m`. Every other unnamed relative married once. Only the marks count here, and not a sex that a kinship word gives, so a bare `(remarried)` leaves it open for both sexes, and fewer unnamed relatives are joined.
+- Otherwise, `(m)` or `(f)` is needed only where no kinship word gives a parent's sex.
 - A `[tag]` tells apart people who share a name. Without it, the name is as ambiguous as a word with two meanings.
 - A description by itself lists someone whose name you don't know.
 

@@ -41,7 +41,7 @@ type Role = oneself | father | mother | spouse
 
 pub type Family {
   entries: List<Entry>,
-  has_remarriage: Bool,
+  remarried_marks: Set<Sex?>,  // The sex, if any, that's marked on each remarried person's line.
   nodes: List<Node>,
   undo_log: List<(Int, Node)> = [],
   line: Int = 0,  // The line whose description is being followed.
@@ -54,7 +54,8 @@ pub fn Family.new(entries: [Entry]) -> Family {
     Node { origin: :listed, first: id, is_mentioned: true, sex: entries[id].sex }
   })
 
-  Family { entries, has_remarriage: entries.any(entry => entry.is_remarried), nodes }
+  remarried_marks = Set.of(entries.filter(entry => entry.is_remarried).map(entry => entry.sex))
+  Family { entries, remarried_marks, nodes }
 }
 
 // Records that the reading is true of the subject. If that's impossible, it changes nothing.
@@ -132,9 +133,11 @@ pub fn Family.parents(self, id: Int) -> Couple? {
 
 fn Family.is_listed(self, id: Int) -> Bool { @node(id).first < @entries.size }
 
-// A placeholder may yet turn out to be anyone on the list, including someone who has remarried.
+// A placeholder may yet turn out to be a remarried person who isn't marked as the other sex. Anyone
+// who has a spouse has a known sex.
 fn Family.may_remarry(self, id: Int) -> Bool {
-  if @is_listed(id) { @entries[@node(id).first].is_remarried } else { @has_remarriage }
+  if @is_listed(id) { return @entries[@node(id).first].is_remarried }
+  @remarried_marks.has(none) or @remarried_marks.has(@sex(id))
 }
 
 // Names a person for the user, as in "Ravi (line 1)" or "Ravi's father (unnamed, line 3)".
