@@ -13,6 +13,7 @@ pub const terms = """
   cousin = parent's sibling's child
   paternal cousin = father's brother's child
   menalludu = man's sister's son | woman's brother's son
+  manavadu = son's son | daughter's son
   """
 
 pub fn tree_of(list: Str) -> Tree {

@@ -28,3 +28,70 @@ test "someone who is linked to nobody is reported" {
   expect report_of("Ravi\nSita: Ravi's wife\nAnil is the son of Ravi")
     == "Linked to nobody:\n  line 3: Anil is the son of Ravi"
 }
+
+// Returns the report's "but" and "not" lines.
+fn reasons(list: Str) -> List<Text> {
+  report_of(list)
+    .lines()
+    .filter(line => line.starts_with("    but ") or line.starts_with("    not "))
+    .map(line => "{line.trim()}")
+}
+
+const two_mothers =
+  "but the mother of Ravi (line 3) would be both Lakshmi (line 1) and Sita (line 2)"
+
+test "a second mother gets the same reason as a second father" {
+  expect reasons("Lakshmi (f)\nSita (f)\nRavi: Lakshmi's son; Sita's son") == [two_mothers]
+  expect reasons("Lakshmi (f)\nSita: Lakshmi's sister\nRavi: Lakshmi's son; Sita's son")
+    == [two_mothers]
+  expect reasons("Rao (m)\nMurthy (m)\nRavi: Rao's son; Murthy's son")
+    == ["but the father of Ravi (line 3) would be both Rao (line 1) and Murthy (line 2)"]
+}
+
+test "a woman isn't called a father, even if her sex is found after the contradiction" {
+  list = """
+    Lakshmi (f)
+    Sita: Rao's parent's sister
+    Ravi: Lakshmi's son; Rao's son; Sita's son
+    Rao (m)
+    """
+  expect reasons(list) == [two_mothers]
+}
+
+test "a longer description from a woman gets its real reason" {
+  expect reasons("Ravi (m)\nSita: Ravi's mother; Gita's daughter's daughter\nGita: Ravi's daughter")
+    == ["but Ravi (line 1) would be their own ancestor"]
+}
+
+test "a meaning that starts from a woman is ruled out for its real reason" {
+  list = """
+    Ravi (m): Lakshmi's son
+    Lakshmi [Guntur] (f)
+    Lakshmi [Warangal] (f)
+    Lakshmi [Eluru]: Ravi's daughter
+    """
+  expect reasons(list) == [
+    "not Lakshmi [Eluru]'s son (the Lakshmi of line 4): Ravi (line 1) would be their own ancestor",
+  ]
+  expect reasons("Sita (f): Ravi's daughter\nRavi (m): Sita's manavadu") == [
+    "not Sita's son's son: Ravi (line 2) would be their own ancestor",
+    "not Sita's daughter's son: Ravi (line 2) would be their own ancestor",
+  ]
+}
+
+test "someone whose sex isn't known isn't blamed for the one that was tried first" {
+  expect reasons("Kiran: Kiran's daughter") == ["but Kiran (line 1) would be their own ancestor"]
+  expect reasons("Kiran\nRao: Kiran's son's father's husband")
+    == ["but Kiran's son's father (unnamed, line 2) would be both a man and a woman"]
+}
+
+test "a real clash of sexes names the person whose sex clashes" {
+  expect reasons("Sita (f)\nPadma (f): Sita's son")
+    == ["but Padma (line 2) would be both a man and a woman"]
+  expect reasons("Sita (f)\nRao: Sita's son's husband")
+    == ["but Sita's son (unnamed, line 2) would be both a man and a woman"]
+  expect reasons("Ravi (m)\nRao: Ravi's husband's father")
+    == ["but Ravi (line 1) would be both a man and a woman"]
+  expect reasons("Ravi (m): Ravi's daughter")
+    == ["but Ravi (line 1) would be both a man and a woman"]
+}
