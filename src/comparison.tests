@@ -3,6 +3,7 @@ import random
 import ./gedcom
 import ./listing { Listing }
 import ./model { Person, Statement, World }
+import ./report
 import ./resolve { Outcome }
 import ./vocabulary
 
@@ -31,6 +32,9 @@ table in_model(word: Str) -> Text {
   "vadina"   => "elder brother,wife|husband,sister|wife,sister"
   else       => word
 }
+
+// These make a step from a parent to a child, often from someone whose sex isn't marked.
+const child_words: List<Text> = ["son", "daughter", "son", "father", "mother", "spouse", "vadina"]
 
 // `choices` has the ways to read each description.
 data Sample { text: Text, people: List<Person>, choices: List<List<Statement>> }
@@ -115,7 +119,86 @@ fn meetings(world: World, listed_count: Int) -> List<Bool> {
   ends.flat_map(a => ends.map(b => a.any(label => b.has(label))))
 }
 
-// Returns the outcomes, once it has checked them and the tree.
+// What the tree says: the statements that it kept, and the listed people's sexes.
+data Facts { people: List<Person>, kept: List<Statement>, sexes: List<(Int, Bool)> }
+
+fn Facts.along_with(self, more: [Statement]) -> World { World(@people, @kept + more, @sexes) }
+
+// Returns true if the statement takes a known woman for a father, or a known man for a mother.
+fn Facts.mistakes_parent(self, statement: Statement) -> Bool {
+  (statement.words[0].starts_with("his ") and @sexes.has((statement.anchor, false)))
+    or (statement.words[0].starts_with("her ") and @sexes.has((statement.anchor, true)))
+}
+
+// Returns true if these are the report's words for the statement, as in "Twin's son" or
+// "Twin's son (the Twin of line 2)".
+fn is_worded(list: Listing, statement: Statement, wording: Str) -> Bool {
+  name = list.entries[statement.anchor].name
+  steps = statement.words.map(word => "{word.trim_prefix("his ").trim_prefix("her ")}")
+  plain = "{name}'s {steps.join("'s ")}"
+  wording == plain or wording == "{plain} (the {name} of line {statement.anchor + 1})"
+}
+
+// Returns the listed people whom a reason names, in order.
+fn named_in(reason: Str) -> List<Int> {
+  reason.split_text("(line ")[1..].filter_map(rest => (try rest.cut(')').0.to_int()) - 1)
+}
+
+// Returns true if the model finds the reason's obstacle when it reads the words in one of these
+// ways. A listed person's sex has to clash in all of them.
+fn is_real(reason: Str, ways: [Statement], facts: Facts, list: Listing, made: Sample) -> Bool {
+  named = named_in(reason)
+  worlds = ways.map(way => facts.along_with([way]))
+  if reason.ends_with("both a man and a woman") {
+    if named is [blamed] { return worlds.all(world => world.has_both_sexes(blamed)) }
+    return worlds.any(world => world.sexes.any(sex => world.has_both_sexes(sex.0)))
+  }
+
+  if reason.cut_text(" couldn't then be ").1 is some(text) {
+    rival = list.descriptions.find_where(one => one.subject == named[0] and one.text == text)
+      else return false
+    return ways.any(way => {
+      made.choices[rival].all(other => not facts.along_with([way, other]).is_possible())
+    })
+  }
+
+  worlds.any(world => {
+    if reason.contains(" both ") {
+      return world.same(named[named.size - 2], named[named.size - 1])
+    }
+
+    if reason.ends_with("their own brother or sister") { return world.has_own_sibling() }
+    if reason.ends_with("their own ancestor") { return World { ..world, ages: [] }.has_loop() }
+    if reason.ends_with("older than themselves") { return world.has_loop() }
+    reason.contains(" would be married") and world.has_close_marriage()
+  })
+}
+
+// Returns the report's "but" and "not" lines whose reason isn't a real obstacle to those words.
+fn false_reasons(lines: [Text], facts: Facts, list: Listing, made: Sample) -> List<Text> {
+  var found = List<Text>(), heading = ""
+  for line in lines {
+    if line.starts_with("  line ") { heading = line }
+    if not line.starts_with("    but ") and not line.starts_with("    not ") { continue }
+    at = list.descriptions.find_where(one => {
+      heading == "  line {one.subject + 1}: {list.entries[one.subject].name} is {one.text}"
+    }) else panic("a reason comes under its description")
+
+    (wording, reason) = match line[8..].cut_text(": ") {
+      (meaning, some(rest)) => (meaning, rest)
+      (whole, none) => (list.descriptions[at].text[..], whole)
+    }
+
+    ways = made.choices[at].filter(
+      way => is_worded(list, way, wording) and not facts.mistakes_parent(way)
+    )
+    if ways.is_empty() or not is_real(reason, ways, facts, list, made) { found.push(line) }
+  }
+
+  found
+}
+
+// Returns the outcomes, once it has checked them, the tree and the report's reasons.
 fn compare(made: Sample) -> List<Outcome> {
   list = listing.parse(made.text, vocabulary.parse(terms))
   resolution = resolve.resolve(list)
@@ -143,6 +226,9 @@ fn compare(made: Sample) -> List<Outcome> {
   }
 
   sexes = written.sexes.filter(sex => sex.0 < made.people.size)
+  facts = Facts { people: made.people, kept, sexes }
+  expect false_reasons(report.write(list, resolution).lines, facts, list, made) == []
+
   for at, outcome in resolution.outcomes {
     choice = made.choices[at]
     match outcome {
@@ -151,9 +237,7 @@ fn compare(made: Sample) -> List<Outcome> {
         rest = made.choices[..at] + made.choices[at + 1..]
         expect not model.is_possible(made.people, [], [others] + rest)
       }
-      :ambiguous(_) => {
-        expect choice.count(one => World(made.people, kept + [one], sexes).is_possible()) > 1
-      }
+      :ambiguous(_) => expect choice.count(one => facts.along_with([one]).is_possible()) > 1
       :contradicted(_) => expect not model.is_possible(made.people, [], made.choices)
       :already_true(_) => {}
     }
@@ -171,6 +255,10 @@ test "unnamed relatives marry as often as the model allows, whoever has remarrie
   var made = sample(seed, marriage_words, max_chain: 3)
   made.start_line("Remarried", Person { is_male, is_remarried: true })
   _ = compare(made)
+}
+
+test "the report gives a real reason against anyone's child" (seed: u32) {
+  _ = compare(sample(seed, child_words, max_chain: 3))
 }
 
 test "the samples reach every kind of decision" {

@@ -125,10 +125,20 @@ pub fn World.kin(self, of: Int, word: Str) -> List<Int> {
 
 pub fn World.is_possible(self) -> Bool {
   Set.of(@labels[..@listed.size]).size == @listed.size
-    and not @siblings.any(pair => @same(pair.0, pair.1))
-    and not @sexes.any(a => @sexes.any(b => @same(a.0, b.0) and a.1 != b.1))
-    and not @marriages.any(pair => @are_close_kin(pair.0, pair.1))
+    and not @has_own_sibling()
+    and not @sexes.any(sex => @has_both_sexes(sex.0))
+    and not @has_close_marriage()
     and not @has_loop()
+}
+
+pub fn World.has_own_sibling(self) -> Bool { @siblings.any(pair => @same(pair.0, pair.1)) }
+
+pub fn World.has_both_sexes(self, id: Int) -> Bool {
+  [true, false].all(is_male => @sexes.any(sex => @same(sex.0, id) and sex.1 == is_male))
+}
+
+pub fn World.has_close_marriage(self) -> Bool {
+  @marriages.any(pair => @are_close_kin(pair.0, pair.1))
 }
 
 // Returns true if one is the other's parent, or they share a parent.
