@@ -15,6 +15,7 @@
 6. Nothing that we wrote is dropped silently: each description is true in the tree, or is in the report.
 7. Our list and our definitions are never overwritten.
 8. An unnamed relative who could be someone marked remarried, going by the marks on that line, is never assumed to have married once.
+9. Every reason in the report is a real obstacle to what we wrote. It never blames someone's sex when the words fit that sex.
 
 ## Other rules
 - A brother or sister has the same two parents. A half-brother is a "father's son" or a "mother's son".
@@ -24,6 +25,7 @@
 - A meaning is weighed against all that's linked, and against one other ambiguous description at a time: one of the same person, one that starts from that person, or one of the person it starts from. What only a larger combination would settle is reported as ambiguous.
 - If the tree already makes one of a description's meanings true, it adds no link and counts as settled.
 - An ambiguous description still gives a person the sex that all its remaining meanings agree on. That sex, and any meaning that it helped to rule out, stands even if the description is later found contradictory.
+- The reason against "Kiran's son" takes Kiran for a father or a mother by the sex in the finished tree. If that's unknown and both are impossible, the report gives one reason: the father's, unless only that one blames a listed person's sex.
 - A parent whom no description passes through is left out of the tree, unless brothers and sisters would otherwise have no parent.
 - Names, tags and words are compared without regard to case or extra spaces. A shared name in someone's own description stands for its other owners.
 - A basic word can't be redefined, and a word can't be defined twice or in terms of itself.

@@ -64,6 +64,6 @@ NOTES.md has what the program assumes about families, and its finer rules.
 - No two listed people have been joined, whatever their names.
 
 **Only tested**
-- Placeholders are joined just when the facts require it, contradictions are real ones, and children are in order of seniority. These are compared with a separate, plain model on random lists, and a tree of 16,000 listed people is checked against the made-up family that they came from. That list takes about a second, and one of 400,000 takes about 40 seconds and 1 GB.
+- Placeholders are joined just when the facts require it, contradictions are real ones, each reason in the report is a real obstacle, and children are in order of seniority. These are compared with a separate, plain model on random lists, and a tree of 16,000 listed people is checked against the made-up family that they came from. That list takes about a second, and one of 400,000 takes about 40 seconds and 1 GB.
 - The wording of the report, and that the input files are never overwritten.
 - The GEDCOM is read back by the tests' own readers. It hasn't been tried in a real family tree program.

@@ -248,13 +248,21 @@ fn compare(made: Sample) -> List<Outcome> {
 
 test "the tree and each decision agree with the model" (seed: u32) { _ = compare(sample(seed)) }
 
+fn sample_with_remarriage(seed: u32, is_male: Bool?) -> Sample {
+  var made = sample(seed, marriage_words, max_chain: 3)
+  made.start_line("Remarried", Person { is_male, is_remarried: true })
+  made
+}
+
 test "unnamed relatives marry as often as the model allows, whoever has remarried" (
   seed: u32,
   is_male: Bool?,
 ) {
-  var made = sample(seed, marriage_words, max_chain: 3)
-  made.start_line("Remarried", Person { is_male, is_remarried: true })
-  _ = compare(made)
+  _ = compare(sample_with_remarriage(seed, is_male))
+}
+
+test "the model finds each obstacle to a reading that would join several listed people" {
+  _ = compare(sample_with_remarriage(854009829, none))
 }
 
 test "the report gives a real reason against anyone's child" (seed: u32) {

@@ -11,7 +11,7 @@ import ./tree { Marriage, Member, Tree }
 part family_checks, family_doubles, family_queries, family_tree
 
 // Why a reading can't be true, in the user's words.
-pub data Conflict { reason: Text }
+pub data Conflict { reason: Text, blames_listed_sex: Bool = false }
 
 pub data Couple { husband: Int, wife: Int }
 

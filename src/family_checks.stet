@@ -29,7 +29,10 @@ fn Family.two_people(self, join: Join) -> Conflict {
 }
 
 fn Family.both_sexes(self, id: Int) -> Conflict {
-  Conflict { reason: "{@label(id)} would be both a man and a woman" }
+  Conflict {
+    reason: "{@label(id)} would be both a man and a woman",
+    blames_listed_sex: @is_listed(id),
+  }
 }
 
 fn Family.own_sibling(self, id: Int) -> Conflict {

@@ -85,10 +85,9 @@ fn World.make_one(edit self, a: Int, b: Int) -> Bool {
 }
 
 fn World.marries_once(self, id: Int, is_male: Bool) -> Bool {
-  for at, person in @listed {
-    if @same(at, id) { return not person.is_remarried }
-  }
-
+  // In an impossible world, one person may have several lines.
+  lines = List.filled_by(@listed.size, at => at).filter(at => @same(at, id))
+  if not lines.is_empty() { return lines.any(at => not @listed[at].is_remarried) }
   @listed.filter(person => person.is_remarried).all(person => person.is_male == some(not is_male))
 }
 

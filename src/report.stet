@@ -1,5 +1,5 @@
 // Tells the family what couldn't go into the tree, and which meanings were chosen.
-import ./family { Conflict }
+import ./family { Conflict, Family }
 import ./listing { Description, Listing, Reading }
 import ./resolve { Resolution }
 
@@ -8,14 +8,16 @@ pub data Report { lines: List<Text>, is_complete: Bool }
 
 pub fn write(listing: Listing, resolution: Resolution) -> Report {
   var contradictions = List<Text>(), ambiguities = List<Text>(), settled = List<Text>()
+  known = resolution.family
   for at, description in listing.descriptions {
     match resolution.outcomes[at] {
       :linked(reading) | :already_true(reading) => if not description.has_one_meaning() {
         words = in_words(listing, description, description.readings[reading])
         settled.push("{heading(listing, description)}: {words}")
       }
-      :ambiguous(conflicts) => ambiguities.append(explain(listing, description, conflicts))
-      :contradicted(conflicts) => contradictions.append(explain(listing, description, conflicts))
+      :ambiguous(conflicts) => ambiguities.append(explain(listing, known, description, conflicts))
+      :contradicted(conflicts) =>
+        contradictions.append(explain(listing, known, description, conflicts))
     }
   }
 
@@ -82,13 +84,21 @@ fn heading(listing: Listing, description: Description) -> Text {
 
 // Lists the readings that are left, and then what rules out the others. Readings that differ only
 // in a parent's sex have the same words, so they share a line.
-fn explain(listing: Listing, description: Description, conflicts: [Conflict?]) -> List<Text> {
-  var possible = Map<Text, Int>(), ruled_out = Map<Text, Text>()
+fn explain(
+  listing: Listing,
+  known: Family,
+  description: Description,
+  conflicts: [Conflict?],
+) -> List<Text> {
+  var possible = Map<Text, Int>(), ruled_out = Map<Text, List<Objection>>()
   for at, reading in description.readings {
     words = in_words(listing, description, reading)
     match conflicts[at] {
       none => possible.increment(words)
-      some(conflict) => if not ruled_out.has(words) { ruled_out[words] = conflict.reason }
+      some(conflict) => {
+        objection = Objection { conflict, mistakes_anchor: mistakes_anchor(known, reading) }
+        ruled_out.get_or_insert(words, []).push(objection)
+      }
     }
   }
 
@@ -98,12 +108,32 @@ fn explain(listing: Listing, description: Description, conflicts: [Conflict?]) -
     lines.push("  may be {words}{caveat}")
   }
 
-  for words, reason in ruled_out {
+  for words, objections in ruled_out {
     if possible.has(words) { continue }
+    reason = real_reason(objections)
     lines.push(if words == description.text { "  but {reason}" } else { "  not {words}: {reason}" })
   }
 
   lines
+}
+
+// What rules out one reading.
+data Objection { conflict: Conflict, mistakes_anchor: Bool }
+
+// Returns true if the reading starts from a man and the tree has a woman, or the other way round.
+// Their sex may have been found after the reading was ruled out.
+fn mistakes_anchor(known: Family, reading: Reading) -> Bool {
+  known.sex(reading.anchor) is some(sex)
+    and reading.meaning.steps[0].from is some(supposed)
+    and supposed != sex
+}
+
+// "Sita's son" is read with Sita as the father and as the mother, but the words say neither. So the
+// reason comes from the sex that she has, and blames someone's sex only if each such reading does.
+fn real_reason(objections: [Objection]) -> Text {
+  best = objections.min_by(one => (one.mistakes_anchor, one.conflict.blames_listed_sex))
+    else panic("words are ruled out by at least one objection")
+  best.conflict.reason
 }
 
 fn in_words(listing: Listing, description: Description, reading: Reading) -> Text {

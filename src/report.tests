@@ -60,7 +60,7 @@ test "a woman isn't called a father, even if her sex is found after the contradi
 
 test "a longer description from a woman gets its real reason" {
   expect reasons("Ravi (m)\nSita: Ravi's mother; Gita's daughter's daughter\nGita: Ravi's daughter")
-    == ["but Ravi (line 1) would be their own ancestor"]
+    == ["but Gita's daughter (unnamed, line 2) would be their own ancestor"]
 }
 
 test "a meaning that starts from a woman is ruled out for its real reason" {
@@ -74,8 +74,8 @@ test "a meaning that starts from a woman is ruled out for its real reason" {
     "not Lakshmi [Eluru]'s son (the Lakshmi of line 4): Ravi (line 1) would be their own ancestor",
   ]
   expect reasons("Sita (f): Ravi's daughter\nRavi (m): Sita's manavadu") == [
-    "not Sita's son's son: Ravi (line 2) would be their own ancestor",
-    "not Sita's daughter's son: Ravi (line 2) would be their own ancestor",
+    "not Sita's son's son: Sita's son (unnamed, line 2) would be their own ancestor",
+    "not Sita's daughter's son: Sita's daughter (unnamed, line 2) would be their own ancestor",
   ]
 }
 
