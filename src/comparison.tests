@@ -1,90 +1,12 @@
 // Compares the program with the model, on small random lists that are often contradictory.
-import random
 import ./gedcom
 import ./listing { Listing }
 import ./model { Person, Statement, World }
+import ./model_list { Sample, read_list, terms }
 import ./report
 import ./resolve { Outcome }
+import ./samples
 import ./vocabulary
-
-const terms = """
-  thatha = father's father | mother's father
-  babai = father's younger brother | mother's sister's husband
-  vadina = elder brother's wife | spouse's sister
-  """
-
-const words: List<Text> = [
-  "father", "mother", "parent", "husband", "wife", "spouse", "brother", "sister", "elder brother",
-  "younger sister", "son", "daughter", "thatha", "babai", "vadina",
-]
-
-// Long chains of these often lead to one person's spouse by two ways.
-const marriage_words: List<Text> = ["father", "mother", "spouse", "spouse", "son", "sister"]
-
-// The model's own account of each word, with | between meanings and a comma between steps.
-table in_model(word: Str) -> Text {
-  "parent"   => "father|mother"
-  "spouse"   => "husband|wife"
-  "son"      => "his son|her son"
-  "daughter" => "his daughter|her daughter"
-  "thatha"   => "father,father|mother,father"
-  "babai"    => "father,younger brother|mother,sister,husband"
-  "vadina"   => "elder brother,wife|husband,sister|wife,sister"
-  else       => word
-}
-
-// These make a step from a parent to a child, often from someone whose sex isn't marked.
-const child_words: List<Text> = ["son", "daughter", "son", "father", "mother", "spouse", "vadina"]
-
-// `choices` has the ways to read each description.
-data Sample { text: Text, people: List<Person>, choices: List<List<Statement>> }
-
-fn sample(seed: u32, pool: [Text] = words, max_chain: Int = 2) -> Sample {
-  var rng = random.new(seed)
-  count = 2 + rng.below(4)
-  names = List.filled_by(count, id => if rng.below(6) == 0 { "Twin" } else { "P{id}" })
-  var made = Sample { text: "", people: [], choices: [] }
-  for subject, name in names {
-    is_male: Bool? = if rng.below(3) == 0 { rng.below(2) == 0 } else { none }
-    made.start_line(name, Person { is_male, is_remarried: rng.below(10) == 0 })
-    for _ in 0..rng.below(3) {
-      other = (subject + 1 + rng.below(count - 1)) % count
-      chain = List.filled_by(1 + rng.below(max_chain), _ => copy pool[rng.below(pool.size)])
-      made.text.add(" {names[other]}'s {chain.join("'s ")};")
-      anchors =
-        List.filled_by(count, id => id).filter(id => id != subject and names[id] == names[other])
-      made.choices.push(statements(subject, anchors, chain))
-    }
-
-    made.text.add("\n")
-  }
-
-  made
-}
-
-fn Sample.start_line(edit self, name: Str, person: Person) {
-  var marks = List<Text>()
-  if person.is_male is some(male) {
-    marks.push(if male { "m" } else { "f" })
-  }
-
-  if person.is_remarried { marks.push("remarried") }
-  @people.push(person)
-  @text.add("{name} ({marks.join(",")}):")
-}
-
-fn statements(subject: Int, anchors: [Int], chain: [Text]) -> List<Statement> {
-  var found = anchors.map(anchor => Statement { subject, anchor, words: [] })
-  for word in chain {
-    found = found.flat_map(start => {
-      in_model(word).split('|').map(meaning => {
-        Statement { ..start, words: start.words + meaning.split(',').map(step => "{step}") }
-      })
-    })
-  }
-
-  found
-}
 
 // Puts one of the program's readings in the model's words.
 fn statement_of(list: Listing, at: Int, chosen: Int) -> Statement {
@@ -158,7 +80,7 @@ fn is_real(reason: Str, ways: [Statement], facts: Facts, list: Listing, made: Sa
     rival = list.descriptions.find_where(one => one.subject == named[0] and one.text == text)
       else return false
     return ways.any(way => {
-      made.choices[rival].all(other => not facts.along_with([way, other]).is_possible())
+      made.choices[rival].ways.all(other => not facts.along_with([way, other]).is_possible())
     })
   }
 
@@ -189,7 +111,7 @@ fn false_reasons(lines: [Text], facts: Facts, list: Listing, made: Sample) -> Li
       (whole, none) => (list.descriptions[at].text[..], whole)
     }
 
-    ways = made.choices[at].filter(
+    ways = made.choices[at].ways.filter(
       way => is_worded(list, way, wording) and not facts.mistakes_parent(way)
     )
     if ways.is_empty() or not is_real(reason, ways, facts, list, made) { found.push(line) }
@@ -199,15 +121,16 @@ fn false_reasons(lines: [Text], facts: Facts, list: Listing, made: Sample) -> Li
 }
 
 // Returns the outcomes, once it has checked them, the tree and the report's reasons.
-fn compare(made: Sample) -> List<Outcome> {
-  list = listing.parse(made.text, vocabulary.parse(terms))
+fn compare(text: Str) -> List<Outcome> {
+  made = read_list(text)
+  list = listing.parse(text, vocabulary.parse(terms))
   resolution = resolve.resolve(list)
   written = model.read_gedcom(gedcom.write(resolution.family.tree()))
   var kept = List<Statement>()
   for at, outcome in resolution.outcomes {
     if outcome is :linked(chosen) | :already_true(chosen) {
       kept.push(statement_of(list, at, chosen))
-      expect made.choices[at].has(statement_of(list, at, chosen))
+      expect made.choices[at].ways.has(statement_of(list, at, chosen))
     }
   }
 
@@ -230,15 +153,15 @@ fn compare(made: Sample) -> List<Outcome> {
   expect false_reasons(report.write(list, resolution).lines, facts, list, made) == []
 
   for at, outcome in resolution.outcomes {
-    choice = made.choices[at]
+    choice = made.choices[at].ways
     match outcome {
       :linked(chosen) => {
         others = choice.filter(statement => statement != statement_of(list, at, chosen))
-        rest = made.choices[..at] + made.choices[at + 1..]
+        rest = made.ways()[..at] + made.ways()[at + 1..]
         expect not model.is_possible(made.people, [], [others] + rest)
       }
       :ambiguous(_) => expect choice.count(one => facts.along_with([one]).is_possible()) > 1
-      :contradicted(_) => expect not model.is_possible(made.people, [], made.choices)
+      :contradicted(_) => expect not model.is_possible(made.people, [], made.ways())
       :already_true(_) => {}
     }
   }
@@ -246,37 +169,40 @@ fn compare(made: Sample) -> List<Outcome> {
   resolution.outcomes
 }
 
-test "the tree and each decision agree with the model" (seed: u32) { _ = compare(sample(seed)) }
-
-fn sample_with_remarriage(seed: u32, is_male: Bool?) -> Sample {
-  var made = sample(seed, marriage_words, max_chain: 3)
-  made.start_line("Remarried", Person { is_male, is_remarried: true })
-  made
+test "the tree and each decision agree with the model" (seed: u32) {
+  _ = compare(samples.common(seed))
 }
 
 test "unnamed relatives marry as often as the model allows, whoever has remarried" (
   seed: u32,
   is_male: Bool?,
 ) {
-  _ = compare(sample_with_remarriage(seed, is_male))
+  _ = compare(samples.with_remarriage(seed, is_male))
 }
 
 test "the model finds each obstacle to a reading that would join several listed people" {
-  _ = compare(sample_with_remarriage(854009829, none))
+  _ = compare("""
+    P0 (m):
+    P1:
+    P2 (remarried): P0's sister's father's son; P4's spouse
+    P3: P1's spouse's mother; P1's son's father
+    P4: P1's spouse's spouse; P2's spouse's sister
+    Remarried (remarried):
+    """)
 }
 
 test "the report gives a real reason against anyone's child" (seed: u32) {
-  _ = compare(sample(seed, child_words, max_chain: 3))
+  _ = compare(samples.with_children(seed))
 }
 
 test "the samples reach every kind of decision" {
   set_time_limit(120s)
   var settled = 0, already_true = 0, ambiguous = 0, contradicted = 0
   for seed in 0..1000 {
-    made = sample(u32(seed))
-    for at, outcome in compare(made) {
+    made = read_list(samples.common(u32(seed)))
+    for at, outcome in compare(made.text) {
       match outcome {
-        :linked(_) => if made.choices[at].size > 2 { settled += 1 }
+        :linked(_) => if made.choices[at].ways.size > 2 { settled += 1 }
         :already_true(_) => already_true += 1
         :ambiguous(_) => ambiguous += 1
         :contradicted(_) => contradicted += 1
@@ -289,7 +215,7 @@ test "the samples reach every kind of decision" {
 
 // Changes one byte of a list, or cuts the list off there.
 test "a damaged list is refused or gives a possible tree" (seed: u32, position: u16, byte: u8?) {
-  var damaged = copy sample(seed).text.bytes
+  var damaged = copy samples.common(seed).bytes
   at = Int(position) % damaged.size
   if byte is some(replacement) { damaged[at] = replacement } else { damaged.truncate(at) }
   list = listing.parse(damaged.utf8_lossy(), vocabulary.parse(terms)) catch _ { return }
