@@ -8,17 +8,17 @@ import ./resolve { Outcome }
 import ./samples
 import ./vocabulary
 
-// Puts one of the program's readings in the model's words.
-fn statement_of(list: Listing, at: Int, chosen: Int) -> Statement {
+// Returns the model's statement for one of the program's readings.
+fn statement_of(list: Listing, made: Sample, at: Int, chosen: Int) -> Statement {
   reading = list.descriptions[at].readings[chosen]
-  var steps = List<Text>()
-  for index, word in reading.meaning.text.split_text("'s ") {
-    step = reading.meaning.steps[index]
+  words = reading.meaning.steps.map(step => {
     owner = if step.move != :child { "" } else if step.from == :male { "his " } else { "her " }
-    steps.push("{owner}{word}")
-  }
+    "{owner}{step.word()}"
+  })
 
-  Statement { subject: list.descriptions[at].subject, anchor: reading.anchor, words: steps }
+  found = made.choices[at].ways.filter(way => way.anchor == reading.anchor and way.words == words)
+  expect found.size == 1
+  found[0]
 }
 
 // Returns the labels of the people whom each path of up to two steps reaches.
@@ -52,15 +52,6 @@ fn Facts.mistakes_parent(self, statement: Statement) -> Bool {
     or (statement.words[0].starts_with("her ") and @sexes.has((statement.anchor, true)))
 }
 
-// Returns true if these are the report's words for the statement, as in "Twin's son" or
-// "Twin's son (the Twin of line 2)".
-fn is_worded(list: Listing, statement: Statement, wording: Str) -> Bool {
-  name = list.entries[statement.anchor].name
-  steps = statement.words.map(word => "{word.trim_prefix("his ").trim_prefix("her ")}")
-  plain = "{name}'s {steps.join("'s ")}"
-  wording == plain or wording == "{plain} (the {name} of line {statement.anchor + 1})"
-}
-
 // Returns the listed people whom a reason names, in order.
 fn named_in(reason: Str) -> List<Int> {
   reason.split_text("(line ")[1..].filter_map(rest => (try rest.cut(')').0.to_int()) - 1)
@@ -68,7 +59,7 @@ fn named_in(reason: Str) -> List<Int> {
 
 // Returns true if the model finds the reason's obstacle when it reads the words in one of these
 // ways. A listed person's sex has to clash in all of them.
-fn is_real(reason: Str, ways: [Statement], facts: Facts, list: Listing, made: Sample) -> Bool {
+fn is_real(reason: Str, ways: [Statement], facts: Facts, made: Sample) -> Bool {
   named = named_in(reason)
   worlds = ways.map(way => facts.along_with([way]))
   if reason.ends_with("both a man and a woman") {
@@ -77,10 +68,10 @@ fn is_real(reason: Str, ways: [Statement], facts: Facts, list: Listing, made: Sa
   }
 
   if reason.cut_text(" couldn't then be ").1 is some(text) {
-    rival = list.descriptions.find_where(one => one.subject == named[0] and one.text == text)
+    rival = made.choices.first_where(one => one.subject == named[0] and one.text == text)
       else return false
     return ways.any(way => {
-      made.choices[rival].ways.all(other => not facts.along_with([way, other]).is_possible())
+      rival.ways.all(other => not facts.along_with([way, other]).is_possible())
     })
   }
 
@@ -97,24 +88,20 @@ fn is_real(reason: Str, ways: [Statement], facts: Facts, list: Listing, made: Sa
 }
 
 // Returns the report's "but" and "not" lines whose reason isn't a real obstacle to those words.
-fn false_reasons(lines: [Text], facts: Facts, list: Listing, made: Sample) -> List<Text> {
+fn false_reasons(lines: [Text], facts: Facts, made: Sample) -> List<Text> {
   var found = List<Text>(), heading = ""
   for line in lines {
     if line.starts_with("  line ") { heading = line }
     if not line.starts_with("    but ") and not line.starts_with("    not ") { continue }
-    at = list.descriptions.find_where(one => {
-      heading == "  line {one.subject + 1}: {list.entries[one.subject].name} is {one.text}"
-    }) else panic("a reason comes under its description")
-
+    choice = made.choices.first_where(one => heading == "  {made.heading(one)}")
+      else panic("a reason comes under its description")
     (wording, reason) = match line[8..].cut_text(": ") {
       (meaning, some(rest)) => (meaning, rest)
-      (whole, none) => (list.descriptions[at].text[..], whole)
+      (whole, none) => (choice.text[..], whole)
     }
 
-    ways = made.choices[at].ways.filter(
-      way => is_worded(list, way, wording) and not facts.mistakes_parent(way)
-    )
-    if ways.is_empty() or not is_real(reason, ways, facts, list, made) { found.push(line) }
+    ways = choice.ways.filter(way => way.wording == wording and not facts.mistakes_parent(way))
+    if ways.is_empty() or not is_real(reason, ways, facts, made) { found.push(line) }
   }
 
   found
@@ -129,8 +116,7 @@ fn compare(text: Str) -> List<Outcome> {
   var kept = List<Statement>()
   for at, outcome in resolution.outcomes {
     if outcome is :linked(chosen) | :already_true(chosen) {
-      kept.push(statement_of(list, at, chosen))
-      expect made.choices[at].ways.has(statement_of(list, at, chosen))
+      kept.push(statement_of(list, made, at, chosen))
     }
   }
 
@@ -150,13 +136,13 @@ fn compare(text: Str) -> List<Outcome> {
 
   sexes = written.sexes.filter(sex => sex.0 < made.people.size)
   facts = Facts { people: made.people, kept, sexes }
-  expect false_reasons(report.write(list, resolution).lines, facts, list, made) == []
+  expect false_reasons(report.write(list, resolution).lines, facts, made) == []
 
   for at, outcome in resolution.outcomes {
     choice = made.choices[at].ways
     match outcome {
       :linked(chosen) => {
-        others = choice.filter(statement => statement != statement_of(list, at, chosen))
+        others = choice.filter(statement => statement != statement_of(list, made, at, chosen))
         rest = made.ways()[..at] + made.ways()[at + 1..]
         expect not model.is_possible(made.people, [], [others] + rest)
       }
@@ -195,6 +181,10 @@ test "the report gives a real reason against anyone's child" (seed: u32) {
   _ = compare(samples.with_children(seed))
 }
 
+test "the model agrees on tags, ranks, lines without a name, and every kind of word" (seed: u32) {
+  _ = compare(samples.varied(seed))
+}
+
 test "the samples reach every kind of decision" {
   set_time_limit(120s)
   var settled = 0, already_true = 0, ambiguous = 0, contradicted = 0
@@ -215,7 +205,7 @@ test "the samples reach every kind of decision" {
 
 // Changes one byte of a list, or cuts the list off there.
 test "a damaged list is refused or gives a possible tree" (seed: u32, position: u16, byte: u8?) {
-  var damaged = copy samples.common(seed).bytes
+  var damaged = copy each(samples.common(seed), samples.varied(seed)).bytes
   at = Int(position) % damaged.size
   if byte is some(replacement) { damaged[at] = replacement } else { damaged.truncate(at) }
   list = listing.parse(damaged.utf8_lossy(), vocabulary.parse(terms)) catch _ { return }

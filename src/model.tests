@@ -6,7 +6,14 @@ pub data Person { is_male: Bool?, is_remarried: Bool }
 
 // That the subject is the anchor's relative, by basic words. A word for a child begins with "his"
 // or "her", for the parent's sex.
-pub data Statement { subject: Int, anchor: Int, words: List<Text> }
+pub data Statement {
+  subject: Int,
+  anchor: Int,
+  words: List<Text>,
+  ages: List<(Int, Int)>,  // An elder and a younger, by how many words lead to each.
+  ranks: List<Text>,       // Words such as "eldest son", which say nothing to the model.
+  wording: Text,           // The report's words for all of it.
+}
 
 pub data World {
   listed: List<Person>,
@@ -26,9 +33,10 @@ pub fn World.new(listed: [Person], statements: [Statement], sexes: [(Int, Bool)]
   }
 
   for statement in statements {
-    var at = statement.anchor
-    for word in statement.words { at = world.relative(at, word) }
-    _ = world.make_one(at, statement.subject)
+    var path: List<Int> = [statement.anchor]
+    for at, word in statement.words { path.push(world.relative(path[at], word)) }
+    for (elder, younger) in statement.ages { world.ages.push((path[elder], path[younger])) }
+    _ = world.make_one(path[path.size - 1], statement.subject)
   }
 
   while world.join_some() {}
@@ -45,30 +53,37 @@ fn World.wed(edit self, husband: Int, wife: Int) {
   @sexes.extend([(husband, true), (wife, false)])
 }
 
-fn World.relative(edit self, of: Int, word: Str) -> Int {
-  relative = @someone()
+// Returns true if the word is for a man, false if it's for a woman, and none if it doesn't say.
+pub table is_male(word: Str) -> Bool? {
+  "man" or "father" or "husband" or "brother" or "his son" or "her son" => true
+  "woman" or "mother" or "wife" or "sister" or "his daughter" or "her daughter" => false
+  else => none
+}
+
+// Returns a new father and mother for the child.
+fn World.beget(edit self, child: Int) -> (Int, Int) {
   father = @someone()
   mother = @someone()
   @wed(father, mother)
-  (prefix, noun) = word.cut(' ')
-  match noun else prefix {
-    "father" | "mother" => {
-      @births.push((of, father, mother))
-      return if word == "father" { father } else { mother }
-    }
+  @births.push((child, father, mother))
+  (father, mother)
+}
+
+fn World.relative(edit self, of: Int, word: Str) -> Int {
+  relative = @someone()
+  if is_male(word) is some(male) { @sexes.push((relative, male)) }
+  match word.cut(' ').0 {
+    "man" | "woman" => _ = @make_one(relative, of)
+    "father" => _ = @make_one(relative, @beget(of).0)
+    "mother" => _ = @make_one(relative, @beget(of).1)
+    "his" => _ = @make_one(of, @beget(relative).0)
+    "her" => _ = @make_one(of, @beget(relative).1)
     "husband" => @wed(relative, of)
     "wife" => @wed(of, relative)
-    "brother" | "sister" => {
-      @births.extend([(of, father, mother), (relative, father, mother)])
-      @siblings.push((of, relative))
-      @sexes.push((relative, word.ends_with("brother")))
-      if prefix == "elder" { @ages.push((relative, of)) }
-      if prefix == "younger" { @ages.push((of, relative)) }
-    }
-    "son" | "daughter" => {
+    "brother" | "sister" | "sibling" => {
+      (father, mother) = @beget(of)
       @births.push((relative, father, mother))
-      @sexes.push((relative, word.ends_with("son")))
-      _ = @make_one(of, if prefix == "his" { father } else { mother })
+      @siblings.push((of, relative))
     }
     else => panic("the model doesn't know {word}")
   }

@@ -1,65 +1,125 @@
 // The model's own reading of a list, which uses none of the program's code. It takes only tidy
-// lists, with no blank lines, and a colon on each line.
+// lists in ASCII, with no comments or blank lines.
 import ./model { Person, Statement }
 
 pub const terms = """
   thatha = father's father | mother's father
   babai = father's younger brother | mother's sister's husband
   vadina = elder brother's wife | spouse's sister
+  menalludu = man's sister's son | woman's brother's son
+  cousin = father's brother's child | mother's elder sister's child
   """
 
-// The model's own account of each word, with | between meanings and a comma between steps.
-table in_model(word: Str) -> Text {
-  "parent"   => "father|mother"
-  "spouse"   => "husband|wife"
-  "son"      => "his son|her son"
-  "daughter" => "his daughter|her daughter"
-  "thatha"   => "father,father|mother,father"
-  "babai"    => "father,younger brother|mother,sister,husband"
-  "vadina"   => "elder brother,wife|husband,sister|wife,sister"
-  else       => word
+// The model's own account of each word, with | between its meanings.
+table definition(word: Str) -> Str? {
+  "parent"    => "father|mother"
+  "spouse"    => "husband|wife"
+  "thatha"    => "father's father|mother's father"
+  "babai"     => "father's younger brother|mother's sister's husband"
+  "vadina"    => "elder brother's wife|spouse's sister"
+  "menalludu" => "man's sister's son|woman's brother's son"
+  "cousin"    => "father's brother's child|mother's elder sister's child"
+  else        => none
+}
+
+// One way to read some words. `words` and `ages` are as in a Statement, and `wording` and `ranks`
+// are as the report should give them.
+data Sense { wording: Text, words: List<Text>, ages: List<(Int, Int)> = [], ranks: List<Text> = [] }
+
+fn senses(phrase: Str) -> List<Sense> {
+  if phrase.cut_text("'s ") is (first, some(rest)) {
+    return senses(first).flat_map(start => senses(rest).map(end => start.then(end)))
+  }
+
+  if phrase.cut(' ') is (prefix, some(noun)) {
+    return senses(noun).map(sense => sense.compared(prefix, noun))
+  }
+
+  if definition(phrase) is some(meanings) { return meanings.split('|').list().flat_map(senses) }
+  owners: List<Str> = if phrase is "son" | "daughter" | "child" { ["his ", "her "] } else { [""] }
+  owners.map(owner => Sense { wording: phrase, words: ["{owner}{phrase}"] })
+}
+
+fn Sense.then(self, next: Sense) -> Sense {
+  Sense {
+    wording: "{@wording}'s {next.wording}",
+    words: @words + next.words,
+    ages: @ages + next.ages.map(pair => (pair.0 + @words.size, pair.1 + @words.size)),
+    ranks: @ranks + next.ranks,
+  }
+}
+
+fn Sense.compared(self, prefix: Str, noun: Str) -> Sense {
+  wording = if @words.size == 1 { "{prefix} {@wording}" } else { "{prefix} ({@wording})" }
+  if prefix.ends_with("est") or noun is not "brother" | "sister" | "sibling" | "cousin" {
+    return Sense { ..self, wording, ranks: @ranks + [copy wording] }
+  }
+
+  pair = if prefix == "younger" { (0, @words.size) } else { (@words.size, 0) }
+  Sense { ..self, wording, ages: @ages + [pair] }
 }
 
 // A description, and the ways to read it.
 pub data Choice { subject: Int, text: Text, ways: List<Statement> }
 
-pub data Sample { text: Text, names: List<Text>, people: List<Person>, choices: List<Choice> }
+// What a line calls its person. The title is what the report should call them.
+pub data Naming { name: Text, tag: Text, title: Text }
+
+pub data Sample { text: Text, namings: List<Naming>, people: List<Person>, choices: List<Choice> }
 
 pub fn read_list(text: Str) -> Sample {
-  var made = Sample { text, names: [], people: [], choices: [] }
-  for line in text.lines() {
-    (name, marks) = line.cut(':').0.cut('(')
-    made.names.push(name.trim())
-    made.people.push(
-      marked((marks else "").trim_suffix(")").split(',').map(mark => "{mark.trim()}"))
-    )
-  }
-
+  var made = Sample { text, namings: [], people: [], choices: [] }, phrases = List<(Int, Text)>()
   for subject, line in text.lines() {
-    for phrase in (line.cut(':').1 else "").split(';') {
-      if not phrase.is_blank() { made.choices.push(made.choice(subject, phrase.trim())) }
+    (person, described) = if line.cut(':') is (start, some(rest)) {
+      (start, rest)
+    } else {
+      ("", line)
     }
+
+    own = described.split(';').map(phrase => "{phrase.trim()}").filter(phrase => phrase.size > 0)
+    phrases.append(own.map(phrase => (subject, copy phrase)))
+
+    (called, marks) = person.cut('(')
+    (name, tag) = name_and_tag(called)
+    title: Text = if called.is_blank() { own.first() else "someone" } else { called.trim() }
+    made.namings.push(Naming { name, tag, title })
+    made.people.push(marked((marks else "").trim_suffix(")").split(',').map(mark => mark.trim())))
   }
 
+  made.choices = phrases.map(((subject, phrase)) => made.choice(subject, phrase))
   made
 }
 
-fn marked(marks: [Text]) -> Person {
+fn name_and_tag(called: Str) -> (Str, Str) {
+  (name, tag) = called.cut('[')
+  (name.trim(), (tag else "").trim().trim_suffix("]"))
+}
+
+fn marked(marks: [Str]) -> Person {
   is_male: Bool? = if marks.has("m") or marks.has("f") { marks.has("m") } else { none }
   Person { is_male, is_remarried: marks.has("remarried") }
 }
 
 fn Sample.choice(self, subject: Int, text: Str) -> Choice {
-  parts = text.split_text("'s ")
-  anchors = @ids().filter(id => id != subject and @names[id] == parts[0])
-  var ways = anchors.map(anchor => Statement { subject, anchor, words: [] })
-  for word in parts[1..] {
-    ways = ways.flat_map(start => {
-      in_model(word).split('|').map(meaning => {
-        Statement { ..start, words: start.words + meaning.split(',').map(step => "{step}") }
-      })
+  (called, some(phrase)) = text.cut_text("'s ") else panic("a description starts from someone")
+  (name, tag) = name_and_tag(called)
+  var anchors = @ids().filter(id => {
+    @namings[id].name.equals_no_case_ascii(name) and (tag == "" or @namings[id].tag == tag)
+  })
+
+  if anchors.size > 1 { anchors.retain(id => id != subject) }
+  ways = anchors.flat_map(anchor => {
+    naming = @namings[anchor]
+    which = if anchors.size > 1 { " (the {naming.name} of line {anchor + 1})" } else { "" }
+    senses(phrase).map(sense => Statement {
+      subject,
+      anchor,
+      words: sense.words,
+      ages: sense.ages,
+      ranks: sense.ranks,
+      wording: "{naming.title}'s {sense.wording}{which}",
     })
-  }
+  })
 
   Choice { subject, text, ways }
 }
@@ -68,3 +128,10 @@ pub fn Sample.ids(self) -> List<Int> { List.filled_by(@people.size, id => id) }
 
 // Returns the ways to read each description.
 pub fn Sample.ways(self) -> List<List<Statement>> { @choices.map(choice => choice.ways) }
+
+// Returns the words that the report should introduce a description with.
+pub fn Sample.heading(self, choice: Choice) -> Text {
+  naming = @namings[choice.subject]
+  who = if naming.name.is_empty() { "" } else { "{naming.title} is " }
+  "line {choice.subject + 1}: {who}{choice.text}"
+}

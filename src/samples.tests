@@ -12,6 +12,14 @@ const marriage_words: List<Text> = ["father", "mother", "spouse", "spouse", "son
 // These make a step from a parent to a child, often from someone whose sex isn't marked.
 const child_words: List<Text> = ["son", "daughter", "son", "father", "mother", "spouse", "vadina"]
 
+// The words that the other pools lack, and enough plain ones to settle them.
+const varied_words: List<Text> = [
+  "child", "sibling", "elder sibling", "older sister", "younger brother", "man's son",
+  "woman's child", "menalludu", "cousin", "elder cousin", "younger cousin", "eldest son",
+  "younger wife", "elder daughter", "youngest brother", "oldest child", "father", "father",
+  "mother", "mother", "husband", "wife", "brother", "sister", "son", "parent", "thatha",
+]
+
 pub fn common(seed: u32) -> Text { list_of(seed, words, max_chain: 2) }
 
 pub fn with_children(seed: u32) -> Text { list_of(seed, child_words, max_chain: 3) }
@@ -34,6 +42,40 @@ fn list_of(seed: u32, pool: [Text], max_chain: Int) -> Text {
     }
 
     text.add("\n")
+  }
+
+  text
+}
+
+// Some of these lines have a tag or no name, and some descriptions start from their own person.
+pub fn varied(seed: u32) -> Text {
+  var rng = random.new(seed), text = ""
+  count = 2 + rng.below(4)
+  titles = List.filled_by(count, id => {
+    options = ["P{id}", "P{id}", "P{id}", "Twin", "Twin [a]", "Twin [t{id}]", "[t{id}]", "", ""]
+    copy options[rng.below(if id == 0 { 7 } else { 9 })]
+  })
+
+  for subject, title in titles {
+    is_male: Bool? = if rng.below(3) == 0 { rng.below(2) == 0 } else { none }
+    start = "{title} {marks(is_male, is_remarried: rng.below(8) == 0)}:"
+    others = (titles[..subject] + titles[subject + 1..]).filter(other => not other.is_empty())
+    var descriptions = List<Text>()
+    for _ in 0..rng.below(3) {
+      if others.is_empty() { break }
+      anchor = if title.size > 0 and rng.below(20) == 0 {
+        title
+      } else {
+        others[rng.below(others.size)]
+      }
+
+      chain = List.filled_by(1 + rng.below(2), _ => copy varied_words[rng.below(varied_words.size)])
+      called: Text = if anchor.starts_with("Twin") and rng.below(4) == 0 { "TWIN" } else { anchor }
+      descriptions.push("{called}'s {chain.join("'s ")}")
+    }
+
+    is_bare = start == " ():" and not descriptions.is_empty()
+    text.add("{if is_bare { "" } else { start }} {descriptions.join("; ")}".trim() + "\n")
   }
 
   text
