@@ -1,0 +1,62 @@
+// Checks the reasons in a report against the model.
+import ./model { Statement, World }
+import ./trial { Trial }
+
+// Returns true if the statement takes a known woman for a father, or a known man for a mother.
+fn mistakes_parent(trial: Trial, statement: Statement) -> Bool {
+  (statement.words[0].starts_with("his ") and trial.sexes.has((statement.anchor, false)))
+    or (statement.words[0].starts_with("her ") and trial.sexes.has((statement.anchor, true)))
+}
+
+// Returns the listed people whom a reason names, in order.
+fn named_in(reason: Str) -> List<Int> {
+  reason.split_text("(line ")[1..].filter_map(rest => (try rest.cut(')').0.to_int()) - 1)
+}
+
+// Returns true if the model finds the reason's obstacle when it reads the words in one of these
+// ways. A listed person's sex has to clash in all of them.
+fn is_real(reason: Str, ways: [Statement], trial: Trial) -> Bool {
+  named = named_in(reason)
+  worlds = ways.map(way => trial.along_with([way]))
+  if reason.ends_with("both a man and a woman") {
+    if named is [blamed] { return worlds.all(world => world.has_both_sexes(blamed)) }
+    return worlds.any(world => world.sexes.any(sex => world.has_both_sexes(sex.0)))
+  }
+
+  if reason.cut_text(" couldn't then be ").1 is some(text) {
+    rival = trial.made.choices.first_where(one => one.subject == named[0] and one.text == text)
+      else return false
+    return ways.any(way => trial.excludes(way, rival))
+  }
+
+  worlds.any(world => {
+    if reason.contains(" both ") {
+      return world.same(named[named.size - 2], named[named.size - 1])
+    }
+
+    if reason.ends_with("their own brother or sister") { return world.has_own_sibling() }
+    if reason.ends_with("their own ancestor") { return World { ..world, ages: [] }.has_loop() }
+    if reason.ends_with("older than themselves") { return world.has_loop() }
+    reason.contains(" would be married") and world.has_close_marriage()
+  })
+}
+
+// Returns the report's "but" and "not" lines whose reason isn't a real obstacle to those words.
+pub fn false_reasons(trial: Trial) -> List<Text> {
+  var found = List<Text>(), heading = ""
+  for line in trial.report.lines {
+    if line.starts_with("  line ") { heading = line }
+    if not line.starts_with("    but ") and not line.starts_with("    not ") { continue }
+    choice = trial.made.choices.first_where(one => heading == "  {trial.made.heading(one)}")
+      else panic("a reason comes under its description")
+    (wording, reason) = match line[8..].cut_text(": ") {
+      (meaning, some(rest)) => (meaning, rest)
+      (whole, none) => (choice.text[..], whole)
+    }
+
+    ways = choice.ways.filter(way => way.wording == wording and not mistakes_parent(trial, way))
+    if ways.is_empty() or not is_real(reason, ways, trial) { found.push(line) }
+  }
+
+  found
+}
