@@ -4,6 +4,7 @@ import ./listing
 import ./model { World }
 import ./model_list { terms }
 import ./reason_checks { false_reasons }
+import ./report_checks
 import ./resolve
 import ./samples
 import ./trial { Trial }
@@ -67,6 +68,9 @@ fn compare(text: Str) -> Trial {
   check_tree(tried)
   check_decisions(tried)
   expect false_reasons(tried) == []
+  report_checks.check_left_out(tried)
+  report_checks.check_settled(tried)
+  report_checks.check_loners(tried)
   tried
 }
 

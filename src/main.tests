@@ -1,5 +1,8 @@
 // These tests run the real main on a simulated machine.
 import server/scenarios { CommandResult, check_all_or_nothing, read_file, run_command, write_file }
+import ./model_list
+import ./samples
+import ./trial { Trial }
 
 fn with_list(list: Str, scene: fn()) {
   scenarios.run(main, autostart: false, files: [("list", list.bytes)], scene)
@@ -122,6 +125,22 @@ test "contradictions and ambiguities are reported, and the tree is still written
     expect read_file("tree") is some(tree)
       and tree.count(" INDI") == 6
       and tree.count(" FAM\n") == 1
+  })
+}
+
+// comparison.tests checks a Trial's records and report against the model.
+test "the whole tree and report are written, and the exit code says if anything was left out" (
+  seed: u32,
+) with scenarios {
+  list = samples.varied(seed)
+  tried = Trial(list)
+  with_list(list, () => {
+    write_file("terms", model_list.terms)
+    expect run_command("list --terms terms") == CommandResult {
+      exit_code: if tried.fates.any(fate => fate is :ambiguous | :contradicted) { 1 } else { 0 },
+      stdout: tried.records,
+      stderr: tried.report.lines.map(line => "{line}\n").join(""),
+    }
   })
 }
 
