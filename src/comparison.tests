@@ -1,50 +1,23 @@
 // Compares the program with the model, on small random lists that are often contradictory.
 import ./gedcom
 import ./listing
-import ./model { World }
+import ./model { Statement }
 import ./model_list { terms }
 import ./reason_checks { false_reasons }
 import ./report_checks
 import ./resolve
 import ./samples
 import ./trial { Trial }
+import ./tree_checks
 import ./vocabulary
 
-// Returns the labels of the people whom each path of up to two steps reaches.
-fn surroundings(world: World, id: Int) -> List<List<Int>> {
-  var reached: List<List<Int>> = [[world.labels[id]]]
-  for first in ["father", "mother", "spouse"] {
-    near = world.kin(id, first)
-    reached.push(near)
-    for second in ["father", "mother", "spouse"] {
-      reached.push(near.flat_map(label => world.kin(label, second)))
-    }
-  }
-
-  reached
-}
-
-// For each two paths from listed people, says whether they meet. That shows who has been joined.
-fn meetings(world: World, listed_count: Int) -> List<Bool> {
-  ends = List.filled_by(listed_count, id => surroundings(world, id)).flat_map(paths => paths)
-  ends.flat_map(a => ends.map(b => a.any(label => b.has(label))))
-}
-
-// The tree has the joins that the kept descriptions require and no others, and obeys every rule.
-fn check_tree(tried: Trial) {
-  (made, written) = (tried.made, tried.written)
-  required = World(made.people, tried.kept())
-  expect required.is_possible() and written.is_possible()
-  expect meetings(written, made.people.size) == meetings(required, made.people.size)
-  for (elder, younger) in required.ages {
-    for a in 0..made.people.size {
-      for b in 0..made.people.size {
-        if required.same(a, elder) and required.same(b, younger) {
-          expect not World { ..written, ages: written.ages + [(a, b)] }.has_loop()
-        }
-      }
-    }
-  }
+// A contradiction anywhere in a list makes every reading of the whole list impossible. So this asks
+// for less to stand in a meaning's way: the other links, and one more description at most.
+fn is_ruled_out(tried: Trial, at: Int, way: Statement) -> Bool {
+  var rest = copy tried
+  rest.fates[at] = :ambiguous
+  others = tried.made.choices[..at] + tried.made.choices[at + 1..]
+  not rest.along_with([way]).is_possible() or others.any(other => rest.excludes(way, other))
 }
 
 fn check_decisions(tried: Trial) {
@@ -54,6 +27,7 @@ fn check_decisions(tried: Trial) {
       :linked(chosen) => {
         others = choices[at].filter(statement => statement != chosen)
         expect not model.is_possible(people, [], [others] + choices[..at] + choices[at + 1..])
+        expect others.all(other => is_ruled_out(tried, at, other))
       }
       :ambiguous => expect choices[at].count(one => tried.along_with([one]).is_possible()) > 1
       :contradicted => expect not model.is_possible(people, [], choices)
@@ -65,7 +39,9 @@ fn check_decisions(tried: Trial) {
 // Runs the program on the list, and checks all that it did.
 fn compare(text: Str) -> Trial {
   tried = Trial(text)
-  check_tree(tried)
+  tree_checks.check_joins(tried)
+  tree_checks.check_kept_are_true(tried)
+  tree_checks.check_people(tried)
   check_decisions(tried)
   expect false_reasons(tried) == []
   report_checks.check_left_out(tried)

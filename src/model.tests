@@ -23,6 +23,7 @@ pub data World {
   sexes: List<(Int, Bool)> = [],       // True for a man.
   siblings: List<(Int, Int)> = [],
   ages: List<(Int, Int)> = [],  // The elder and the younger.
+  paths: List<List<Int>> = [],  // For each statement, its anchor and whom each word leads to.
 }
 
 // `sexes` are those that are known in some other way than by a mark.
@@ -37,6 +38,7 @@ pub fn World.new(listed: [Person], statements: [Statement], sexes: [(Int, Bool)]
     for at, word in statement.words { path.push(world.relative(path[at], word)) }
     for (elder, younger) in statement.ages { world.ages.push((path[elder], path[younger])) }
     _ = world.make_one(path[path.size - 1], statement.subject)
+    world.paths.push(path)
   }
 
   while world.join_some() {}
@@ -125,16 +127,69 @@ fn World.join_some(edit self) -> Bool {
   @make_one(a, b)
 }
 
-// Returns the labels of a person's "father", "mother" or "spouse".
+// Returns the labels of a person's "father", "mother", "child" or "spouse".
 pub fn World.kin(self, of: Int, word: Str) -> List<Int> {
   ids: List<Int> = match word {
     "father" => @births.filter(birth => @same(birth.0, of)).map(birth => birth.1)
     "mother" => @births.filter(birth => @same(birth.0, of)).map(birth => birth.2)
+    "child" =>
+      @births.filter(birth => @same(birth.1, of) or @same(birth.2, of)).map(birth => birth.0)
     else => @marriages.filter(pair => @same(pair.0, of)).map(pair => pair.1)
       + @marriages.filter(pair => @same(pair.1, of)).map(pair => pair.0)
   }
 
   ids.map(id => @labels[id])
+}
+
+// Returns each person's label, once.
+pub fn World.everyone(self) -> List<Int> { Set.of(@labels).keys() }
+
+pub fn World.is_listed(self, id: Int) -> Bool { @labels[..@listed.size].has(@labels[id]) }
+
+// Returns true if the person is listed, or a statement passes through them.
+pub fn World.is_mentioned(self, id: Int) -> Bool {
+  @is_listed(id) or @paths.any(path => path.any(other => @same(other, id)))
+}
+
+pub fn World.has_sex(self, id: Int, male: Bool) -> Bool {
+  @sexes.any(sex => @same(sex.0, id) and sex.1 == male)
+}
+
+// Returns the labels along each way to follow the words, starting with the anchor's.
+pub fn World.routes(self, anchor: Int, words: [Text]) -> List<List<Int>> {
+  var found: List<List<Int>> = [[@labels[anchor]]]
+  for at, word in words {
+    found = found.flat_map(route => @known_as(route[at], word).map(next => route + [next]))
+  }
+
+  found
+}
+
+fn World.known_as(self, of: Int, word: Str) -> List<Int> {
+  found: List<Int> = match word.cut(' ').0 {
+    "man" | "woman" => [of]
+    "father" | "mother" => @kin(of, word)
+    "husband" | "wife" => @kin(of, "spouse")
+    "his" | "her" => if @has_sex(of, word.starts_with("his")) { @kin(of, "child") } else { [] }
+    else => @everyone().filter(other => other != of and @have_same_parents(of, other))
+  }
+
+  Set.of(found).keys().filter(id => is_male(word) is not some(male) or @has_sex(id, male))
+}
+
+pub fn World.have_same_parents(self, a: Int, b: Int) -> Bool {
+  ["father", "mother"].all(word => @kin(a, word).any(parent => @kin(b, word).has(parent)))
+}
+
+pub fn World.is_older(self, elder: Int, younger: Int) -> Bool {
+  not @same(elder, younger) and World { ..self, ages: @ages + [(younger, elder)] }.has_loop()
+}
+
+pub fn World.could_be_one(self, a: Int, b: Int) -> Bool {
+  var joined = copy self
+  _ = joined.make_one(a, b)
+  while joined.join_some() {}
+  joined.is_possible()
 }
 
 pub fn World.is_possible(self) -> Bool {
@@ -147,9 +202,7 @@ pub fn World.is_possible(self) -> Bool {
 
 pub fn World.has_own_sibling(self) -> Bool { @siblings.any(pair => @same(pair.0, pair.1)) }
 
-pub fn World.has_both_sexes(self, id: Int) -> Bool {
-  [true, false].all(is_male => @sexes.any(sex => @same(sex.0, id) and sex.1 == is_male))
-}
+pub fn World.has_both_sexes(self, id: Int) -> Bool { @has_sex(id, true) and @has_sex(id, false) }
 
 pub fn World.has_close_marriage(self) -> Bool {
   @marriages.any(pair => @are_close_kin(pair.0, pair.1))
@@ -191,6 +244,8 @@ pub fn read_gedcom(text: Str) -> World {
   }
 
   for record in records.filter(record => record.contains("@ FAM\n")) {
+    expect pointers(record, "HUSB").all(id => world.has_sex(id, true))
+    expect pointers(record, "WIFE").all(id => world.has_sex(id, false))
     husband = pointers(record, "HUSB").first() else world.someone()
     wife = pointers(record, "WIFE").first() else world.someone()
     world.wed(husband, wife)
@@ -200,6 +255,11 @@ pub fn read_gedcom(text: Str) -> World {
   }
 
   world
+}
+
+// Returns the value on each first-level line that has this tag.
+pub fn values(text: Str, tag: Str) -> List<Str> {
+  text.lines().filter_map(line => line.strip_prefix("1 {tag} "))
 }
 
 fn pointers(record: Str, tag: Str) -> List<Int> {

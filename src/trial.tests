@@ -59,6 +59,13 @@ pub fn Fate.kept(self) -> Statement? {
 // Returns the statements that the program says are true in the tree.
 pub fn Trial.kept(self) -> List<Statement> { @fates.filter_map(fate => fate.kept()) }
 
+pub fn Trial.linked(self) -> List<Statement> {
+  @fates.filter(fate => fate is :linked(_)).filter_map(fate => fate.kept())
+}
+
+// Returns the world that the tree should be. A statement that was already true adds nobody to it.
+pub fn Trial.linked_world(self) -> World { World(@made.people, @linked(), @sexes) }
+
 // Returns the world in which these statements are true, as well as what the tree says.
 pub fn Trial.along_with(self, more: [Statement]) -> World {
   World(@made.people, @kept() + more, @sexes)
