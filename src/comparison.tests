@@ -1,4 +1,5 @@
 // Compares the program with the model, on small random lists that are often contradictory.
+import system
 import ./gedcom
 import ./listing
 import ./model { Statement }
@@ -7,6 +8,7 @@ import ./reason_checks { false_reasons }
 import ./report_checks
 import ./resolve
 import ./samples
+import ./sex_checks
 import ./trial { Trial }
 import ./tree_checks
 import ./vocabulary
@@ -38,10 +40,13 @@ fn check_decisions(tried: Trial) {
 
 // Runs the program on the list, and checks all that it did.
 fn compare(text: Str) -> Trial {
+  for line in text.lines() { Log.line("{system.unquoted_line(line)}") }  // A failure shows this.
   tried = Trial(text)
   tree_checks.check_joins(tried)
   tree_checks.check_kept_are_true(tried)
   tree_checks.check_people(tried)
+  sex_checks.check_none_is_invented(tried)
+  sex_checks.check_none_is_lost(tried)
   check_decisions(tried)
   expect false_reasons(tried) == []
   report_checks.check_left_out(tried)
@@ -70,6 +75,11 @@ test "the model finds each obstacle to a reading that would join several listed 
     P4: P1's spouse's spouse; P2's spouse's sister
     Remarried (remarried):
     """)
+}
+
+test "a sex may follow from one that a contradicted description gave" {
+  tried = compare("Sita: Rao's son's son's mother; Rao's spouse\nRao:")
+  expect tried.fates[0] == :contradicted and tried.sexes.has((1, true))
 }
 
 test "the report gives a real reason against anyone's child" (seed: u32) {

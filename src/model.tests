@@ -227,10 +227,15 @@ pub fn World.has_loop(self) -> Bool {
 }
 
 // Returns true if one statement of each choice can be true, along with those that are given.
-pub fn is_possible(listed: [Person], given: [Statement], choices: [List<Statement>]) -> Bool {
-  if not World(listed, given).is_possible() { return false }
+pub fn is_possible(
+  listed: [Person],
+  given: [Statement],
+  choices: [List<Statement>],
+  sexes: [(Int, Bool)] = [],
+) -> Bool {
+  if not World(listed, given, sexes).is_possible() { return false }
   choice = choices.first() else return true
-  choice.any(statement => is_possible(listed, given + [statement], choices[1..]))
+  choice.any(statement => is_possible(listed, given + [statement], choices[1..], sexes))
 }
 
 // Reads a GEDCOM file's people, in order, and its marriages. A missing partner becomes someone new.
