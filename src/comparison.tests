@@ -1,6 +1,7 @@
 // Compares the program with the model, on small random lists that are often contradictory.
 import system
 import ./gedcom
+import ./label_checks
 import ./listing
 import ./model { Statement }
 import ./model_list { terms }
@@ -52,6 +53,8 @@ fn compare(text: Str) -> Trial {
   report_checks.check_left_out(tried)
   report_checks.check_settled(tried)
   report_checks.check_loners(tried)
+  label_checks.check_notes(tried)
+  label_checks.check_seniority(tried)
   tried
 }
 

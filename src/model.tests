@@ -23,12 +23,14 @@ pub data World {
   sexes: List<(Int, Bool)> = [],       // True for a man.
   siblings: List<(Int, Int)> = [],
   ages: List<(Int, Int)> = [],  // The elder and the younger.
+  makers: List<Int> = [],       // For each number, the subject of the statement that brought it in.
   paths: List<List<Int>> = [],  // For each statement, its anchor and whom each word leads to.
 }
 
 // `sexes` are those that are known in some other way than by a mark.
 pub fn World.new(listed: [Person], statements: [Statement], sexes: [(Int, Bool)] = []) -> World {
-  var world = World { listed, labels: List.filled_by(listed.size, id => id), sexes }
+  ids = List.filled_by(listed.size, id => id)
+  var world = World { listed, labels: ids, makers: ids, sexes }
   for id, person in listed {
     if person.is_male is some(is_male) { world.sexes.push((id, is_male)) }
   }
@@ -39,6 +41,7 @@ pub fn World.new(listed: [Person], statements: [Statement], sexes: [(Int, Bool)]
     for (elder, younger) in statement.ages { world.ages.push((path[elder], path[younger])) }
     _ = world.make_one(path[path.size - 1], statement.subject)
     world.paths.push(path)
+    world.makers.grow_to(world.labels.size, statement.subject)
   }
 
   while world.join_some() {}

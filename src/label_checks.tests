@@ -1,0 +1,127 @@
+// Checks the parts of the report and the tree that speak of unnamed relatives, by labels such as
+// "Ravi's brother (unnamed, line 3)". Two relatives may have the same label.
+import ./model { World }
+import ./report_checks { section_lines }
+import ./trial { Trial }
+
+// Returns the people whom a path such as "Ravi's brother's son" leads to.
+fn path_ends(tried: Trial, world: World, path: Str) -> List<Int> {
+  tried.made.ids().flat_map(id => {
+    words = path.strip_prefix("{tried.made.namings[id].title}'s ") else return []
+    var reached: List<Int> = [id]
+    for word in words.split_text("'s ") {
+      ways: List<Text> = if word is "son" | "daughter" | "child" {
+        ["his {word}", "her {word}"]
+      } else {
+        [word]
+      }
+
+      reached = reached.flat_map(from => {
+        ways.flat_map(way => world.routes(from, [copy way]).map(route => route[1]))
+      })
+    }
+
+    reached
+  })
+}
+
+// Returns true if the label fits this person of the linked world.
+fn fits(tried: Trial, world: World, label: Str, id: Int) -> Bool {
+  if world.labels[..tried.made.people.size].find(world.labels[id]) is some(listed) {
+    return label == "{tried.made.namings[listed].title} (line {listed + 1})"
+  }
+
+  (path, some(rest)) = label.cut_text(" (unnamed, line ") else return false
+  path_ends(tried, world, path).has(world.labels[id])
+    and any other, maker in world.makers { world.same(other, id) and rest == "{maker + 1})" }
+}
+
+// Returns the label in each person's record.
+fn written_labels(tried: Trial) -> List<Text> {
+  notes = model.values(tried.records, "NOTE")
+  List.filled_by(notes.size, id => {
+    if tried.made.namings.get(id) is some(naming) { return "{naming.title} (line {id + 1})" }
+    "{notes[id].trim_prefix("Connecting relative: ")}"
+  })
+}
+
+// A listed person's note is their line, and a connecting relative's is a path that leads to them.
+pub fn check_notes(tried: Trial) {
+  lines = tried.made.text.lines()
+  for id, note in model.values(tried.records, "NOTE") {
+    if lines.get(id) is some(line) {
+      expect note == "Line {id + 1}: {line.trim()}"
+    } else {
+      path = note.trim_prefix("Connecting relative: ").cut_text(" (unnamed").0
+      expect path_ends(tried, tried.written, path).has(id)
+    }
+  }
+}
+
+// That one person of the linked world is older than another, and the line that says so.
+data Age { line: Int, elder: Int, younger: Int }
+
+// Each "elder", "younger" and rank that's in a link is reported once, with what became of it.
+pub fn check_seniority(tried: Trial) {
+  lines = section_lines(tried, "Seniority")
+  expect lines.map(line => line.cut(':').0).is_sorted()
+
+  ranks = tried.kept().flat_map(statement => statement.ranks.map(rank => {
+    "line {statement.subject + 1}: \"{rank}\" doesn't say who is compared, so its rank is not kept"
+  }))
+
+  expect lines.filter(line => line.has('"')).sorted() == ranks.sorted()
+
+  var ages = List<Age>()
+  world = tried.linked_world()
+  for at, statement in tried.linked() {
+    for (elder, younger) in statement.ages {
+      path = world.paths[at]
+      ages.push(Age { line: statement.subject + 1, elder: path[elder], younger: path[younger] })
+    }
+  }
+
+  comparisons = lines.filter(line => not line.has('"'))
+  expect pair_off(
+    comparisons.size,
+    ages.size,
+    (a, b) => tells(tried, world, comparisons[a], ages[b]),
+  )
+}
+
+fn tells(tried: Trial, world: World, line: Str, age: Age) -> Bool {
+  are_siblings = world.have_same_parents(age.elder, age.younger)
+  fate = if are_siblings { ": kept only as the order of the children" } else { ": not kept" }
+  comparison = line.strip_prefix("line {age.line}: ")?.strip_suffix(fate) else return false
+  (elder, some(younger)) = comparison.cut_text(" is older than ") else return false
+  fits(tried, world, elder, age.elder)
+    and fits(tried, world, younger, age.younger)
+    and (not are_siblings or are_written_in_order(tried, elder, younger))
+}
+
+fn are_written_in_order(tried: Trial, elder: Str, younger: Str) -> Bool {
+  labels = written_labels(tried)
+  any a, first in labels {
+    any b, second in labels {
+      first == elder
+        and second == younger
+        and tried.written.have_same_parents(a, b)
+        and tried.written.is_older(a, b)
+    }
+  }
+}
+
+// Returns true if each of some things can be given one of some others that it matches, with none
+// left over.
+fn pair_off(count: Int, other_count: Int, matches: fn(Int, Int) -> Bool) -> Bool {
+  options = List.filled_by(count, a => {
+    List.filled_by(other_count, b => b).filter(b => matches(a, b))
+  })
+
+  count == other_count and can_differ(options, [])
+}
+
+fn can_differ(options: [List<Int>], taken: [Int]) -> Bool {
+  first = options.first() else return true
+  first.any(option => not taken.has(option) and can_differ(options[1..], taken + [option]))
+}
