@@ -55,6 +55,7 @@ fn compare(text: Str) -> Trial {
   report_checks.check_loners(tried)
   label_checks.check_notes(tried)
   label_checks.check_seniority(tried)
+  label_checks.check_kept_apart(tried)
   tried
 }
 

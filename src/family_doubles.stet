@@ -10,7 +10,7 @@ pub fn Family.possible_doubles(edit self) -> List<PossibleDouble> {
   for placeholder in @everyone() {
     if @is_listed(placeholder) { continue }
     var others = List<Int>()
-    for other in @earlier_peers(placeholder) {
+    for other in @peers_to_offer(placeholder) {
       if @could_be_one(placeholder, other) { others.push(other) }
     }
 
@@ -20,17 +20,20 @@ pub fn Family.possible_doubles(edit self) -> List<PossibleDouble> {
   doubles
 }
 
-// Returns those who share a parent or a spouse with this person, and were mentioned before them.
-fn Family.earlier_peers(self, id: Int) -> List<Int> {
+// Returns those who share a parent or a spouse with this person, and were mentioned before them. A
+// parent whom no description mentions comes after everyone, since they're offered to nobody.
+fn Family.peers_to_offer(self, id: Int) -> List<Int> {
   var peers = @node(id).spouses.flat_map(spouse => @node(spouse).spouses)
   if @parents(id) is some(parents) {
     peers.extend(@node(parents.husband).children)
     peers.extend(@node(parents.wife).children)
   }
 
+  node = @node(id)
   Set.of(peers.map(peer => @root(peer)))
     .keys()
-    .filter(peer => @node(peer).is_mentioned and @node(peer).first < @node(id).first)
+    .filter(peer => @node(peer).is_mentioned)
+    .filter(peer => @node(peer).first < node.first or not node.is_mentioned)
 }
 
 fn Family.could_be_one(edit self, a: Int, b: Int) -> Bool {

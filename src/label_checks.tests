@@ -111,6 +111,33 @@ fn are_written_in_order(tried: Trial, elder: Str, younger: Str) -> Bool {
   }
 }
 
+// "Kept apart" has each two people who share a parent or a spouse and could be one person, once. It
+// leaves out two parents whom no description passes through.
+pub fn check_kept_apart(tried: Trial) {
+  var offers = List<(Text, Text)>()
+  for line in section_lines(tried, "Kept apart") {
+    (unnamed, some(others)) = line.cut_text(" may be ") else panic("each line says who may be whom")
+    expect unnamed.contains("(unnamed, ")
+    for other in others.split_text(" or ") { offers.push((unnamed, other)) }
+  }
+
+  world = tried.linked_world()
+  pairs = world.everyone().flat_map(a => world.everyone().filter(b => a < b).map(b => (a, b)))
+  doubles = pairs.filter(((a, b)) => {
+    ["father", "mother", "spouse"].any(
+      word => world.kin(a, word).any(kin => world.kin(b, word).has(kin))
+    )
+      and (world.is_mentioned(a) or world.is_mentioned(b))
+      and world.could_be_one(a, b)
+  })
+
+  expect pair_off(offers.size, doubles.size, (offer, double) => {
+    ((first, second), (a, b)) = (offers[offer], doubles[double])
+    (fits(tried, world, first, a) and fits(tried, world, second, b))
+      or (fits(tried, world, first, b) and fits(tried, world, second, a))
+  })
+}
+
 // Returns true if each of some things can be given one of some others that it matches, with none
 // left over.
 fn pair_off(count: Int, other_count: Int, matches: fn(Int, Int) -> Bool) -> Bool {

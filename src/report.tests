@@ -24,6 +24,18 @@ test "the mother of a remarried man's child is offered as each of his wives" {
     """
 }
 
+test "she's offered as an unnamed wife too, whichever of them is met first" {
+  (son, in_law) = ("Ravi: Rao's son", "Anil: Rao's wife's brother")
+  expect report_of("Rao (m, remarried)\n{son}\n{in_law}") == """
+    Kept apart, since nothing says that they're one person:
+      Ravi's mother (unnamed, line 2) may be Rao's wife (unnamed, line 3)
+    """
+  expect report_of("Rao (m, remarried)\n{in_law}\n{son}'s brother") == """
+    Kept apart, since nothing says that they're one person:
+      Rao's son's mother (unnamed, line 3) may be Rao's wife (unnamed, line 2)
+    """
+}
+
 test "someone who is linked to nobody is reported" {
   expect report_of("Ravi\nSita: Ravi's wife\nAnil is the son of Ravi")
     == "Linked to nobody:\n  line 3: Anil is the son of Ravi"
