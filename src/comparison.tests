@@ -112,6 +112,33 @@ test "the samples reach every kind of decision" {
   expect [settled, already_true, ambiguous, contradicted].all(count => count >= 20)
 }
 
+test "the samples reach every kind of line in the report" {
+  set_time_limit(120s)
+  var reports = List<Text>()
+  for seed in 0..600 {
+    reports.push(compare(samples.varied(u32(seed))).report.lines.join("\n"))
+  }
+
+  kinds = [
+    "\n    but ",
+    "\n    not ",
+    "\n    may be ",
+    "(m) or (f)",
+    "(the Twin of",
+    "] (line",
+    "man's",
+    "order of the children",
+    ": not kept",
+    "rank is not kept",
+    "Kept apart",
+    "Settled",
+  ]
+
+  expect kinds.filter(kind => reports.count(text => text.contains(kind)) < 5) == []
+  expect reports.count(text => not text.starts_with("Contra") and not text.starts_with("Ambig"))
+    >= 50
+}
+
 // Changes one byte of a list, or cuts the list off there.
 test "a damaged list is refused or gives a possible tree" (seed: u32, position: u16, byte: u8?) {
   var damaged = copy each(samples.common(seed), samples.varied(seed)).bytes
