@@ -87,9 +87,19 @@ type Visit = enter(Int) | leave(Int)
 // Returns the roots of these people and of all who are known to have been born before them, with
 // each one after their parents and elders.
 fn Family.birth_order(self, people: [Int], with_elders: Bool = true) -> List<Int> {
+  claim if succeeds { result.all_distinct(root => root) }
+
   var order = List<Int>(), is_finished = Map<Int, Bool>()
   var visits: List<Visit> = people.reversed().map(id => Visit.enter(@root(id)))
   while visits.pop() is some(visit) {
+    invariant order.all_distinct(root => root)
+    invariant every root in order { is_finished.get(root) == true }
+    invariant every at, pending in visits {
+      if pending is :leave(root) {
+        is_finished.get(root) == false and every before in 0..at { visits[before] != pending }
+      }
+    }
+
     match visit {
       :leave(root) => {
         is_finished[root] = true

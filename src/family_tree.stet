@@ -5,8 +5,7 @@ pub fn Family.tree(self) -> Tree {
   everyone = @everyone()
   born = @eldest_first(everyone)
   shown = everyone.filter(root => @is_needed(root))
-  var positions = Map<Int, Int>()
-  for position, root in shown { positions[root] = position }
+  positions = positions_in(shown)
   for id in 0..@entries.size {
     if positions.get(@root(id)) != id { panic("two listed people are never joined") }
   }
@@ -16,17 +15,25 @@ pub fn Family.tree(self) -> Tree {
     if positions.get(root) is some(position) { birth_ranks[position] = rank }
   }
 
-  var marriages = List<Marriage>()
-  for couple, children in @children_by_couple(everyone, born) {
-    marriages.push(Marriage {
-      husband: positions.get(couple.husband),
-      wife: positions.get(couple.wife),
-      children: children.map(child => positions.get(child) else panic("every child is shown")),
-    })
-  }
-
+  marriages = marriages_of(@children_by_couple(everyone, born), positions)
   members = shown.map(root => Member { sex: @sex(root), label: @label(root) })
   Tree.new(@entries, members, marriages, birth_ranks)
+}
+
+fn positions_in(people: [Int]) -> Map<Int, Int> {
+  claim every root, position in result { 0 <= position < people.size and people[position] == root }
+
+  var positions = Map<Int, Int>()
+  for position, root in people { positions[root] = position }
+  positions
+}
+
+fn marriages_of(couples: Map<Couple, List<Int>>, positions: Map<Int, Int>) -> List<Marriage> {
+  couples.map((couple, children) => Marriage {
+    husband: positions.get(couple.husband),
+    wife: positions.get(couple.wife),
+    children: children.map(child => positions.get(child) else panic("every child is shown")),
+  })
 }
 
 // Returns each person's root: the listed people in order, and then the placeholders.
@@ -48,13 +55,32 @@ fn Family.is_needed(self, root: Int) -> Bool {
 
 // Returns every marriage, with its children in the order that `born` has them.
 fn Family.children_by_couple(self, everyone: [Int], born: [Int]) -> Map<Couple, List<Int>> {
+  proved require born.all_distinct(root => root)
+  claim every _, children in result { children.all_distinct(child => child) }
+  claim every one, children in result {
+    every other, others in result {
+      one == other or every child in children { not others.has(child) }
+    }
+  }
+
   var couples = Map<Couple, List<Int>>()
   for husband in everyone {
     if @sex(husband) != :male { continue }
     for wife in @nodes[husband].spouses { couples[Couple { husband, wife: @root(wife) }] = [] }
   }
 
-  for child in born {
+  for at, child in born {
+    invariant every _, children in couples {
+      every earlier in children { born[..at].has(earlier) }
+    }
+
+    invariant every _, children in couples { children.all_distinct(each => each) }
+    invariant every one, children in couples {
+      every other, others in couples {
+        one == other or every each in children { not others.has(each) }
+      }
+    }
+
     parents = @parents(child) else continue
     edit children = couples.get(parents) else panic("a child's parents are married")
     children.push(child)

@@ -21,6 +21,24 @@ pub type Tree {
   birth_ranks: List<Int>,
 }
   claim every marriage in @marriages { are_parents_born_first(marriage, @birth_ranks) }
+  claim every marriage in @marriages { is_among(marriage, @people.size) }
+  claim nobody_is_born_twice(@marriages)
+
+// Returns true if the marriage names only people whom a tree of this size has.
+pub spec fn is_among(marriage: Marriage, people_count: Int) -> Bool {
+  (marriage.husband is not some(husband) or 0 <= husband < people_count)
+    and (marriage.wife is not some(wife) or 0 <= wife < people_count)
+    and every child in marriage.children { 0 <= child < people_count }
+}
+
+// Returns true if nobody is a child of two marriages, or is named twice as a child of one.
+pub spec fn nobody_is_born_twice(marriages: [Marriage]) -> Bool {
+  every a, one in marriages {
+    one.children.all_distinct(child => child) and every b, other in marriages {
+      a == b or every child in one.children { not other.children.has(child) }
+    }
+  }
+}
 
 spec fn is_parent(tree: Tree, parent: Int, child: Int) -> Bool {
   any marriage in tree.marriages {
@@ -60,6 +78,8 @@ pub fn Tree.new(
 ) -> Tree {
   require entries.size <= members.size
   require marriages.all(marriage => are_parents_born_first(marriage, birth_ranks))
+  proved require every marriage in marriages { is_among(marriage, members.size) }
+  proved require nobody_is_born_twice(marriages)
 
   // Each entry has a record with its name, and no other record is for that entry.
   claim result.people.size == members.size
