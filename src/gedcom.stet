@@ -1,5 +1,8 @@
 // Writes a tree as GEDCOM 5.5.1.
+import ./kinship { Sex }
 import ./tree { Marriage, Person, Tree }
+
+part gedcom_outline
 
 const header = """
   0 HEAD
@@ -18,58 +21,141 @@ const header = """
 const max_value_bytes = 240
 
 pub fn write(tree: Tree) -> Text {
-  // GEDCOM wants each link in both directions, so each person lists their marriages too.
-  var links = List.filled(tree.people.size, Text())
-  for index, marriage in tree.marriages {
-    for child in marriage.children { links[child].add("1 FAMC @F{index + 1}@\n") }
-    for partner in [marriage.husband, marriage.wife] {
-      if partner is some(person) { links[person].add("1 FAMS @F{index + 1}@\n") }
-    }
-  }
+  claim is_whole(result)
+    and outline(result) == outline(header) + outline_of(tree) + ["0 TRLR".bytes]
 
+  links = links_by_person(tree)
   var out: Text = header
   for index, person in tree.people {
+    invariant is_whole(out)
+    invariant outline(out)
+      == outline(header) + range_list(0, index).flat_map(at => person_record(tree, at))
+
     add_person(edit out, index, person)
+    proof outline_of_joined(out, links[index])
     out.add(links[index])
   }
 
-  for index, marriage in tree.marriages { add_marriage(edit out, index, marriage) }
-  out + "0 TRLR\n"
+  spec people = outline(out)
+  for index, marriage in tree.marriages {
+    invariant is_whole(out)
+    invariant outline(out)
+      == people + range_list(0, index).flat_map(at => marriage_record(tree.marriages[at], at))
+
+    add_marriage(edit out, index, marriage)
+  }
+
+  add_line(edit out, "0 TRLR")
+  out
+}
+
+// GEDCOM wants each link in both directions, so each person lists their marriages too.
+fn links_by_person(tree: Tree) -> List<Text> {
+  claim result.size == tree.people.size
+  claim every person, lines in result {
+    is_whole(lines) and outline(lines) == links_of(person, tree.marriages)
+  }
+
+  var links = List.filled(tree.people.size, Text())
+  for index, marriage in tree.marriages {
+    invariant links.size == tree.people.size
+    invariant every person, lines in links {
+      is_whole(lines) and outline(lines) == links_of(person, tree.marriages[..index])
+    }
+
+    spec before = links
+    for at, child in marriage.children {
+      invariant links.size == before.size
+      invariant every person, lines in links {
+        is_whole(lines)
+          and outline(lines)
+            == outline(before[person])
+              + if marriage.children[..at].has(person) { [pointer("FAMC", 'F', index)] } else { [] }
+      }
+
+      add_line(edit links[child], "1 FAMC @F{index + 1}@")
+    }
+
+    if marriage.husband is some(husband) { add_line(edit links[husband], "1 FAMS @F{index + 1}@") }
+    if marriage.wife is some(wife) { add_line(edit links[wife], "1 FAMS @F{index + 1}@") }
+  }
+
+  links
 }
 
 fn add_marriage(edit out: Text, index: Int, marriage: Marriage) {
-  out.add("0 @F{index + 1}@ FAM\n")
-  if marriage.husband is some(husband) { out.add("1 HUSB @I{husband + 1}@\n") }
-  if marriage.wife is some(wife) { out.add("1 WIFE @I{wife + 1}@\n") }
-  out.add("1 MARR Y\n")
-  for child in marriage.children { out.add("1 CHIL @I{child + 1}@\n") }
+  proved require is_whole(out)
+  claim is_whole(out) and outline(out) == outline(old out) + marriage_record(marriage, index)
+
+  add_line(edit out, "0 @F{index + 1}@ FAM")
+  prove outline(out) == outline(old out) + [marriage_heading(index)]
+  add_partner(edit out, "HUSB", marriage.husband)
+  add_partner(edit out, "WIFE", marriage.wife)
+  add_line(edit out, "1 MARR Y")
+  spec start = outline(out)
+  for at, child in marriage.children {
+    invariant is_whole(out)
+      and outline(out) == start + marriage.children[..at].map(each => pointer("CHIL", 'I', each))
+
+    add_line(edit out, "1 CHIL @I{child + 1}@")
+  }
+}
+
+fn add_partner(edit out: Text, tag: Str, partner: Int?) {
+  proved require is_whole(out), tag == "HUSB" or tag == "WIFE"
+  claim is_whole(out) and outline(out) == outline(old out) + partner_lines(tag, partner)
+
+  if partner is some(person) { add_line(edit out, "1 {tag} @I{person + 1}@") }
 }
 
 fn add_person(edit out: Text, index: Int, person: Person) {
-  out.add("0 @I{index + 1}@ INDI\n")
+  proved require is_whole(out)
+  claim is_whole(out)
+    and outline(out) == outline(old out) + [person_heading(index), sex_line(person.sex)]
+
+  add_line(edit out, "0 @I{index + 1}@ INDI")
 
   // GEDCOM takes what follows a slash for a surname, which would garble "Ravi s/o Suresh".
   name: Text = if person.name.is_empty() { "Unknown" } else { person.name.replace("/", "\u{2215}") }
   add_text(edit out, "NAME", name)
-  out.add(match person.sex {
-    some(:male) => "1 SEX M\n"
-    some(:female) => "1 SEX F\n"
-    none => "1 SEX U\n"
+  add_line(edit out, match person.sex {
+    some(:male) => "1 SEX M"
+    some(:female) => "1 SEX F"
+    none => "1 SEX U"
   })
 
   add_text(edit out, "NOTE", person.note)
 }
 
-// Adds a value that has no line breaks, and continues it on further lines if it's long.
+// Adds a value, and continues it on further lines if it's long.
 fn add_text(edit out: Text, tag: Str, value: Str) {
+  proved require is_whole(out), tag == "NAME" or tag == "NOTE", not value.has('\n')
+  claim is_whole(out) and outline(out) == outline(old out)
+
   var prefix = "1 {tag}", rest = value
   while not rest.is_empty() {
+    invariant is_whole(out) and outline(out) == outline(old out)
+    invariant not rest.has('\n')
+      and (prefix == "1 NAME" or prefix == "1 NOTE" or prefix == "2 CONC")
+
     piece = first_piece(rest)
     escaped = piece.replace("@", "@@")
-    out.add("{prefix} {escaped}\n")
+    proof replace_lacks(piece, "@", "@@", '\n')
+    add_line(edit out, "{prefix} {escaped}")
     prefix = "2 CONC"
     rest = rest[piece.size..]
   }
+}
+
+fn add_line(edit out: Text, line: Str) {
+  proved require is_whole(out), not line.has('\n')
+  claim is_whole(out)
+  claim outline(out) == outline(old out) + if is_free_text(line) { [] } else { [line.bytes] }
+
+  proof outline_of_joined(out, line.bytes + ['\n'])
+  proof parts_join(line, '\n', [])
+  out.add(line)
+  out.add("\n")
 }
 
 // Returns as much as fits on a line. It avoids breaking beside a space, which importers trim.

@@ -2,11 +2,15 @@
 import ./kinship { Sex }
 import ./listing { Entry }
 
+// A line break in a name or a note would let the rest of it pass for a record. A list can't have
+// one there, since it's split into lines first.
+pub type OneLine = Text where not it.has('\n')
+
 pub data Person {
-  entry: Int?,  // Their position in the list, or none for a connecting relative.
-  name: Text,   // This is empty if the name isn't known.
+  entry: Int?,    // Their position in the list, or none for a connecting relative.
+  name: OneLine,  // This is empty if the name isn't known.
   sex: Sex?,
-  note: Text,
+  note: OneLine,
 }
 
 // The numbers are positions among the tree's people. A partner who connects nobody is left out.
