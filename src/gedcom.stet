@@ -2,7 +2,7 @@
 import ./kinship { Sex }
 import ./tree { Marriage, Person, Tree }
 
-part gedcom_outline
+part gedcom_outline, gedcom_rules
 
 const header = """
   0 HEAD
