@@ -8,7 +8,7 @@ import ./kinship { Sex, Step }
 import ./listing { Description, Entry, Reading }
 import ./tree { Marriage, Member, Tree }
 
-part family_checks, family_doubles, family_queries, family_tree
+part family_checks, family_doubles, family_queries, family_tree, family_undo
 
 // Why a reading can't be true, in the user's words.
 pub data Conflict { reason: Text, blames_listed_sex: Bool = false }
@@ -60,6 +60,8 @@ pub fn Family.new(entries: [Entry]) -> Family {
 
 // Records that the reading is true of the subject. If that's impossible, it changes nothing.
 pub fn Family.link(edit self, subject: Int, reading: Reading) -> Conflict? {
+  claim result is none or @nodes == old @nodes
+
   start = @checkpoint()
   conflict = @suppose(subject, reading)
   if conflict is not none { @roll_back(start) }
@@ -69,6 +71,8 @@ pub fn Family.link(edit self, subject: Int, reading: Reading) -> Conflict? {
 
 // Returns what would stop `link` from recording the reading, and changes nothing.
 pub fn Family.conflict_with(edit self, subject: Int, reading: Reading) -> Conflict? {
+  claim @is_same_as(old self)
+
   start = @checkpoint()
   conflict = @suppose(subject, reading)
   @roll_back(start)
@@ -77,6 +81,8 @@ pub fn Family.conflict_with(edit self, subject: Int, reading: Reading) -> Confli
 
 // Returns true if the reading is possible, but would leave the other description with no reading.
 pub fn Family.would_exclude(edit self, subject: Int, reading: Reading, other: Description) -> Bool {
+  claim @is_same_as(old self)
+
   start = @checkpoint()
   is_excluded = @suppose(subject, reading) is none and not @allows(other)
   @roll_back(start)
@@ -84,6 +90,8 @@ pub fn Family.would_exclude(edit self, subject: Int, reading: Reading, other: De
 }
 
 fn Family.allows(edit self, description: Description) -> Bool {
+  claim @is_same_as(old self)
+
   for reading in description.readings {
     if @conflict_with(description.subject, reading) is none { return true }
   }
@@ -93,6 +101,8 @@ fn Family.allows(edit self, description: Description) -> Bool {
 
 // Records the sex of someone whose sex wasn't known. Returns false if it was.
 pub fn Family.learn_sex(edit self, id: Int, sex: Sex) -> Bool {
+  claim @has_links_of(old self)
+
   root = @root(id)
   if @nodes[root].sex is not none { return false }
   @nodes[root].sex = sex
@@ -104,13 +114,41 @@ fn Family.checkpoint(self) -> Checkpoint {
 }
 
 fn Family.roll_back(edit self, to: Checkpoint) {
-  for (id, node) in reverse @undo_log.split_off(to.log_size) { @nodes[id] = node }
+  proved require 0 <= to.log_size <= @undo_log.size and 0 <= to.node_count <= @nodes.size
+  claim @undo_log == (old @undo_log)[..to.log_size] and @nodes.size == to.node_count
+  claim every id, node in @nodes {
+    node == (saved(old @undo_log, to.log_size, id) else (old @nodes)[id])
+  }
+
+  changes = @undo_log.split_off(to.log_size)
+  for at, change in reverse changes {
+    invariant @nodes.size == (old @nodes).size
+    invariant every id, node in @nodes {
+      node == (saved(old @undo_log, to.log_size + at, id) else (old @nodes)[id])
+    }
+
+    @nodes[change.0] = change.1
+  }
+
   @nodes.truncate(to.node_count)
 }
 
 // While a reading is being followed, every change to a node has to come after this, so that it's
 // checked and can be rolled back. Returns the root to change.
 fn Family.prepare_change(edit self, id: Int) -> Int {
+  claim @nodes == old @nodes
+    and 0 <= result < @nodes.size
+    and @undo_log == old @undo_log + [(result, @nodes[result])]
+  claim every from in 0..=(old @undo_log).size {
+    every other in 0..@nodes.size {
+      saved(@undo_log, from, other)
+        == (saved(old @undo_log, from, other)
+          else if other == result { some(@nodes[other]) } else { none })
+    }
+  } by {
+    saved_after_push(old @undo_log, (result, @nodes[result]), from, other)
+  }
+
   root = @root(id)
   @undo_log.push((root, @nodes[root]))
   root
@@ -161,6 +199,8 @@ fn Family.short_label(self, id: Int) -> Text {
 
 // Adds the reading's facts. After a conflict they're half added, and the caller has to roll back.
 fn Family.suppose(edit self, subject: Int, reading: Reading) -> Conflict? {
+  claim @can_return_to(old self)
+
   start = @checkpoint()
   @line = @entries[subject].line.number
   @follow(subject, reading) catch conflict { return conflict }
@@ -172,8 +212,12 @@ fn Family.changed_since(self, start: Checkpoint) -> List<Int> {
 }
 
 fn Family.follow(edit self, subject: Int, reading: Reading) {
+  claim @can_return_to(old self)
+
   var path: List<Int> = [reading.anchor]
   for index, step in reading.meaning.steps {
+    invariant @can_return_to(old self)
+
     is_last = index == reading.meaning.steps.size - 1
     next = if is_last { subject } else { @add_placeholder(path[index], step) }
     if not is_last { @nodes[next].is_mentioned = true }
@@ -182,18 +226,24 @@ fn Family.follow(edit self, subject: Int, reading: Reading) {
   }
 
   for pair in reading.meaning.seniorities {
+    invariant @can_return_to(old self)
+
     younger = @prepare_change(path[pair.younger])
     @nodes[younger].elders.push(Elder { id: path[pair.elder], line: @line })
   }
 }
 
 fn Family.add_placeholder(edit self, of: Int, step: Step) -> Int {
+  claim @can_return_to(old self) and result == (old @nodes).size
+
   id = @nodes.size
   @nodes.push(Node { origin: :relative(of, step, @line), first: id, sex: step.to })
   id
 }
 
 fn Family.relate(edit self, from: Int, step: Step, to: Int) {
+  claim @can_return_to(old self)
+
   if step.from is some(sex) { @set_sex(from, sex) }
   if step.to is some(sex) { @set_sex(to, sex) }
   match step.move {
@@ -206,6 +256,8 @@ fn Family.relate(edit self, from: Int, step: Step, to: Int) {
 }
 
 fn Family.set_sex(edit self, id: Int, sex: Sex) {
+  claim @can_return_to(old self)
+
   if @sex(id) == sex { return }
   if @sex(id) is not none { fail @both_sexes(id) }
   root = @prepare_change(id)
@@ -214,6 +266,8 @@ fn Family.set_sex(edit self, id: Int, sex: Sex) {
 
 // Returns a person's parents, who are new placeholders if none were known.
 fn Family.ensure_parents(edit self, child: Int) -> Couple {
+  claim @can_return_to(old self)
+
   if @parents(child) is some(known) { return known }
 
   husband = @add_placeholder(child, kinship.father)
@@ -227,6 +281,8 @@ fn Family.ensure_parents(edit self, child: Int) -> Couple {
 }
 
 fn Family.set_parent(edit self, child: Int, parent: Int) {
+  claim @can_return_to(old self)
+
   sex = @sex(parent) else panic("a step between a parent and a child gives the parent's sex")
   known = @ensure_parents(child)
   @join_all([
@@ -238,8 +294,12 @@ fn Family.set_parent(edit self, child: Int, parent: Int) {
 }
 
 fn Family.marry(edit self, a: Int, b: Int) {
+  claim @can_return_to(old self)
+
   var joins = List<Join>()
   for (person, spouse) in [(a, b), (b, a)] {
+    invariant @can_return_to(old self)
+
     root = @prepare_change(person)
     @nodes[root].spouses.push(spouse)
     joins.append(@limit_marriages(root))
@@ -249,8 +309,12 @@ fn Family.marry(edit self, a: Int, b: Int) {
 }
 
 fn Family.make_siblings(edit self, a: Int, b: Int) {
+  claim @can_return_to(old self)
+
   if @root(a) == @root(b) { fail @own_sibling(a) }
   for (person, sibling) in [(a, b), (b, a)] {
+    invariant @can_return_to(old self)
+
     root = @prepare_change(person)
     @nodes[root].siblings.push(sibling)
   }
@@ -266,8 +330,11 @@ fn parent_joins(a: Couple, b: Couple, of: Int) -> List<Join> {
 }
 
 // Leaves someone who married once with one spouse, and returns the joins that make up for that.
-fn Family.limit_marriages(edit self, root: Int) -> List<Join> {
-  if @may_remarry(root) or @nodes[root].spouses.size <= 1 { return [] }
+fn Family.limit_marriages(edit self, id: Int) -> List<Join> {
+  claim @can_return_to(old self)
+
+  if @may_remarry(id) or @node(id).spouses.size <= 1 { return [] }
+  root = @prepare_change(id)
   spouse = @nodes[root].spouses[0]
   others = @nodes[root].spouses.split_off(1)
   others.map(other => Join { a: spouse, b: other, of: root, role: :spouse })
@@ -275,8 +342,12 @@ fn Family.limit_marriages(edit self, root: Int) -> List<Join> {
 
 // Makes these joins, and all that follow from them.
 fn Family.join_all(edit self, take joins: List<Join>) {
+  claim @can_return_to(old self)
+
   var done = 0
   while done < joins.size {
+    invariant @can_return_to(old self)
+
     further = @join_one(joins[done])
     joins.append(further)
     done += 1
@@ -285,6 +356,8 @@ fn Family.join_all(edit self, take joins: List<Join>) {
 
 // Returns the further joins that this one requires.
 fn Family.join_one(edit self, join: Join) -> List<Join> {
+  claim @can_return_to(old self)
+
   if @root(join.a) == @root(join.b) { return [] }
   if @obstacle_to(join) is some(conflict) { fail conflict }
 

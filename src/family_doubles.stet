@@ -6,6 +6,8 @@ pub data PossibleDouble { placeholder: Int, others: List<Int> }
 // Only an unnamed sibling, child or further spouse can be a double of someone nearby, since a
 // second father or mother would have been joined. Each pair is given once.
 pub fn Family.possible_doubles(edit self) -> List<PossibleDouble> {
+  claim @is_same_as(old self)
+
   var doubles = List<PossibleDouble>()
   for placeholder in @everyone() {
     if @is_listed(placeholder) { continue }
@@ -37,6 +39,8 @@ fn Family.peers_to_offer(self, id: Int) -> List<Int> {
 }
 
 fn Family.could_be_one(edit self, a: Int, b: Int) -> Bool {
+  claim @is_same_as(old self)
+
   start = @checkpoint()
   @join_all([Join { a, b, of: a, role: :oneself }]) catch _ {
     @roll_back(start)

@@ -111,6 +111,8 @@ fn Resolver.decide(edit self, at: Int, rivals: Rivals) -> Bool {
       and (outcome is not :linked(_) or (last judge returned judged and judged == outcome))
   }
 
+  claim @outcomes[at] is some(:linked(_)) or @family.has_links_of(old @family)
+
   outcome = @weigh(at, rivals)
   has_changed = apply(edit @family, @descriptions[at], outcome)
   @outcomes[at] = outcome
@@ -119,6 +121,7 @@ fn Resolver.decide(edit self, at: Int, rivals: Rivals) -> Bool {
 
 fn Resolver.weigh(edit self, at: Int, rivals: Rivals) -> Outcome {
   claim before judge(weighed) { weighed.size == old @descriptions[at].readings.size }
+  claim @family.is_same_as(old @family)
 
   description = @descriptions[at]
   shown =
