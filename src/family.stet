@@ -46,8 +46,28 @@ pub type Family {
   undo_log: List<(Int, Node)> = [],
   line: Int = 0,  // The line whose description is being followed.
 }
+  claim has_no_endless_path(@nodes)
 
-data Checkpoint { node_count: Int, log_size: Int }
+// A join leads to a larger set, and a placeholder is the relative of someone with a lower id. So
+// following either comes to an end.
+spec fn has_no_endless_path(nodes: [Node]) -> Bool {
+  every id, node in nodes {
+    node.set_size >= 1
+      and node.first <= id
+      and (node.origin is not :relative(of, _, _) or of < id)
+      and if node.joined_to is some(next) {
+        0 <= next < nodes.size
+          and nodes[next].set_size > node.set_size
+          and nodes[next].first <= node.first
+      }
+  }
+}
+
+spec fn Family.people_count(self) -> Int { @nodes.count(node => node.joined_to is none) }
+
+pub spec fn Family.unknown_sexes(self) -> Int { @nodes.count(node => node.sex is none) }
+
+data Checkpoint { node_count: Int, log_size: Int, nodes: ProofOnly<List<Node>> }
 
 pub fn Family.new(entries: [Entry]) -> Family {
   nodes = List.filled_by(entries.size, id => {
@@ -60,6 +80,7 @@ pub fn Family.new(entries: [Entry]) -> Family {
 
 // Records that the reading is true of the subject. If that's impossible, it changes nothing.
 pub fn Family.link(edit self, subject: Int, reading: Reading) -> Conflict? {
+  claim terminates
   claim result is none or @nodes == old @nodes
 
   start = @checkpoint()
@@ -71,6 +92,7 @@ pub fn Family.link(edit self, subject: Int, reading: Reading) -> Conflict? {
 
 // Returns what would stop `link` from recording the reading, and changes nothing.
 pub fn Family.conflict_with(edit self, subject: Int, reading: Reading) -> Conflict? {
+  claim terminates
   claim @is_same_as(old self)
 
   start = @checkpoint()
@@ -81,6 +103,7 @@ pub fn Family.conflict_with(edit self, subject: Int, reading: Reading) -> Confli
 
 // Returns true if the reading is possible, but would leave the other description with no reading.
 pub fn Family.would_exclude(edit self, subject: Int, reading: Reading, other: Description) -> Bool {
+  claim terminates
   claim @is_same_as(old self)
 
   start = @checkpoint()
@@ -101,6 +124,7 @@ fn Family.allows(edit self, description: Description) -> Bool {
 
 // Records the sex of someone whose sex wasn't known. Returns false if it was.
 pub fn Family.learn_sex(edit self, id: Int, sex: Sex) -> Bool {
+  claim @unknown_sexes() == (old self).unknown_sexes() - Int(result)
   claim @has_links_of(old self)
 
   root = @root(id)
@@ -110,15 +134,17 @@ pub fn Family.learn_sex(edit self, id: Int, sex: Sex) -> Bool {
 }
 
 fn Family.checkpoint(self) -> Checkpoint {
-  Checkpoint { node_count: @nodes.size, log_size: @undo_log.size }
+  Checkpoint { node_count: @nodes.size, log_size: @undo_log.size, nodes: proof_only(@nodes) }
 }
 
 fn Family.roll_back(edit self, to: Checkpoint) {
-  proved require 0 <= to.log_size <= @undo_log.size and 0 <= to.node_count <= @nodes.size
-  claim @undo_log == (old @undo_log)[..to.log_size] and @nodes.size == to.node_count
-  claim every id, node in @nodes {
-    node == (saved(old @undo_log, to.log_size, id) else (old @nodes)[id])
+  proved require 0 <= to.log_size <= @undo_log.size
+  proved require to.nodes.size == to.node_count <= @nodes.size and has_no_endless_path(to.nodes)
+  proved require every id, node in to.nodes {
+    node == (saved(@undo_log, to.log_size, id) else @nodes[id])
   }
+
+  claim @nodes == to.nodes and @undo_log == (old @undo_log)[..to.log_size]
 
   changes = @undo_log.split_off(to.log_size)
   for at, change in reverse changes {
@@ -155,8 +181,17 @@ fn Family.prepare_change(edit self, id: Int) -> Int {
 }
 
 pub fn Family.root(self, id: Int) -> Int {
+  claim 0 <= result < @nodes.size and @nodes[result].joined_to is none
+  claim @nodes[result].first <= id
+
   var at = id
-  while @nodes[at].joined_to is some(next) { at = next }
+  while @nodes[at].joined_to is some(next) {
+    invariant if 0 <= at < @nodes.size { @nodes[at].first <= id }
+    decreases Int.max_value() - @nodes[at].set_size
+
+    at = next
+  }
+
   at
 }
 
@@ -190,6 +225,8 @@ pub fn Family.label(self, id: Int) -> Text {
 fn Family.short_label(self, id: Int) -> Text {
   var first = @node(id).first, path = ""
   while @nodes[first].origin is :relative(of, step, _) {
+    decreases first
+
     path = "'s {step.word()}{path}"
     first = @node(of).first
   }
@@ -234,6 +271,7 @@ fn Family.follow(edit self, subject: Int, reading: Reading) {
 }
 
 fn Family.add_placeholder(edit self, of: Int, step: Step) -> Int {
+  require of < @nodes.size
   claim @can_return_to(old self) and result == (old @nodes).size
 
   id = @nodes.size
@@ -346,6 +384,7 @@ fn Family.join_all(edit self, take joins: List<Join>) {
 
   var done = 0
   while done < joins.size {
+    decreases (@people_count(), joins.size - done)
     invariant @can_return_to(old self)
 
     further = @join_one(joins[done])
@@ -356,6 +395,10 @@ fn Family.join_all(edit self, take joins: List<Join>) {
 
 // Returns the further joins that this one requires.
 fn Family.join_one(edit self, join: Join) -> List<Join> {
+  claim if succeeds {
+    @people_count() < (old self).people_count() or (result.is_empty() and @is_same_as(old self))
+  }
+
   claim @can_return_to(old self)
 
   if @root(join.a) == @root(join.b) { return [] }

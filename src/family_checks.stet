@@ -92,6 +92,10 @@ fn Family.birth_order(self, people: [Int], with_elders: Bool = true) -> List<Int
   var order = List<Int>(), is_finished = Map<Int, Bool>()
   var visits: List<Visit> = people.reversed().map(id => Visit.enter(@root(id)))
   while visits.pop() is some(visit) {
+    invariant every root, _ in is_finished { 0 <= root < @nodes.size }
+    invariant every pending in visits { pending is not :enter(root) or 0 <= root < @nodes.size }
+    invariant is_finished.size <= @nodes.size
+    decreases (@nodes.size - is_finished.size, visits.size)
     invariant order.all_distinct(root => root)
     invariant every root in order { is_finished.get(root) == true }
     invariant every at, pending in visits {
@@ -112,6 +116,7 @@ fn Family.birth_order(self, people: [Int], with_elders: Bool = true) -> List<Int
         }
 
         is_finished[root] = false
+        proof pigeonhole_in_range(is_finished.keys(), id => id, 0, @nodes.size)
         visits.push(:leave(root))
         if with_elders {
           for elder in reverse @nodes[root].elders { visits.push(:enter(@root(elder.id))) }
