@@ -42,6 +42,7 @@ fn Resolver.new(listing: Listing) -> Resolver {
 }
 
 pub fn resolve(listing: Listing) -> Resolution {
+  claim terminates
   claim before Family.link(_, _, _) { last judge returned :linked(_) }
 
   // Plain descriptions go first. They're the ones to keep in a contradiction, and a longer one then
@@ -53,26 +54,54 @@ pub fn resolve(listing: Listing) -> Resolution {
 
   // "Kiran's son" has to wait for Kiran's sex. A rehearsal finds that, so it doesn't lose its turn.
   var rehearsal = Resolver(listing), resolver = Resolver(listing)
-  while rehearsal.sweep(plain) {}
+  rehearsal.settle(plain, in_pairs: false)
   for id in 0..listing.entries.size {
     if rehearsal.family.sex(id) is some(sex) { _ = resolver.family.learn_sex(id, sex) }
   }
 
-  while resolver.sweep(plain) {}
-  while resolver.sweep(order) or resolver.sweep_in_pairs(order) {}
+  resolver.settle(plain, in_pairs: false)
+  resolver.settle(order, in_pairs: true)
 
   outcomes = resolver.outcomes.map(outcome => outcome else panic("a sweep looked at each one"))
   doubles = resolver.family.possible_doubles()
   Resolution { family: take resolver.family, outcomes, doubles }
 }
 
+// Goes over these descriptions until that settles nothing more. Each round closes a description or
+// finds a sex, and only closing one can add people, so the rounds run out.
+fn Resolver.settle(edit self, order: [Int], in_pairs: Bool) {
+  proved require order.all_distinct(at => at)
+
+  loop {
+    decreases (@open_count(), @family.unknown_sexes())
+
+    has_changed = @sweep(order) or (in_pairs and @sweep_in_pairs(order))
+    if not has_changed { return }
+  }
+}
+
 fn Resolver.is_open(self, at: Int) -> Bool { @outcomes[at] is none | some(:ambiguous(_)) }
+
+spec fn Resolver.open_count(self) -> Int {
+  @outcomes.count(outcome => outcome is none | some(:ambiguous(_)))
+}
+
+// Returns true if there's no more left to settle than there was, and less if `has_changed`.
+spec fn Resolver.has_gone_on_from(self, earlier: Resolver, has_changed: Bool) -> Bool {
+  @open_count() < earlier.open_count()
+    or (@open_count() == earlier.open_count()
+      and @family.unknown_sexes() + Int(has_changed) <= earlier.family.unknown_sexes())
+}
 
 // Looks at each of these descriptions that's still open. Returns true if the family changed, which
 // may settle others.
 fn Resolver.sweep(edit self, order: [Int]) -> Bool {
+  claim @has_gone_on_from(old self, result)
+
   var has_changed = false
   for at in order {
+    invariant @has_gone_on_from(old self, has_changed)
+
     if not @is_open(at) { continue }
     if @decide(at, Rivals {}) { has_changed = true }
   }
@@ -84,6 +113,9 @@ fn Resolver.sweep(edit self, order: [Int]) -> Bool {
 // Trying every combination could take for ever, so this tries pairs in which one description is of
 // someone whom the other names or describes.
 fn Resolver.sweep_in_pairs(edit self, order: [Int]) -> Bool {
+  proved require order.all_distinct(at => at)
+  claim @has_gone_on_from(old self, result)
+
   open = order.filter(at => @is_open(at))
   var rivals = Rivals {}
   for at in open {
@@ -97,7 +129,13 @@ fn Resolver.sweep_in_pairs(edit self, order: [Int]) -> Bool {
 
   // Going backward leaves out the later of two descriptions that can't both be true.
   var has_changed = false
-  for at in reverse open {
+  for position, at in reverse open {
+    invariant @has_gone_on_from(old self, has_changed)
+    invariant @outcomes.size == (old @outcomes).size
+    invariant every waiting in open[..position] {
+      @outcomes.get(waiting) == (old @outcomes).get(waiting)
+    }
+
     if @decide(at, rivals) or not @is_open(at) { has_changed = true }
   }
 
@@ -106,6 +144,9 @@ fn Resolver.sweep_in_pairs(edit self, order: [Int]) -> Bool {
 
 // Returns true if the family changed.
 fn Resolver.decide(edit self, at: Int, rivals: Rivals) -> Bool {
+  proved require 0 <= at < @outcomes.size and @is_open(at)
+  claim @has_gone_on_from(old self, result or not @is_open(at))
+  claim @outcomes == (old @outcomes).with_item_at(at, @outcomes[at])
   claim before apply(_, description, outcome) {
     description == old @descriptions[at]
       and (outcome is not :linked(_) or (last judge returned judged and judged == outcome))
