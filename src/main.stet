@@ -52,6 +52,18 @@ fn read_listing(options: Options) -> Listing {
 }
 
 fn run(options: Options) -> u8 {
+  // The exit code is 0 just if the report says that every description is in the tree.
+  claim if succeeds {
+    last report.write returned written and result == if written.is_complete { 0 } else { 1 }
+  }
+
+  // The report is printed whole.
+  claim if succeeds {
+    last report.write returned written
+      and (written.lines.is_empty()
+        or any io.print_error(shown) returned _ { shown == written.lines.join("\n") })
+  }
+
   list = read_listing(options)
   resolution = resolve.resolve(list)
   records = gedcom.write(resolution.family.tree())

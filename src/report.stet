@@ -1,15 +1,38 @@
 // Tells the family what couldn't go into the tree, and which meanings were chosen.
 import ./family { Conflict, Family }
 import ./listing { Description, Listing, Reading }
-import ./resolve { Resolution }
+import ./resolve { Outcome, Resolution }
 
 // `is_complete` is true if every description is in the tree.
 pub data Report { lines: List<Text>, is_complete: Bool }
 
+spec fn is_left_out(outcome: Outcome) -> Bool { outcome is :ambiguous(_) | :contradicted(_) }
+
 pub fn write(listing: Listing, resolution: Resolution) -> Report {
+  // Each description that isn't in the tree has a line in the report.
+  claim every at, description in listing.descriptions {
+    if is_left_out(resolution.outcomes[at]) {
+      any line in result.lines { line == "  " + heading(listing, description) }
+    }
+  }
+
+  claim result.is_complete
+    == every at in 0..listing.descriptions.size { not is_left_out(resolution.outcomes[at]) }
+
   var contradictions = List<Text>(), ambiguities = List<Text>(), settled = List<Text>()
   known = resolution.family
   for at, description in listing.descriptions {
+    invariant at <= resolution.outcomes.size
+    invariant every done in 0..at {
+      if is_left_out(resolution.outcomes[done]) {
+        contradictions.has(heading(listing, listing.descriptions[done]))
+          or ambiguities.has(heading(listing, listing.descriptions[done]))
+      }
+    }
+
+    invariant (contradictions.is_empty() and ambiguities.is_empty())
+      == every done in 0..at { not is_left_out(resolution.outcomes[done]) }
+
     match resolution.outcomes[at] {
       :linked(reading) | :already_true(reading) => if not description.has_one_meaning() {
         words = in_words(listing, description, description.readings[reading])
@@ -72,6 +95,10 @@ fn loner_lines(listing: Listing, resolution: Resolution) -> List<Text> {
 }
 
 fn section(title: Str, items: [Text]) -> List<Text> {
+  claim every item in items {
+    any line in result { line == "  " + item }
+  }
+
   if items.is_empty() { return [] }
   ["{title}"] + items.map(item => "  {item}")
 }
@@ -90,6 +117,8 @@ fn explain(
   description: Description,
   conflicts: [Conflict?],
 ) -> List<Text> {
+  claim result.size > 0 and result[0] == heading(listing, description)
+
   var possible = Map<Text, Int>(), ruled_out = Map<Text, List<Objection>>()
   for at, reading in description.readings {
     words = in_words(listing, description, reading)

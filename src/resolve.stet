@@ -43,6 +43,7 @@ fn Resolver.new(listing: Listing) -> Resolver {
 
 pub fn resolve(listing: Listing) -> Resolution {
   claim terminates
+  claim result.outcomes.size == listing.descriptions.size
   claim before Family.link(_, _, _) { last judge returned :linked(_) }
 
   // Plain descriptions go first. They're the ones to keep in a contradiction, and a longer one then
