@@ -19,6 +19,9 @@ Options is cli.Cli {
   list as "LIST", terms as "-t --terms FILE", out as "-o --out FILE"
 }
 
+// The only file that's written is the one that `run` saves.
+claim never uses files except [files.read, run]
+
 // The ways that a run can fail. Each one holds the messages for the user.
 type Failure = bad_input(List<Text>) | write_failed(Text)
 
@@ -52,6 +55,17 @@ fn read_listing(options: Options) -> Listing {
 }
 
 fn run(options: Options) -> u8 {
+  // The tree is never saved over the list or the definitions.
+  claim before io.save_or_print(out, _) {
+    if out is some(target) {
+      io.is_same_file(first: options.list.path(), second: target) returned false
+        and (options.terms is not some(terms)
+          or io.is_same_file(first: terms.path(), second: target) returned false)
+    }
+  }
+
+  claim never uses files except [files.read, io.save_or_print]
+
   // The exit code is 0 just if the report says that every description is in the tree.
   claim if succeeds {
     last report.write returned written and result == if written.is_complete { 0 } else { 1 }
