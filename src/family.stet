@@ -40,7 +40,7 @@ data Join { a: Int, b: Int, of: Int, role: Role }
 type Role = oneself | father | mother | spouse
 
 pub type Family {
-  entries: List<Entry>,
+  pub readonly entries: List<Entry>,
   remarried_marks: Set<Sex?>,  // The sex, if any, that's marked on each remarried person's line.
   nodes: List<Node>,
   undo_log: List<(Int, Node)> = [],

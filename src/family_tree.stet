@@ -2,6 +2,8 @@
 part of family
 
 pub fn Family.tree(self) -> Tree {
+  claim tree.has_each_entry_once(result, @entries)
+
   everyone = @everyone()
   born = @eldest_first(everyone)
   shown = everyone.filter(root => @is_needed(root))

@@ -6,6 +6,7 @@ import ./listing { Listing }
 import ./report
 import ./resolve
 import ./source { Mistakes }
+import ./tree
 import ./vocabulary { Vocabulary }
 
 // Turns a list of relatives into a GEDCOM family tree.
@@ -55,6 +56,11 @@ fn read_listing(options: Options) -> Listing {
 }
 
 fn run(options: Options) -> u8 {
+  // The tree that's written has one person for each entry of the list that was read.
+  claim before gedcom.write(written) {
+    last read_listing returned list and tree.has_each_entry_once(written, list.entries)
+  }
+
   // The tree is never saved over the list or the definitions.
   claim before io.save_or_print(out, _) {
     if out is some(target) {

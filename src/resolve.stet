@@ -43,6 +43,7 @@ fn Resolver.new(listing: Listing) -> Resolver {
 
 pub fn resolve(listing: Listing) -> Resolution {
   claim terminates
+  claim result.family.entries == listing.entries
   claim result.outcomes.size == listing.descriptions.size
   claim before Family.link(_, _, _) { last judge returned :linked(_) }
 

@@ -44,6 +44,17 @@ pub spec fn nobody_is_born_twice(marriages: [Marriage]) -> Bool {
   }
 }
 
+// Returns true if each entry has a person with its name, and no other person is for that entry.
+pub spec fn has_each_entry_once(tree: Tree, entries: [Entry]) -> Bool {
+  entries.size <= tree.people.size and every at, person in tree.people {
+    if at < entries.size {
+      person.entry == at and person.name == entries[at].name
+    } else {
+      person.entry is none
+    }
+  }
+}
+
 spec fn is_parent(tree: Tree, parent: Int, child: Int) -> Bool {
   any marriage in tree.marriages {
     (marriage.husband == parent or marriage.wife == parent) and marriage.children.has(child)
