@@ -2,6 +2,7 @@
 part of family
 
 pub fn Family.tree(self) -> Tree {
+  claim terminates
   claim tree.has_each_entry_once(result, @entries)
 
   everyone = @everyone()

@@ -21,6 +21,7 @@ const header = """
 const max_value_bytes = 240
 
 pub fn write(tree: Tree) -> Text {
+  claim terminates
   claim is_whole(result)
     and outline(result) == outline(header) + outline_of(tree) + ["0 TRLR".bytes]
 

@@ -47,6 +47,8 @@ pub data Listing { entries: List<Entry>, descriptions: List<Description> }
 type Directory = Map<(Text, Text), List<Int>>
 
 pub fn parse(text: Str, vocabulary: Vocabulary) -> Listing {
+  claim terminates
+
   var mistakes = List<Mistake>(), entries = List<Entry>(), phrases = List<(Int, Text)>()
   for line in source.lines(text, edit mistakes) {
     (person, described) = split_line(line.text)

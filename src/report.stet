@@ -9,6 +9,8 @@ pub data Report { lines: List<Text>, is_complete: Bool }
 spec fn is_left_out(outcome: Outcome) -> Bool { outcome is :ambiguous(_) | :contradicted(_) }
 
 pub fn write(listing: Listing, resolution: Resolution) -> Report {
+  claim terminates
+
   // Each description that isn't in the tree has a line in the report.
   claim every at, description in listing.descriptions {
     if is_left_out(resolution.outcomes[at]) {

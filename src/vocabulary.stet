@@ -14,6 +14,8 @@ data Definition { line: Int, alternatives: List<List<Text>> }
 pub fn basic() -> Vocabulary { Vocabulary {} }
 
 pub fn parse(text: Str) -> Vocabulary {
+  claim terminates
+
   var mistakes = List<Mistake>(), definitions = Map<Text, Definition>()
   for line in source.lines(text, edit mistakes) {
     add_definition(edit definitions, line) catch e {
