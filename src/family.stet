@@ -148,7 +148,6 @@ fn Family.roll_back(edit self, to: Checkpoint) {
 
   changes = @undo_log.split_off(to.log_size)
   for at, change in reverse changes {
-    invariant @nodes.size == (old @nodes).size
     invariant every id, node in @nodes {
       node == (saved(old @undo_log, to.log_size + at, id) else (old @nodes)[id])
     }
@@ -253,8 +252,6 @@ fn Family.follow(edit self, subject: Int, reading: Reading) {
 
   var path: List<Int> = [reading.anchor]
   for index, step in reading.meaning.steps {
-    invariant @can_return_to(old self)
-
     is_last = index == reading.meaning.steps.size - 1
     next = if is_last { subject } else { @add_placeholder(path[index], step) }
     if not is_last { @nodes[next].is_mentioned = true }
@@ -263,8 +260,6 @@ fn Family.follow(edit self, subject: Int, reading: Reading) {
   }
 
   for pair in reading.meaning.seniorities {
-    invariant @can_return_to(old self)
-
     younger = @prepare_change(path[pair.younger])
     @nodes[younger].elders.push(Elder { id: path[pair.elder], line: @line })
   }
@@ -336,8 +331,6 @@ fn Family.marry(edit self, a: Int, b: Int) {
 
   var joins = List<Join>()
   for (person, spouse) in [(a, b), (b, a)] {
-    invariant @can_return_to(old self)
-
     root = @prepare_change(person)
     @nodes[root].spouses.push(spouse)
     joins.append(@limit_marriages(root))
@@ -351,8 +344,6 @@ fn Family.make_siblings(edit self, a: Int, b: Int) {
 
   if @root(a) == @root(b) { fail @own_sibling(a) }
   for (person, sibling) in [(a, b), (b, a)] {
-    invariant @can_return_to(old self)
-
     root = @prepare_change(person)
     @nodes[root].siblings.push(sibling)
   }
@@ -385,7 +376,6 @@ fn Family.join_all(edit self, take joins: List<Join>) {
   var done = 0
   while done < joins.size {
     decreases (@people_count(), joins.size - done)
-    invariant @can_return_to(old self)
 
     further = @join_one(joins[done])
     joins.append(further)

@@ -59,14 +59,12 @@ fn links_by_person(tree: Tree) -> List<Text> {
 
   var links = List.filled(tree.people.size, Text())
   for index, marriage in tree.marriages {
-    invariant links.size == tree.people.size
     invariant every person, lines in links {
       is_whole(lines) and outline(lines) == links_of(person, tree.marriages[..index])
     }
 
     spec before = links
     for at, child in marriage.children {
-      invariant links.size == before.size
       invariant every person, lines in links {
         is_whole(lines)
           and outline(lines)
@@ -89,7 +87,6 @@ fn add_marriage(edit out: Text, index: Int, marriage: Marriage) {
   claim is_whole(out) and outline(out) == outline(old out) + marriage_record(marriage, index)
 
   add_line(edit out, "0 @F{index + 1}@ FAM")
-  prove outline(out) == outline(old out) + [marriage_heading(index)]
   add_partner(edit out, "HUSB", marriage.husband)
   add_partner(edit out, "WIFE", marriage.wife)
   add_line(edit out, "1 MARR Y")
@@ -135,7 +132,6 @@ fn add_text(edit out: Text, tag: Str, value: Str) {
 
   var prefix = "1 {tag}", rest = value
   while not rest.is_empty() {
-    invariant is_whole(out) and outline(out) == outline(old out)
     invariant not rest.has('\n')
       and (prefix == "1 NAME" or prefix == "1 NOTE" or prefix == "2 CONC")
 
@@ -154,7 +150,6 @@ fn add_line(edit out: Text, line: Str) {
   claim outline(out) == outline(old out) + if is_free_text(line) { [] } else { [line.bytes] }
 
   proof outline_of_joined(out, line.bytes + ['\n'])
-  proof parts_join(line, '\n', [])
   out.add(line)
   out.add("\n")
 }

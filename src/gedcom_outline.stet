@@ -66,12 +66,7 @@ proof fn outline_of_joined(a: [u8], b: [u8]) {
 
   if a.size > 0 {
     prove a == a[..a.size - 1] + ['\n']
-    parts_join(a[..a.size - 1], '\n', b)
-    parts_join(a[..a.size - 1], '\n', [])
     (first, second, both) = (a[..a.size - 1].parts('\n'), b.parts('\n'), (a + b).parts('\n'))
-    prove a + b == a[..a.size - 1] + ['\n'] + b
-    prove both == first + second
-    prove a.parts('\n')[..a.parts('\n').size - 1] == first
     prove both[..both.size - 1] == first + second[..second.size - 1]
   }
 }

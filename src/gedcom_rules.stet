@@ -30,7 +30,6 @@ pub proof fn people_point_to_their_marriages(tree: Tree, person: Int, at: Int) {
         or marriage_record(marriage, at).has(pointer("WIFE", 'I', person))))
 
   pointers_to_marriage(person, tree.marriages, at)
-  if tree.marriages.get(at) is some(marriage) { pointers_to_person(marriage, at, person) }
 }
 
 // A marriage points only to people who have a record.
@@ -39,22 +38,12 @@ pub proof fn marriages_point_to_real_people(tree: Tree, at: Int, person: Int) {
   claim not marriage_record(tree.marriages[at], at).has(pointer("HUSB", 'I', person))
   claim not marriage_record(tree.marriages[at], at).has(pointer("WIFE", 'I', person))
   claim not marriage_record(tree.marriages[at], at).has(pointer("CHIL", 'I', person))
-
-  pointers_to_person(tree.marriages[at], at, person)
-}
-
-proof fn pointers_differ(tag: [u8], kind: u8, a: Int, b: Int) {
-  claim (pointer(tag, kind, a) == pointer(tag, kind, b)) == (a == b)
-
-  distinct_ints_print_differently(a + 1, b + 1)
 }
 
 proof fn headings_differ(a: Int, b: Int) {
   claim (person_heading(a) == person_heading(b)) == (a == b)
   claim (marriage_heading(a) == marriage_heading(b)) == (a == b)
   claim person_heading(a) != marriage_heading(b) and person_heading(b) != marriage_heading(a)
-
-  distinct_ints_print_differently(a + 1, b + 1)
 }
 
 proof fn links_are_no_headings(person: Int, marriages: [Marriage]) {
@@ -122,23 +111,5 @@ proof fn pointers_to_marriage(person: Int, marriages: [Marriage], at: Int) {
 
   if marriages.size > 0 {
     pointers_to_marriage(person, marriages[..marriages.size - 1], at)
-    pointers_differ("FAMC", 'F', at, marriages.size - 1)
-    pointers_differ("FAMS", 'F', at, marriages.size - 1)
-  }
-}
-
-proof fn pointers_to_person(marriage: Marriage, at: Int, person: Int) {
-  claim marriage_record(marriage, at).has(pointer("HUSB", 'I', person))
-    == (marriage.husband == person)
-  claim marriage_record(marriage, at).has(pointer("WIFE", 'I', person)) == (marriage.wife == person)
-  claim marriage_record(marriage, at).has(pointer("CHIL", 'I', person))
-    == marriage.children.has(person)
-
-  if marriage.husband is some(husband) { pointers_differ("HUSB", 'I', husband, person) }
-  if marriage.wife is some(wife) { pointers_differ("WIFE", 'I', wife, person) }
-  prove every child in marriage.children {
-    (pointer("CHIL", 'I', child) == pointer("CHIL", 'I', person)) == (child == person)
-  } by {
-    pointers_differ("CHIL", 'I', child, person)
   }
 }

@@ -102,8 +102,6 @@ fn Resolver.sweep(edit self, order: [Int]) -> Bool {
 
   var has_changed = false
   for at in order {
-    invariant @has_gone_on_from(old self, has_changed)
-
     if not @is_open(at) { continue }
     if @decide(at, Rivals {}) { has_changed = true }
   }
