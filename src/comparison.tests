@@ -86,6 +86,15 @@ test "a sex may follow from one that a contradicted description gave" {
   expect tried.fates[0] == :contradicted and tried.sexes.has((1, true))
 }
 
+test "two unnamed men who may be one aren't taken for each other's brothers" {
+  tried = compare("""
+    Ravi:
+    Sita: Ravi's brother's wife
+    Teja: Ravi's brother's son; Sita's husband's brother's son
+    """)
+  expect tried.fates[2] is :linked(_)
+}
+
 test "the report gives a real reason against anyone's child" (seed: u32) {
   _ = compare(samples.with_children(seed))
 }

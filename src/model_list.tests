@@ -8,6 +8,7 @@ pub const terms = """
   vadina = elder brother's wife | spouse's sister
   menalludu = man's sister's son | woman's brother's son
   cousin = father's brother's child | mother's elder sister's child
+  bidda = daughter | brother's child
   """
 
 // The model's own account of each word, with | between its meanings.
@@ -19,6 +20,7 @@ table definition(word: Str) -> Str? {
   "vadina"    => "elder brother's wife|spouse's sister"
   "menalludu" => "man's sister's son|woman's brother's son"
   "cousin"    => "father's brother's child|mother's elder sister's child"
+  "bidda"     => "daughter|brother's child"
   else        => none
 }
 

@@ -17,7 +17,7 @@ const varied_words: List<Text> = [
   "child", "sibling", "elder sibling", "older sister", "younger brother", "man's son",
   "woman's child", "menalludu", "cousin", "elder cousin", "younger cousin", "eldest son",
   "younger wife", "elder daughter", "youngest brother", "oldest child", "father", "father",
-  "mother", "mother", "husband", "wife", "brother", "sister", "son", "parent", "thatha",
+  "mother", "mother", "husband", "wife", "brother", "sister", "son", "parent", "thatha", "bidda",
 ]
 
 pub fn common(seed: u32) -> Text { list_of(seed, words, max_chain: 2) }
