@@ -359,11 +359,9 @@ fn parent_joins(a: Couple, b: Couple, of: Int) -> List<Join> {
 }
 
 // Leaves someone who married once with one spouse, and returns the joins that make up for that.
-fn Family.limit_marriages(edit self, id: Int) -> List<Join> {
-  claim @can_return_to(old self)
-
-  if @may_remarry(id) or @node(id).spouses.size <= 1 { return [] }
-  root = @prepare_change(id)
+// The caller has already prepared the root for a change.
+fn Family.limit_marriages(edit self, root: Int) -> List<Join> {
+  if @may_remarry(root) or @nodes[root].spouses.size <= 1 { return [] }
   spouse = @nodes[root].spouses[0]
   others = @nodes[root].spouses.split_off(1)
   others.map(other => Join { a: spouse, b: other, of: root, role: :spouse })
