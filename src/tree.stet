@@ -3,8 +3,8 @@ import ./kinship { Sex }
 import ./listing { Entry }
 
 // A line break in a name or a note would let the rest of it pass for a record. A list can't have
-// one there, since it's split into lines first.
-pub type OneLine = Text where not it.has('\n')
+// one there, since it's split into lines, and a line with a control character is refused.
+pub type OneLine = Text where not it.has('\n') and not it.has('\r')
 
 pub data Person {
   entry: Int?,    // Their position in the list, or none for a connecting relative.
