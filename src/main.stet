@@ -72,6 +72,14 @@ fn run(options: Options) -> u8 {
 
   claim never uses files except [files.read, io.save_or_print]
 
+  // The report is about that list, and what was decided for it.
+  claim before report.write(reported, decisions) {
+    last read_listing returned list
+      and reported == list
+      and last resolve.resolve returned decided
+      and decisions.outcomes == decided.outcomes
+  }
+
   // The exit code is 0 just if the report says that every description is in the tree.
   claim if succeeds {
     last report.write returned written and result == if written.is_complete { 0 } else { 1 }
