@@ -20,7 +20,7 @@
 ## Other rules
 - A brother or sister has the same two parents. A half-brother is a "father's son" or a "mother's son".
 - Someone who has remarried needs a line of their own.
-- Of two descriptions that can't both be true, the plainer is kept: one meaning before several, then fewer steps, then the earlier line. One that still lacks a parent's sex waits its turn. The person of a description that's left out is still in the tree.
+- Of two descriptions that can't both be true, the plainer is kept: one meaning before several, then fewer steps, then the earlier line. One that still lacks a parent's sex waits its turn. The person of a description that's left out is still in the tree, and a sex that it gave to someone may stand.
 - A meaning is ruled out only if it's impossible, and not because it's unlikely. Two brothers may marry two sisters.
 - A meaning is weighed against all that's linked, and against one other ambiguous description at a time: one of the same person, one that starts from that person, or one of the person it starts from. What only a larger combination would settle is reported as ambiguous.
 - If the tree already makes one of a description's meanings true, it adds no link and counts as settled.

@@ -57,13 +57,24 @@ NOTES.md has what the program assumes about families, and its finer rules.
 ## What's proved, checked and tested
 **Proved**
 - A description is linked only after its meanings have been judged, only when exactly one isn't ruled out, and with that one. Finding what rules a meaning out is only tested.
-- The tree has exactly one person record for each line of the list, under that line's name. Reading the list and writing the records as GEDCOM text are only tested.
+- Trying out a meaning leaves no trace, and nor does looking for people who may be one. Deciding on a description that isn't linked adds no person, link or join, and changes at most someone's sex.
+- The tree has exactly one person for each entry that was read from the list, under that entry's name. Reading the list is only tested.
+- The GEDCOM text has exactly one record for each person and each marriage of the tree, with the tree's sexes and links and no others. Each pointer between a person and a marriage leads to a record that points back, and nobody is the child of two marriages. How names and notes are spelled there is only tested, and so is whether the tree's links are the right ones.
+- Each description that ends up marked as ambiguous or contradictory has a line in the report, and the whole report is printed. Once the tree is written, the exit code is 1 if there's such a description, and otherwise 0. The marking, the line's wording, and that the other descriptions are true in the tree are only tested.
+- Going over the ambiguous descriptions comes to an end, as does all other work between reading the files and writing the results. That doesn't say how long it takes, or that it can't end in a crash.
+- The tree is saved only after the system has said that `--out` is neither the list nor the definitions, and no other file is written. A file that someone swaps during the run isn't covered.
 
 **Checked on every run, before anything is written**
 - Nobody is their own ancestor. It's proved that no tree which passes this check has such a loop.
 - No two listed people have been joined, whatever their names.
+- No name or note has a line break, which could let it pass for a record.
 
 **Only tested**
-- Placeholders are joined just when the facts require it, contradictions are real ones, each reason in the report is a real obstacle, and children are in order of seniority. These are compared with a separate, plain model on random lists, and a tree of 16,000 listed people is checked against the made-up family that they came from. That list takes about a second, and one of 400,000 takes about 40 seconds and 1 GB.
-- The wording of the report, and that the input files are never overwritten.
+- A separate, plain model reads random lists of up to six people, with tags, ranks, shared names, lines without a name and every basic word. It checks that:
+  - placeholders are joined just when the facts require it, and each description that isn't reported as left out is true in the written tree;
+  - each listed person has a sex only if the list gives it, and has each one that their marks or the kept descriptions give;
+  - contradictions are real ones, and each reason in the report is a real obstacle;
+  - every section of the report has the lines that it should and no others, and children are in order of seniority.
+- The command prints that tree and report, and a failing disk leaves the old tree or the new one.
+- A tree of 16,000 listed people is checked against the made-up family that they came from. That list takes about a second, and one of 400,000 takes about 40 seconds and 1 GB.
 - The GEDCOM is read back by the tests' own readers. It hasn't been tried in a real family tree program.
