@@ -86,6 +86,14 @@ test "a sex may follow from one that a contradicted description gave" {
   expect tried.fates[0] == :contradicted and tried.sexes.has((1, true))
 }
 
+test "no sex follows from a meaning that only a contradicted description chose" {
+  _ = compare("""
+    P0: P2's son's daughter; P2's babai's daughter
+    P1: P0's babai; P2's sister
+    P2: P0's parent
+    """)
+}
+
 test "two unnamed men who may be one aren't taken for each other's brothers" {
   tried = compare("""
     Ravi:

@@ -130,6 +130,23 @@ test "of two ambiguous descriptions that can't both be true, the later is left o
     """
 }
 
+test "a description that's left out as contradictory settles no other" {
+  // Line 2 can't be true. Without it, nothing says which thatha or which mama is meant.
+  list = "Rao (m): Ravi's thatha\nRavi (m): Venkat's thatha\nVenkat: Ravi's mama; Rao's son"
+  expect report_of(list).starts_with("Contradictions, left out of the tree:\n  line 2: Ravi")
+  expect marriages_of(list) == ["Rao+>Venkat"]
+}
+
+test "a description isn't left out for the sake of one that's left out too" {
+  expect report_of("Ravi: Sita's spouse; Sita's parent\nSita: Ravi's spouse").starts_with("""
+    Contradictions, left out of the tree:
+      line 1: Ravi is Sita's parent
+        not Sita's father: Ravi (line 1) couldn't then be Sita's spouse
+        not Sita's mother: Ravi (line 1) couldn't then be Sita's spouse
+    Ambiguous
+    """)
+}
+
 test "children are in order of seniority, whatever the order of the list" {
   list = "C: B's younger sister\nD: C's younger brother\nB\nA: B's elder brother"
   expect marriages_of(list) == ["?+?>A,B,C,D"]
