@@ -4,7 +4,7 @@ import ./gedcom
 import ./label_checks
 import ./listing
 import ./model { Statement }
-import ./model_list { terms }
+import ./model_list { Choice, terms }
 import ./reason_checks { false_reasons }
 import ./report_checks
 import ./resolve
@@ -19,8 +19,16 @@ import ./vocabulary
 fn is_ruled_out(tried: Trial, at: Int, way: Statement) -> Bool {
   var rest = copy tried
   rest.fates[at] = :ambiguous
-  others = tried.made.choices[..at] + tried.made.choices[at + 1..]
-  not rest.along_with([way]).is_possible() or others.any(other => rest.excludes(way, other))
+  not rest.along_with([way]).is_possible()
+    or standing_apart_from(tried, at).any(other => rest.excludes(way, other))
+}
+
+// Returns the other descriptions, without those that were left out as contradictory.
+fn standing_apart_from(tried: Trial, at: Int) -> List<Choice> {
+  List
+    .filled_by(tried.fates.size, other => other)
+    .filter(other => other != at and tried.fates[other] != :contradicted)
+    .map(other => tried.made.choices[other])
 }
 
 fn check_decisions(tried: Trial) {
@@ -30,6 +38,8 @@ fn check_decisions(tried: Trial) {
       :linked(chosen) => {
         others = choices[at].filter(statement => statement != chosen)
         expect not model.is_possible(people, [], [others] + choices[..at] + choices[at + 1..])
+        standing = standing_apart_from(tried, at).map(choice => choice.ways)
+        expect not model.is_possible(people, [], [others] + standing, tried.sexes)
         expect others.all(other => is_ruled_out(tried, at, other))
       }
       :ambiguous => expect choices[at].count(one => tried.along_with([one]).is_possible()) > 1
@@ -105,6 +115,10 @@ test "two unnamed men who may be one aren't taken for each other's brothers" {
 
 test "the report gives a real reason against anyone's child" (seed: u32) {
   _ = compare(samples.with_children(seed))
+}
+
+test "the model agrees where ambiguous descriptions crowd each other" (seed: u32) {
+  _ = compare(samples.with_rivals(seed))
 }
 
 test "the model agrees on tags, ranks, lines without a name, and every kind of word" (seed: u32) {

@@ -24,8 +24,9 @@ fn is_real(reason: Str, ways: [Statement], trial: Trial) -> Bool {
   }
 
   if reason.cut_text(" couldn't then be ").1 is some(text) {
-    rival = trial.made.choices.first_where(one => one.subject == named[0] and one.text == text)
-      else return false
+    standing = trial.made.choices.filter(one => not trial.choices_that_are(:contradicted).has(one))
+    rival =
+      standing.first_where(one => one.subject == named[0] and one.text == text) else return false
     return ways.any(way => trial.excludes(way, rival))
   }
 

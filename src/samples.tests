@@ -20,6 +20,8 @@ const varied_words: List<Text> = [
   "mother", "mother", "husband", "wife", "brother", "sister", "son", "parent", "thatha", "bidda",
 ]
 
+const ambiguous_words: List<Text> = ["thatha", "thatha", "babai", "parent", "spouse", "cousin"]
+
 pub fn common(seed: u32) -> Text { list_of(seed, words, max_chain: 2) }
 
 pub fn with_children(seed: u32) -> Text { list_of(seed, child_words, max_chain: 3) }
@@ -39,6 +41,24 @@ fn list_of(seed: u32, pool: [Text], max_chain: Int) -> Text {
       other = (subject + 1 + rng.below(count - 1)) % count
       chain = List.filled_by(1 + rng.below(max_chain), _ => copy pool[rng.below(pool.size)])
       text.add(" {names[other]}'s {chain.join("'s ")};")
+    }
+
+    text.add("\n")
+  }
+
+  text
+}
+
+// A few people, with many ambiguous descriptions that narrow or contradict each other.
+pub fn with_rivals(seed: u32) -> Text {
+  var rng = random.new(seed), text = ""
+  count = 2 + rng.below(2)
+  for subject in 0..count {
+    text.add("P{subject}:")
+    for _ in 0..1 + rng.below(2) {
+      other = (subject + 1 + rng.below(count - 1)) % count
+      start = if rng.below(3) == 0 { "son's " } else { "" }
+      text.add(" P{other}'s {start}{ambiguous_words[rng.below(ambiguous_words.size)]};")
     }
 
     text.add("\n")
