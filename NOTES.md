@@ -24,7 +24,8 @@
 - A meaning is ruled out only if it's impossible, and not because it's unlikely. Two brothers may marry two sisters.
 - A meaning is weighed against all that's linked, and against one other ambiguous description at a time: one of the same person, one that starts from that person, or one of the person it starts from. What only a larger combination would settle is reported as ambiguous.
 - If the tree already makes one of a description's meanings true, it adds no link and counts as settled.
-- An ambiguous description still gives a person the sex that all its remaining meanings agree on. That sex, and any meaning that it helped to rule out, stands even if the description is later found contradictory.
+- An ambiguous description still gives a person the sex that all its remaining meanings agree on. That sex stands even if the description is later found contradictory.
+- Apart from such a sex, a description that's left out as contradictory rules out no meaning of another. If it did so before it was found out, everything is decided again without its say, and it may then come out as ambiguous.
 - The reason against "Kiran's son" takes Kiran for a father or a mother by the sex in the finished tree. If that's unknown and both are impossible, the report gives one reason: the father's, unless only that one blames a listed person's sex.
 - A parent whom no description passes through is left out of the tree, unless brothers and sisters would otherwise have no parent.
 - "Kept apart" offers an unnamed relative as each person who shares a parent or a spouse with them and could be the same person. It gives each pair once, and leaves out two parents whom no description passes through.

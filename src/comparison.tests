@@ -33,6 +33,7 @@ fn standing_apart_from(tried: Trial, at: Int) -> List<Choice> {
 
 fn check_decisions(tried: Trial) {
   (people, choices) = (tried.made.people, tried.made.ways())
+  if tried.is_doubted.has(true) { expect not model.is_possible(people, [], choices) }
   for at, fate in tried.fates {
     match fate {
       :linked(chosen) => {
@@ -102,6 +103,15 @@ test "no sex follows from a meaning that only a contradicted description chose" 
     P1: P0's babai; P2's sister
     P2: P0's parent
     """)
+}
+
+test "a contradiction that rested on the description's own say leaves it ambiguous" {
+  tried = compare("""
+    P0: P2's babai; P1's parent
+    P1: P0's parent; P2's cousin
+    P2: P0's thatha; P0's son's thatha
+    """)
+  expect tried.is_doubted[4] and tried.fates[4] == :ambiguous and tried.fates[0] == :ambiguous
 }
 
 test "two unnamed men who may be one aren't taken for each other's brothers" {

@@ -75,8 +75,13 @@ fn may_be_lines(open: [Statement]) -> List<Text> {
 // Returns the ways to read an ambiguous description that fit the tree, and also fit each other
 // ambiguous description that NOTES.md says they're weighed against.
 pub fn open_ways(tried: Trial, choice: Choice) -> List<Statement> {
-  var others = tried.choices_that_are(:ambiguous)
-  others.remove(others.find(choice) else panic("the description is ambiguous"))
+  var others = List<Choice>()
+  for at, other in tried.made.choices {
+    if other != choice and tried.fates[at] == :ambiguous and not tried.is_doubted[at] {
+      others.push(other)
+    }
+  }
+
   fitting_ways(tried, choice).filter(way => {
     not others.any(other => {
       is_rival = other.subject == way.subject

@@ -11,13 +11,20 @@ pub type Outcome =
   | ambiguous(conflicts: List<Conflict?>)
   | contradicted(conflicts: List<Conflict?>)
 
-// There's an outcome for each of the listing's descriptions.
-pub data Resolution { family: Family, outcomes: List<Outcome>, doubles: List<PossibleDouble> }
+// The first two lists have an item for each of the listing's descriptions.
+pub data Resolution {
+  family: Family,
+  outcomes: List<Outcome>,
+  is_doubted: List<Bool>,  // Whether it was kept from ruling out the meanings of others.
+  doubles: List<PossibleDouble>,
+}
 
 type Resolver {
   descriptions: [Description],
   family: Family,
   outcomes: List<Outcome?>,  // This is none for a description that hasn't been looked at.
+  is_doubted: List<Bool>,
+  witnesses: Set<Int> = Set(),  // The descriptions that ruled out a meaning while they were open.
 }
 
 // Open descriptions, by the person whom each describes, and by the one whom it surely starts from.
@@ -33,11 +40,12 @@ fn Rivals.of(self, subject: Int, reading: Reading) -> List<Int> {
   found
 }
 
-fn Resolver.new(listing: Listing) -> Resolver {
+fn Resolver.new(listing: Listing, is_doubted: [Bool]) -> Resolver {
   Resolver {
     descriptions: listing.descriptions,
     family: Family.new(listing.entries),
     outcomes: List.filled_by(listing.descriptions.size, _ => none),
+    is_doubted,
   }
 }
 
@@ -47,6 +55,26 @@ pub fn resolve(listing: Listing) -> Resolution {
   claim result.outcomes.size == listing.descriptions.size
   claim before Family.link(_, _, _) { last judge returned :linked(_) }
 
+  // A description may rule out a meaning of another, and then turn out to be contradictory itself.
+  // What followed from it can't stand, so the work starts again without its say.
+  var is_doubted = List.filled(listing.descriptions.size, false)
+  loop {
+    invariant is_doubted.size == listing.descriptions.size
+    decreases is_doubted.count(doubted => not doubted)
+
+    var resolver = attempt(listing, is_doubted)
+    if resolver.doubt_false_witnesses(edit is_doubted) { continue }
+
+    outcomes = resolver.outcomes.map(outcome => outcome else panic("a sweep looked at each one"))
+    doubles = resolver.family.possible_doubles()
+    return Resolution { family: take resolver.family, outcomes, is_doubted, doubles }
+  }
+}
+
+fn attempt(listing: Listing, is_doubted: [Bool]) -> Resolver {
+  claim result.family.entries == listing.entries
+  claim result.outcomes.size == listing.descriptions.size
+
   // Plain descriptions go first. They're the ones to keep in a contradiction, and a longer one then
   // finds the people on its way in the tree, and needs no placeholders for them.
   order = List
@@ -55,7 +83,7 @@ pub fn resolve(listing: Listing) -> Resolution {
   plain = order.filter(at => listing.descriptions[at].has_one_meaning())
 
   // "Kiran's son" has to wait for Kiran's sex. A rehearsal finds that, so it doesn't lose its turn.
-  var rehearsal = Resolver(listing), resolver = Resolver(listing)
+  var rehearsal = Resolver(listing, is_doubted), resolver = Resolver(listing, is_doubted)
   rehearsal.settle(plain, in_pairs: false)
   for id in 0..listing.entries.size {
     if rehearsal.family.sex(id) is some(sex) { _ = resolver.family.learn_sex(id, sex) }
@@ -63,10 +91,23 @@ pub fn resolve(listing: Listing) -> Resolution {
 
   resolver.settle(plain, in_pairs: false)
   resolver.settle(order, in_pairs: true)
+  resolver
+}
 
-  outcomes = resolver.outcomes.map(outcome => outcome else panic("a sweep looked at each one"))
-  doubles = resolver.family.possible_doubles()
-  Resolution { family: take resolver.family, outcomes, doubles }
+// Marks each witness that was found contradictory. Returns true if there was a new one.
+fn Resolver.doubt_false_witnesses(self, edit is_doubted: [Bool]) -> Bool {
+  claim is_doubted.count(doubted => not doubted) + Int(result)
+    <= (old is_doubted).count(doubted => not doubted)
+
+  var has_found = false
+  for at in @witnesses {
+    if @outcomes[at] is some(:contradicted(_)) and not is_doubted[at] {
+      is_doubted[at] = true
+      has_found = true
+    }
+  }
+
+  has_found
 }
 
 // Goes over these descriptions until that settles nothing more. Each round closes a description or
@@ -179,9 +220,10 @@ fn Resolver.objection_to(edit self, at: Int, reading: Reading, rivals: Rivals) -
   subject = @descriptions[at].subject
   if @family.conflict_with(subject, reading) is some(conflict) { return conflict }
   for other in rivals.of(subject, reading) {
-    if other == at or not @is_open(other) { continue }
+    if other == at or not @is_open(other) or @is_doubted[other] { continue }
     rival = @descriptions[other]
     if @family.would_exclude(subject, reading, rival) {
+      @witnesses.add(other)
       return Conflict { reason: "{@family.label(rival.subject)} couldn't then be {rival.text}" }
     }
   }

@@ -12,6 +12,7 @@ pub type Fate = linked(Statement) | already_true(Statement) | ambiguous | contra
 pub data Trial {
   made: Sample,
   fates: List<Fate>,  // One for each description.
+  is_doubted: List<Bool>,
   records: Text,
   report: Report,
   written: World,            // The records, read back.
@@ -37,7 +38,16 @@ pub fn Trial.new(text: Str) -> Trial {
   records = gedcom.write(resolution.family.tree())
   written = model.read_gedcom(records)
   sexes = written.sexes.filter(sex => sex.0 < made.people.size)
-  Trial { made, fates, records, report: report.write(list, resolution), written, sexes }
+  findings = report.write(list, resolution)
+  Trial {
+    made,
+    fates,
+    is_doubted: resolution.is_doubted,
+    records,
+    report: findings,
+    written,
+    sexes,
+  }
 }
 
 // Returns the model's statement for one of the program's readings.
