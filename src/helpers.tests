@@ -13,6 +13,9 @@ pub const terms = """
   cousin = parent's sibling's child
   paternal cousin = father's brother's child
   menalludu = man's sister's son | woman's brother's son
+  anna = elder brother
+  bava = elder paternal cousin | elder sister's husband
+  sodarudu = anna | younger brother
   manavadu = son's son | daughter's son
   """
 

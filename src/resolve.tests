@@ -179,6 +179,24 @@ test "seniority that's lost, or is only an order, is reported" {
     """
 }
 
+test "the younger of someone's elder brothers is still older than they are" {
+  list = "Ravi\nAnil: Ravi's younger anna"
+  expect marriages_of(list) == ["?+?>Anil,Ravi"]
+  expect report_of(list) == """
+    Seniority that the tree has no field for:
+      line 2: Anil (line 2) is older than Ravi (line 1): kept only as the order of the children
+      line 2: "younger elder brother" doesn't say who is compared, so its rank is not kept
+    """
+}
+
+test "a rank among elders rules out none of a word's meanings" {
+  expect marriages_of("Ravi\nAnil: Ravi's younger bava") == []
+}
+
+test "younger picks a meaning of a word that leaves open who is older" {
+  expect marriages_of("Ravi\nAnil: Ravi's younger sodarudu") == ["?+?>Ravi,Anil"]
+}
+
 test "a remarried man gives no unnamed woman a second marriage" {
   list = """
     Ravi (m)
