@@ -131,6 +131,10 @@ test "the model agrees where ambiguous descriptions crowd each other" (seed: u32
   _ = compare(samples.with_rivals(seed))
 }
 
+test "the model agrees on elder and younger, whatever word they come before" (seed: u32) {
+  _ = compare(samples.with_comparisons(seed))
+}
+
 test "the model agrees on tags, ranks, lines without a name, and every kind of word" (seed: u32) {
   _ = compare(samples.varied(seed))
 }

@@ -9,6 +9,9 @@ pub const terms = """
   menalludu = man's sister's son | woman's brother's son
   cousin = father's brother's child | mother's elder sister's child
   bidda = daughter | brother's child
+  anna = elder brother
+  chelli = man's younger sister
+  bava = elder cousin | elder sister's husband
   """
 
 // The model's own account of each word, with | between its meanings.
@@ -21,6 +24,9 @@ table definition(word: Str) -> Str? {
   "menalludu" => "man's sister's son|woman's brother's son"
   "cousin"    => "father's brother's child|mother's elder sister's child"
   "bidda"     => "daughter|brother's child"
+  "anna"      => "elder brother"
+  "chelli"    => "man's younger sister"
+  "bava"      => "elder cousin|elder sister's husband"
   else        => none
 }
 

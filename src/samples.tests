@@ -20,6 +20,13 @@ const varied_words: List<Text> = [
   "mother", "mother", "husband", "wife", "brother", "sister", "son", "parent", "thatha", "bidda",
 ]
 
+const comparisons: List<Text> = ["", "elder ", "older ", "younger ", "eldest ", "youngest "]
+
+const compared_words: List<Text> = [
+  "brother", "sibling", "cousin", "son", "wife", "babai", "vadina", "menalludu", "bidda", "anna",
+  "chelli", "bava",
+]
+
 const ambiguous_words: List<Text> = ["thatha", "thatha", "babai", "parent", "spouse", "cousin"]
 
 pub fn common(seed: u32) -> Text { list_of(seed, words, max_chain: 2) }
@@ -65,6 +72,12 @@ pub fn with_rivals(seed: u32) -> Text {
   }
 
   text
+}
+
+// Any comparison may come before any word here.
+pub fn with_comparisons(seed: u32) -> Text {
+  pool = comparisons.flat_map(prefix => compared_words.map(word => "{prefix}{word}"))
+  list_of(seed, pool, max_chain: 1)
 }
 
 // Some of these lines have a tag or no name, and some descriptions start from their own person.
