@@ -40,7 +40,7 @@ Each line defines a word, with `,` between its spellings and `|` between its mea
     babai, chinnanna = nanna's younger brother | mother's younger sister's husband
     menalludu = man's sister's son | woman's brother's son
 
-The basic words are father, mother, parent, husband, wife, spouse, brother, sister, sibling, son, daughter and child. A meaning that starts with `man's` or `woman's` depends on whose relative it is. `elder` (or `older`) and `younger` go before a sibling, or your own word for a cousin, and compare them with the person they're counted from. A rank, as in "eldest son" or "younger wife", is accepted and reported, but isn't used.
+The basic words are father, mother, parent, husband, wife, spouse, brother, sister, sibling, son, daughter and child. A meaning that starts with `man's` or `woman's` depends on whose relative it is. `elder` (or `older`) and `younger` go before a sibling, or your own word for a cousin, and compare them with the person they're counted from. A rank, as in "eldest son" or "younger wife", is accepted and reported, but isn't used. If your word already says who is older, as `anna = elder brother` does, then "younger anna" is a rank too: the younger of the elder brothers.
 
 ## The report
 | Section | What to do |

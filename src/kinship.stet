@@ -111,12 +111,21 @@ fn Meaning.then(self, next: Meaning) -> Meaning {
   }
 }
 
+// Puts a word such as "elder" before a kinship word. If that already says who is older, as anna
+// does, then the younger anna is the younger of the elder brothers, which is just a ranking.
+pub fn compare(meanings: [Meaning], word: Str, comparison: Comparison) -> List<Meaning> {
+  ages = meanings.filter(meaning => meaning.is_peer()).map(meaning => meaning.age())
+  is_ranking = ages.all(age => age is not none and age == ages[0])
+  meanings.map(meaning => meaning.compared(word, if is_ranking { :ranking } else { comparison }))
+}
+
 // Puts a word such as "elder" before the meaning. Ravi's elder brother or cousin is older than
 // Ravi, but his elder son or wife is older than someone who isn't named, so that's just a ranking.
-pub fn Meaning.compared(self, word: Str, comparison: Comparison) -> Meaning {
+fn Meaning.compared(self, word: Str, comparison: Comparison) -> Meaning {
   var compared = copy self
   compared.text = if @steps.size == 1 { "{word} {@text}" } else { "{word} ({@text})" }
   match comparison {
+    :elder | :younger if @age() == comparison => {}
     :elder if @is_peer() => compared.seniorities.push(Seniority { elder: @steps.size, younger: 0 })
     :younger if @is_peer() =>
       compared.seniorities.push(Seniority { elder: 0, younger: @steps.size })
@@ -130,4 +139,19 @@ pub fn Meaning.compared(self, word: Str, comparison: Comparison) -> Meaning {
 fn Meaning.is_peer(self) -> Bool {
   @steps.count(step => step.move == :parent) == @steps.count(step => step.move == :child)
     and not @steps.any(step => step.move == :spouse)
+}
+
+// Returns how the relative compares with the person they're counted from, if the meaning says.
+fn Meaning.age(self) -> Comparison? {
+  for pair in @seniorities {
+    if @are_ends(pair.younger, pair.elder) { return :elder }
+    if @are_ends(pair.elder, pair.younger) { return :younger }
+  }
+
+  none
+}
+
+// Returns true if these positions are those of the first person and the last.
+fn Meaning.are_ends(self, first: Int, last: Int) -> Bool {
+  (@steps[..first] + @steps[last..]).all(step => step.move == :same)
 }

@@ -194,7 +194,9 @@ test "a rank among elders rules out none of a word's meanings" {
 }
 
 test "younger picks a meaning of a word that leaves open who is older" {
-  expect marriages_of("Ravi\nAnil: Ravi's younger sodarudu") == ["?+?>Ravi,Anil"]
+  list = "Ravi\nAnil: Ravi's younger sodarudu"
+  expect marriages_of(list) == ["?+?>Ravi,Anil"]
+  expect report_of(list).count("is older than") == 1
 }
 
 test "a remarried man gives no unnamed woman a second marriage" {

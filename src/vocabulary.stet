@@ -113,7 +113,7 @@ fn Vocabulary.word_meanings(self, word: Str) -> List<Meaning> {
   key = unicode.name_key(word)
   if @look_up(key) is some(meanings) { return meanings }
   if cut_comparison(key) is some((prefix, comparison, rest)) and @look_up(rest) is some(meanings) {
-    return meanings.map(meaning => meaning.compared(prefix, comparison))
+    return kinship.compare(meanings, prefix, comparison)
   }
 
   fail Unreadable { message: "\"{word}\" isn't a kinship word that has been defined" }
