@@ -36,6 +36,16 @@ test "she's offered as an unnamed wife too, whichever of them is met first" {
     """
 }
 
+test "a remarried parent's children aren't made half-siblings without a word" {
+  list = "Rao (m, remarried)\nRavi: Rao's son\nAnil: Rao's son\nPadma: Rao's daughter"
+  expect report_of(list) == """
+    Kept apart, since nothing says that they're one person:
+      Anil's mother (unnamed, line 3) may be Ravi's mother (unnamed, line 2)
+      Padma's mother (unnamed, line 4) may be Ravi's mother (unnamed, line 2) or Anil's mother (unnamed, line 3)
+    """
+  expect report_of("{list}; Ravi's sister; Anil's sister") == ""
+}
+
 test "someone who is linked to nobody is reported" {
   expect report_of("Ravi\nSita: Ravi's wife\nAnil is the son of Ravi")
     == "Linked to nobody:\n  line 3: Anil is the son of Ravi"
