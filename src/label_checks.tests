@@ -111,8 +111,7 @@ fn are_written_in_order(tried: Trial, elder: Str, younger: Str) -> Bool {
   }
 }
 
-// "Kept apart" has each two people who share a parent or a spouse and could be one person, once. It
-// leaves out two parents whom no description passes through.
+// "Kept apart" has each two people who share a parent or a spouse and could be one person, once.
 pub fn check_kept_apart(tried: Trial) {
   var offers = List<(Text, Text)>()
   for line in section_lines(tried, "Kept apart") {
@@ -126,9 +125,7 @@ pub fn check_kept_apart(tried: Trial) {
   doubles = pairs.filter(((a, b)) => {
     ["father", "mother", "spouse"].any(
       word => world.kin(a, word).any(kin => world.kin(b, word).has(kin))
-    )
-      and (world.is_mentioned(a) or world.is_mentioned(b))
-      and world.could_be_one(a, b)
+    ) and world.could_be_one(a, b)
   })
 
   expect pair_off(offers.size, doubles.size, (offer, double) => {
