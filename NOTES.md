@@ -28,7 +28,7 @@
 - Apart from such a sex, a description that's left out as contradictory rules out no meaning of another. If it did so before it was found out, everything is decided again without its say, and it may then come out as ambiguous.
 - The reason against "Kiran's son" takes Kiran for a father or a mother by the sex in the finished tree. If that's unknown and both are impossible, the report gives one reason: the father's, unless only that one blames a listed person's sex.
 - A parent whom no description passes through is left out of the tree, unless brothers and sisters would otherwise have no parent.
-- "Kept apart" offers an unnamed relative as each person who shares a parent or a spouse with them and could be the same person. It gives each pair once, and leaves out two parents whom no description passes through.
+- "Kept apart" offers an unnamed relative as each person who shares a parent or a spouse with them and could be the same person. It gives each pair once.
 - Names, tags and words are compared without regard to case or extra spaces. A shared name in someone's own description stands for its other owners.
 - A basic word can't be redefined, and a word can't be defined twice or in terms of itself.
 - An unknown word or name is a mistake in the file, and stops the run.

@@ -27,7 +27,7 @@ Each line is one person: a name, a colon, and any number of descriptions with `;
     Ravi's mother's sister
 
 - A description starts from someone who has a line, anywhere in the list.
-- Everyone is taken to have married once, so a father's wife is the mother. Mark anyone else `(m, remarried)` or `(f, remarried)`.
+- Everyone is taken to have married once, so a father's wife is the mother. Mark anyone else `(m, remarried)` or `(f, remarried)`. Each of that person's children is then from a separate marriage, unless the list gives the other parent or calls them brothers and sisters.
 - An unnamed man may have married more than once only if some line is marked `remarried` and isn't marked `f`, and an unnamed woman only if one is marked `remarried` and isn't marked `m`. Every other unnamed relative married once. Only the marks count here, and not a sex that a kinship word gives, so a bare `(remarried)` leaves it open for both sexes, and fewer unnamed relatives are joined.
 - Otherwise, `(m)` or `(f)` is needed only where no kinship word gives a parent's sex.
 - A `[tag]` tells apart people who share a name. Without it, the name is as ambiguous as a word with two meanings.
@@ -48,7 +48,7 @@ The basic words are father, mother, parent, husband, wife, spouse, brother, sist
 | Contradictions | Mend the description, or the lines that the reason names. |
 | Ambiguous | Write the meaning that you intend, or add the fact that's missing. |
 | Seniority that the tree has no field for | Add dates of birth in your tree program. Children are written eldest first where that's known, but a program may not keep the order. |
-| Kept apart | If the unnamed relative is one of those people, describe the line through that person's name. |
+| Kept apart | If the unnamed relative is one of those people, describe the line through that person's name. If two children have the same unnamed parent, describe one as the other's brother or sister. |
 | Linked to nobody | Give them a description, if they should have one. |
 | Settled by the other entries | Check that it's the meaning you intended. |
 

@@ -22,8 +22,7 @@ pub fn Family.possible_doubles(edit self) -> List<PossibleDouble> {
   doubles
 }
 
-// Returns those who share a parent or a spouse with this person, and were mentioned before them. A
-// parent whom no description mentions comes after everyone, since they're offered to nobody.
+// Returns those who share a parent or a spouse with this person, and come before them.
 fn Family.peers_to_offer(self, id: Int) -> List<Int> {
   var peers = @node(id).spouses.flat_map(spouse => @node(spouse).spouses)
   if @parents(id) is some(parents) {
@@ -31,12 +30,11 @@ fn Family.peers_to_offer(self, id: Int) -> List<Int> {
     peers.extend(@node(parents.wife).children)
   }
 
-  node = @node(id)
-  Set.of(peers.map(peer => @root(peer)))
-    .keys()
-    .filter(peer => @node(peer).is_mentioned)
-    .filter(peer => @node(peer).first < node.first or not node.is_mentioned)
+  Set.of(peers.map(peer => @root(peer))).keys().filter(peer => @precedence(peer) < @precedence(id))
 }
+
+// People come in the order they were met, but a parent whom no description mentions comes last.
+fn Family.precedence(self, id: Int) -> (Bool, Int) { (not @node(id).is_mentioned, @node(id).first) }
 
 fn Family.could_be_one(edit self, a: Int, b: Int) -> Bool {
   claim @is_same_as(old self)
