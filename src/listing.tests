@@ -67,3 +67,15 @@ test "a bad line isn't reported again by the descriptions that name its person" 
   expect mistakes_in("Ravi's father: Suresh\nSita: Suresh's wife")
     == ["1: the name goes before the colon, and the description after it"]
 }
+
+test "a name is shared with one that differs only by an invisible character" {
+  // Keyboards for Telugu often leave a non-joiner at the end of a word.
+  list = "శ్రీనివాస్\nశ్రీనివాస్\u{200c}\nSita: శ్రీనివాస్'s wife"
+  expect readings_in(list) == [(2, 0, "wife"), (2, 1, "wife")]
+  expect parse(list, vocabulary.basic()).entries[1].name == "శ్రీనివాస్\u{200c}"
+}
+
+test "an invisible character doesn't make a person of a blank line or a comment" {
+  list = "Ravi\n\u{200b}\n\u{feff}# from a second file\n\u{200f} # pasted"
+  expect parse(list, vocabulary.basic()).entries.map(entry => entry.name) == ["Ravi"]
+}
