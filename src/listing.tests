@@ -1,3 +1,6 @@
+import ./model_list
+import ./samples
+
 fn mistakes_in(text: Str) -> List<Text> {
   _ = parse(text, vocabulary.basic()) catch e {
     return e.all.map(mistake => "{mistake.line}: {mistake.message}")
@@ -78,4 +81,46 @@ test "a name is shared with one that differs only by an invisible character" {
 test "an invisible character doesn't make a person of a blank line or a comment" {
   list = "Ravi\n\u{200b}\n\u{feff}# from a second file\n\u{200f} # pasted"
   expect parse(list, vocabulary.basic()).entries.map(entry => entry.name) == ["Ravi"]
+}
+
+const invisibles: List<Text> = [
+  "\u{ad}",
+  "\u{61c}",
+  "\u{200b}",
+  "\u{200c}",
+  "\u{200d}",
+  "\u{200e}",
+  "\u{202b}",
+  "\u{2060}",
+  "\u{2069}",
+  "\u{fe0f}",
+  "\u{feff}",
+]
+
+// Puts some of the text into Telugu letters, and then this after every few characters.
+fn disguised(text: Str, invisible: Str, spacing: Int) -> Text {
+  var result = ""
+  for at, c in text.replace("P", "ప").replace("Twin", "కవల").replace("thatha", "తాత").char_list() {
+    if at % spacing == 0 { result.add(invisible) }
+    result.push_char(c)
+  }
+
+  result
+}
+
+// Returns all that the tree's people and links are made from.
+fn facts_in(list: Str, terms: Str) -> (List<(Int, Sex?, Bool)>, List<(Int, List<Reading>)>) {
+  parsed = parse(list, vocabulary.parse(terms))
+  (
+    parsed.entries.map(entry => (entry.line.number, entry.sex, entry.is_remarried)),
+    parsed.descriptions.map(description => (description.subject, copy description.readings)),
+  )
+}
+
+test "files that look the same mean the same" (seed: u32, which: u8, gap: u8) {
+  list = "# ours\n\n" + samples.varied(seed).replace("TWIN", "Twin")
+  (invisible, spacing) = (invisibles[Int(which) % invisibles.size], 1 + Int(gap) % 12)
+  terms = model_list.terms
+  expect facts_in(disguised(list, invisible, spacing), disguised(terms, invisible, spacing))
+    == facts_in(list, terms)
 }
