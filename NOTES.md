@@ -29,10 +29,11 @@
 - The reason against "Kiran's son" takes Kiran for a father or a mother by the sex in the finished tree. If that's unknown and both are impossible, the report gives one reason: the father's, unless only that one blames a listed person's sex.
 - A parent whom no description passes through is left out of the tree, unless brothers and sisters would otherwise have no parent.
 - "Kept apart" offers an unnamed relative as each person who shares a parent or a spouse with them and could be the same person. It gives each pair once.
-- Names, tags and words are compared without regard to case or extra spaces. A shared name in someone's own description stands for its other owners.
+- Names, tags and words are compared without regard to case, extra spaces or invisible characters. A shared name in someone's own description stands for its other owners.
 - A basic word can't be redefined, and a word can't be defined twice or in terms of itself.
 - An unknown word or name is a mistake in the file, and stops the run.
 - Each person's record has a note with their line of the list, or the path to them if they're a connecting relative. Someone with no name is called "Unknown". Tags aren't part of the name.
 - A `/` in a name is written as the look-alike U+2215, since GEDCOM would take it for the start of a surname.
+- Invisible characters are dropped from names and notes, except where one follows a letter outside ASCII and isn't a mark of direction.
 - Children whose seniority isn't known are in no meaningful order.
 - There's no limit on size. A description has a meaning for every choice along it, so a long chain of ambiguous words is slow, and has a long report.

@@ -1,7 +1,6 @@
 // Reads the family's list, which has one person on each line:
 //
 //     Lakshmi [Warangal] (f, remarried): Ravi's father's sister; Anil's mother
-import unicode
 import ./kinship { Meaning, Sex }
 import ./source { Line, Mistake, Unreadable }
 import ./vocabulary { Vocabulary }
@@ -116,7 +115,7 @@ fn cut_bracketed(text: Str, open: Str, close: Str) -> (Str, Str) {
 }
 
 fn Entry.add_mark(edit self, mark: Str) {
-  match unicode.name_key(mark) {
+  match source.key(mark) {
     "m" | "male" if @sex != :female => @sex = :male
     "f" | "female" if @sex != :male => @sex = :female
     "remarried" => @is_remarried = true
@@ -126,9 +125,7 @@ fn Entry.add_mark(edit self, mark: Str) {
   }
 }
 
-fn directory_key(name: Str, tag: Str) -> (Text, Text) {
-  (unicode.name_key(name), unicode.name_key(tag))
-}
+fn directory_key(name: Str, tag: Str) -> (Text, Text) { (source.key(name), source.key(tag)) }
 
 fn directory_of(entries: [Entry]) -> Directory {
   var directory = Directory()

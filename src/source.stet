@@ -13,8 +13,8 @@ pub data Unreadable { message: Text }
 // Returns the lines that aren't blank or comments, with single spaces between their words.
 pub fn lines(text: Str, edit mistakes: List<Mistake>) -> List<Line> {
   var found = List<Line>()
-  for index, raw in text.trim_prefix("\u{feff}").lines() {
-    tidied = unicode.words(raw).join(" ")
+  for index, raw in text.lines() {
+    tidied = unicode.words(without_strays(raw)).join(" ")
     if raw.char_list().any(is_control) {
       mistakes.push(Mistake { line: index + 1, message: "the line has a control character in it" })
     } else if not tidied.is_empty() and not tidied.starts_with("#") {
@@ -23,6 +23,32 @@ pub fn lines(text: Str, edit mistakes: List<Mistake>) -> List<Line> {
   }
 
   found
+}
+
+// Drops invisible characters, such as a byte-order mark, which would hide a blank line or an "'s".
+// One that follows a letter of another script may change how a name is drawn, so it stays.
+fn without_strays(line: Str) -> Text {
+  var kept = "", may_shape = false
+  for c in line.chars {
+    if not unicode.is_default_ignorable(c) {
+      may_shape = Int(c) > 0x7f and not c.is_space() and c != '\u{2019}'
+      kept.push_char(c)
+    } else if may_shape and not c.is_unsafe_to_print() {
+      kept.push_char(c)
+    }
+  }
+
+  kept
+}
+
+// Names, tags and words are the same if they have the same key.
+pub fn key(words: Str) -> Text {
+  var visible = ""
+  for c in words.chars {
+    if not unicode.is_default_ignorable(c) { visible.push_char(c) }
+  }
+
+  unicode.name_key(visible)
 }
 
 fn is_control(c: Char) -> Bool { c != '\t' and (Int(c) < 0x20 or 0x7f <= Int(c) <= 0x9f) }

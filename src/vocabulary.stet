@@ -2,7 +2,6 @@
 //
 //     babai, chinnanna = father's younger brother | mother's younger sister's husband
 import graph
-import unicode
 import ./kinship { Meaning }
 import ./source { Line, Mistake, Unreadable }
 
@@ -48,7 +47,7 @@ fn add_definition(edit definitions: Map<Text, Definition>, line: Line) {
   if alternatives.any(words => words.any(word => word.is_empty())) { fail malformed }
 
   for spelling in spellings.split(',') {
-    word = unicode.name_key(spelling)
+    word = source.key(spelling)
     if word.is_empty() or word.has('|') or source.split_possessives(word).size > 1 {
       fail malformed
     }
@@ -73,7 +72,7 @@ fn definition_order(definitions: Map<Text, Definition>) -> List<Text> {
   for word, definition in definitions {
     for words in definition.alternatives {
       for used in words {
-        key = unicode.name_key(used)
+        key = source.key(used)
         if definitions.has(key) {
           uses.push((word, key))
         } else if cut_comparison(key) is some((_, _, rest)) and definitions.has(rest) {
@@ -110,7 +109,7 @@ pub fn Vocabulary.meanings(self, words: [Text]) -> List<Meaning> {
 }
 
 fn Vocabulary.word_meanings(self, word: Str) -> List<Meaning> {
-  key = unicode.name_key(word)
+  key = source.key(word)
   if @look_up(key) is some(meanings) { return meanings }
   if cut_comparison(key) is some((prefix, comparison, rest)) and @look_up(rest) is some(meanings) {
     return kinship.compare(meanings, prefix, comparison)
