@@ -37,6 +37,11 @@ test "a meaning that's given twice counts once" {
   expect texts(parse("nanna = father | dad\ndad = father"), "nanna") == ["father"]
 }
 
+test "a meaning that's given in two wordings counts once" {
+  vocabulary = parse("anna = elder brother\nannayya = anna | older brother")
+  expect texts(vocabulary, "annayya") == ["elder brother"]
+}
+
 test "a line that isn't a definition of a new word is refused" {
   malformed = "expected a definition like \"word = meaning | meaning\""
   expect mistakes_in(each("amma", "amma =", "= mother", "amma = mother |", "a's b = mother"))
