@@ -103,6 +103,11 @@ fn without_repeats<T: Key + Copy + Owned>(items: [T]) -> List<T> { Set.of(items)
 pub fn Vocabulary.meanings(self, words: [Text]) -> List<Meaning> {
   require words.size > 0
 
+  // No two of them have the same steps and seniorities, since no entry could tell those apart.
+  claim if succeeds {
+    result.all_distinct(meaning => (meaning.steps, meaning.seniorities))
+  }
+
   var meanings = @word_meanings(words[0])
   for word in words[1..] { meanings = kinship.chain(meanings, @word_meanings(word)) }
   without_repeats(meanings)
