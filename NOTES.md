@@ -31,6 +31,7 @@
 - "Kept apart" offers an unnamed relative as each person who shares a parent or a spouse with them and could be the same person. It gives each pair once.
 - Names, tags and words are compared without regard to case, extra spaces or invisible characters. A shared name in someone's own description stands for its other owners.
 - A basic word can't be redefined, and a word can't be defined twice or in terms of itself.
+- Two meanings of a word that differ only in wording or in a rank are one meaning, and the report uses the first.
 - An unknown word or name is a mistake in the file, and stops the run.
 - Each person's record has a note with their line of the list, or the path to them if they're a connecting relative. Someone with no name is called "Unknown". Tags aren't part of the name.
 - A `/` in a name is written as the look-alike U+2215, since GEDCOM would take it for the start of a surname.

@@ -2,7 +2,7 @@
 //
 //     babai, chinnanna = father's younger brother | mother's younger sister's husband
 import graph
-import ./kinship { Meaning }
+import ./kinship { Meaning, Seniority, Step }
 import ./source { Line, Mistake, Unreadable }
 
 pub type Vocabulary { defined: Map<Text, List<Meaning>> = Map() }
@@ -36,7 +36,7 @@ pub fn parse(text: Str) -> Vocabulary {
     vocabulary.defined[word] = meanings
   }
 
-  source.fail_if_any(without_repeats(mistakes))
+  source.fail_if_any(Set.of(mistakes).keys())
   vocabulary
 }
 
@@ -92,12 +92,24 @@ fn definition_order(definitions: Map<Text, Definition>) -> List<Text> {
   }
 }
 
-// A meaning that's given twice is still one meaning.
 fn Vocabulary.meanings_of_any(self, alternatives: [List<Text>]) -> List<Meaning> {
   without_repeats(alternatives.flat_map(words => @meanings(words)))
 }
 
-fn without_repeats<T: Key + Copy + Owned>(items: [T]) -> List<T> { Set.of(items).keys() }
+// A meaning that's given twice is still one meaning, however it's worded. The first wording stays.
+fn without_repeats(meanings: [Meaning]) -> List<Meaning> {
+  claim result.all_distinct(meaning => (meaning.steps, meaning.seniorities))
+
+  var kept = List<Meaning>(), seen = Set<(List<Step>, List<Seniority>)>()
+  for meaning in meanings {
+    invariant kept.all_distinct(each => (each.steps, each.seniorities))
+    invariant every each in kept { seen.has((each.steps, each.seniorities)) }
+
+    if seen.add((meaning.steps, meaning.seniorities)) { kept.push(meaning) }
+  }
+
+  kept
+}
 
 // Returns all that a chain of words, such as the two in "father's brother", may mean.
 pub fn Vocabulary.meanings(self, words: [Text]) -> List<Meaning> {
