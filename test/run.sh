@@ -29,6 +29,11 @@ expect_text list 'Ravi (m)'
 expect_exit 3 "$PROGRAM" list --out missing/tree.ged
 expect_text err "the tree couldn't be written"
 
+# Standard error is open only for reading, so the report can't be printed.
+printf "Ravi (m)\nAnil: Ravi's eldest son\n" > ranked
+expect_exit 3 sh -c '"$PROGRAM" ranked --out ranked.ged 2< /dev/null'
+expect_text ranked.ged '1 NAME Anil'
+
 expect_exit 2 "$PROGRAM" missing
 expect_text err 'no such file or folder'
 
