@@ -85,11 +85,13 @@ fn run(options: Options) -> u8 {
     last report.write returned written and result == if written.is_complete { 0 } else { 1 }
   }
 
-  // The report is printed whole.
+  // The system has taken the whole report.
   claim if succeeds {
     last report.write returned written
       and (written.lines.is_empty()
-        or any io.print_error(shown) returned _ { shown == written.lines.join("\n") })
+        or any Stderr.write(shown) returned :done {
+          shown == (written.lines.join("\n") + "\n").bytes
+        })
   }
 
   list = read_listing(options)
