@@ -13,7 +13,7 @@ Without `--out`, the tree goes to standard output. The report goes to standard e
 | 0 | The tree was written, and every description is in it. |
 | 1 | The tree was written, without the ambiguous or contradictory descriptions in the report. |
 | 2 | A file couldn't be read, or has mistakes, which are listed by line. Nothing was written. |
-| 3 | The tree couldn't be written. |
+| 3 | The tree couldn't be written, or it was and the report couldn't. |
 
 ## The list
 Each line is one person: a name, a colon, and any number of descriptions with `;` between them. Both files are UTF-8, in any script, and a line that starts with `#` is a comment.
@@ -60,7 +60,7 @@ NOTES.md has what the program assumes about families, and its finer rules.
 - Trying out a meaning leaves no trace, and nor does looking for people who may be one. Deciding on a description that isn't linked adds no person, link or join, and changes at most someone's sex.
 - The tree has exactly one person for each entry that was read from the list, under that entry's name. Reading the list is only tested.
 - The GEDCOM text has exactly one record for each person and each marriage of the tree, with the tree's sexes and links and no others. Each pointer between a person and a marriage leads to a record that points back, and nobody is the child of two marriages. How names and notes are spelled there is only tested, and so is whether the tree's links are the right ones.
-- Each description that ends up marked as ambiguous or contradictory has a line in the report, and the whole report is printed. Once the tree is written, the exit code is 1 if there's such a description, and otherwise 0. The marking, the line's wording, and that the other descriptions are true in the tree are only tested.
+- Each description that ends up marked as ambiguous or contradictory has a line in the report. A run fails unless the whole report is printed. Once the tree and the report are written, the exit code is 1 if there's such a description, and otherwise 0. The marking, the line's wording, and that the other descriptions are true in the tree are only tested.
 - Going over the ambiguous descriptions comes to an end, as does all other work between reading the files and writing the results. That doesn't say how long it takes, or that it can't end in a crash.
 - The tree is saved only after the system has said that `--out` is neither the list nor the definitions, and no other file is written. A file that someone swaps during the run isn't covered.
 

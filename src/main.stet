@@ -102,7 +102,12 @@ fn run(options: Options) -> u8 {
   }
 
   findings = report.write(list, resolution)
-  if not findings.lines.is_empty() { io.print_error(findings.lines.join("\n")) }
+  if not findings.lines.is_empty() {
+    // It needs no escaping, since `source.lines` lets through nothing that a terminal acts on.
+    :done = Stderr.write(findings.lines.join("\n") + "\n")
+      else fail Failure.write_failed("the tree was written, but the report couldn't be")
+  }
+
   if findings.is_complete { 0 } else { 1 }
 }
 

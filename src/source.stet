@@ -102,3 +102,12 @@ test "a control character is a mistake, even after a comment" {
   expect lines("# ours\rRavi\nSita\u{1b}", edit mistakes).is_empty()
   expect mistakes.map(mistake => mistake.line) == [1, 2]
 }
+
+test "no line that's kept has a character that a terminal would act on" {
+  var mistakes = List<Mistake>()
+  for code in 0..0x3000 {
+    c = Char.of(u32(code)) else panic("surrogates come later")
+    kept = lines("a{c}ర{c}", edit mistakes)
+    expect not kept.any(line => line.text.char_list().any(each => each.is_unsafe_to_print()))
+  }
+}
