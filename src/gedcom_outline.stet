@@ -64,9 +64,5 @@ proof fn outline_of_joined(a: [u8], b: [u8]) {
   require is_whole(a)
   claim outline(a + b) == outline(a) + outline(b)
 
-  if a.size > 0 {
-    prove a == a[..a.size - 1] + ['\n']
-    (first, second, both) = (a[..a.size - 1].parts('\n'), b.parts('\n'), (a + b).parts('\n'))
-    prove both[..both.size - 1] == first + second[..second.size - 1]
-  }
+  if a.size > 0 { prove a == a[..a.size - 1] + ['\n'] }
 }

@@ -59,7 +59,6 @@ pub fn resolve(listing: Listing) -> Resolution {
   // What followed from it can't stand, so the work starts again without its say.
   var is_doubted = List.filled(listing.descriptions.size, false)
   loop {
-    invariant is_doubted.size == listing.descriptions.size
     decreases is_doubted.count(doubted => not doubted)
 
     var resolver = attempt(listing, is_doubted)

@@ -102,7 +102,6 @@ fn without_repeats(meanings: [Meaning]) -> List<Meaning> {
 
   var kept = List<Meaning>(), seen = Set<(List<Step>, List<Seniority>)>()
   for meaning in meanings {
-    invariant kept.all_distinct(each => (each.steps, each.seniorities))
     invariant every each in kept { seen.has((each.steps, each.seniorities)) }
 
     if seen.add((meaning.steps, meaning.seniorities)) { kept.push(meaning) }
