@@ -5,6 +5,11 @@
 - **Can one person have two lines?** Here they can't: each line is a different person, and all that's known of a person goes on their line. Two lines that the facts would make one person are reported as a contradiction, whatever their names.
 - **What may be assumed about marriages?** With no assumptions, hardly any meaning could be ruled out. So a marriage is between a man and a woman, a child's parents are married to each other, everyone marries once unless they're marked `(remarried)`, and nobody marries their parent, child, brother or sister, even by one parent. Cousins may marry, and so may an uncle and a niece. Adoption isn't told apart from birth.
 - **Is "Ravi's father's elder brother" always the same man?** There may be several, so the facts don't require it, and two mentions aren't joined unless something else forces it.
+- **Should a grandparent's marriage to a grandchild be ruled out?** It's allowed, so such a slip isn't reported, and a meaning that needs one stays open. Forbidding it would settle more.
+- **Should a description that's left out still give a sex?** It does. In "Rao: Ravi's mama; Ravi's parent", the mama is a contradiction, but it makes Rao a man, and so the father. Otherwise "parent" would stay ambiguous.
+- **Should more than the marks decide who may have remarried?** Only they do. So once Rao is marked `(m, remarried)`, Ravi's unnamed father may have two wives, even if Rao is Ravi's son and can't be him. Nor is he joined to Rao where he has to be Rao.
+- **Should a word be linked if all its meanings come to the same person?** It isn't, so `father | mother's husband` stays ambiguous even where nobody has remarried.
+- **Should a rank order the children?** It's only reported, so an "eldest brother" may be written last, and two "eldest sons" are no contradiction.
 
 ## Rules that must always hold
 1. Nobody is their own ancestor.
@@ -27,14 +32,15 @@
 - An ambiguous description still gives a person the sex that all its remaining meanings agree on. That sex stands even if the description is later found contradictory.
 - Apart from such a sex, a description that's left out as contradictory rules out no meaning of another. If it did so before it was found out, everything is decided again without its say, and it may then come out as ambiguous.
 - The reason against "Kiran's son" takes Kiran for a father or a mother by the sex in the finished tree. If that's unknown and both are impossible, the report gives one reason: the father's, unless only that one blames a listed person's sex.
-- A parent whom no description passes through is left out of the tree, unless brothers and sisters would otherwise have no parent.
+- A parent whom no description passes through is left out of the tree, unless brothers and sisters would otherwise have no parent. A description that was already true doesn't count for this.
 - "Kept apart" offers an unnamed relative as each person who shares a parent or a spouse with them and could be the same person. It gives each pair once.
 - Names, tags and words are compared without regard to case, extra spaces or invisible characters. A shared name in someone's own description stands for its other owners.
 - A basic word can't be redefined, and a word can't be defined twice or in terms of itself.
 - Two meanings of a word that differ only in wording or in a rank are one meaning, and the report uses the first.
+- A tag with `'s`, `:`, `;` or round brackets in it may be refused as a mistake, on its own line or where it's named.
 - An unknown word or name is a mistake in the file, and stops the run.
 - Each person's record has a note with their line of the list, or the path to them if they're a connecting relative. Someone with no name is called "Unknown". Tags aren't part of the name.
 - A `/` in a name is written as the look-alike U+2215, since GEDCOM would take it for the start of a surname.
 - Invisible characters are dropped from names and notes, except where one follows a letter outside ASCII and isn't a mark of direction.
 - Children whose seniority isn't known are in no meaningful order.
-- There's no limit on size. A description has a meaning for every choice along it, so a long chain of ambiguous words is slow, and has a long report.
+- There's no limit on size. A description has a meaning for every choice along it, so a long chain of ambiguous words is slow, and has a long report. So is a list with a thousand unnamed brothers and sisters in one family, since each pair may be one person.

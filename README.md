@@ -62,7 +62,7 @@ NOTES.md has what the program assumes about families, and its finer rules.
 - The GEDCOM text has exactly one record for each person and each marriage of the tree, with the tree's sexes and links and no others. Each pointer between a person and a marriage leads to a record that points back, and nobody is the child of two marriages. How names and notes are spelled there is only tested, and so is whether the tree's links are the right ones.
 - Each description that ends up marked as ambiguous or contradictory has a line in the report. A run fails unless the whole report is printed. Once the tree and the report are written, the exit code is 1 if there's such a description, and otherwise 0. The marking, the line's wording, and that the other descriptions are true in the tree are only tested.
 - Going over the ambiguous descriptions comes to an end, as does all other work between reading the files and writing the results. That doesn't say how long it takes, or that it can't end in a crash.
-- The tree is saved only after the system has said that `--out` is neither the list nor the definitions, and no other file is written. A file that someone swaps during the run isn't covered.
+- The tree is saved only after the system has said that `--out` is neither the list nor the definitions, and no other file is written. That doesn't cover a file that someone swaps during the run, or output that the shell sends to the list with `>` or `>>`.
 
 **Checked on every run, before anything is written**
 - Nobody is their own ancestor. It's proved that no tree which passes this check has such a loop.
@@ -74,6 +74,7 @@ NOTES.md has what the program assumes about families, and its finer rules.
   - placeholders are joined just when the facts require it, and each description that isn't reported as left out is true in the written tree;
   - each listed person has a sex only if the list gives it, and has each one that their marks or the kept descriptions give;
   - contradictions are real ones, and each reason in the report is a real obstacle;
+  - a description that's left out as contradictory settles no other, except by a sex that it gives;
   - every section of the report has the lines that it should and no others, and children are in order of seniority.
 - The command prints that tree and report, and a failing disk leaves the old tree or the new one.
 - A tree of 16,000 listed people is checked against the made-up family that they came from. That list takes about a second, and one of 400,000 takes about 40 seconds and 1 GB.
