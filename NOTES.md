@@ -5,7 +5,7 @@
 - **Can one person have two lines?** Here they can't: each line is a different person, and all that's known of a person goes on their line. Two lines that the facts would make one person are reported as a contradiction, whatever their names.
 - **What may be assumed about marriages?** With no assumptions, hardly any meaning could be ruled out. So a marriage is between a man and a woman, a child's parents are married to each other, everyone marries once unless they're marked `(remarried)`, and nobody marries their parent, child, brother or sister, even by one parent. Cousins may marry, and so may an uncle and a niece. Adoption isn't told apart from birth.
 - **Is "Ravi's father's elder brother" always the same man?** There may be several, so the facts don't require it, and two mentions aren't joined unless something else forces it.
-- **Should a grandparent's marriage to a grandchild be ruled out?** It's allowed, so such a slip isn't reported, and a meaning that needs one stays open. Forbidding it would settle more.
+- **Should a grandparent's marriage to a grandchild be ruled out?** It's allowed as a second marriage, so such a slip isn't reported, and a meaning that needs one stays open. Forbidding it would settle more.
 - **Should a description that's left out still give a sex?** It does. In "Rao: Ravi's mama; Ravi's parent", the mama is a contradiction, but it makes Rao a man, and so the father. Otherwise "parent" would stay ambiguous.
 - **Should more than the marks decide who may have remarried?** Only they do. So once Rao is marked `(m, remarried)`, Ravi's unnamed father may have two wives, even if Rao is Ravi's son and can't be him. Nor is he joined to Rao where he has to be Rao.
 - **Should a word be linked if all its meanings come to the same person?** It isn't, so `father | mother's husband` stays ambiguous even where nobody has remarried.

@@ -11,7 +11,7 @@ pub type Outcome =
   | ambiguous(conflicts: List<Conflict?>)
   | contradicted(conflicts: List<Conflict?>)
 
-// The first two lists have an item for each of the listing's descriptions.
+// `outcomes` and `is_doubted` have an item for each of the listing's descriptions.
 pub data Resolution {
   family: Family,
   outcomes: List<Outcome>,
