@@ -6,9 +6,6 @@
 - **What may be assumed about marriages?** With no assumptions, hardly any meaning could be ruled out. So a marriage is between a man and a woman, a child's parents are married to each other, everyone marries once unless they're marked `(remarried)`, and nobody marries their parent, child, brother or sister, even by one parent. Cousins may marry, and so may an uncle and a niece. Adoption isn't told apart from birth.
 - **Is "Ravi's father's elder brother" always the same man?** There may be several, so the facts don't require it, and two mentions aren't joined unless something else forces it.
 - **Should a grandparent's marriage to a grandchild be ruled out?** It's allowed as a second marriage, so such a slip isn't reported, and a meaning that needs one stays open. Forbidding it would settle more.
-- **Should a description that's left out still give a sex?** It does. In "Rao: Ravi's mama; Ravi's parent", the mama is a contradiction, but it makes Rao a man, and so the father. Otherwise "parent" would stay ambiguous.
-- **Should more than the marks decide who may have remarried?** Only they do. So once Rao is marked `(m, remarried)`, Ravi's unnamed father may have two wives, even if Rao is Ravi's son and can't be him. Nor is he joined to Rao where he has to be Rao.
-- **Should a word be linked if all its meanings come to the same person?** It isn't, so `father | mother's husband` stays ambiguous even where nobody has remarried.
 - **Should a rank order the children?** It's only reported, so an "eldest brother" may be written last, and two "eldest sons" are no contradiction.
 
 ## Rules that must always hold
@@ -25,9 +22,12 @@
 ## Other rules
 - A brother or sister has the same two parents. A half-brother is a "father's son" or a "mother's son".
 - Someone who has remarried needs a line of their own.
-- Of two descriptions that can't both be true, the plainer is kept: one meaning before several, then fewer steps, then the earlier line. One that still lacks a parent's sex waits its turn. The person of a description that's left out is still in the tree, and a sex that it gave to someone may stand.
+- Only the marks decide who may have remarried. So once Rao is marked `(m, remarried)`, Ravi's unnamed father may have two wives, even if Rao is Ravi's son and can't be him. Nor is he joined to Rao where he has to be Rao.
+- Of two descriptions that can't both be true, the plainer is kept: one meaning before several, then fewer steps, then the earlier line. One that still lacks a parent's sex waits its turn. The person of a description that's left out is still in the tree.
+- A description that's left out may still give someone a sex, since the list did say it. In "Rao: Ravi's mama; Ravi's parent", the mama is a contradiction, but it makes Rao a man, and so the father.
 - A meaning is ruled out only if it's impossible, and not because it's unlikely. Two brothers may marry two sisters.
 - A meaning is weighed against all that's linked, and against one other ambiguous description at a time: one of the same person, one that starts from that person, or one of the person it starts from. What only a larger combination would settle is reported as ambiguous.
+- A word whose meanings come to the same person by different steps stays ambiguous, as `father | mother's husband` does even where nobody has remarried.
 - If the tree already makes one of a description's meanings true, it adds no link and counts as settled.
 - An ambiguous description still gives a person the sex that all its remaining meanings agree on. That sex stands even if the description is later found contradictory.
 - Apart from such a sex, a description that's left out as contradictory rules out no meaning of another. If it did so before it was found out, everything is decided again without its say, and it may then come out as ambiguous.

@@ -11,7 +11,7 @@ Without `--out`, the tree goes to standard output. The report goes to standard e
 | Exit code | Meaning |
 |-|-|
 | 0 | The tree was written, and every description is in it. |
-| 1 | The tree was written, without the ambiguous or contradictory descriptions in the report. |
+| 1 | The tree was written, without the ambiguous or contradictory descriptions in the report. One that's left out may still give someone a sex, since the list did say it. |
 | 2 | A file couldn't be read, or has mistakes, which are listed by line. Nothing was written. |
 | 3 | The tree couldn't be written, or it was and the report couldn't. |
 
