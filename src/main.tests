@@ -155,6 +155,13 @@ test "input that can't be read is refused, and no tree is written" with scenario
   })
 }
 
+test "square brackets have to pair up, except in a comment" with scenarios {
+  list = "# an odd [ in a comment is fine\nLakshmi [Guntur] (f)\nSita: Lakshmi [Guntur's sister\n"
+  with_list(list, () => {
+    expect run_command("list") == refusal("list:3: the square brackets don't pair up")
+  })
+}
+
 test "the family's own words are used, and a mistake in them names their file" with scenarios {
   with_list("Ravi\nSita: Ravi's amma", () => {
     write_file("terms", "amma = mother")

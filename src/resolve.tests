@@ -95,6 +95,43 @@ test "a shared name is settled like a word" {
   expect tree_of(list).marriages[0].husband == 0
 }
 
+test "a tag may say whose relative someone is" {
+  list = """
+    Ravi (m)
+    Lakshmi [Ravi's amma]: Ravi's mother
+    Lakshmi [Guntur] (f)
+    Sita: Lakshmi [Ravi's amma]'s sister
+    """
+  expect marriages_of(list) == ["+Lakshmi>Ravi", "?+?>Lakshmi,Sita"]
+  expect report_of(list) == "Linked to nobody:\n  line 3: Lakshmi [Guntur]"
+  expect tree_of(list).people[4].note
+    == "Connecting relative: Lakshmi [Ravi's amma]'s father (unnamed, line 4)"
+}
+
+test "a tag is only a label, whatever punctuation it holds" {
+  list = """
+    Ravi (m)
+    Lakshmi [Ravi\u{2019}s amma (f)]
+    Lakshmi [born: 1950; Guntur (old house)] (f)
+    Anil: Lakshmi [born: 1950; Guntur (old house)]'s son; Ravi's son
+    """
+  expect marriages_of(list) == ["Ravi+Lakshmi>Anil"]
+  expect tree_of(list).people.map(person => person.sex) == [:male, none, :female, :male]
+  expect report_of(list) == "Linked to nobody:\n  line 2: Lakshmi [Ravi\u{2019}s amma (f)]"
+}
+
+test "a line that's only a description may start from any tag" {
+  list = """
+    Sita [born: 1950] (f)
+    Sita [Lakshmi [Guntur]'s akka] (f)
+    Sita [born: 1950]'s husband
+    Sita [Lakshmi [Guntur]'s akka]'s daughter
+    """
+  expect tree_of(list).marriages.map(one => (one.husband, one.wife, copy one.children))
+    == [(2, 0, []), (none, 1, [3])]
+  expect report_of(list) == ""
+}
+
 test "a plain description is kept, over an earlier one with several meanings" {
   list = "Ravi\nRao: Ravi's thatha\nSastry: Ravi's mother's father\nMurthy: Ravi's father's father"
   expect report_of(list).starts_with("Contradictions, left out of the tree:\n  line 2: Rao")
