@@ -26,6 +26,17 @@ test "every bad line is reported" {
   ]
 }
 
+test "brackets that don't pair up are a line's mistake wherever they are, except in a comment" (
+  seed: u32,
+  position: u16,
+) {
+  line = samples.with_tags_reworded(samples.varied(seed), seed).lines()[0].char_list()
+  at = Int(position) % (line.size + 1)
+  (before, after) = (line[..at].map(c => "{c}").join(""), line[at..].map(c => "{c}").join(""))
+  damaged = each("{before}[{after}", "{before}]{after}", "{before}]{after}[")
+  expect mistakes_in("# {damaged}\n{damaged}") == ["2: the square brackets don't pair up"]
+}
+
 // Each reading, as the positions of its subject and its anchor, and what it says.
 fn readings_in(text: Str) -> List<(Int, Int, Text)> {
   parse(text, vocabulary.basic()).descriptions.flat_map(description => {

@@ -144,6 +144,25 @@ test "the whole tree and report are written, and the exit code says if anything 
   })
 }
 
+test "rewording the tags changes nothing but the tags, which are shown whole" (
+  seed: u32,
+  wording: u32,
+) with scenarios {
+  list = samples.varied(seed)
+  with_list(list, () => {
+    write_file("terms", model_list.terms)
+    write_file("reworded", samples.with_tags_reworded(list, wording))
+    plain = run_command("list --terms terms")
+    reworded = run_command("reworded --terms terms")
+    expect reworded.stderr == samples.with_tags_reworded(plain.stderr, wording)
+    expect reworded.exit_code == plain.exit_code
+
+    // A long note goes on in further lines.
+    expect reworded.stdout.replace("\n2 CONC ", "")
+      == samples.with_tags_reworded(plain.stdout, wording)
+  })
+}
+
 test "input that can't be read is refused, and no tree is written" with scenarios {
   with_list("Ravi\nSita [", () => {
     expect run_command("list -o tree")

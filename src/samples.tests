@@ -114,6 +114,51 @@ pub fn varied(seed: u32) -> Text {
   text
 }
 
+// All that means something in a line when it's outside a tag, and some plain words.
+const tag_pieces: List<Text> = [
+  "'s",
+  "\u{2019}s",
+  "s'",
+  ":",
+  ";",
+  ",",
+  "#",
+  "(",
+  ")",
+  "(f)",
+  "(m, remarried)",
+  "P0",
+  "P1's wife",
+  "Twin",
+  "అమ్మ",
+]
+
+// Puts other words into each tag that `varied` uses. A seed always gives a tag the same new words,
+// which no other tag has.
+pub fn with_tags_reworded(text: Str, seed: u32) -> Text {
+  var rng = random.new(seed), reworded: Text = text
+  for tag in ["a", "t0", "t1", "t2", "t3", "t4"] {
+    wording = "{tag_words(edit rng, depth: 2)}<{tag}>{tag_words(edit rng, depth: 2)}"
+    reworded = reworded.replace("[{tag}]", "[{wording}]")
+  }
+
+  reworded
+}
+
+fn tag_words(edit rng: random.Rng, depth: Int) -> Text {
+  var text = ""
+  for at in 0..rng.below(4) {
+    if at > 0 and rng.below(2) == 0 { text.add(" ") }
+    if depth > 0 and rng.below(5) == 0 {
+      text.add("[{tag_words(edit rng, depth - 1)}]")
+    } else {
+      text.add(tag_pieces[rng.below(tag_pieces.size)])
+    }
+  }
+
+  text
+}
+
 fn marks(is_male: Bool?, is_remarried: Bool) -> Text {
   var found = List<Text>()
   if is_male is some(male) {
