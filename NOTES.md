@@ -18,6 +18,7 @@
 7. Our list and our definitions are never overwritten.
 8. An unnamed relative who could be someone marked remarried, going by the marks on that line, is never assumed to have married once.
 9. Every reason in the report is a real obstacle to what we wrote. It never blames someone's sex when the words fit that sex.
+10. Rewording a tag wherever it's written, so that it still differs from the others, changes no link and no exit code.
 
 ## Other rules
 - A brother or sister has the same two parents. A half-brother is a "father's son" or a "mother's son".
@@ -37,7 +38,8 @@
 - Names, tags and words are compared without regard to case, extra spaces or invisible characters. A shared name in someone's own description stands for its other owners.
 - A basic word can't be redefined, and a word can't be defined twice or in terms of itself.
 - Two meanings of a word that differ only in wording or in a rank are one meaning, and the report uses the first.
-- A tag with `'s`, `:`, `;` or round brackets in it may be refused as a mistake, on its own line or where it's named.
+- A straight apostrophe and a curly one differ in a name or a tag, so a tag has to be written with the same one each time.
+- A person has at most one tag, so `Sita [a] [b]` is a mistake. Square brackets mean nothing in the definitions.
 - An unknown word or name is a mistake in the file, and stops the run.
 - Each person's record has a note with their line of the list, or the path to them if they're a connecting relative. Someone with no name is called "Unknown". Tags aren't part of the name.
 - A `/` in a name is written as the look-alike U+2215, since GEDCOM would take it for the start of a surname.

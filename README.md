@@ -31,6 +31,7 @@ Each line is one person: a name, a colon, and any number of descriptions with `;
 - An unnamed man may have married more than once only if some line is marked `remarried` and isn't marked `f`, and an unnamed woman only if one is marked `remarried` and isn't marked `m`. Every other unnamed relative married once. Only the marks count here, and not a sex that a kinship word gives, so a bare `(remarried)` leaves it open for both sexes, and fewer unnamed relatives are joined.
 - Otherwise, `(m)` or `(f)` is needed only where no kinship word gives a parent's sex.
 - A `[tag]` tells apart people who share a name. Without it, the name is as ambiguous as a word with two meanings.
+- A tag runs to its matching `]`, and may hold any punctuation, as in `Sita [Lakshmi [Guntur]'s akka; born: 1950]`. It's only a label, so it links nobody and gives no sex. A line whose square brackets don't pair up is a mistake.
 - A description by itself lists someone whose name you don't know.
 
 ## Your kinship words
@@ -76,6 +77,7 @@ NOTES.md has what the program assumes about families, and its finer rules.
   - contradictions are real ones, and each reason in the report is a real obstacle;
   - a description that's left out as contradictory settles no other, except by a sex that it gives;
   - every section of the report has the lines that it should and no others, and children are in order of seniority.
+- Rewording the tags of such a list changes nothing in the tree, the report or the exit code but the tags themselves.
 - The command prints that tree and report, and a failing disk leaves the old tree or the new one.
 - A tree of 16,000 listed people is checked against the made-up family that they came from. That list takes about a second, and one of 400,000 takes about 40 seconds and 1 GB.
 - The GEDCOM is read back by the tests' own readers. It hasn't been tried in a real family tree program.

@@ -3,6 +3,7 @@
 //     Lakshmi [Warangal] (f, remarried): Ravi's father's sister; Anil's mother
 import ./kinship { Meaning, Sex }
 import ./source { Line, Mistake, Unreadable }
+import ./tags { brackets_pair_up, cut_outside_tags, split_outside_tags }
 import ./vocabulary { Vocabulary }
 
 pub data Entry {
@@ -17,7 +18,7 @@ pub data Entry {
 pub fn Entry.title(self) -> Text {
   if not @tag.is_empty() { return "{@name} [{@tag}]".trim() }
   if not @name.is_empty() { return @name }
-  first_description = split_line(@line.text).1.cut(';').0.trim()
+  first_description = cut_outside_tags(split_line(@line.text).1, ';').0.trim()
   if first_description.is_empty() { "someone" } else { first_description }
 }
 
@@ -50,13 +51,18 @@ pub fn parse(text: Str, vocabulary: Vocabulary) -> Listing {
 
   var mistakes = List<Mistake>(), entries = List<Entry>(), phrases = List<(Int, Text)>()
   for line in source.lines(text, edit mistakes) {
+    if not brackets_pair_up(line.text) {
+      mistakes.push(Mistake { line: line.number, message: "the square brackets don't pair up" })
+      continue
+    }
+
     (person, described) = split_line(line.text)
     entry = parse_entry(line, person) catch e {
       mistakes.push(Mistake { line: line.number, message: e.message })
       continue
     }
 
-    for phrase in described.split(';') {
+    for phrase in split_outside_tags(described, ';') {
       if not phrase.is_blank() { phrases.push((entries.size, phrase.trim())) }
     }
 
@@ -84,13 +90,18 @@ pub fn parse(text: Str, vocabulary: Vocabulary) -> Listing {
 
 // Returns the part about the person, and their descriptions. A line may have just one of those.
 fn split_line(text: Str) -> (Str, Str) {
-  if text.cut(':') is (person, some(described)) { return (person, described) }
-  if source.split_possessives(text).size > 1 { ("", text) } else { (text, "") }
+  if cut_outside_tags(text, ':') is (person, some(described)) { return (person, described) }
+  if split_description(text).size > 1 { ("", text) } else { (text, "") }
+}
+
+// Splits "Sita [Ravi's amma]'s sister" into "Sita [Ravi's amma]" and "sister".
+fn split_description(phrase: Str) -> List<Text> {
+  source.group_by_possessives(split_outside_tags(phrase, ' '))
 }
 
 fn parse_entry(line: Line, person: Str) -> Entry {
-  (tagged_name, marks) = cut_bracketed(person, "(", ")")
-  (name, tag) = cut_bracketed(tagged_name, "[", "]")
+  (tagged_name, marks) = cut_bracketed(person, '(', ")")
+  (name, tag) = cut_bracketed(tagged_name, '[', "]")
   if name.bytes.any(byte => byte is '(' | ')' | '[' | ']') {
     fail Unreadable { message: "expected a name, then any [tag], then any (marks)" }
   }
@@ -108,9 +119,10 @@ fn parse_entry(line: Line, person: Str) -> Entry {
 }
 
 // Splits "Ravi (m)" into "Ravi" and "m". The second part is empty if there are no brackets.
-fn cut_bracketed(text: Str, open: Str, close: Str) -> (Str, Str) {
+fn cut_bracketed(text: Str, open: u8, close: Str) -> (Str, Str) {
   unclosed = text.trim().strip_suffix(close) else return (text.trim(), "")
-  (before, some(inside)) = unclosed.cut_text(open) else return (text.trim(), "")
+  (before, some(inside)) = cut_outside_tags(unclosed, open) else return (text.trim(), "")
+  if not brackets_pair_up(inside) { return (text.trim(), "") }  // "[a] [b]" isn't one tag.
   (before.trim(), inside.trim())
 }
 
@@ -148,12 +160,12 @@ fn parse_description(
   directory: Directory,
   vocabulary: Vocabulary,
 ) -> Description {
-  parts = source.split_possessives(phrase)
+  parts = split_description(phrase)
   if parts.size < 2 or parts.any(part => part.is_empty()) {
     fail Unreadable { message: "expected a description like \"Ravi's father\", not \"{phrase}\"" }
   }
 
-  (name, tag) = cut_bracketed(parts[0], "[", "]")
+  (name, tag) = cut_bracketed(parts[0], '[', "]")
   namesakes = directory.get(directory_key(name, tag))
     else fail Unreadable { message: "nobody called \"{parts[0]}\" has a line in the list" }
   meanings = vocabulary.meanings(parts[1..])

@@ -26,6 +26,12 @@ test "every bad line is reported" {
   ]
 }
 
+test "a tag ends at its matching bracket, so a second one is a mistake" {
+  expect mistakes_in("Sita [a] [b]") == ["1: expected a name, then any [tag], then any (marks)"]
+  expect mistakes_in("Sita [a]\nSita [a] [b]'s son")
+    == ["2: nobody called \"Sita [a] [b]\" has a line in the list"]
+}
+
 test "brackets that don't pair up are a line's mistake wherever they are, except in a comment" (
   seed: u32,
   position: u16,

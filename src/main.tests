@@ -165,8 +165,7 @@ test "rewording the tags changes nothing but the tags, which are shown whole" (
 
 test "input that can't be read is refused, and no tree is written" with scenarios {
   with_list("Ravi\nSita [", () => {
-    expect run_command("list -o tree")
-      == refusal("list:2: expected a name, then any [tag], then any (marks)")
+    expect run_command("list -o tree") == refusal("list:2: the square brackets don't pair up")
     expect run_command("missing -o tree") == refusal("\"missing\": no such file or folder")
     write_file("list", [0xff])
     expect run_command("list -o tree").exit_code == 2

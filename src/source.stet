@@ -60,9 +60,12 @@ pub fn fail_if_any(mistakes: [Mistake]) {
 }
 
 // Splits "Ravi's father's elder brother" into "Ravi", "father" and "elder brother".
-pub fn split_possessives(phrase: Str) -> List<Text> {
+pub fn split_possessives(phrase: Str) -> List<Text> { group_by_possessives(phrase.words().list()) }
+
+// Like `split_possessives`, for a phrase that's already in words.
+pub fn group_by_possessives(phrase: [Str]) -> List<Text> {
   var parts = List<Text>(), words = List<Str>()
-  for word in phrase.words() {
+  for word in phrase {
     if owner_in(word) is some(owner) {
       words.push(owner)
       parts.push(words.join(" "))
