@@ -276,3 +276,55 @@ test "an unnamed woman's second husband is a contradiction if only men have rema
       line 3: Rao
     """
 }
+
+test "a man's marriage to his granddaughter is a contradiction" {
+  list = "Suresh (m): Sita's father\nRao (m, remarried): Suresh's father\nSita (f): Rao's wife"
+  expect marriages_of(list) == ["Rao+>Suresh", "Suresh+>Sita"]
+  expect report_of(list) == """
+    Contradictions, left out of the tree:
+      line 3: Sita is Rao's wife
+        but Sita (line 3) would be married to an ancestor, Rao (line 2)
+    """
+}
+
+test "a link between generations can't make a wife her husband's ancestor" {
+  list = """
+    Anil (m): Kamala's husband
+    Suresh (m): Anil's father
+    Kamala (f, remarried): Rao's mother
+    Rao (m): Suresh's father
+    """
+  expect marriages_of(list) == ["+Kamala>Rao", "Anil+Kamala>", "Suresh+>Anil"]
+  expect report_of(list) == """
+    Contradictions, left out of the tree:
+      line 4: Rao is Suresh's father
+        but Anil (line 1) would be married to an ancestor, Kamala (line 3)
+    """
+}
+
+test "nobody marries an unnamed ancestor" {
+  list = "Ravi (m)\nKiran (m, remarried)\nSita: Ravi's daughter; Ravi's father's wife"
+  expect marriages_of(list) == ["Ravi+>Sita"]
+  expect report_of(list) == """
+    Contradictions, left out of the tree:
+      line 3: Sita is Ravi's father's wife
+        but Sita (line 3) would be married to an ancestor, Ravi's father (unnamed, line 3)
+    Linked to nobody:
+      line 2: Kiran
+    """
+}
+
+test "a man's wife isn't taken for the granddaughter who's named after her" {
+  list = """
+    Rao (m, remarried): Lakshmi's husband
+    Kamala (f)
+    Suresh: Rao's son; Kamala's son
+    Lakshmi [Guntur] (f)
+    Lakshmi [baby]: Suresh's daughter
+    """
+  expect marriages_of(list) == ["Rao+Kamala>Suresh", "Rao+Lakshmi>", "Suresh+>Lakshmi"]
+  expect report_of(list) == """
+    Settled by the other entries:
+      line 1: Rao is Lakshmi's husband: Lakshmi [Guntur]'s husband (the Lakshmi of line 4)
+    """
+}
