@@ -139,6 +139,24 @@ test "the model agrees on tags, ranks, lines without a name, and every kind of w
   _ = compare(samples.varied(seed))
 }
 
+test "nobody is married to an ancestor, and other kin may marry as in the model" (seed: u32) {
+  _ = compare(samples.with_descent(seed))
+}
+
+test "the samples reach listed and unnamed ancestors, married to listed and unnamed descendants" {
+  set_time_limit(120s)
+  var kinds = Set<(Bool, Bool)>()
+  for seed in 0..300 {
+    for line in compare(samples.with_descent(u32(seed))).report.lines {
+      (descendant, some(ancestor)) =
+        line.cut_text(" would be married to an ancestor, ") else continue
+      kinds.add((descendant.contains("(unnamed"), ancestor.contains("(unnamed")))
+    }
+  }
+
+  expect kinds.size == 4
+}
+
 test "the samples reach every kind of decision" {
   set_time_limit(120s)
   var settled = 0, already_true = 0, ambiguous = 0, contradicted = 0

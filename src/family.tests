@@ -80,3 +80,26 @@ test "cousins may marry, and so may an uncle and a niece, but not closer kin" {
   expect conflicts("Ravi\nSita: Ravi's wife\nRao (remarried): Ravi's father; Sita's father")
     == ["Sita (line 2) and Ravi (line 1) would be married, and share a parent"]
 }
+
+// Bride is the last of a line of descent from the founder. Each link has a line of its own, so that
+// any of them can be made last.
+fn wedding_conflicts(founder: Str, generations: Int, last: Int) -> List<Text> {
+  var lines: List<Text> = [
+    "Bride: Rao's wife; P{generations - 1}'s daughter",
+    "P1: {founder}'s son",
+  ]
+
+  for at in 2..generations { lines.push("P{at}: P{at - 1}'s son") }
+  lines.push(lines.remove(last))
+  conflicts("Rao (m, remarried)\nAnil: Rao's brother\n{lines.join("\n")}")
+}
+
+test "a man may marry his brother's descendant but not his own, whichever link comes last" {
+  generations = each(2, 3, 30)
+  last = each(0..generations)
+  expect wedding_conflicts("Anil", generations, last).is_empty()
+
+  bride_line = if last == 0 { generations + 2 } else { 3 }
+  expect wedding_conflicts("Rao", generations, last)
+    == ["Bride (line {bride_line}) would be married to an ancestor, Rao (line 1)"]
+}

@@ -201,6 +201,7 @@ pub fn World.is_possible(self) -> Bool {
     and not @sexes.any(sex => @has_both_sexes(sex.0))
     and not @has_close_marriage()
     and not @has_loop()
+    and @marriages_to_ancestors().is_empty()
 }
 
 pub fn World.has_own_sibling(self) -> Bool { @siblings.any(pair => @same(pair.0, pair.1)) }
@@ -217,6 +218,25 @@ fn World.are_close_kin(self, a: Int, b: Int) -> Bool {
   ours.any(label => {
     label == @labels[b] or @kin(b, "father").has(label) or @kin(b, "mother").has(label)
   })
+}
+
+// Returns the labels of each descendant and ancestor who are married, in that order.
+pub fn World.marriages_to_ancestors(self) -> List<(Int, Int)> {
+  couples = @marriages.map(pair => (@labels[pair.0], @labels[pair.1]))
+  (couples + couples.map(pair => (pair.1, pair.0))).filter(pair => @ancestors(pair.0).has(pair.1))
+}
+
+fn World.ancestors(self, of: Int) -> List<Int> {
+  var found = List<Int>(), waiting: List<Int> = [of]
+  while waiting.pop() is some(child) {
+    for parent in @kin(child, "father") + @kin(child, "mother") {
+      if found.has(parent) { continue }
+      found.push(parent)
+      waiting.push(parent)
+    }
+  }
+
+  found
 }
 
 // Sets aside those whom nobody was born before, until only loops are left.

@@ -13,6 +13,11 @@ fn named_in(reason: Str) -> List<Int> {
   reason.split_text("(line ")[1..].filter_map(rest => (try rest.cut(')').0.to_int()) - 1)
 }
 
+// Returns false if the label is that of a listed person who isn't this one.
+fn may_name(label: Str, world: World, id: Int) -> Bool {
+  named_in(label).all(listed => world.same(listed, id))
+}
+
 // Returns true if the model finds the reason's obstacle when it reads the words in one of these
 // ways. A listed person's sex has to clash in all of them.
 fn is_real(reason: Str, ways: [Statement], trial: Trial) -> Bool {
@@ -38,6 +43,12 @@ fn is_real(reason: Str, ways: [Statement], trial: Trial) -> Bool {
     if reason.ends_with("their own brother or sister") { return world.has_own_sibling() }
     if reason.ends_with("their own ancestor") { return World { ..world, ages: [] }.has_loop() }
     if reason.ends_with("older than themselves") { return world.has_loop() }
+    if reason.cut_text(" would be married to an ancestor, ") is (descendant, some(ancestor)) {
+      return world.marriages_to_ancestors().any(pair => {
+        may_name(descendant, world, pair.0) and may_name(ancestor, world, pair.1)
+      })
+    }
+
     reason.contains(" would be married") and world.has_close_marriage()
   })
 }

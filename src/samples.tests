@@ -29,6 +29,12 @@ const compared_words: List<Text> = [
 
 const ambiguous_words: List<Text> = ["thatha", "thatha", "babai", "parent", "spouse", "cousin"]
 
+// Each of these makes a marriage, between listed people or unnamed ones.
+const partner_words: List<Text> = [
+  "spouse", "spouse", "spouse", "child's parent", "father's wife", "mother's husband",
+  "daughter's husband", "spouse's father", "spouse's son", "sister's husband",
+]
+
 pub fn common(seed: u32) -> Text { list_of(seed, words, max_chain: 2) }
 
 pub fn with_children(seed: u32) -> Text { list_of(seed, child_words, max_chain: 3) }
@@ -72,6 +78,39 @@ pub fn with_rivals(seed: u32) -> Text {
   }
 
   text
+}
+
+// A line of descent, some of it unnamed, and marriages that may be along it. The lines are
+// shuffled, so a marriage, a birth or a join may come last.
+pub fn with_descent(seed: u32) -> Text {
+  var rng = random.new(seed)
+  count = 3 + rng.below(3)
+  is_male = List.filled_by(count, _ => rng.below(2) == 0)
+  var described = List.filled(count, Text())
+  for child in 1..count {
+    parent = if rng.below(4) == 0 { rng.below(child) } else { child - 1 }
+    if rng.below(2) == 0 {
+      between = ["", "", "father's ", "mother's "][rng.below(4)]
+      word = if is_male[parent] { "father" } else { "mother" }
+      described[parent].add(" P{child}'s {between}{word};")
+    } else {
+      between = ["", "", "son's ", "daughter's "][rng.below(4)]
+      described[child].add(" P{parent}'s {between}child;")
+    }
+  }
+
+  for _ in 0..1 + rng.below(2) {
+    subject = rng.below(count)
+    other = (subject + 1 + rng.below(count - 1)) % count
+    described[subject].add(" P{other}'s {partner_words[rng.below(partner_words.size)]};")
+  }
+
+  var lines = List.filled_by(count, id => {
+    "P{id} {marks(is_male[id], is_remarried: rng.below(3) > 0)}:{described[id]}\n"
+  })
+
+  rng.shuffle(edit lines)
+  lines.join("")
 }
 
 // Any comparison may come before any word here.
