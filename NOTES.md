@@ -3,9 +3,8 @@
 ## Open questions about the spec
 - **Which family tree program?** The spec names none, so the tree is GEDCOM 5.5.1 in UTF-8, the usual format for importing one.
 - **Can one person have two lines?** Here they can't: each line is a different person, and all that's known of a person goes on their line. Two lines that the facts would make one person are reported as a contradiction, whatever their names.
-- **What may be assumed about marriages?** With no assumptions, hardly any meaning could be ruled out. So a marriage is between a man and a woman, a child's parents are married to each other, everyone marries once unless they're marked `(remarried)`, and nobody marries their parent, child, brother or sister, even by one parent. Cousins may marry, and so may an uncle and a niece. Adoption isn't told apart from birth.
+- **What may be assumed about marriages?** With no assumptions, hardly any meaning could be ruled out. So a marriage is between a man and a woman, a child's parents are married to each other, everyone marries once unless they're marked `(remarried)`, and nobody marries their brother or sister, even by one parent, or their ancestor or descendant. Cousins may marry, and so may an uncle and a niece. Adoption isn't told apart from birth.
 - **Is "Ravi's father's elder brother" always the same man?** There may be several, so the facts don't require it, and two mentions aren't joined unless something else forces it.
-- **Should a grandparent's marriage to a grandchild be ruled out?** It's allowed as a second marriage, so such a slip isn't reported, and a meaning that needs one stays open. Forbidding it would settle more.
 - **Should a rank order the children?** It's only reported, so an "eldest brother" may be written last, and two "eldest sons" are no contradiction.
 
 ## Rules that must always hold
@@ -19,6 +18,7 @@
 8. An unnamed relative who could be someone marked remarried, going by the marks on that line, is never assumed to have married once.
 9. Every reason in the report is a real obstacle to what we wrote. It never blames someone's sex when the words fit that sex.
 10. Rewording a tag wherever it's written, so that it still differs from the others, changes no link and no exit code.
+11. Nobody in the tree is married to their own ancestor.
 
 ## Other rules
 - A brother or sister has the same two parents. A half-brother is a "father's son" or a "mother's son".
@@ -33,6 +33,7 @@
 - An ambiguous description still gives a person the sex that all its remaining meanings agree on. That sex stands even if the description is later found contradictory.
 - Apart from such a sex, a description that's left out as contradictory rules out no meaning of another. If it did so before it was found out, everything is decided again without its say, and it may then come out as ambiguous.
 - The reason against "Kiran's son" takes Kiran for a father or a mother by the sex in the finished tree. If that's unknown and both are impossible, the report gives one reason: the father's, unless only that one blames a listed person's sex.
+- The reason against a marriage to an ancestor names the descendant first. It's given only if no other reason applies: a marriage to a parent has its own words, and where the ancestor married once, someone would be their own ancestor.
 - A parent whom no description passes through is left out of the tree, unless brothers and sisters would otherwise have no parent. A description that was already true doesn't count for this.
 - "Kept apart" offers an unnamed relative as each person who shares a parent or a spouse with them and could be the same person. It gives each pair once.
 - Names, tags and words are compared without regard to case, extra spaces or invisible characters. A shared name in someone's own description stands for its other owners.

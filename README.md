@@ -30,6 +30,7 @@ Each line is one person: a name, a colon, and any number of descriptions with `;
 - Everyone is taken to have married once, so a father's wife is the mother. Mark anyone else `(m, remarried)` or `(f, remarried)`. Each of that person's children is then from a separate marriage, unless the list gives the other parent or calls them brothers and sisters.
 - An unnamed man may have married more than once only if some line is marked `remarried` and isn't marked `f`, and an unnamed woman only if one is marked `remarried` and isn't marked `m`. Every other unnamed relative married once. Only the marks count here, and not a sex that a kinship word gives, so a bare `(remarried)` leaves it open for both sexes, and fewer unnamed relatives are joined.
 - Otherwise, `(m)` or `(f)` is needed only where no kinship word gives a parent's sex.
+- Nobody marries their own ancestor or descendant, however many generations apart, or their brother or sister. Cousins may marry, and so may an uncle and a niece.
 - A `[tag]` tells apart people who share a name. Without it, the name is as ambiguous as a word with two meanings.
 - A tag runs to its matching `]`, and may hold any punctuation, as in `Sita [Lakshmi [Guntur]'s akka; born: 1950]`. It's only a label, so it links nobody and gives no sex. A line whose square brackets don't pair up is a mistake.
 - A description by itself lists someone whose name you don't know.
@@ -73,6 +74,7 @@ NOTES.md has what the program assumes about families, and its finer rules.
 **Only tested**
 - A separate, plain model reads random lists of up to six people, with tags, ranks, shared names, lines without a name and every basic word. It checks that:
   - placeholders are joined just when the facts require it, and each description that isn't reported as left out is true in the written tree;
+  - nobody in the written tree is married to their own ancestor;
   - each listed person has a sex only if the list gives it, and has each one that their marks or the kept descriptions give;
   - contradictions are real ones, and each reason in the report is a real obstacle;
   - a description that's left out as contradictory settles no other, except by a sex that it gives;

@@ -8,7 +8,7 @@ import ./kinship { Sex, Step }
 import ./listing { Description, Entry, Reading }
 import ./tree { Marriage, Member, Tree }
 
-part family_checks, family_doubles, family_queries, family_tree, family_undo
+part family_checks, family_descent, family_doubles, family_queries, family_tree, family_undo
 
 // Why a reading can't be true, in the user's words.
 pub data Conflict { reason: Text, blames_listed_sex: Bool = false }

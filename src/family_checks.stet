@@ -39,9 +39,10 @@ fn Family.own_sibling(self, id: Int) -> Conflict {
   Conflict { reason: "{@label(id)} would be their own brother or sister" }
 }
 
-// Looks for a loop of births or a forbidden marriage. Any new one involves someone who changed.
+// Looks for a loop of births or a forbidden marriage. Any new one involves someone who changed,
+// though they may only be on the line of descent between the two who married.
 fn Family.impossibility(self, changed: [Int]) -> Conflict? {
-  _ = @birth_order(changed) catch loop_found { return @explain_loop(loop_found) }
+  earlier = @birth_order(changed) catch loop_found { return @explain_loop(loop_found) }
 
   for root in changed {
     if @forbidden_marriage(root) is some(conflict) { return conflict }
@@ -50,7 +51,7 @@ fn Family.impossibility(self, changed: [Int]) -> Conflict? {
     }
   }
 
-  none
+  @marriage_to_ancestor(changed, earlier)
 }
 
 fn Family.explain_loop(self, found: BirthLoop) -> Conflict {

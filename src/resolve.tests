@@ -299,6 +299,8 @@ test "a link between generations can't make a wife her husband's ancestor" {
     Contradictions, left out of the tree:
       line 4: Rao is Suresh's father
         but Anil (line 1) would be married to an ancestor, Kamala (line 3)
+    Kept apart, since nothing says that they're one person:
+      Rao's father (unnamed, line 3) may be Anil (line 1)
     """
 }
 

@@ -1,0 +1,67 @@
+// Finds a marriage to an ancestor, without searching the whole family after each change.
+part of family
+
+// A new one is on a line of descent through someone who changed. So the ancestor is in `earlier`,
+// which has those people and all their ancestors, and the spouse is one of them or a descendant.
+fn Family.marriage_to_ancestor(self, changed: [Int], earlier: [Int]) -> Conflict? {
+  // An only spouse is a parent of all the ancestor's children, so that would be a loop of births.
+  remarried = Set.of(earlier.filter(root => @nodes[root].spouses.size > 1))
+  if remarried.is_empty() { return none }
+
+  // A change low in the tree is quickest to search down from. One high in it has few ancestors, so
+  // it's quicker to search up from their spouses.
+  suspects = @with_descendants(changed, limit: 2 * earlier.size)
+    else @spouses_descended_from(changed, remarried.keys())
+  for suspect in suspects {
+    for spouse in @spouses_of([suspect]) {
+      if remarried.has(spouse) and @with_ancestors([suspect]).has(spouse) {
+        return Conflict {
+          reason: "{@label(suspect)} would be married to an ancestor, {@label(spouse)}",
+        }
+      }
+    }
+  }
+
+  none
+}
+
+// Returns these roots and those of their descendants, or none if there are more than the limit.
+fn Family.with_descendants(self, roots: [Int], limit: Int) -> List<Int>? {
+  require roots.size <= limit
+
+  var found: List<Int> = copy roots, seen = Set.of(roots), done = 0
+  while done < found.size {
+    decreases limit - done
+
+    for child in @nodes[found[done]].children {
+      if seen.add(@root(child)) { found.push(@root(child)) }
+      if found.size > limit { return none }
+    }
+
+    done += 1
+  }
+
+  found
+}
+
+// Returns those spouses of the married people who are among these roots, or descend from one.
+fn Family.spouses_descended_from(self, roots: [Int], married: [Int]) -> List<Int> {
+  spouses = @spouses_of(married)
+  var descended = Set.of(roots)
+  for root in @with_ancestors(spouses) {
+    parents = @parents(root) else continue
+    if descended.has(parents.husband) or descended.has(parents.wife) { descended.add(root) }
+  }
+
+  spouses.filter(spouse => descended.has(spouse))
+}
+
+// Returns each root once. The node of someone who may remarry can name one spouse many times.
+fn Family.spouses_of(self, roots: [Int]) -> List<Int> {
+  Set.of(roots.flat_map(root => @nodes[root].spouses.map(spouse => @root(spouse)))).keys()
+}
+
+// Returns the roots of these people and of their ancestors, with each one after their parents.
+fn Family.with_ancestors(self, people: [Int]) -> List<Int> {
+  @birth_order(people, with_elders: false) catch _ { panic("a loop of births is looked for first") }
+}
