@@ -4,8 +4,7 @@ part of family
 // A new one is on a line of descent through someone who changed. So the ancestor is in `earlier`,
 // which has those people and all their ancestors, and the spouse is one of them or a descendant.
 fn Family.marriage_to_ancestor(self, changed: [Int], earlier: [Int]) -> Conflict? {
-  // An only spouse is a parent of all the ancestor's children, so that would be a loop of births.
-  remarried = Set.of(earlier.filter(root => @nodes[root].spouses.size > 1))
+  remarried = Set.of(earlier.filter(root => @may_have_married_descendant(root)))
   if remarried.is_empty() { return none }
 
   // A change low in the tree is quickest to search down from. One high in it has few ancestors, so
@@ -13,16 +12,24 @@ fn Family.marriage_to_ancestor(self, changed: [Int], earlier: [Int]) -> Conflict
   suspects = @with_descendants(changed, limit: 2 * earlier.size)
     else @spouses_descended_from(changed, remarried.keys())
   for suspect in suspects {
-    for spouse in @spouses_of([suspect]) {
-      if remarried.has(spouse) and @with_ancestors([suspect]).has(spouse) {
-        return Conflict {
-          reason: "{@label(suspect)} would be married to an ancestor, {@label(spouse)}",
-        }
-      }
+    if not @nodes[suspect].spouses.any(spouse => remarried.has(@root(spouse))) { continue }
+    spouses = @spouses_of([suspect])
+    ancestor = @with_ancestors([suspect]).first_where(root => spouses.has(root)) else continue
+    return Conflict {
+      reason: "{@label(suspect)} would be married to an ancestor, {@label(ancestor)}",
     }
   }
 
   none
+}
+
+// That takes a spouse who has parents. It also takes a second spouse, since an only one is a parent
+// of all this person's children, and so would be their own ancestor.
+fn Family.may_have_married_descendant(self, root: Int) -> Bool {
+  spouses = @nodes[root].spouses
+  spouses.size > 1
+    and spouses.any(spouse => @root(spouse) != @root(spouses[0]))
+    and spouses.any(spouse => @node(spouse).parents is not none)
 }
 
 // Returns these roots and those of their descendants, or none if there are more than the limit.
