@@ -5,7 +5,7 @@
 - **Can one person have two lines?** Here they can't: each line is a different person, and all that's known of a person goes on their line. Two lines that the facts would make one person are reported as a contradiction, whatever their names.
 - **What may be assumed about marriages?** With no assumptions, hardly any meaning could be ruled out. So a marriage is between a man and a woman, a child's parents are married to each other, everyone marries once unless they're marked `(remarried)`, and nobody marries their brother or sister, even by one parent, or their ancestor or descendant. Cousins may marry, and so may an uncle and a niece. Adoption isn't told apart from birth.
 - **Is "Ravi's father's elder brother" always the same man?** There may be several, so the facts don't require it, and two mentions aren't joined unless something else forces it.
-- **Should a rank order the children?** It's only reported, so an "eldest brother" may be written last, and two "eldest sons" are no contradiction.
+- **Is a meaning with an unused rank "ranked already"?** Here it is, since "second younger anna" could be counted in several ways. So that and "second elder son" are mistakes.
 
 ## Rules that must always hold
 1. Nobody is their own ancestor.
@@ -19,6 +19,8 @@
 9. Every reason in the report is a real obstacle to what we wrote. It never blames someone's sex when the words fit that sex.
 10. Rewording a tag wherever it's written, so that it still differs from the others, changes no link and no exit code.
 11. Nobody in the tree is married to their own ancestor.
+12. No two people in the tree hold the same rank among the same people.
+13. A rank joins people, or rules out a meaning, only if no order of births would allow otherwise.
 
 ## Other rules
 - A brother or sister has the same two parents. A half-brother is a "father's son" or a "mother's son".
@@ -38,12 +40,16 @@
 - "Kept apart" offers an unnamed relative as each person who shares a parent or a spouse with them and could be the same person. It gives each pair once.
 - Names, tags and words are compared without regard to case, extra spaces or invisible characters. A shared name in someone's own description stands for its other owners.
 - A basic word can't be redefined, and a word can't be defined twice or in terms of itself.
-- Two meanings of a word that differ only in wording or in a rank are one meaning, and the report uses the first.
+- Two meanings of a word that differ only in wording or in an unused rank are one meaning, and the report uses the first. Meanings that differ in a used rank are different.
 - A straight apostrophe and a curly one differ in a name or a tag, so a tag has to be written with the same one each time.
 - A person has at most one tag, so `Sita [a] [b]` is a mistake. Square brackets mean nothing in the definitions.
 - An unknown word or name is a mistake in the file, and stops the run.
 - Each person's record has a note with their line of the list, or the path to them if they're a connecting relative. Someone with no name is called "Unknown". Tags aren't part of the name.
 - A `/` in a name is written as the look-alike U+2215, since GEDCOM would take it for the start of a surname.
 - Invisible characters are dropped from names and notes, except where one follows a letter outside ASCII and isn't a mark of direction.
-- Children whose seniority isn't known are in no meaningful order.
+- The ranks are `eldest` (or `oldest`, `first`), `second` to `twelfth`, `youngest` and `only`. One goes to each meaning's one step to a child or sibling. Where a meaning has no such step, or several, or is ranked already, it's unused and reported, but `first`, a number or `only` that no meaning can use is a mistake.
+- Numbers count from the eldest, and count people who aren't listed. A parent's children are counted over every marriage, and someone's brothers and sisters without that person. A rank adds nobody, and gives no other child a sex.
+- One rank among the same people is one person, and everyone who's counted with an `only` is that person. Ranks put people in order of age, and nobody has more listed people before them than their number allows. That holds whichever comes last: the rank, a link, a join or a sex. What only a longer count would show may go unnoticed.
+- Each used rank of a description that's in the tree gets a seniority line, and a comparison that only follows from ranks gets none. A reason names the rank that's in the way, and an unnamed relative's path shows its ranks, with `oldest` and `first` as `eldest`.
+- Children are written in an order that fits their ranks. Beyond that, those whose seniority isn't known are in no meaningful order.
 - There's no limit on size. A description has a meaning for every choice along it, so a long chain of ambiguous words is slow, and has a long report. So is a list with a thousand unnamed brothers and sisters in one family, since each pair may be one person.
