@@ -193,6 +193,7 @@ test "the samples reach every kind of line in the report" {
     "order of the children",
     ": not kept",
     "rank is not kept",
+    ") is the eldest ",
     "Kept apart",
     "Settled",
   ]

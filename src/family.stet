@@ -20,6 +20,9 @@ type Origin = listed | relative(of: Int, step: Step, line: Int)
 // Someone who was born earlier, and the line that says so.
 data Elder { id: Int, line: Int }
 
+// That the holder is this ranked relative of `of`, as a line of the list says.
+pub data KnownRank { holder: Int, of: Int, step: Step, line: Int }
+
 // The ids in here may since have been joined to others, so pass them to `root`.
 type Node {
   origin: Origin,
@@ -33,6 +36,7 @@ type Node {
   children: List<Int> = [],
   siblings: List<Int> = [],  // Just those that a description gave, who must stay other people.
   elders: List<Elder> = [],
+  ranks: List<KnownRank> = [],  // Those that this person holds.
 }
 
 // Two ids that have to be one person, because they're both this relative of `of`.
@@ -221,12 +225,21 @@ pub fn Family.label(self, id: Int) -> Text {
   }
 }
 
+// Names a rank for the user, as in "the eldest son of Rao (line 1)".
+fn Family.rank_label(self, rank: KnownRank) -> Text {
+  "the {rank.step.ranked_word()} of {@label(rank.of)}"
+}
+
+pub fn Family.rank_sentence(self, rank: KnownRank) -> Text {
+  "{@label(rank.holder)} is {@rank_label(rank)}"
+}
+
 fn Family.short_label(self, id: Int) -> Text {
   var first = @node(id).first, path = ""
   while @nodes[first].origin is :relative(of, step, _) {
     decreases first
 
-    path = "'s {step.word()}{path}"
+    path = "'s {step.ranked_word()}{path}"
     first = @node(of).first
   }
 
@@ -285,6 +298,11 @@ fn Family.relate(edit self, from: Int, step: Step, to: Int) {
     :child => @set_parent(to, from)
     :spouse => @marry(from, to)
     :sibling => @make_siblings(from, to)
+  }
+
+  if step.rank is not none {
+    holder = @prepare_change(to)
+    @nodes[holder].ranks.push(KnownRank { holder: to, of: from, step, line: @line })
   }
 }
 
@@ -412,5 +430,6 @@ fn Family.join_one(edit self, join: Join) -> List<Join> {
   node.children.extend(absorbed.children)
   node.siblings.extend(absorbed.siblings)
   node.elders.extend(absorbed.elders)
+  node.ranks.extend(absorbed.ranks)
   further + @limit_marriages(root)
 }

@@ -59,9 +59,11 @@ pub fn Family.seniorities(self) -> List<KnownSeniority> {
   found
 }
 
+pub fn Family.ranks(self) -> List<KnownRank> { @everyone().flat_map(root => @nodes[root].ranks) }
+
 // Returns the roots of the people whom this step is known to lead to.
 fn Family.relatives(self, from: Int, step: Step) -> List<Int> {
-  if not @is_known_to_be(from, step.from) { return [] }
+  if not @is_known_to_be(from, step.from) or step.rank is not none { return [] }
   candidates: List<Int> = match step.move {
     :same => [from]
     :parent => if @parents(from) is some(parents) { [parents.husband, parents.wife] } else { [] }

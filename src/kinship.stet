@@ -5,8 +5,36 @@ pub type Sex = male | female
 // `same` stays with one person, so that a meaning can say whether they're a man or a woman.
 pub type Move = same | parent | spouse | sibling | child
 
-// A move from one person to the next, with whatever it says about the sex of each.
-pub data Step { move: Move, from: Sex? = none, to: Sex? = none }
+// Where a rank puts someone among those who are counted. Numbers count from the eldest.
+pub table Place | number: Int? | is_last: Bool {
+  eldest        | 1            | false
+  second        | 2            | false
+  third         | 3            | false
+  fourth        | 4            | false
+  fifth         | 5            | false
+  sixth         | 6            | false
+  seventh       | 7            | false
+  eighth        | 8            | false
+  ninth         | 9            | false
+  tenth         | 10           | false
+  eleventh      | 11           | false
+  twelfth       | 12           | false
+  youngest      | none         | true
+  only          | 1            | true
+}
+
+pub fn place_named(word: Str) -> Place? {
+  if word is "oldest" | "first" { :eldest } else { Place.from_name(word) }
+}
+
+// "Second elder brother" counts only the elder brothers.
+pub type Among = all | elder | younger
+
+pub data Rank { place: Place, among: Among }
+
+// A move from one person to the next, with whatever it says about the sex of each. Only a move to a
+// child or a sibling has a rank.
+pub data Step { move: Move, from: Sex? = none, to: Sex? = none, rank: Rank? = none }
 
 // Two positions along a meaning's steps, where 0 is the person that they start from.
 pub data Seniority { elder: Int, younger: Int }
@@ -16,17 +44,16 @@ pub data Meaning {
   text: Text,
   steps: List<Step>,
   seniorities: List<Seniority> = [],
-  rankings: List<Text> = [],  // Words such as "eldest son", which don't say who is compared.
+  rankings: List<Text> = [],  // Unused ranks, such as "elder son", which don't say who is compared.
 } where steps.size > 0
 
 // A word that may come before a kinship word.
 pub type Comparison = elder | younger | ranking
 
 pub table comparison_named(word: Str) -> Comparison? {
-  "elder" or "older"                 => :elder
-  "younger"                          => :younger
-  "eldest" or "oldest" or "youngest" => :ranking
-  else                               => none
+  "elder" or "older" => :elder
+  "younger"          => :younger
+  else               => none
 }
 
 pub table Step.word(self) -> Str {
@@ -42,6 +69,13 @@ pub table Step.word(self) -> Str {
   Step { move: :child, to: some(:male), .. }     => "son"
   Step { move: :child, to: some(:female), .. }   => "daughter"
   Step { move: :child, .. }                      => "child"
+}
+
+// Returns the step's word along with any rank, as in "second elder brother".
+pub fn Step.ranked_word(self) -> Text {
+  rank = @rank else return @word()
+  if rank.among == :all { return "{rank.place.name} {@word()}" }
+  "{rank.place.name} {rank.among.name} {@word()}"
 }
 
 // Returns the steps that a basic word may stand for, or none if it isn't a basic word.
@@ -133,6 +167,55 @@ fn Meaning.compared(self, word: Str, comparison: Comparison) -> Meaning {
   }
 
   compared
+}
+
+// Puts a word such as "second" before a kinship word. Returns none if no meaning can use it, unless
+// it's a word that may go unused.
+pub fn rank(meanings: [Meaning], word: Str, place: Place) -> List<Meaning>? {
+  var ranked = List<Meaning>(), unused = 0
+  for meaning in meanings {
+    if meaning.step_to_rank() is some(at) {
+      ranked.push(meaning.ranked(at, place))
+    } else {
+      ranked.push(meaning.compared(word, :ranking))
+      unused += 1
+    }
+  }
+
+  // A word has no meanings if its definition has a mistake, which is reported there.
+  if 0 < unused == meanings.size and word is not "eldest" | "oldest" | "youngest" { return none }
+  ranked
+}
+
+// Returns the position of the meaning's one step to a child or sibling, unless it has a rank.
+fn Meaning.step_to_rank(self) -> Int? {
+  if not @rankings.is_empty() or @steps.any(step => step.rank is not none) { return none }
+  if @steps.count(step => step.move is :child | :sibling) != 1 { return none }
+  @steps.find_where(step => step.move is :child | :sibling)
+}
+
+fn Meaning.ranked(self, at: Int, place: Place) -> Meaning {
+  var ranked = copy self
+  ranked.steps[at].rank = Rank { place, among: @among(at) }
+
+  // The text has a part for each step. In "elder (son's mother)", the rank goes inside the bracket.
+  var parts = @text.split_text("'s ").map(part => "{part}")
+  inside = parts[at].find_last('(').map(bracket => bracket + 1) else 0
+  parts[at].insert(inside, "{place.name} ")
+  ranked.text = parts.join("'s ")
+  ranked
+}
+
+// Returns whom a rank on this step counts, going by how the step's two people compare.
+fn Meaning.among(self, at: Int) -> Among {
+  for pair in @seniorities {
+    (first, last) = (min(pair.elder, pair.younger), max(pair.elder, pair.younger))
+    if first <= at < last and @steps[first..last].count(step => step.move != :same) == 1 {
+      return if pair.elder == last { :elder } else { :younger }
+    }
+  }
+
+  :all
 }
 
 // Returns true for a blood relative of the same generation, such as a sister or a cousin.

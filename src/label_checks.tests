@@ -1,6 +1,6 @@
 // Checks the parts of the report and the tree that speak of unnamed relatives, by labels such as
 // "Ravi's brother (unnamed, line 3)". Two relatives may have the same label.
-import ./model { World }
+import ./model { Title, World }
 import ./report_checks { section_lines }
 import ./trial { Trial }
 
@@ -9,7 +9,8 @@ fn path_ends(tried: Trial, world: World, path: Str) -> List<Int> {
   tried.made.ids().flat_map(id => {
     words = path.strip_prefix("{tried.made.namings[id].title}'s ") else return []
     var reached: List<Int> = [id]
-    for word in words.split_text("'s ") {
+    for ranked in words.split_text("'s ") {
+      word = ranked.cut_last(' ').1 else ranked
       ways: List<Text> = if word is "son" | "daughter" | "child" {
         ["his {word}", "her {word}"]
       } else {
@@ -17,11 +18,20 @@ fn path_ends(tried: Trial, world: World, path: Str) -> List<Int> {
       }
 
       reached = reached.flat_map(from => {
-        ways.flat_map(way => world.routes(from, [copy way]).map(route => route[1]))
+        ways
+          .flat_map(way => world.routes(from, [copy way]).map(route => route[1]))
+          .filter(to => word == ranked or may_hold(world, to, ranked, from))
       })
     }
 
     reached
+  })
+}
+
+// A world that was read from the records knows of no ranks.
+fn may_hold(world: World, holder: Int, rank: Str, of: Int) -> Bool {
+  world.listed.is_empty() or world.titles.any(title => {
+    title.wording() == rank and world.same(title.holder, holder) and world.same(title.of, of)
   })
 }
 
@@ -72,21 +82,33 @@ pub fn check_seniority(tried: Trial) {
 
   expect lines.filter(line => line.has('"')).sorted() == ranks.sorted()
 
-  var ages = List<Age>()
+  var ages = List<Age>(), titles = List<(Int, Title)>()
   world = tried.linked_world()
   for at, statement in tried.linked() {
+    path = world.paths[at]
+    for title in statement.titles(path) { titles.push((statement.subject + 1, title)) }
     for (elder, younger) in statement.ages {
-      path = world.paths[at]
       ages.push(Age { line: statement.subject + 1, elder: path[elder], younger: path[younger] })
     }
   }
 
-  comparisons = lines.filter(line => not line.has('"'))
+  used = lines.filter(line => line.contains(") is the "))
+  expect pair_off(used.size, titles.size, (a, b) => {
+    tells_title(tried, world, used[a], titles[b].0, titles[b].1)
+  })
+
+  comparisons = lines.filter(line => not line.has('"') and not used.has(line))
   expect pair_off(
     comparisons.size,
     ages.size,
     (a, b) => tells(tried, world, comparisons[a], ages[b]),
   )
+}
+
+fn tells_title(tried: Trial, world: World, line: Str, number: Int, title: Title) -> Bool {
+  sentence = line.strip_prefix("line {number}: ") else return false
+  (holder, some(of)) = sentence.cut_text(" is the {title.wording()} of ") else return false
+  fits(tried, world, holder, title.holder) and fits(tried, world, of, title.of)
 }
 
 fn tells(tried: Trial, world: World, line: Str, age: Age) -> Bool {

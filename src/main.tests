@@ -228,7 +228,7 @@ test "the example in README.md" with scenarios {
             not Ravi's husband's father: Ravi (line 2) would be both a man and a woman
         Seniority that the tree has no field for:
           line 5: Venkat (line 5) is older than Suresh (line 3): kept only as the order of the children
-          line 7: "eldest son" doesn't say who is compared, so its rank is not kept
+          line 7: Anil (line 7) is the eldest son of Venkat (line 5)
         Linked to nobody:
           line 10: Prasad
         Settled by the other entries:

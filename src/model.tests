@@ -4,6 +4,17 @@
 // The marks on a listed person's line.
 pub data Person { is_male: Bool?, is_remarried: Bool }
 
+// A rank on one of a statement's words. `side` is "elder" or "younger" if just those are counted.
+pub data Place { at: Int, name: Text, side: Text }
+
+// That the holder has a rank, as the relative of `of` by this word.
+pub data Title { holder: Int, of: Int, word: Text, name: Text, side: Text }
+
+// Returns words such as "second elder brother".
+pub fn Title.wording(self) -> Text {
+  [@name[..], @side[..], @word.cut(' ').1 else @word[..]].filter(part => part != "").join(" ")
+}
+
 // That the subject is the anchor's relative, by basic words. A word for a child begins with "his"
 // or "her", for the parent's sex.
 pub data Statement {
@@ -11,8 +22,20 @@ pub data Statement {
   anchor: Int,
   words: List<Text>,
   ages: List<(Int, Int)>,  // An elder and a younger, by how many words lead to each.
-  ranks: List<Text>,       // Words such as "eldest son", which say nothing to the model.
-  wording: Text,           // The report's words for all of it.
+  places: List<Place>,
+  ranks: List<Text>,  // Unused ranks such as "elder son", which say nothing to the model.
+  wording: Text,      // The report's words for all of it.
+}
+
+// Returns the ranks that the statement gives, if it leads through these people.
+pub fn Statement.titles(self, path: [Int]) -> List<Title> {
+  @places.map(place => Title {
+    holder: path[place.at + 1],
+    of: path[place.at],
+    word: @words[place.at],
+    name: place.name,
+    side: place.side,
+  })
 }
 
 pub data World {
@@ -23,6 +46,7 @@ pub data World {
   sexes: List<(Int, Bool)> = [],       // True for a man.
   siblings: List<(Int, Int)> = [],
   ages: List<(Int, Int)> = [],  // The elder and the younger.
+  titles: List<Title> = [],
   makers: List<Int> = [],       // For each number, the subject of the statement that brought it in.
   paths: List<List<Int>> = [],  // For each statement, its anchor and whom each word leads to.
 }
@@ -39,6 +63,7 @@ pub fn World.new(listed: [Person], statements: [Statement], sexes: [(Int, Bool)]
     var path: List<Int> = [statement.anchor]
     for at, word in statement.words { path.push(world.relative(path[at], word)) }
     for (elder, younger) in statement.ages { world.ages.push((path[elder], path[younger])) }
+    world.titles.append(statement.titles(path))
     _ = world.make_one(path[path.size - 1], statement.subject)
     world.paths.push(path)
     world.makers.grow_to(world.labels.size, statement.subject)

@@ -1,6 +1,6 @@
 // The model's own reading of a list, which uses none of the program's code. It takes only tidy
 // lists in ASCII, with no comments or blank lines.
-import ./model { Person, Statement }
+import ./model { Person, Place, Statement }
 
 pub const terms = """
   thatha = father's father | mother's father
@@ -30,9 +30,15 @@ table definition(word: Str) -> Str? {
   else        => none
 }
 
-// One way to read some words. `words` and `ages` are as in a Statement, and `wording` and `ranks`
-// are as the report should give them.
-data Sense { wording: Text, words: List<Text>, ages: List<(Int, Int)> = [], ranks: List<Text> = [] }
+// One way to read some words. `words`, `ages` and `places` are as in a Statement, and `wording` and
+// `ranks` are as the report should give them.
+data Sense {
+  wording: Text,
+  words: List<Text>,
+  ages: List<(Int, Int)> = [],
+  places: List<Place> = [],
+  ranks: List<Text> = [],
+}
 
 fn senses(phrase: Str) -> List<Sense> {
   if phrase.cut_text("'s ") is (first, some(rest)) {
@@ -53,13 +59,23 @@ fn Sense.then(self, next: Sense) -> Sense {
     wording: "{@wording}'s {next.wording}",
     words: @words + next.words,
     ages: @ages + next.ages.map(pair => (pair.0 + @words.size, pair.1 + @words.size)),
+    places: @places + next.places.map(place => Place { ..place, at: place.at + @words.size }),
     ranks: @ranks + next.ranks,
   }
 }
 
 fn Sense.compared(self, prefix: Str, noun: Str) -> Sense {
+  is_rank = prefix is not "elder" | "older" | "younger"
+  rankable = List.filled_by(@words.size, at => at).filter(at => {
+    @words[at].cut(' ').0 is "his" | "her" | "brother" | "sister" | "sibling"
+  })
+
+  if is_rank and rankable is [at] and @places.is_empty() and @ranks.is_empty() {
+    return @ranked(at, if prefix is "oldest" | "first" { "eldest" } else { prefix })
+  }
+
   wording = if @words.size == 1 { "{prefix} {@wording}" } else { "{prefix} ({@wording})" }
-  if prefix.ends_with("est") or noun is not "brother" | "sister" | "sibling" | "cousin" {
+  if is_rank or noun is not "brother" | "sister" | "sibling" | "cousin" {
     return Sense { ..self, wording, ranks: @ranks + [copy wording] }
   }
 
@@ -67,8 +83,32 @@ fn Sense.compared(self, prefix: Str, noun: Str) -> Sense {
   Sense { ..self, wording, ages: @ages + [pair] }
 }
 
+fn Sense.ranked(self, at: Int, name: Str) -> Sense {
+  var parts = @wording.split_text("'s ").map(part => "{part}")
+  parts[at] = "{name} {parts[at]}"
+  side = if @ages.has((at + 1, at)) {
+    "elder"
+  } else if @ages.has((at, at + 1)) {
+    "younger"
+  } else {
+    ""
+  }
+
+  Sense { ..self, wording: parts.join("'s "), places: [Place { at, name, side }] }
+}
+
 // A description, and the ways to read it.
 pub data Choice { subject: Int, text: Text, ways: List<Statement> }
+
+// Returns the wording that just repeats the description, though it may spell a rank differently.
+pub fn Choice.own_wording(self) -> Text {
+  @ways.map(way => way.wording).first_where(wording => respelled(wording) == respelled(@text))
+    else @text
+}
+
+fn respelled(text: Str) -> List<Str> {
+  text.words().map(word => if word is "oldest" | "first" { "eldest" } else { word })
+}
 
 // What a line calls its person. The title is what the report should call them.
 pub data Naming { name: Text, tag: Text, title: Text }
@@ -124,6 +164,7 @@ fn Sample.choice(self, subject: Int, text: Str) -> Choice {
       anchor,
       words: sense.words,
       ages: sense.ages,
+      places: sense.places,
       ranks: sense.ranks,
       wording: "{naming.title}'s {sense.wording}{which}",
     })

@@ -61,9 +61,10 @@ pub fn false_reasons(trial: Trial) -> List<Text> {
     if not line.starts_with("    but ") and not line.starts_with("    not ") { continue }
     choice = trial.made.choices.first_where(one => heading == "  {trial.made.heading(one)}")
       else panic("a reason comes under its description")
+    own = choice.own_wording()
     (wording, reason) = match line[8..].cut_text(": ") {
       (meaning, some(rest)) => (meaning, rest)
-      (whole, none) => (choice.text[..], whole)
+      (whole, none) => (own[..], whole)
     }
 
     ways = choice.ways.filter(way => way.wording == wording and not mistakes_parent(trial, way))

@@ -67,6 +67,8 @@ fn seniority_lines(listing: Listing, resolution: Resolution) -> List<Text> {
     found.push((fact.line, "{comparison}: {fate}"))
   }
 
+  for rank in known.ranks() { found.push((rank.line, known.rank_sentence(rank))) }
+
   for at, description in listing.descriptions {
     :linked(reading) | :already_true(reading) = resolution.outcomes[at] else continue
     line = listing.entries[description.subject].line.number
@@ -142,10 +144,16 @@ fn explain(
   for words, objections in ruled_out {
     if possible.has(words) { continue }
     reason = real_reason(objections)
-    lines.push(if words == description.text { "  but {reason}" } else { "  not {words}: {reason}" })
+    is_as_written = with_eldest(words) == with_eldest(description.text)
+    lines.push(if is_as_written { "  but {reason}" } else { "  not {words}: {reason}" })
   }
 
   lines
+}
+
+// A meaning says "eldest" for all three spellings of that rank.
+fn with_eldest(words: Str) -> Text {
+  words.replace("'s oldest ", "'s eldest ").replace("'s first ", "'s eldest ")
 }
 
 // What rules out one reading.

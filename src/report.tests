@@ -117,3 +117,17 @@ test "a real clash of sexes names the person whose sex clashes" {
   expect reasons("Ravi (m): Ravi's daughter")
     == ["but Ravi (line 1) would be both a man and a woman"]
 }
+
+test "each used rank gets a line, and is in an unnamed relative's path" {
+  expect report_of("Ravi\nSita: Ravi's oldest anna's first daughter") == """
+    Seniority that the tree has no field for:
+      line 2: Ravi's eldest elder brother (unnamed, line 2) is older than Ravi (line 1): kept only as the order of the children
+      line 2: Sita (line 2) is the eldest daughter of Ravi's eldest elder brother (unnamed, line 2)
+      line 2: Ravi's eldest elder brother (unnamed, line 2) is the eldest elder brother of Ravi (line 1)
+    """
+}
+
+test "a reason doesn't repeat a description just to respell its rank" {
+  expect reasons("Rao (m)\nSita (f): Rao's {each("eldest", "oldest", "first")} son")
+    == ["but Sita (line 2) would be both a man and a woman"]
+}

@@ -62,7 +62,7 @@ fn wording_in(detail: Str, choice: Choice) -> Text {
   if detail.strip_prefix("may be ") is some(rest) { return rest.cut(',').0 }
   if detail.strip_prefix("not ") is some(rest) { return rest.cut(':').0 }
   expect detail.starts_with("but ")
-  choice.text
+  choice.own_wording()
 }
 
 fn may_be_lines(open: [Statement]) -> List<Text> {

@@ -212,7 +212,7 @@ test "seniority that's lost, or is only an order, is reported" {
     Seniority that the tree has no field for:
       line 2: Venkat (line 2) is older than Ravi's father (unnamed, line 2): kept only as the order of the children
       line 3: Ravi (line 1) is older than Anil (line 3): not kept
-      line 3: "eldest son" doesn't say who is compared, so its rank is not kept
+      line 3: Anil (line 3) is the eldest son of Venkat (line 2)
     """
 }
 

@@ -72,12 +72,7 @@ fn definition_order(definitions: Map<Text, Definition>) -> List<Text> {
   for word, definition in definitions {
     for words in definition.alternatives {
       for used in words {
-        key = source.key(used)
-        if definitions.has(key) {
-          uses.push((word, key))
-        } else if cut_comparison(key) is some((_, _, rest)) and definitions.has(rest) {
-          uses.push((word, rest))
-        }
+        if defined_part(definitions, source.key(used)) is some(key) { uses.push((word, key)) }
       }
     }
   }
@@ -90,6 +85,15 @@ fn definition_order(definitions: Map<Text, Definition>) -> List<Text> {
       fail source.Mistakes { all: [Mistake { line: definition.line, message }] }
     }
   }
+}
+
+// Returns the defined word in one such as "second elder cousin", if there is one.
+fn defined_part(definitions: Map<Text, Definition>, key: Str) -> Text? {
+  if definitions.has(key) { return key }
+  unranked = if cut_rank(key) is some((_, _, rest)) { rest } else { key }
+  if definitions.has(unranked) { return unranked }
+  (_, _, plain) = try cut_comparison(unranked)
+  if definitions.has(plain) { plain } else { none }
 }
 
 fn Vocabulary.meanings_of_any(self, alternatives: [List<Text>]) -> List<Meaning> {
@@ -114,7 +118,8 @@ fn without_repeats(meanings: [Meaning]) -> List<Meaning> {
 pub fn Vocabulary.meanings(self, words: [Text]) -> List<Meaning> {
   require words.size > 0
 
-  // No two of them have the same steps and seniorities, since no entry could tell those apart.
+  // No two of them have the same steps and seniorities, since no entry could tell those apart. A
+  // used rank is part of its step.
   claim if succeeds {
     result.all_distinct(meaning => (meaning.steps, meaning.seniorities))
   }
@@ -126,12 +131,21 @@ pub fn Vocabulary.meanings(self, words: [Text]) -> List<Meaning> {
 
 fn Vocabulary.word_meanings(self, word: Str) -> List<Meaning> {
   key = source.key(word)
-  if @look_up(key) is some(meanings) { return meanings }
-  if cut_comparison(key) is some((prefix, comparison, rest)) and @look_up(rest) is some(meanings) {
-    return kinship.compare(meanings, prefix, comparison)
+  if @look_up_compared(key) is some(meanings) { return meanings }
+  if cut_rank(key) is some((prefix, place, rest))
+      and @look_up_compared(rest) is some(meanings)
+      and kinship.rank(meanings, prefix, place) is some(ranked) {
+    return ranked
   }
 
   fail Unreadable { message: "\"{word}\" isn't a kinship word that has been defined" }
+}
+
+// Looks up a word that may have "elder" or "younger" before it.
+fn Vocabulary.look_up_compared(self, key: Str) -> List<Meaning>? {
+  if @look_up(key) is some(meanings) { return meanings }
+  (prefix, comparison, rest) = try cut_comparison(key)
+  kinship.compare(try @look_up(rest), prefix, comparison)
 }
 
 fn Vocabulary.look_up(self, key: Str) -> List<Meaning>? {
@@ -142,4 +156,10 @@ fn Vocabulary.look_up(self, key: Str) -> List<Meaning>? {
 fn cut_comparison(key: Str) -> (Str, kinship.Comparison, Str)? {
   (prefix, rest) = key.cut(' ')
   (prefix, try kinship.comparison_named(prefix), try rest)
+}
+
+// Splits "second elder brother" into "second", what that says, and "elder brother".
+fn cut_rank(key: Str) -> (Str, kinship.Place, Str)? {
+  (prefix, rest) = key.cut(' ')
+  (prefix, try kinship.place_named(prefix), try rest)
 }

@@ -67,7 +67,78 @@ test "elder and younger compare a relative with the person they're counted from"
 }
 
 test "a rank among other people is no seniority" {
-  word = each("elder son", "younger wife", "eldest brother", "youngest daughter")
+  word = each("elder son", "younger wife", "oldest wife", "youngest mother")
   meaning = basic().meanings([word])[0]
   expect meaning.seniorities.is_empty() and meaning.rankings == [word]
+}
+
+const ranked_terms = """
+  grand = second elder sodarudu | first kodalu's mother
+  sodarudu = brother
+  anna = elder brother
+  chelli = man's younger sister
+  kodalu = son's wife
+  mama = mother's brother | wife's father
+  manavadu = son's son
+  pedda = eldest son
+  second cousin = father's father's brother's son's son
+  """
+
+// Returns the words of the first meaning's steps.
+fn steps_of(phrase: Str) -> Text {
+  meaning = parse(ranked_terms).meanings(source.split_possessives(phrase))[0]
+  meaning.steps.map(step => step.ranked_word()).join("'s ")
+}
+
+test "each rank goes before each word for a child or a sibling" {
+  words = "eldest second third fourth fifth sixth seventh eighth ninth tenth eleventh twelfth"
+  for at, word in words.words().list() { expect kinship.place_named(word)?.number == at + 1 }
+
+  rank = each("eldest", "second", "twelfth", "youngest", "only")
+  noun = each("son", "daughter", "child", "brother", "sister", "sibling", "younger sister")
+  expect steps_of("{rank} {noun}") == "{rank} {noun}"
+  expect steps_of("{each("Oldest", "first")} older brother") == "eldest elder brother"
+}
+
+test "a rank before our own word goes to its one step to a child or a sibling" {
+  expect steps_of("second kodalu") == "second son's wife"
+  expect steps_of("father's third anna's only son") == "father's third elder brother's only son"
+  expect steps_of("youngest chelli") == "man's youngest younger sister"
+  expect steps_of("grand") == "second elder brother"
+  expect texts(parse(ranked_terms), "first mama")
+    == ["mother's eldest brother", "first (wife's father)"]
+}
+
+test "a rank counts everyone if it was there before elder or younger" {
+  [meaning] = parse("last = youngest brother").meanings(["elder last"]) else panic("expected one")
+  expect meaning.steps[0].ranked_word() == "youngest brother" and meaning.seniorities.size == 1
+}
+
+test "a rank is unused if there's no step for it, or several, or a rank already" {
+  (word, unused) = each(
+    ("eldest father", "eldest father"),
+    ("oldest manavadu", "oldest (son's son)"),
+    ("youngest pedda", "youngest eldest son"),
+    ("younger anna", "younger elder brother"),
+  )
+
+  expect parse(ranked_terms).meanings([word])[0].rankings == [unused]
+}
+
+test "first, a number or only is a mistake if no meaning can use it" {
+  word = "{each("first", "second", "only")} {each("wife", "manavadu", "pedda", "elder son")}"
+  expect mistakes_in("{ranked_terms}\nnew = {word}")
+    == ["10: \"{word}\" isn't a kinship word that has been defined"]
+  expect texts(basic(), each("thirteenth son", "elder second son")) fails Unreadable { .. }
+  expect mistakes_in("a = second b\nb = sun").size == 1
+}
+
+test "our own word may start like a rank" {
+  expect steps_of("second cousin") == "father's father's brother's son's son"
+}
+
+test "meanings differ by a used rank, and not by an unused one or a spelling" {
+  vocabulary = parse("a = brother | eldest brother | first brother\nb = wife | eldest wife")
+  expect texts(vocabulary, "a") == ["brother", "eldest brother"]
+  expect texts(vocabulary, "b") == ["wife"]
 }
