@@ -1,0 +1,100 @@
+// The rules by which ranks join people, and put them in order.
+part of household
+
+pub type Fact = same(Int, Int) | earlier(Link)
+
+// The one or two titles that something follows from, by their positions.
+pub data Grounds { title: Int, other: Int? = none }
+
+pub data Finding { fact: Fact, grounds: Grounds }
+
+// Returns some of what the ranks show that isn't known yet, and nothing only if there's no more.
+pub fn Household.findings(self) -> List<Finding> {
+  // Joins come first, since they leave fewer people to put in order.
+  joins = @shared_titles()
+  if not joins.is_empty() { return joins }
+
+  var found = List<Finding>()
+  for at, title in @titles {
+    grounds = Grounds { title: at }
+    for fact in @ends_of(title) + @uncounted_by(title) { found.push(Finding { fact, grounds }) }
+  }
+
+  found
+}
+
+// One rank among the same people is one person, and so is everyone who's counted with an "only".
+fn Household.shared_titles(self) -> List<Finding> {
+  var found = List<Finding>(), first_with = Map<(Place, Count), Int>()
+  for at, title in @titles {
+    if title.place == :only {
+      for other, is_counted in @counted(title.count) {
+        if not is_counted or other == title.holder { continue }
+        found.push(Finding { fact: :same(title.holder, other), grounds: Grounds { title: at } })
+      }
+
+      continue
+    }
+
+    for count in [title.count, @widest(title, title.place.is_last)] {
+      first = first_with.get_or_insert((title.place, count), at)
+      holder = @titles[first].holder
+      if holder == title.holder { continue }
+      found.push(Finding { fact: :same(holder, title.holder), grounds: Grounds { title: first } })
+      break
+    }
+  }
+
+  found
+}
+
+// The eldest comes before everyone else who's counted, and the youngest after them.
+fn Household.ends_of(self, title: Title) -> List<Fact> {
+  var found = List<Fact>()
+  ages = @ages_from(title.holder)
+  if title.place.number == 1 {
+    for other, is_counted in @counted(@widest(title, from_youngest: false)) {
+      if is_counted and not ages[other].is_no_older() { found.push(no_later(title.holder, other)) }
+    }
+  }
+
+  if title.place.is_last {
+    for other, is_counted in @counted(@widest(title, from_youngest: true)) {
+      if is_counted and not ages[other].is_no_younger() {
+        found.push(no_later(other, title.holder))
+      }
+    }
+  }
+
+  found
+}
+
+fn no_later(elder: Int, younger: Int) -> Fact {
+  :earlier(Link { elder, younger, is_strict: false })
+}
+
+// A son who's older than Ravi's eldest brother can't be counted, so he's Ravi. One who's older than
+// Ravi's eldest younger brother is no younger than Ravi, and so on.
+fn Household.uncounted_by(self, title: Title) -> List<Fact> {
+  pivot = title.count.pivot() else return []
+  (from_holder, from_pivot) = (@ages_from(title.holder), @ages_from(pivot))
+  var found = List<Fact>()
+  for at, member in @members {
+    is_left_out = (title.place.number == 1 and from_holder[at] == :older)
+      or (title.place.is_last and from_holder[at] == :younger)
+      or (title.place == :only and @differ(at, title.holder))
+    if at == pivot or not title.count.fits(member) or not is_left_out { continue }
+
+    match title.count.scope {
+      :before(_) => if not from_pivot[at].is_no_older() { found.push(no_later(pivot, at)) }
+      :after(_) => if not from_pivot[at].is_no_younger() { found.push(no_later(at, pivot)) }
+      :without(_) | :all => {
+        // A rank gives no other child a sex.
+        may_join = member.sex is none or @members[pivot].sex is not none
+        if may_join and not @differ(at, pivot) { found.push(:same(pivot, at)) }
+      }
+    }
+  }
+
+  found
+}
