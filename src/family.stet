@@ -1,14 +1,16 @@
 // What's known about the family so far. Following a description adds a placeholder for each person
 // on the way, and two people are joined when someone would otherwise have two fathers, two mothers,
-// or a second marriage that the list doesn't allow.
+// or a second marriage that the list doesn't allow, or when their ranks require it.
 //
 // People are known by their ids. A listed person's id is their entry's position. The people who've
 // been joined form a set, whose root holds all that's known about them.
+import ./household { Count, Household, Link, Parents, Title }
 import ./kinship { Sex, Step }
 import ./listing { Description, Entry, Reading }
 import ./tree { Marriage, Member, Tree }
 
-part family_checks, family_descent, family_doubles, family_queries, family_tree, family_undo
+part family_checks, family_descent, family_doubles, family_households, family_queries
+part family_ranks, family_tree, family_undo
 
 // Why a reading can't be true, in the user's words.
 pub data Conflict { reason: Text, blames_listed_sex: Bool = false }
@@ -17,8 +19,12 @@ pub data Couple { husband: Int, wife: Int }
 
 type Origin = listed | relative(of: Int, step: Step, line: Int)
 
-// Someone who was born earlier, and the line that says so.
-data Elder { id: Int, line: Int }
+// Someone who was born earlier, as a line says or as ranks show. Ranks may leave open that it's the
+// same person, since "Rao's son" may be Rao's eldest son.
+data Elder { id: Int, source: Source }
+type Source = line(Int) | ranks(Grounds, is_strict: Bool)
+
+fn Elder.is_strict(self) -> Bool { @source is not :ranks(_, false) }
 
 // That the holder is this ranked relative of `of`, as a line of the list says.
 pub data KnownRank { holder: Int, of: Int, step: Step, line: Int }
@@ -48,7 +54,8 @@ pub type Family {
   remarried_marks: Set<Sex?>,  // The sex, if any, that's marked on each remarried person's line.
   nodes: List<Node>,
   undo_log: List<(Int, Node)> = [],
-  line: Int = 0,  // The line whose description is being followed.
+  line: Int = 0,            // The line whose description is being followed.
+  has_ranks: Bool = false,  // Whether a rank was ever followed. Until then, none is looked for.
 }
   claim has_no_endless_path(@nodes)
 
@@ -253,11 +260,21 @@ fn Family.suppose(edit self, subject: Int, reading: Reading) -> Conflict? {
   start = @checkpoint()
   @line = @entries[subject].line.number
   @follow(subject, reading) catch conflict { return conflict }
-  @impossibility(@changed_since(start))
+  @complete(start)
 }
 
-fn Family.changed_since(self, start: Checkpoint) -> List<Int> {
-  Set.of(@undo_log[start.log_size..].map(change => @root(change.0))).keys()
+// Checks the changes since the checkpoint, and adds what the ranks make of them. A reason that
+// needs no rank comes first.
+fn Family.complete(edit self, start: Checkpoint) -> Conflict? {
+  claim @can_return_to(old self)
+
+  if @impossibility(@changed_since(start.log_size)) is some(conflict) { return conflict }
+  @follow_ranks(start) catch conflict { return conflict }
+  none
+}
+
+fn Family.changed_since(self, log_size: Int) -> List<Int> {
+  Set.of(@undo_log[log_size..].map(change => @root(change.0))).keys()
 }
 
 fn Family.follow(edit self, subject: Int, reading: Reading) {
@@ -274,7 +291,7 @@ fn Family.follow(edit self, subject: Int, reading: Reading) {
 
   for pair in reading.meaning.seniorities {
     younger = @prepare_change(path[pair.younger])
-    @nodes[younger].elders.push(Elder { id: path[pair.elder], line: @line })
+    @nodes[younger].elders.push(Elder { id: path[pair.elder], source: :line(@line) })
   }
 }
 
@@ -301,6 +318,7 @@ fn Family.relate(edit self, from: Int, step: Step, to: Int) {
   }
 
   if step.rank is not none {
+    @has_ranks = true
     holder = @prepare_change(to)
     @nodes[holder].ranks.push(KnownRank { holder: to, of: from, step, line: @line })
   }

@@ -42,7 +42,7 @@ fn Family.own_sibling(self, id: Int) -> Conflict {
 // Looks for a loop of births or a forbidden marriage. Any new one involves someone who changed,
 // though they may only be on the line of descent between the two who married.
 fn Family.impossibility(self, changed: [Int]) -> Conflict? {
-  earlier = @birth_order(changed) catch loop_found { return @explain_loop(loop_found) }
+  earlier = @birth_order(changed, :stated) catch loop_found { return @explain_loop(loop_found) }
 
   for root in changed {
     if @forbidden_marriage(root) is some(conflict) { return conflict }
@@ -55,11 +55,11 @@ fn Family.impossibility(self, changed: [Int]) -> Conflict? {
 }
 
 fn Family.explain_loop(self, found: BirthLoop) -> Conflict {
-  _ = @birth_order([found.person], with_elders: false) catch of_ancestors {
-    return Conflict { reason: "{@label(of_ancestors.person)} would be their own ancestor" }
+  _ = @birth_order(found.people[..1], :descent) catch of_ancestors {
+    return Conflict { reason: "{@label(of_ancestors.people[0])} would be their own ancestor" }
   }
 
-  Conflict { reason: "{@label(found.person)} would be older than themselves" }
+  Conflict { reason: "{@label(found.people[0])} would be older than themselves" }
 }
 
 fn Family.forbidden_marriage(self, id: Int) -> Conflict? {
@@ -80,14 +80,26 @@ fn Family.forbidden_marriage(self, id: Int) -> Conflict? {
   none
 }
 
-// A person who would have been born before themselves.
-data BirthLoop { person: Int }
+// People who would each have been born after the next, and the last after the first.
+data BirthLoop { people: List<Int> }
+
+// Which of a person's parents and elders a search goes on to.
+table Ties | has_parents: Bool | has_stated: Bool | has_ranked: Bool {
+  descent  | true              | false            | false
+  stated   | true              | true             | false
+  ages     | false             | true             | true
+  all      | true              | true             | true
+}
+
+fn Ties.include(self, elder: Elder) -> Bool {
+  if elder.source is :line(_) { @has_stated } else { @has_ranked }
+}
 
 type Visit = enter(Int) | leave(Int)
 
 // Returns the roots of these people and of all who are known to have been born before them, with
 // each one after their parents and elders.
-fn Family.birth_order(self, people: [Int], with_elders: Bool = true) -> List<Int> {
+fn Family.birth_order(self, people: [Int], ties: Ties) -> List<Int> {
   claim if succeeds { result.all_distinct(root => root) }
 
   var order = List<Int>(), is_finished = Map<Int, Bool>()
@@ -113,17 +125,19 @@ fn Family.birth_order(self, people: [Int], with_elders: Bool = true) -> List<Int
       :enter(root) => {
         if is_finished.get(root) is some(finished) {
           if finished { continue }
-          fail BirthLoop { person: root }
+          fail loop_from(root, visits)
         }
 
         is_finished[root] = false
         proof pigeonhole_in_range(is_finished.keys(), id => id, 0, @nodes.size)
         visits.push(:leave(root))
-        if with_elders {
-          for elder in reverse @nodes[root].elders { visits.push(:enter(@root(elder.id))) }
+        for elder in reverse @nodes[root].elders {
+          if ties.include(elder) and (elder.is_strict() or @root(elder.id) != root) {
+            visits.push(:enter(@root(elder.id)))
+          }
         }
 
-        if @parents(root) is some(parents) {
+        if ties.has_parents and @parents(root) is some(parents) {
           visits.extend([Visit.enter(parents.wife), Visit.enter(parents.husband)])
         }
       }
@@ -131,4 +145,11 @@ fn Family.birth_order(self, people: [Int], with_elders: Bool = true) -> List<Int
   }
 
   order
+}
+
+// Returns the loop that's found when a search meets someone whom it hasn't yet left.
+fn loop_from(root: Int, visits: [Visit]) -> BirthLoop {
+  entered = visits.filter_map(visit => if visit is :leave(person) { some(person) } else { none })
+  start = entered.find(root) else panic("the search has entered this person")
+  BirthLoop { people: entered[start..] }
 }

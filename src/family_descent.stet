@@ -70,5 +70,5 @@ fn Family.spouses_of(self, roots: [Int]) -> List<Int> {
 
 // Returns the roots of these people and of their ancestors, with each one after their parents.
 fn Family.with_ancestors(self, people: [Int]) -> List<Int> {
-  @birth_order(people, with_elders: false) catch _ { panic("a loop of births is looked for first") }
+  @birth_order(people, :descent) catch _ { panic("a loop of births is looked for first") }
 }

@@ -45,7 +45,7 @@ fn Family.could_be_one(edit self, a: Int, b: Int) -> Bool {
     return false
   }
 
-  is_possible = @impossibility(@changed_since(start)) is none
+  is_possible = @complete(start) is none
   @roll_back(start)
   is_possible
 }

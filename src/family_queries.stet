@@ -32,12 +32,27 @@ fn Family.has_seniorities(self, path: [Int], meaning: kinship.Meaning) -> Bool {
 }
 
 fn Family.is_older(self, elder: Int, younger: Int) -> Bool {
-  @root(elder) != @root(younger) and @eldest_first([younger]).has(@root(elder))
+  earlier = @eldest_first([younger])
+  if @root(elder) == @root(younger) or not earlier.has(@root(elder)) { return false }
+  if not @has_ranks or @are_known_to_differ(elder, younger) { return true }
+
+  // Ranks may leave open that the two are one person, unless someone on the way between them isn't.
+  var surely_older = Set<Int>()
+  for root in reverse earlier {
+    if @parents(root) is some(parents) { surely_older.extend([parents.husband, parents.wife]) }
+    for tie in @nodes[root].elders {
+      if surely_older.has(root) or tie.is_strict() or @are_known_to_differ(tie.id, root) {
+        surely_older.add(@root(tie.id))
+      }
+    }
+  }
+
+  surely_older.has(@root(elder))
 }
 
 // `birth_order`, for use when no reading is being followed.
 fn Family.eldest_first(self, people: [Int]) -> List<Int> {
-  @birth_order(people) catch _ { panic("`link` refuses a loop of births") }
+  @birth_order(people, :all) catch _ { panic("`link` refuses a loop of births") }
 }
 
 // Returns true if nothing links this person to anyone.
@@ -52,7 +67,8 @@ pub fn Family.seniorities(self) -> List<KnownSeniority> {
   var found = List<KnownSeniority>()
   for younger in @everyone() {
     for elder in @nodes[younger].elders {
-      found.push(KnownSeniority { elder: @root(elder.id), younger, line: elder.line })
+      :line(line) = elder.source else continue
+      found.push(KnownSeniority { elder: @root(elder.id), younger, line })
     }
   }
 

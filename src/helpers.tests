@@ -9,6 +9,8 @@ pub const terms = """
   thatha = father's father | mother's father
   mama = mother's brother | father's sister's husband
   babai = father's younger brother | mother's younger sister's husband
+  pedananna = father's elder brother | mother's elder sister's husband
+  kodalu = son's wife
   pedda = father | father's father
   cousin = parent's sibling's child
   paternal cousin = father's brother's child
@@ -26,6 +28,14 @@ pub fn tree_of(list: Str) -> Tree {
 pub fn report_of(list: Str) -> Text {
   parsed = listing.parse(list, vocabulary.parse(terms))
   report.write(parsed, resolve.resolve(parsed)).lines.join("\n")
+}
+
+// Returns the report's "but" and "not" lines.
+pub fn reasons(list: Str) -> List<Text> {
+  report_of(list)
+    .lines()
+    .filter(line => line.starts_with("    but ") or line.starts_with("    not "))
+    .map(line => "{line.trim()}")
 }
 
 // Each marriage as "husband+wife>child,child", in sorted order. A connecting relative is a "?".

@@ -24,9 +24,7 @@ pub data Member {
   siblings: List<Int> = [],  // Those whom a description calls this member's brothers and sisters.
 }
 
-fn Member.is_child(self) -> Bool { @parents != Parents {} }
-
-fn Member.differs_from(self, other: Member) -> Bool {
+pub fn Member.differs_from(self, other: Member) -> Bool {
   if @id == other.id { return false }
   (@is_listed and other.is_listed)
     or (@sex is not none and other.sex is not none and @sex != other.sex)

@@ -1,5 +1,6 @@
 // A slow and obvious model of a family, which uses none of the program's code. People are numbers,
 // with the listed ones first.
+import ./model_ranks
 
 // The marks on a listed person's line.
 pub data Person { is_male: Bool?, is_remarried: Bool }
@@ -47,7 +48,8 @@ pub data World {
   siblings: List<(Int, Int)> = [],
   ages: List<(Int, Int)> = [],  // The elder and the younger.
   titles: List<Title> = [],
-  makers: List<Int> = [],       // For each number, the subject of the statement that brought it in.
+  ranked_ages: List<(Int, Int)> = [],  // By the ranks, the first is older or is the same person.
+  makers: List<Int> = [],  // For each number, the subject of the statement that brought it in.
   paths: List<List<Int>> = [],  // For each statement, its anchor and whom each word leads to.
 }
 
@@ -129,7 +131,7 @@ fn World.make_one(edit self, a: Int, b: Int) -> Bool {
   kept != dropped
 }
 
-fn World.marries_once(self, id: Int, is_male: Bool) -> Bool {
+pub fn World.marries_once(self, id: Int, is_male: Bool) -> Bool {
   // In an impossible world, one person may have several lines.
   lines = List.filled_by(@listed.size, at => at).filter(at => @same(at, id))
   if not lines.is_empty() { return lines.any(at => not @listed[at].is_remarried) }
@@ -151,8 +153,18 @@ fn World.join_some(edit self) -> Bool {
     }
   }
 
-  (a, b) = joins.first_where(pair => not @same(pair.0, pair.1)) else return false
+  (a, b) = joins.first_where(pair => not @same(pair.0, pair.1)) else return @follow_a_rank()
   @make_one(a, b)
+}
+
+fn World.follow_a_rank(edit self) -> Bool {
+  fact = model_ranks.next_fact(self) else return false
+  match fact {
+    :same(a, b) => _ = @make_one(a, b)
+    :no_later(a, b) => @ranked_ages.push((a, b))
+  }
+
+  true
 }
 
 // Returns the labels of a person's "father", "mother", "child" or "spouse".
@@ -266,7 +278,9 @@ fn World.ancestors(self, of: Int) -> List<Int> {
 
 // Sets aside those whom nobody was born before, until only loops are left.
 pub fn World.has_loop(self) -> Bool {
-  var earlier = @ages + @births.flat_map(birth => [(birth.1, birth.0), (birth.2, birth.0)])
+  var earlier = @ages
+    + @ranked_ages.filter(pair => not @same(pair.0, pair.1))
+    + @births.flat_map(birth => [(birth.1, birth.0), (birth.2, birth.0)])
   loop {
     left = earlier.filter(pair => earlier.any(other => @same(other.1, pair.0)))
     if left.size == earlier.size { return not left.is_empty() }

@@ -18,11 +18,43 @@ fn may_name(label: Str, world: World, id: Int) -> Bool {
   named_in(label).all(listed => world.same(listed, id))
 }
 
+// Returns each rank that a reason names, as its holder, if that's given, and the words after "the".
+fn cited_in(reason: Str) -> List<(Str, Str)> {
+  (start, rest) =
+    reason.cut_text(if reason.contains(", since ") { ", since " } else { ", though " })
+  var cited = List<(Str, Str)>()
+  if start.cut_text(" would be both ").0.strip_prefix("the ") is some(rank)
+      and rank.cut(' ').0 is not "father" | "mother" {
+    cited.push(("", rank))
+  }
+
+  for sentence in (rest else return cited).split_text(" and ") {
+    (holder, some(rank)) = sentence.cut_text(" is the ") else panic("each sentence gives a rank")
+    cited.push((holder, rank))
+  }
+
+  cited
+}
+
+fn is_given(cited: (Str, Str), world: World) -> Bool {
+  world.titles.any(title => {
+    cited.1.strip_prefix("{title.wording()} of ") is some(of)
+      and may_name(of, world, title.of)
+      and may_name(cited.0, world, title.holder)
+  })
+}
+
 // Returns true if the model finds the reason's obstacle when it reads the words in one of these
 // ways. A listed person's sex has to clash in all of them.
 fn is_real(reason: Str, ways: [Statement], trial: Trial) -> Bool {
   named = named_in(reason)
   worlds = ways.map(way => trial.along_with([way]))
+  if cited_in(reason).size > 0 {
+    return worlds.any(world => {
+      not world.is_possible() and cited_in(reason).all(rank => is_given(rank, world))
+    })
+  }
+
   if reason.ends_with("both a man and a woman") {
     if named is [blamed] { return worlds.all(world => world.has_both_sexes(blamed)) }
     return worlds.any(world => world.sexes.any(sex => world.has_both_sexes(sex.0)))
@@ -41,7 +73,10 @@ fn is_real(reason: Str, ways: [Statement], trial: Trial) -> Bool {
     }
 
     if reason.ends_with("their own brother or sister") { return world.has_own_sibling() }
-    if reason.ends_with("their own ancestor") { return World { ..world, ages: [] }.has_loop() }
+    if reason.ends_with("their own ancestor") {
+      return World { ..world, ages: [], ranked_ages: [] }.has_loop()
+    }
+
     if reason.ends_with("older than themselves") { return world.has_loop() }
     if reason.cut_text(" would be married to an ancestor, ") is (descendant, some(ancestor)) {
       return world.marriages_to_ancestors().any(pair => {

@@ -1,4 +1,4 @@
-import ./helpers { report_of }
+import ./helpers { reasons, report_of }
 
 test "an unnamed brother is offered as each brother whom he could be" {
   list = """
@@ -49,14 +49,6 @@ test "a remarried parent's children aren't made half-siblings without a word" {
 test "someone who is linked to nobody is reported" {
   expect report_of("Ravi\nSita: Ravi's wife\nAnil is the son of Ravi")
     == "Linked to nobody:\n  line 3: Anil is the son of Ravi"
-}
-
-// Returns the report's "but" and "not" lines.
-fn reasons(list: Str) -> List<Text> {
-  report_of(list)
-    .lines()
-    .filter(line => line.starts_with("    but ") or line.starts_with("    not "))
-    .map(line => "{line.trim()}")
 }
 
 const two_mothers =

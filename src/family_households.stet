@@ -1,0 +1,102 @@
+// Puts what's known of a parent's children into the terms that ranks are worked out in.
+part of family
+
+// Each of the household's titles is the rank at the same position.
+data Ranked { household: Household, ranks: List<KnownRank> }
+
+// Returns the parents whose children have to be looked at, to see all who are counted with this
+// person. If one parent married once, the other has all of their children.
+fn Family.heads_over(self, child: Int) -> List<Int> {
+  parents = @parents(child) else return []
+  if not @may_remarry(parents.wife) { return [parents.husband] }
+  if @may_remarry(parents.husband) { [parents.husband, parents.wife] } else { [parents.wife] }
+}
+
+fn Family.children_of(self, parent: Int) -> List<Int> {
+  Set.of(@node(parent).children.map(child => @root(child))).keys()
+}
+
+// Returns none if the parent has no child with a rank.
+fn Family.ranked_children(self, parent: Int) -> Ranked? {
+  if @node(parent).children.all(child => @node(child).ranks.is_empty()) { return none }
+  @household_of(@children_of(parent))
+}
+
+// The children stay in this order, as far as their ages allow.
+fn Family.household_of(self, children: [Int]) -> Ranked {
+  is_child = Set.of(children)
+  by_age = @birth_order(children, :ages) catch _ { panic("a loop of ages is looked for first") }
+
+  // A cousin matters only if they were born after one of the children, and before another.
+  var members = List<household.Member>(), links = List<Link>(), positions = Map<Int, Int>()
+  for root in by_age {
+    elders = @nodes[root].elders
+    if not is_child.has(root) and not elders.any(elder => positions.has(@root(elder.id))) {
+      continue
+    }
+
+    member = @member(root, is_child.has(root))
+    for elder in elders {
+      at = positions.get(@root(elder.id)) else continue
+      is_strict = elder.is_strict() or member.differs_from(members[at])
+      links.push(Link { elder: at, younger: members.size, is_strict })
+    }
+
+    positions[root] = members.size
+    members.push(member)
+  }
+
+  // A reason names the first of two ranks that clash, which shouldn't be the new one.
+  ranks = children
+    .flat_map(child => @distinct_ranks(child))
+    .sorted_by(rank => (rank.line == @line, rank.line))
+  titles = ranks.map(rank => @title(rank, positions))
+  Ranked { household: Household { members, links, titles }, ranks }
+}
+
+fn Family.distinct_ranks(self, root: Int) -> List<KnownRank> {
+  var kept = List<KnownRank>()
+  for rank in @nodes[root].ranks {
+    if not kept.any(one => one.step == rank.step and @root(one.of) == @root(rank.of)) {
+      kept.push(rank)
+    }
+  }
+
+  kept
+}
+
+fn Family.member(self, root: Int, is_child: Bool) -> household.Member {
+  node = @nodes[root]
+  spouse = if @may_remarry(root) { none } else { node.spouses.first() }
+  household.Member {
+    id: root,
+    parents: if is_child { @both_parents(root) } else { Parents {} },
+    sex: node.sex,
+    is_listed: @is_listed(root),
+    only_spouse: if spouse is some(id) and @is_listed(id) { @root(id) } else { none },
+    siblings: node.siblings.map(sibling => @root(sibling)),
+  }
+}
+
+fn Family.both_parents(self, child: Int) -> Parents {
+  parents = @parents(child) else panic("a child has parents")
+  Parents { father: parents.husband, mother: parents.wife }
+}
+
+fn Family.title(self, known: KnownRank, positions: Map<Int, Int>) -> Title {
+  rank = known.step.rank else panic("a known rank comes from a ranked step")
+  holder = positions.get(@root(known.holder)) else panic("a rank's holder is a member")
+  var count = Count { parents: @both_parents(known.holder), sex: known.step.to }
+  if known.step.move == :sibling {
+    pivot = positions.get(@root(known.of)) else panic("a brother or sister is a member too")
+    count.scope = match rank.among {
+      :all => :without(pivot)
+      :elder => :before(pivot)
+      :younger => :after(pivot)
+    }
+  } else if @may_remarry(known.of) {
+    if @sex(known.of) == :male { count.parents.mother = none } else { count.parents.father = none }
+  }
+
+  Title { holder, place: rank.place, count }
+}

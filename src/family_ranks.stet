@@ -1,0 +1,179 @@
+// Follows the ranks after each change, by joining people and putting them in order.
+part of family
+
+// The one or two ranks that something follows from.
+data Grounds { rank: KnownRank, other: KnownRank? = none }
+
+fn Grounds.ranks(self) -> List<KnownRank> {
+  if @other is some(other) { [@rank, other] } else { [@rank] }
+}
+
+fn Ranked.grounds(self, given: household.Grounds) -> Grounds {
+  Grounds { rank: @ranks[given.title], other: given.other.map(other => @ranks[other]) }
+}
+
+data RankedJoin { a: Int, b: Int, ranks: List<KnownRank> }
+
+// What the ranks show that the family doesn't know yet. The elders are listed by the younger
+// person.
+data News { joins: List<RankedJoin> = [], elders: Map<Int, List<Elder>> = Map() }
+
+// Adds all that the ranks make of the changes since the checkpoint, or fails with a conflict.
+fn Family.follow_ranks(edit self, start: Checkpoint) {
+  claim @can_return_to(old self)
+
+  if not @has_ranks { return }
+  var seen = start.log_size, joined_by = List<KnownRank>()
+
+  // Each round joins two people, puts two in order, or finds that two who are in order differ.
+  for _ in 0..=3 * @nodes.size * @nodes.size {
+    changed = @changed_since(seen)
+    var news = News {}
+    if @loop_among(changed, :ages) is some(found) {
+      news.joins.push(@close_loop(found, joined_by))
+    } else {
+      news = @news_near(changed)
+      seen = @undo_log.size
+    }
+
+    if news.joins.is_empty() and news.elders.is_empty() {
+      @check_ranked(@changed_since(start.log_size), joined_by)
+      return
+    }
+
+    for younger, elders in news.elders {
+      root = @prepare_change(younger)
+      @nodes[root].elders.extend(elders)
+    }
+
+    for join in news.joins {
+      @join_by_rank(join)
+      joined_by.extend(join.ranks)
+    }
+  }
+
+  panic("each round finds something new about two people")
+}
+
+fn Family.news_near(self, changed: [Int]) -> News {
+  var news = News {}
+  for head in @heads_near(changed) {
+    ranked = @ranked_children(head) else continue
+    members = ranked.household.members
+    for finding in ranked.household.findings() {
+      grounds = ranked.grounds(finding.grounds)
+      match finding.fact {
+        :same(a, b) =>
+          news.joins.push(RankedJoin { a: members[a].id, b: members[b].id, ranks: grounds.ranks() })
+        :earlier(link) => {
+          elder = Elder { id: members[link.elder].id, source: :ranks(grounds, link.is_strict) }
+          news.elders.get_or_insert(members[link.younger].id, []).push(elder)
+        }
+      }
+    }
+  }
+
+  news
+}
+
+// Returns the parents among whose children these changes may have told us something. A spouse
+// counts, since two men with different wives may be known to differ.
+fn Family.heads_near(self, changed: [Int]) -> List<Int> {
+  var heads = Set<Int>()
+  for root in changed {
+    node = @nodes[root]
+    for child in [root] + node.children + node.spouses { heads.extend(@heads_over(child)) }
+    if not node.elders.is_empty() { heads.extend(@heads_around(root)) }
+  }
+
+  heads.keys()
+}
+
+// Returns the parents who have one child before this person, and may have another after them. That
+// one would have a cousin or a half-sibling for an elder.
+fn Family.heads_around(self, root: Int) -> List<Int> {
+  by_age = @birth_order([root], :ages) catch _ { panic("a loop of ages is looked for first") }
+  outsiders = by_age.filter(elder => @parents(elder) != @parents(root))
+  if outsiders.is_empty() { return [] }
+
+  earlier = Set.of(by_age)
+  Set.of(outsiders.flat_map(elder => @heads_over(elder))).keys().filter(head => {
+    @nodes[head].children.any(child => {
+      not earlier.has(@root(child))
+        and @node(child).elders.any(elder => @parents(elder.id) != @parents(child))
+    })
+  })
+}
+
+fn Family.join_by_rank(edit self, ranked: RankedJoin) {
+  claim @can_return_to(old self)
+
+  if @root(ranked.a) == @root(ranked.b) { return }
+  join = Join { a: ranked.a, b: ranked.b, of: ranked.a, role: :oneself }
+  if @obstacle_to(join) is not none { fail @two_holders(ranked) }
+  @join_all([join]) catch conflict { fail @citing(conflict, ranked.ranks) }
+}
+
+fn Family.loop_among(self, people: [Int], ties: Ties) -> BirthLoop? {
+  _ = @birth_order(people, ties) catch found { return found }
+  none
+}
+
+// If each person in a loop may be the next, they're all one. Any other loop is a conflict.
+fn Family.close_loop(self, found: BirthLoop, joined_by: [KnownRank]) -> RankedJoin {
+  var ranks = List<KnownRank>(), is_strict = false, ranked_pair: (Int, Int)? = none
+  for at, younger in found.people {
+    elder = found.people[(at + 1) % found.people.size]
+    ties = @nodes[younger].elders.filter(tie => @root(tie.id) == elder)
+    firmest = ties.max_by(tie => (tie.source is :line(_), tie.is_strict()))
+    if firmest?.source is some(:ranks(grounds, is_firm)) {
+      ranks.extend(grounds.ranks())
+      is_strict = is_strict or is_firm
+      if ranked_pair is none or not is_firm { ranked_pair = (elder, younger) }
+    } else {
+      is_strict = true
+    }
+  }
+
+  (elder, younger) = ranked_pair else fail @citing(@explain_loop(found), joined_by)
+  if not is_strict { return RankedJoin { a: elder, b: younger, ranks } }
+  if elder == younger { fail @citing(@explain_loop(found), ranks) }
+  fail Conflict {
+    reason: "{@label(younger)} would be older than {@label(elder)}, though {@sentences(ranks)}",
+  }
+}
+
+// A rank's joins may break any of the other rules, and its order may clash with a line of descent.
+fn Family.check_ranked(self, changed: [Int], joined_by: [KnownRank]) {
+  if not joined_by.is_empty() and @impossibility(changed) is some(conflict) {
+    fail @citing(conflict, joined_by)
+  }
+
+  if @loop_among(changed, :all) is some(found) {
+    _ = @close_loop(found, joined_by)
+    panic("a loop through a parent is a conflict, and the other loops have been closed")
+  }
+}
+
+fn Family.two_holders(self, join: RankedJoin) -> Conflict {
+  // As in other reasons, the person whose description is being followed comes last.
+  pair = [@root(join.a), @root(join.b)].sorted_by(root => {
+    (@entries.get(@nodes[root].first)?.line.number == @line, @nodes[root].first)
+  })
+
+  both = "both {@label(pair[0])} and {@label(pair[1])}"
+  held = join.ranks.first_where(rank => pair.has(@root(rank.holder)))
+    else return @citing(Conflict { reason: "one person would be {both}" }, join.ranks)
+  others = join.ranks.filter(rank => rank != held)
+  @citing(Conflict { reason: "{@rank_label(held)} would be {both}" }, others)
+}
+
+// Adds the ranks that led to a conflict to its reason.
+fn Family.citing(self, conflict: Conflict, ranks: [KnownRank]) -> Conflict {
+  if ranks.is_empty() { return conflict }
+  Conflict { ..conflict, reason: "{conflict.reason}, since {@sentences(ranks)}" }
+}
+
+fn Family.sentences(self, ranks: [KnownRank]) -> Text {
+  Set.of(ranks.map(rank => @rank_sentence(rank))).keys().join(" and ")
+}

@@ -1,0 +1,130 @@
+// The model's account of ranks, rule by rule as README.md gives them. It uses none of the program's
+// code, and does no longer count than those rules need.
+import ./model { Title, World }
+
+pub type Fact = same(Int, Int) | no_later(Int, Int)
+
+// Each pair of labels in which the first was born no later than the second, and those in which
+// they're known to be two people.
+data Order { no_later: Set<(Int, Int)>, earlier: Set<(Int, Int)> }
+
+fn order_in(world: World) -> Order {
+  stated = world.ages.map(pair => (world.labels[pair.0], world.labels[pair.1]))
+  ranked = world.ranked_ages.map(pair => (world.labels[pair.0], world.labels[pair.1]))
+  var no_later = Set.of(stated + ranked + world.everyone().map(id => (id, id)))
+  while no_later.keys()
+        .flat_map(pair => through(pair, no_later))
+        .first_where(p => not no_later.has(p))
+      is some(pair) {
+    no_later.add(pair)
+  }
+
+  firm = no_later.keys().filter(pair => stated.has(pair) or plainly_differ(world, pair.0, pair.1))
+  earlier = no_later.keys().filter(((a, b)) => {
+    firm.any(((c, d)) => no_later.has((a, c)) and no_later.has((d, b)))
+  })
+
+  Order { no_later, earlier: Set.of(earlier) }
+}
+
+fn through(first: (Int, Int), pairs: Set<(Int, Int)>) -> List<(Int, Int)> {
+  pairs.keys().filter(pair => pair.0 == first.1).map(pair => (first.0, pair.1))
+}
+
+fn plainly_differ(world: World, a: Int, b: Int) -> Bool {
+  not world.same(a, b)
+    and ((world.is_listed(a) and world.is_listed(b))
+      or [true, false].any(male => world.has_sex(a, male) and world.has_sex(b, not male))
+      or world.siblings.any(((c, d)) => {
+        (world.same(a, c) and world.same(b, d)) or (world.same(a, d) and world.same(b, c))
+      })
+      or (only_spouse(world, a) is some(one)
+        and only_spouse(world, b) is some(other)
+        and one != other))
+}
+
+fn only_spouse(world: World, id: Int) -> Int? {
+  if not world.marries_once(id, world.has_sex(id, true)) { return none }
+  world.kin(id, "spouse").first_where(spouse => world.is_listed(spouse))
+}
+
+fn differ(world: World, order: Order, a: Int, b: Int) -> Bool {
+  plainly_differ(world, a, b) or order.earlier.has((a, b)) or order.earlier.has((b, a))
+}
+
+fn Title.is_of_child(self) -> Bool { @word.has(' ') }
+
+// Returns true if the person has the parents and the sex that the rank asks for.
+fn is_eligible(world: World, title: Title, id: Int) -> Bool {
+  (model.is_male(title.word) is not some(male) or world.has_sex(id, male))
+    and if title.is_of_child() {
+      world.kin(title.of, "child").has(id)
+    } else {
+      world.have_same_parents(id, title.of)
+    }
+}
+
+fn is_counted(world: World, order: Order, title: Title, id: Int) -> Bool {
+  is_eligible(world, title, id) and match title.side {
+    "elder" => order.earlier.has((id, title.of))
+    "younger" => order.earlier.has((title.of, id))
+    else => title.is_of_child() or differ(world, order, id, title.of)
+  }
+}
+
+fn labeled_titles(world: World) -> List<Title> {
+  world.titles.map(title => {
+    Title { ..title, holder: world.labels[title.holder], of: world.labels[title.of] }
+  })
+}
+
+// Returns something that follows from the ranks, and that the world lacks.
+pub fn next_fact(world: World) -> Fact? {
+  if world.titles.is_empty() { return none }
+  order = order_in(world)
+  var facts = List<Fact>()
+  for (a, b) in order.no_later {
+    if order.no_later.has((b, a)) and not order.earlier.has((a, b)) { facts.push(:same(a, b)) }
+  }
+
+  for title in labeled_titles(world) {
+    for id in world.everyone().filter(id => is_eligible(world, title, id)) {
+      facts.append(at_the_ends(world, order, title, id))
+    }
+  }
+
+  facts.first_where(fact => match fact {
+    :same(a, b) => a != b
+    :no_later(a, b) => not order.no_later.has((a, b))
+  })
+}
+
+// Nobody who's counted comes before the eldest or after the youngest.
+fn at_the_ends(world: World, order: Order, title: Title, id: Int) -> List<Fact> {
+  (holder, of) = (title.holder, title.of)
+  (is_first, is_last) = (title.name is "eldest" | "only", title.name is "youngest" | "only")
+
+  // Whoever came before the eldest of someone's elders would be an elder too, and so on.
+  is_in = is_counted(world, order, title, id)
+  var facts = List<Fact>()
+  if is_first and (is_in or (title.side != "younger" and order.earlier.has((holder, of)))) {
+    facts.push(:no_later(holder, id))
+  }
+
+  if is_last and (is_in or (title.side != "elder" and order.earlier.has((of, holder)))) {
+    facts.push(:no_later(id, holder))
+  }
+
+  is_out = (is_first and order.earlier.has((id, holder)))
+    or (is_last and order.earlier.has((holder, id)))
+    or (is_first and is_last and differ(world, order, id, holder))
+  if is_in or not is_out { return facts }
+  has_sex = [id, of].map(one => world.has_sex(one, true) or world.has_sex(one, false))
+  match title.side {
+    "elder" => facts.push(:no_later(of, id))
+    "younger" => facts.push(:no_later(id, of))
+    else => if has_sex[1] or not has_sex[0] { facts.push(:same(id, of)) }
+  }
+
+  facts
+}

@@ -1,0 +1,130 @@
+// What ranks do to the tree and the report, on lists that are written by hand.
+import ./helpers { marriages_of, reasons, report_of, tree_of }
+
+test "a ranked relative who's mentioned again is the same person" {
+  list = """
+    Ravi (m)
+    Venkat: Ravi's father's eldest anna
+    Lakshmi: Ravi's father's oldest elder brother's wife
+    Padma: Ravi's father's second anna's wife
+    Anil: Ravi's father's second anna's son
+    """
+  expect marriages_of(list) == ["?+>Ravi", "?+?>Venkat,?,?", "?+Padma>Anil", "Venkat+Lakshmi>"]
+  expect tree_of(list).people[8].note
+    == "Connecting relative: Ravi's father's second elder brother (unnamed, line 4)"
+  expect report_of(list).ends_with("""
+    line 5: Ravi's father's second elder brother (unnamed, line 4) is the second elder brother of Ravi's father (unnamed, line 2)
+    """)
+}
+
+test "two listed people can't hold one rank" {
+  list = "Rao (m)\nVenkat: Rao's eldest son\nSuresh (m): Rao's {each("eldest", "first")} son"
+  expect marriages_of(list) == ["Rao+>Venkat"]
+  expect reasons(list)
+    == ["but the eldest son of Rao (line 1) would be both Venkat (line 2) and Suresh (line 3)"]
+}
+
+test "one rank among the same people is one person, however it's worded" {
+  wording = each("Kamala's second son", "Sita's second brother", "Ravi's second elder brother")
+  list = """
+    Rao (m)
+    Kamala: Rao's wife
+    Suresh: Rao's second son
+    Sita: Rao's daughter
+    Ravi: Rao's son
+    Gita: {wording}'s wife
+    """
+  expect marriages_of(list).has("Suresh+Gita>") and tree_of(list).people.size == 6
+}
+
+test "everyone who's counted with an only brother is that brother" {
+  list = """
+    Ravi (m)
+    Lakshmi: Ravi's mother
+    Sita: Lakshmi's younger brother's wife
+    Anil: Lakshmi's brother's son
+    Prasad: Ravi's mother's only brother
+    """
+  expect marriages_of(list) == ["+Lakshmi>Ravi", "?+?>Lakshmi,Prasad", "Prasad+Sita>Anil"]
+  expect report_of(list)
+    .ends_with("line 5: Prasad (line 5) is the only brother of Lakshmi (line 2)")
+}
+
+test "a son may be the man himself and not his only brother, until he's known to differ" {
+  list = "Rao (m)\nRavi: Rao's son\nPrasad: Ravi's only brother\nGita: Rao's son's wife"
+  expect report_of(list).ends_with("(unnamed, line 4) may be Ravi (line 2) or Prasad (line 3)")
+  expect marriages_of("{list}\nSita: Ravi's son's mother").has("Prasad+Gita>")
+  expect marriages_of("{list}\nSita: Prasad's brother's wife").has("Prasad+Gita>")
+}
+
+test "an eldest son has no elder brother, which settles his child's pedananna" {
+  list = "Rao (m)\nSuresh: Rao's eldest son\nRavi: Suresh's son\nMurthy: Ravi's pedananna"
+  expect report_of(list)
+    .ends_with("line 4: Murthy is Ravi's pedananna: Ravi's mother's elder sister's husband")
+}
+
+test "a remarried man's sons are counted over all his marriages" {
+  list = """
+    Rao (m, remarried)
+    Sita: Rao's wife
+    Kamala: Rao's wife
+    Gopal: Sita's eldest son; Rao's eldest son
+    Venkat: Kamala's eldest son; Rao's second son
+    Padma: Rao's second son's wife
+    """
+  expect marriages_of(list) == ["Rao+Kamala>Venkat", "Rao+Sita>Gopal", "Venkat+Padma>"]
+  expect report_of(list).contains("line 5: Venkat (line 5) is the eldest son of Kamala (line 3)")
+  expect reasons(list) == []
+}
+
+test "an eldest child who's a boy is the eldest son, and an eldest brother may be younger" {
+  list = """
+    Rao (m)
+    Suresh: Ravi's eldest brother
+    Ravi (m): Rao's eldest child
+    Gita: Rao's eldest son's wife
+    Anil: Suresh's elder son
+    """
+  expect marriages_of(list) == ["Rao+>Ravi,Suresh", "Ravi+Gita>", "Suresh+>Anil"]
+  expect report_of(list)
+    .ends_with("line 5: \"elder son\" doesn't say who is compared, so its rank is not kept")
+}
+
+test "every son is the one who's both the eldest and the youngest" {
+  list = "Rao (m)\nAnil: Rao's son's son\nSita: Rao's eldest son's wife; Rao's youngest son's wife"
+  expect marriages_of(list) == ["?+Sita>Anil", "Rao+>?"]
+}
+
+test "a rank gives no other child a sex, and adds nobody" {
+  list =
+    "Rao (m)\nVenkat: Rao's {each("only", "eldest", "third")} son\nKiran: Venkat's elder sibling"
+  expect tree_of(list).people.map(person => person.sex) == [:male, :male, none]
+  expect marriages_of(list) == ["Rao+>Kiran,Venkat"]
+}
+
+test "a reason names the rank that's in the way" {
+  list = "Rao (m)\nVenkat: Rao's eldest son"
+  expect reasons("{list}\nGopal: Rao's son; Venkat's elder brother") == [
+    "but Gopal (line 3) would be older than Venkat (line 2), though Venkat (line 2) is the eldest son of Rao (line 1)",
+  ]
+  expect reasons("{list}\nSita: Venkat's wife\nGita: Rao's eldest son's wife") == [
+    "but Venkat (line 2), who isn't marked as remarried, would be married to both Sita (line 3) and Gita (line 4), since Venkat (line 2) is the eldest son of Rao (line 1)",
+  ]
+}
+
+test "a rank's order is weighed against the ages of cousins" {
+  list = """
+    Rao (m)
+    Venkat: Rao's eldest son
+    Gopal: Rao's son
+    Anil: Venkat's elder cousin; Gopal's younger paternal cousin
+    """
+  expect report_of(list).starts_with("Contradictions")
+}
+
+test "nobody is offered as someone whom a rank keeps them from being" {
+  list =
+    "Rao (m)\nVenkat: Rao's eldest son\nSita: Rao's daughter\nAnil: Sita's younger brother's son"
+  expect report_of(list).contains("may be Venkat (line 2)")
+  expect not report_of("{list}\nGopal: Sita's elder brother").contains("may be")
+}
