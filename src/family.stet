@@ -54,8 +54,9 @@ pub type Family {
   remarried_marks: Set<Sex?>,  // The sex, if any, that's marked on each remarried person's line.
   nodes: List<Node>,
   undo_log: List<(Int, Node)> = [],
-  line: Int = 0,            // The line whose description is being followed.
-  has_ranks: Bool = false,  // Whether a rank was ever followed. Until then, none is looked for.
+  line: Int = 0,  // The line whose description is being followed.
+  // Whether a rank was ever followed. Until then, none is looked for.
+  pub readonly has_ranks: Bool = false,
 }
   claim has_no_endless_path(@nodes)
 
@@ -133,14 +134,22 @@ fn Family.allows(edit self, description: Description) -> Bool {
   false
 }
 
-// Records the sex of someone whose sex wasn't known. Returns false if it was.
+// Records the sex of someone whose sex wasn't known, and what follows once ranks can count them.
+// Returns false if it was known, or if the ranks rule it out.
 pub fn Family.learn_sex(edit self, id: Int, sex: Sex) -> Bool {
-  claim @unknown_sexes() == (old self).unknown_sexes() - Int(result)
-  claim @has_links_of(old self)
+  claim @unknown_sexes() <= (old self).unknown_sexes() - Int(result)
+  claim @has_people_of(old self) and (@has_links_of(old self) or (result and @has_ranks))
 
-  root = @root(id)
-  if @nodes[root].sex is not none { return false }
+  if @sex(id) is not none { return false }
+  start = @checkpoint()
+  root = @prepare_change(id)
   @nodes[root].sex = sex
+  @follow_ranks(start) catch _ {
+    @roll_back(start)
+    return false
+  }
+
+  @undo_log.clear()
   true
 }
 

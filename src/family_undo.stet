@@ -6,6 +6,9 @@ pub spec fn Family.is_same_as(self, other: Family) -> Bool {
   @nodes == other.nodes and @undo_log == other.undo_log
 }
 
+// Returns true if this family has no placeholder that the other lacks.
+pub spec fn Family.has_people_of(self, other: Family) -> Bool { @nodes.size == other.nodes.size }
+
 // Returns true if the two have the same people, joins and links, and differ at most in sexes.
 pub spec fn Family.has_links_of(self, other: Family) -> Bool {
   @nodes.size == other.nodes.size

@@ -128,3 +128,19 @@ test "nobody is offered as someone whom a rank keeps them from being" {
   expect report_of(list).contains("may be Venkat (line 2)")
   expect not report_of("{list}\nGopal: Sita's elder brother").contains("may be")
 }
+
+test "a child is counted once their sex is found, even from a word that stays ambiguous" {
+  list = "Rao (m)\nKiran: Rao's child\nSita: Rao's only son's wife\nAnil"
+  expect marriages_of(list) == ["?+Sita>", "Rao+>Kiran,?"]
+  expect marriages_of("{list}: Kiran's wife's uncle") == ["Kiran+Sita>", "Rao+>Kiran"]
+  expect marriages_of("{list}: Kiran's man's mama") == ["Kiran+Sita>", "Rao+>Kiran"]
+}
+
+test "a sex that would break a rank is a contradiction" {
+  list = "Rao (m)\nVenkat: Rao's only son\nKiran: Rao's child; Anil's uncle\nAnil"
+  expect reasons(list) == ["father", "mother"].map(parent => {
+    "not Anil's {parent}'s brother: the only son of Rao (line 1) would be both Venkat (line 2) and Kiran (line 3)"
+  })
+
+  expect tree_of(list).people[2].sex is none
+}

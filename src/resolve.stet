@@ -192,7 +192,12 @@ fn Resolver.decide(edit self, at: Int, rivals: Rivals) -> Bool {
       and (outcome is not :linked(_) or (last judge returned judged and judged == outcome))
   }
 
-  claim @outcomes[at] is some(:linked(_)) or @family.has_links_of(old @family)
+  // A description that isn't linked gives at most a sex, though ranks may then count that person.
+  claim @outcomes[at] is some(:linked(_))
+    or @family.has_links_of(old @family)
+    or (@family.has_ranks
+      and @family.has_people_of(old @family)
+      and @family.unknown_sexes() < (old @family).unknown_sexes())
 
   outcome = @weigh(at, rivals)
   has_changed = apply(edit @family, @descriptions[at], outcome)
