@@ -60,7 +60,8 @@ fn Family.news_near(self, changed: [Int]) -> News {
   for head in @heads_near(changed) {
     ranked = @ranked_children(head) else continue
     members = ranked.household.members
-    for finding in ranked.household.findings() {
+    findings = ranked.household.findings() catch e { fail @crowded(ranked.grounds(e.grounds)) }
+    for finding in findings {
       grounds = ranked.grounds(finding.grounds)
       match finding.fact {
         :same(a, b) =>
@@ -166,6 +167,12 @@ fn Family.two_holders(self, join: RankedJoin) -> Conflict {
     else return @citing(Conflict { reason: "one person would be {both}" }, join.ranks)
   others = join.ranks.filter(rank => rank != held)
   @citing(Conflict { reason: "{@rank_label(held)} would be {both}" }, others)
+}
+
+fn Family.crowded(self, grounds: Grounds) -> Conflict {
+  rank = grounds.rank
+  reason = "{@label(rank.holder)} would have too many elders to be {@rank_label(rank)}"
+  @citing(Conflict { reason }, grounds.ranks()[1..])
 }
 
 // Adds the ranks that led to a conflict to its reason.

@@ -4,7 +4,7 @@
 // another member, and there may be any number of children whom the list never mentions.
 import ./kinship { Place, Sex }
 
-part household_rules
+part household_rules, household_tallies
 
 // A count leaves out one of these if it takes the other's children by any marriage.
 pub data Parents { father: Int? = none, mother: Int? = none }
@@ -23,6 +23,8 @@ pub data Member {
   only_spouse: Int? = none,  // A listed person, if this member married nobody else.
   siblings: List<Int> = [],  // Those whom a description calls this member's brothers and sisters.
 }
+
+fn Member.is_child(self) -> Bool { @parents != Parents {} }
 
 pub fn Member.differs_from(self, other: Member) -> Bool {
   if @id == other.id { return false }
@@ -53,6 +55,15 @@ fn Count.pivot(self) -> Int? {
 }
 
 fn Count.whole(self) -> Count { Count { ..self, scope: :all } }
+
+// Returns true if this counts everyone whom the other does, whatever their ages.
+fn Count.includes(self, other: Count) -> Bool {
+  @parents.include(other.parents)
+    and (@sex is none or @sex == other.sex)
+    and (@scope == :all
+      or @scope == other.scope
+      or (@scope is :without(_) and @pivot() == other.pivot()))
+}
 
 fn Count.fits(self, member: Member) -> Bool {
   @parents.include(member.parents) and (@sex is none or @sex == member.sex)

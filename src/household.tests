@@ -1,3 +1,5 @@
+import random
+
 const couple = Parents { father: 100, mother: 101 }
 const sons = Count { parents: couple, sex: :male }
 
@@ -63,4 +65,111 @@ test "a son who's older than someone's eldest brother is that person, if he's a 
 
 test "a son who isn't someone's only elder brother is no older than they are" {
   expect facts(children("SDS", [(0, 1)], [son(0, :only, :before(1))])) == ["0 <= 2", "1 <= 2"]
+}
+
+test "a lower number is older than a higher, and an elder of the second is the eldest" {
+  expect facts(children("ss", [], [son(0, :fifth), son(1, :second)])) == ["1 < 0"]
+  expect facts(children("ssS", [(0, 2), (1, 2)], [son(2, :second)])) == ["0 <= 1", "1 <= 0"]
+}
+
+test "nobody has more listed people before them than their number allows" {
+  ages = [(0, 3), (1, 3), (2, 3)]
+  expect facts(children("SSDS", ages, [son(3, :third)])) == []
+  expect facts(children("SSsS", ages, [son(3, :third)])) == []
+  expect children("SSSS", ages, [son(3, :third)]).findings() fails Crowded { .. }
+  expect facts(children("SSSS", ages[..2], [son(3, :third)])) == ["3 <= 2"]
+}
+
+test "brothers are counted on from a man's own number" {
+  titles = [son(0, :second), son(1, :second, :after(0)), son(2, :fifth)]
+  expect facts(children("SSS", [(0, 1), (0, 2)], titles)) == ["1 < 2"]
+}
+
+// Makes up some children, eldest first, and true things that a list might say of them. Each
+// member's id says who they really are, as its last digit.
+fn true_household(edit rng: random.Rng) -> Household {
+  born = List.filled_by(2 + rng.below(7), at => Member {
+    id: at,
+    parents: Parents { father: 100 + Int(rng.below(9) == 0), mother: 102 + Int(rng.below(5) == 0) },
+    sex: if rng.below(3) == 0 { :female } else { :male },
+  })
+
+  var members = List<Member>()
+  for child in born {
+    for mention in 0..rng.below(3) {
+      sex = if rng.below(8) == 0 { none } else { child.sex }
+      is_listed = mention == 0 and rng.below(2) == 0
+      members.push(Member { ..child, id: 10 * mention + child.id, sex, is_listed })
+    }
+  }
+
+  var links = List<Link>(), titles = List<Title>()
+  for _ in 0..if members.is_empty() { 0 } else { 8 } {
+    (holder, other) = (rng.below(members.size), rng.below(members.size))
+    (real, pivot) = (members[holder].id % 10, members[other].id % 10)
+    var count = Count {
+      parents: members[holder].parents,
+      sex: if rng.below(3) == 0 { none } else { members[holder].sex },
+    }
+
+    if real != pivot and rng.below(2) == 0 {
+      links.push(Link { elder: min(holder, other), younger: max(holder, other), is_strict: true })
+      if born[pivot].parents == count.parents {
+        count.scope = if real < pivot { :before(other) } else { :after(other) }
+      }
+    } else if real != pivot and born[pivot].parents == count.parents and rng.below(2) == 0 {
+      members[holder].siblings.push(members[other].id)
+      members[other].siblings.push(members[holder].id)
+      count.scope = :without(other)
+    } else if rng.below(3) == 0 {
+      if rng.below(2) == 0 { count.parents.father = none } else { count.parents.mother = none }
+    }
+
+    counted = born
+      .map(child => child.id)
+      .filter(
+        id => count.fits(born[id]) and match count.scope {
+          :all => true
+          :without(_) => id != pivot
+          :before(_) => id < pivot
+          :after(_) => id > pivot
+        }
+      )
+
+    places = Place.all.filter(place => {
+      (place.number is not some(number) or counted.get(number - 1) == real)
+        and (not place.is_last or counted.last() == real)
+    })
+
+    if rng.below(3) > 0 {
+      titles.push(Title { holder, place: places[rng.below(places.size)], count })
+    }
+  }
+
+  Household { members, links: links.sorted_by(link => link.younger), titles }
+}
+
+test "whatever is found from true ranks is true" (seed: u32) {
+  var rng = random.new(seed)
+  for _ in 0..20 {
+    var household = true_household(edit rng), has_news = true
+    while has_news {
+      has_news = false
+      for finding in household.findings() {
+        match finding.fact {
+          :same(a, b) => {
+            expect household.members[a].id % 10 == household.members[b].id % 10
+          }
+          :earlier(link) => {
+            elder = household.members[link.elder].id % 10
+            expect elder + Int(link.is_strict) <= household.members[link.younger].id % 10
+            if link.elder < link.younger {
+              household.links = (household.links + [link]).sorted_by(each => each.younger)
+              has_news = true
+            }
+          }
+        }
+      }
+    }
+  }
 }

@@ -8,7 +8,8 @@ pub data Grounds { title: Int, other: Int? = none }
 
 pub data Finding { fact: Fact, grounds: Grounds }
 
-// Returns some of what the ranks show that isn't known yet, and nothing only if there's no more.
+// Returns some of what the ranks show that isn't known yet, and nothing only if it can find no
+// more. Fails if the numbers don't add up.
 pub fn Household.findings(self) -> List<Finding> {
   // Joins come first, since they leave fewer people to put in order.
   joins = @shared_titles()
@@ -20,6 +21,12 @@ pub fn Household.findings(self) -> List<Finding> {
     for fact in @ends_of(title) + @uncounted_by(title) { found.push(Finding { fact, grounds }) }
   }
 
+  if @titles.any(title => title.place.number is some(number) and number > 1) {
+    for tally in @tallies() { found.append(@order_by(tally)) }
+  }
+
+  var seen = Set<Fact>()
+  found.retain(finding => seen.add(finding.fact))
   found
 }
 

@@ -144,3 +144,65 @@ test "a sex that would break a rank is a contradiction" {
 
   expect tree_of(list).people[2].sex is none
 }
+
+test "children are in the order of their ranks" {
+  list = """
+    Rao (m)
+    Kamala: Rao's wife
+    Mohan: Rao's youngest son
+    Gopal: Rao's son
+    Suresh: Kamala's second son
+    Venkat: Rao's first son
+    """
+  expect marriages_of(list) == ["Rao+Kamala>Venkat,Suresh,Gopal,Mohan"]
+  expect report_of(list) == """
+    Seniority that the tree has no field for:
+      line 3: Mohan (line 3) is the youngest son of Rao (line 1)
+      line 5: Suresh (line 5) is the second son of Kamala (line 2)
+      line 6: Venkat (line 6) is the eldest son of Rao (line 1)
+    """
+}
+
+test "any elder brother of a second son is the eldest son" {
+  list = """
+    Rao (m)
+    Suresh: Rao's second son
+    Venkat: Suresh's elder brother
+    Gopal (m): Suresh's elder brother
+    Lakshmi: Suresh's elder brother's wife
+    Anil: Rao's eldest son's son
+    Gita: Rao's second kodalu
+    """
+  expect marriages_of(list) == ["Rao+>Venkat,Suresh", "Suresh+Gita>", "Venkat+Lakshmi>Anil"]
+  expect report_of(list).starts_with("""
+    Contradictions, left out of the tree:
+      line 4: Gopal is Suresh's elder brother
+        but Suresh (line 2) would have too many elders to be the second son of Rao (line 1)
+    """)
+}
+
+test "nobody has two numbers, in one count or in two that overlap" {
+  expect reasons("Rao (m)\nVenkat: Rao's eldest {each("son", "child")}; Rao's second son").size == 1
+  expect reasons("Rao (m)\nVenkat: Rao's third child; Rao's second son") == []
+  expect reasons("Rao (m)\nVenkat: Rao's second son\nAnil: Rao's only son's son").size == 1
+}
+
+test "a man's second brother is the second son or the third, as their ages say" {
+  list = "Rao (m)\nAnil: Ravi's second brother\nSita: Rao's third son's wife\nRavi: Rao's"
+  expect marriages_of("{list} son").has("?+Sita>")
+  expect marriages_of("{list} eldest son").has("Anil+Sita>")
+  expect marriages_of("{list} fourth son") == ["?+Sita>", "Rao+>Anil,?,Ravi"]
+}
+
+test "a brother who's older by way of a cousin is counted, whichever line comes last" {
+  var lines: List<Text> = [
+    "Suresh: Rao's second son",
+    "Gopal: Rao's son; Anil's elder paternal cousin",
+    "Anil: Kiran's elder paternal cousin",
+    "Kiran: Mohan's elder paternal cousin",
+    "Mohan: Suresh's elder paternal cousin",
+  ]
+
+  lines.push(lines.remove(each(0..5)))
+  expect marriages_of("Rao (m)\nSita: Rao's eldest kodalu\n{lines.join("\n")}").has("Gopal+Sita>")
+}

@@ -28,6 +28,10 @@ fn cited_in(reason: Str) -> List<(Str, Str)> {
     cited.push(("", rank))
   }
 
+  if start.cut_text(" would have too many elders to be the ") is (holder, some(rank)) {
+    cited.push((holder, rank))
+  }
+
   for sentence in (rest else return cited).split_text(" and ") {
     (holder, some(rank)) = sentence.cut_text(" is the ") else panic("each sentence gives a rank")
     cited.push((holder, rank))
