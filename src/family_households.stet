@@ -1,8 +1,9 @@
 // Puts what's known of a parent's children into the terms that ranks are worked out in.
 part of family
 
-// Each of the household's titles is the rank at the same position.
-data Ranked { household: Household, ranks: List<KnownRank> }
+// Each of the household's titles is the rank at the same place in `ranks`. `positions` has each
+// member's position, by their root.
+data Ranked { household: Household, ranks: List<KnownRank>, positions: Map<Int, Int> }
 
 // Returns the parents whose children have to be looked at, to see all who are counted with this
 // person. If one parent married once, the other has all of their children.
@@ -51,7 +52,7 @@ fn Family.household_of(self, children: [Int]) -> Ranked {
     .flat_map(child => @distinct_ranks(child))
     .sorted_by(rank => (rank.line == @line, rank.line))
   titles = ranks.map(rank => @title(rank, positions))
-  Ranked { household: Household { members, links, titles }, ranks }
+  Ranked { household: Household { members, links, titles }, ranks, positions }
 }
 
 fn Family.distinct_ranks(self, root: Int) -> List<KnownRank> {
@@ -99,4 +100,29 @@ fn Family.title(self, known: KnownRank, positions: Map<Int, Int>) -> Title {
   }
 
   Title { holder, place: rank.place, count }
+}
+
+// Returns the one of these people who's known to be the ranked relative that the step leads to.
+// They all have the right parents and sex.
+fn Family.known_holder(self, of: Int, step: Step, candidates: [Int]) -> Int? {
+  holder = try candidates.first()
+  heads = if step.move == :child { [of] } else { @heads_over(holder) }
+  for head in heads {
+    ranked = @ranked_children(head) else continue
+    title = @title(KnownRank { holder, of, step, line: @line }, ranked.positions)
+    at = ranked.household.holder_of(title.place, title.count) else continue
+    found = ranked.household.members[at].id
+    return if candidates.has(found) { found } else { none }
+  }
+
+  none
+}
+
+// Returns those who are older or younger than this child, if there are ranks among the children.
+fn Family.ranked_apart_from(self, child: Int) -> List<Int> {
+  @heads_over(child).flat_map(head => {
+    ranked = @ranked_children(head) else return []
+    at = ranked.positions.get(@root(child)) else panic("a child is in their parent's household")
+    ranked.household.of_other_ages(at)
+  })
 }

@@ -1,17 +1,45 @@
 // Questions about the family, which add nothing to it.
 part of family
 
-// Returns true if what's known already makes the reading true, whoever is joined later. It keeps
-// one path to each person, so it may miss a seniority that only another path has. That's harmless,
-// since the reading is then treated as news.
+// Returns true if what's known already makes the reading true, whoever is joined later.
 pub fn Family.already_shows(self, subject: Int, reading: Reading) -> Bool {
+  @path_to(subject, reading) is not none
+}
+
+// Returns the ranks of a reading that the family already shows, with who holds each.
+pub fn Family.ranks_shown(self, subject: Int, reading: Reading) -> List<KnownRank> {
+  steps = reading.meaning.steps
+  if steps.all(step => step.rank is none) { return [] }
+  path = @path_to(subject, reading) else panic("the family shows this reading")
+  line = @entries[subject].line.number
+  List
+    .filled_by(steps.size, at => KnownRank {
+      holder: path[at + 1],
+      of: path[at],
+      step: steps[at],
+      line,
+    })
+    .filter(rank => rank.step.rank is not none)
+}
+
+// Returns the anchor and the person whom each step is known to lead to. It keeps one path to each
+// person, so it may miss a seniority that only another path has. That's harmless, since the reading
+// is then treated as news.
+fn Family.path_to(self, subject: Int, reading: Reading) -> List<Int>? {
   var paths: List<List<Int>> = [[@root(reading.anchor)]]
   for index, step in reading.meaning.steps {
     is_last = index == reading.meaning.steps.size - 1
     var longer = Map<Int, List<Int>>()
     for path in paths {
-      for next in @relatives(path[index], step) {
-        if longer.has(next) or (is_last and next != @root(subject)) { continue }
+      var relatives = @relatives(path[index], step)
+      if is_last { relatives.retain(next => next == @root(subject)) }
+      if step.rank is not none {
+        holder = @known_holder(path[index], step, relatives) else continue
+        relatives = [holder]
+      }
+
+      for next in relatives {
+        if longer.has(next) { continue }
         extended = path + [next]
         if @has_seniorities(extended, reading.meaning) { longer[next] = extended }
       }
@@ -20,7 +48,7 @@ pub fn Family.already_shows(self, subject: Int, reading: Reading) -> Bool {
     paths = longer.values()
   }
 
-  not paths.is_empty()
+  paths.pop()
 }
 
 // Checks the seniorities that the path's last person completes.
@@ -77,9 +105,9 @@ pub fn Family.seniorities(self) -> List<KnownSeniority> {
 
 pub fn Family.ranks(self) -> List<KnownRank> { @everyone().flat_map(root => @nodes[root].ranks) }
 
-// Returns the roots of the people whom this step is known to lead to.
+// Returns the roots of the people whom this step is known to lead to, apart from any rank.
 fn Family.relatives(self, from: Int, step: Step) -> List<Int> {
-  if not @is_known_to_be(from, step.from) or step.rank is not none { return [] }
+  if not @is_known_to_be(from, step.from) { return [] }
   candidates: List<Int> = match step.move {
     :same => [from]
     :parent => if @parents(from) is some(parents) { [parents.husband, parents.wife] } else { [] }
@@ -96,8 +124,12 @@ fn Family.is_known_to_be(self, id: Int, sex: Sex?) -> Bool { sex is none or @sex
 // Leaves out any child of the same parents who could yet turn out to be this very person.
 fn Family.known_siblings(self, id: Int) -> List<Int> {
   parents = @parents(id) else return []
-  @node(parents.wife).children.filter(child => {
-    @parents(child) == parents and @are_known_to_differ(id, child)
+  children = @node(parents.wife).children
+  is_in_doubt = @has_ranks
+    and children.any(child => @root(child) != @root(id) and not @are_known_to_differ(id, child))
+  apart = if is_in_doubt { Set.of(@ranked_apart_from(id)) } else { Set<Int>() }
+  children.filter(child => {
+    @parents(child) == parents and (@are_known_to_differ(id, child) or apart.has(@root(child)))
   })
 }
 

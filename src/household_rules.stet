@@ -105,3 +105,34 @@ fn Household.uncounted_by(self, title: Title) -> List<Fact> {
 
   found
 }
+
+// Returns the member who's known to have this place, whether a title says so or it follows.
+pub fn Household.holder_of(self, place: Place, count: Count) -> Int? {
+  is_counted = @counted(count)
+  var holders = List.filled_by(@members.size, at => at).filter(at => is_counted[at])
+  if place.is_last {
+    lasts = @titles.filter(title => {
+      title.place.is_last and @widest(title, from_youngest: true).includes(count)
+    })
+
+    holders.retain(at => lasts.any(title => title.holder == at))
+  }
+
+  if place.number is some(number) and not holders.is_empty() {
+    // One more count may show up a clash that the others didn't, and then there's no answer.
+    asked = if count.scope is :before(_) { count.whole() } else { count }
+    tallies = @tallies([asked]) catch _ { return none }
+    holders.retain(at => tallies[0].before[at].is_exactly(number - 1))
+  }
+
+  holders.first()
+}
+
+// Returns the ids of those who are known to be older or younger than this member.
+pub fn Household.of_other_ages(self, member: Int) -> List<Int> {
+  ages = @ages_from(member)
+  List
+    .filled_by(ages.size, at => at)
+    .filter(at => ages[at] is :older | :younger)
+    .map(at => @members[at].id)
+}

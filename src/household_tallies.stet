@@ -31,6 +31,10 @@ fn Bounds.minus(self, other: Bounds) -> Bounds {
   difference
 }
 
+fn Bounds.is_exactly(self, people: Int) -> Bool {
+  @low.people == people and @high?.people == people
+}
+
 // Returns true if the other bounds were tighter.
 fn Bounds.narrow(edit self, other: Bounds) -> Bool {
   is_higher = other.low.people > @low.people
@@ -58,13 +62,15 @@ data Tally {
   numbered: List<Int> = [],  // The titles that give a number in this count, lowest first.
 }
 
-fn Household.tallies(self) -> List<Tally> {
+// Returns a tally for each count that a title gives a number in, and first for any that's asked
+// for.
+fn Household.tallies(self, asked: [Count] = []) -> List<Tally> {
   numbered = List
     .filled_by(@titles.size, at => at)
     .filter(at => @titles[at].place.number is not none)
     .sorted_by(at => @number(at))
   own_counts = numbered.map(at => @widest(@titles[at], from_youngest: false))
-  counts = with_related(own_counts)
+  counts = with_related(asked + own_counts)
   var tallies = counts.map(count => Tally {
     count,
     is_counted: @counted(count),

@@ -2,6 +2,7 @@
 // "Ravi's brother (unnamed, line 3)". Two relatives may have the same label.
 import ./model { Title, World }
 import ./report_checks { section_lines }
+import ./tree_checks { route_that_shows }
 import ./trial { Trial }
 
 // Returns the people whom a path such as "Ravi's brother's son" leads to.
@@ -71,7 +72,8 @@ pub fn check_notes(tried: Trial) {
 // That one person of the linked world is older than another, and the line that says so.
 data Age { line: Int, elder: Int, younger: Int }
 
-// Each "elder", "younger" and rank that's in a link is reported once, with what became of it.
+// Each "elder" and "younger" that's in a link is reported once, with what became of it, and so is
+// each rank of a description that's in the tree.
 pub fn check_seniority(tried: Trial) {
   lines = section_lines(tried, "Seniority")
   expect lines.map(line => line.cut(':').0).is_sorted()
@@ -90,6 +92,12 @@ pub fn check_seniority(tried: Trial) {
     for (elder, younger) in statement.ages {
       ages.push(Age { line: statement.subject + 1, elder: path[elder], younger: path[younger] })
     }
+  }
+
+  for fate in tried.fates {
+    :already_true(statement) = fate else continue
+    route = route_that_shows(world, statement) else panic("check_kept_are_true found one")
+    for title in statement.titles(route) { titles.push((statement.subject + 1, title)) }
   }
 
   used = lines.filter(line => line.contains(") is the "))

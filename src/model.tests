@@ -232,6 +232,17 @@ pub fn World.could_be_one(self, a: Int, b: Int) -> Bool {
   joined.is_possible()
 }
 
+// Returns true if anyone who was given this rank would have to be its holder.
+pub fn World.implies(self, title: Title) -> Bool {
+  var tried = copy self
+  other = tried.relative(title.of, title.word)
+  if title.side == "elder" { tried.ages.push((other, title.of)) }
+  if title.side == "younger" { tried.ages.push((title.of, other)) }
+  tried.titles.push(Title { ..title, holder: other })
+  while tried.join_some() {}
+  tried.same(other, title.holder)
+}
+
 pub fn World.is_possible(self) -> Bool {
   Set.of(@labels[..@listed.size]).size == @listed.size
     and not @has_own_sibling()

@@ -206,3 +206,42 @@ test "a brother who's older by way of a cousin is counted, whichever line comes 
   lines.push(lines.remove(each(0..5)))
   expect marriages_of("Rao (m)\nSita: Rao's eldest kodalu\n{lines.join("\n")}").has("Gopal+Sita>")
 }
+
+test "a rank that the tree already shows settles a word, and gets its line" {
+  list = """
+    Rao (m)
+    Venkat: Rao's eldest child; Ravi's eldest pedananna
+    Suresh: Rao's third son
+    Ravi: Suresh's son
+    """
+  expect marriages_of(list) == ["Rao+>Venkat,Suresh", "Suresh+>Ravi"]
+  expect report_of(list) == """
+    Seniority that the tree has no field for:
+      line 2: Venkat (line 2) is the eldest child of Rao (line 1)
+      line 2: Venkat (line 2) is the eldest elder brother of Suresh (line 3)
+      line 3: Suresh (line 3) is the third son of Rao (line 1)
+    Settled by the other entries:
+      line 2: Venkat is Ravi's eldest pedananna: Ravi's father's eldest elder brother
+    """
+}
+
+test "a link that the tree shows doesn't make its rank true" {
+  list = "Ravi\nSuresh: Ravi's father\nVenkat: Suresh's elder brother; Ravi's second pedananna"
+  expect report_of(list).starts_with("Ambiguous")
+  expect report_of("Rao (m)\nAnil: Rao's son; Rao's youngest son\nGopal: Anil's younger brother")
+    .starts_with("Contradictions")
+}
+
+test "unnamed sons with different numbers are known to be brothers" {
+  list = "Rao (m)\nRavi: Rao's second son's son\nAnil: Rao's third son's son; Ravi's cousin"
+  expect report_of(list).ends_with("Anil is Ravi's cousin: Ravi's father's sibling's child")
+}
+
+test "an eldest son isn't known to be older than a son who may be he" {
+  list = """
+    Rao (m)
+    Anil: Rao's son's son
+    Venkat: Rao's eldest son; Anil's father's elder brother
+    """
+  expect report_of(list).contains("is older than") and not report_of(list).contains("Kept apart")
+}

@@ -36,7 +36,7 @@ pub fn write(listing: Listing, resolution: Resolution) -> Report {
       == every done in 0..at { not is_left_out(resolution.outcomes[done]) }
 
     match resolution.outcomes[at] {
-      :linked(reading) | :already_true(reading) => if not description.has_one_meaning() {
+      :linked(reading) | :already_true(reading, _) => if not description.has_one_meaning() {
         words = in_words(listing, description, description.readings[reading])
         settled.push("{heading(listing, description)}: {words}")
       }
@@ -67,10 +67,15 @@ fn seniority_lines(listing: Listing, resolution: Resolution) -> List<Text> {
     found.push((fact.line, "{comparison}: {fate}"))
   }
 
-  for rank in known.ranks() { found.push((rank.line, known.rank_sentence(rank))) }
+  var ranks = known.ranks()
+  for outcome in resolution.outcomes {
+    if outcome is :already_true(_, shown) { ranks.extend(shown) }
+  }
+
+  for rank in ranks { found.push((rank.line, known.rank_sentence(rank))) }
 
   for at, description in listing.descriptions {
-    :linked(reading) | :already_true(reading) = resolution.outcomes[at] else continue
+    :linked(reading) | :already_true(reading, _) = resolution.outcomes[at] else continue
     line = listing.entries[description.subject].line.number
     for ranking in description.readings[reading].meaning.rankings {
       found.push((line, "\"{ranking}\" doesn't say who is compared, so its rank is not kept"))

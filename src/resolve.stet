@@ -1,5 +1,5 @@
 // Decides what to do with each description: link it, or leave it out and say why.
-import ./family { Conflict, Family, PossibleDouble }
+import ./family { Conflict, Family, KnownRank, PossibleDouble }
 import ./kinship { Sex }
 import ./listing { Description, Listing, Reading, sole_anchor }
 
@@ -7,7 +7,7 @@ import ./listing { Description, Listing, Reading, sole_anchor }
 // out, if anything does.
 pub type Outcome =
   | linked(reading: Int)
-  | already_true(reading: Int)  // The other entries say as much, so it needs no link.
+  | already_true(reading: Int, ranks: List<KnownRank>)  // The other entries say as much.
   | ambiguous(conflicts: List<Conflict?>)
   | contradicted(conflicts: List<Conflict?>)
 
@@ -212,7 +212,10 @@ fn Resolver.weigh(edit self, at: Int, rivals: Rivals) -> Outcome {
   description = @descriptions[at]
   shown =
     description.readings.find_where(reading => @family.already_shows(description.subject, reading))
-  if shown is some(reading) { return :already_true(reading) }
+  if shown is some(reading) {
+    ranks = @family.ranks_shown(description.subject, description.readings[reading])
+    return :already_true(reading, ranks)
+  }
 
   var conflicts = List<Conflict?>()
   for reading in description.readings { conflicts.push(@objection_to(at, reading, rivals)) }
@@ -252,7 +255,7 @@ fn apply(edit family: Family, description: Description, outcome: Outcome) -> Boo
     :ambiguous(conflicts) => {
       learn_sexes(edit family, description.subject, possible_readings(description, conflicts))
     }
-    :already_true(_) | :contradicted(_) => false
+    :already_true(_, _) | :contradicted(_) => false
   }
 }
 

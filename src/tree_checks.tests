@@ -47,15 +47,17 @@ pub fn check_kept_are_true(tried: Trial) {
   }
 
   for fate in tried.fates {
-    if fate is :already_true(statement) { expect follows_from(tried.linked_world(), statement) }
+    :already_true(statement) = fate else continue
+    expect route_that_shows(tried.linked_world(), statement) is not none
   }
 }
 
-// Returns true if the statement holds, whoever turns out to be the same person.
-fn follows_from(world: World, statement: Statement) -> Bool {
-  world.routes(statement.anchor, statement.words).any(route => {
+// Returns a route by which the statement holds, whoever turns out to be the same person.
+pub fn route_that_shows(world: World, statement: Statement) -> List<Int>? {
+  world.routes(statement.anchor, statement.words).first_where(route => {
     world.same(route[route.size - 1], statement.subject)
       and statement.ages.all(pair => world.is_older(route[pair.0], route[pair.1]))
+      and statement.titles(route).all(title => world.implies(title))
       and every at, word in statement.words {
         word is not "brother" | "sister" | "sibling"
           or not world.could_be_one(route[at], route[at + 1])
