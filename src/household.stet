@@ -4,7 +4,7 @@
 // another member, and there may be any number of children whom the list never mentions.
 import ./kinship { Place, Sex }
 
-part household_rules, household_tallies
+part household_order, household_rules, household_tallies
 
 // A count leaves out one of these if it takes the other's children by any marriage.
 pub data Parents { father: Int? = none, mother: Int? = none }

@@ -245,3 +245,36 @@ test "an eldest son isn't known to be older than a son who may be he" {
     """
   expect report_of(list).contains("is older than") and not report_of(list).contains("Kept apart")
 }
+
+test "children whose ages aren't known are written where the numbers leave room" {
+  sons = "Rao (m)\nA: Rao's son\nB: Rao's son\nC: Rao's son"
+  expect marriages_of("{sons}\nSecond: Rao's second son") == ["Rao+>Second,A,B,C"]
+  expect marriages_of("{sons}\nFourth: Rao's fourth son") == ["Rao+>A,B,C,Fourth"]
+  expect marriages_of("Rao (m)\nD: Rao's daughter\nT: Rao's third son\nF: Rao's fourth child")
+    == ["Rao+>T,F,D"]
+}
+
+test "an elder brother is written before the second son if there's no room after him" {
+  list = """
+    Rao (m)
+    Second: Rao's second son
+    Fourth: Rao's fourth son
+    A: Fourth's elder brother
+    B: Fourth's elder brother; Second's younger brother
+    """
+  expect marriages_of(list) == ["Rao+>A,Second,B,Fourth"]
+}
+
+test "the listed children fit their ranks, even if there's no room for all the unnamed ones" {
+  list = """
+    Rao (m)
+    A: Rao's son
+    B: Rao's son
+    C: Rao's son
+    Third: Rao's third son
+    Sita: Third's elder brother's wife
+    Anil: Third's elder brother's son
+    Teja: Third's elder brother's son
+    """
+  expect marriages_of(list).has("Rao+>?,?,?,Third,A,B,C")
+}
