@@ -141,8 +141,8 @@ fn are_written_in_order(tried: Trial, elder: Str, younger: Str) -> Bool {
   }
 }
 
-// "Kept apart" has each two people who share a parent or a spouse and could be one person, once.
-pub fn check_kept_apart(tried: Trial) {
+// Returns the labels of each two people who "may be" one.
+fn offers_in(tried: Trial) -> List<(Text, Text)> {
   var offers = List<(Text, Text)>()
   for line in section_lines(tried, "Kept apart") {
     (unnamed, some(others)) = line.cut_text(" may be ") else panic("each line says who may be whom")
@@ -150,7 +150,24 @@ pub fn check_kept_apart(tried: Trial) {
     for other in others.split_text(" or ") { offers.push((unnamed, other)) }
   }
 
+  offers
+}
+
+// "Kept apart" offers no two people whom the model knows to differ. Their labels may show ranks
+// and joins that only a longer count finds, so this goes by the people whom they could stand for.
+pub fn check_offers_are_possible(tried: Trial) {
   world = tried.linked_world()
+  for (first, second) in offers_in(tried) {
+    firsts = world.everyone().filter(id => fits(tried, world, first, id))
+    seconds = world.everyone().filter(id => fits(tried, world, second, id))
+    if firsts.is_empty() or seconds.is_empty() { continue }
+    expect firsts.any(a => seconds.any(b => a != b and world.could_be_one(a, b)))
+  }
+}
+
+// "Kept apart" has each two people who share a parent or a spouse and could be one person, once.
+pub fn check_kept_apart(tried: Trial) {
+  (offers, world) = (offers_in(tried), tried.linked_world())
   pairs = world.everyone().flat_map(a => world.everyone().filter(b => a < b).map(b => (a, b)))
   doubles = pairs.filter(((a, b)) => {
     ["father", "mother", "spouse"].any(

@@ -162,6 +162,7 @@ fn World.follow_a_rank(edit self) -> Bool {
   match fact {
     :same(a, b) => _ = @make_one(a, b)
     :no_later(a, b) => @ranked_ages.push((a, b))
+    :earlier(a, b) => @ages.push((a, b))
   }
 
   true
@@ -250,6 +251,7 @@ pub fn World.is_possible(self) -> Bool {
     and not @has_close_marriage()
     and not @has_loop()
     and @marriages_to_ancestors().is_empty()
+    and not model_ranks.is_crowded(self)
 }
 
 pub fn World.has_own_sibling(self) -> Bool { @siblings.any(pair => @same(pair.0, pair.1)) }

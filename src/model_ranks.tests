@@ -2,7 +2,7 @@
 // code, and does no longer count than those rules need.
 import ./model { Title, World }
 
-pub type Fact = same(Int, Int) | no_later(Int, Int)
+pub type Fact = same(Int, Int) | no_later(Int, Int) | earlier(Int, Int)
 
 // Each pair of labels in which the first was born no later than the second, and those in which
 // they're known to be two people.
@@ -87,7 +87,19 @@ pub fn next_fact(world: World) -> Fact? {
     if order.no_later.has((b, a)) and not order.earlier.has((a, b)) { facts.push(:same(a, b)) }
   }
 
-  for title in labeled_titles(world) {
+  given = labeled_titles(world)
+  titles = given + given.flat_map(title => elders_of_second(world, order, title))
+  for title in titles {
+    for other in titles.filter(other => count_alike(world, order, title, other)) {
+      if title.name == other.name and title.name != "youngest" {
+        facts.push(:same(title.holder, other.holder))
+      } else if number(title.name) is some(low)
+          and number(other.name) is some(high)
+          and low < high {
+        facts.push(:earlier(title.holder, other.holder))
+      }
+    }
+
     for id in world.everyone().filter(id => is_eligible(world, title, id)) {
       facts.append(at_the_ends(world, order, title, id))
     }
@@ -96,6 +108,7 @@ pub fn next_fact(world: World) -> Fact? {
   facts.first_where(fact => match fact {
     :same(a, b) => a != b
     :no_later(a, b) => not order.no_later.has((a, b))
+    :earlier(a, b) => not order.earlier.has((a, b))
   })
 }
 
@@ -127,4 +140,62 @@ fn at_the_ends(world: World, order: Order, title: Title, id: Int) -> List<Fact> 
   }
 
   facts
+}
+
+table number(name: Str) -> Int? {
+  "eldest" or "only" => 1
+  "second"           => 2
+  "third"            => 3
+  "youngest"         => none
+  else               => panic("the model doesn't know {name}")
+}
+
+// Returns true if a number means the same in both titles.
+fn count_alike(world: World, order: Order, a: Title, b: Title) -> Bool {
+  if model.is_male(a.word) != model.is_male(b.word) { return false }
+  if (a.of, a.side, a.is_of_child()) == (b.of, b.side, b.is_of_child()) { return true }
+  a.name != "only"
+    and parents_counted(world, order, a) is some(parents)
+    and parents_counted(world, order, b) == parents
+}
+
+// Returns the parents, or the one remarried parent, if the number counts from their first child.
+fn parents_counted(world: World, order: Order, title: Title) -> List<Int>? {
+  parents = ["father", "mother"].map(word => world.kin(title.holder, word)[0])
+  if title.is_of_child() {
+    return if world.marries_once(title.of, title.word.starts_with("his")) {
+      parents
+    } else {
+      [title.of]
+    }
+  }
+
+  is_other_sex = model.is_male(title.word) is some(male) and world.has_sex(title.of, not male)
+  if order.earlier.has((title.holder, title.of)) or (title.side == "" and is_other_sex) {
+    parents
+  } else {
+    none
+  }
+}
+
+fn counted_before(world: World, order: Order, title: Title) -> List<Int> {
+  world.everyone().filter(id => {
+    is_counted(world, order, title, id) and order.earlier.has((id, title.holder))
+  })
+}
+
+// Any elder brother of a second son is the eldest son.
+fn elders_of_second(world: World, order: Order, title: Title) -> List<Title> {
+  if title.name != "second" { return [] }
+  counted_before(world, order, title).map(holder => Title { ..title, holder, name: "eldest" })
+}
+
+// Returns true if someone has more listed people before them than their number allows.
+pub fn is_crowded(world: World) -> Bool {
+  if world.titles.is_empty() { return false }
+  order = order_in(world)
+  labeled_titles(world).any(title => {
+    number(title.name) is some(place)
+      and counted_before(world, order, title).count(id => world.is_listed(id)) >= place
+  })
 }

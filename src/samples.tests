@@ -119,6 +119,41 @@ pub fn with_comparisons(seed: u32) -> Text {
   list_of(seed, pool, max_chain: 1)
 }
 
+const ranks: List<Text> = [
+  "", "", "", "eldest ", "first ", "second ", "second ", "third ", "youngest ", "only ",
+]
+
+const sibling_words: List<Text> = [
+  "brother", "brother", "sister", "sibling", "elder brother", "elder brother", "younger brother",
+  "elder sibling",
+]
+
+// Two parents, either of whom may have remarried, and people who crowd around their children.
+pub fn with_ranks(seed: u32) -> Text {
+  var rng = random.new(seed), children = List<Text>()
+  var text = "P0 {marks(true, is_remarried: rng.below(5) == 0)}:\n"
+  text.add("P1 {marks(false, is_remarried: rng.below(8) == 0)}: P0's wife\n")
+  for subject in 2..4 + rng.below(3) {
+    tail = if children.is_empty() { "" } else { ["", "", "", "'s wife", "'s son"][rng.below(5)] }
+    text.add("P{subject}:")
+    for _ in 0..1 + rng.below(2) {
+      rank = ranks[rng.below(ranks.size)]
+      if children.is_empty() or rng.below(2) == 0 {
+        word = ["son", "son", "son", "child", "daughter"][rng.below(5)]
+        text.add(" P{rng.below(2)}'s {rank}{word}{tail};")
+      } else {
+        word = sibling_words[rng.below(sibling_words.size)]
+        text.add(" {children[rng.below(children.size)]}'s {rank}{word}{tail};")
+      }
+    }
+
+    if tail == "" { children.push("P{subject}") }
+    text.add("\n")
+  }
+
+  text
+}
+
 // Some of these lines have a tag or no name, and some descriptions start from their own person.
 pub fn varied(seed: u32) -> Text {
   var rng = random.new(seed), text = ""

@@ -17,7 +17,7 @@ fn surroundings(world: World, id: Int) -> List<List<Int>> {
 }
 
 // For each two paths from listed people, says whether they meet. That shows who has been joined.
-fn meetings(world: World, listed_count: Int) -> List<Bool> {
+pub fn meetings(world: World, listed_count: Int) -> List<Bool> {
   ends = List.filled_by(listed_count, id => surroundings(world, id)).flat_map(paths => paths)
   ends.flat_map(a => ends.map(b => a.any(label => b.has(label))))
 }
