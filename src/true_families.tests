@@ -1,0 +1,172 @@
+// Makes up a family with a known order of births, and describes some of it truthfully, with ranks.
+// That order is one that the list allows, so no rank may join or rule out anything against it.
+import random
+import system
+import ./model { World }
+import ./trial { Trial }
+
+// People are numbered in the order they were born.
+data Real {
+  is_male: List<Bool> = [],
+  parents: List<(Int, Int)?> = [],
+  marriages: List<(Int, Int)> = [],
+}
+
+fn Real.add(edit self, is_male: Bool, parents: (Int, Int)? = none) -> Int {
+  @is_male.push(is_male)
+  @parents.push(parents)
+  @is_male.size - 1
+}
+
+fn Real.marry(edit self, person: Int) {
+  spouse = @add(not @is_male[person])
+  @marriages.push(if @is_male[person] { (person, spouse) } else { (spouse, person) })
+}
+
+// Either grandparent may have remarried, and the cousins are born in any order.
+fn Real.new(edit rng: random.Rng) -> Real {
+  var real = Real {}
+  real.marry(real.add(true))
+  for grandparent in 0..2 {
+    if rng.below(5) == 0 { real.marry(grandparent) }
+  }
+
+  first = real.marriages.size
+  children = List.filled_by(2 + rng.below(6), _ => {
+    real.add(rng.below(3) > 0, real.marriages[if rng.below(2) == 0 { 0 } else { rng.below(first) }])
+  })
+
+  for child in children { real.marry(child) }
+  for _ in 0..rng.below(7) {
+    _ = real.add(rng.below(2) == 0, real.marriages[first + rng.below(children.size)])
+  }
+
+  real
+}
+
+fn Real.ids(self) -> List<Int> { List.filled_by(@is_male.size, id => id) }
+
+fn Real.spouses(self, of: Int) -> List<Int> {
+  @ids().filter(id => @marriages.has((id, of)) or @marriages.has((of, id)))
+}
+
+// Returns the relatives, eldest first.
+fn Real.relatives(self, of: Int, word: Str) -> List<Int> {
+  noun = word.cut(' ').1 else word
+  @ids().filter(id => {
+    is_kin = match noun {
+      "father" | "mother" => @parents[of] is some(pair) and (pair.0 == id or pair.1 == id)
+      "husband" | "wife" => @spouses(of).has(id)
+      "son" | "daughter" | "child" => @parents[id] is some(pair) and (pair.0 == of or pair.1 == of)
+      "cousin" => @relatives(of, "father").any(father => {
+        @relatives(father, "brother").any(uncle => @relatives(uncle, "child").has(id))
+      })
+      else => id != of and @parents[of] is not none and @parents[id] == @parents[of]
+    }
+
+    is_kin
+      and not word.starts_with(if id < of { "younger" } else { "elder" })
+      and (noun is "child" | "sibling" | "cousin"
+        or @is_male[id] == (noun is "father" | "husband" | "son" | "brother"))
+  })
+}
+
+const plain_words: List<Text> = [
+  "father", "mother", "husband", "wife", "wife", "elder cousin", "younger cousin",
+]
+
+const rankable_words: List<Text> = [
+  "son", "son", "son", "daughter", "child", "brother", "brother", "sister", "sibling",
+  "elder brother", "younger brother", "elder sister", "younger sibling",
+]
+
+const ordinals: List<Text> = ["eldest", "second", "third", "fourth", "fifth", "sixth", "seventh"]
+
+// Returns a relative and true words for them, if the word that's drawn fits anyone.
+fn Real.step(self, edit rng: random.Rng, from: Int) -> (Int, Text)? {
+  words = plain_words + rankable_words
+  word = words[rng.below(words.size)]
+  found = @relatives(from, word)
+  if found.is_empty() { return none }
+  at = rng.below(found.size)
+  if plain_words.has(word) or rng.below(3) == 0 { return (found[at], word) }
+
+  var ranks: List<Text> = [ordinals[at]]
+  if at == found.size - 1 { ranks.push("youngest") }
+  if found.size == 1 { ranks.push("only") }
+  (found[at], "{ranks[rng.below(ranks.size)]} {word}")
+}
+
+fn Real.list(self, edit rng: random.Rng, listed: [Int]) -> Text {
+  var lines = listed.map(id => {
+    sex = if @is_male[id] { "m" } else { "f" }
+    mark = if @spouses(id).size > 1 { "{sex}, remarried" } else { ["", sex][rng.below(2)] }
+    "P{id} ({mark}):"
+  })
+
+  for _ in 0..20 + rng.below(80) {
+    var at = listed[rng.below(listed.size)]
+    var text = "P{at}"
+    for _ in 0..3 {
+      (next, words) = @step(edit rng, at) else break
+      at = next
+      text.add("'s {words}")
+      subject = listed.find(at) else continue
+      if rng.below(4) == 0 { continue }
+      lines[subject].add(" {text};")
+      break
+    }
+  }
+
+  lines.join("\n")
+}
+
+// Returns true if the tree's other people can be matched with real ones, so that each link is true.
+fn Real.matches(self, tree: World, edit matched: Map<Int, Int>) -> Bool {
+  for (child, father, mother) in tree.births {
+    if matched.get(child) is some(real) {
+      parents = @parents[real] else return false
+      if (matched.get(father) else parents.0, matched.get(mother) else parents.1) != parents {
+        return false
+      }
+    }
+  }
+
+  for (husband, wife) in tree.marriages {
+    if matched.get(husband) is some(one) and matched.get(wife) is some(other) {
+      if not @marriages.has((one, other)) { return false }
+    }
+  }
+
+  if tree.sexes.any(sex => matched.get(sex.0) is some(real) and @is_male[real] != sex.1) {
+    return false
+  }
+
+  // Going up and across before going down leaves few choices.
+  unmatched = tree.labels.filter(id => not matched.has(id))
+  next = ["child", "spouse", "father", "mother"]
+      .flat_map(word => unmatched.filter(id => tree.kin(id, word).any(kin => matched.has(kin))))
+      .first()
+    else return true
+  for real in @ids() {
+    matched[next] = real
+    if @matches(tree, edit matched) { return true }
+  }
+
+  _ = matched.swap_remove(next)
+  false
+}
+
+test "a true list has no contradiction, and its tree is true of the family" (seed: u32) {
+  var rng = random.new(seed)
+  real = Real(edit rng)
+  var listed = real.ids().filter(id => id == 0 or real.spouses(id).size > 1 or rng.below(3) > 0)
+  rng.shuffle(edit listed)
+  text = real.list(edit rng, listed)
+  for line in text.lines() { Log.line("{system.unquoted_line(line)}") }  // A failure shows this.
+
+  tried = Trial(text)
+  expect not tried.fates.has(:contradicted)
+  var matched = Map.of(tried.made.ids(), line => (line, listed[line]))
+  expect real.matches(tried.written, edit matched)
+}
