@@ -123,6 +123,14 @@ test "two unnamed men who may be one aren't taken for each other's brothers" {
   expect tried.fates[2] is :linked(_)
 }
 
+test "a reason cites a rank as it was given, and not as its own join would leave it" {
+  _ = compare("""
+    P0: P1's father's youngest brother; P2's elder sibling
+    P1: P2's eldest son's thatha
+    P2: P1's thatha
+    """)
+}
+
 test "the report gives a real reason against anyone's child" (seed: u32) {
   _ = compare(samples.with_children(seed))
 }

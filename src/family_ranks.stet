@@ -23,7 +23,7 @@ fn Family.follow_ranks(edit self, start: Checkpoint) {
   claim @can_return_to(old self)
 
   if not @has_ranks { return }
-  var seen = start.log_size, joined_by = List<KnownRank>()
+  var seen = start.log_size, joined_by = Set<Text>()
 
   // Each round joins two people, puts two in order, or finds that two who are in order differ.
   for _ in 0..=3 * @nodes.size * @nodes.size {
@@ -46,10 +46,7 @@ fn Family.follow_ranks(edit self, start: Checkpoint) {
       @nodes[root].elders.extend(elders)
     }
 
-    for join in news.joins {
-      @join_by_rank(join)
-      joined_by.extend(join.ranks)
-    }
+    for join in news.joins { joined_by.add_all(@join_by_rank(join)) }
   }
 
   panic("each round finds something new about two people")
@@ -106,13 +103,16 @@ fn Family.heads_around(self, root: Int) -> List<Int> {
   })
 }
 
-fn Family.join_by_rank(edit self, ranked: RankedJoin) {
+// Returns the ranks that it went by, in words that name people as they were before the join.
+fn Family.join_by_rank(edit self, ranked: RankedJoin) -> Set<Text> {
   claim @can_return_to(old self)
 
-  if @root(ranked.a) == @root(ranked.b) { return }
+  if @root(ranked.a) == @root(ranked.b) { return Set() }
   join = Join { a: ranked.a, b: ranked.b, of: ranked.a, role: :oneself }
   if @obstacle_to(join) is not none { fail @two_holders(ranked) }
-  @join_all([join]) catch conflict { fail @citing(conflict, ranked.ranks) }
+  sentences = @sentences(ranked.ranks)
+  @join_all([join]) catch conflict { fail conflict.since(sentences) }
+  sentences
 }
 
 fn Family.loop_among(self, people: [Int], ties: Ties) -> BirthLoop? {
@@ -121,7 +121,7 @@ fn Family.loop_among(self, people: [Int], ties: Ties) -> BirthLoop? {
 }
 
 // If each person in a loop may be the next, they're all one. Any other loop is a conflict.
-fn Family.close_loop(self, found: BirthLoop, joined_by: [KnownRank]) -> RankedJoin {
+fn Family.close_loop(self, found: BirthLoop, joined_by: Set<Text>) -> RankedJoin {
   var ranks = List<KnownRank>(), is_strict = false, ranked_pair: (Int, Int)? = none
   for at, younger in found.people {
     elder = found.people[(at + 1) % found.people.size]
@@ -136,18 +136,19 @@ fn Family.close_loop(self, found: BirthLoop, joined_by: [KnownRank]) -> RankedJo
     }
   }
 
-  (elder, younger) = ranked_pair else fail @citing(@explain_loop(found), joined_by)
+  (elder, younger) = ranked_pair else fail @explain_loop(found).since(joined_by)
   if not is_strict { return RankedJoin { a: elder, b: younger, ranks } }
-  if elder == younger { fail @citing(@explain_loop(found), ranks) }
+  if elder == younger { fail @explain_loop(found).since(@sentences(ranks)) }
+  against = @sentences(ranks).keys().join(" and ")
   fail Conflict {
-    reason: "{@label(younger)} would be older than {@label(elder)}, though {@sentences(ranks)}",
+    reason: "{@label(younger)} would be older than {@label(elder)}, though {against}",
   }
 }
 
 // A rank's joins may break any of the other rules, and its order may clash with a line of descent.
-fn Family.check_ranked(self, changed: [Int], joined_by: [KnownRank]) {
+fn Family.check_ranked(self, changed: [Int], joined_by: Set<Text>) {
   if not joined_by.is_empty() and @impossibility(changed) is some(conflict) {
-    fail @citing(conflict, joined_by)
+    fail conflict.since(joined_by)
   }
 
   if @loop_among(changed, :all) is some(found) {
@@ -164,23 +165,23 @@ fn Family.two_holders(self, join: RankedJoin) -> Conflict {
 
   both = "both {@label(pair[0])} and {@label(pair[1])}"
   held = join.ranks.first_where(rank => pair.has(@root(rank.holder)))
-    else return @citing(Conflict { reason: "one person would be {both}" }, join.ranks)
+    else return Conflict { reason: "one person would be {both}" }.since(@sentences(join.ranks))
   others = join.ranks.filter(rank => rank != held)
-  @citing(Conflict { reason: "{@rank_label(held)} would be {both}" }, others)
+  Conflict { reason: "{@rank_label(held)} would be {both}" }.since(@sentences(others))
 }
 
 fn Family.crowded(self, grounds: Grounds) -> Conflict {
   rank = grounds.rank
   reason = "{@label(rank.holder)} would have too many elders to be {@rank_label(rank)}"
-  @citing(Conflict { reason }, grounds.ranks()[1..])
+  Conflict { reason }.since(@sentences(grounds.ranks()[1..]))
 }
 
-// Adds the ranks that led to a conflict to its reason.
-fn Family.citing(self, conflict: Conflict, ranks: [KnownRank]) -> Conflict {
-  if ranks.is_empty() { return conflict }
-  Conflict { ..conflict, reason: "{conflict.reason}, since {@sentences(ranks)}" }
+// Adds the ranks that led to the conflict to its reason.
+fn Conflict.since(self, sentences: Set<Text>) -> Conflict {
+  if sentences.is_empty() { return self }
+  Conflict { ..self, reason: "{@reason}, since {sentences.keys().join(" and ")}" }
 }
 
-fn Family.sentences(self, ranks: [KnownRank]) -> Text {
-  Set.of(ranks.map(rank => @rank_sentence(rank))).keys().join(" and ")
+fn Family.sentences(self, ranks: [KnownRank]) -> Set<Text> {
+  Set.of(ranks.map(rank => @rank_sentence(rank)))
 }
