@@ -223,6 +223,12 @@ fn Household.order_by(self, tally: Tally) -> List<Finding> {
       fail Crowded { grounds: grounds_of(high, Limit { people: listed_before }) }
     }
 
+    if high.people == 0 {
+      for fact in @uncounted_by(Title { holder: elder, place: :eldest, count: tally.count }) {
+        found.push(Finding { fact, grounds: grounds_of(high, Limit { people: 0 }) })
+      }
+    }
+
     for younger, member in @members {
       if younger == elder or has_news[younger] or not member.is_child() { continue }
       low = tally.before[younger].low

@@ -278,3 +278,8 @@ test "the listed children fit their ranks, even if there's no room for all the u
     """
   expect marriages_of(list).has("Rao+>?,?,?,Third,A,B,C")
 }
+
+test "a son who's older than the elder of a man's two brothers is that man" {
+  list = "Ravi (m)\nGopal: Ravi's second brother\nAnil: Gopal's elder brother"
+  expect marriages_of("{list}\nSita: Anil's elder brother's wife").has("Ravi+Sita>")
+}
