@@ -131,6 +131,15 @@ test "a reason cites a rank as it was given, and not as its own join would leave
     """)
 }
 
+test "the order that's chosen for ranked children keeps a father before his son's younger uncle" {
+  _ = compare("""
+    P0:
+    P1: P0's youngest anna
+    P2: P0's older sibling
+    P3 (m): P2's elder cousin; P2's bidda
+    """)
+}
+
 test "the report gives a real reason against anyone's child" (seed: u32) {
   _ = compare(samples.with_children(seed))
 }

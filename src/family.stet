@@ -19,10 +19,10 @@ pub data Couple { husband: Int, wife: Int }
 
 type Origin = listed | relative(of: Int, step: Step, line: Int)
 
-// Someone who was born earlier, as a line says or as ranks show. Ranks may leave open that it's the
-// same person, since "Rao's son" may be Rao's eldest son.
+// Someone who was born earlier, as a line says, as ranks show, or as was chosen to fit them. Ranks
+// may leave open that it's the same person, since "Rao's son" may be Rao's eldest son.
 data Elder { id: Int, source: Source }
-type Source = line(Int) | ranks(Grounds, is_strict: Bool)
+type Source = line(Int) | ranks(Grounds, is_strict: Bool) | choice
 
 fn Elder.is_strict(self) -> Bool { @source is not :ranks(_, false) }
 

@@ -20,29 +20,31 @@ fn Family.children_of(self, parent: Int) -> List<Int> {
 // Returns none if the parent has no child with a rank.
 fn Family.ranked_children(self, parent: Int) -> Ranked? {
   if @node(parent).children.all(child => @node(child).ranks.is_empty()) { return none }
-  @household_of(@children_of(parent))
+  @household_of(@children_of(parent), :ages)
 }
 
 // The children stay in this order, as far as their ages allow.
-fn Family.household_of(self, children: [Int]) -> Ranked {
+fn Family.household_of(self, children: [Int], ties: Ties) -> Ranked {
   is_child = Set.of(children)
-  by_age = @birth_order(children, :ages) catch _ { panic("a loop of ages is looked for first") }
+  by_age = @birth_order(children, ties) catch _ { panic("a loop of ages is looked for first") }
 
   // A cousin matters only if they were born after one of the children, and before another.
   var members = List<household.Member>(), links = List<Link>(), positions = Map<Int, Int>()
   for root in by_age {
-    elders = @nodes[root].elders
-    if not is_child.has(root) and not elders.any(elder => positions.has(@root(elder.id))) {
-      continue
-    }
-
-    member = @member(root, is_child.has(root))
-    for elder in elders {
+    (member, earlier_links) = (@member(root, is_child.has(root)), links.size)
+    for elder in @nodes[root].elders {
       at = positions.get(@root(elder.id)) else continue
       is_strict = elder.is_strict() or member.differs_from(members[at])
       links.push(Link { elder: at, younger: members.size, is_strict })
     }
 
+    if ties.has_parents and @parents(root) is some(parents) {
+      for at in [parents.husband, parents.wife].filter_map(parent => positions.get(parent)) {
+        links.push(Link { elder: at, younger: members.size, is_strict: true })
+      }
+    }
+
+    if links.size == earlier_links and not is_child.has(root) { continue }
     positions[root] = members.size
     members.push(member)
   }
@@ -125,4 +127,30 @@ fn Family.ranked_apart_from(self, child: Int) -> List<Int> {
     at = ranked.positions.get(@root(child)) else panic("a child is in their parent's household")
     ranked.household.of_other_ages(at)
   })
+}
+
+// Puts ranked children in an order that fits their ranks. That's only a choice, so nothing more can
+// be linked or tried afterward.
+pub fn Family.choose_orders(edit self) {
+  if not @has_ranks { return }
+  var children_by_head = Map<Int, List<Int>>()
+  for child in @eldest_first(@everyone()) {
+    for head in @heads_over(child) { children_by_head.get_or_insert(head, []).push(child) }
+  }
+
+  for _, children in children_by_head {
+    if children.all(child => @nodes[child].ranks.is_empty()) { continue }
+
+    // A child who's younger than a nephew has to come after that nephew's parent.
+    ties: Ties = if children.any(child => @has_other_elder(child)) { :all } else { :ages }
+    order = @household_of(children, ties).household.fitting_order()
+    for at in 1..order.size {
+      @nodes[order[at]].elders.push(Elder { id: order[at - 1], source: :choice })
+    }
+  }
+}
+
+// Returns true if the person has an elder who isn't known to be a full brother or sister.
+fn Family.has_other_elder(self, id: Int) -> Bool {
+  @node(id).elders.any(elder => @parents(elder.id) != @parents(id))
 }

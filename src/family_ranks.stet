@@ -96,10 +96,7 @@ fn Family.heads_around(self, root: Int) -> List<Int> {
 
   earlier = Set.of(by_age)
   Set.of(outsiders.flat_map(elder => @heads_over(elder))).keys().filter(head => {
-    @nodes[head].children.any(child => {
-      not earlier.has(@root(child))
-        and @node(child).elders.any(elder => @parents(elder.id) != @parents(child))
-    })
+    @nodes[head].children.any(child => not earlier.has(@root(child)) and @has_other_elder(child))
   })
 }
 

@@ -18,28 +18,9 @@ pub fn Family.tree(self) -> Tree {
     if positions.get(root) is some(position) { birth_ranks[position] = rank }
   }
 
-  marriages = marriages_of(@children_by_couple(everyone, @fitted_to_ranks(born)), positions)
+  marriages = marriages_of(@children_by_couple(everyone, born), positions)
   members = shown.map(root => Member { sex: @sex(root), label: @label(root) })
   Tree.new(@entries, members, marriages, birth_ranks)
-}
-
-// Returns the same people, in an order in which each marriage's children fit their ranks.
-fn Family.fitted_to_ranks(self, born: [Int]) -> List<Int> {
-  proved require born.all_distinct(root => root)
-  claim result.all_distinct(root => root)
-
-  if not @has_ranks { return born }
-  var children_by_head = Map<Int, List<Int>>(), places = Map<Int, Int>()
-  for child in born {
-    for head in @heads_over(child) { children_by_head.get_or_insert(head, []).push(child) }
-  }
-
-  for _, children in children_by_head {
-    if children.all(child => @nodes[child].ranks.is_empty()) { continue }
-    for place, child in @household_of(children).household.fitting_order() { places[child] = place }
-  }
-
-  born.sorted_by(root => places.get(root) else 0)
 }
 
 fn positions_in(people: [Int]) -> Map<Int, Int> {

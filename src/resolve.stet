@@ -66,6 +66,7 @@ pub fn resolve(listing: Listing) -> Resolution {
 
     outcomes = resolver.outcomes.map(outcome => outcome else panic("a sweep looked at each one"))
     doubles = resolver.family.possible_doubles()
+    resolver.family.choose_orders()
     return Resolution { family: take resolver.family, outcomes, is_doubted, doubles }
   }
 }
