@@ -140,6 +140,15 @@ test "the order that's chosen for ranked children keeps a father before his son'
     """)
 }
 
+test "the model finds an obstacle that rests on an earlier rank's join" {
+  _ = compare("""
+    P0 (f): P2's wife
+    P1 (m): P0's youngest brother's child
+    P2: P1's parent
+    P3: P0's youngest brother
+    """)
+}
+
 test "the report gives a real reason against anyone's child" (seed: u32) {
   _ = compare(samples.with_children(seed))
 }

@@ -84,7 +84,11 @@ pub fn next_fact(world: World) -> Fact? {
   order = order_in(world)
   var facts = List<Fact>()
   for (a, b) in order.no_later {
-    if order.no_later.has((b, a)) and not order.earlier.has((a, b)) { facts.push(:same(a, b)) }
+    if a == b or not order.no_later.has((b, a)) { continue }
+
+    // Two eldests who count each other are one, even where that makes the world impossible.
+    by_ranks = order_in(World { ..world, ages: [] }).no_later
+    if by_ranks.has((a, b)) and by_ranks.has((b, a)) { return :same(a, b) }
   }
 
   given = labeled_titles(world)
