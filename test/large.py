@@ -1,6 +1,7 @@
 #!/usr/bin/env python3
 """Makes up a large family, describes it truthfully, and checks the built program's tree against it.
 
+It does so twice, the second time with ranks in most descriptions that can take one.
 A true list must give no contradiction, and every link in the tree must be true of the family.
 """
 import os
@@ -21,6 +22,7 @@ TERMS = {
 }
 PLAIN = ["father", "mother", "spouse", "son", "daughter", "brother", "elder sister",
          "father's elder brother", "brother's wife", "sister's son", "father's wife"]
+NUMBERS = "eldest second third fourth fifth sixth seventh eighth ninth tenth eleventh twelfth".split()
 rng = random.Random(1)
 
 # People are numbered so that elder children come first.
@@ -71,13 +73,31 @@ def relatives(person, word):
     return [other for other in found if noun == "spouse" or is_male[other] == male]
 
 
-def describe(listed):
+def follow_with_ranks(person, phrase):
+    """Returns one relative whom the words lead to, if there is one, and the words with true ranks."""
+    words = []
+    for word in phrase.split("'s "):
+        found = sorted(relatives(person, word))
+        if not found:
+            return [], phrase
+        at = rng.randrange(len(found))
+        person = found[at]
+        if word.split()[-1] in ("son", "daughter", "brother", "sister") and rng.random() < 0.8:
+            ranks = [NUMBERS[at]] + ["youngest"] * (person == found[-1]) + ["only"] * (len(found) == 1)
+            word = f"{rng.choice(ranks)} {word}"
+        words.append(word)
+    return [person], "'s ".join(words)
+
+
+def describe(listed, with_ranks):
     descriptions = defaultdict(list)
     for anchor in listed:
         for phrase in rng.sample(PLAIN, 4) + rng.sample(sorted(TERMS), 2):
             reached = [anchor]
             for word in rng.choice(TERMS.get(phrase, [phrase])).split("'s "):
                 reached = [other for person in reached for other in relatives(person, word)]
+            if with_ranks and phrase not in TERMS:
+                reached, phrase = follow_with_ranks(anchor, phrase)
             if reached:
                 descriptions[rng.choice(reached)].append(f"Name{anchor % 50} [{anchor}]'s {phrase}")
     return descriptions
@@ -118,24 +138,30 @@ def check_links(listed, people_count, links):
     assert len(could_be) == people_count, "a connecting relative connects nobody"
 
 
+def check_run(listed, with_ranks):
+    descriptions = describe(listed, with_ranks)
+    with open("list", "w") as file:
+        for person in listed:
+            mark = "(remarried)" if len(spouses[person]) > 1 else ""
+            file.write(f"Name{person % 50} [{person}] {mark}: {'; '.join(descriptions[person])}\n")
+
+    run = subprocess.run([os.environ["PROGRAM"], "list", "--terms", "terms"],
+                         capture_output=True, text=True, timeout=300)
+    assert run.returncode == 1 and run.stderr.startswith("Ambiguous"), run.stderr[:2000]
+    assert "\nSettled by the other entries:\n" in run.stderr
+    assert (") is the second son of " in run.stderr) == with_ranks
+    names, links = read_links(run.stdout)
+    assert names[:len(listed)] == [f"Name{person % 50}" for person in listed]
+    assert set(names[len(listed):]) == {"Unknown"}
+    assert len(links) > len(listed)
+    check_links(listed, len(names), links)
+
+
 grow_family()
 listed = [person for person in range(len(is_male))
           if len(spouses[person]) > 1 or rng.random() < 0.8]
 rng.shuffle(listed)
-descriptions = describe(listed)
 with open("terms", "w") as file:
     file.writelines(f"{word} = {' | '.join(meanings)}\n" for word, meanings in TERMS.items())
-with open("list", "w") as file:
-    for person in listed:
-        mark = "(remarried)" if len(spouses[person]) > 1 else ""
-        file.write(f"Name{person % 50} [{person}] {mark}: {'; '.join(descriptions[person])}\n")
-
-run = subprocess.run([os.environ["PROGRAM"], "list", "--terms", "terms"],
-                     capture_output=True, text=True, timeout=300)
-assert run.returncode == 1 and run.stderr.startswith("Ambiguous"), run.stderr[:2000]
-assert "\nSettled by the other entries:\n" in run.stderr
-names, links = read_links(run.stdout)
-assert names[:len(listed)] == [f"Name{person % 50}" for person in listed]
-assert set(names[len(listed):]) == {"Unknown"}
-assert len(links) > len(listed)
-check_links(listed, len(names), links)
+check_run(listed, with_ranks=False)
+check_run(listed, with_ranks=True)
