@@ -28,14 +28,13 @@ fn Family.follow_ranks(edit self, start: Checkpoint) {
   // Each round joins two people, puts two in order, or finds that two who are in order differ.
   for _ in 0..=3 * @nodes.size * @nodes.size {
     changed = @changed_since(seen)
-    var news = News {}
-    if @loop_among(changed, :ages) is some(found) {
-      news.joins.push(@close_loop(found, joined_by))
-    } else {
-      news = @news_near(changed)
-      seen = @undo_log.size
+    by_age = @birth_order(changed, :ages) catch found {
+      joined_by.add_all(@join_by_rank(@close_loop(found, joined_by)))
+      continue
     }
 
+    news = @news_among(@heads_near(changed, by_age))
+    seen = @undo_log.size
     if news.joins.is_empty() and news.elders.is_empty() {
       @check_ranked(@changed_since(start.log_size), joined_by)
       return
@@ -52,9 +51,9 @@ fn Family.follow_ranks(edit self, start: Checkpoint) {
   panic("each round finds something new about two people")
 }
 
-fn Family.news_near(self, changed: [Int]) -> News {
+fn Family.news_among(self, heads: [Int]) -> News {
   var news = News {}
-  for head in @heads_near(changed) {
+  for head in heads {
     ranked = @ranked_children(head) else continue
     members = ranked.household.members
     findings = ranked.household.findings() catch e { fail @crowded(ranked.grounds(e.grounds)) }
@@ -75,13 +74,15 @@ fn Family.news_near(self, changed: [Int]) -> News {
 }
 
 // Returns the parents among whose children these changes may have told us something. A spouse
-// counts, since two men with different wives may be known to differ.
-fn Family.heads_near(self, changed: [Int]) -> List<Int> {
+// counts, since two men with different wives may be known to differ. `by_age` has those who changed
+// and all their elders.
+fn Family.heads_near(self, changed: [Int], by_age: [Int]) -> List<Int> {
+  has_outsiders = by_age.any(root => @has_other_elder(root))
   var heads = Set<Int>()
   for root in changed {
     node = @nodes[root]
     for child in [root] + node.children + node.spouses { heads.extend(@heads_over(child)) }
-    if not node.elders.is_empty() { heads.extend(@heads_around(root)) }
+    if has_outsiders and not node.elders.is_empty() { heads.extend(@heads_around(root)) }
   }
 
   heads.keys()
@@ -92,8 +93,6 @@ fn Family.heads_near(self, changed: [Int]) -> List<Int> {
 fn Family.heads_around(self, root: Int) -> List<Int> {
   by_age = @birth_order([root], :ages) catch _ { panic("a loop of ages is looked for first") }
   outsiders = by_age.filter(elder => @parents(elder) != @parents(root))
-  if outsiders.is_empty() { return [] }
-
   earlier = Set.of(by_age)
   Set.of(outsiders.flat_map(elder => @heads_over(elder))).keys().filter(head => {
     @nodes[head].children.any(child => not earlier.has(@root(child)) and @has_other_elder(child))
@@ -110,11 +109,6 @@ fn Family.join_by_rank(edit self, ranked: RankedJoin) -> Set<Text> {
   sentences = @sentences(ranked.ranks)
   @join_all([join]) catch conflict { fail conflict.since(sentences) }
   sentences
-}
-
-fn Family.loop_among(self, people: [Int], ties: Ties) -> BirthLoop? {
-  _ = @birth_order(people, ties) catch found { return found }
-  none
 }
 
 // If each person in a loop may be the next, they're all one. Any other loop is a conflict.
@@ -148,7 +142,7 @@ fn Family.check_ranked(self, changed: [Int], joined_by: Set<Text>) {
     fail conflict.since(joined_by)
   }
 
-  if @loop_among(changed, :all) is some(found) {
+  _ = @birth_order(changed, :all) catch found {
     _ = @close_loop(found, joined_by)
     panic("a loop through a parent is a conflict, and the other loops have been closed")
   }

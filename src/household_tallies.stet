@@ -206,9 +206,14 @@ fn Household.narrow_by_part(self, edit tallies: [Tally], whole: Int, part: Int) 
 
 // Gives each child the latest new elder that the tally shows. The earlier ones often follow.
 fn Household.order_by(self, tally: Tally) -> List<Finding> {
+  // Past its own numbers, a count of brothers only repeats what the count of sons has told it.
+  highest = tally.numbered.last().map(title => @number(title)) else 0
   var limited = List<(Int, Limit)>()
   for at, bounds in tally.before {
-    if tally.is_counted[at] and bounds.high is some(high) { limited.push((at, high)) }
+    high = bounds.high else continue
+    if tally.is_counted[at] and (tally.count.scope == :all or high.people < highest) {
+      limited.push((at, high))
+    }
   }
 
   var found = List<Finding>(), has_news = List.filled(@members.size, false)
