@@ -414,7 +414,7 @@ fn Family.limit_marriages(edit self, root: Int) -> List<Join> {
 
 // Makes these joins, and all that follow from them.
 fn Family.join_all(edit self, take joins: List<Join>) {
-  claim @can_return_to(old self)
+  claim @can_return_to(old self) and @has_only_narrowed(old self)
 
   var done = 0
   while done < joins.size {
@@ -432,7 +432,7 @@ fn Family.join_one(edit self, join: Join) -> List<Join> {
     @people_count() < (old self).people_count() or (result.is_empty() and @is_same_as(old self))
   }
 
-  claim @can_return_to(old self)
+  claim @can_return_to(old self) and @has_only_narrowed(old self)
 
   if @root(join.a) == @root(join.b) { return [] }
   if @obstacle_to(join) is some(conflict) { fail conflict }

@@ -20,7 +20,8 @@ data News { joins: List<RankedJoin> = [], elders: Map<Int, List<Elder>> = Map() 
 
 // Adds all that the ranks make of the changes since the checkpoint, or fails with a conflict.
 fn Family.follow_ranks(edit self, start: Checkpoint) {
-  claim @can_return_to(old self)
+  claim @can_return_to(old self) and @has_only_narrowed(old self)
+  claim @has_ranks or @is_same_as(old self)
 
   if not @has_ranks { return }
   var seen = start.log_size, joined_by = Set<Text>()
@@ -101,7 +102,7 @@ fn Family.heads_around(self, root: Int) -> List<Int> {
 
 // Returns the ranks that it went by, in words that name people as they were before the join.
 fn Family.join_by_rank(edit self, ranked: RankedJoin) -> Set<Text> {
-  claim @can_return_to(old self)
+  claim @can_return_to(old self) and @has_only_narrowed(old self)
 
   if @root(ranked.a) == @root(ranked.b) { return Set() }
   join = Join { a: ranked.a, b: ranked.b, of: ranked.a, role: :oneself }

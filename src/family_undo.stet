@@ -9,6 +9,11 @@ pub spec fn Family.is_same_as(self, other: Family) -> Bool {
 // Returns true if this family has no placeholder that the other lacks.
 pub spec fn Family.has_people_of(self, other: Family) -> Bool { @nodes.size == other.nodes.size }
 
+// Returns true if no placeholder has been added since the earlier family, and no sex forgotten.
+spec fn Family.has_only_narrowed(self, earlier: Family) -> Bool {
+  @has_people_of(earlier) and @unknown_sexes() <= earlier.unknown_sexes()
+}
+
 // Returns true if the two have the same people, joins and links, and differ at most in sexes.
 pub spec fn Family.has_links_of(self, other: Family) -> Bool {
   @nodes.size == other.nodes.size
