@@ -8,9 +8,20 @@ pub data Grounds { title: Int, other: Int? = none }
 
 pub data Finding { fact: Fact, grounds: Grounds }
 
+// Returns true if no two members have been given the same place in the same count.
+spec fn has_no_shared_title(titles: [Title]) -> Bool {
+  every a in titles {
+    every b in titles {
+      a.place != b.place or a.count != b.count or a.holder == b.holder
+    }
+  }
+}
+
 // Returns some of what the ranks show that isn't known yet, and nothing only if it can find no
 // more. Fails if the numbers don't add up.
 pub fn Household.findings(self) -> List<Finding> {
+  claim if succeeds { not result.is_empty() or has_no_shared_title(@titles) }
+
   // Joins come first, since they leave fewer people to put in order.
   joins = @shared_titles()
   if not joins.is_empty() { return joins }
@@ -32,24 +43,37 @@ pub fn Household.findings(self) -> List<Finding> {
 
 // One rank among the same people is one person, and so is everyone who's counted with an "only".
 fn Household.shared_titles(self) -> List<Finding> {
+  claim not result.is_empty() or has_no_shared_title(@titles)
+
   var found = List<Finding>(), first_with = Map<(Place, Count), Int>()
   for at, title in @titles {
-    if title.place == :only {
-      for other, is_counted in @counted(title.count) {
-        if not is_counted or other == title.holder { continue }
-        found.push(Finding { fact: :same(title.holder, other), grounds: Grounds { title: at } })
-      }
-
-      continue
+    invariant not found.is_empty() or every earlier in @titles[..at] {
+      first_with.get((earlier.place, earlier.count)) is some(first)
+        and @titles.get(first)?.holder == earlier.holder
     }
 
-    for count in [title.count, @widest(title, title.place.is_last)] {
-      first = first_with.get_or_insert((title.place, count), at)
-      holder = @titles[first].holder
-      if holder == title.holder { continue }
+    var first = copy first_with.get_or_insert((title.place, title.count), at)
+    if @titles[first].holder == title.holder and title.place != :only {
+      first = first_with.get_or_insert((title.place, @widest(title, title.place.is_last)), at)
+    }
+
+    holder = @titles[first].holder
+    if holder != title.holder {
       found.push(Finding { fact: :same(holder, title.holder), grounds: Grounds { title: first } })
-      break
+    } else if title.place == :only {
+      found.append(@counted_with(at))
     }
+  }
+
+  found
+}
+
+fn Household.counted_with(self, only: Int) -> List<Finding> {
+  var found = List<Finding>()
+  title = @titles[only]
+  for other, is_counted in @counted(title.count) {
+    if not is_counted or other == title.holder { continue }
+    found.push(Finding { fact: :same(title.holder, other), grounds: Grounds { title: only } })
   }
 
   found
