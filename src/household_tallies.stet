@@ -108,13 +108,17 @@ fn Household.number(self, title: Int) -> Int {
   @titles[title].place.number else panic("only a title with a number is tallied")
 }
 
-// Adds the counts that tie these together: all the sons for a count of brothers, and both sexes if
-// there's a count of one sex and a count of children.
+// Adds the counts that tie these together: brothers and sisters for a count of siblings, all the
+// sons for a count of brothers, and both sexes if there's a count of one sex and one of children.
 fn with_related(counts: [Count]) -> List<Count> {
   var related = List<Count>()
   for count in counts {
-    related.push_unique(count)
-    related.push_unique(count.whole())
+    is_of_siblings = count.sex is none and count.scope != :all
+    sexes: List<Sex?> = if is_of_siblings { [none, :male, :female] } else { [count.sex] }
+    for sex in sexes {
+      related.push_unique(Count { ..count, sex })
+      related.push_unique(Count { ..count.whole(), sex })
+    }
   }
 
   for count in copy related {

@@ -283,3 +283,8 @@ test "a son who's older than the elder of a man's two brothers is that man" {
   list = "Ravi (m)\nGopal: Ravi's second brother\nAnil: Gopal's elder brother"
   expect marriages_of("{list}\nSita: Anil's elder brother's wife").has("Ravi+Sita>")
 }
+
+test "a woman's eldest sibling isn't her parents' second son" {
+  list = "Rao (m)\nSita: Rao's daughter\nAnil: Sita's eldest sibling; Rao's second son"
+  expect reasons(list).size == 1
+}
