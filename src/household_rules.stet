@@ -33,7 +33,13 @@ pub fn Household.findings(self) -> List<Finding> {
   }
 
   if @titles.any(title => title.place.number is some(number) and number > 1) {
-    for tally in @tallies() { found.append(@order_by(tally)) }
+    numbered = @tallies().flat_map(tally => @order_by(tally)) catch crowded {
+      // It'll be found again, unless the eldest or the youngest gives a plainer reason first.
+      if found.is_empty() { fail crowded }
+      List<Finding>()
+    }
+
+    found.append(numbered)
   }
 
   var seen = Set<Fact>()

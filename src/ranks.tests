@@ -288,3 +288,10 @@ test "a woman's eldest sibling isn't her parents' second son" {
   list = "Rao (m)\nSita: Rao's daughter\nAnil: Sita's eldest sibling; Rao's second son"
   expect reasons(list).size == 1
 }
+
+test "two eldests who count each other would be one, whatever other numbers there are" {
+  list = "Rao (m)\nA: Rao's second son\nB: Rao's eldest son\nC (m): Rao's eldest child"
+  expect reasons(list) == [
+    "but the eldest son of Rao (line 1) would be both B (line 3) and C (line 4), since C (line 4) is the eldest child of Rao (line 1)",
+  ]
+}
