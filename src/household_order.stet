@@ -7,13 +7,7 @@ const max_dead_ends = 200
 // Returns the children's ids, eldest first. They keep the members' order if that fits.
 pub fn Household.fitting_order(self) -> List<Int> {
   children = List.filled_by(@members.size, at => at).filter(at => @members[at].is_child())
-  order = if @fits(children) {
-    children
-  } else {
-    // No order fits if some unnamed children have to be the same, and it isn't known which.
-    @search(children) else @with_unnamed_uncounted().search(children) else children
-  }
-
+  order = if @fits(children) { children } else { @best_order(children) }
   order.map(at => @members[at].id)
 }
 
@@ -52,12 +46,21 @@ fn Household.is_in_a_title(self, at: Int) -> Bool {
   @titles.any(title => title.holder == at or title.count.pivot() == at)
 }
 
-fn Household.with_unnamed_uncounted(self) -> Household {
-  var changed = copy self
-  for at, edit member in changed.members {
-    if not member.is_listed and not @is_in_a_title(at) { member.parents = Parents {} }
-  }
+// No order fits if some unnamed children have to be others, and it isn't known which. Then fewer of
+// them are counted, until the rest fit.
+fn Household.best_order(self, children: [Int]) -> List<Int> {
+  if @search(children) is some(order) { return order }
+  unnamed = children.filter(at => not @members[at].is_listed)
+  untitled = unnamed.filter(at => not @is_in_a_title(at))
+  @not_counting(untitled).search(children)
+    else @not_counting(unnamed).search(children)
+    else children
+}
 
+fn Household.not_counting(self, people: [Int]) -> Household {
+  var changed = copy self
+  for at in people { changed.members[at].parents = Parents {} }
+  changed.titles.retain(title => not people.has(title.holder))
   changed
 }
 

@@ -295,3 +295,15 @@ test "two eldests who count each other would be one, whatever other numbers ther
     "but the eldest son of Rao (line 1) would be both B (line 3) and C (line 4), since C (line 4) is the eldest child of Rao (line 1)",
   ]
 }
+
+test "the listed children fit their ranks, even if two unnamed ones with ranks can't both" {
+  list = """
+    Rao (m)
+    A: Rao's daughter
+    B: Rao's son
+    C: Rao's second child
+    Anil: Rao's eldest daughter's son
+    Teja: A's eldest sister's son
+    """
+  expect marriages_of(list).has("Rao+>C,?,A,B,?")
+}

@@ -2,7 +2,7 @@
 // That order is one that the list allows, so no rank may join or rule out anything against it.
 import random
 import system
-import ./model { World }
+import ./model { Title, World }
 import ./trial { Trial }
 
 // People are numbered in the order they were born.
@@ -157,6 +157,28 @@ fn Real.matches(self, tree: World, edit matched: Map<Int, Int>) -> Bool {
   false
 }
 
+// Of the listed children of their own parents, the holder of a rank isn't written after more than a
+// number allows, or before any if they're the youngest.
+fn check_written_order(tried: Trial, title: Title) {
+  written = tried.written
+  counted = tried.made.ids().filter(id => {
+    id != title.of
+      and written.have_same_parents(id, title.holder)
+      and (model.is_male(title.word) is not some(male) or written.has_sex(id, male))
+      and (title.side != "elder" or written.is_older(id, title.of))
+      and (title.side != "younger" or written.is_older(title.of, id))
+  })
+
+  if title.name is "youngest" | "only" {
+    expect not counted.any(id => written.is_older(title.holder, id))
+  }
+
+  if title.name != "youngest" {
+    expect counted.count(id => written.is_older(id, title.holder))
+      <= (ordinals.find(title.name) else 0)
+  }
+}
+
 test "a true list has no contradiction, and its tree is true of the family" (seed: u32) {
   var rng = random.new(seed)
   real = Real(edit rng)
@@ -169,4 +191,9 @@ test "a true list has no contradiction, and its tree is true of the family" (see
   expect not tried.fates.has(:contradicted)
   var matched = Map.of(tried.made.ids(), line => (line, listed[line]))
   expect real.matches(tried.written, edit matched)
+  for statement in tried.kept().filter(statement => statement.words.size == 1) {
+    for title in statement.titles([statement.anchor, statement.subject]) {
+      check_written_order(tried, title)
+    }
+  }
 }
