@@ -149,6 +149,15 @@ test "the model finds an obstacle that rests on an earlier rank's join" {
     """)
 }
 
+test "a reason may name an unnamed relative as the person whom the reading would make them" {
+  _ = compare("""
+    P0 (m): P2's elder sibling's youngest brother
+    P1: P2's thatha's eldest son
+    P2 (m): P1's younger cousin
+    P3: P0's younger brother
+    """)
+}
+
 test "the report gives a real reason against anyone's child" (seed: u32) {
   _ = compare(samples.with_children(seed))
 }

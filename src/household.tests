@@ -58,8 +58,9 @@ test "the eldest and the youngest may be any unnamed son" {
   expect facts(children("Ss", [(0, 1)], [son(0, :eldest), son(1, :youngest)])) == []
 }
 
-test "a son who's older than someone's eldest brother is that person, if he's a man" {
+test "a son who's older than someone's eldest brother is that person, unless it gives them a sex" {
   expect facts(children("sSS", [(0, 1)], [son(1, :eldest, :without(2))])) == ["2 = 0"]
+  expect facts(children("SSc", [(0, 1)], [son(1, :eldest, :without(2))])) == ["2 = 0"]
   expect facts(children("sSC", [(0, 1)], [son(1, :eldest, :without(2))])) == []
 }
 

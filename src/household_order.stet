@@ -42,9 +42,9 @@ fn Title.moved(self, positions: [Int?]) -> Title? {
   Title { holder: try positions[@holder], place: @place, count: Count { ..@count, scope } }
 }
 
-fn Household.is_in_a_title(self, at: Int) -> Bool {
-  @titles.any(title => title.holder == at or title.count.pivot() == at)
-}
+fn Title.is_about(self, at: Int) -> Bool { @holder == at or @count.pivot() == at }
+
+fn Household.is_in_a_title(self, at: Int) -> Bool { @titles.any(title => title.is_about(at)) }
 
 // No order fits if some unnamed children have to be others, and it isn't known which. Then fewer of
 // them are counted, until the rest fit.
@@ -60,7 +60,7 @@ fn Household.best_order(self, children: [Int]) -> List<Int> {
 fn Household.not_counting(self, people: [Int]) -> Household {
   var changed = copy self
   for at in people { changed.members[at].parents = Parents {} }
-  changed.titles.retain(title => not people.has(title.holder))
+  changed.titles.retain(title => not people.any(at => title.is_about(at)))
   changed
 }
 

@@ -126,9 +126,10 @@ fn Household.uncounted_by(self, title: Title) -> List<Fact> {
       :before(_) => if not from_pivot[at].is_no_older() { found.push(no_later(pivot, at)) }
       :after(_) => if not from_pivot[at].is_no_younger() { found.push(no_later(at, pivot)) }
       :without(_) | :all => {
-        // A rank gives no other child a sex.
-        may_join = member.sex is none or @members[pivot].sex is not none
-        if may_join and not @differ(at, pivot) { found.push(:same(pivot, at)) }
+        // A rank gives no other listed child a sex.
+        gives_sex =
+          @members[pivot].is_listed and @members[pivot].sex is none and member.sex is not none
+        if not gives_sex and not @differ(at, pivot) { found.push(:same(pivot, at)) }
       }
     }
   }

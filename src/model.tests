@@ -61,7 +61,12 @@ pub fn World.new(listed: [Person], statements: [Statement], sexes: [(Int, Bool)]
     if person.is_male is some(is_male) { world.sexes.push((id, is_male)) }
   }
 
-  for statement in statements {
+  for position, statement in statements {
+    // The last one may be impossible, and that would hide what the ranks make of the others.
+    if position == statements.size - 1 and not world.titles.is_empty() {
+      while world.join_some() {}
+    }
+
     var path: List<Int> = [statement.anchor]
     for at, word in statement.words { path.push(world.relative(path[at], word)) }
     for (elder, younger) in statement.ages { world.ages.push((path[elder], path[younger])) }

@@ -140,7 +140,7 @@ fn at_the_ends(world: World, order: Order, title: Title, id: Int) -> List<Fact> 
   match title.side {
     "elder" => facts.push(:no_later(of, id))
     "younger" => facts.push(:no_later(id, of))
-    else => if has_sex[1] or not has_sex[0] { facts.push(:same(id, of)) }
+    else => if has_sex[1] or not has_sex[0] or not world.is_listed(of) { facts.push(:same(id, of)) }
   }
 
   facts

@@ -307,3 +307,8 @@ test "the listed children fit their ranks, even if two unnamed ones with ranks c
     """
   expect marriages_of(list).has("Rao+>C,?,A,B,?")
 }
+
+test "an unnamed child is the one sister whom their own youngest sister can't be counted with" {
+  list = "Rao (m)\nSita: Rao's child's youngest sister\nGita: Sita's younger sister"
+  expect marriages_of(list) == ["Rao+>Sita,Gita"]
+}

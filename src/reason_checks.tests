@@ -40,11 +40,13 @@ fn cited_in(reason: Str) -> List<(Str, Str)> {
   cited
 }
 
+// An impossible reading may join an unnamed relative to a listed person before the clash is found,
+// or not, so such a relative may go by any name.
 fn is_given(cited: (Str, Str), world: World) -> Bool {
   world.titles.any(title => {
     cited.1.strip_prefix("{title.wording()} of ") is some(of)
-      and may_name(of, world, title.of)
-      and may_name(cited.0, world, title.holder)
+      and (may_name(of, world, title.of) or not world.is_listed(title.of))
+      and (may_name(cited.0, world, title.holder) or not world.is_listed(title.holder))
   })
 }
 
