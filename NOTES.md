@@ -47,9 +47,11 @@
 - Each person's record has a note with their line of the list, or the path to them if they're a connecting relative. Someone with no name is called "Unknown". Tags aren't part of the name.
 - A `/` in a name is written as the look-alike U+2215, since GEDCOM would take it for the start of a surname.
 - Invisible characters are dropped from names and notes, except where one follows a letter outside ASCII and isn't a mark of direction.
-- The ranks are `eldest` (or `oldest`, `first`), `second` to `twelfth`, `youngest` and `only`. One goes to each meaning's one step to a child or sibling. Where a meaning has no such step, or several, or is ranked already, it's unused and reported, but `first`, a number or `only` that no meaning can use is a mistake.
-- Numbers count from the eldest, and count people who aren't listed. A parent's children are counted over every marriage, and someone's brothers and sisters without that person. A rank adds nobody, and gives no other child a sex.
-- One rank among the same people is one person, and everyone who's counted with an `only` is that person. Ranks put people in order of age, and nobody has more listed people before them than their number allows. That holds whichever comes last: the rank, a link, a join or a sex. What only a longer count would show may go unnoticed.
-- Each used rank of a description that's in the tree gets a seniority line, and a comparison that only follows from ranks gets none. A reason names the rank that's in the way, and an unnamed relative's path shows its ranks, with `oldest` and `first` as `eldest`.
-- Children are written in an order that fits their ranks. Beyond that, those whose seniority isn't known are in no meaningful order.
-- There's no limit on size. A description has a meaning for every choice along it, so a long chain of ambiguous words is slow, and has a long report. So is a list with a thousand unnamed brothers and sisters in one family, since each pair may be one person.
+- The rules for ranks hold whichever comes last: the rank, a link, a join or a sex. That includes a sex from an ambiguous description, which links nobody itself, though a rank may then join an unnamed relative to that person.
+- An unnamed son may be Ravi himself, so he's counted among Ravi's brothers only once he's known to differ: by his sex, his age, his one wife, or being called a brother. If a rank leaves him no place among them, he is Ravi, unless that would give a listed Ravi a sex.
+- An unnamed parent who may have remarried may have other children, so their second son needn't be the other parent's second son.
+- A rank that the tree already implies makes a description true, like any other fact, and still gets its seniority line.
+- A reason names the rank that's in the way, unless there's one that needs no rank.
+- An unnamed relative's path shows the ranks of the description that first met them. `oldest` and `first` are shown as `eldest` wherever the rank is used.
+- Where the ranks leave no room for every unnamed child to be a different person, the order of the children fits the listed ones. Beyond what ranks require, children whose seniority isn't known are in no meaningful order.
+- There's no limit on size. A description has a meaning for every choice along it, so a long chain of ambiguous words is slow, and has a long report. So is a list with a thousand unnamed brothers and sisters in one family, since each pair may be one person. So is one parent with many thousands of children among whom there's a rank, or with hundreds of separate counts.
