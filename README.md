@@ -80,7 +80,7 @@ NOTES.md has what the program assumes about families, and its finer rules.
 **Proved**
 - A description is linked only after its meanings have been judged, only when exactly one isn't ruled out, and with that one. Finding what rules a meaning out is only tested.
 - Trying out a meaning leaves no trace, and nor does looking for people who may be one. Deciding on a description that isn't linked adds no person, link or join, and changes at most someone's sex. The one exception is a list with ranks, where a sex that's found this way may be followed by joins and seniorities. It still adds no person, and the rest of what it changes is only tested.
-- If two of a parent's children have been given the same rank in the same count, the search among those children never comes back empty. Telling that two wordings are the same count, and then joining the two or refusing, is only tested, as are the other rules for ranks.
+- The check of a parent's children never passes while two of them have been given the same rank among the same people. Telling that two wordings mean the same people, running that check after each change and acting on it are only tested, as are the other rules for ranks.
 - The tree has exactly one person for each entry that was read from the list, under that entry's name. Reading the list is only tested.
 - The GEDCOM text has exactly one record for each person and each marriage of the tree, with the tree's sexes and links and no others. Each pointer between a person and a marriage leads to a record that points back, and nobody is the child of two marriages. How names and notes are spelled there is only tested, and so is whether the tree's links are the right ones.
 - Each description that ends up marked as ambiguous or contradictory has a line in the report. A run fails unless the whole report is printed. Once the tree and the report are written, the exit code is 1 if there's such a description, and otherwise 0. The marking, the line's wording, and that the other descriptions are true in the tree are only tested.
