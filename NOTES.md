@@ -5,7 +5,7 @@
 - **Can one person have two lines?** Here they can't: each line is a different person, and all that's known of a person goes on their line. Two lines that the facts would make one person are reported as a contradiction, whatever their names.
 - **What may be assumed about marriages?** With no assumptions, hardly any meaning could be ruled out. So a marriage is between a man and a woman, a child's parents are married to each other, everyone marries once unless they're marked `(remarried)`, and nobody marries their brother or sister, even by one parent, or their ancestor or descendant. Cousins may marry, and so may an uncle and a niece. Adoption isn't told apart from birth.
 - **Is "Ravi's father's elder brother" always the same man?** There may be several, so the facts don't require it, and two mentions aren't joined unless something else forces it.
-- **Is a meaning with an unused rank "ranked already"?** Here it is, since "second younger anna" could be counted in several ways. So that and "second elder son" are mistakes.
+- **Can someone who isn't marked `(remarried)` have a "second wife"?** Here they can't, since they married once. It's a contradiction whose reason names the missing mark. Accepting it would make her the mother of all his children.
 
 ## Rules that must always hold
 1. Nobody is their own ancestor.
@@ -21,6 +21,7 @@
 11. Nobody in the tree is married to their own ancestor.
 12. No two people in the tree hold the same rank among the same people.
 13. A rank joins people, or rules out a meaning, only if no order of births would allow otherwise.
+14. Nobody has two wives, or two husbands, with the same number.
 
 ## Other rules
 - A brother or sister has the same two parents. A half-brother is a "father's son" or a "mother's son".
@@ -40,7 +41,8 @@
 - "Kept apart" offers an unnamed relative as each person who shares a parent or a spouse with them and could be the same person. It gives each pair once.
 - Names, tags and words are compared without regard to case, extra spaces or invisible characters. A shared name in someone's own description stands for its other owners.
 - A basic word can't be redefined, and a word can't be defined twice or in terms of itself.
-- Two meanings of a word that differ only in wording or in an unused rank are one meaning, and the report uses the first. Meanings that differ in a used rank are different.
+- Two meanings of a word that differ only in wording or in an unused rank are one meaning, and the report uses the first. Meanings that differ in a used rank, or in a marriage's number, are different.
+- A meaning with an unused rank is ranked already, so "second elder son", "second younger anna" and "second elder wife" are mistakes.
 - A straight apostrophe and a curly one differ in a name or a tag, so a tag has to be written with the same one each time.
 - A person has at most one tag, so `Sita [a] [b]` is a mistake. Square brackets mean nothing in the definitions.
 - An unknown word or name is a mistake in the file, and stops the run.
@@ -48,10 +50,15 @@
 - A `/` in a name is written as the look-alike U+2215, since GEDCOM would take it for the start of a surname.
 - Invisible characters are dropped from names and notes, except where one follows a letter outside ASCII and isn't a mark of direction.
 - The rules for ranks hold whichever comes last: the rank, a link, a join or a sex. That includes a sex from an ambiguous description, which links nobody itself, though a rank may then join an unnamed relative to that person.
-- An unnamed son may be Ravi himself, so he's counted among Ravi's brothers only once he's known to differ: by his sex, his age, his one wife, or being called a brother. If a rank leaves him no place among them, he is Ravi, unless that would give a listed Ravi a sex.
+- An unnamed son may be Ravi himself, so he's counted among Ravi's brothers only once he's known to differ: by his sex, his age, his one wife, his number among a woman's husbands, or being called a brother. If a rank leaves him no place among them, he is Ravi, unless that would give a listed Ravi a sex.
 - An unnamed parent who may have remarried may have other children, so their second son needn't be the other parent's second son.
 - A rank that the tree already implies makes a description true, like any other fact, and still gets its seniority line.
 - A reason names the rank that's in the way, unless there's one that needs no rank.
 - An unnamed relative's path shows the ranks of the description that first met them. `oldest` and `first` are shown as `eldest` wherever the rank is used.
 - Where the ranks leave no room for every unnamed child to be a different person, the order of the children fits the listed ones. Beyond what ranks require, children whose seniority isn't known are in no meaningful order.
+- A word takes a marriage's number only if each of its meanings is a wife or a husband with no number or rank yet, perhaps after `man's` or `woman's`. With `x = wife | sister`, "second x" is the second sister, or a wife with an unused rank.
+- A marriage's number isn't a rank, so with `x = second wife's son`, "eldest x" is the second wife's eldest son.
+- The rules for a marriage's number hold whichever comes last: the number, a link or a join. A number that the tree already shows makes a description true, and still gets its seniority line. The wife of a man who married once is his first wife.
+- Each person's marriages are numbered on their own. Rao's second wife may have Rao as her first husband, and one person's numbers are never weighed against another's.
+- A wife with no number isn't given one, even if only one is free. Her marriage keeps its place in a record, unless the numbers leave no room for it there, and then it comes later.
 - There's no limit on size. A description has a meaning for every choice along it, so a long chain of ambiguous words is slow, and has a long report. So is a list with a thousand unnamed brothers and sisters in one family, since each pair may be one person. So is one parent with many thousands of children among whom there's a rank, or with hundreds of separate counts.
