@@ -9,8 +9,8 @@ import ./kinship { Sex, Step }
 import ./listing { Description, Entry, Reading }
 import ./tree { Marriage, Member, Tree }
 
-part family_checks, family_descent, family_doubles, family_households, family_queries
-part family_ranks, family_tree, family_undo
+part family_checks, family_descent, family_doubles, family_households, family_numbers
+part family_queries, family_ranks, family_tree, family_undo
 
 // Why a reading can't be true, in the user's words.
 pub data Conflict { reason: Text, blames_listed_sex: Bool = false }
@@ -26,7 +26,7 @@ type Source = line(Int) | ranks(Grounds, is_strict: Bool) | choice
 
 fn Elder.is_strict(self) -> Bool { @source is not :ranks(_, false) }
 
-// That the holder is this ranked relative of `of`, as a line of the list says.
+// That the holder is this ranked or numbered relative of `of`, as a line of the list says.
 pub data KnownRank { holder: Int, of: Int, step: Step, line: Int }
 
 // The ids in here may since have been joined to others, so pass them to `root`.
@@ -42,7 +42,8 @@ type Node {
   children: List<Int> = [],
   siblings: List<Int> = [],  // Just those that a description gave, who must stay other people.
   elders: List<Elder> = [],
-  ranks: List<KnownRank> = [],  // Those that this person holds.
+  ranks: List<KnownRank> = [],    // Those that this person holds.
+  numbers: List<KnownRank> = [],  // Those of this person's marriages, as either partner counts.
 }
 
 // Two ids that have to be one person, because they're both this relative of `of`.
@@ -331,6 +332,8 @@ fn Family.relate(edit self, from: Int, step: Step, to: Int) {
     holder = @prepare_change(to)
     @nodes[holder].ranks.push(KnownRank { holder: to, of: from, step, line: @line })
   }
+
+  if step.number is not none { @number_marriage(from, step, to) }
 }
 
 fn Family.set_sex(edit self, id: Int, sex: Sex) {
@@ -458,5 +461,6 @@ fn Family.join_one(edit self, join: Join) -> List<Join> {
   node.siblings.extend(absorbed.siblings)
   node.elders.extend(absorbed.elders)
   node.ranks.extend(absorbed.ranks)
+  node.numbers.extend(absorbed.numbers)
   further + @limit_marriages(root)
 }

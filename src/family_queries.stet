@@ -6,10 +6,10 @@ pub fn Family.already_shows(self, subject: Int, reading: Reading) -> Bool {
   @path_to(subject, reading) is not none
 }
 
-// Returns the ranks of a reading that the family already shows, with who holds each.
+// Returns the ranks and numbers of a reading that the family already shows, with who holds each.
 pub fn Family.ranks_shown(self, subject: Int, reading: Reading) -> List<KnownRank> {
   steps = reading.meaning.steps
-  if steps.all(step => step.rank is none) { return [] }
+  if steps.all(step => step.rank is none and step.number is none) { return [] }
   path = @path_to(subject, reading) else panic("the family shows this reading")
   line = @entries[subject].line.number
   List
@@ -19,7 +19,7 @@ pub fn Family.ranks_shown(self, subject: Int, reading: Reading) -> List<KnownRan
       step: steps[at],
       line,
     })
-    .filter(rank => rank.step.rank is not none)
+    .filter(rank => rank.step.rank is not none or rank.step.number is not none)
 }
 
 // Returns the anchor and the person whom each step is known to lead to. It keeps one path to each
@@ -103,7 +103,10 @@ pub fn Family.seniorities(self) -> List<KnownSeniority> {
   found
 }
 
-pub fn Family.ranks(self) -> List<KnownRank> { @everyone().flat_map(root => @nodes[root].ranks) }
+// Returns each rank and each marriage's number that a link gave.
+pub fn Family.ranks(self) -> List<KnownRank> {
+  @everyone().flat_map(root => @nodes[root].ranks + @numbered_spouses(root))
+}
 
 // Returns the roots of the people whom this step is known to lead to, apart from any rank.
 fn Family.relatives(self, from: Int, step: Step) -> List<Int> {
@@ -111,7 +114,7 @@ fn Family.relatives(self, from: Int, step: Step) -> List<Int> {
   candidates: List<Int> = match step.move {
     :same => [from]
     :parent => if @parents(from) is some(parents) { [parents.husband, parents.wife] } else { [] }
-    :spouse => @node(from).spouses
+    :spouse => @known_spouses(from, step.number)
     :child => @node(from).children
     :sibling => @known_siblings(from)
   }
@@ -120,6 +123,12 @@ fn Family.relatives(self, from: Int, step: Step) -> List<Int> {
 }
 
 fn Family.is_known_to_be(self, id: Int, sex: Sex?) -> Bool { sex is none or @sex(id) == sex }
+
+// Someone who married once has only a first spouse.
+fn Family.known_spouses(self, id: Int, number: kinship.Ordinal?) -> List<Int> {
+  if number is none or (number == :first and not @may_remarry(id)) { return @node(id).spouses }
+  @numbered_spouses(id).filter(known => known.step.number == number).map(known => known.holder)
+}
 
 // Leaves out any child of the same parents who could yet turn out to be this very person.
 fn Family.known_siblings(self, id: Int) -> List<Int> {

@@ -32,9 +32,30 @@ pub type Among = all | elder | younger
 
 pub data Rank { place: Place, among: Among }
 
+// Which of someone's marriages is meant. It says nothing of anyone's age.
+pub type Ordinal =
+  | first
+  | second
+  | third
+  | fourth
+  | fifth
+  | sixth
+  | seventh
+  | eighth
+  | ninth
+  | tenth
+  | eleventh
+  | twelfth
+
 // A move from one person to the next, with whatever it says about the sex of each. Only a move to a
-// child or a sibling has a rank.
-pub data Step { move: Move, from: Sex? = none, to: Sex? = none, rank: Rank? = none }
+// child or a sibling has a rank, and only one to a spouse has a number.
+pub data Step {
+  move: Move,
+  from: Sex? = none,
+  to: Sex? = none,
+  rank: Rank? = none,
+  number: Ordinal? = none,
+}
 
 // Two positions along a meaning's steps, where 0 is the person that they start from.
 pub data Seniority { elder: Int, younger: Int }
@@ -71,8 +92,9 @@ pub table Step.word(self) -> Str {
   Step { move: :child, .. }                      => "child"
 }
 
-// Returns the step's word along with any rank, as in "second elder brother".
+// Returns the step's word along with any rank or number, as in "second elder brother".
 pub fn Step.ranked_word(self) -> Text {
+  if @number is some(number) { return "{number.name} {@word()}" }
   rank = @rank else return @word()
   if rank.among == :all { return "{rank.place.name} {@word()}" }
   "{rank.place.name} {rank.among.name} {@word()}"
@@ -172,6 +194,10 @@ fn Meaning.compared(self, word: Str, comparison: Comparison) -> Meaning {
 // Puts a word such as "second" before a kinship word. Returns none if no meaning can use it, unless
 // it's a word that may go unused.
 pub fn rank(meanings: [Meaning], word: Str, place: Place) -> List<Meaning>? {
+  if Ordinal.from_name(word) is some(number) and meanings.all(one => one.is_plain_spouse()) {
+    return meanings.map(meaning => meaning.numbered(number))
+  }
+
   var ranked = List<Meaning>(), unused = 0
   for meaning in meanings {
     if meaning.step_to_rank() is some(at) {
@@ -197,13 +223,31 @@ fn Meaning.step_to_rank(self) -> Int? {
 fn Meaning.ranked(self, at: Int, place: Place) -> Meaning {
   var ranked = copy self
   ranked.steps[at].rank = Rank { place, among: @among(at) }
+  ranked.text = @text_with(place.name, at)
+  ranked
+}
 
+// Returns true for a wife or a husband who has no number or rank yet.
+fn Meaning.is_plain_spouse(self) -> Bool {
+  @rankings.is_empty()
+    and @steps.filter(step => step.move != :same) is [Step { move: :spouse, number: none, .. }]
+}
+
+fn Meaning.numbered(self, number: Ordinal) -> Meaning {
+  at = @steps.find_where(step => step.move == :spouse) else panic("only a spouse is numbered")
+  var numbered = copy self
+  numbered.steps[at].number = number
+  numbered.text = @text_with(number.name, at)
+  numbered
+}
+
+// Returns the text with a word such as "second" before this step.
+fn Meaning.text_with(self, word: Str, at: Int) -> Text {
   // The text has a part for each step. In "elder (son's mother)", the rank goes inside the bracket.
   var parts = @text.split_text("'s ").map(part => "{part}")
   inside = parts[at].find_last('(').map(bracket => bracket + 1) else 0
-  parts[at].insert(inside, "{place.name} ")
-  ranked.text = parts.join("'s ")
-  ranked
+  parts[at].insert(inside, "{word} ")
+  parts.join("'s ")
 }
 
 // Returns whom a rank on this step counts, going by how the step's two people compare.

@@ -126,7 +126,7 @@ test "a rank is unused if there's no step for it, or several, or a rank already"
 }
 
 test "first, a number or only is a mistake if no meaning can use it" {
-  word = "{each("first", "second", "only")} {each("wife", "manavadu", "pedda", "elder son")}"
+  word = "{each("first", "second", "only")} {each("father", "manavadu", "pedda", "elder son")}"
   expect mistakes_in("{ranked_terms}\nnew = {word}")
     == ["10: \"{word}\" isn't a kinship word that has been defined"]
   expect texts(basic(), each("thirteenth son", "elder second son")) fails Unreadable { .. }
@@ -141,4 +141,59 @@ test "meanings differ by a used rank, and not by an unused one or a spelling" {
   vocabulary = parse("a = brother | eldest brother | first brother\nb = wife | eldest wife")
   expect texts(vocabulary, "a") == ["brother", "eldest brother"]
   expect texts(vocabulary, "b") == ["wife"]
+}
+
+const spouse_terms = """
+  chinnamma = father's second bharya
+  bharya = wife
+  jodi = man's wife | woman's husband
+  chinna = second wife
+  pinni = father's wife
+  either = wife | sister
+  savati koduku = second wife's son
+  """
+
+// Returns the words of each meaning's steps, and checks that its text says the same.
+fn numbered(phrase: Str) -> List<Text> {
+  parse(spouse_terms).meanings(source.split_possessives(phrase)).map(meaning => {
+    expect meaning.text == meaning.steps.map(step => step.ranked_word()).join("'s ")
+    expect meaning.rankings.is_empty() and meaning.seniorities.is_empty()
+    meaning.text
+  })
+}
+
+test "each number goes before a spouse, and before our own word that means nothing else" {
+  words = "first second third fourth fifth sixth seventh eighth ninth tenth eleventh twelfth"
+  at = each(0..12)
+  number = words.words().list()[at]
+  expect Int(basic().meanings(["{number} wife"])[0].steps[0].number else :first) == at
+  expect numbered("{number} {each("wife", "Bharya")}") == ["{number} wife"]
+  expect numbered("{number} husband") == ["{number} husband"]
+  expect numbered("{number} spouse") == ["{number} husband", "{number} wife"]
+  expect numbered("{number} jodi") == ["man's {number} wife", "woman's {number} husband"]
+}
+
+test "a definition may number a marriage, and a rank still goes to its one child" {
+  expect numbered("chinnamma") == ["father's second wife"]
+  expect numbered("eldest savati koduku") == ["second wife's eldest son"]
+  expect texts(parse("a = wife | first wife | second wife | second spouse"), "a")
+    == ["wife", "first wife", "second wife", "second husband"]
+}
+
+test "no other word numbers a marriage" {
+  vocabulary = parse(spouse_terms)
+  word = each(
+    "only wife",
+    "only bharya",
+    "thirteenth wife",
+    "second elder wife",
+    "elder second wife",
+    "first chinna",
+    "second pinni",
+  )
+
+  expect texts(vocabulary, word) fails Unreadable { .. }
+
+  meaning = vocabulary.meanings([each("eldest wife", "elder bharya", "second either")])[0]
+  expect meaning.steps[0].number is none and meaning.rankings.size == 1
 }
