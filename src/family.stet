@@ -1,11 +1,11 @@
 // What's known about the family so far. Following a description adds a placeholder for each person
 // on the way, and two people are joined when someone would otherwise have two fathers, two mothers,
-// or a second marriage that the list doesn't allow, or when their ranks require it.
+// or a second marriage that the list doesn't allow, or when ranks or numbers require it.
 //
 // People are known by their ids. A listed person's id is their entry's position. The people who've
 // been joined form a set, whose root holds all that's known about them.
 import ./household { Count, Household, Link, Parents, Title }
-import ./kinship { Sex, Step }
+import ./kinship { Ordinal, Sex, Step }
 import ./listing { Description, Entry, Reading }
 import ./tree { Marriage, Member, Tree }
 
@@ -48,7 +48,7 @@ type Node {
 
 // Two ids that have to be one person, because they're both this relative of `of`.
 data Join { a: Int, b: Int, of: Int, role: Role }
-type Role = oneself | father | mother | spouse
+type Role = oneself | father | mother | spouse | numbered(KnownRank)
 
 pub type Family {
   pub readonly entries: List<Entry>,
@@ -462,5 +462,5 @@ fn Family.join_one(edit self, join: Join) -> List<Join> {
   node.elders.extend(absorbed.elders)
   node.ranks.extend(absorbed.ranks)
   node.numbers.extend(absorbed.numbers)
-  further + @limit_marriages(root)
+  further + @limit_marriages(root) + @number_joins(root)
 }

@@ -23,6 +23,7 @@ fn Family.two_people(self, join: Join) -> Conflict {
     :father => "the father of {@label(join.of)} would be {both}"
     :mother => "the mother of {@label(join.of)} would be {both}"
     :spouse => "{@label(join.of)}, who isn't marked as remarried, would be married to {both}"
+    :numbered(known) => return @two_holders(RankedJoin { a: join.a, b: join.b, ranks: [known] })
   }
 
   Conflict { reason }
@@ -39,8 +40,8 @@ fn Family.own_sibling(self, id: Int) -> Conflict {
   Conflict { reason: "{@label(id)} would be their own brother or sister" }
 }
 
-// Looks for a loop of births or a forbidden marriage. Any new one involves someone who changed,
-// though they may only be on the line of descent between the two who married.
+// Looks for a loop of births, or a forbidden or misnumbered marriage. Any new one involves someone
+// who changed, though they may only be on the line of descent between the two who married.
 fn Family.impossibility(self, changed: [Int]) -> Conflict? {
   earlier = @birth_order(changed, :stated) catch loop_found { return @explain_loop(loop_found) }
 
@@ -49,6 +50,10 @@ fn Family.impossibility(self, changed: [Int]) -> Conflict? {
     for child in @nodes[root].children {
       if @forbidden_marriage(child) is some(conflict) { return conflict }
     }
+  }
+
+  for root in changed {
+    if @misnumbered_marriage(root) is some(conflict) { return conflict }
   }
 
   @marriage_to_ancestor(changed, earlier)

@@ -8,9 +8,44 @@ fn Family.number_marriage(edit self, of: Int, step: Step, holder: Int) {
     root = @prepare_change(person)
     @nodes[root].numbers.push(KnownRank { holder, of, step, line: @line })
   }
+
+  @join_all(@number_joins(of))
 }
 
 // Returns the numbers that this person's own spouses have, once for each time that one was given.
 fn Family.numbered_spouses(self, id: Int) -> List<KnownRank> {
   @node(id).numbers.filter(known => @root(known.of) == @root(id))
+}
+
+// Returns the joins that leave this person with one spouse for each number.
+fn Family.number_joins(self, id: Int) -> List<Join> {
+  var joins = List<Join>(), earliest = Map<Ordinal?, KnownRank>()
+  for known in @numbered_spouses(id) {
+    first = earliest.get_or_insert(known.step.number, known)
+    if @root(first.holder) != @root(known.holder) {
+      joins.push(Join { a: first.holder, b: known.holder, of: id, role: :numbered(first) })
+    }
+  }
+
+  joins
+}
+
+// Looks for one of this person's marriages that has two numbers in the same partner's count, or a
+// later number than that partner's only marriage can have.
+fn Family.misnumbered_marriage(self, root: Int) -> Conflict? {
+  var earliest = Map<(Int, Int), KnownRank>()
+  for known in @nodes[root].numbers {
+    first = earliest.get_or_insert((@root(known.of), @root(known.holder)), known)
+    if first.step.number != known.step.number {
+      both = "both the {first.step.ranked_word()} and {@rank_label(known)}"
+      return Conflict { reason: "{@label(known.holder)} would be {both}" }
+    }
+
+    if known.step.number != :first and not @may_remarry(known.of) {
+      held = "{@label(known.holder)} would be {@rank_label(known)}"
+      return Conflict { reason: "{held}, who isn't marked as remarried" }
+    }
+  }
+
+  none
 }

@@ -125,7 +125,7 @@ fn Family.relatives(self, from: Int, step: Step) -> List<Int> {
 fn Family.is_known_to_be(self, id: Int, sex: Sex?) -> Bool { sex is none or @sex(id) == sex }
 
 // Someone who married once has only a first spouse.
-fn Family.known_spouses(self, id: Int, number: kinship.Ordinal?) -> List<Int> {
+fn Family.known_spouses(self, id: Int, number: Ordinal?) -> List<Int> {
   if number is none or (number == :first and not @may_remarry(id)) { return @node(id).spouses }
   @numbered_spouses(id).filter(known => known.step.number == number).map(known => known.holder)
 }

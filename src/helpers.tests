@@ -19,6 +19,9 @@ pub const terms = """
   bava = elder paternal cousin | elder sister's husband
   sodarudu = anna | younger brother
   manavadu = son's son | daughter's son
+  bharya = wife
+  chinnamma = father's second wife
+  thalli = father's first wife | father's second wife
   """
 
 pub fn tree_of(list: Str) -> Tree {

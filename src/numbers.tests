@@ -1,5 +1,5 @@
 // What numbered marriages do to the tree and the report, on lists that are written by hand.
-import ./helpers { marriages_of, report_of, tree_of }
+import ./helpers { marriages_of, reasons, report_of, tree_of }
 
 test "each number gets a seniority line, and an unnamed relative's path shows it" {
   list = "Rao (m, remarried)\nGita: Rao's second wife\nAnil: Rao's first wife's son"
@@ -37,4 +37,112 @@ test "a wife is already the first wife only if her husband married once" {
   rest_unnamed = "\nAnil: Rao's son; Rao's first wife's son"
   expect marriages_of("Rao (m){rest_unnamed}") == ["Rao+>Anil"]
   expect marriages_of("Rao (m, remarried){rest_unnamed}") == ["Rao+?>Anil"]
+}
+
+test "one number is one wife, whether she's listed or not" {
+  list = """
+    Rao (m, remarried)
+    Sita: Rao's first wife
+    Anil: Rao's second wife's eldest son
+    Sunil: Rao's second wife's second son
+    """
+  expect marriages_of(list) == ["Rao+?>Anil,Sunil", "Rao+Sita>"]
+  expect report_of(list)
+    .contains("line 4: Rao's second wife (unnamed, line 3) is the second wife of Rao (line 1)")
+  expect marriages_of("{list}\nGita: Rao's second spouse") == ["Rao+Gita>Anil,Sunil", "Rao+Sita>"]
+}
+
+test "a woman's husbands are numbered too" {
+  list = """
+    Lakshmi (f, remarried)
+    Venkat: Lakshmi's first husband
+    Mohan: Lakshmi's second spouse
+    Uma: Lakshmi's second husband's daughter
+    """
+  expect marriages_of(list) == ["Mohan+Lakshmi>Uma", "Venkat+Lakshmi>"]
+  expect report_of(list)
+    .contains("line 4: Mohan (line 3) is the second husband of Lakshmi (line 1)")
+}
+
+test "our own words number a marriage" {
+  list = """
+    Ravi (m)
+    Rao (m, remarried): Ravi's father
+    Sita: Ravi's mother; Rao's first bharya
+    Gita: Ravi's chinnamma
+    Uma: Rao's second bharya's daughter
+    """
+  expect marriages_of(list) == ["Rao+Gita>Uma", "Rao+Sita>Ravi"]
+  expect report_of(list).contains("line 4: Gita (line 4) is the second wife of Rao (line 2)")
+}
+
+test "two listed people can't have one number" {
+  list = "Rao (m, remarried)\nGita: Rao's second wife\nUma (f): Rao's second wife"
+  expect marriages_of(list) == ["Rao+Gita>"]
+  expect reasons(list)
+    == ["but the second wife of Rao (line 1) would be both Gita (line 2) and Uma (line 3)"]
+}
+
+test "one wife can't have two numbers" {
+  list = "Rao (m, remarried)\nGita: Rao's third wife; Rao's first wife"
+  expect report_of(list).starts_with("""
+    Contradictions, left out of the tree:
+      line 2: Gita is Rao's first wife
+        but Gita (line 2) would be both the third wife and the first wife of Rao (line 1)
+    """)
+}
+
+test "each partner counts their own marriages" {
+  list = "Rao (m, remarried): Gita's first husband\nGita: Rao's second wife"
+  expect marriages_of(list) == ["Rao+Gita>"] and reasons(list) == []
+}
+
+test "a number that's taken rules out a meaning" {
+  list = """
+    Ravi (m)
+    Rao (m, remarried): Ravi's father
+    Sita: Ravi's mother; Rao's first wife
+    Gita: Ravi's thalli
+    """
+  expect marriages_of(list) == ["Rao+Gita>", "Rao+Sita>Ravi"]
+  expect report_of(list).ends_with("line 4: Gita is Ravi's thalli: Ravi's father's second wife")
+}
+
+test "the numbers hold when two husbands turn out to be one" {
+  list = """
+    Rao (m, remarried): Ravi's father's son's father
+    Ravi (m)
+    Gita: Rao's second wife
+    """
+  expect marriages_of("{list}\nAnil: Ravi's chinnamma's son").has("Rao+Gita>Anil")
+  expect reasons("{list}\nUma: Ravi's chinnamma")
+    == ["but the second wife of Rao (line 1) would be both Gita (line 3) and Uma (line 4)"]
+  expect reasons("{list}; Ravi's father's first wife").size == 1
+}
+
+test "someone who married once has no second wife" {
+  list = "Rao (m)\nGita: Rao's second wife\nAnil: Rao's son"
+  expect marriages_of(list) == ["Rao+>Anil"]
+  expect reasons(list)
+    == ["but Gita (line 2) would be the second wife of Rao (line 1), who isn't marked as remarried"]
+
+  // An unnamed father may have two wives just if some man is marked, and until he's found to be
+  // Rao.
+  unnamed = "Ravi (m)\nGita: Ravi's chinnamma"
+  expect reasons(unnamed).size == 1 and reasons("{unnamed}\nKiran (m, remarried)") == []
+  expect reasons("{unnamed}\nKiran (m, remarried)\nRao: Ravi's father's son's father")
+    == ["but Gita (line 2) would be the second wife of Rao (line 4), who isn't marked as remarried"]
+}
+
+test "wives with different numbers aren't offered as one, but a wife with none is" {
+  list = "Rao (m, remarried)\nSita: Rao's first wife\nAnil: Rao's second wife's son"
+  expect not report_of(list).contains("Kept apart")
+  expect report_of("{list}\nSunil: Rao's wife's son").ends_with(
+    "Rao's wife (unnamed, line 4) may be Rao's second wife (unnamed, line 3) or Sita (line 2)"
+  )
+}
+
+test "a number says nothing of anyone's age" {
+  list = "Rao (m, remarried)\nSita: Rao's first wife\nGita: Rao's second wife; Sita's elder sister"
+  expect marriages_of(list).has("?+?>Gita,Sita") and reasons(list) == []
 }
