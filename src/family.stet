@@ -4,7 +4,7 @@
 //
 // People are known by their ids. A listed person's id is their entry's position. The people who've
 // been joined form a set, whose root holds all that's known about them.
-import ./household { Count, Household, Link, Parents, Title }
+import ./household { Count, Household, Link, Parents, SpouseNumber, Title }
 import ./kinship { Ordinal, Sex, Step }
 import ./listing { Description, Entry, Reading }
 import ./tree { Marriage, Member, Tree }

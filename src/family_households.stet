@@ -78,6 +78,7 @@ fn Family.member(self, root: Int, is_child: Bool) -> household.Member {
     is_listed: @is_listed(root),
     only_spouse: if spouse is some(id) and @is_listed(id) { @root(id) } else { none },
     siblings: node.siblings.map(sibling => @root(sibling)),
+    numbers: @numbers_held(root),
   }
 }
 

@@ -1,6 +1,8 @@
 // Numbered marriages, as in "Rao's second wife".
 part of family
 
+fn KnownRank.number(self) -> Ordinal { @step.number else panic("this is a marriage's number") }
+
 fn Family.number_marriage(edit self, of: Int, step: Step, holder: Int) {
   claim @can_return_to(old self)
 
@@ -15,6 +17,18 @@ fn Family.number_marriage(edit self, of: Int, step: Step, holder: Int) {
 // Returns the numbers that this person's own spouses have, once for each time that one was given.
 fn Family.numbered_spouses(self, id: Int) -> List<KnownRank> {
   @node(id).numbers.filter(known => @root(known.of) == @root(id))
+}
+
+// Returns the numbers that this person has among other people's spouses, once each.
+fn Family.numbers_held(self, id: Int) -> List<SpouseNumber> {
+  var held = List<SpouseNumber>()
+  for known in @node(id).numbers {
+    if @root(known.holder) == @root(id) {
+      held.push_unique(SpouseNumber { of: @root(known.of), number: known.number() })
+    }
+  }
+
+  held
 }
 
 // Returns the joins that leave this person with one spouse for each number.

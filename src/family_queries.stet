@@ -144,5 +144,8 @@ fn Family.known_siblings(self, id: Int) -> List<Int> {
 
 fn Family.are_known_to_differ(self, a: Int, b: Int) -> Bool {
   if @root(a) == @root(b) { return false }
-  (@is_listed(a) and @is_listed(b)) or @have_opposite_sexes(a, b) or @were_called_siblings(a, b)
+  (@is_listed(a) and @is_listed(b))
+    or @have_opposite_sexes(a, b)
+    or @were_called_siblings(a, b)
+    or household.have_different_numbers(@numbers_held(a), @numbers_held(b))
 }

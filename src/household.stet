@@ -2,7 +2,7 @@
 //
 // People are known by their positions among the members. An unnamed member may yet turn out to be
 // another member, and there may be any number of children whom the list never mentions.
-import ./kinship { Place, Sex }
+import ./kinship { Ordinal, Place, Sex }
 
 part household_order, household_rules, household_tallies
 
@@ -22,6 +22,15 @@ pub data Member {
   is_listed: Bool = false,
   only_spouse: Int? = none,  // A listed person, if this member married nobody else.
   siblings: List<Int> = [],  // Those whom a description calls this member's brothers and sisters.
+  numbers: List<SpouseNumber> = [],
+}
+
+// That someone has this number among the spouses of `of`.
+pub data SpouseNumber { of: Int, number: Ordinal }
+
+// Different numbers among one person's spouses are different people.
+pub fn have_different_numbers(ours: [SpouseNumber], theirs: [SpouseNumber]) -> Bool {
+  ours.any(one => theirs.any(other => one.of == other.of and one.number != other.number))
 }
 
 fn Member.is_child(self) -> Bool { @parents != Parents {} }
@@ -33,6 +42,7 @@ pub fn Member.differs_from(self, other: Member) -> Bool {
     or (@only_spouse is not none
       and other.only_spouse is not none
       and @only_spouse != other.only_spouse)
+    or have_different_numbers(@numbers, other.numbers)
     or if @siblings.size < other.siblings.size {
       @siblings.has(other.id)
     } else {

@@ -146,3 +146,28 @@ test "a number says nothing of anyone's age" {
   list = "Rao (m, remarried)\nSita: Rao's first wife\nGita: Rao's second wife; Sita's elder sister"
   expect marriages_of(list).has("?+?>Gita,Sita") and reasons(list) == []
 }
+
+test "unnamed wives with different numbers are known to be sisters" {
+  list = """
+    Rao (m, remarried)
+    Sastry: Rao's first wife's father; Rao's second wife's father
+    Kamala: Rao's first wife's mother; Rao's second wife's mother
+    Anil: Rao's first wife's son
+    Sunil: Rao's second wife's son; Anil's cousin
+    """
+  expect marriages_of(list) == ["Rao+?>Anil", "Rao+?>Sunil", "Sastry+Kamala>?,?"]
+  expect report_of(list)
+    .ends_with("line 5: Sunil is Anil's cousin: Anil's mother's sibling's child")
+}
+
+test "a wife with another number is counted among a wife's sisters, whichever line comes last" {
+  var lines: List<Text> = [
+    "Gita: Rao's second wife; Sastry's daughter",
+    "Sastry (m): Anil's mother's father",
+    "Uma: Gita's only sister",
+    "Anil: Rao's first wife's son",
+  ]
+
+  lines.push(lines.remove(each(0..4)))
+  expect marriages_of("Rao (m, remarried)\n{lines.join("\n")}").has("Rao+Uma>Anil")
+}
