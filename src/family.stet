@@ -7,6 +7,7 @@
 import ./household { Count, Household, Link, Parents, SpouseNumber, Title }
 import ./kinship { Ordinal, Sex, Step }
 import ./listing { Description, Entry, Reading }
+import ./marriage_order
 import ./tree { Marriage, Member, Tree }
 
 part family_checks, family_descent, family_doubles, family_households, family_numbers

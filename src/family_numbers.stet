@@ -63,3 +63,11 @@ fn Family.misnumbered_marriage(self, root: Int) -> Conflict? {
 
   none
 }
+
+// Takes the roots of this person's spouses, and returns their positions in the order to write them.
+fn Family.order_of_marriages(self, id: Int, spouses: [Int]) -> List<Int> {
+  held = Set.of(@numbered_spouses(id).map(known => (@root(known.holder), known.number()))).keys()
+  if Set.of(held.map(pair => pair.1)).size < held.size { panic("one number is one spouse") }
+  numbers = Map.of_pairs(held)
+  marriage_order.by_number(spouses.map(spouse => numbers.get(spouse)))
+}

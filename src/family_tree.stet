@@ -56,7 +56,8 @@ fn Family.is_needed(self, root: Int) -> Bool {
   node.is_mentioned or not node.spouses.any(spouse => @node(spouse).is_mentioned)
 }
 
-// Returns every marriage, with its children in the order that `born` has them.
+// Returns every marriage, with its children in the order that `born` has them. A man's marriages
+// are together, in the order of their numbers.
 fn Family.children_by_couple(self, everyone: [Int], born: [Int]) -> Map<Couple, List<Int>> {
   proved require born.all_distinct(root => root)
   claim every _, children in result { children.all_distinct(child => child) }
@@ -69,7 +70,10 @@ fn Family.children_by_couple(self, everyone: [Int], born: [Int]) -> Map<Couple, 
   var couples = Map<Couple, List<Int>>()
   for husband in everyone {
     if @sex(husband) != :male { continue }
-    for wife in @nodes[husband].spouses { couples[Couple { husband, wife: @root(wife) }] = [] }
+    wives = @spouses_of([husband])
+    for at in @order_of_marriages(husband, wives) {
+      couples[Couple { husband, wife: wives[at] }] = []
+    }
   }
 
   for at, child in born {

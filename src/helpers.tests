@@ -42,14 +42,14 @@ pub fn reasons(list: Str) -> List<Text> {
 }
 
 // Each marriage as "husband+wife>child,child", in sorted order. A connecting relative is a "?".
-pub fn marriages_of(list: Str) -> List<Text> {
+pub fn marriages_of(list: Str) -> List<Text> { marriages_as_written(list).sorted() }
+
+pub fn marriages_as_written(list: Str) -> List<Text> {
   tree = tree_of(list)
-  tree.marriages
-    .map(marriage => {
-      children = marriage.children.map(child => name_in(tree, child)).join(",")
-      "{name_in(tree, marriage.husband)}+{name_in(tree, marriage.wife)}>{children}"
-    })
-    .sorted()
+  tree.marriages.map(marriage => {
+    children = marriage.children.map(child => name_in(tree, child)).join(",")
+    "{name_in(tree, marriage.husband)}+{name_in(tree, marriage.wife)}>{children}"
+  })
 }
 
 fn name_in(tree: Tree, position: Int?) -> Text {

@@ -1,5 +1,5 @@
 // What numbered marriages do to the tree and the report, on lists that are written by hand.
-import ./helpers { marriages_of, reasons, report_of, tree_of }
+import ./helpers { marriages_as_written, marriages_of, reasons, report_of, tree_of }
 
 test "each number gets a seniority line, and an unnamed relative's path shows it" {
   list = "Rao (m, remarried)\nGita: Rao's second wife\nAnil: Rao's first wife's son"
@@ -170,4 +170,22 @@ test "a wife with another number is counted among a wife's sisters, whichever li
 
   lines.push(lines.remove(each(0..4)))
   expect marriages_of("Rao (m, remarried)\n{lines.join("\n")}").has("Rao+Uma>Anil")
+}
+
+test "a man's marriages are written in the order of their numbers" {
+  list = """
+    Rao (m, remarried)
+    Gita: Rao's second wife
+    Sita: Rao's first wife
+    Sunil: Rao's second wife's son
+    Anil: Rao's first wife's son
+    """
+  expect marriages_as_written(list) == ["Rao+Sita>Anil", "Rao+Gita>Sunil"]
+  expect report_of(list).ends_with("line 5: Sita (line 3) is the first wife of Rao (line 1)")
+}
+
+test "a wife with no number is written before a second wife, but not before a first" {
+  list = "Rao (m, remarried)\nUma: Rao's wife\nGita: Rao's"
+  expect marriages_as_written("{list} second wife") == ["Rao+Uma>", "Rao+Gita>"]
+  expect marriages_as_written("{list} first wife") == ["Rao+Gita>", "Rao+Uma>"]
 }
