@@ -18,9 +18,29 @@ pub fn Family.tree(self) -> Tree {
     if positions.get(root) is some(position) { birth_ranks[position] = rank }
   }
 
-  marriages = marriages_of(@children_by_couple(everyone, born), positions)
+  couples = @children_by_couple(everyone, born)
+  marriages = marriages_of(couples, positions)
   members = shown.map(root => Member { sex: @sex(root), label: @label(root) })
-  Tree.new(@entries, members, marriages, birth_ranks)
+  Tree.new(@entries, members, marriages, @wives_turns(couples.keys()), birth_ranks)
+}
+
+// Says when each marriage comes in its wife's record. That's its own position, unless her numbers
+// make it change places with another of hers.
+fn Family.wives_turns(self, couples: [Couple]) -> List<Int> {
+  var turns = List.filled_by(couples.size, at => at), by_wife = Map<Int, List<Int>>()
+  for at, couple in couples {
+    if not @nodes[couple.wife].numbers.is_empty() {
+      by_wife.get_or_insert(couple.wife, []).push(at)
+    }
+  }
+
+  for wife, own in by_wife {
+    for turn, at in @order_of_marriages(wife, own.map(each => couples[each].husband)) {
+      turns[own[at]] = own[turn]
+    }
+  }
+
+  turns
 }
 
 fn positions_in(people: [Int]) -> Map<Int, Int> {

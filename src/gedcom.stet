@@ -54,13 +54,13 @@ pub fn write(tree: Tree) -> Text {
 fn links_by_person(tree: Tree) -> List<Text> {
   claim result.size == tree.people.size
   claim every person, lines in result {
-    is_whole(lines) and outline(lines) == links_of(person, tree.marriages)
+    is_whole(lines) and outline(lines) == links_of(person, tree, tree.marriages.size)
   }
 
   var links = List.filled(tree.people.size, Text())
   for index, marriage in tree.marriages {
     invariant every person, lines in links {
-      is_whole(lines) and outline(lines) == links_of(person, tree.marriages[..index])
+      is_whole(lines) and outline(lines) == links_of(person, tree, index)
     }
 
     spec before = links
@@ -76,7 +76,10 @@ fn links_by_person(tree: Tree) -> List<Text> {
     }
 
     if marriage.husband is some(husband) { add_line(edit links[husband], "1 FAMS @F{index + 1}@") }
-    if marriage.wife is some(wife) { add_line(edit links[wife], "1 FAMS @F{index + 1}@") }
+    hers = tree.wives_order[index]
+    if tree.marriages[hers].wife is some(wife) {
+      add_line(edit links[wife], "1 FAMS @F{hers + 1}@")
+    }
   }
 
   links

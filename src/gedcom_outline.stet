@@ -24,16 +24,18 @@ spec fn outline_of(tree: Tree) -> [[u8]] {
 
 spec fn person_record(tree: Tree, person: Int) -> [[u8]] {
   [person_heading(person), sex_line(tree.people.get(person)?.sex)]
-    + links_of(person, tree.marriages)
+    + links_of(person, tree, tree.marriages.size)
 }
 
-spec fn links_of(person: Int, marriages: [Marriage]) -> [[u8]] {
-  last = marriages.last() else return []
-  at = marriages.size - 1
-  links_of(person, marriages[..at])
+// Returns a person's pointers, when this many marriages have been gone through.
+spec fn links_of(person: Int, tree: Tree, done: Int) -> [[u8]] {
+  if not (0 < done <= tree.marriages.size) { return [] }
+  at = done - 1
+  (last, hers) = (tree.marriages[at], tree.wives_order[at])
+  links_of(person, tree, at)
     + (if last.children.has(person) { [pointer("FAMC", 'F', at)] } else { [] })
     + (if last.husband == person { [pointer("FAMS", 'F', at)] } else { [] })
-    + (if last.wife == person { [pointer("FAMS", 'F', at)] } else { [] })
+    + (if tree.marriages[hers].wife == person { [pointer("FAMS", 'F', hers)] } else { [] })
 }
 
 spec fn marriage_record(marriage: Marriage, at: Int) -> [[u8]] {

@@ -16,7 +16,7 @@ pub proof fn each_record_is_written_once(tree: Tree, at: Int) {
 pub proof fn nobody_has_two_sets_of_parents(tree: Tree, person: Int) {
   claim person_record(tree, person).count(line => line.starts_with("1 FAMC ")) <= 1
 
-  parent_pointers(person, tree.marriages)
+  parent_pointers(person, tree, tree.marriages.size)
 }
 
 // A person points to a marriage just if there's such a record, and it points back.
@@ -29,7 +29,7 @@ pub proof fn people_point_to_their_marriages(tree: Tree, person: Int, at: Int) {
       and (marriage_record(marriage, at).has(pointer("HUSB", 'I', person))
         or marriage_record(marriage, at).has(pointer("WIFE", 'I', person))))
 
-  pointers_to_marriage(person, tree.marriages, at)
+  pointers_to_marriage(person, tree, tree.marriages.size, at)
 }
 
 // A marriage points only to people who have a record.
@@ -46,12 +46,10 @@ proof fn headings_differ(a: Int, b: Int) {
   claim person_heading(a) != marriage_heading(b) and person_heading(b) != marriage_heading(a)
 }
 
-proof fn links_are_no_headings(person: Int, marriages: [Marriage]) {
-  claim every line in links_of(person, marriages) { line.starts_with("1 ") }
+proof fn links_are_no_headings(person: Int, tree: Tree, done: Int) {
+  claim every line in links_of(person, tree, done) { line.starts_with("1 ") }
 
-  if marriages.size > 0 {
-    links_are_no_headings(person, marriages[..marriages.size - 1])
-  }
+  if done > 0 { links_are_no_headings(person, tree, done - 1) }
 }
 
 proof fn headings_among_people(tree: Tree, done: Int, at: Int) {
@@ -64,7 +62,7 @@ proof fn headings_among_people(tree: Tree, done: Int, at: Int) {
   if done > 0 {
     headings_among_people(tree, done - 1, at)
     headings_differ(at, done - 1)
-    links_are_no_headings(done - 1, tree.marriages)
+    links_are_no_headings(done - 1, tree, tree.marriages.size)
     prove lines
       == range_list(0, done - 1).flat_map(each => person_record(tree, each))
         + person_record(tree, done - 1)
@@ -94,22 +92,21 @@ proof fn headings_among_marriages(tree: Tree, done: Int, at: Int) {
   }
 }
 
-proof fn parent_pointers(person: Int, marriages: [Marriage]) {
-  require tree.nobody_is_born_twice(marriages)
-  claim links_of(person, marriages).count(line => line.starts_with("1 FAMC "))
-    == Int(any marriage in marriages { marriage.children.has(person) })
+proof fn parent_pointers(person: Int, tree: Tree, done: Int) {
+  require 0 <= done <= tree.marriages.size
+  claim links_of(person, tree, done).count(line => line.starts_with("1 FAMC "))
+    == Int(any marriage in tree.marriages[..done] { marriage.children.has(person) })
 
-  if marriages.size > 0 { parent_pointers(person, marriages[..marriages.size - 1]) }
+  if done > 0 { parent_pointers(person, tree, done - 1) }
 }
 
-proof fn pointers_to_marriage(person: Int, marriages: [Marriage], at: Int) {
-  claim links_of(person, marriages).has(pointer("FAMC", 'F', at))
-    == (marriages.get(at) is some(marriage) and marriage.children.has(person))
-  claim links_of(person, marriages).has(pointer("FAMS", 'F', at))
-    == (marriages.get(at) is some(marriage)
-      and (marriage.husband == person or marriage.wife == person))
+proof fn pointers_to_marriage(person: Int, tree: Tree, done: Int, at: Int) {
+  require 0 <= done <= tree.marriages.size
+  claim links_of(person, tree, done).has(pointer("FAMC", 'F', at))
+    == (0 <= at < done and tree.marriages[at].children.has(person))
+  claim links_of(person, tree, done).has(pointer("FAMS", 'F', at))
+    == ((0 <= at < done and tree.marriages[at].husband == person)
+      or (tree.wives_order[..done].has(at) and tree.marriages[at].wife == person))
 
-  if marriages.size > 0 {
-    pointers_to_marriage(person, marriages[..marriages.size - 1], at)
-  }
+  if done > 0 { pointers_to_marriage(person, tree, done - 1, at) }
 }

@@ -1,4 +1,5 @@
 // What numbered marriages do to the tree and the report, on lists that are written by hand.
+import ./gedcom
 import ./helpers { marriages_as_written, marriages_of, reasons, report_of, tree_of }
 
 test "each number gets a seniority line, and an unnamed relative's path shows it" {
@@ -188,4 +189,35 @@ test "a wife with no number is written before a second wife, but not before a fi
   list = "Rao (m, remarried)\nUma: Rao's wife\nGita: Rao's"
   expect marriages_as_written("{list} second wife") == ["Rao+Uma>", "Rao+Gita>"]
   expect marriages_as_written("{list} first wife") == ["Rao+Gita>", "Rao+Uma>"]
+}
+
+// Returns the marriages that each person's record points to, with "FAMC" for their parents'.
+fn pointers_in(list: Str) -> List<Text> {
+  records = gedcom.write(tree_of(list)).split_text("\n0 ").filter(one => one.contains("@ INDI\n"))
+  records.map(record => {
+    pointers = record.lines().filter(line => line.starts_with("1 FAM"))
+    pointers.map(line => if line.starts_with("1 FAMC") { "FAMC" } else { line[7..] }).join(" ")
+  })
+}
+
+test "a woman's record lists her marriages in order, wherever her husbands are in the list" {
+  list = """
+    Mohan: Lakshmi's second husband
+    Sastry: Lakshmi's father
+    Venkat: Lakshmi's first husband
+    Lakshmi (f, remarried)
+    """
+  expect marriages_as_written(list) == ["Mohan+Lakshmi>", "Sastry+>Lakshmi", "Venkat+Lakshmi>"]
+  expect pointers_in(list) == ["@F1@", "@F2@", "@F3@", "@F3@ FAMC @F1@"]
+}
+
+test "each record is in order, even where no one order of the marriages suits everyone" {
+  list = """
+    Rao (m, remarried): Gita's first husband; Sita's second husband
+    Mohan (m, remarried): Gita's second husband; Sita's first husband
+    Sita (f, remarried): Rao's first wife; Mohan's second wife
+    Gita (f, remarried): Rao's second wife; Mohan's first wife
+    """
+  expect marriages_as_written(list) == ["Rao+Sita>", "Rao+Gita>", "Mohan+Gita>", "Mohan+Sita>"]
+  expect pointers_in(list) == ["@F1@ @F2@", "@F3@ @F4@", "@F4@ @F1@", "@F2@ @F3@"]
 }

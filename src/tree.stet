@@ -22,11 +22,21 @@ pub data Member { sex: Sex?, label: Text }
 pub type Tree {
   pub readonly people: List<Person>,
   pub readonly marriages: List<Marriage>,
+  // The marriages' positions, in the order that their wives list them. Husbands follow `marriages`,
+  // and no one order could always suit both.
+  pub readonly wives_order: List<Int>,
   birth_ranks: List<Int>,
 }
+  claim has_each_position_once(@wives_order, @marriages.size)
   claim every marriage in @marriages { are_parents_born_first(marriage, @birth_ranks) }
   claim every marriage in @marriages { is_among(marriage, @people.size) }
   claim nobody_is_born_twice(@marriages)
+
+pub spec fn has_each_position_once(order: [Int], size: Int) -> Bool {
+  order.size == size
+    and (every at in order { 0 <= at < size })
+    and every at in 0..size { order.has(at) }
+}
 
 // Returns true if the marriage names only people whom a tree of this size has.
 pub spec fn is_among(marriage: Marriage, people_count: Int) -> Bool {
@@ -84,11 +94,12 @@ proof fn ancestors_are_born_first(tree: Tree, line: [Int]) {
 
 // The members are the listed people, in order, and then the connecting relatives. `birth_ranks`
 // shows that there's no loop of ancestors, by giving each member a higher number than their
-// parents.
+// parents. A wife lists her marriages in the order of their `wives_turns`.
 pub fn Tree.new(
   entries: [Entry],
   members: [Member],
   take marriages: List<Marriage>,
+  wives_turns: [Int],
   take birth_ranks: List<Int>,
 ) -> Tree {
   require entries.size <= members.size
@@ -113,7 +124,8 @@ pub fn Tree.new(
     }
   })
 
-  Tree { people, marriages, birth_ranks }
+  wives_order = List.filled_by(marriages.size, at => at).sorted_by(at => wives_turns[at])
+  Tree { people, marriages, wives_order, birth_ranks }
 }
 
 fn are_parents_born_first(marriage: Marriage, birth_ranks: [Int]) -> Bool {
