@@ -67,6 +67,7 @@ fn compare(text: Str) -> Trial {
   label_checks.check_notes(tried)
   label_checks.check_seniority(tried)
   label_checks.check_kept_apart(tried)
+  label_checks.check_marriage_order(tried)
   tried
 }
 
@@ -176,6 +177,25 @@ test "the model agrees on tags, ranks, lines without a name, and every kind of w
 
 test "nobody is married to an ancestor, and other kin may marry as in the model" (seed: u32) {
   _ = compare(samples.with_descent(seed))
+}
+
+test "the model agrees on numbered marriages" (seed: u32) {
+  _ = compare(samples.with_numbers(seed))
+}
+
+test "the samples reach every kind of reason that names a marriage's number" {
+  set_time_limit(120s)
+  reports =
+    List.filled_by(400, seed => compare(samples.with_numbers(u32(seed))).report.lines.join("\n"))
+  kinds = [
+    "but the second wife of ",
+    "but the first husband of ",
+    " would be both the ",
+    " would be the second wife of ",
+    "thalli: ",
+  ]
+
+  expect kinds.filter(kind => not reports.any(text => text.contains(kind))) == []
 }
 
 test "the samples reach listed and unnamed ancestors, married to listed and unnamed descendants" {

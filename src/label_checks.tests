@@ -31,7 +31,7 @@ fn path_ends(tried: Trial, world: World, path: Str) -> List<Int> {
 
 // A world that was read from the records knows of no ranks.
 fn may_hold(world: World, holder: Int, rank: Str, of: Int) -> Bool {
-  world.listed.is_empty() or world.titles.any(title => {
+  world.listed.is_empty() or (world.titles + world.numbers).any(title => {
     title.wording() == rank and world.same(title.holder, holder) and world.same(title.of, of)
   })
 }
@@ -137,6 +137,29 @@ fn are_written_in_order(tried: Trial, elder: Str, younger: Str) -> Bool {
         and second == younger
         and tried.written.have_same_parents(a, b)
         and tried.written.is_older(a, b)
+    }
+  }
+}
+
+// A person's record lists their numbered marriages in order, and a man's are written in that order.
+pub fn check_marriage_order(tried: Trial) {
+  (world, labels) = (tried.linked_world(), written_labels(tried))
+  names = ["first", "second", "third"]
+  for early in world.numbers {
+    for late in world.numbers.filter(one => world.same(one.of, early.of)) {
+      if (names.find(early.name) else 0) >= (names.find(late.name) else 0) { continue }
+      candidates =
+        List.filled_by(labels.size, id => id).filter(id => fits(tried, world, labels[id], early.of))
+      expect candidates.any(id => {
+        spouses = model.listed_spouses(tried.records, id)
+        any at, one in spouses {
+          spouses[at + 1..].any(other => {
+            fits(tried, world, labels[one.0], early.holder)
+              and fits(tried, world, labels[other.0], late.holder)
+              and (early.word == "husband" or one.1 < other.1)
+          })
+        }
+      })
     }
   }
 }

@@ -5,11 +5,14 @@ import ./model_ranks
 // The marks on a listed person's line.
 pub data Person { is_male: Bool?, is_remarried: Bool }
 
-// A rank on one of a statement's words. `side` is "elder" or "younger" if just those are counted.
+// A rank or a marriage's number on one of a statement's words. `side` is "elder" or "younger" if
+// just those are counted.
 pub data Place { at: Int, name: Text, side: Text }
 
 // That the holder has a rank, as the relative of `of` by this word.
 pub data Title { holder: Int, of: Int, word: Text, name: Text, side: Text }
+
+pub fn Title.is_number(self) -> Bool { @word is "wife" | "husband" }
 
 // Returns words such as "second elder brother".
 pub fn Title.wording(self) -> Text {
@@ -48,6 +51,7 @@ pub data World {
   siblings: List<(Int, Int)> = [],
   ages: List<(Int, Int)> = [],  // The elder and the younger.
   titles: List<Title> = [],
+  numbers: List<Title> = [],  // The titles such as "second wife", which aren't among `titles`.
   ranked_ages: List<(Int, Int)> = [],  // By the ranks, the first is older or is the same person.
   makers: List<Int> = [],  // For each number, the subject of the statement that brought it in.
   paths: List<List<Int>> = [],  // For each statement, its anchor and whom each word leads to.
@@ -70,7 +74,7 @@ pub fn World.new(listed: [Person], statements: [Statement], sexes: [(Int, Bool)]
     var path: List<Int> = [statement.anchor]
     for at, word in statement.words { path.push(world.relative(path[at], word)) }
     for (elder, younger) in statement.ages { world.ages.push((path[elder], path[younger])) }
-    world.titles.append(statement.titles(path))
+    for title in statement.titles(path) { world.add_title(title) }
     _ = world.make_one(path[path.size - 1], statement.subject)
     world.paths.push(path)
     world.makers.grow_to(world.labels.size, statement.subject)
@@ -78,6 +82,10 @@ pub fn World.new(listed: [Person], statements: [Statement], sexes: [(Int, Bool)]
 
   while world.join_some() {}
   world
+}
+
+fn World.add_title(edit self, title: Title) {
+  if title.is_number() { @numbers.push(title) } else { @titles.push(title) }
 }
 
 fn World.someone(edit self) -> Int {
@@ -155,6 +163,13 @@ fn World.join_some(edit self) -> Bool {
     for b in @marriages {
       if @same(a.0, b.0) and @marries_once(a.0, is_male: true) { joins.push((a.1, b.1)) }
       if @same(a.1, b.1) and @marries_once(a.1, is_male: false) { joins.push((a.0, b.0)) }
+    }
+  }
+
+  // One number is one person.
+  for a in @numbers {
+    for b in @numbers {
+      if @same(a.of, b.of) and a.name == b.name { joins.push((a.holder, b.holder)) }
     }
   }
 
@@ -244,7 +259,7 @@ pub fn World.implies(self, title: Title) -> Bool {
   other = tried.relative(title.of, title.word)
   if title.side == "elder" { tried.ages.push((other, title.of)) }
   if title.side == "younger" { tried.ages.push((title.of, other)) }
-  tried.titles.push(Title { ..title, holder: other })
+  tried.add_title(Title { ..title, holder: other })
   while tried.join_some() {}
   tried.same(other, title.holder)
 }
@@ -257,6 +272,21 @@ pub fn World.is_possible(self) -> Bool {
     and not @has_loop()
     and @marriages_to_ancestors().is_empty()
     and not model_ranks.is_crowded(self)
+    and not @numbers.any(title => @have_different_numbers(title.holder, title.holder))
+    and not @numbers.any(title => @is_one_too_many(title))
+}
+
+pub fn World.have_different_numbers(self, a: Int, b: Int) -> Bool {
+  @numbers.any(one => {
+    @same(one.holder, a) and @numbers.any(other => {
+      @same(other.holder, b) and @same(one.of, other.of) and one.name != other.name
+    })
+  })
+}
+
+// Returns true for a later marriage of someone who married once.
+pub fn World.is_one_too_many(self, title: Title) -> Bool {
+  title.name != "first" and @marries_once(title.of, is_male: title.word == "wife")
 }
 
 pub fn World.has_own_sibling(self) -> Bool { @siblings.any(pair => @same(pair.0, pair.1)) }
@@ -340,6 +370,19 @@ pub fn read_gedcom(text: Str) -> World {
   }
 
   world
+}
+
+// Returns a person's spouses in the order that their record lists them, each with the position of
+// the marriage's record.
+pub fn listed_spouses(text: Str, id: Int) -> List<(Int, Int)> {
+  records = text.split_text("\n0 ")
+  marriages = records.filter(record => record.contains("@ FAM\n"))
+  own = records.filter(record => record.contains("@ INDI\n"))[id]
+  values(own, "FAMS").flat_map(pointer => {
+    at = marriages.find_where(record => record.starts_with(pointer)) else panic("there's a record")
+    partners = pointers(marriages[at], "HUSB") + pointers(marriages[at], "WIFE")
+    partners.filter(partner => partner != id).map(partner => (partner, at))
+  })
 }
 
 // Returns the value on each first-level line that has this tag.

@@ -12,6 +12,8 @@ pub const terms = """
   anna = elder brother
   chelli = man's younger sister
   bava = elder cousin | elder sister's husband
+  bharya = wife
+  thalli = father's first wife | father's second bharya
   """
 
 // The model's own account of each word, with | between its meanings.
@@ -27,6 +29,8 @@ table definition(word: Str) -> Str? {
   "anna"      => "elder brother"
   "chelli"    => "man's younger sister"
   "bava"      => "elder cousin|elder sister's husband"
+  "bharya"    => "wife"
+  "thalli"    => "father's first wife|father's second wife"
   else        => none
 }
 
@@ -65,6 +69,10 @@ fn Sense.then(self, next: Sense) -> Sense {
 }
 
 fn Sense.compared(self, prefix: Str, noun: Str) -> Sense {
+  if prefix is "first" | "second" | "third" and noun is "wife" | "husband" | "spouse" | "bharya" {
+    return @ranked(0, prefix)
+  }
+
   is_rank = prefix is not "elder" | "older" | "younger"
   rankable = List.filled_by(@words.size, at => at).filter(at => {
     @words[at].cut(' ').0 is "his" | "her" | "brother" | "sister" | "sibling"

@@ -38,6 +38,7 @@ fn plainly_differ(world: World, a: Int, b: Int) -> Bool {
       or world.siblings.any(((c, d)) => {
         (world.same(a, c) and world.same(b, d)) or (world.same(a, d) and world.same(b, c))
       })
+      or world.have_different_numbers(a, b)
       or (only_spouse(world, a) is some(one)
         and only_spouse(world, b) is some(other)
         and one != other))

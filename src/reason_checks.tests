@@ -1,5 +1,5 @@
 // Checks the reasons in a report against the model.
-import ./model { Statement, World }
+import ./model { Statement, Title, World }
 import ./trial { Trial }
 
 // Returns true if the statement takes a known woman for a father, or a known man for a mother.
@@ -43,11 +43,45 @@ fn cited_in(reason: Str) -> List<(Str, Str)> {
 // An impossible reading may join an unnamed relative to a listed person before the clash is found,
 // or not, so such a relative may go by any name.
 fn is_given(cited: (Str, Str), world: World) -> Bool {
-  world.titles.any(title => {
-    cited.1.strip_prefix("{title.wording()} of ") is some(of)
-      and (may_name(of, world, title.of) or not world.is_listed(title.of))
-      and (may_name(cited.0, world, title.holder) or not world.is_listed(title.holder))
-  })
+  (world.titles + world.numbers).any(title => is_cited(title, cited, world))
+}
+
+fn is_cited(title: Title, cited: (Str, Str), world: World) -> Bool {
+  cited.1.strip_prefix("{title.wording()} of ") is some(of)
+    and (may_name(of, world, title.of) or not world.is_listed(title.of))
+    and (may_name(cited.0, world, title.holder) or not world.is_listed(title.holder))
+}
+
+// Returns whether the world has this very obstacle, or none if it isn't about a marriage's number.
+fn has_number_obstacle(reason: Str, world: World) -> Bool? {
+  if reason.contains(", since ") { return none }
+  if reason.cut_text(" would be both the ") is (holder, some(both)) {
+    (earlier, some(later)) = both.cut_text(" and the ") else return false
+    return world.numbers.any(one => {
+      is_cited(one, (holder, later), world) and world.numbers.any(other => {
+        other.wording() == earlier
+          and other.name != one.name
+          and world.same(other.of, one.of)
+          and world.same(other.holder, one.holder)
+      })
+    })
+  }
+
+  if reason.strip_suffix(", who isn't marked as remarried") is some(start) {
+    (holder, some(held)) = start.cut_text(" would be the ") else return false
+    return world.numbers.any(
+      one => is_cited(one, (holder, held), world) and world.is_one_too_many(one)
+    )
+  }
+
+  if reason.words().get(2) is not some("wife" | "husband") or not reason.starts_with("the ") {
+    return none
+  }
+
+  (held, some(both)) = reason[4..].cut_text(" would be both ") else return false
+  named_in(both) is [a, b]
+    and world.same(a, b)
+    and world.numbers.any(one => is_cited(one, ("", held), world) and world.same(one.holder, a))
 }
 
 // Returns true if the model finds the reason's obstacle when it reads the words in one of these
@@ -55,6 +89,10 @@ fn is_given(cited: (Str, Str), world: World) -> Bool {
 fn is_real(reason: Str, ways: [Statement], trial: Trial) -> Bool {
   named = named_in(reason)
   worlds = ways.map(way => trial.along_with([way]))
+  if worlds.filter_map(world => has_number_obstacle(reason, world)) is [_, ..] {
+    return worlds.any(world => has_number_obstacle(reason, world) == true)
+  }
+
   if cited_in(reason).size > 0 {
     return worlds.any(world => {
       not world.is_possible() and cited_in(reason).all(rank => is_given(rank, world))

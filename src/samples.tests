@@ -113,6 +113,58 @@ pub fn with_descent(seed: u32) -> Text {
   lines.join("")
 }
 
+const numbered_words: List<Text> = [
+  "first wife",
+  "second wife",
+  "second bharya",
+  "third spouse",
+  "first spouse",
+  "second spouse",
+  "first husband",
+  "second husband",
+  "spouse",
+  "thalli",
+  "father's second wife",
+  "mother's first husband",
+  "first spouse's son",
+  "second spouse's son",
+  "second spouse's spouse",
+  "second spouse's first spouse",
+  "second wife's sister",
+  "first spouse's father",
+  "father",
+  "mother",
+  "son",
+  "son's father",
+]
+
+pub fn with_numbers(seed: u32) -> Text { around_marriages(seed, numbered_words) }
+
+// Most of these people have remarried, and most descriptions start from the first of them.
+fn around_marriages(seed: u32, pool: [Text]) -> Text {
+  var rng = random.new(seed), text = ""
+  count = 3 + rng.below(3)
+  for subject in 0..count {
+    is_male: Bool? = if subject == 0 or rng.below(5) == 0 { rng.below(3) > 0 } else { none }
+    text.add(
+      "P{subject} {marks(is_male, is_remarried: rng.below(if subject == 0 { 8 } else { 2 }) > 0)}:"
+    )
+    for _ in 0..rng.below(3) + Int(subject > 0 and rng.below(2) == 0) {
+      other = if subject > 0 and rng.below(3) > 0 {
+        0
+      } else {
+        (subject + 1 + rng.below(count - 1)) % count
+      }
+
+      text.add(" P{other}'s {pool[rng.below(pool.size)]};")
+    }
+
+    text.add("\n")
+  }
+
+  text
+}
+
 // Any comparison may come before any word here.
 pub fn with_comparisons(seed: u32) -> Text {
   pool = comparisons.flat_map(prefix => compared_words.map(word => "{prefix}{word}"))

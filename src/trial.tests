@@ -57,7 +57,14 @@ fn statement_of(reading: Reading, choice: Choice) -> Statement {
     "{owner}{step.word()}"
   })
 
-  found = choice.ways.filter(way => way.anchor == reading.anchor and way.words == words)
+  numbers = reading.meaning.steps.filter_map(step => step.number).map(number => "{number.name}")
+  found = choice.ways.filter(way => {
+    numbered = way.places.filter(place => way.words[place.at] is "wife" | "husband")
+    way.anchor == reading.anchor
+      and way.words == words
+      and numbered.map(place => place.name) == numbers
+  })
+
   expect found.size == 1
   found[0]
 }
