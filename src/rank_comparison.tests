@@ -49,6 +49,12 @@ test "all that the model makes of ranks is in the tree" (seed: u32) {
   _ = compare(samples.with_ranks(seed))
 }
 
+test "all that the model makes of ranks and numbered marriages together is in the tree" (
+  seed: u32,
+) {
+  _ = compare(samples.with_numbers_and_ranks(seed))
+}
+
 test "the samples reach every kind of reason that names a rank" {
   set_time_limit(120s)
   reports =

@@ -140,6 +140,28 @@ const numbered_words: List<Text> = [
 
 pub fn with_numbers(seed: u32) -> Text { around_marriages(seed, numbered_words) }
 
+// One person's spouses are often sisters or brothers here, so that ranks have to count them.
+const numbered_and_ranked_words: List<Text> = [
+  "first spouse",
+  "second spouse",
+  "first spouse's only sibling",
+  "second spouse's eldest sibling",
+  "first spouse's sibling",
+  "second spouse's father",
+  "first spouse's father's only child",
+  "second spouse's father's second child",
+  "second spouse's eldest son",
+  "second son",
+  "first spouse's only son",
+  "only sibling",
+  "eldest child",
+  "eldest child's first spouse",
+]
+
+pub fn with_numbers_and_ranks(seed: u32) -> Text {
+  around_marriages(seed, numbered_and_ranked_words)
+}
+
 // Most of these people have remarried, and most descriptions start from the first of them.
 fn around_marriages(seed: u32, pool: [Text]) -> Text {
   var rng = random.new(seed), text = ""

@@ -1,5 +1,6 @@
-// Makes up a family with a known order of births, and describes some of it truthfully, with ranks.
-// That order is one that the list allows, so no rank may join or rule out anything against it.
+// Makes up a family with a known order of births, and describes some of it truthfully, with ranks
+// and numbered marriages. That order is one that the list allows, so no rank or number may join or
+// rule out anything against it.
 import random
 import system
 import ./model { Title, World }
@@ -50,7 +51,7 @@ fn Real.spouses(self, of: Int) -> List<Int> {
   @ids().filter(id => @marriages.has((id, of)) or @marriages.has((of, id)))
 }
 
-// Returns the relatives, eldest first.
+// Returns the relatives, eldest first. A later spouse happens to be a younger one.
 fn Real.relatives(self, of: Int, word: Str) -> List<Int> {
   noun = word.cut(' ').1 else word
   @ids().filter(id => {
@@ -89,6 +90,10 @@ fn Real.step(self, edit rng: random.Rng, from: Int) -> (Int, Text)? {
   found = @relatives(from, word)
   if found.is_empty() { return none }
   at = rng.below(found.size)
+  if word is "husband" | "wife" and rng.below(2) == 0 {
+    return (found[at], "{["first", "second"][at]} {word}")
+  }
+
   if plain_words.has(word) or rng.below(3) == 0 { return (found[at], word) }
 
   var ranks: List<Text> = [ordinals[at]]
@@ -193,7 +198,7 @@ test "a true list has no contradiction, and its tree is true of the family" (see
   expect real.matches(tried.written, edit matched)
   for statement in tried.kept().filter(statement => statement.words.size == 1) {
     for title in statement.titles([statement.anchor, statement.subject]) {
-      check_written_order(tried, title)
+      if not title.is_number() { check_written_order(tried, title) }
     }
   }
 }

@@ -1,7 +1,7 @@
 #!/usr/bin/env python3
 """Makes up a large family, describes it truthfully, and checks the built program's tree against it.
 
-It does so twice, the second time with ranks in most descriptions that can take one.
+It does so twice, the second time with a rank or a number in most descriptions that can take one.
 A true list must give no contradiction, and every link in the tree must be true of the family.
 """
 import os
@@ -77,7 +77,8 @@ def follow_with_ranks(person, phrase):
     """Returns one relative whom the words lead to, if there is one, and the words with true ranks."""
     words = []
     for word in phrase.split("'s "):
-        found = sorted(relatives(person, word))
+        is_spouse = word in ("husband", "wife", "spouse")  # These are in the order they married.
+        found = relatives(person, word) if is_spouse else sorted(relatives(person, word))
         if not found:
             return [], phrase
         at = rng.randrange(len(found))
@@ -85,6 +86,8 @@ def follow_with_ranks(person, phrase):
         if word.split()[-1] in ("son", "daughter", "brother", "sister") and rng.random() < 0.8:
             ranks = [NUMBERS[at]] + ["youngest"] * (person == found[-1]) + ["only"] * (len(found) == 1)
             word = f"{rng.choice(ranks)} {word}"
+        elif is_spouse and rng.random() < 0.8:
+            word = f"{NUMBERS[at] if at > 0 else 'first'} {word}"
         words.append(word)
     return [person], "'s ".join(words)
 
@@ -150,6 +153,7 @@ def check_run(listed, with_ranks):
     assert run.returncode == 1 and run.stderr.startswith("Ambiguous"), run.stderr[:2000]
     assert "\nSettled by the other entries:\n" in run.stderr
     assert (") is the second son of " in run.stderr) == with_ranks
+    assert (") is the second wife of " in run.stderr) == with_ranks
     names, links = read_links(run.stdout)
     assert names[:len(listed)] == [f"Name{person % 50}" for person in listed]
     assert set(names[len(listed):]) == {"Unknown"}
