@@ -33,8 +33,24 @@ fn Family.numbers_held(self, id: Int) -> List<SpouseNumber> {
 
 // Returns the joins that leave this person with one spouse for each number.
 fn Family.number_joins(self, id: Int) -> List<Join> {
+  // There's nothing to join only if no two of their spouses have one number.
+  claim if result.is_empty() {
+    every one in @numbered_spouses(id) {
+      every other in @numbered_spouses(id) {
+        if one.step.number == other.step.number { @root(one.holder) == @root(other.holder) }
+      }
+    }
+  }
+
   var joins = List<Join>(), earliest = Map<Ordinal?, KnownRank>()
-  for known in @numbered_spouses(id) {
+  numbered = @numbered_spouses(id)
+  for at, known in numbered {
+    invariant if joins.is_empty() {
+      every done in numbered[..at] {
+        earliest.get(done.step.number) is some(kept) and @root(kept.holder) == @root(done.holder)
+      }
+    }
+
     first = earliest.get_or_insert(known.step.number, known)
     if @root(first.holder) != @root(known.holder) {
       joins.push(Join { a: first.holder, b: known.holder, of: id, role: :numbered(first) })
