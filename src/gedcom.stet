@@ -76,6 +76,14 @@ fn links_by_person(tree: Tree) -> List<Text> {
     }
 
     if marriage.husband is some(husband) { add_line(edit links[husband], "1 FAMS @F{index + 1}@") }
+    prove every person, lines in links {
+      is_whole(lines)
+        and outline(lines)
+          == links_of(person, tree, index)
+            + (if marriage.children.has(person) { [pointer("FAMC", 'F', index)] } else { [] })
+            + (if marriage.husband == person { [pointer("FAMS", 'F', index)] } else { [] })
+    }
+
     hers = tree.wives_order[index]
     if tree.marriages[hers].wife is some(wife) {
       add_line(edit links[wife], "1 FAMS @F{hers + 1}@")
