@@ -54,11 +54,11 @@
 - An unnamed parent who may have remarried may have other children, so their second son needn't be the other parent's second son.
 - A rank that the tree already implies makes a description true, like any other fact, and still gets its seniority line.
 - A reason names the rank that's in the way, unless there's one that needs no rank.
-- An unnamed relative's path shows the ranks of the description that first met them. `oldest` and `first` are shown as `eldest` wherever the rank is used.
+- An unnamed relative's path shows the ranks of the description that first met them. `oldest` and `first` are shown as `eldest` wherever the rank is used. A path shows a marriage's number too, and there `first` stays `first`.
 - Where the ranks leave no room for every unnamed child to be a different person, the order of the children fits the listed ones. Beyond what ranks require, children whose seniority isn't known are in no meaningful order.
 - A word takes a marriage's number only if each of its meanings is a wife or a husband with no number or rank yet, perhaps after `man's` or `woman's`. With `x = wife | sister`, "second x" is the second sister, or a wife with an unused rank.
 - A marriage's number isn't a rank, so with `x = second wife's son`, "eldest x" is the second wife's eldest son.
 - The rules for a marriage's number hold whichever comes last: the number, a link or a join. A number that the tree already shows makes a description true, and still gets its seniority line. The wife of a man who married once is his first wife.
 - Each person's marriages are numbered on their own. Rao's second wife may have Rao as her first husband, and one person's numbers are never weighed against another's.
 - A wife with no number isn't given one, even if only one is free. Her marriage keeps its place in a record, unless the numbers leave no room for it there, and then it comes later.
-- There's no limit on size. A description has a meaning for every choice along it, so a long chain of ambiguous words is slow, and has a long report. So is a list with a thousand unnamed brothers and sisters in one family, since each pair may be one person. So is one parent with many thousands of children among whom there's a rank, or with hundreds of separate counts.
+- There's no limit on size. A description has a meaning for every choice along it, so a long chain of ambiguous words is slow, and has a long report. So is a list with a thousand unnamed brothers and sisters in one family, since each pair may be one person. So is one parent with many thousands of children among whom there's a rank, or with hundreds of separate counts, and so is one person whose marriages are numbered in many thousands of descriptions.

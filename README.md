@@ -52,7 +52,7 @@ A rank says which son or which brother is meant, in a description or a definitio
     Gita: Rao's second kodalu
 
 - A rank goes before son, daughter, child, brother, sister or sibling, or before `elder brother` and the like. Before your own word, it goes to each meaning's one step to a child or sibling, so with `kodalu = son's wife`, Gita is the second son's wife.
-- Where a meaning has no such step, or several, or is ranked already, the rank is unused and reported. But `first`, a number or `only` that no meaning can use is a mistake, as in "second wife".
+- Where a meaning has no such step, or several, or is ranked already, the rank is unused and reported. But `first`, a number or `only` that no meaning can use is a mistake, as in "second father" and "only wife".
 - Numbers count from the eldest. "Rao's second son" counts all his sons, by any marriage. "Ravi's second brother" counts his full brothers, without Ravi, and doesn't say whether Ravi is older. "Second elder brother" counts only those older than Ravi.
 - People you haven't listed count too, but a rank adds nobody: a third son may be alone in the tree. It gives no other child a sex.
 
@@ -64,12 +64,25 @@ Unnamed relatives are joined, and meanings are ruled out, by these rules:
 
 **What only a longer count would show may stay apart, ambiguous or unnoticed.** The program doesn't try every order of births, every sex that isn't known, or every way to join unnamed people. For example, it doesn't notice that the eldest child has to be either the eldest son or the eldest daughter. Children are written in an order that fits their ranks, unless such a count would have shown that none does, or a short search finds none.
 
+## Numbered marriages
+`first` to `twelfth` may go before wife, husband or spouse, in a description or a definition. They may also go before your own word that means nothing else, such as `bharya = wife`.
+
+    Rao (m, remarried)
+    Sita: Rao's first wife
+    Gita: Rao's second wife
+    Sunil: Rao's second wife's son
+
+- One number is one person, and different numbers are different people. So Sunil is Gita's son, and she is also "Rao's second spouse". What would break that is ruled out, and isn't offered under "Kept apart".
+- Only someone who may have remarried has a second wife or husband, so Rao still needs his mark.
+- A number adds nobody, and says nothing of anyone's age. "Elder wife" and "eldest wife" are unused ranks.
+- A person's record lists their numbered marriages in order, and a man's marriage records are written in that order too.
+
 ## The report
 | Section | What to do |
 |-|-|
 | Contradictions | Mend the description, or the lines that the reason names. |
 | Ambiguous | Write the meaning that you intend, or add the fact that's missing. |
-| Seniority that the tree has no field for | Add dates of birth in your tree program. Each used rank has a line here, but a comparison that only follows from ranks doesn't. Children are written eldest first where that's known, but a program may not keep the order. |
+| Seniority that the tree has no field for | Add dates of birth in your tree program. Each used rank and each marriage's number has a line here, but a comparison that only follows from ranks doesn't. Children are written eldest first where that's known, but a program may not keep the order. |
 | Kept apart | If the unnamed relative is one of those people, describe the line through that person's name. If two children have the same unnamed parent, describe one as the other's brother or sister. |
 | Linked to nobody | Give them a description, if they should have one. |
 | Settled by the other entries | Check that it's the meaning you intended. |
@@ -81,6 +94,8 @@ NOTES.md has what the program assumes about families, and its finer rules.
 - A description is linked only after its meanings have been judged, only when exactly one isn't ruled out, and with that one. Finding what rules a meaning out is only tested.
 - Trying out a meaning leaves no trace, and nor does looking for people who may be one. Deciding on a description that isn't linked adds no person, link or join, and changes at most someone's sex. The one exception is a list with ranks, where a sex that's found this way may be followed by joins and seniorities. It still adds no person, and the rest of what it changes is only tested.
 - The check of a parent's children never passes while two of them have been given the same rank among the same people. Telling that two wordings mean the same people, running that check after each change and acting on it are only tested, as are the other rules for ranks.
+- The search among a person's spouses never comes back empty while two of them have been given the same number. Running it after each change and acting on it are only tested, as is that nobody gets two numbers from one spouse.
+- Sorting a person's marriages by their numbers loses none, and puts none before one with a lower number. That the records then follow this order is only tested.
 - The tree has exactly one person for each entry that was read from the list, under that entry's name. Reading the list is only tested.
 - The GEDCOM text has exactly one record for each person and each marriage of the tree, with the tree's sexes and links and no others. Each pointer between a person and a marriage leads to a record that points back, and nobody is the child of two marriages. How names and notes are spelled there is only tested, and so is whether the tree's links are the right ones.
 - Each description that ends up marked as ambiguous or contradictory has a line in the report. A run fails unless the whole report is printed. Once the tree and the report are written, the exit code is 1 if there's such a description, and otherwise 0. The marking, the line's wording, and that the other descriptions are true in the tree are only tested.
@@ -90,20 +105,21 @@ NOTES.md has what the program assumes about families, and its finer rules.
 **Checked on every run, before anything is written**
 - Nobody is their own ancestor. It's proved that no tree which passes this check has such a loop.
 - No two listed people have been joined, whatever their names.
+- Nobody has two wives, or two husbands, with the same number.
 - Following the ranks ends within a number of rounds that's set by the number of people.
 - No name or note has a line break, which could let it pass for a record.
 
 **Only tested**
-- A separate, plain model reads random lists of up to six people, with tags, eldest and youngest, shared names, lines without a name and every basic word. It checks that:
+- A separate, plain model reads random lists of up to six people, with tags, eldest and youngest, numbered marriages, shared names, lines without a name and every basic word. It checks that:
   - placeholders are joined just when the facts require it, and each description that isn't reported as left out is true in the written tree;
   - nobody in the written tree is married to their own ancestor;
   - each listed person has a sex only if the list gives it, and has each one that their marks or the kept descriptions give;
   - contradictions are real ones, and each reason in the report is a real obstacle;
   - a description that's left out as contradictory settles no other, except by a sex that it gives;
-  - every section of the report has the lines that it should and no others, and children are in order of seniority.
-- On random lists with numbers and `only` too, the program joins, orders and rules out at least what the model does by the four rules above.
+  - every section of the report has the lines that it should and no others, children are in order of seniority, and numbered marriages are in order.
+- On random lists with numbered ranks and `only` too, the program joins, orders and rules out at least what the model does by the four rules above.
 - A rank joins people or rules out a meaning only if no order of births would allow otherwise. That's tested on true lists of made-up families, which must give no contradiction, no false link and no listed child out of place.
 - Rewording the tags of a random list changes nothing in the tree, the report or the exit code but the tags themselves.
 - The command prints that tree and report, and a failing disk leaves the old tree or the new one.
-- A tree of 16,000 listed people is checked against the made-up family that they came from, with and without ranks. That list takes about a second, and one of 400,000 takes about 40 seconds and 1 GB. With ranks in most of the descriptions, they take about three times as long.
+- A tree of 16,000 listed people is checked against the made-up family that they came from, with and without ranks and numbered marriages. That list takes about a second, and one of 400,000 takes about 40 seconds and 1 GB. With ranks in most of the descriptions, they take about three times as long.
 - The GEDCOM is read back by the tests' own readers. It hasn't been tried in a real family tree program.
