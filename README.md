@@ -91,16 +91,18 @@ NOTES.md has what the program assumes about families, and its finer rules.
 
 ## What's proved, checked and tested
 **Proved**
-- A description is linked only after its meanings have been judged, only when exactly one isn't ruled out, and with that one. Finding what rules a meaning out is only tested.
-- Trying out a meaning leaves no trace, and nor does looking for people who may be one. Deciding on a description that isn't linked adds no person, link or join, and changes at most someone's sex. The one exception is a list with ranks, where a sex that's found this way may be followed by joins and seniorities. It still adds no person, and the rest of what it changes is only tested.
-- The check of a parent's children never passes while two of them have been given the same rank among the same people. Telling that two wordings mean the same people, running that check after each change and acting on it are only tested, as are the other rules for ranks.
-- The search among a person's spouses never comes back empty while two of them have been given the same number. Running it after each change and acting on it are only tested, as is that nobody gets two numbers from one spouse.
-- Sorting a person's marriages by their numbers loses none, and puts none before one with a lower number. That the records then follow this order is only tested.
-- The tree has exactly one person for each entry that was read from the list, under that entry's name. Reading the list is only tested.
-- The GEDCOM text has exactly one record for each person and each marriage of the tree, with the tree's sexes and links and no others. Each pointer between a person and a marriage leads to a record that points back, and nobody is the child of two marriages. How names and notes are spelled there is only tested, and so is whether the tree's links are the right ones.
-- Each description that ends up marked as ambiguous or contradictory has a line in the report. A run fails unless the whole report is printed. Once the tree and the report are written, the exit code is 1 if there's such a description, and otherwise 0. The marking, the line's wording, and that the other descriptions are true in the tree are only tested.
-- Going over the ambiguous descriptions comes to an end, as does all other work between reading the files and writing the results. That doesn't say how long it takes, or that it can't end in a crash.
-- The tree is saved only after the system has said that `--out` is neither the list nor the definitions, and no other file is written. That doesn't cover a file that someone swaps during the run, or output that the shell sends to the list with `>` or `>>`.
+
+The proofs start from the entries and meanings that were read. Reading the two files, working out what a word may mean, finding what rules a meaning out, and making the right links for it are only tested.
+- A description adds a link only when exactly one of its meanings isn't ruled out, and then by that meaning.
+- Trying out a meaning, or looking for people who may be one, changes no person or link.
+- A description that isn't linked adds nobody. In a list without ranks, it can change nothing but people's sexes. With ranks, a sex that it gives may also join people or put them in order, and that part is only tested.
+- The search for two children with the same rank, or two spouses with the same number, misses no pair among the ranks and numbers that it's given. Giving it all of them, telling that two wordings mean the same people, and acting on what it finds are only tested, as are the other rules for ranks and numbers. So it isn't proved that a rank has only one holder, and REVIEWS.md has a list where one has two.
+- Sorting a person's marriages loses none, and puts none before one with a lower number. That the records then follow this order is only tested.
+- The tree has exactly one person for each entry, under that entry's name.
+- The GEDCOM text has exactly one record for each person and each marriage of the tree, with the tree's sexes and links and no others. A person and their marriage always point to each other, and nobody is the child of two marriages. How names and notes are spelled there is only tested, as is saving that text.
+- Each description that's found ambiguous or contradictory has a line in the report, and a run fails unless the whole report is printed. Once the tree and the report are written, the exit code is 1 if there's such a description, and otherwise 0. The line's wording is only tested, and so is that every other description is true in the tree.
+- All the work between reading the files and writing the results comes to an end. That doesn't say how long it takes, or that it can't end in a crash.
+- The tree is saved only after the system has said that `--out` is neither the list nor the definitions, and no other file is written. That doesn't protect a file that's piped in, one that someone swaps during the run, or one that the shell writes to with `>` or `>>`.
 
 **Checked on every run, before anything is written**
 - Nobody is their own ancestor. It's proved that no tree which passes this check has such a loop.
