@@ -62,3 +62,57 @@ README.md or NOTES.md allows each of these, but they could hurt.
 - **"Grandson" never links by itself.** With `grandson = child's son`, the report waits to know "whether the parent is (m) or (f)", but that parent has no line to mark.
 - **A list that's piped in can be overwritten.** `cat list | kintree /dev/stdin --out list` replaces the list with the tree, with exit 0.
 - **Hundreds of unnamed uncles give a report too long to read.** 400 lines of "Ravi's father's elder brother's son" give 3.8 MB in 3 s, and take 7 to 9 s if there are ranks among them.
+
+## 2027-01-07, second review, at 0740069
+
+The code is the same as at b47a791, so the three bugs above are still there.
+
+### What was tried
+- About 140,000 true lists of made-up families, written in 32 words of the family's own. They had words with several meanings, ranks before those words, elder and younger cousins, shared names, remarriages and marriages among kin. None gave a false contradiction, a false link or a false sex.
+- About 230,000 such lists with false descriptions mixed in. Two of them crashed, as in bug 1.
+- About 270,000 true lists of one man's 5 to 12 children, to see whether they're written in an order that fits their ranks.
+- Times for 100 to 16,000 people, with ambiguous words, cousins' ages and many namesakes.
+- By hand: repeated lines, people described from themselves, look-alike apostrophes, long Telugu names, and `--out` through a hard link, `..` and `/dev/fd/3`.
+
+### Bug
+
+**1. A true list crashes the program, and no tree is written.** A man's second wife is his niece, and is younger than his son. The definition is `cousin = father's sister's daughter`.
+
+    Rao (m, remarried)
+    Sita: Rao's first wife
+    Gita: Rao's second wife; Anil's younger cousin
+    Anil: Sita's son
+    Kiran: Gita's son
+    Sunil: Gita's son; Rao's second son
+
+- Right: exit 0, with Anil as Sita's son, and Sunil and then Kiran as Gita's. README.md lets an uncle marry a niece, and the list is true if the births were Anil, Gita, Sunil, Kiran. The program writes that tree if "younger" is taken out of line 3.
+- Seen: exit 101, with no tree and no report. It prints ``Panic at src/family_queries.stet:83 "`link` refuses a loop of births"``, which names no line of the list.
+
+Lists that compare nobody's age can crash too, though the ones found have far less likely marriages. This one needs no definitions, and stops with `Panic at src/family_households.stet:29 "a loop of ages is looked for first"`. It should give a tree and a report.
+
+    Anil: Gita's son
+    Kiran: Mani's child
+    Sunil: Kiran's parent's second child; Gita's eldest child's parent's son
+    Mani
+    Gita (f, remarried): Kiran's father's son's daughter
+    Rao (m, remarried)
+
+### For the owner to decide
+README.md or NOTES.md allows each of these, but they could hurt.
+- **A namesake takes over a description of oneself.** `Ravi: Ravi's father's eldest son` says that Ravi is the eldest. If another line is `Ravi: Uma's husband`, the two Ravis become brothers, with exit 0 and nothing under "Ambiguous" or "Settled by the other entries".
+- **Someone who's written twice becomes two people, with no warning.** Two lines of `Anil: Ravi's brother` give Ravi two brothers called Anil, with exit 0. `Anil, Sunil: Ravi's son` gives one son called "Anil, Sunil".
+- **"Only kodalu" means the only son's wife.** With `kodalu = son's wife`, the lines `Anil: Rao's son` and `Gita: Rao's only kodalu` marry Gita to Anil, with exit 0. The family may mean that just one of several sons has married. In the same way, with `half-brother = father's son`, "Ravi's only half-brother" is a contradiction if Ravi is a man.
+- **When the search for an order gives up, the report doesn't say so.** About 1 in 1,600 of the true lists with 9 to 12 children had a child written later than their rank allows, and none with fewer did. The list below gives exit 0, with Indu written as the fourth daughter and Hari as the fourth son. An order that fits is Sunil, Uma, Kiran, Hari, Indu, Lata, Anil, Gita, Sita.
+
+      Rao (m)
+      Uma (f): Rao's daughter
+      Sita (f): Rao's daughter
+      Lata (f): Rao's daughter
+      Anil (m): Rao's son; Gita's elder brother
+      Sunil (m): Rao's son; Indu's elder brother
+      Gita (f): Rao's fourth daughter
+      Hari (m): Rao's third son
+      Indu (f): Rao's second daughter; Kiran's younger sister
+      Kiran (m): Rao's son
+
+- **Thousands of people who are mostly described through cousins are slow.** A true list of 4,000 people with three descriptions each, full of ranks and of elder and younger cousins, took 99 s. With a few false descriptions mixed in, it hadn't finished after 7 minutes. A plainer list of 16,000, with ranks and 3,000 younger cousins, takes about a second.
