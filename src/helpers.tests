@@ -16,6 +16,8 @@ pub const terms = """
   paternal cousin = father's brother's child
   menalludu = man's sister's son | woman's brother's son
   anna = elder brother
+  annayya = elder brother | father's elder brother's son
+  thambi = younger brother | father's younger brother's son
   bava = elder paternal cousin | elder sister's husband
   sodarudu = anna | younger brother
   manavadu = son's son | daughter's son

@@ -230,6 +230,25 @@ test "a rank among elders rules out none of a word's meanings" {
   expect marriages_of("Ravi\nAnil: Ravi's younger bava") == []
 }
 
+test "the younger of someone's elders may be a brother, though the word covers a cousin too" {
+  words = each("younger annayya", "elder thambi", "elder annayya", "younger thambi")
+  list = "Ravi (m)\nAnil: Ravi's {words}"
+  expect marriages_of(list) == []
+  expect report_of(list).starts_with("Ambiguous") and report_of(list).count("may be") == 2
+}
+
+test "the younger of someone's elders is their brother, if the two have one father" {
+  list = "Ravi (m)\nSuresh: Ravi's father\nAnil: Ravi's younger annayya; Suresh's son"
+  expect marriages_of(list) == ["Suresh+>Anil,Ravi"]
+  expect report_of(list) == """
+    Seniority that the tree has no field for:
+      line 3: Anil (line 3) is older than Ravi (line 1): kept only as the order of the children
+      line 3: "younger elder brother" doesn't say who is compared, so its rank is not kept
+    Settled by the other entries:
+      line 3: Anil is Ravi's younger annayya: Ravi's younger elder brother
+    """
+}
+
 test "younger picks a meaning of a word that leaves open who is older" {
   list = "Ravi\nAnil: Ravi's younger sodarudu"
   expect marriages_of(list) == ["?+?>Ravi,Anil"]
