@@ -10,6 +10,8 @@ pub const terms = """
   cousin = father's brother's child | mother's elder sister's child
   bidda = daughter | brother's child
   anna = elder brother
+  annayya = elder brother | father's elder brother's son
+  thambi = younger brother | father's younger brother's son
   chelli = man's younger sister
   bava = elder cousin | elder sister's husband
   bharya = wife
@@ -27,6 +29,8 @@ table definition(word: Str) -> Str? {
   "cousin"    => "father's brother's child|mother's elder sister's child"
   "bidda"     => "daughter|brother's child"
   "anna"      => "elder brother"
+  "annayya"   => "elder brother|father's elder brother's son"
+  "thambi"    => "younger brother|father's younger brother's son"
   "chelli"    => "man's younger sister"
   "bava"      => "elder cousin|elder sister's husband"
   "bharya"    => "wife"

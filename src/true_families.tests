@@ -83,10 +83,35 @@ const rankable_words: List<Text> = [
 
 const ordinals: List<Text> = ["eldest", "second", "third", "fourth", "fifth", "sixth", "seventh"]
 
+// The family's own words, with the kinds of relative that they use each one for.
+table kinds_called(word: Str) -> List<Text>? {
+  "annayya" => ["elder brother", "father's elder brother's son"]
+  "thambi"  => ["younger brother", "father's younger brother's son"]
+  else      => none
+}
+
+fn Real.reached(self, from: Int, chain: Str) -> List<Int> {
+  (first, rest) = chain.cut_text("'s ")
+  found = @relatives(from, first)
+  if rest is some(more) { found.flat_map(next => @reached(next, more)) } else { found }
+}
+
+// Picks one of these relatives as the family would, by their age among all whom the word is for.
+fn Real.own_step(self, edit rng: random.Rng, from: Int, word: Str, kinds: [Text]) -> (Int, Text)? {
+  found = Set.of(kinds.flat_map(kind => @reached(from, kind))).keys().sorted()
+  if found.is_empty() { return none }
+  at = rng.below(found.size)
+  var prefixes: List<Text> = [""]
+  if at == 0 { prefixes.extend(["eldest ", "elder "]) }
+  if at == found.size - 1 { prefixes.extend(["youngest ", "younger "]) }
+  (found[at], "{prefixes[rng.below(prefixes.size)]}{word}")
+}
+
 // Returns a relative and true words for them, if the word that's drawn fits anyone.
-fn Real.step(self, edit rng: random.Rng, from: Int) -> (Int, Text)? {
-  words = plain_words + rankable_words
+fn Real.step(self, edit rng: random.Rng, from: Int, own_words: [Text]) -> (Int, Text)? {
+  words = plain_words + rankable_words + own_words
   word = words[rng.below(words.size)]
+  if kinds_called(word) is some(kinds) { return @own_step(edit rng, from, word, kinds) }
   found = @relatives(from, word)
   if found.is_empty() { return none }
   at = rng.below(found.size)
@@ -102,7 +127,10 @@ fn Real.step(self, edit rng: random.Rng, from: Int) -> (Int, Text)? {
   (found[at], "{ranks[rng.below(ranks.size)]} {word}")
 }
 
-fn Real.list(self, edit rng: random.Rng, listed: [Int]) -> Text {
+// How a list is written.
+data Style { own_words: List<Text> = [] }
+
+fn Real.list(self, edit rng: random.Rng, listed: [Int], style: Style) -> Text {
   var lines = listed.map(id => {
     sex = if @is_male[id] { "m" } else { "f" }
     mark = if @spouses(id).size > 1 { "{sex}, remarried" } else { ["", sex][rng.below(2)] }
@@ -113,7 +141,7 @@ fn Real.list(self, edit rng: random.Rng, listed: [Int]) -> Text {
     var at = listed[rng.below(listed.size)]
     var text = "P{at}"
     for _ in 0..3 {
-      (next, words) = @step(edit rng, at) else break
+      (next, words) = @step(edit rng, at, style.own_words) else break
       at = next
       text.add("'s {words}")
       subject = listed.find(at) else continue
@@ -184,12 +212,11 @@ fn check_written_order(tried: Trial, title: Title) {
   }
 }
 
-test "a true list has no contradiction, and its tree is true of the family" (seed: u32) {
-  var rng = random.new(seed)
-  real = Real(edit rng)
+// Describes some of the family, and checks what the program makes of that.
+fn check_true_list(edit rng: random.Rng, real: Real, style: Style) {
   var listed = real.ids().filter(id => id == 0 or real.spouses(id).size > 1 or rng.below(3) > 0)
   rng.shuffle(edit listed)
-  text = real.list(edit rng, listed)
+  text = real.list(edit rng, listed, style)
   for line in text.lines() { Log.line("{system.unquoted_line(line)}") }  // A failure shows this.
 
   tried = Trial(text)
@@ -201,4 +228,16 @@ test "a true list has no contradiction, and its tree is true of the family" (see
       if not title.is_number() { check_written_order(tried, title) }
     }
   }
+}
+
+test "a true list has no contradiction, and its tree is true of the family" (seed: u32) {
+  var rng = random.new(seed)
+  real = Real(edit rng)
+  check_true_list(edit rng, real, Style {})
+}
+
+test "elder, younger or a rank before our own word never rules out the true meaning" (seed: u32) {
+  var rng = random.new(seed)
+  real = Real(edit rng)
+  check_true_list(edit rng, real, Style { own_words: ["annayya", "annayya", "thambi", "thambi"] })
 }
