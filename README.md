@@ -42,7 +42,7 @@ Each line defines a word, with `,` between its spellings and `|` between its mea
     babai, chinnanna = nanna's younger brother | mother's younger sister's husband
     menalludu = man's sister's son | woman's brother's son
 
-The basic words are father, mother, parent, husband, wife, spouse, brother, sister, sibling, son, daughter and child. A meaning that starts with `man's` or `woman's` depends on whose relative it is. `elder` (or `older`) and `younger` go before a sibling, or your own word for a cousin, and compare them with the person they're counted from. "Elder son" and "younger wife" don't say who is compared, so they're unused ranks, which are only reported. If your word already says who is older, as `anna = elder brother` does, then "younger anna" is one too: the younger of the elder brothers.
+The basic words are father, mother, parent, husband, wife, spouse, brother, sister, sibling, son, daughter and child. A meaning that starts with `man's` or `woman's` depends on whose relative it is. `elder` (or `older`) and `younger` go before a sibling, or your own word for a cousin, and compare them with the person they're counted from. "Elder son" and "younger wife" don't say who is compared, so they're unused ranks, which are only reported. If a meaning of your word already says who is older, and none says the opposite, then `elder` or `younger` is an unused rank in all of its meanings. So with `anna = elder brother | father's elder brother's son`, "younger anna" may be the younger of the elder brothers, or of those cousins.
 
 ## Ranks
 A rank says which son or which brother is meant, in a description or a definition. The ranks are `eldest` (or `oldest`, `first`), `second` to `twelfth`, `youngest` and `only`.

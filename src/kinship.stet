@@ -167,11 +167,11 @@ fn Meaning.then(self, next: Meaning) -> Meaning {
   }
 }
 
-// Puts a word such as "elder" before a kinship word. If that already says who is older, as anna
-// does, then the younger anna is the younger of the elder brothers, which is just a ranking.
+// Puts a word such as "elder" before a kinship word. If a meaning already says who is older, as
+// anna does, and none says the opposite, then the younger anna is the younger of those who are
+// called anna. That's just a ranking, in every meaning.
 pub fn compare(meanings: [Meaning], word: Str, comparison: Comparison) -> List<Meaning> {
-  ages = meanings.filter(meaning => meaning.is_peer()).map(meaning => meaning.age())
-  is_ranking = ages.all(age => age is not none and age == ages[0])
+  is_ranking = meanings.any(one => one.says(:elder)) != meanings.any(one => one.says(:younger))
   meanings.map(meaning => meaning.compared(word, if is_ranking { :ranking } else { comparison }))
 }
 
@@ -181,7 +181,7 @@ fn Meaning.compared(self, word: Str, comparison: Comparison) -> Meaning {
   var compared = copy self
   compared.text = if @steps.size == 1 { "{word} {@text}" } else { "{word} ({@text})" }
   match comparison {
-    :elder | :younger if @age() == comparison => {}
+    :elder | :younger if @says(comparison) => {}
     :elder if @is_peer() => compared.seniorities.push(Seniority { elder: @steps.size, younger: 0 })
     :younger if @is_peer() =>
       compared.seniorities.push(Seniority { elder: 0, younger: @steps.size })
@@ -254,7 +254,7 @@ fn Meaning.text_with(self, word: Str, at: Int) -> Text {
 fn Meaning.among(self, at: Int) -> Among {
   for pair in @seniorities {
     (first, last) = (min(pair.elder, pair.younger), max(pair.elder, pair.younger))
-    if first <= at < last and @steps[first..last].count(step => step.move != :same) == 1 {
+    if pair.spans(at) and @steps[first..last].count(step => step.move != :same) == 1 {
       return if pair.elder == last { :elder } else { :younger }
     }
   }
@@ -268,17 +268,13 @@ fn Meaning.is_peer(self) -> Bool {
     and not @steps.any(step => step.move == :spouse)
 }
 
-// Returns how the relative compares with the person they're counted from, if the meaning says.
-fn Meaning.age(self) -> Comparison? {
-  for pair in @seniorities {
-    if @are_ends(pair.younger, pair.elder) { return :elder }
-    if @are_ends(pair.elder, pair.younger) { return :younger }
-  }
-
-  none
+// Returns true if the meaning says that the relative is older, or younger, than the person they're
+// counted from. That may take several comparisons, as in "elder sister's elder brother".
+fn Meaning.says(self, comparison: Comparison) -> Bool {
+  pairs = @seniorities.filter(pair => (pair.elder > pair.younger) == (comparison == :elder))
+  not pairs.is_empty()
+    and every at, step in @steps { step.move == :same or pairs.any(pair => pair.spans(at)) }
 }
 
-// Returns true if these positions are those of the first person and the last.
-fn Meaning.are_ends(self, first: Int, last: Int) -> Bool {
-  (@steps[..first] + @steps[last..]).all(step => step.move == :same)
-}
+// Returns true if this step is on the way between the two who are compared.
+fn Seniority.spans(self, at: Int) -> Bool { min(@elder, @younger) <= at < max(@elder, @younger) }

@@ -72,6 +72,25 @@ test "a rank among other people is no seniority" {
   expect meaning.seniorities.is_empty() and meaning.rankings == [word]
 }
 
+test "elder and younger are unused ranks if a meaning says who is older, and none disagrees" {
+  (older, younger) = each(("elder", "younger"), ("younger", "elder"))
+  leaning = each("{older} brother", "man's {older} brother", "{older} sister's {older} brother")
+  others = "sibling | father's brother's son | wife"
+  vocabulary = parse("a = {leaning} | {others}\nb = a | {younger} sister")
+  prefix = each("elder", "younger")
+  ranked = vocabulary.meanings(["{prefix} a"])
+  expect ranked.map(one => Meaning { ..one, text: "", rankings: [] })
+    == vocabulary.meanings(["a"]).map(one => Meaning { ..one, text: "" })
+  expect ranked.all(meaning => meaning.rankings.size == 1)
+  expect vocabulary.meanings(["{prefix} b"]).flat_map(one => one.rankings) == ["{prefix} wife"]
+}
+
+test "a comparison of other people leaves elder and younger their meaning" {
+  first = each("father's elder brother's son", "elder sister's brother", "elder sister's husband")
+  meanings = parse("a = {first} | sister").meanings(["younger a"])
+  expect meanings[1].seniorities == [Seniority { elder: 0, younger: 1 }]
+}
+
 const ranked_terms = """
   grand = second elder sodarudu | first kodalu's mother
   sodarudu = brother
