@@ -312,3 +312,22 @@ test "an unnamed child is the one sister whom their own youngest sister can't be
   list = "Rao (m)\nSita: Rao's child's youngest sister\nGita: Sita's younger sister"
   expect marriages_of(list) == ["Rao+>Sita,Gita"]
 }
+
+const implied_eldest = """
+  Gita: Rao's eldest daughter; Anil's younger sister
+  Anil: Rao's eldest son; Rao's eldest child
+  """
+
+test "a rank that the other entries imply has no second holder, and its holder has no elder" {
+  list = "Rao (m)\n{implied_eldest}\nKiran: {each("Rao's eldest child", "Anil's elder sibling")}"
+  expect marriages_of(list) == ["Rao+>Anil,Gita"]
+  expect report_of(list).starts_with("Contradictions, left out of the tree:\n  line 4: Kiran is ")
+  expect reasons("Rao (m)\n{implied_eldest}\nKiran: Rao's eldest child")
+    == ["but the eldest child of Rao (line 1) would be both Anil (line 3) and Kiran (line 4)"]
+}
+
+test "a rank that the other entries imply puts its holder in their place" {
+  list = "Rao (m)\nKiran: Rao's child{each("", "; Gita's elder sibling")}\n{implied_eldest}"
+  expect marriages_of(list)[0].starts_with("Rao+>Anil,") and reasons(list) == []
+  expect report_of(list).count("line 4: Anil (line 4) is the eldest child of Rao (line 1)") == 1
+}
