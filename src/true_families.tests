@@ -45,6 +45,14 @@ fn Real.new(edit rng: random.Rng) -> Real {
   real
 }
 
+// One couple and their children.
+fn Real.small(edit rng: random.Rng) -> Real {
+  var real = Real {}
+  real.marry(real.add(true))
+  for _ in 0..3 + rng.below(3) { _ = real.add(rng.below(2) == 0, real.marriages[0]) }
+  real
+}
+
 fn Real.ids(self) -> List<Int> { List.filled_by(@is_male.size, id => id) }
 
 fn Real.spouses(self, of: Int) -> List<Int> {
@@ -121,10 +129,15 @@ fn Real.step(self, edit rng: random.Rng, from: Int, own_words: [Text]) -> (Int, 
 
   if plain_words.has(word) or rng.below(3) == 0 { return (found[at], word) }
 
-  var ranks: List<Text> = [ordinals[at]]
-  if at == found.size - 1 { ranks.push("youngest") }
-  if found.size == 1 { ranks.push("only") }
+  ranks = true_ranks(at, found.size)
   (found[at], "{ranks[rng.below(ranks.size)]} {word}")
+}
+
+fn true_ranks(at: Int, count: Int) -> List<Text> {
+  var ranks: List<Text> = [ordinals[at]]
+  if at == count - 1 { ranks.push("youngest") }
+  if count == 1 { ranks.push("only") }
+  ranks
 }
 
 // How a list is written.
@@ -216,10 +229,17 @@ fn check_written_order(tried: Trial, title: Title) {
 fn check_true_list(edit rng: random.Rng, real: Real, style: Style) {
   var listed = real.ids().filter(id => id == 0 or real.spouses(id).size > 1 or rng.below(3) > 0)
   rng.shuffle(edit listed)
-  text = real.list(edit rng, listed, style)
-  for line in text.lines() { Log.line("{system.unquoted_line(line)}") }  // A failure shows this.
+  check_is_true(real.list(edit rng, listed, style), real, listed)
+}
 
-  tried = Trial(text)
+fn logged_trial(text: Str) -> Trial {
+  for line in text.lines() { Log.line("{system.unquoted_line(line)}") }  // A failure shows this.
+  Trial(text)
+}
+
+// `listed` says whom each line is about.
+fn check_is_true(text: Str, real: Real, listed: [Int]) {
+  tried = logged_trial(text)
   expect not tried.fates.has(:contradicted)
   var matched = Map.of(tried.made.ids(), line => (line, listed[line]))
   expect real.matches(tried.written, edit matched)
@@ -240,4 +260,58 @@ test "elder, younger or a rank before our own word never rules out the true mean
   var rng = random.new(seed)
   real = Real(edit rng)
   check_true_list(edit rng, real, Style { own_words: ["annayya", "annayya", "thambi", "thambi"] })
+}
+
+// Returns each rank that anyone has among the first man's children.
+fn Real.ranks(self) -> List<(Int, Text)> {
+  var found = List<(Int, Text)>()
+  for word in ["son", "daughter", "child"] {
+    counted = @relatives(0, word)
+    for at, child in counted {
+      for rank in true_ranks(at, counted.size) { found.push((child, "P0's {rank} {word}")) }
+    }
+  }
+
+  found
+}
+
+// Gives each person's descriptions in any order. Only the first man's sex is marked.
+fn shuffled_list(edit rng: random.Rng, listed: [Int], descriptions: [(Int, Text)]) -> Text {
+  var lines = List<Text>()
+  for id in listed {
+    var own = descriptions.filter(one => one.0 == id).map(one => copy one.1)
+    rng.shuffle(edit own)
+    lines.push("P{id} ({if id == 0 { "m" } else { "" }}): {own.join("; ")}")
+  }
+
+  lines.join("\n")
+}
+
+// Many of these ranks follow from the others. Nothing is told of one child, not even their sex, so
+// only the very rank that they lay claim to may be in their way.
+fn check_stated_ranks(edit rng: random.Rng) {
+  real = Real.small(edit rng)
+  var children = real.relatives(0, "child"), listed = children + [0]
+  rng.shuffle(edit listed)
+  vague = children.remove(rng.below(children.size))
+  ranks = real.ranks().filter(rank => rank.0 != vague and rng.below(3) > 0)
+  var told = ranks + [(vague, "P0's child")]
+  for at in 1..children.size {
+    if rng.below(4) > 0 {
+      told.push((children[at], "P{children[at - 1]}'s younger sibling"))
+    }
+  }
+
+  check_is_true(shuffled_list(edit rng, listed, told), real, listed)
+  for (_, rank) in ranks {
+    tried = logged_trial(shuffled_list(edit rng, listed, told + [(vague, copy rank)]))
+    expect tried.kept().count(statement => statement.wording == rank) <= 1
+  }
+}
+
+test "each rank has one holder and is written in its place, whatever the order of the list" (
+  seed: u32,
+) {
+  var rng = random.new(seed)
+  for _ in 0..10 { check_stated_ranks(edit rng) }
 }
