@@ -19,7 +19,7 @@
 9. Every reason in the report is a real obstacle to what we wrote. It never blames someone's sex when the words fit that sex.
 10. Rewording a tag wherever it's written, so that it still differs from the others, changes no link and no exit code.
 11. Nobody in the tree is married to their own ancestor.
-12. No two people in the tree hold the same rank among the same people.
+12. No two people in the tree hold the same rank among the same people, and every rank that we state counts, in whatever order we write them.
 13. A rank joins people, or rules out a meaning, only if no order of births would allow otherwise.
 14. Nobody has two wives, or two husbands, with the same number.
 
@@ -53,7 +53,7 @@
 - The rules for ranks hold whichever comes last: the rank, a link, a join or a sex. That includes a sex from an ambiguous description, which links nobody itself, though a rank may then join an unnamed relative to that person.
 - An unnamed son may be Ravi himself, so he's counted among Ravi's brothers only once he's known to differ: by his sex, his age, his one wife, his number among a woman's husbands, or being called a brother. If a rank leaves him no place among them, he is Ravi, unless that would give a listed Ravi a sex.
 - An unnamed parent who may have remarried may have other children, so their second son needn't be the other parent's second son.
-- A rank that the tree already implies makes a description true, like any other fact, and still gets its seniority line.
+- A rank that the tree already implies makes a description true, like any other fact. It then counts like any other rank, and gets its seniority line.
 - A reason names the rank that's in the way, unless there's one that needs no rank.
 - An unnamed relative's path shows the ranks of the description that first met them. `oldest` and `first` are shown as `eldest` wherever the rank is used. A path shows a marriage's number too, and there `first` stays `first`.
 - Where the ranks leave no room for every unnamed child to be a different person, the order of the children fits the listed ones. Beyond what ranks require, children whose seniority isn't known are in no meaningful order.

@@ -95,8 +95,8 @@ NOTES.md has what the program assumes about families, and its finer rules.
 The proofs start from the entries and meanings that were read. Reading the two files, working out what a word may mean, finding what rules a meaning out, and making the right links for it are only tested.
 - A description adds a link only when exactly one of its meanings isn't ruled out, and then by that meaning.
 - Trying out a meaning, or looking for people who may be one, changes no person or link.
-- A description that isn't linked adds nobody. In a list without ranks, it can change nothing but people's sexes. With ranks, a sex that it gives may also join people or put them in order, and that part is only tested.
-- The search for two children with the same rank, or two spouses with the same number, misses no pair among the ranks and numbers that it's given. Giving it all of them, telling that two wordings mean the same people, and acting on what it finds are only tested, as are the other rules for ranks and numbers. So it isn't proved that a rank has only one holder, and REVIEWS.md has a list where one has two.
+- A description that isn't linked adds nobody. In a list without ranks, it can change nothing but people's sexes. With ranks, a sex that it gives may also join people or put them in order, and so may its own ranks if it was true already. That part is only tested.
+- The search for two children with the same rank, or two spouses with the same number, misses no pair among the ranks and numbers that it's given. Giving it all of them, telling that two wordings mean the same people, and acting on what it finds are only tested, as are the other rules for ranks and numbers. So it isn't proved that a rank has only one holder.
 - Sorting a person's marriages loses none, and puts none before one with a lower number. That the records then follow this order is only tested.
 - The tree has exactly one person for each entry, under that entry's name.
 - The GEDCOM text has exactly one record for each person and each marriage of the tree, with the tree's sexes and links and no others. A person and their marriage always point to each other, and nobody is the child of two marriages. How names and notes are spelled there is only tested, as is saving that text.
@@ -121,6 +121,7 @@ The proofs start from the entries and meanings that were read. Reading the two f
   - every section of the report has the lines that it should and no others, children are in order of seniority, and numbered marriages are in order.
 - On random lists with numbered ranks and `only` too, the program joins, orders and rules out at least what the model does by the four rules above.
 - A rank joins people or rules out a meaning only if no order of births would allow otherwise. That's tested on true lists of made-up families, which must give no contradiction, no false link and no listed child out of place.
+- On shuffled lists whose ranks follow from each other, each holder is written in their place, and a second claim to a rank is never kept along with the first.
 - Rewording the tags of a random list changes nothing in the tree, the report or the exit code but the tags themselves.
 - The command prints that tree and report, and a failing disk leaves the old tree or the new one.
 - A tree of 16,000 listed people is checked against the made-up family that they came from, with and without ranks and numbered marriages. That list takes about a second, and one of 400,000 takes about 40 seconds and 1 GB. With ranks in most of the descriptions, they take about three times as long.

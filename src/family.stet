@@ -104,6 +104,29 @@ pub fn Family.link(edit self, subject: Int, reading: Reading) -> Conflict? {
   conflict
 }
 
+// If what's known already makes the reading true, records its ranks and returns its marriages'
+// numbers, which add nothing. A rank that follows from others may still show more than they do,
+// since the rules don't try every sex and order. If it shows a conflict, nothing changes.
+pub fn Family.confirm(edit self, subject: Int, reading: Reading) -> List<KnownRank>? {
+  claim terminates
+  claim @is_same_as(old self) or (result is not none and @has_ranks and @has_people_of(old self))
+
+  shown = try @ranks_shown(subject, reading)
+  ranks = shown.filter(known => known.step.rank is not none)
+  if ranks.is_empty() { return shown }
+
+  start = @checkpoint()
+  @line = @entries[subject].line.number
+  for rank in ranks { @add_rank(rank) }
+  @follow_ranks(start) catch _ {
+    @roll_back(start)
+    return none
+  }
+
+  @undo_log.clear()
+  shown.filter(known => known.step.rank is none)
+}
+
 // Returns what would stop `link` from recording the reading, and changes nothing.
 pub fn Family.conflict_with(edit self, subject: Int, reading: Reading) -> Conflict? {
   claim terminates
@@ -329,12 +352,18 @@ fn Family.relate(edit self, from: Int, step: Step, to: Int) {
   }
 
   if step.rank is not none {
-    @has_ranks = true
-    holder = @prepare_change(to)
-    @nodes[holder].ranks.push(KnownRank { holder: to, of: from, step, line: @line })
+    @add_rank(KnownRank { holder: to, of: from, step, line: @line })
   }
 
   if step.number is not none { @number_marriage(from, step, to) }
+}
+
+fn Family.add_rank(edit self, rank: KnownRank) {
+  claim @can_return_to(old self) and @has_people_of(old self) and @has_ranks
+
+  @has_ranks = true
+  holder = @prepare_change(rank.holder)
+  @nodes[holder].ranks.push(rank)
 }
 
 fn Family.set_sex(edit self, id: Int, sex: Sex) {

@@ -1,17 +1,11 @@
 // Questions about the family, which add nothing to it.
 part of family
 
-// Returns true if what's known already makes the reading true, whoever is joined later.
-pub fn Family.already_shows(self, subject: Int, reading: Reading) -> Bool {
-  @path_to(subject, reading) is not none
-}
-
-// Returns the ranks and numbers of a reading that the family already shows, with who holds each.
-pub fn Family.ranks_shown(self, subject: Int, reading: Reading) -> List<KnownRank> {
-  steps = reading.meaning.steps
-  if steps.all(step => step.rank is none and step.number is none) { return [] }
-  path = @path_to(subject, reading) else panic("the family shows this reading")
-  line = @entries[subject].line.number
+// Returns the ranks and numbers of a reading, with who holds each, if what's known already makes
+// the reading true, whoever is joined later.
+fn Family.ranks_shown(self, subject: Int, reading: Reading) -> List<KnownRank>? {
+  path = try @path_to(subject, reading)
+  (steps, line) = (reading.meaning.steps, @entries[subject].line.number)
   List
     .filled_by(steps.size, at => KnownRank {
       holder: path[at + 1],
@@ -103,7 +97,7 @@ pub fn Family.seniorities(self) -> List<KnownSeniority> {
   found
 }
 
-// Returns each rank and each marriage's number that a link gave.
+// Returns each rank that a description in the tree gave, and each number that a link gave.
 pub fn Family.ranks(self) -> List<KnownRank> {
   @everyone().flat_map(root => @nodes[root].ranks + @numbered_spouses(root))
 }

@@ -69,7 +69,7 @@ fn seniority_lines(listing: Listing, resolution: Resolution) -> List<Text> {
 
   var ranks = known.ranks()
   for outcome in resolution.outcomes {
-    if outcome is :already_true(_, shown) { ranks.extend(shown) }
+    if outcome is :already_true(_, numbers) { ranks.extend(numbers) }
   }
 
   for rank in ranks { found.push((rank.line, known.rank_sentence(rank))) }

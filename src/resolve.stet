@@ -7,7 +7,7 @@ import ./listing { Description, Listing, Reading, sole_anchor }
 // out, if anything does.
 pub type Outcome =
   | linked(reading: Int)
-  | already_true(reading: Int, ranks: List<KnownRank>)  // The other entries say as much.
+  | already_true(reading: Int, numbers: List<KnownRank>)  // The other entries say as much.
   | ambiguous(conflicts: List<Conflict?>)
   | contradicted(conflicts: List<Conflict?>)
 
@@ -194,14 +194,23 @@ fn Resolver.decide(edit self, at: Int, rivals: Rivals) -> Bool {
   }
 
   // A description that isn't linked gives at most a sex, though ranks may then count that person.
+  // One that's true already adds nobody either, though its ranks are followed like any others.
   claim @outcomes[at] is some(:linked(_))
     or @family.has_links_of(old @family)
     or (@family.has_ranks
       and @family.has_people_of(old @family)
-      and @family.unknown_sexes() < (old @family).unknown_sexes())
+      and (@outcomes[at] is some(:already_true(_, _))
+        or @family.unknown_sexes() < (old @family).unknown_sexes()))
+
+  description = @descriptions[at]
+  for position, reading in description.readings {
+    numbers = @family.confirm(description.subject, reading) else continue
+    @outcomes[at] = :already_true(position, numbers)
+    return reading.meaning.steps.any(step => step.rank is not none)
+  }
 
   outcome = @weigh(at, rivals)
-  has_changed = apply(edit @family, @descriptions[at], outcome)
+  has_changed = apply(edit @family, description, outcome)
   @outcomes[at] = outcome
   has_changed
 }
@@ -211,13 +220,6 @@ fn Resolver.weigh(edit self, at: Int, rivals: Rivals) -> Outcome {
   claim @family.is_same_as(old @family)
 
   description = @descriptions[at]
-  shown =
-    description.readings.find_where(reading => @family.already_shows(description.subject, reading))
-  if shown is some(reading) {
-    ranks = @family.ranks_shown(description.subject, description.readings[reading])
-    return :already_true(reading, ranks)
-  }
-
   var conflicts = List<Conflict?>()
   for reading in description.readings { conflicts.push(@objection_to(at, reading, rivals)) }
 
