@@ -95,6 +95,41 @@ test "a shared name is settled like a word" {
   expect tree_of(list).marriages[0].husband == 0
 }
 
+test "a shared name in someone's own description may mean that person" {
+  list = "Ravi: Ravi's father's eldest son\nUma (f)\nRavi: Uma's husband"
+  expect marriages_of(list) == ["Ravi+Uma>"] and tree_of(list).people[0].sex == :male
+  expect report_of(list) == """
+    Ambiguous, so not linked:
+      line 1: Ravi is Ravi's father's eldest son
+        may be Ravi's father's eldest son (the Ravi of line 1)
+        may be Ravi's father's eldest son (the Ravi of line 3)
+    Linked to nobody:
+      line 1: Ravi
+    """
+}
+
+test "other entries may settle that someone's own description is about nobody else" {
+  list = """
+    Ravi: Ravi's father's eldest son; Rao's son
+    Ravi (m): Murthy's son
+    Rao (m)
+    Murthy (m)
+    """
+  expect marriages_of(list) == ["Murthy+>Ravi", "Rao+>Ravi"]
+  expect report_of(list).ends_with("eldest son: Ravi's father's eldest son (the Ravi of line 1)")
+}
+
+test "a namesake's son is still another person's, and that description is still a plain one" {
+  expect marriages_of("Ravi (m)\nRavi: Ravi's son") == ["Ravi+>Ravi"]
+  expect marriages_of("Ravi (m)\nRavi: Ravi's son; Rao's son\nRao (m)") == ["Ravi+>Ravi"]
+  list = """
+    Ravi [old] (m)
+    Ravi [young]: Ravi's son
+    Sita: Ravi [young]'s mother; Ravi [old]'s son's mother
+    """
+  expect marriages_of(list) == ["Ravi+Sita>Ravi"]
+}
+
 test "a tag may say whose relative someone is" {
   list = """
     Ravi (m)
