@@ -163,11 +163,10 @@ fn marked(marks: [Str]) -> Person {
 fn Sample.choice(self, subject: Int, text: Str) -> Choice {
   (called, some(phrase)) = text.cut_text("'s ") else panic("a description starts from someone")
   (name, tag) = name_and_tag(called)
-  var anchors = @ids().filter(id => {
+  anchors = @ids().filter(id => {
     @namings[id].name.equals_no_case_ascii(name) and (tag == "" or @namings[id].tag == tag)
   })
 
-  if anchors.size > 1 { anchors.retain(id => id != subject) }
   ways = anchors.flat_map(anchor => {
     naming = @namings[anchor]
     which = if anchors.size > 1 { " (the {naming.name} of line {anchor + 1})" } else { "" }

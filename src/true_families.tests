@@ -141,18 +141,22 @@ fn true_ranks(at: Int, count: Int) -> List<Text> {
 }
 
 // How a list is written.
-data Style { own_words: List<Text> = [] }
+data Style { own_words: List<Text> = [], name_count: Int? = none }
+
+fn Style.name(self, id: Int) -> Text {
+  "P{if @name_count is some(count) { id % count } else { id }}"
+}
 
 fn Real.list(self, edit rng: random.Rng, listed: [Int], style: Style) -> Text {
   var lines = listed.map(id => {
     sex = if @is_male[id] { "m" } else { "f" }
     mark = if @spouses(id).size > 1 { "{sex}, remarried" } else { ["", sex][rng.below(2)] }
-    "P{id} ({mark}):"
+    "{style.name(id)} ({mark}):"
   })
 
   for _ in 0..20 + rng.below(80) {
     var at = listed[rng.below(listed.size)]
-    var text = "P{at}"
+    var text = style.name(at)
     for _ in 0..3 {
       (next, words) = @step(edit rng, at, style.own_words) else break
       at = next
@@ -260,6 +264,16 @@ test "elder, younger or a rank before our own word never rules out the true mean
   var rng = random.new(seed)
   real = Real(edit rng)
   check_true_list(edit rng, real, Style { own_words: ["annayya", "annayya", "thambi", "thambi"] })
+}
+
+// A description may lead back to the person whom it starts from.
+test "a shared name is never taken for the wrong person, even on that person's own line" (
+  seed: u32,
+) {
+  var rng = random.new(seed)
+  real = Real(edit rng)
+  name_count = real.ids().size / 2
+  check_true_list(edit rng, real, Style { name_count })
 }
 
 // Returns each rank that anyone has among the first man's children.
