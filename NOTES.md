@@ -10,7 +10,7 @@
 ## Rules that must always hold
 1. Nobody is their own ancestor.
 2. Everyone on our list is in the tree exactly once.
-3. A word with several meanings links nobody until the other entries rule out all but one.
+3. A word or name with several possible meanings links nobody until all but one are really impossible.
 4. Two people are never merged just because they share a name.
 5. The tree says nothing that our list doesn't: unnamed relatives are joined when the facts require it, and only then.
 6. Nothing that we wrote is dropped silently: each description is true in the tree, or is in the report.
@@ -27,7 +27,7 @@
 - A brother or sister has the same two parents. A half-brother is a "father's son" or a "mother's son".
 - Someone who has remarried needs a line of their own.
 - Only the marks decide who may have remarried. So once Rao is marked `(m, remarried)`, Ravi's unnamed father may have two wives, even if Rao is Ravi's son and can't be him. Nor is he joined to Rao where he has to be Rao.
-- Of two descriptions that can't both be true, the plainer is kept: one meaning before several, then fewer steps, then the earlier line. One that still lacks a parent's sex waits its turn. The person of a description that's left out is still in the tree.
+- Of two descriptions that can't both be true, the plainer is kept: one meaning before several, then fewer steps, then the earlier line. One that still lacks a parent's sex waits its turn. A person's own name adds no meaning here if the words couldn't be true of them by the marks alone, as in `Ravi: Ravi's son`. The person of a description that's left out is still in the tree.
 - A description that's left out may still give someone a sex, since the list did say it. In "Rao: Ravi's mama; Ravi's parent", the mama is a contradiction, but it makes Rao a man, and so the father.
 - A meaning is ruled out only if it's impossible, and not because it's unlikely. Two brothers may marry two sisters.
 - A meaning is weighed against all that's linked, and against one other ambiguous description at a time: one of the same person, one that starts from that person, or one of the person it starts from. What only a larger combination would settle is reported as ambiguous.
@@ -39,7 +39,7 @@
 - The reason against a marriage to an ancestor names the descendant first. It's given only if no other reason applies: a marriage to a parent has its own words, and where the ancestor married once, someone would be their own ancestor.
 - A parent whom no description passes through is left out of the tree, unless brothers and sisters would otherwise have no parent. A description that was already true doesn't count for this.
 - "Kept apart" offers an unnamed relative as each person who shares a parent or a spouse with them and could be the same person. It gives each pair once.
-- Names, tags and words are compared without regard to case, extra spaces or invisible characters. A shared name in someone's own description stands for its other owners.
+- Names, tags and words are compared without regard to case, extra spaces or invisible characters.
 - A basic word can't be redefined, and a word can't be defined twice or in terms of itself.
 - Two meanings of a word that differ only in wording or in an unused rank are one meaning, and the report uses the first. Meanings that differ in a used rank, or in a marriage's number, are different.
 - A meaning says who is older only by `elder` or `younger`, all the way from the person to their relative. "Elder sister's elder brother" does, and "father" and "father's elder brother's son" don't.

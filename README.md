@@ -31,7 +31,7 @@ Each line is one person: a name, a colon, and any number of descriptions with `;
 - An unnamed man may have married more than once only if some line is marked `remarried` and isn't marked `f`, and an unnamed woman only if one is marked `remarried` and isn't marked `m`. Every other unnamed relative married once. Only the marks count here, and not a sex that a kinship word gives, so a bare `(remarried)` leaves it open for both sexes, and fewer unnamed relatives are joined.
 - Otherwise, `(m)` or `(f)` is needed only where no kinship word gives a parent's sex.
 - Nobody marries their own ancestor or descendant, however many generations apart, or their brother or sister. Cousins may marry, and so may an uncle and a niece.
-- A `[tag]` tells apart people who share a name. Without it, the name is as ambiguous as a word with two meanings.
+- A `[tag]` tells apart people who share a name. Without it, the name is as ambiguous as a word with two meanings. In someone's own description it may mean that person too, unless that's impossible. So with two Ravis, `Ravi: Ravi's father's eldest son` is ambiguous, and `Ravi: Ravi's son` means the other one.
 - A tag runs to its matching `]`, and may hold any punctuation, as in `Sita [Lakshmi [Guntur]'s akka; born: 1950]`. It's only a label, so it links nobody and gives no sex. A line whose square brackets don't pair up is a mistake.
 - A description by itself lists someone whose name you don't know.
 

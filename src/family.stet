@@ -149,7 +149,8 @@ pub fn Family.would_exclude(edit self, subject: Int, reading: Reading, other: De
   is_excluded and @allows(other)
 }
 
-fn Family.allows(edit self, description: Description) -> Bool {
+// Returns true if at least one reading is possible, and changes nothing.
+pub fn Family.allows(edit self, description: Description) -> Bool {
   claim @is_same_as(old self)
 
   for reading in description.readings {

@@ -170,8 +170,7 @@ fn parse_description(
     else fail Unreadable { message: "nobody called \"{parts[0]}\" has a line in the list" }
   meanings = vocabulary.meanings(parts[1..])
 
-  // A shared name may stand for any of its owners, apart from the one who's being described.
-  anchors = namesakes.filter(anchor => anchor != subject or namesakes.size == 1)
-  readings = anchors.flat_map(anchor => meanings.map(meaning => Reading { anchor, meaning }))
+  // A shared name may stand for any of its owners, even the one who's being described.
+  readings = namesakes.flat_map(anchor => meanings.map(meaning => Reading { anchor, meaning }))
   Description { subject, text: phrase, readings }
 }

@@ -59,9 +59,9 @@ test "a description by itself lists a person who has no name" {
   expect readings_in("Ravi\nRavi's father's brother") == [(1, 0, "father's brother")]
 }
 
-test "a shared name stands for each of its other owners, and a tag picks one" {
+test "a shared name stands for each of its owners, and a tag picks one" {
   expect readings_in("Sita [a]\nSita [b]\nSita: Sita's mother\nRavi: Sita [B]'s father")
-    == [(2, 0, "mother"), (2, 1, "mother"), (3, 1, "father")]
+    == [(2, 0, "mother"), (2, 1, "mother"), (2, 2, "mother"), (3, 1, "father")]
 }
 
 test "a description needs a listed name and known words" {

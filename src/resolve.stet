@@ -80,7 +80,8 @@ fn attempt(listing: Listing, is_doubted: [Bool]) -> Resolver {
   order = List
     .filled_by(listing.descriptions.size, at => at)
     .sorted_by(at => listing.descriptions[at].readings[0].meaning.steps.size)
-  plain = order.filter(at => listing.descriptions[at].has_one_meaning())
+  var unlinked = Family.new(listing.entries)
+  plain = order.filter(at => is_plain(listing.descriptions[at], edit unlinked))
 
   // "Kiran's son" has to wait for Kiran's sex. A rehearsal finds that, so it doesn't lose its turn.
   var rehearsal = Resolver(listing, is_doubted), resolver = Resolver(listing, is_doubted)
@@ -92,6 +93,16 @@ fn attempt(listing: Listing, is_doubted: [Bool]) -> Resolver {
   resolver.settle(plain, in_pairs: false)
   resolver.settle(order, in_pairs: true)
   resolver
+}
+
+// Returns true if the description has one meaning. "Ravi: Ravi's son" has if there's just one other
+// Ravi, since it takes no other entry to show that he isn't his own son.
+fn is_plain(description: Description, edit unlinked: Family) -> Bool {
+  if description.has_one_anchor() { return description.has_one_meaning() }
+  own = description.readings.filter(reading => reading.anchor == description.subject)
+  others = description.readings.filter(reading => reading.anchor != description.subject)
+  Description { ..description, readings: others }.has_one_meaning()
+    and not unlinked.allows(Description { ..description, readings: own })
 }
 
 // Marks each witness that was found contradictory. Returns true if there was a new one.
