@@ -18,6 +18,8 @@ pub const terms = """
   anna = elder brother
   annayya = elder brother | father's elder brother's son
   thambi = younger brother | father's younger brother's son
+  half-brother = father's son
+  thammudu = younger brother | younger half-brother
   bava = elder paternal cousin | elder sister's husband
   sodarudu = anna | younger brother
   manavadu = son's son | daughter's son

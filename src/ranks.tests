@@ -331,3 +331,30 @@ test "a rank that the other entries imply puts its holder in their place" {
   expect marriages_of(list)[0].starts_with("Rao+>Anil,") and reasons(list) == []
   expect report_of(list).count("line 4: Anil (line 4) is the eldest child of Rao (line 1)") == 1
 }
+
+const two_wives = """
+  Rao (m, remarried)
+  Sita: Rao's first wife
+  Gita: Rao's second wife
+  Ravi (m): Sita's son
+  """
+
+test "a rank doesn't rule out a half-brother" {
+  list = "{two_wives}\nAnil: Ravi's eldest thammudu"
+  expect marriages_of(list) == ["Rao+Gita>", "Rao+Sita>Ravi"]
+  expect report_of(list).starts_with("""
+    Ambiguous, so not linked:
+      line 5: Anil is Ravi's eldest thammudu
+        may be Ravi's eldest younger brother
+        may be Ravi's eldest (younger (father's son))
+    """)
+}
+
+test "a rank among half-brothers is unused, and reported" {
+  list = "{two_wives}\nAnil: Gita's son; Ravi's eldest younger half-brother"
+  expect marriages_of(list) == ["Rao+Gita>Anil", "Rao+Sita>Ravi"]
+  expect report_of(list).ends_with("""
+    line 5: Ravi (line 4) is older than Anil (line 5): not kept
+      line 5: "eldest (younger (father's son))" doesn't say who is compared, so its rank is not kept
+    """)
+}

@@ -152,6 +152,19 @@ test "first, a number or only is a mistake if no meaning can use it" {
   expect mistakes_in("a = second b\nb = sun").size == 1
 }
 
+test "a rank is unused before our own word for a parent's child, but not if that's written out" {
+  meaning = each("father's son", "parent's child", "wife's mother's son", "parent's man's son")
+  vocabulary = parse("half = {meaning}\nkoduku = son\nany = brother | half")
+  expect vocabulary.meanings(["{each("eldest", "youngest")} half"]).all(one => {
+    one.rankings.size == 1 and one.steps.all(step => step.rank is none)
+  })
+
+  number = each("first", "second", "only")
+  expect texts(vocabulary, "{number} half") fails Unreadable { .. }
+  expect vocabulary.meanings(["{number} any"])[0].steps[0].rank is not none
+  expect texts(vocabulary, "father's eldest {each("son", "koduku")}") == ["father's eldest son"]
+}
+
 test "our own word may start like a rank" {
   expect steps_of("second cousin") == "father's father's brother's son's son"
 }
