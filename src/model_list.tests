@@ -12,6 +12,8 @@ pub const terms = """
   anna = elder brother
   annayya = elder brother | father's elder brother's son
   thambi = younger brother | father's younger brother's son
+  half-brother = father's son
+  thammudu = younger brother | younger half-brother
   chelli = man's younger sister
   bava = elder cousin | elder sister's husband
   bharya = wife
@@ -20,22 +22,24 @@ pub const terms = """
 
 // The model's own account of each word, with | between its meanings.
 table definition(word: Str) -> Str? {
-  "parent"    => "father|mother"
-  "spouse"    => "husband|wife"
-  "thatha"    => "father's father|mother's father"
-  "babai"     => "father's younger brother|mother's sister's husband"
-  "vadina"    => "elder brother's wife|spouse's sister"
-  "menalludu" => "man's sister's son|woman's brother's son"
-  "cousin"    => "father's brother's child|mother's elder sister's child"
-  "bidda"     => "daughter|brother's child"
-  "anna"      => "elder brother"
-  "annayya"   => "elder brother|father's elder brother's son"
-  "thambi"    => "younger brother|father's younger brother's son"
-  "chelli"    => "man's younger sister"
-  "bava"      => "elder cousin|elder sister's husband"
-  "bharya"    => "wife"
-  "thalli"    => "father's first wife|father's second wife"
-  else        => none
+  "parent"       => "father|mother"
+  "spouse"       => "husband|wife"
+  "thatha"       => "father's father|mother's father"
+  "babai"        => "father's younger brother|mother's sister's husband"
+  "vadina"       => "elder brother's wife|spouse's sister"
+  "menalludu"    => "man's sister's son|woman's brother's son"
+  "cousin"       => "father's brother's child|mother's elder sister's child"
+  "bidda"        => "daughter|brother's child"
+  "anna"         => "elder brother"
+  "annayya"      => "elder brother|father's elder brother's son"
+  "thambi"       => "younger brother|father's younger brother's son"
+  "half-brother" => "father's son"
+  "thammudu"     => "younger brother|younger half-brother"
+  "chelli"       => "man's younger sister"
+  "bava"         => "elder cousin|elder sister's husband"
+  "bharya"       => "wife"
+  "thalli"       => "father's first wife|father's second wife"
+  else           => none
 }
 
 // One way to read some words. `words`, `ages` and `places` are as in a Statement, and `wording` and
@@ -82,17 +86,25 @@ fn Sense.compared(self, prefix: Str, noun: Str) -> Sense {
     @words[at].cut(' ').0 is "his" | "her" | "brother" | "sister" | "sibling"
   })
 
-  if is_rank and rankable is [at] and @places.is_empty() and @ranks.is_empty() {
+  if is_rank
+      and rankable is [at]
+      and not @is_parents_child(at)
+      and @places.is_empty()
+      and @ranks.is_empty() {
     return @ranked(at, if prefix is "oldest" | "first" { "eldest" } else { prefix })
   }
 
   wording = if @words.size == 1 { "{prefix} {@wording}" } else { "{prefix} ({@wording})" }
-  if is_rank or noun is not "brother" | "sister" | "sibling" | "cousin" {
+  if is_rank or noun is not "brother" | "sister" | "sibling" | "cousin" | "half-brother" {
     return Sense { ..self, wording, ranks: @ranks + [copy wording] }
   }
 
   pair = if prefix == "younger" { (0, @words.size) } else { (@words.size, 0) }
   Sense { ..self, wording, ages: @ages + [pair] }
+}
+
+fn Sense.is_parents_child(self, at: Int) -> Bool {
+  at > 0 and @words[at - 1] is "father" | "mother" and @words[at].cut(' ').0 is "his" | "her"
 }
 
 fn Sense.ranked(self, at: Int, name: Str) -> Sense {

@@ -24,7 +24,7 @@ const comparisons: List<Text> = ["", "elder ", "older ", "younger ", "eldest ", 
 
 const compared_words: List<Text> = [
   "brother", "sibling", "cousin", "son", "wife", "babai", "vadina", "menalludu", "bidda", "anna",
-  "chelli", "bava", "annayya", "thambi",
+  "chelli", "bava", "annayya", "thambi", "half-brother", "thammudu",
 ]
 
 const ambiguous_words: List<Text> = ["thatha", "thatha", "babai", "parent", "spouse", "cousin"]

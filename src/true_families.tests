@@ -24,12 +24,12 @@ fn Real.marry(edit self, person: Int) {
   @marriages.push(if @is_male[person] { (person, spouse) } else { (spouse, person) })
 }
 
-// Either grandparent may have remarried, and the cousins are born in any order.
-fn Real.new(edit rng: random.Rng) -> Real {
+// Each grandparent has remarried in one case out of `odds`, and the cousins are born in any order.
+fn Real.new(edit rng: random.Rng, odds: Int = 5) -> Real {
   var real = Real {}
   real.marry(real.add(true))
   for grandparent in 0..2 {
-    if rng.below(5) == 0 { real.marry(grandparent) }
+    if rng.below(odds) == 0 { real.marry(grandparent) }
   }
 
   first = real.marriages.size
@@ -70,13 +70,17 @@ fn Real.relatives(self, of: Int, word: Str) -> List<Int> {
       "cousin" => @relatives(of, "father").any(father => {
         @relatives(father, "brother").any(uncle => @relatives(uncle, "child").has(id))
       })
+      "half-brother" => @parents[of] is some(ours)
+        and @parents[id] is some(theirs)
+        and ours.0 == theirs.0
+        and ours.1 != theirs.1
       else => id != of and @parents[of] is not none and @parents[id] == @parents[of]
     }
 
     is_kin
       and not word.starts_with(if id < of { "younger" } else { "elder" })
       and (noun is "child" | "sibling" | "cousin"
-        or @is_male[id] == (noun is "father" | "husband" | "son" | "brother"))
+        or @is_male[id] == (noun is "father" | "husband" | "son" | "brother" | "half-brother"))
   })
 }
 
@@ -93,9 +97,11 @@ const ordinals: List<Text> = ["eldest", "second", "third", "fourth", "fifth", "s
 
 // The family's own words, with the kinds of relative that they use each one for.
 table kinds_called(word: Str) -> List<Text>? {
-  "annayya" => ["elder brother", "father's elder brother's son"]
-  "thambi"  => ["younger brother", "father's younger brother's son"]
-  else      => none
+  "annayya"      => ["elder brother", "father's elder brother's son"]
+  "thambi"       => ["younger brother", "father's younger brother's son"]
+  "half-brother" => ["half-brother"]
+  "thammudu"     => ["younger brother", "younger half-brother"]
+  else           => none
 }
 
 fn Real.reached(self, from: Int, chain: Str) -> List<Int> {
@@ -112,6 +118,12 @@ fn Real.own_step(self, edit rng: random.Rng, from: Int, word: Str, kinds: [Text]
   var prefixes: List<Text> = [""]
   if at == 0 { prefixes.extend(["eldest ", "elder "]) }
   if at == found.size - 1 { prefixes.extend(["youngest ", "younger "]) }
+
+  // An elder half-brother is older than the person, and not just than the other half-brothers.
+  if word == "half-brother" {
+    prefixes.retain(prefix => prefix is not "elder " | "younger ")
+  }
+
   (found[at], "{prefixes[rng.below(prefixes.size)]}{word}")
 }
 
@@ -264,6 +276,13 @@ test "elder, younger or a rank before our own word never rules out the true mean
   var rng = random.new(seed)
   real = Real(edit rng)
   check_true_list(edit rng, real, Style { own_words: ["annayya", "annayya", "thambi", "thambi"] })
+}
+
+test "a rank before our own word never rules out a half-brother" (seed: u32) {
+  var rng = random.new(seed)
+  real = Real(edit rng, odds: 1)
+  own_words: List<Text> = ["half-brother", "half-brother", "thammudu", "thammudu"]
+  check_true_list(edit rng, real, Style { own_words })
 }
 
 // A description may lead back to the person whom it starts from.
