@@ -43,6 +43,7 @@
 - A basic word can't be redefined, and a word can't be defined twice or in terms of itself.
 - Two meanings of a word that differ only in wording or in an unused rank are one meaning, and the report uses the first. Meanings that differ in a used rank, or in a marriage's number, are different.
 - A meaning says who is older only by `elder` or `younger`, all the way from the person to their relative. "Elder sister's elder brother" does, and "father" and "father's elder brother's son" don't.
+- A `man's` or `woman's` between a step to a parent and a step to a child doesn't separate them, so a rank before that word is still unused.
 - A meaning with an unused rank is ranked already, so "second elder son", "second younger anna" and "second elder wife" are mistakes.
 - A straight apostrophe and a curly one differ in a name or a tag, so a tag has to be written with the same one each time.
 - A person has at most one tag, so `Sita [a] [b]` is a mistake. Square brackets mean nothing in the definitions.

@@ -53,6 +53,7 @@ A rank says which son or which brother is meant, in a description or a definitio
 
 - A rank goes before son, daughter, child, brother, sister or sibling, or before `elder brother` and the like. Before your own word, it goes to each meaning's one step to a child or sibling, so with `kodalu = son's wife`, Gita is the second son's wife.
 - Where a meaning has no such step, or several, or is ranked already, the rank is unused and reported. But `first`, a number or `only` that no meaning can use is a mistake, as in "second father" and "only wife".
+- **Half-brothers can't be ranked.** Before your own word, a rank is also unused in any meaning whose step to a child comes straight after a step to a parent. So with `half-brother = father's son`, "eldest half-brother" is only reported, and "only half-brother" and "second half-brother" are mistakes. Written out, "father's eldest son" counts all of the father's sons, including the person it starts from.
 - Numbers count from the eldest. "Rao's second son" counts all his sons, by any marriage. "Ravi's second brother" counts his full brothers, without Ravi, and doesn't say whether Ravi is older. "Second elder brother" counts only those older than Ravi.
 - People you haven't listed count too, but a rank adds nobody: a third son may be alone in the tree. It gives no other child a sex.
 

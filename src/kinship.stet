@@ -213,11 +213,15 @@ pub fn rank(meanings: [Meaning], word: Str, place: Place) -> List<Meaning>? {
   ranked
 }
 
-// Returns the position of the meaning's one step to a child or sibling, unless it has a rank.
+// Returns the position of the meaning's one step to a child or sibling, unless it has a rank. A
+// parent's children include the person themselves, so the eldest half-brother needn't be the
+// father's eldest son.
 fn Meaning.step_to_rank(self) -> Int? {
   if not @rankings.is_empty() or @steps.any(step => step.rank is not none) { return none }
   if @steps.count(step => step.move is :child | :sibling) != 1 { return none }
-  @steps.find_where(step => step.move is :child | :sibling)
+  at = try @steps.find_where(step => step.move is :child | :sibling)
+  previous = @steps[..at].last_where(step => step.move != :same)
+  if @steps[at].move == :child and previous?.move == :parent { none } else { at }
 }
 
 fn Meaning.ranked(self, at: Int, place: Place) -> Meaning {
