@@ -14,6 +14,7 @@ pub const terms = """
   pedda = father | father's father
   cousin = parent's sibling's child
   paternal cousin = father's brother's child
+  maradalu = father's sister's daughter
   menalludu = man's sister's son | woman's brother's son
   anna = elder brother
   annayya = elder brother | father's elder brother's son

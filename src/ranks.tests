@@ -358,3 +358,31 @@ test "a rank among half-brothers is unused, and reported" {
       line 5: "eldest (younger (father's son))" doesn't say who is compared, so its rank is not kept
     """)
 }
+
+test "a man's children fit their ranks, though his second wife is younger than his son" {
+  list = """
+    Rao (m, remarried)
+    Sita: Rao's first wife
+    Gita: Rao's second wife; Anil's younger maradalu
+    Anil: Sita's son
+    Kiran: Gita's son
+    Sunil: Gita's son; Rao's second son
+    """
+  expect marriages_of(list) == ["+?>Gita", "?+?>Rao,?", "Rao+Gita>Sunil,Kiran", "Rao+Sita>Anil"]
+  expect report_of(list).starts_with("Seniority that the tree has no field for:")
+  expect report_of(list).contains("line 6: Sunil (line 6) is the second son of Rao (line 1)")
+}
+
+test "the order that's chosen for one parent's children leaves one for the other's" {
+  list = """
+    Anil: Gita's son
+    Kiran: Mani's child
+    Sunil: Kiran's parent's second child; Gita's eldest child's parent's son
+    Mani
+    Gita (f, remarried): Kiran's father's son's daughter
+    Rao (m, remarried)
+    """
+  names = tree_of(list).people[..6].map(person => copy person.name)
+  expect names == ["Anil", "Kiran", "Sunil", "Mani", "Gita", "Rao"]
+  expect report_of(list).starts_with("Ambiguous")
+}
