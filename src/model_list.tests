@@ -8,6 +8,7 @@ pub const terms = """
   vadina = elder brother's wife | spouse's sister
   menalludu = man's sister's son | woman's brother's son
   cousin = father's brother's child | mother's elder sister's child
+  dayadi = father's brother's child
   bidda = daughter | brother's child
   anna = elder brother
   annayya = elder brother | father's elder brother's son
@@ -29,6 +30,7 @@ table definition(word: Str) -> Str? {
   "vadina"       => "elder brother's wife|spouse's sister"
   "menalludu"    => "man's sister's son|woman's brother's son"
   "cousin"       => "father's brother's child|mother's elder sister's child"
+  "dayadi"       => "father's brother's child"
   "bidda"        => "daughter|brother's child"
   "anna"         => "elder brother"
   "annayya"      => "elder brother|father's elder brother's son"
@@ -95,7 +97,7 @@ fn Sense.compared(self, prefix: Str, noun: Str) -> Sense {
   }
 
   wording = if @words.size == 1 { "{prefix} {@wording}" } else { "{prefix} ({@wording})" }
-  if is_rank or noun is not "brother" | "sister" | "sibling" | "cousin" | "half-brother" {
+  if is_rank or noun is not "brother" | "sister" | "sibling" | "cousin" | "dayadi" | "half-brother" {
     return Sense { ..self, wording, ranks: @ranks + [copy wording] }
   }
 

@@ -19,8 +19,9 @@ fn Real.add(edit self, is_male: Bool, parents: (Int, Int)? = none) -> Int {
   @is_male.size - 1
 }
 
-fn Real.marry(edit self, person: Int) {
-  spouse = @add(not @is_male[person])
+fn Real.marry(edit self, person: Int) { @wed(person, @add(not @is_male[person])) }
+
+fn Real.wed(edit self, person: Int, spouse: Int) {
   @marriages.push(if @is_male[person] { (person, spouse) } else { (spouse, person) })
 }
 
@@ -50,6 +51,28 @@ fn Real.small(edit rng: random.Rng) -> Real {
   var real = Real {}
   real.marry(real.add(true))
   for _ in 0..3 + rng.below(3) { _ = real.add(rng.below(2) == 0, real.marriages[0]) }
+  real
+}
+
+// Two brothers marry. Once one has a child, he also marries the other's next daughter, and every
+// couple may go on having children.
+fn Real.intermarried(edit rng: random.Rng) -> Real {
+  var real = Real {}
+  real.marry(real.add(true))
+  brothers = List.filled_by(2, _ => real.add(true, real.marriages[0]))
+  for brother in brothers { real.marry(brother) }
+  for _ in 0..5 + rng.below(3) {
+    // The later marriages are the likelier ones.
+    count = real.marriages.size
+    couple = real.marriages[max(1 + rng.below(count - 1), rng.below(count))]
+    baby = real.add(rng.below(2) == 0, couple)
+    uncle = if couple.0 == brothers[0] { brothers[1] } else { brothers[0] }
+    is_ready = real.spouses(uncle).size == 1 and real.relatives(uncle, "child").size > 0
+    if is_ready and not real.is_male[baby] and real.parents[couple.1] is none {
+      real.wed(uncle, baby)
+    }
+  }
+
   real
 }
 
@@ -295,26 +318,33 @@ test "a shared name is never taken for the wrong person, even on that person's o
   check_true_list(edit rng, real, Style { name_count })
 }
 
-// Returns each rank that anyone has among the first man's children.
-fn Real.ranks(self) -> List<(Int, Text)> {
+// Returns each rank that anyone has among this parent's children.
+fn Real.ranks(self, parent: Int) -> List<(Int, Text)> {
   var found = List<(Int, Text)>()
   for word in ["son", "daughter", "child"] {
-    counted = @relatives(0, word)
+    counted = @relatives(parent, word)
     for at, child in counted {
-      for rank in true_ranks(at, counted.size) { found.push((child, "P0's {rank} {word}")) }
+      for rank in true_ranks(at, counted.size) { found.push((child, "P{parent}'s {rank} {word}")) }
     }
   }
 
   found
 }
 
-// Gives each person's descriptions in any order. Only the first man's sex is marked.
-fn shuffled_list(edit rng: random.Rng, listed: [Int], descriptions: [(Int, Text)]) -> Text {
+// Gives each person's descriptions in any order. Only those who married have their sex marked.
+fn Real.shuffled_list(
+  self,
+  edit rng: random.Rng,
+  listed: [Int],
+  descriptions: [(Int, Text)],
+) -> Text {
   var lines = List<Text>()
   for id in listed {
     var own = descriptions.filter(one => one.0 == id).map(one => copy one.1)
     rng.shuffle(edit own)
-    lines.push("P{id} ({if id == 0 { "m" } else { "" }}): {own.join("; ")}")
+    sex = if @is_male[id] { "m" } else { "f" }
+    marks: List<Text> = ["", sex, "{sex}, remarried"]
+    lines.push("P{id} ({marks[@spouses(id).size]}): {own.join("; ")}")
   }
 
   lines.join("\n")
@@ -327,7 +357,7 @@ fn check_stated_ranks(edit rng: random.Rng) {
   var children = real.relatives(0, "child"), listed = children + [0]
   rng.shuffle(edit listed)
   vague = children.remove(rng.below(children.size))
-  ranks = real.ranks().filter(rank => rank.0 != vague and rng.below(3) > 0)
+  ranks = real.ranks(0).filter(rank => rank.0 != vague and rng.below(3) > 0)
   var told = ranks + [(vague, "P0's child")]
   for at in 1..children.size {
     if rng.below(4) > 0 {
@@ -335,9 +365,9 @@ fn check_stated_ranks(edit rng: random.Rng) {
     }
   }
 
-  check_is_true(shuffled_list(edit rng, listed, told), real, listed)
+  check_is_true(real.shuffled_list(edit rng, listed, told), real, listed)
   for (_, rank) in ranks {
-    tried = logged_trial(shuffled_list(edit rng, listed, told + [(vague, copy rank)]))
+    tried = logged_trial(real.shuffled_list(edit rng, listed, told + [(vague, copy rank)]))
     expect tried.kept().count(statement => statement.wording == rank) <= 1
   }
 }
@@ -347,4 +377,31 @@ test "each rank has one holder and is written in its place, whatever the order o
 ) {
   var rng = random.new(seed)
   for _ in 0..10 { check_stated_ranks(edit rng) }
+}
+
+// The list gives everyone's parents, but few ages and ranks, so an order has to be chosen.
+fn check_intermarried(edit rng: random.Rng) {
+  real = Real.intermarried(edit rng)
+  var listed = real.ids(), told = List<(Int, Text)>()
+  rng.shuffle(edit listed)
+  for id in listed {
+    if real.parents[id] is some((father, mother)) {
+      told.extend([(id, "P{father}'s child"), (id, "P{mother}'s child")])
+    }
+
+    told.append(real.ranks(id).filter(_ => rng.below(8) == 0))
+    for cousin in real.relatives(id, "younger cousin") {
+      is_told = rng.below(if real.spouses(cousin).is_empty() { 12 } else { 2 }) == 0
+      if is_told { told.push((cousin, "P{id}'s younger dayadi")) }
+    }
+  }
+
+  check_is_true(real.shuffled_list(edit rng, listed, told), real, listed)
+}
+
+test "a true list gives a tree in the order of its ranks, though generations intermarry" (
+  seed: u32,
+) {
+  var rng = random.new(seed)
+  for _ in 0..10 { check_intermarried(edit rng) }
 }
