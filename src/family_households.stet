@@ -142,9 +142,8 @@ pub fn Family.choose_orders(edit self) {
   for _, children in children_by_head {
     if children.all(child => @nodes[child].ranks.is_empty()) { continue }
 
-    // A child who's younger than a nephew has to come after that nephew's parent.
-    ties: Ties = if children.any(child => @has_other_elder(child)) { :all } else { :ages }
-    order = @household_of(children, ties).household.fitting_order()
+    // Descent counts too, since a child's mother may be younger than another of these children.
+    order = @household_of(children, :all).household.fitting_order()
     for at in 1..order.size {
       @nodes[order[at]].elders.push(Elder { id: order[at - 1], source: :choice })
     }

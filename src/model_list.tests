@@ -97,7 +97,8 @@ fn Sense.compared(self, prefix: Str, noun: Str) -> Sense {
   }
 
   wording = if @words.size == 1 { "{prefix} {@wording}" } else { "{prefix} ({@wording})" }
-  if is_rank or noun is not "brother" | "sister" | "sibling" | "cousin" | "dayadi" | "half-brother" {
+  if is_rank
+      or noun is not "brother" | "sister" | "sibling" | "cousin" | "dayadi" | "half-brother" {
     return Sense { ..self, wording, ranks: @ranks + [copy wording] }
   }
 

@@ -384,5 +384,9 @@ test "the order that's chosen for one parent's children leaves one for the other
     """
   names = tree_of(list).people[..6].map(person => copy person.name)
   expect names == ["Anil", "Kiran", "Sunil", "Mani", "Gita", "Rao"]
-  expect report_of(list).starts_with("Ambiguous")
+  expect report_of(list).starts_with("""
+    Seniority that the tree has no field for:
+      line 3: Sunil (line 3) is the second child of Kiran's mother (unnamed, line 5)
+      line 3: Gita's eldest child (unnamed, line 3) is the eldest child of Gita (line 5)
+    """)
 }
