@@ -15,6 +15,7 @@ pub const terms = """
   cousin = parent's sibling's child
   paternal cousin = father's brother's child
   maradalu = father's sister's daughter
+  chinna maradalu = father's younger sister's daughter
   menalludu = man's sister's son | woman's brother's son
   anna = elder brother
   annayya = elder brother | father's elder brother's son

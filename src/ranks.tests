@@ -363,7 +363,7 @@ test "a man's children fit their ranks, though his second wife is younger than h
   list = """
     Rao (m, remarried)
     Sita: Rao's first wife
-    Gita: Rao's second wife; Anil's younger maradalu
+    Gita: Rao's second wife; Anil's younger {each("maradalu", "chinna maradalu")}
     Anil: Sita's son
     Kiran: Gita's son
     Sunil: Gita's son; Rao's second son
