@@ -5,7 +5,6 @@
 - **Can one person have two lines?** Here they can't: each line is a different person, and all that's known of a person goes on their line. Two lines that the facts would make one person are reported as a contradiction, whatever their names.
 - **What may be assumed about marriages?** With no assumptions, hardly any meaning could be ruled out. So a marriage is between a man and a woman, a child's parents are married to each other, everyone marries once unless they're marked `(remarried)`, and nobody marries their brother or sister, even by one parent, or their ancestor or descendant. Cousins may marry, and so may an uncle and a niece. Adoption isn't told apart from birth.
 - **Is "Ravi's father's elder brother" always the same man?** There may be several, so the facts don't require it, and two mentions aren't joined unless something else forces it.
-- **Can someone who isn't marked `(remarried)` have a "second wife"?** Here they can't, since they married once. It's a contradiction whose reason names the missing mark. Accepting it would make her the mother of all his children.
 
 ## Rules that must always hold
 1. Nobody is their own ancestor.
@@ -22,6 +21,7 @@
 12. No two people in the tree hold the same rank among the same people, and every rank that we state counts, in whatever order we write them.
 13. A rank joins people, or rules out a meaning, only if no order of births would allow otherwise.
 14. Nobody has two wives, or two husbands, with the same number.
+15. A list with no mistakes always gives a tree and a report.
 
 ## Other rules
 - A brother or sister has the same two parents. A half-brother is a "father's son" or a "mother's son".
@@ -61,6 +61,7 @@
 - A word takes a marriage's number only if each of its meanings is a wife or a husband with no number or rank yet, perhaps after `man's` or `woman's`. With `x = wife | sister`, "second x" is the second sister, or a wife with an unused rank.
 - A marriage's number isn't a rank, so with `x = second wife's son`, "eldest x" is the second wife's eldest son.
 - The rules for a marriage's number hold whichever comes last: the number, a link or a join. A number that the tree already shows makes a description true, and still gets its seniority line. The wife of a man who married once is his first wife.
+- A "second wife" of someone who married once is a contradiction, whose reason names the missing mark.
 - Each person's marriages are numbered on their own. Rao's second wife may have Rao as her first husband, and one person's numbers are never weighed against another's.
 - A wife with no number isn't given one, even if only one is free. Her marriage keeps its place in a record, unless the numbers leave no room for it there, and then it comes later.
 - There's no limit on size. A description has a meaning for every choice along it, so a long chain of ambiguous words is slow, and has a long report. So is a list with a thousand unnamed brothers and sisters in one family, since each pair may be one person. So is one parent with many thousands of children among whom there's a rank, or with hundreds of separate counts, and so is one person whose marriages are numbered in many thousands of descriptions.

@@ -63,7 +63,7 @@ Unnamed relatives are joined, and meanings are ruled out, by these rules:
 3. The eldest is older than everyone else counted, the youngest is younger, and a lower number is older than a higher. So an eldest child who's a boy is the eldest son.
 4. Nobody has more listed people before them than their number allows. Any elder brother of a second son is the eldest son.
 
-**What only a longer count would show may stay apart, ambiguous or unnoticed.** The program doesn't try every order of births, every sex that isn't known, or every way to join unnamed people. For example, it doesn't notice that the eldest child has to be either the eldest son or the eldest daughter. Children are written in an order that fits their ranks, unless such a count would have shown that none does, or a short search finds none.
+**What only a longer count would show may stay apart, ambiguous or unnoticed.** The program doesn't try every order of births, every sex that isn't known, or every way to join unnamed people. For example, it doesn't notice that the eldest child has to be either the eldest son or the eldest daughter. Nor does rule 4 count a half-brother who's known to be older only because he's older than the person's mother. Children are written in an order that fits their ranks, unless such a count would have shown that none does, or a short search finds none.
 
 ## Numbered marriages
 `first` to `twelfth` may go before wife, husband or spouse, in a description or a definition. They may also go before your own word that means nothing else, such as `bharya = wife`.
@@ -121,9 +121,10 @@ The proofs start from the entries and meanings that were read. Reading the two f
   - a description that's left out as contradictory settles no other, except by a sex that it gives;
   - every section of the report has the lines that it should and no others, children are in order of seniority, and numbered marriages are in order.
 - On random lists with numbered ranks and `only` too, the program joins, orders and rules out at least what the model does by the four rules above.
-- A rank joins people or rules out a meaning only if no order of births would allow otherwise. That's tested on true lists of made-up families, which must give no contradiction, no false link and no listed child out of place.
+- A rank joins people or rules out a meaning only if no order of births would allow otherwise. That's tested on true lists of made-up families, which must give no contradiction, no false link and no listed child out of place. Some have shared names, half-brothers, ranks before the family's own words, or an uncle who marries a niece.
 - On shuffled lists whose ranks follow from each other, each holder is written in their place, and a second claim to a rank is never kept along with the first.
 - Rewording the tags of a random list changes nothing in the tree, the report or the exit code but the tags themselves.
+- A list with no mistakes gives a tree and a report, and doesn't crash. That's tested on all of those lists.
 - The command prints that tree and report, and a failing disk leaves the old tree or the new one.
 - A tree of 16,000 listed people is checked against the made-up family that they came from, with and without ranks and numbered marriages. That list takes about a second, and one of 400,000 takes about 40 seconds and 1 GB. With ranks in most of the descriptions, they take about three times as long.
 - The GEDCOM is read back by the tests' own readers. It hasn't been tried in a real family tree program.
