@@ -1,6 +1,6 @@
 # kintree
 
-Turns a list of relatives, with entries such as "Ravi's father's elder brother", into a GEDCOM file that a family tree program can import. It adds unnamed relatives to connect people, joins them when the facts require it, and reports what it couldn't decide or store.
+Turns a list of relatives, with entries such as "Ravi's father's elder brother", into a file that a family tree program can import, in GEDCOM 5.5.1 and UTF-8. It adds unnamed relatives to connect people, joins them when the facts require it, and reports what it couldn't decide or store.
 
 Build it with `stet build`, and try it on the example:
 
@@ -26,14 +26,21 @@ Each line is one person: a name, a colon, and any number of descriptions with `;
     Rao (m, remarried)
     Ravi's mother's sister
 
+- All that's known of a person goes on their line. Two lines that the facts would make one person are reported as a contradiction, whatever their names.
 - A description starts from someone who has a line, anywhere in the list.
-- Everyone is taken to have married once, so a father's wife is the mother. Mark anyone else `(m, remarried)` or `(f, remarried)`. Each of that person's children is then from a separate marriage, unless the list gives the other parent or calls them brothers and sisters.
-- An unnamed man may have married more than once only if some line is marked `remarried` and isn't marked `f`, and an unnamed woman only if one is marked `remarried` and isn't marked `m`. Every other unnamed relative married once. Only the marks count here, and not a sex that a kinship word gives, so a bare `(remarried)` leaves it open for both sexes, and fewer unnamed relatives are joined.
-- Otherwise, `(m)` or `(f)` is needed only where no kinship word gives a parent's sex.
-- Nobody marries their own ancestor or descendant, however many generations apart, or their brother or sister. Cousins may marry, and so may an uncle and a niece.
+- `(m)` or `(f)` is needed only with `remarried`, or where no kinship word gives a parent's sex.
 - A `[tag]` tells apart people who share a name. Without it, the name is as ambiguous as a word with two meanings. In someone's own description it may mean that person too, unless that's impossible. So with two Ravis, `Ravi: Ravi's father's eldest son` is ambiguous, and `Ravi: Ravi's son` means the other one.
 - A tag runs to its matching `]`, and may hold any punctuation, as in `Sita [Lakshmi [Guntur]'s akka; born: 1950]`. It's only a label, so it links nobody and gives no sex. A line whose square brackets don't pair up is a mistake.
 - A description by itself lists someone whose name you don't know.
+
+## What the program assumes about families
+Without these assumptions, hardly any meaning could be ruled out.
+- A marriage is between a man and a woman, and a child's parents are married to each other.
+- A brother or sister has the same two parents. A half-brother is a "father's son" or a "mother's son".
+- Nobody marries their own ancestor or descendant, however many generations apart, or their brother or sister, even by one parent. Cousins may marry, and so may an uncle and a niece.
+- Everyone is taken to have married once, so a father's wife is the mother. Mark anyone else `(m, remarried)` or `(f, remarried)`. Each of that person's children is then from a separate marriage, unless the list gives the other parent or calls them brothers and sisters.
+- An unnamed man may have married more than once only if some line is marked `remarried` and isn't marked `f`, and an unnamed woman only if one is marked `remarried` and isn't marked `m`. Only the marks count here, and not a sex that a kinship word gives, so a bare `(remarried)` leaves it open for both sexes, and fewer unnamed relatives are joined.
+- There may be relatives whom the list never mentions. So two mentions of "Ravi's father's elder brother" aren't taken for one man, unless something else forces it.
 
 ## Your kinship words
 Each line defines a word, with `,` between its spellings and `|` between its meanings.
@@ -53,7 +60,6 @@ A rank says which son or which brother is meant, in a description or a definitio
 
 - A rank goes before son, daughter, child, brother, sister or sibling, or before `elder brother` and the like. Before your own word, it goes to each meaning's one step to a child or sibling, so with `kodalu = son's wife`, Gita is the second son's wife.
 - Where a meaning has no such step, or several, or is ranked already, the rank is unused and reported. But `first`, a number or `only` that no meaning can use is a mistake, as in "second father" and "only wife".
-- **Half-brothers can't be ranked.** Before your own word, a rank is also unused in any meaning whose step to a child comes straight after a step to a parent. So with `half-brother = father's son`, "eldest half-brother" is only reported, and "only half-brother" and "second half-brother" are mistakes. Written out, "father's eldest son" counts all of the father's sons, including the person it starts from.
 - Numbers count from the eldest. "Rao's second son" counts all his sons, by any marriage. "Ravi's second brother" counts his full brothers, without Ravi, and doesn't say whether Ravi is older. "Second elder brother" counts only those older than Ravi.
 - People you haven't listed count too, but a rank adds nobody: a third son may be alone in the tree. It gives no other child a sex.
 
@@ -63,10 +69,8 @@ Unnamed relatives are joined, and meanings are ruled out, by these rules:
 3. The eldest is older than everyone else counted, the youngest is younger, and a lower number is older than a higher. So an eldest child who's a boy is the eldest son.
 4. Nobody has more listed people before them than their number allows. Any elder brother of a second son is the eldest son.
 
-**What only a longer count would show may stay apart, ambiguous or unnoticed.** The program doesn't try every order of births, every sex that isn't known, or every way to join unnamed people. For example, it doesn't notice that the eldest child has to be either the eldest son or the eldest daughter. Nor does rule 4 count a half-brother who's known to be older only because he's older than the person's mother. Children are written in an order that fits their ranks, unless such a count would have shown that none does, or a short search finds none.
-
 ## Numbered marriages
-`first` to `twelfth` may go before wife, husband or spouse, in a description or a definition. They may also go before your own word that means nothing else, such as `bharya = wife`.
+`first` to `twelfth` may go before wife, husband or spouse, in a description or a definition. They may also go before your own word, such as `bharya = wife`, if each of its meanings is a wife or a husband with no number or rank yet, perhaps after `man's` or `woman's`. With `x = wife | sister`, "second x" is the second sister, or a wife with an unused rank.
 
     Rao (m, remarried)
     Sita: Rao's first wife
@@ -76,6 +80,7 @@ Unnamed relatives are joined, and meanings are ruled out, by these rules:
 - One number is one person, and different numbers are different people. So Sunil is Gita's son, and she is also "Rao's second spouse". What would break that is ruled out, and isn't offered under "Kept apart".
 - Only someone who may have remarried has a second wife or husband, so Rao still needs his mark.
 - A number adds nobody, and says nothing of anyone's age. "Elder wife" and "eldest wife" are unused ranks.
+- A number isn't a rank, so with `x = second wife's son`, "eldest x" is the second wife's eldest son.
 - A person's record lists their numbered marriages in order, and a man's marriage records are written in that order too.
 
 ## The report
@@ -88,7 +93,40 @@ Unnamed relatives are joined, and meanings are ruled out, by these rules:
 | Linked to nobody | Give them a description, if they should have one. |
 | Settled by the other entries | Check that it's the meaning you intended. |
 
-NOTES.md has what the program assumes about families, and its finer rules.
+NOTES.md has the finer rules.
+
+## Limits
+**Some words may not say what you mean.** The program gives no warning about these.
+- "Father's first wife" is the mother if nobody is marked remarried. If she's a stepmother, mark the father.
+- Two lines for one person give two people, and a line that starts with `Anil, Sunil:` gives one, who is called "Anil, Sunil".
+- With `kodalu = son's wife`, "only kodalu" is the only son's wife. It doesn't mean that just one of several sons has married.
+- Adoption isn't told apart from birth.
+
+**Some descriptions stay ambiguous, though you could settle them.**
+- `grandson = child's son` never links by itself, since the child's sex isn't known and the child has no line to mark. Write "son's son" or "daughter's son".
+- A word whose meanings come to the same person by different steps stays ambiguous, as `father | mother's husband` does even where nobody has remarried.
+- A meaning is weighed against one other ambiguous description at a time. What only a larger combination would settle is reported as ambiguous.
+
+**Half-brothers can't be ranked.** Before your own word, a rank is also unused in any meaning whose step to a child comes straight after a step to a parent. So with `half-brother = father's son`, "eldest half-brother" is only reported, and "only half-brother" and "second half-brother" are mistakes. Written out, "father's eldest son" counts all of the father's sons, including the person it starts from.
+
+**What only a longer count of ranks would show may stay apart, ambiguous or unnoticed.** The program doesn't try every order of births, every sex that isn't known, or every way to join unnamed people.
+- It doesn't notice that the eldest child has to be either the eldest son or the eldest daughter.
+- Rule 4 of the ranks doesn't count a half-brother who's known to be older only because he's older than the person's mother.
+
+**The order in the tree may not be the true one.**
+- Children are written in an order that fits their ranks, unless a longer count would have shown that none does, or a short search finds none. So nine or more children can, rarely, be written against their ranks without warning.
+- A wife with no number may be written after the second wife, who would then look like the first.
+
+**There's no limit on size, but some lists are slow or give a long report.**
+- An ordinary list of 16,000 people takes about a second, and one of 400,000 takes about 40 seconds and 1 GB. With ranks in most of the descriptions, they take about three times as long.
+- A description has a meaning for every choice along it, so a long chain of ambiguous words is slow, and has a long report.
+- Any two unnamed brothers may be one person. So hundreds of unnamed uncles give a very long report, and a thousand unnamed brothers and sisters in one family are slow too.
+- Thousands of people who are described through their cousins' ages can take minutes.
+- It's also slow if one parent has many thousands of children among whom there's a rank, or hundreds of separate counts, or if one person's marriages are numbered in many thousands of descriptions.
+
+**Only the files that you name are protected from being overwritten.** That leaves out a file that's piped in, one that someone swaps during the run, and one that the shell writes to with `>` or `>>`.
+
+**The tree hasn't been tried in a real family tree program.**
 
 ## What's proved, checked and tested
 **Proved**
@@ -103,7 +141,7 @@ The proofs start from the entries and meanings that were read. Reading the two f
 - The GEDCOM text has exactly one record for each person and each marriage of the tree, with the tree's sexes and links and no others. A person and their marriage always point to each other, and nobody is the child of two marriages. How names and notes are spelled there is only tested, as is saving that text.
 - Each description that's found ambiguous or contradictory has a line in the report, and a run fails unless the whole report is printed. Once the tree and the report are written, the exit code is 1 if there's such a description, and otherwise 0. The line's wording is only tested, and so is that every other description is true in the tree.
 - All the work between reading the files and writing the results comes to an end. That doesn't say how long it takes, or that it can't end in a crash.
-- The tree is saved only after the system has said that `--out` is neither the list nor the definitions, and no other file is written. That doesn't protect a file that's piped in, one that someone swaps during the run, or one that the shell writes to with `>` or `>>`.
+- The tree is saved only after the system has said that `--out` is neither the list nor the definitions, and no other file is written.
 
 **Checked on every run, before anything is written**
 - Nobody is their own ancestor. It's proved that no tree which passes this check has such a loop.
@@ -126,5 +164,5 @@ The proofs start from the entries and meanings that were read. Reading the two f
 - Rewording the tags of a random list changes nothing in the tree, the report or the exit code but the tags themselves.
 - A list with no mistakes gives a tree and a report, and doesn't crash. That's tested on all of those lists.
 - The command prints that tree and report, and a failing disk leaves the old tree or the new one.
-- A tree of 16,000 listed people is checked against the made-up family that they came from, with and without ranks and numbered marriages. That list takes about a second, and one of 400,000 takes about 40 seconds and 1 GB. With ranks in most of the descriptions, they take about three times as long.
-- The GEDCOM is read back by the tests' own readers. It hasn't been tried in a real family tree program.
+- A tree of 16,000 listed people is checked against the made-up family that they came from, with and without ranks and numbered marriages.
+- The GEDCOM is read back by the tests' own readers.
