@@ -1,10 +1,56 @@
 # kintree
 
-Turns a list of relatives, with entries such as "Ravi's father's elder brother", into a file that a family tree program can import, in GEDCOM 5.5.1 and UTF-8. It adds unnamed relatives to connect people, joins them when the facts require it, and reports what it couldn't decide or store.
+kintree is a command for a family that keeps a list of its relatives, with entries such as "Ravi's father's elder brother", and wants to load it into a family tree program. You give it the list and your own definitions of the kinship words that you use. It writes the tree as GEDCOM 5.5.1 in UTF-8, the usual format for importing one. It adds unnamed relatives to connect people, joins them when the facts require it, and reports what it couldn't decide or store.
 
-Build it with `stet build`, and try it on the example:
+Its [limits](#limits), and [what's proved and what's only tested](#whats-proved-checked-and-tested), are near the end of this page.
 
+## An example
+This list is in example/family.txt. Its last two lines have faults on purpose, to show how they're reported.
+
+    # One person on each line.
+    Ravi (m)
+    Suresh: Ravi's nanna
+    Lakshmi [Warangal]: Ravi's amma
+    Venkat: Ravi's father's elder brother
+    Lakshmi [Guntur]: Venkat's wife
+    Anil: Venkat's eldest son
+    Rama Rao: Anil's nanna's nanna
+    Sastry: Ravi's thatha
+    Prasad: Ravi's mama
+    Padma: Suresh's amma's amma; Venkat's daughter
+
+The family's words are in example/terms.txt. The list uses these four:
+
+    nanna = father
+    amma = mother
+    thatha = nanna's nanna | amma's nanna
+    mama, mamayya = amma's brother | nanna's sister's husband | spouse's father
+
+From the project's folder, build the program and run it:
+
+    stet build
     tmp/main example/family.txt --terms example/terms.txt --out tmp/family.ged
+
+It writes a tree of ten people to tmp/family.ged, and prints this report:
+
+    Contradictions, left out of the tree:
+      line 11: Padma is Suresh's amma's amma
+        not Suresh's mother's mother: Suresh's mother (unnamed, line 5) would be their own ancestor
+    Ambiguous, so not linked:
+      line 10: Prasad is Ravi's mama
+        may be Ravi's mother's brother
+        may be Ravi's father's sister's husband
+        may be Ravi's wife's father
+        not Ravi's husband's father: Ravi (line 2) would be both a man and a woman
+    Seniority that the tree has no field for:
+      line 5: Venkat (line 5) is older than Suresh (line 3): kept only as the order of the children
+      line 7: Anil (line 7) is the eldest son of Venkat (line 5)
+    Linked to nobody:
+      line 10: Prasad
+    Settled by the other entries:
+      line 9: Sastry is Ravi's thatha: Ravi's mother's father
+
+A thatha may be either grandfather, but Rama Rao is already the father's father, so Sastry is linked as the mother's. Nothing says which kind of mama Prasad is, and Padma can't be her own uncle's grandmother. Those two descriptions are left out, so **this example is meant to exit with 1.**
 
 Without `--out`, the tree goes to standard output. The report goes to standard error.
 
@@ -28,7 +74,7 @@ Each line is one person: a name, a colon, and any number of descriptions with `;
 
 - All that's known of a person goes on their line. Two lines that the facts would make one person are reported as a contradiction, whatever their names.
 - A description starts from someone who has a line, anywhere in the list.
-- `(m)` or `(f)` is needed only with `remarried`, or where no kinship word gives a parent's sex.
+- Unless someone has remarried, `(m)` or `(f)` is needed only where no kinship word gives a parent's sex.
 - A `[tag]` tells apart people who share a name. Without it, the name is as ambiguous as a word with two meanings. In someone's own description it may mean that person too, unless that's impossible. So with two Ravis, `Ravi: Ravi's father's eldest son` is ambiguous, and `Ravi: Ravi's son` means the other one.
 - A tag runs to its matching `]`, and may hold any punctuation, as in `Sita [Lakshmi [Guntur]'s akka; born: 1950]`. It's only a label, so it links nobody and gives no sex. A line whose square brackets don't pair up is a mistake.
 - A description by itself lists someone whose name you don't know.

@@ -209,12 +209,19 @@ test "whatever fails, the file holds the old tree or the new one" with scenarios
 
 const example_list: [u8] = embed "../example/family.txt"
 const example_terms: [u8] = embed "../example/terms.txt"
+const readme: [u8] = embed "../README.md"
+
+fn is_shown_in_readme(text: Str) -> Bool {
+  readme.contains(text.lines().map(line => "    {line}\n").join(""))
+}
 
 test "the example in README.md" with scenarios {
   with_list("", () => {
     write_file("list", example_list)
     write_file("terms", example_terms)
-    expect run_command("list --terms terms --out tree") == CommandResult {
+    result = run_command("list --terms terms --out tree")
+    expect is_shown_in_readme(example_list.utf8_lossy()) and is_shown_in_readme(result.stderr)
+    expect result == CommandResult {
       exit_code: 1,
       stderr: """
         Contradictions, left out of the tree:
