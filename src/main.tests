@@ -207,6 +207,132 @@ test "whatever fails, the file holds the old tree or the new one" with scenarios
   })
 }
 
+// Runs the command with these files. The tree comes back without its header and trailer, and with
+// each record on one line.
+fn expect_run(list: Str, terms: Str, expected: CommandResult) {
+  with_list(list, () => {
+    write_file("terms", terms)
+    result = run_command("list --terms terms")
+    records = result.stdout.split_text("\n0 ").filter(one => one[..2] is "@I" | "@F")
+    stdout = records.map(record => record.replace("\n1 ", " | ")).join("\n")
+    expect CommandResult { ..result, stdout } == expected
+  })
+}
+
+test "a woman's menalludu is her brother's son" with scenarios {
+  list = "Sita (f)\nAnil: Sita's menalludu"
+  expect_run(list, "menalludu = man's sister's son | woman's brother's son", CommandResult {
+    stdout: """
+      @I1@ INDI | NAME Sita | SEX F | NOTE Line 1: Sita (f) | FAMC @F2@
+      @I2@ INDI | NAME Anil | SEX M | NOTE Line 2: Anil: Sita's menalludu | FAMC @F1@
+      @I3@ INDI | NAME Unknown | SEX M | NOTE Connecting relative: Sita's brother (unnamed, line 2) | FAMS @F1@ | FAMC @F2@
+      @I4@ INDI | NAME Unknown | SEX M | NOTE Connecting relative: Sita's father (unnamed, line 2) | FAMS @F2@
+      @I5@ INDI | NAME Unknown | SEX F | NOTE Connecting relative: Sita's mother (unnamed, line 2) | FAMS @F2@
+      @F1@ FAM | HUSB @I3@ | MARR Y | CHIL @I2@
+      @F2@ FAM | HUSB @I4@ | WIFE @I5@ | MARR Y | CHIL @I1@ | CHIL @I3@
+      """,
+    stderr: """
+      Settled by the other entries:
+        line 2: Anil is Sita's menalludu: Sita's woman's brother's son
+
+      """,
+  })
+}
+
+test "names and words may be in Telugu, with either apostrophe, and a name may have a slash"
+    with scenarios {
+  list = "Srinivas\nలక్ష్మి: Srinivas' wife\nRavi s/o Srinivas: లక్ష్మి\u{2019}s కొడుకు"
+  expect_run(list, "koduku, కొడుకు = son", CommandResult {
+    stdout: """
+      @I1@ INDI | NAME Srinivas | SEX M | NOTE Line 1: Srinivas | FAMS @F1@
+      @I2@ INDI | NAME లక్ష్మి | SEX F | NOTE Line 2: లక్ష్మి: Srinivas' wife | FAMS @F1@
+      @I3@ INDI | NAME Ravi s\u{2215}o Srinivas | SEX M | NOTE Line 3: Ravi s/o Srinivas: లక్ష్మి\u{2019}s కొడుకు | FAMC @F1@
+      @F1@ FAM | HUSB @I1@ | WIFE @I2@ | MARR Y | CHIL @I3@
+      """,
+  })
+}
+
+test "a namesake's son is reported as settled" with scenarios {
+  list = "Ravi (m)\nRavi: Ravi's son"
+  expect_run(list, "", CommandResult {
+    stdout: """
+      @I1@ INDI | NAME Ravi | SEX M | NOTE Line 1: Ravi (m) | FAMS @F1@
+      @I2@ INDI | NAME Ravi | SEX M | NOTE Line 2: Ravi: Ravi's son | FAMC @F1@
+      @F1@ FAM | HUSB @I1@ | MARR Y | CHIL @I2@
+      """,
+    stderr: """
+      Settled by the other entries:
+        line 2: Ravi is Ravi's son: Ravi's son (the Ravi of line 1)
+
+      """,
+  })
+}
+
+test "elder picks the one meaning of a word that it fits" with scenarios {
+  list = "Ravi (m)\nSuresh: Ravi's father\nAnil: Ravi's elder sodarudu"
+  expect_run(list, "sodarudu = elder brother | younger brother", CommandResult {
+    stdout: """
+      @I1@ INDI | NAME Ravi | SEX M | NOTE Line 1: Ravi (m) | FAMC @F1@
+      @I2@ INDI | NAME Suresh | SEX M | NOTE Line 2: Suresh: Ravi's father | FAMS @F1@
+      @I3@ INDI | NAME Anil | SEX M | NOTE Line 3: Anil: Ravi's elder sodarudu | FAMC @F1@
+      @F1@ FAM | HUSB @I2@ | MARR Y | CHIL @I3@ | CHIL @I1@
+      """,
+    stderr: """
+      Seniority that the tree has no field for:
+        line 3: Anil (line 3) is older than Ravi (line 1): kept only as the order of the children
+      Settled by the other entries:
+        line 3: Anil is Ravi's elder sodarudu: Ravi's elder elder brother
+
+      """,
+  })
+}
+
+test "an only wife is already the first wife, and her number gets its line" with scenarios {
+  list = "Rao (m)\nSita: Rao's wife; Rao's first wife"
+  expect_run(list, "", CommandResult {
+    stdout: """
+      @I1@ INDI | NAME Rao | SEX M | NOTE Line 1: Rao (m) | FAMS @F1@
+      @I2@ INDI | NAME Sita | SEX F | NOTE Line 2: Sita: Rao's wife; Rao's first wife | FAMS @F1@
+      @F1@ FAM | HUSB @I1@ | WIFE @I2@ | MARR Y
+      """,
+    stderr: """
+      Seniority that the tree has no field for:
+        line 2: Sita (line 2) is the first wife of Rao (line 1)
+
+      """,
+  })
+}
+
+test "a second wife needs the mark, and is left out without it" with scenarios {
+  list = "Rao (m)\nGita (f): Rao's second wife\nAnil: Rao's son"
+  expect_run(list, "", CommandResult {
+    exit_code: 1,
+    stdout: """
+      @I1@ INDI | NAME Rao | SEX M | NOTE Line 1: Rao (m) | FAMS @F1@
+      @I2@ INDI | NAME Gita | SEX F | NOTE Line 2: Gita (f): Rao's second wife
+      @I3@ INDI | NAME Anil | SEX M | NOTE Line 3: Anil: Rao's son | FAMC @F1@
+      @F1@ FAM | HUSB @I1@ | MARR Y | CHIL @I3@
+      """,
+    stderr: """
+      Contradictions, left out of the tree:
+        line 2: Gita is Rao's second wife
+          but Gita (line 2) would be the second wife of Rao (line 1), who isn't marked as remarried
+      Linked to nobody:
+        line 2: Gita
+
+      """,
+  })
+}
+
+test "only before our own word for a half-brother is refused" with scenarios {
+  list = "Ravi (m)\nAnil: Ravi's only half-brother"
+  message = "list:2: \"only half-brother\" isn't a kinship word that has been defined"
+  with_list(list, () => {
+    write_file("terms", "half-brother = father's son")
+    expect run_command("list --terms terms") == refusal(message)
+  })
+}
+
 const example_list: [u8] = embed "../example/family.txt"
 const example_terms: [u8] = embed "../example/terms.txt"
 const readme: [u8] = embed "../README.md"
