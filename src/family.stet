@@ -4,11 +4,11 @@
 //
 // People are known by their ids. A listed person's id is their entry's position. The people who've
 // been joined form a set, whose root holds all that's known about them.
-import ./household { Count, Household, Link, Parents, SpouseNumber, Title }
+import ./household { Count, Household, Link, Member, MemberRank, Parents, SpouseNumber }
 import ./kinship { Ordinal, Sex, Step }
 import ./listing { Description, Entry, Reading }
 import ./marriage_order
-import ./tree { Marriage, Member, Tree }
+import ./tree { Marriage, PersonFacts, Tree }
 
 part family_checks, family_descent, family_doubles, family_households, family_numbers
 part family_queries, family_ranks, family_tree, family_undo

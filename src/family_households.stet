@@ -1,9 +1,12 @@
 // Puts what's known of a parent's children into the terms that ranks are worked out in.
 part of family
 
-// Each of the household's titles is the rank at the same place in `ranks`. `positions` has each
-// member's position, by their root.
-data Ranked { household: Household, ranks: List<KnownRank>, positions: Map<Int, Int> }
+// A household, with what it takes to go between its positions and the family's own terms.
+data MappedHousehold {
+  household: Household,
+  known_ranks: List<KnownRank>,  // One for each of the household's ranks.
+  positions: Map<Int, Int>,      // Each member's position, by their root.
+}
 
 // Returns the parents whose children have to be looked at, to see all who are counted with this
 // person. If one parent married once, the other has all of their children.
@@ -18,18 +21,18 @@ fn Family.children_of(self, parent: Int) -> List<Int> {
 }
 
 // Returns none if the parent has no child with a rank.
-fn Family.ranked_children(self, parent: Int) -> Ranked? {
+fn Family.household_under(self, parent: Int) -> MappedHousehold? {
   if @node(parent).children.all(child => @node(child).ranks.is_empty()) { return none }
   @household_of(@children_of(parent), :ages)
 }
 
 // The children stay in this order, as far as their ages allow.
-fn Family.household_of(self, children: [Int], ties: Ties) -> Ranked {
+fn Family.household_of(self, children: [Int], ties: Ties) -> MappedHousehold {
   is_child = Set.of(children)
   by_age = @birth_order(children, ties) catch _ { panic("a loop of ages is looked for first") }
 
   // A cousin matters only if they were born after one of the children, and before another.
-  var members = List<household.Member>(), links = List<Link>(), positions = Map<Int, Int>()
+  var members = List<Member>(), links = List<Link>(), positions = Map<Int, Int>()
   for root in by_age {
     (member, earlier_links) = (@member(root, is_child.has(root)), links.size)
     for elder in @nodes[root].elders {
@@ -50,11 +53,11 @@ fn Family.household_of(self, children: [Int], ties: Ties) -> Ranked {
   }
 
   // A reason names the first of two ranks that clash, which shouldn't be the new one.
-  ranks = children
+  known_ranks = children
     .flat_map(child => @distinct_ranks(child))
     .sorted_by(rank => (rank.line == @line, rank.line))
-  titles = ranks.map(rank => @title(rank, positions))
-  Ranked { household: Household { members, links, titles }, ranks, positions }
+  ranks = known_ranks.map(known => @member_rank(known, positions))
+  MappedHousehold { household: Household { members, links, ranks }, known_ranks, positions }
 }
 
 fn Family.distinct_ranks(self, root: Int) -> List<KnownRank> {
@@ -68,10 +71,10 @@ fn Family.distinct_ranks(self, root: Int) -> List<KnownRank> {
   kept
 }
 
-fn Family.member(self, root: Int, is_child: Bool) -> household.Member {
+fn Family.member(self, root: Int, is_child: Bool) -> Member {
   node = @nodes[root]
   spouse = if @may_remarry(root) { none } else { node.spouses.first() }
-  household.Member {
+  Member {
     id: root,
     parents: if is_child { @both_parents(root) } else { Parents {} },
     sex: node.sex,
@@ -87,7 +90,7 @@ fn Family.both_parents(self, child: Int) -> Parents {
   Parents { father: parents.husband, mother: parents.wife }
 }
 
-fn Family.title(self, known: KnownRank, positions: Map<Int, Int>) -> Title {
+fn Family.member_rank(self, known: KnownRank, positions: Map<Int, Int>) -> MemberRank {
   rank = known.step.rank else panic("a known rank comes from a ranked step")
   holder = positions.get(@root(known.holder)) else panic("a rank's holder is a member")
   var count = Count { parents: @both_parents(known.holder), sex: known.step.to }
@@ -102,7 +105,7 @@ fn Family.title(self, known: KnownRank, positions: Map<Int, Int>) -> Title {
     if @sex(known.of) == :male { count.parents.mother = none } else { count.parents.father = none }
   }
 
-  Title { holder, place: rank.place, count }
+  MemberRank { holder, place: rank.place, count }
 }
 
 // Returns the one of these people who's known to be the ranked relative that the step leads to.
@@ -111,10 +114,10 @@ fn Family.known_holder(self, of: Int, step: Step, candidates: [Int]) -> Int? {
   holder = try candidates.first()
   heads = if step.move == :child { [of] } else { @heads_over(holder) }
   for head in heads {
-    ranked = @ranked_children(head) else continue
-    title = @title(KnownRank { holder, of, step, line: @line }, ranked.positions)
-    at = ranked.household.holder_of(title.place, title.count) else continue
-    found = ranked.household.members[at].id
+    mapped = @household_under(head) else continue
+    asked = @member_rank(KnownRank { holder, of, step, line: @line }, mapped.positions)
+    at = mapped.household.holder_of(asked.place, asked.count) else continue
+    found = mapped.household.members[at].id
     return if candidates.has(found) { found } else { none }
   }
 
@@ -124,9 +127,9 @@ fn Family.known_holder(self, of: Int, step: Step, candidates: [Int]) -> Int? {
 // Returns those who are older or younger than this child, if there are ranks among the children.
 fn Family.ranked_apart_from(self, child: Int) -> List<Int> {
   @heads_over(child).flat_map(head => {
-    ranked = @ranked_children(head) else return []
-    at = ranked.positions.get(@root(child)) else panic("a child is in their parent's household")
-    ranked.household.of_other_ages(at)
+    mapped = @household_under(head) else return []
+    at = mapped.positions.get(@root(child)) else panic("a child is in their parent's household")
+    mapped.household.of_other_ages(at)
   })
 }
 

@@ -8,8 +8,8 @@ fn Grounds.ranks(self) -> List<KnownRank> {
   if @other is some(other) { [@rank, other] } else { [@rank] }
 }
 
-fn Ranked.grounds(self, given: household.Grounds) -> Grounds {
-  Grounds { rank: @ranks[given.title], other: given.other.map(other => @ranks[other]) }
+fn MappedHousehold.grounds(self, cited: household.CitedRanks) -> Grounds {
+  Grounds { rank: @known_ranks[cited.rank], other: cited.other.map(other => @known_ranks[other]) }
 }
 
 data RankedJoin { a: Int, b: Int, ranks: List<KnownRank> }
@@ -55,11 +55,11 @@ fn Family.follow_ranks(edit self, start: Checkpoint) {
 fn Family.news_among(self, heads: [Int]) -> News {
   var news = News {}
   for head in heads {
-    ranked = @ranked_children(head) else continue
-    members = ranked.household.members
-    findings = ranked.household.findings() catch e { fail @crowded(ranked.grounds(e.grounds)) }
+    mapped = @household_under(head) else continue
+    members = mapped.household.members
+    findings = mapped.household.findings() catch e { fail @crowded(mapped.grounds(e.cited)) }
     for finding in findings {
-      grounds = ranked.grounds(finding.grounds)
+      grounds = mapped.grounds(finding.cited)
       match finding.fact {
         :same(a, b) =>
           news.joins.push(RankedJoin { a: members[a].id, b: members[b].id, ranks: grounds.ranks() })

@@ -20,8 +20,8 @@ pub fn Family.tree(self) -> Tree {
 
   couples = @children_by_couple(everyone, born)
   marriages = marriages_of(couples, positions)
-  members = shown.map(root => Member { sex: @sex(root), label: @label(root) })
-  Tree.new(@entries, members, marriages, @wives_turns(couples.keys()), birth_ranks)
+  facts = shown.map(root => PersonFacts { sex: @sex(root), label: @label(root) })
+  Tree.new(@entries, facts, marriages, @wives_turns(couples.keys()), birth_ranks)
 }
 
 // Says when each marriage comes in its wife's record. That's its own position, unless her numbers

@@ -79,10 +79,11 @@ fn Count.fits(self, member: Member) -> Bool {
   @parents.include(member.parents) and (@sex is none or @sex == member.sex)
 }
 
-pub data Title { holder: Int, place: Place, count: Count }
+// That one member has this place among those who are counted.
+pub data MemberRank { holder: Int, place: Place, count: Count }
 
 // Each link's elder is an earlier member than its younger, and the links are sorted by the younger.
-pub data Household { members: List<Member>, links: List<Link>, titles: List<Title> }
+pub data Household { members: List<Member>, links: List<Link>, ranks: List<MemberRank> }
 
 // How one person's age compares with another's.
 type Age = older | older_or_same | same | younger_or_same | younger | unknown
@@ -127,16 +128,16 @@ fn Household.counted(self, count: Count) -> List<Bool> {
 
 // Returns the widest count in which the holder is known to have the same place. Someone's second
 // elder brother is their parents' second son, and a youngest younger brother is the youngest son.
-fn Household.widest(self, title: Title, from_youngest: Bool) -> Count {
-  pivot = title.count.pivot() else return title.count
-  is_whole = match title.count.scope {
+fn Household.widest(self, rank: MemberRank, from_youngest: Bool) -> Count {
+  pivot = rank.count.pivot() else return rank.count
+  is_whole = match rank.count.scope {
     :before(_) => not from_youngest
     :after(_) => from_youngest
-    :without(_) | :all => not @may_fit(title.count, pivot)
-      or @ages_from(pivot)[title.holder] == if from_youngest { Age.younger } else { Age.older }
+    :without(_) | :all => not @may_fit(rank.count, pivot)
+      or @ages_from(pivot)[rank.holder] == if from_youngest { Age.younger } else { Age.older }
   }
 
-  if is_whole { title.count.whole() } else { title.count }
+  if is_whole { rank.count.whole() } else { rank.count }
 }
 
 fn Household.may_fit(self, count: Count, at: Int) -> Bool {

@@ -5,7 +5,7 @@ const sons = Count { parents: couple, sex: :male }
 
 // Each letter is a son, a daughter or a child, and is a capital for someone who's listed. Each pair
 // is an elder and a younger.
-fn children(letters: Str, ages: [(Int, Int)], titles: [Title]) -> Household {
+fn children(letters: Str, ages: [(Int, Int)], ranks: [MemberRank]) -> Household {
   members = List.filled_by(letters.size, id => {
     letter = letters[id].lower_ascii()
     sex: Sex? = if letter == 's' { :male } else if letter == 'd' { :female } else { none }
@@ -13,11 +13,11 @@ fn children(letters: Str, ages: [(Int, Int)], titles: [Title]) -> Household {
   })
 
   links = ages.map(((elder, younger)) => Link { elder, younger, is_strict: true })
-  Household { members, links: links.sorted_by(link => link.younger), titles }
+  Household { members, links: links.sorted_by(link => link.younger), ranks }
 }
 
-fn son(holder: Int, place: Place, scope: Scope = :all) -> Title {
-  Title { holder, place, count: Count { ..sons, scope } }
+fn son(holder: Int, place: Place, scope: Scope = :all) -> MemberRank {
+  MemberRank { holder, place, count: Count { ..sons, scope } }
 }
 
 fn facts(household: Household) -> List<Text> {
@@ -82,8 +82,8 @@ test "nobody has more listed people before them than their number allows" {
 }
 
 test "brothers are counted on from a man's own number" {
-  titles = [son(0, :second), son(1, :second, :after(0)), son(2, :fifth)]
-  expect facts(children("SSS", [(0, 1), (0, 2)], titles)) == ["1 < 2"]
+  ranks = [son(0, :second), son(1, :second, :after(0)), son(2, :fifth)]
+  expect facts(children("SSS", [(0, 1), (0, 2)], ranks)) == ["1 < 2"]
 }
 
 // Makes up some children, eldest first, and true things that a list might say of them. Each
@@ -104,7 +104,7 @@ fn true_household(edit rng: random.Rng) -> Household {
     }
   }
 
-  var links = List<Link>(), titles = List<Title>()
+  var links = List<Link>(), ranks = List<MemberRank>()
   for _ in 0..if members.is_empty() { 0 } else { 8 } {
     (holder, other) = (rng.below(members.size), rng.below(members.size))
     (real, pivot) = (members[holder].id % 10, members[other].id % 10)
@@ -143,11 +143,11 @@ fn true_household(edit rng: random.Rng) -> Household {
     })
 
     if rng.below(3) > 0 {
-      titles.push(Title { holder, place: places[rng.below(places.size)], count })
+      ranks.push(MemberRank { holder, place: places[rng.below(places.size)], count })
     }
   }
 
-  Household { members, links: links.sorted_by(link => link.younger), titles }
+  Household { members, links: links.sorted_by(link => link.younger), ranks }
 }
 
 test "whatever is found from true ranks is true" (seed: u32) {

@@ -23,15 +23,15 @@ fn Household.fits(self, order: [Int]) -> Bool {
       younger: at + 1,
       is_strict: true,
     }),
-    titles: @titles.filter_map(title => title.moved(positions)),
+    ranks: @ranks.filter_map(rank => rank.moved(positions)),
   }
 
   findings = in_order.findings() catch _ { return false }
   findings.is_empty()
 }
 
-// Returns none if the title is about someone who has no new position.
-fn Title.moved(self, positions: [Int?]) -> Title? {
+// Returns none if the rank is about someone who has no new position.
+fn MemberRank.moved(self, positions: [Int?]) -> MemberRank? {
   scope: Scope = match @count.scope {
     :all => :all
     :without(pivot) => :without(try positions[pivot])
@@ -39,20 +39,20 @@ fn Title.moved(self, positions: [Int?]) -> Title? {
     :after(pivot) => :after(try positions[pivot])
   }
 
-  Title { holder: try positions[@holder], place: @place, count: Count { ..@count, scope } }
+  MemberRank { holder: try positions[@holder], place: @place, count: Count { ..@count, scope } }
 }
 
-fn Title.is_about(self, at: Int) -> Bool { @holder == at or @count.pivot() == at }
+fn MemberRank.is_about(self, at: Int) -> Bool { @holder == at or @count.pivot() == at }
 
-fn Household.is_in_a_title(self, at: Int) -> Bool { @titles.any(title => title.is_about(at)) }
+fn Household.is_in_a_rank(self, at: Int) -> Bool { @ranks.any(rank => rank.is_about(at)) }
 
 // No order fits if some unnamed children have to be others, and it isn't known which. Then fewer of
 // them are counted, until the rest fit.
 fn Household.best_order(self, children: [Int]) -> List<Int> {
   if @search(children) is some(order) { return order }
   unnamed = children.filter(at => not @members[at].is_listed)
-  untitled = unnamed.filter(at => not @is_in_a_title(at))
-  @not_counting(untitled).search(children)
+  unranked = unnamed.filter(at => not @is_in_a_rank(at))
+  @not_counting(unranked).search(children)
     else @not_counting(unnamed).search(children)
     else children
 }
@@ -60,14 +60,14 @@ fn Household.best_order(self, children: [Int]) -> List<Int> {
 fn Household.not_counting(self, people: [Int]) -> Household {
   var changed = copy self
   for at in people { changed.members[at].parents = Parents {} }
-  changed.titles.retain(title => not people.any(at => title.is_about(at)))
+  changed.ranks.retain(rank => not people.any(at => rank.is_about(at)))
   changed
 }
 
-// Places those whom the titles are about first, since everyone else is fitted in around them.
+// Places those whom the ranks are about first, since everyone else is fitted in around them.
 fn Household.search(self, children: [Int]) -> List<Int>? {
   var order = List<Int>(), dead_ends = 0
-  waiting = children.sorted_by(at => not @is_in_a_title(at))
+  waiting = children.sorted_by(at => not @is_in_a_rank(at))
   if @place_all(edit order, waiting, edit dead_ends) { order } else { none }
 }
 

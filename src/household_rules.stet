@@ -3,15 +3,15 @@ part of household
 
 pub type Fact = same(Int, Int) | earlier(Link)
 
-// The one or two titles that something follows from, by their positions.
-pub data Grounds { title: Int, other: Int? = none }
+// The one or two ranks that something follows from, by their positions.
+pub data CitedRanks { rank: Int, other: Int? = none }
 
-pub data Finding { fact: Fact, grounds: Grounds }
+pub data Finding { fact: Fact, cited: CitedRanks }
 
 // Returns true if no two members have been given the same place in the same count.
-spec fn has_no_shared_title(titles: [Title]) -> Bool {
-  every a in titles {
-    every b in titles {
+spec fn has_no_shared_rank(ranks: [MemberRank]) -> Bool {
+  every a in ranks {
+    every b in ranks {
       a.place != b.place or a.count != b.count or a.holder == b.holder
     }
   }
@@ -20,19 +20,19 @@ spec fn has_no_shared_title(titles: [Title]) -> Bool {
 // Returns some of what the ranks show that isn't known yet, and nothing only if it can find no
 // more. Fails if the numbers don't add up.
 pub fn Household.findings(self) -> List<Finding> {
-  claim if succeeds { not result.is_empty() or has_no_shared_title(@titles) }
+  claim if succeeds { not result.is_empty() or has_no_shared_rank(@ranks) }
 
   // Joins come first, since they leave fewer people to put in order.
-  joins = @shared_titles()
+  joins = @shared_ranks()
   if not joins.is_empty() { return joins }
 
   var found = List<Finding>()
-  for at, title in @titles {
-    grounds = Grounds { title: at }
-    for fact in @ends_of(title) + @uncounted_by(title) { found.push(Finding { fact, grounds }) }
+  for at, rank in @ranks {
+    cited = CitedRanks { rank: at }
+    for fact in @ends_of(rank) + @uncounted_by(rank) { found.push(Finding { fact, cited }) }
   }
 
-  if @titles.any(title => title.place.number is some(number) and number > 1) {
+  if @ranks.any(rank => rank.place.number is some(number) and number > 1) {
     numbered = @tallies().flat_map(tally => @order_by(tally)) catch crowded {
       // It'll be found again, unless the eldest or the youngest gives a plainer reason first.
       if found.is_empty() { fail crowded }
@@ -48,25 +48,25 @@ pub fn Household.findings(self) -> List<Finding> {
 }
 
 // One rank among the same people is one person, and so is everyone who's counted with an "only".
-fn Household.shared_titles(self) -> List<Finding> {
-  claim not result.is_empty() or has_no_shared_title(@titles)
+fn Household.shared_ranks(self) -> List<Finding> {
+  claim not result.is_empty() or has_no_shared_rank(@ranks)
 
   var found = List<Finding>(), first_with = Map<(Place, Count), Int>()
-  for at, title in @titles {
-    invariant not found.is_empty() or every earlier in @titles[..at] {
+  for at, rank in @ranks {
+    invariant not found.is_empty() or every earlier in @ranks[..at] {
       first_with.get((earlier.place, earlier.count)) is some(first)
-        and @titles.get(first)?.holder == earlier.holder
+        and @ranks.get(first)?.holder == earlier.holder
     }
 
-    var first = copy first_with.get_or_insert((title.place, title.count), at)
-    if @titles[first].holder == title.holder and title.place != :only {
-      first = first_with.get_or_insert((title.place, @widest(title, title.place.is_last)), at)
+    var first = copy first_with.get_or_insert((rank.place, rank.count), at)
+    if @ranks[first].holder == rank.holder and rank.place != :only {
+      first = first_with.get_or_insert((rank.place, @widest(rank, rank.place.is_last)), at)
     }
 
-    holder = @titles[first].holder
-    if holder != title.holder {
-      found.push(Finding { fact: :same(holder, title.holder), grounds: Grounds { title: first } })
-    } else if title.place == :only {
+    holder = @ranks[first].holder
+    if holder != rank.holder {
+      found.push(Finding { fact: :same(holder, rank.holder), cited: CitedRanks { rank: first } })
+    } else if rank.place == :only {
       found.append(@counted_with(at))
     }
   }
@@ -76,30 +76,28 @@ fn Household.shared_titles(self) -> List<Finding> {
 
 fn Household.counted_with(self, only: Int) -> List<Finding> {
   var found = List<Finding>()
-  title = @titles[only]
-  for other, is_counted in @counted(title.count) {
-    if not is_counted or other == title.holder { continue }
-    found.push(Finding { fact: :same(title.holder, other), grounds: Grounds { title: only } })
+  rank = @ranks[only]
+  for other, is_counted in @counted(rank.count) {
+    if not is_counted or other == rank.holder { continue }
+    found.push(Finding { fact: :same(rank.holder, other), cited: CitedRanks { rank: only } })
   }
 
   found
 }
 
 // The eldest comes before everyone else who's counted, and the youngest after them.
-fn Household.ends_of(self, title: Title) -> List<Fact> {
+fn Household.ends_of(self, rank: MemberRank) -> List<Fact> {
   var found = List<Fact>()
-  ages = @ages_from(title.holder)
-  if title.place.number == 1 {
-    for other, is_counted in @counted(@widest(title, from_youngest: false)) {
-      if is_counted and not ages[other].is_no_older() { found.push(no_later(title.holder, other)) }
+  ages = @ages_from(rank.holder)
+  if rank.place.number == 1 {
+    for other, is_counted in @counted(@widest(rank, from_youngest: false)) {
+      if is_counted and not ages[other].is_no_older() { found.push(no_later(rank.holder, other)) }
     }
   }
 
-  if title.place.is_last {
-    for other, is_counted in @counted(@widest(title, from_youngest: true)) {
-      if is_counted and not ages[other].is_no_younger() {
-        found.push(no_later(other, title.holder))
-      }
+  if rank.place.is_last {
+    for other, is_counted in @counted(@widest(rank, from_youngest: true)) {
+      if is_counted and not ages[other].is_no_younger() { found.push(no_later(other, rank.holder)) }
     }
   }
 
@@ -112,17 +110,17 @@ fn no_later(elder: Int, younger: Int) -> Fact {
 
 // A son who's older than Ravi's eldest brother can't be counted, so he's Ravi. One who's older than
 // Ravi's eldest younger brother is no younger than Ravi, and so on.
-fn Household.uncounted_by(self, title: Title) -> List<Fact> {
-  pivot = title.count.pivot() else return []
-  (from_holder, from_pivot) = (@ages_from(title.holder), @ages_from(pivot))
+fn Household.uncounted_by(self, rank: MemberRank) -> List<Fact> {
+  pivot = rank.count.pivot() else return []
+  (from_holder, from_pivot) = (@ages_from(rank.holder), @ages_from(pivot))
   var found = List<Fact>()
   for at, member in @members {
-    is_left_out = (title.place.number == 1 and from_holder[at] == :older)
-      or (title.place.is_last and from_holder[at] == :younger)
-      or (title.place == :only and @differ(at, title.holder))
-    if at == pivot or not title.count.fits(member) or not is_left_out { continue }
+    is_left_out = (rank.place.number == 1 and from_holder[at] == :older)
+      or (rank.place.is_last and from_holder[at] == :younger)
+      or (rank.place == :only and @differ(at, rank.holder))
+    if at == pivot or not rank.count.fits(member) or not is_left_out { continue }
 
-    match title.count.scope {
+    match rank.count.scope {
       :before(_) => if not from_pivot[at].is_no_older() { found.push(no_later(pivot, at)) }
       :after(_) => if not from_pivot[at].is_no_younger() { found.push(no_later(at, pivot)) }
       :without(_) | :all => {
@@ -137,16 +135,16 @@ fn Household.uncounted_by(self, title: Title) -> List<Fact> {
   found
 }
 
-// Returns the member who's known to have this place, whether a title says so or it follows.
+// Returns the member who's known to have this place, whether that was given or follows.
 pub fn Household.holder_of(self, place: Place, count: Count) -> Int? {
   is_counted = @counted(count)
   var holders = List.filled_by(@members.size, at => at).filter(at => is_counted[at])
   if place.is_last {
-    lasts = @titles.filter(title => {
-      title.place.is_last and @widest(title, from_youngest: true).includes(count)
+    lasts = @ranks.filter(rank => {
+      rank.place.is_last and @widest(rank, from_youngest: true).includes(count)
     })
 
-    holders.retain(at => lasts.any(title => title.holder == at))
+    holders.retain(at => lasts.any(rank => rank.holder == at))
   }
 
   if place.number is some(number) and not holders.is_empty() {

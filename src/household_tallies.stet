@@ -2,20 +2,20 @@
 // has at most two sons before them and another at least three, the first is older.
 part of household
 
-// That the first title's holder would have more people before them than their number allows.
-pub data Crowded { grounds: Grounds }
+// That the first cited rank's holder would have more people before them than their number allows.
+pub data Crowded { cited: CitedRanks }
 
-// A number of people, and a title that it follows from.
-data Limit { people: Int, title: Int? = none }
+// A number of people, and a rank that it follows from.
+data Limit { people: Int, rank: Int? = none }
 
 data Bounds { low: Limit = Limit { people: 0 }, high: Limit? = none }
 
-fn between(low: Int, high: Int, title: Int? = none) -> Bounds {
-  Bounds { low: Limit { people: low, title }, high: Limit { people: high, title } }
+fn between(low: Int, high: Int, rank: Int? = none) -> Bounds {
+  Bounds { low: Limit { people: low, rank }, high: Limit { people: high, rank } }
 }
 
 fn Limit.plus(self, other: Limit, sign: Int = 1) -> Limit {
-  Limit { people: @people + sign * other.people, title: @title else other.title }
+  Limit { people: @people + sign * other.people, rank: @rank else other.rank }
 }
 
 fn Bounds.plus(self, other: Bounds) -> Bounds {
@@ -42,15 +42,15 @@ fn Bounds.narrow(edit self, other: Bounds) -> Bool {
   if is_higher { @low = other.low }
   if is_lower { @high = other.high }
   if @high is some(high) and high.people < @low.people {
-    fail Crowded { grounds: grounds_of(high, @low) }
+    fail Crowded { cited: cited_by(high, @low) }
   }
 
   is_higher or is_lower
 }
 
-fn grounds_of(high: Limit, low: Limit) -> Grounds {
-  title = high.title else panic("only a title limits how many came before someone")
-  Grounds { title, other: if low.title == title { none } else { low.title } }
+fn cited_by(high: Limit, low: Limit) -> CitedRanks {
+  rank = high.rank else panic("only a rank limits how many came before someone")
+  CitedRanks { rank, other: if low.rank == rank { none } else { low.rank } }
 }
 
 // The lists have an item for each member, whether they're counted or not.
@@ -59,17 +59,17 @@ data Tally {
   is_counted: List<Bool>,
   before: List<Bounds>,
   from_pivot: List<Age>,     // This is empty if the count has no pivot.
-  numbered: List<Int> = [],  // The titles that give a number in this count, lowest first.
+  numbered: List<Int> = [],  // The ranks that give a number in this count, lowest first.
 }
 
-// Returns a tally for each count that a title gives a number in, and first for any that's asked
+// Returns a tally for each count that a rank gives a number in, and first for any that's asked
 // for.
 fn Household.tallies(self, asked: [Count] = []) -> List<Tally> {
   numbered = List
-    .filled_by(@titles.size, at => at)
-    .filter(at => @titles[at].place.number is not none)
+    .filled_by(@ranks.size, at => at)
+    .filter(at => @ranks[at].place.number is not none)
     .sorted_by(at => @number(at))
-  own_counts = numbered.map(at => @widest(@titles[at], from_youngest: false))
+  own_counts = numbered.map(at => @widest(@ranks[at], from_youngest: false))
   counts = with_related(asked + own_counts)
   var tallies = counts.map(count => Tally {
     count,
@@ -81,7 +81,7 @@ fn Household.tallies(self, asked: [Count] = []) -> List<Tally> {
   for position, at in numbered {
     edit tally = tallies[counts.find(own_counts[position]) else panic("each count has a tally")]
     tally.numbered.push(at)
-    _ = tally.before[@titles[at].holder].narrow(between(@number(at) - 1, @number(at) - 1, at))
+    _ = tally.before[@ranks[at].holder].narrow(between(@number(at) - 1, @number(at) - 1, at))
   }
 
   // Each pass carries what's known across at least one more rank.
@@ -104,8 +104,8 @@ fn Household.tallies(self, asked: [Count] = []) -> List<Tally> {
   tallies
 }
 
-fn Household.number(self, title: Int) -> Int {
-  @titles[title].place.number else panic("only a title with a number is tallied")
+fn Household.number(self, rank: Int) -> Int {
+  @ranks[rank].place.number else panic("only a rank with a number is tallied")
 }
 
 // Adds the counts that tie these together: brothers and sisters for a count of siblings, all the
@@ -147,11 +147,11 @@ fn Household.narrow_by_age(self, edit tally: Tally) -> Bool {
     }
 
     // Nobody can take a place that's known to be someone else's.
-    for title in tally.numbered {
+    for rank in tally.numbered {
       if tally.is_counted[at]
-          and tally.before[at].low.people == @number(title) - 1
-          and @differ(at, @titles[title].holder) {
-        _ = tally.before[at].narrow(Bounds { low: Limit { people: @number(title), title } })
+          and tally.before[at].low.people == @number(rank) - 1
+          and @differ(at, @ranks[rank].holder) {
+        _ = tally.before[at].narrow(Bounds { low: Limit { people: @number(rank), rank } })
         has_changed = true
       }
     }
@@ -211,7 +211,7 @@ fn Household.narrow_by_part(self, edit tallies: [Tally], whole: Int, part: Int) 
 // Gives each child the latest new elder that the tally shows. The earlier ones often follow.
 fn Household.order_by(self, tally: Tally) -> List<Finding> {
   // Past its own numbers, a count of brothers only repeats what the count of sons has told it.
-  highest = tally.numbered.last().map(title => @number(title)) else 0
+  highest = tally.numbered.last().map(rank => @number(rank)) else 0
   var limited = List<(Int, Limit)>()
   for at, bounds in tally.before {
     high = bounds.high else continue
@@ -229,12 +229,12 @@ fn Household.order_by(self, tally: Tally) -> List<Finding> {
     }
 
     if listed_before > high.people {
-      fail Crowded { grounds: grounds_of(high, Limit { people: listed_before }) }
+      fail Crowded { cited: cited_by(high, Limit { people: listed_before }) }
     }
 
     if high.people == 0 {
-      for fact in @uncounted_by(Title { holder: elder, place: :eldest, count: tally.count }) {
-        found.push(Finding { fact, grounds: grounds_of(high, Limit { people: 0 }) })
+      for fact in @uncounted_by(MemberRank { holder: elder, place: :eldest, count: tally.count }) {
+        found.push(Finding { fact, cited: cited_by(high, Limit { people: 0 }) })
       }
     }
 
@@ -252,7 +252,7 @@ fn Household.order_by(self, tally: Tally) -> List<Finding> {
 
       if not is_new { continue }
       fact = Fact.earlier(Link { elder, younger, is_strict })
-      found.push(Finding { fact, grounds: grounds_of(high, low) })
+      found.push(Finding { fact, cited: cited_by(high, low) })
       has_news[younger] = true
     }
   }

@@ -17,7 +17,7 @@ pub data Person {
 pub data Marriage { husband: Int?, wife: Int?, children: List<Int> }
 
 // What the family's facts say of a person who's in the tree.
-pub data Member { sex: Sex?, label: Text }
+pub data PersonFacts { sex: Sex?, label: Text }
 
 pub type Tree {
   pub readonly people: List<Person>,
@@ -92,35 +92,35 @@ proof fn ancestors_are_born_first(tree: Tree, line: [Int]) {
   if line.size > 2 { ancestors_are_born_first(tree, line[..line.size - 1]) }
 }
 
-// The members are the listed people, in order, and then the connecting relatives. `birth_ranks`
-// shows that there's no loop of ancestors, by giving each member a higher number than their
+// `facts` has the listed people, in order, and then the connecting relatives. `birth_ranks`
+// shows that there's no loop of ancestors, by giving each person a higher number than their
 // parents. A wife lists her marriages in the order of their `wives_turns`.
 pub fn Tree.new(
   entries: [Entry],
-  members: [Member],
+  facts: [PersonFacts],
   take marriages: List<Marriage>,
   wives_turns: [Int],
   take birth_ranks: List<Int>,
 ) -> Tree {
-  require entries.size <= members.size
+  require entries.size <= facts.size
   require marriages.all(marriage => are_parents_born_first(marriage, birth_ranks))
-  proved require every marriage in marriages { is_among(marriage, members.size) }
+  proved require every marriage in marriages { is_among(marriage, facts.size) }
   proved require nobody_is_born_twice(marriages)
 
   // Each entry has a record with its name, and no other record is for that entry.
-  claim result.people.size == members.size
+  claim result.people.size == facts.size
   claim every at, entry in entries { result.people[at].name == entry.name }
   claim every at, person in result.people {
     person.entry == if at < entries.size { some(at) } else { none }
   }
 
-  people = List.filled_by(members.size, at => {
-    member = members[at]
+  people = List.filled_by(facts.size, at => {
+    known = facts[at]
     if entries.get(at) is some(entry) {
       note = "Line {entry.line.number}: {entry.line.text}"
-      Person { entry: at, name: entry.name, sex: member.sex, note }
+      Person { entry: at, name: entry.name, sex: known.sex, note }
     } else {
-      Person { entry: none, name: "", sex: member.sex, note: "Connecting relative: {member.label}" }
+      Person { entry: none, name: "", sex: known.sex, note: "Connecting relative: {known.label}" }
     }
   })
 
