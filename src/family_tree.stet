@@ -13,15 +13,15 @@ pub fn Family.tree(self) -> Tree {
     if positions.get(@root(id)) != id { panic("two listed people are never joined") }
   }
 
-  var birth_ranks = List.filled(shown.size, 0)
-  for rank, root in born {
-    if positions.get(root) is some(position) { birth_ranks[position] = rank }
+  var birth_positions = List.filled(shown.size, 0)
+  for at, root in born {
+    if positions.get(root) is some(position) { birth_positions[position] = at }
   }
 
   couples = @children_by_couple(everyone, born)
   marriages = marriages_of(couples, positions)
   facts = shown.map(root => PersonFacts { sex: @sex(root), label: @label(root) })
-  Tree.new(@entries, facts, marriages, @wives_turns(couples.keys()), birth_ranks)
+  Tree.new(@entries, facts, marriages, @wives_turns(couples.keys()), birth_positions)
 }
 
 // Says when each marriage comes in its wife's record. That's its own position, unless her numbers

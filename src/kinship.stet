@@ -65,7 +65,7 @@ pub data Meaning {
   text: Text,
   steps: List<Step>,
   seniorities: List<Seniority> = [],
-  rankings: List<Text> = [],  // Unused ranks, such as "elder son", which don't say who is compared.
+  unused_ranks: List<Text> = [],  // Such as "elder son", which doesn't say who is compared.
 } where steps.size > 0
 
 // A word that may come before a kinship word.
@@ -163,7 +163,7 @@ fn Meaning.then(self, next: Meaning) -> Meaning {
     text: "{@text}'s {next.text}",
     steps: @steps + next.steps,
     seniorities: @seniorities + shifted,
-    rankings: @rankings + next.rankings,
+    unused_ranks: @unused_ranks + next.unused_ranks,
   }
 }
 
@@ -185,7 +185,7 @@ fn Meaning.compared(self, word: Str, comparison: Comparison) -> Meaning {
     :elder if @is_peer() => compared.seniorities.push(Seniority { elder: @steps.size, younger: 0 })
     :younger if @is_peer() =>
       compared.seniorities.push(Seniority { elder: 0, younger: @steps.size })
-    else => compared.rankings.push(compared.text)
+    else => compared.unused_ranks.push(compared.text)
   }
 
   compared
@@ -217,7 +217,7 @@ pub fn rank(meanings: [Meaning], word: Str, place: Place) -> List<Meaning>? {
 // parent's children include the person themselves, so the eldest half-brother needn't be the
 // father's eldest son.
 fn Meaning.step_to_rank(self) -> Int? {
-  if not @rankings.is_empty() or @steps.any(step => step.rank is not none) { return none }
+  if not @unused_ranks.is_empty() or @steps.any(step => step.rank is not none) { return none }
   if @steps.count(step => step.move is :child | :sibling) != 1 { return none }
   at = try @steps.find_where(step => step.move is :child | :sibling)
   previous = @steps[..at].last_where(step => step.move != :same)
@@ -233,7 +233,7 @@ fn Meaning.ranked(self, at: Int, place: Place) -> Meaning {
 
 // Returns true for a wife or a husband who has no number or rank yet.
 fn Meaning.is_plain_spouse(self) -> Bool {
-  @rankings.is_empty()
+  @unused_ranks.is_empty()
     and @steps.filter(step => step.move != :same) is [Step { move: :spouse, number: none, .. }]
 }
 

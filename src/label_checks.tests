@@ -1,6 +1,6 @@
 // Checks the parts of the report and the tree that speak of unnamed relatives, by labels such as
 // "Ravi's brother (unnamed, line 3)". Two relatives may have the same label.
-import ./model { Title, World }
+import ./model { Holding, World }
 import ./report_checks { section_lines }
 import ./tree_checks { route_that_shows }
 import ./trial { Trial }
@@ -31,8 +31,8 @@ fn path_ends(tried: Trial, world: World, path: Str) -> List<Int> {
 
 // A world that was read from the records knows of no ranks.
 fn may_hold(world: World, holder: Int, rank: Str, of: Int) -> Bool {
-  world.listed.is_empty() or (world.titles + world.numbers).any(title => {
-    title.wording() == rank and world.same(title.holder, holder) and world.same(title.of, of)
+  world.listed.is_empty() or (world.ranks + world.numbers).any(held => {
+    held.wording() == rank and world.same(held.holder, holder) and world.same(held.of, of)
   })
 }
 
@@ -78,17 +78,17 @@ pub fn check_seniority(tried: Trial) {
   lines = section_lines(tried, "Seniority")
   expect lines.map(line => line.cut(':').0).is_sorted()
 
-  ranks = tried.kept().flat_map(statement => statement.ranks.map(rank => {
+  unused = tried.kept().flat_map(statement => statement.unused_ranks.map(rank => {
     "line {statement.subject + 1}: \"{rank}\" doesn't say who is compared, so its rank is not kept"
   }))
 
-  expect lines.filter(line => line.has('"')).sorted() == ranks.sorted()
+  expect lines.filter(line => line.has('"')).sorted() == unused.sorted()
 
-  var ages = List<Age>(), titles = List<(Int, Title)>()
+  var ages = List<Age>(), holdings = List<(Int, Holding)>()
   world = tried.linked_world()
   for at, statement in tried.linked() {
     path = world.paths[at]
-    for title in statement.titles(path) { titles.push((statement.subject + 1, title)) }
+    for held in statement.holdings(path) { holdings.push((statement.subject + 1, held)) }
     for (elder, younger) in statement.ages {
       ages.push(Age { line: statement.subject + 1, elder: path[elder], younger: path[younger] })
     }
@@ -97,12 +97,12 @@ pub fn check_seniority(tried: Trial) {
   for fate in tried.fates {
     :already_true(statement) = fate else continue
     route = route_that_shows(world, statement) else panic("check_kept_are_true found one")
-    for title in statement.titles(route) { titles.push((statement.subject + 1, title)) }
+    for held in statement.holdings(route) { holdings.push((statement.subject + 1, held)) }
   }
 
   used = lines.filter(line => line.contains(") is the "))
-  expect pair_off(used.size, titles.size, (a, b) => {
-    tells_title(tried, world, used[a], titles[b].0, titles[b].1)
+  expect pair_off(used.size, holdings.size, (a, b) => {
+    tells_holding(tried, world, used[a], holdings[b].0, holdings[b].1)
   })
 
   comparisons = lines.filter(line => not line.has('"') and not used.has(line))
@@ -113,10 +113,10 @@ pub fn check_seniority(tried: Trial) {
   )
 }
 
-fn tells_title(tried: Trial, world: World, line: Str, number: Int, title: Title) -> Bool {
+fn tells_holding(tried: Trial, world: World, line: Str, number: Int, held: Holding) -> Bool {
   sentence = line.strip_prefix("line {number}: ") else return false
-  (holder, some(of)) = sentence.cut_text(" is the {title.wording()} of ") else return false
-  fits(tried, world, holder, title.holder) and fits(tried, world, of, title.of)
+  (holder, some(of)) = sentence.cut_text(" is the {held.wording()} of ") else return false
+  fits(tried, world, holder, held.holder) and fits(tried, world, of, held.of)
 }
 
 fn tells(tried: Trial, world: World, line: Str, age: Age) -> Bool {

@@ -9,13 +9,13 @@ pub data Person { is_male: Bool?, is_remarried: Bool }
 // just those are counted.
 pub data Place { at: Int, name: Text, side: Text }
 
-// That the holder has a rank, as the relative of `of` by this word.
-pub data Title { holder: Int, of: Int, word: Text, name: Text, side: Text }
+// That the holder has a rank or a marriage's number, as the relative of `of` by this word.
+pub data Holding { holder: Int, of: Int, word: Text, name: Text, side: Text }
 
-pub fn Title.is_number(self) -> Bool { @word is "wife" | "husband" }
+pub fn Holding.is_number(self) -> Bool { @word is "wife" | "husband" }
 
 // Returns words such as "second elder brother".
-pub fn Title.wording(self) -> Text {
+pub fn Holding.wording(self) -> Text {
   [@name[..], @side[..], @word.cut(' ').1 else @word[..]].filter(part => part != "").join(" ")
 }
 
@@ -27,13 +27,13 @@ pub data Statement {
   words: List<Text>,
   ages: List<(Int, Int)>,  // An elder and a younger, by how many words lead to each.
   places: List<Place>,
-  ranks: List<Text>,  // Unused ranks such as "elder son", which say nothing to the model.
-  wording: Text,      // The report's words for all of it.
+  unused_ranks: List<Text>,  // Those such as "elder son", which say nothing to the model.
+  wording: Text,             // The report's words for all of it.
 }
 
-// Returns the ranks that the statement gives, if it leads through these people.
-pub fn Statement.titles(self, path: [Int]) -> List<Title> {
-  @places.map(place => Title {
+// Returns the ranks and numbers that the statement gives, if it leads through these people.
+pub fn Statement.holdings(self, path: [Int]) -> List<Holding> {
+  @places.map(place => Holding {
     holder: path[place.at + 1],
     of: path[place.at],
     word: @words[place.at],
@@ -50,8 +50,8 @@ pub data World {
   sexes: List<(Int, Bool)> = [],       // True for a man.
   siblings: List<(Int, Int)> = [],
   ages: List<(Int, Int)> = [],  // The elder and the younger.
-  titles: List<Title> = [],
-  numbers: List<Title> = [],  // The titles such as "second wife", which aren't among `titles`.
+  ranks: List<Holding> = [],  // Such as "second son".
+  numbers: List<Holding> = [],  // Such as "second wife".
   ranked_ages: List<(Int, Int)> = [],  // By the ranks, the first is older or is the same person.
   makers: List<Int> = [],  // For each number, the subject of the statement that brought it in.
   paths: List<List<Int>> = [],  // For each statement, its anchor and whom each word leads to.
@@ -67,14 +67,14 @@ pub fn World.new(listed: [Person], statements: [Statement], sexes: [(Int, Bool)]
 
   for position, statement in statements {
     // The last one may be impossible, and that would hide what the ranks make of the others.
-    if position == statements.size - 1 and not world.titles.is_empty() {
+    if position == statements.size - 1 and not world.ranks.is_empty() {
       while world.join_some() {}
     }
 
     var path: List<Int> = [statement.anchor]
     for at, word in statement.words { path.push(world.relative(path[at], word)) }
     for (elder, younger) in statement.ages { world.ages.push((path[elder], path[younger])) }
-    for title in statement.titles(path) { world.add_title(title) }
+    for held in statement.holdings(path) { world.add_holding(held) }
     _ = world.make_one(path[path.size - 1], statement.subject)
     world.paths.push(path)
     world.makers.grow_to(world.labels.size, statement.subject)
@@ -84,8 +84,8 @@ pub fn World.new(listed: [Person], statements: [Statement], sexes: [(Int, Bool)]
   world
 }
 
-fn World.add_title(edit self, title: Title) {
-  if title.is_number() { @numbers.push(title) } else { @titles.push(title) }
+fn World.add_holding(edit self, held: Holding) {
+  if held.is_number() { @numbers.push(held) } else { @ranks.push(held) }
 }
 
 fn World.someone(edit self) -> Int {
@@ -254,14 +254,14 @@ pub fn World.could_be_one(self, a: Int, b: Int) -> Bool {
 }
 
 // Returns true if anyone who was given this rank would have to be its holder.
-pub fn World.implies(self, title: Title) -> Bool {
+pub fn World.implies(self, held: Holding) -> Bool {
   var tried = copy self
-  other = tried.relative(title.of, title.word)
-  if title.side == "elder" { tried.ages.push((other, title.of)) }
-  if title.side == "younger" { tried.ages.push((title.of, other)) }
-  tried.add_title(Title { ..title, holder: other })
+  other = tried.relative(held.of, held.word)
+  if held.side == "elder" { tried.ages.push((other, held.of)) }
+  if held.side == "younger" { tried.ages.push((held.of, other)) }
+  tried.add_holding(Holding { ..held, holder: other })
   while tried.join_some() {}
-  tried.same(other, title.holder)
+  tried.same(other, held.holder)
 }
 
 pub fn World.is_possible(self) -> Bool {
@@ -272,8 +272,8 @@ pub fn World.is_possible(self) -> Bool {
     and not @has_loop()
     and @marriages_to_ancestors().is_empty()
     and not model_ranks.is_crowded(self)
-    and not @numbers.any(title => @have_different_numbers(title.holder, title.holder))
-    and not @numbers.any(title => @is_one_too_many(title))
+    and not @numbers.any(held => @have_different_numbers(held.holder, held.holder))
+    and not @numbers.any(held => @is_one_too_many(held))
 }
 
 pub fn World.have_different_numbers(self, a: Int, b: Int) -> Bool {
@@ -285,8 +285,8 @@ pub fn World.have_different_numbers(self, a: Int, b: Int) -> Bool {
 }
 
 // Returns true for a later marriage of someone who married once.
-pub fn World.is_one_too_many(self, title: Title) -> Bool {
-  title.name != "first" and @marries_once(title.of, is_male: title.word == "wife")
+pub fn World.is_one_too_many(self, held: Holding) -> Bool {
+  held.name != "first" and @marries_once(held.of, is_male: held.word == "wife")
 }
 
 pub fn World.has_own_sibling(self) -> Bool { @siblings.any(pair => @same(pair.0, pair.1)) }

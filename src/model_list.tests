@@ -45,13 +45,13 @@ table definition(word: Str) -> Str? {
 }
 
 // One way to read some words. `words`, `ages` and `places` are as in a Statement, and `wording` and
-// `ranks` are as the report should give them.
+// `unused_ranks` are as the report should give them.
 data Sense {
   wording: Text,
   words: List<Text>,
   ages: List<(Int, Int)> = [],
   places: List<Place> = [],
-  ranks: List<Text> = [],
+  unused_ranks: List<Text> = [],
 }
 
 fn senses(phrase: Str) -> List<Sense> {
@@ -74,7 +74,7 @@ fn Sense.then(self, next: Sense) -> Sense {
     words: @words + next.words,
     ages: @ages + next.ages.map(pair => (pair.0 + @words.size, pair.1 + @words.size)),
     places: @places + next.places.map(place => Place { ..place, at: place.at + @words.size }),
-    ranks: @ranks + next.ranks,
+    unused_ranks: @unused_ranks + next.unused_ranks,
   }
 }
 
@@ -92,14 +92,14 @@ fn Sense.compared(self, prefix: Str, noun: Str) -> Sense {
       and rankable is [at]
       and not @is_parents_child(at)
       and @places.is_empty()
-      and @ranks.is_empty() {
+      and @unused_ranks.is_empty() {
     return @ranked(at, if prefix is "oldest" | "first" { "eldest" } else { prefix })
   }
 
   wording = if @words.size == 1 { "{prefix} {@wording}" } else { "{prefix} ({@wording})" }
   if is_rank
       or noun is not "brother" | "sister" | "sibling" | "cousin" | "dayadi" | "half-brother" {
-    return Sense { ..self, wording, ranks: @ranks + [copy wording] }
+    return Sense { ..self, wording, unused_ranks: @unused_ranks + [copy wording] }
   }
 
   pair = if prefix == "younger" { (0, @words.size) } else { (@words.size, 0) }
@@ -191,7 +191,7 @@ fn Sample.choice(self, subject: Int, text: Str) -> Choice {
       words: sense.words,
       ages: sense.ages,
       places: sense.places,
-      ranks: sense.ranks,
+      unused_ranks: sense.unused_ranks,
       wording: "{naming.title}'s {sense.wording}{which}",
     })
   })

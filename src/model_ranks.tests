@@ -1,6 +1,6 @@
 // The model's account of ranks, rule by rule as README.md gives them. It uses none of the program's
 // code, and does no longer count than those rules need.
-import ./model { Title, World }
+import ./model { Holding, World }
 
 pub type Fact = same(Int, Int) | no_later(Int, Int) | earlier(Int, Int)
 
@@ -53,35 +53,35 @@ fn differ(world: World, order: Order, a: Int, b: Int) -> Bool {
   plainly_differ(world, a, b) or order.earlier.has((a, b)) or order.earlier.has((b, a))
 }
 
-fn Title.is_of_child(self) -> Bool { @word.has(' ') }
+fn Holding.is_of_child(self) -> Bool { @word.has(' ') }
 
 // Returns true if the person has the parents and the sex that the rank asks for.
-fn is_eligible(world: World, title: Title, id: Int) -> Bool {
-  (model.is_male(title.word) is not some(male) or world.has_sex(id, male))
-    and if title.is_of_child() {
-      world.kin(title.of, "child").has(id)
+fn is_eligible(world: World, rank: Holding, id: Int) -> Bool {
+  (model.is_male(rank.word) is not some(male) or world.has_sex(id, male))
+    and if rank.is_of_child() {
+      world.kin(rank.of, "child").has(id)
     } else {
-      world.have_same_parents(id, title.of)
+      world.have_same_parents(id, rank.of)
     }
 }
 
-fn is_counted(world: World, order: Order, title: Title, id: Int) -> Bool {
-  is_eligible(world, title, id) and match title.side {
-    "elder" => order.earlier.has((id, title.of))
-    "younger" => order.earlier.has((title.of, id))
-    else => title.is_of_child() or differ(world, order, id, title.of)
+fn is_counted(world: World, order: Order, rank: Holding, id: Int) -> Bool {
+  is_eligible(world, rank, id) and match rank.side {
+    "elder" => order.earlier.has((id, rank.of))
+    "younger" => order.earlier.has((rank.of, id))
+    else => rank.is_of_child() or differ(world, order, id, rank.of)
   }
 }
 
-fn labeled_titles(world: World) -> List<Title> {
-  world.titles.map(title => {
-    Title { ..title, holder: world.labels[title.holder], of: world.labels[title.of] }
+fn labeled_ranks(world: World) -> List<Holding> {
+  world.ranks.map(rank => {
+    Holding { ..rank, holder: world.labels[rank.holder], of: world.labels[rank.of] }
   })
 }
 
 // Returns something that follows from the ranks, and that the world lacks.
 pub fn next_fact(world: World) -> Fact? {
-  if world.titles.is_empty() { return none }
+  if world.ranks.is_empty() { return none }
   order = order_in(world)
   var facts = List<Fact>()
   for (a, b) in order.no_later {
@@ -92,21 +92,19 @@ pub fn next_fact(world: World) -> Fact? {
     if by_ranks.has((a, b)) and by_ranks.has((b, a)) { return :same(a, b) }
   }
 
-  given = labeled_titles(world)
-  titles = given + given.flat_map(title => elders_of_second(world, order, title))
-  for title in titles {
-    for other in titles.filter(other => count_alike(world, order, title, other)) {
-      if title.name == other.name and title.name != "youngest" {
-        facts.push(:same(title.holder, other.holder))
-      } else if number(title.name) is some(low)
-          and number(other.name) is some(high)
-          and low < high {
-        facts.push(:earlier(title.holder, other.holder))
+  given = labeled_ranks(world)
+  ranks = given + given.flat_map(rank => elders_of_second(world, order, rank))
+  for rank in ranks {
+    for other in ranks.filter(other => count_alike(world, order, rank, other)) {
+      if rank.name == other.name and rank.name != "youngest" {
+        facts.push(:same(rank.holder, other.holder))
+      } else if number(rank.name) is some(low) and number(other.name) is some(high) and low < high {
+        facts.push(:earlier(rank.holder, other.holder))
       }
     }
 
-    for id in world.everyone().filter(id => is_eligible(world, title, id)) {
-      facts.append(at_the_ends(world, order, title, id))
+    for id in world.everyone().filter(id => is_eligible(world, rank, id)) {
+      facts.append(at_the_ends(world, order, rank, id))
     }
   }
 
@@ -118,18 +116,18 @@ pub fn next_fact(world: World) -> Fact? {
 }
 
 // Nobody who's counted comes before the eldest or after the youngest.
-fn at_the_ends(world: World, order: Order, title: Title, id: Int) -> List<Fact> {
-  (holder, of) = (title.holder, title.of)
-  (is_first, is_last) = (title.name is "eldest" | "only", title.name is "youngest" | "only")
+fn at_the_ends(world: World, order: Order, rank: Holding, id: Int) -> List<Fact> {
+  (holder, of) = (rank.holder, rank.of)
+  (is_first, is_last) = (rank.name is "eldest" | "only", rank.name is "youngest" | "only")
 
   // Whoever came before the eldest of someone's elders would be an elder too, and so on.
-  is_in = is_counted(world, order, title, id)
+  is_in = is_counted(world, order, rank, id)
   var facts = List<Fact>()
-  if is_first and (is_in or (title.side != "younger" and order.earlier.has((holder, of)))) {
+  if is_first and (is_in or (rank.side != "younger" and order.earlier.has((holder, of)))) {
     facts.push(:no_later(holder, id))
   }
 
-  if is_last and (is_in or (title.side != "elder" and order.earlier.has((of, holder)))) {
+  if is_last and (is_in or (rank.side != "elder" and order.earlier.has((of, holder)))) {
     facts.push(:no_later(id, holder))
   }
 
@@ -138,7 +136,7 @@ fn at_the_ends(world: World, order: Order, title: Title, id: Int) -> List<Fact> 
     or (is_first and is_last and differ(world, order, id, holder))
   if is_in or not is_out { return facts }
   has_sex = [id, of].map(one => world.has_sex(one, true) or world.has_sex(one, false))
-  match title.side {
+  match rank.side {
     "elder" => facts.push(:no_later(of, id))
     "younger" => facts.push(:no_later(id, of))
     else => if has_sex[1] or not has_sex[0] or not world.is_listed(of) { facts.push(:same(id, of)) }
@@ -155,8 +153,8 @@ table number(name: Str) -> Int? {
   else               => panic("the model doesn't know {name}")
 }
 
-// Returns true if a number means the same in both titles.
-fn count_alike(world: World, order: Order, a: Title, b: Title) -> Bool {
+// Returns true if a number means the same in both ranks.
+fn count_alike(world: World, order: Order, a: Holding, b: Holding) -> Bool {
   if model.is_male(a.word) != model.is_male(b.word) { return false }
   if (a.of, a.side, a.is_of_child()) == (b.of, b.side, b.is_of_child()) { return true }
   a.name != "only"
@@ -165,42 +163,42 @@ fn count_alike(world: World, order: Order, a: Title, b: Title) -> Bool {
 }
 
 // Returns the parents, or the one remarried parent, if the number counts from their first child.
-fn parents_counted(world: World, order: Order, title: Title) -> List<Int>? {
-  parents = ["father", "mother"].map(word => world.kin(title.holder, word)[0])
-  if title.is_of_child() {
-    return if world.marries_once(title.of, title.word.starts_with("his")) {
+fn parents_counted(world: World, order: Order, rank: Holding) -> List<Int>? {
+  parents = ["father", "mother"].map(word => world.kin(rank.holder, word)[0])
+  if rank.is_of_child() {
+    return if world.marries_once(rank.of, rank.word.starts_with("his")) {
       parents
     } else {
-      [title.of]
+      [rank.of]
     }
   }
 
-  is_other_sex = model.is_male(title.word) is some(male) and world.has_sex(title.of, not male)
-  if order.earlier.has((title.holder, title.of)) or (title.side == "" and is_other_sex) {
+  is_other_sex = model.is_male(rank.word) is some(male) and world.has_sex(rank.of, not male)
+  if order.earlier.has((rank.holder, rank.of)) or (rank.side == "" and is_other_sex) {
     parents
   } else {
     none
   }
 }
 
-fn counted_before(world: World, order: Order, title: Title) -> List<Int> {
+fn counted_before(world: World, order: Order, rank: Holding) -> List<Int> {
   world.everyone().filter(id => {
-    is_counted(world, order, title, id) and order.earlier.has((id, title.holder))
+    is_counted(world, order, rank, id) and order.earlier.has((id, rank.holder))
   })
 }
 
 // Any elder brother of a second son is the eldest son.
-fn elders_of_second(world: World, order: Order, title: Title) -> List<Title> {
-  if title.name != "second" { return [] }
-  counted_before(world, order, title).map(holder => Title { ..title, holder, name: "eldest" })
+fn elders_of_second(world: World, order: Order, rank: Holding) -> List<Holding> {
+  if rank.name != "second" { return [] }
+  counted_before(world, order, rank).map(holder => Holding { ..rank, holder, name: "eldest" })
 }
 
 // Returns true if someone has more listed people before them than their number allows.
 pub fn is_crowded(world: World) -> Bool {
-  if world.titles.is_empty() { return false }
+  if world.ranks.is_empty() { return false }
   order = order_in(world)
-  labeled_titles(world).any(title => {
-    number(title.name) is some(place)
-      and counted_before(world, order, title).count(id => world.is_listed(id)) >= place
+  labeled_ranks(world).any(rank => {
+    number(rank.name) is some(place)
+      and counted_before(world, order, rank).count(id => world.is_listed(id)) >= place
   })
 }

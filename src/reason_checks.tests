@@ -1,5 +1,5 @@
 // Checks the reasons in a report against the model.
-import ./model { Statement, Title, World }
+import ./model { Statement, Holding, World }
 import ./trial { Trial }
 
 // Returns true if the statement takes a known woman for a father, or a known man for a mother.
@@ -43,13 +43,13 @@ fn cited_in(reason: Str) -> List<(Str, Str)> {
 // An impossible reading may join an unnamed relative to a listed person before the clash is found,
 // or not, so such a relative may go by any name.
 fn is_given(cited: (Str, Str), world: World) -> Bool {
-  (world.titles + world.numbers).any(title => is_cited(title, cited, world))
+  (world.ranks + world.numbers).any(held => is_cited(held, cited, world))
 }
 
-fn is_cited(title: Title, cited: (Str, Str), world: World) -> Bool {
-  cited.1.strip_prefix("{title.wording()} of ") is some(of)
-    and (may_name(of, world, title.of) or not world.is_listed(title.of))
-    and (may_name(cited.0, world, title.holder) or not world.is_listed(title.holder))
+fn is_cited(held: Holding, cited: (Str, Str), world: World) -> Bool {
+  cited.1.strip_prefix("{held.wording()} of ") is some(of)
+    and (may_name(of, world, held.of) or not world.is_listed(held.of))
+    and (may_name(cited.0, world, held.holder) or not world.is_listed(held.holder))
 }
 
 // Returns whether the world has this very obstacle, or none if it isn't about a marriage's number.

@@ -77,8 +77,8 @@ fn seniority_lines(listing: Listing, resolution: Resolution) -> List<Text> {
   for at, description in listing.descriptions {
     :linked(reading) | :already_true(reading, _) = resolution.outcomes[at] else continue
     line = listing.entries[description.subject].line.number
-    for ranking in description.readings[reading].meaning.rankings {
-      found.push((line, "\"{ranking}\" doesn't say who is compared, so its rank is not kept"))
+    for unused in description.readings[reading].meaning.unused_ranks {
+      found.push((line, "\"{unused}\" doesn't say who is compared, so its rank is not kept"))
     }
   }
 

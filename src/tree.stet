@@ -25,10 +25,10 @@ pub type Tree {
   // The marriages' positions, in the order that their wives list them. Husbands follow `marriages`,
   // and no one order could always suit both.
   pub readonly wives_order: List<Int>,
-  birth_ranks: List<Int>,
+  birth_positions: List<Int>,
 }
   claim has_each_position_once(@wives_order, @marriages.size)
-  claim every marriage in @marriages { are_parents_born_first(marriage, @birth_ranks) }
+  claim every marriage in @marriages { are_parents_born_first(marriage, @birth_positions) }
   claim every marriage in @marriages { is_among(marriage, @people.size) }
   claim nobody_is_born_twice(@marriages)
 
@@ -85,14 +85,14 @@ pub proof fn nobody_is_their_own_ancestor(tree: Tree, line: [Int]) {
 
 proof fn ancestors_are_born_first(tree: Tree, line: [Int]) {
   require is_line_of_descent(tree, line)
-  claim is_born_first(line[0], line[line.size - 1], tree.birth_ranks)
+  claim is_born_first(line[0], line[line.size - 1], tree.birth_positions)
 
   prove is_parent(tree, line[line.size - 2], line[line.size - 1])
 
   if line.size > 2 { ancestors_are_born_first(tree, line[..line.size - 1]) }
 }
 
-// `facts` has the listed people, in order, and then the connecting relatives. `birth_ranks`
+// `facts` has the listed people, in order, and then the connecting relatives. `birth_positions`
 // shows that there's no loop of ancestors, by giving each person a higher number than their
 // parents. A wife lists her marriages in the order of their `wives_turns`.
 pub fn Tree.new(
@@ -100,10 +100,10 @@ pub fn Tree.new(
   facts: [PersonFacts],
   take marriages: List<Marriage>,
   wives_turns: [Int],
-  take birth_ranks: List<Int>,
+  take birth_positions: List<Int>,
 ) -> Tree {
   require entries.size <= facts.size
-  require marriages.all(marriage => are_parents_born_first(marriage, birth_ranks))
+  require marriages.all(marriage => are_parents_born_first(marriage, birth_positions))
   proved require every marriage in marriages { is_among(marriage, facts.size) }
   proved require nobody_is_born_twice(marriages)
 
@@ -125,24 +125,24 @@ pub fn Tree.new(
   })
 
   wives_order = List.filled_by(marriages.size, at => at).sorted_by(at => wives_turns[at])
-  Tree { people, marriages, wives_order, birth_ranks }
+  Tree { people, marriages, wives_order, birth_positions }
 }
 
-fn are_parents_born_first(marriage: Marriage, birth_ranks: [Int]) -> Bool {
+fn are_parents_born_first(marriage: Marriage, birth_positions: [Int]) -> Bool {
   marriage.children.all(child => {
-    is_born_first(marriage.husband, child, birth_ranks)
-      and is_born_first(marriage.wife, child, birth_ranks)
+    is_born_first(marriage.husband, child, birth_positions)
+      and is_born_first(marriage.wife, child, birth_positions)
   })
 }
 
-fn is_born_first(partner: Int?, child: Int, birth_ranks: [Int]) -> Bool {
+fn is_born_first(partner: Int?, child: Int, birth_positions: [Int]) -> Bool {
   parent = partner else return true
-  birth_ranks.get(parent) is some(earlier)
-    and birth_ranks.get(child) is some(later)
+  birth_positions.get(parent) is some(earlier)
+    and birth_positions.get(child) is some(later)
     and earlier < later
 }
 
-test "a child has to be ranked after each parent" {
+test "a child has to be born after each parent" {
   marriage = Marriage { husband: 0, wife: 1, children: [2] }
   expect are_parents_born_first(marriage, [0, 1, 2])
   expect not are_parents_born_first(marriage, [2, 0, 1])

@@ -57,7 +57,7 @@ pub fn route_that_shows(world: World, statement: Statement) -> List<Int>? {
   world.routes(statement.anchor, statement.words).first_where(route => {
     world.same(route[route.size - 1], statement.subject)
       and statement.ages.all(pair => world.is_older(route[pair.0], route[pair.1]))
-      and statement.titles(route).all(title => world.implies(title))
+      and statement.holdings(route).all(held => world.implies(held))
       and every at, word in statement.words {
         word is not "brother" | "sister" | "sibling"
           or not world.could_be_one(route[at], route[at + 1])

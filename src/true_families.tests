@@ -3,7 +3,7 @@
 // rule out anything against it.
 import random
 import system
-import ./model { Title, World }
+import ./model { Holding, World }
 import ./trial { Trial }
 
 // People are numbered in the order they were born.
@@ -244,23 +244,23 @@ fn Real.matches(self, tree: World, edit matched: Map<Int, Int>) -> Bool {
 
 // Of the listed children of their own parents, the holder of a rank isn't written after more than a
 // number allows, or before any if they're the youngest.
-fn check_written_order(tried: Trial, title: Title) {
+fn check_written_order(tried: Trial, held: Holding) {
   written = tried.written
   counted = tried.made.ids().filter(id => {
-    id != title.of
-      and written.have_same_parents(id, title.holder)
-      and (model.is_male(title.word) is not some(male) or written.has_sex(id, male))
-      and (title.side != "elder" or written.is_older(id, title.of))
-      and (title.side != "younger" or written.is_older(title.of, id))
+    id != held.of
+      and written.have_same_parents(id, held.holder)
+      and (model.is_male(held.word) is not some(male) or written.has_sex(id, male))
+      and (held.side != "elder" or written.is_older(id, held.of))
+      and (held.side != "younger" or written.is_older(held.of, id))
   })
 
-  if title.name is "youngest" | "only" {
-    expect not counted.any(id => written.is_older(title.holder, id))
+  if held.name is "youngest" | "only" {
+    expect not counted.any(id => written.is_older(held.holder, id))
   }
 
-  if title.name != "youngest" {
-    expect counted.count(id => written.is_older(id, title.holder))
-      <= (ordinals.find(title.name) else 0)
+  if held.name != "youngest" {
+    expect counted.count(id => written.is_older(id, held.holder))
+      <= (ordinals.find(held.name) else 0)
   }
 }
 
@@ -283,8 +283,8 @@ fn check_is_true(text: Str, real: Real, listed: [Int]) {
   var matched = Map.of(tried.made.ids(), line => (line, listed[line]))
   expect real.matches(tried.written, edit matched)
   for statement in tried.kept().filter(statement => statement.words.size == 1) {
-    for title in statement.titles([statement.anchor, statement.subject]) {
-      if not title.is_number() { check_written_order(tried, title) }
+    for held in statement.holdings([statement.anchor, statement.subject]) {
+      if not held.is_number() { check_written_order(tried, held) }
     }
   }
 }

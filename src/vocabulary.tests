@@ -69,7 +69,7 @@ test "elder and younger compare a relative with the person they're counted from"
 test "a rank among other people is no seniority" {
   word = each("elder son", "younger wife", "oldest wife", "youngest mother")
   meaning = basic().meanings([word])[0]
-  expect meaning.seniorities.is_empty() and meaning.rankings == [word]
+  expect meaning.seniorities.is_empty() and meaning.unused_ranks == [word]
 }
 
 test "elder and younger are unused ranks if a meaning says who is older, and none disagrees" {
@@ -79,10 +79,10 @@ test "elder and younger are unused ranks if a meaning says who is older, and non
   vocabulary = parse("a = {leaning} | {others}\nb = a | {younger} sister")
   prefix = each("elder", "younger")
   ranked = vocabulary.meanings(["{prefix} a"])
-  expect ranked.map(one => Meaning { ..one, text: "", rankings: [] })
+  expect ranked.map(one => Meaning { ..one, text: "", unused_ranks: [] })
     == vocabulary.meanings(["a"]).map(one => Meaning { ..one, text: "" })
-  expect ranked.all(meaning => meaning.rankings.size == 1)
-  expect vocabulary.meanings(["{prefix} b"]).flat_map(one => one.rankings) == ["{prefix} wife"]
+  expect ranked.all(meaning => meaning.unused_ranks.size == 1)
+  expect vocabulary.meanings(["{prefix} b"]).flat_map(one => one.unused_ranks) == ["{prefix} wife"]
 }
 
 test "a comparison of other people leaves elder and younger their meaning" {
@@ -141,7 +141,7 @@ test "a rank is unused if there's no step for it, or several, or a rank already"
     ("younger anna", "younger elder brother"),
   )
 
-  expect parse(ranked_terms).meanings([word])[0].rankings == [unused]
+  expect parse(ranked_terms).meanings([word])[0].unused_ranks == [unused]
 }
 
 test "first, a number or only is a mistake if no meaning can use it" {
@@ -156,7 +156,7 @@ test "a rank is unused before our own word for a parent's child, but not if that
   meaning = each("father's son", "parent's child", "wife's mother's son", "parent's man's son")
   vocabulary = parse("half = {meaning}\nkoduku = son\nany = brother | half")
   expect vocabulary.meanings(["{each("eldest", "youngest")} half"]).all(one => {
-    one.rankings.size == 1 and one.steps.all(step => step.rank is none)
+    one.unused_ranks.size == 1 and one.steps.all(step => step.rank is none)
   })
 
   number = each("first", "second", "only")
@@ -189,7 +189,7 @@ const spouse_terms = """
 fn numbered(phrase: Str) -> List<Text> {
   parse(spouse_terms).meanings(source.split_possessives(phrase)).map(meaning => {
     expect meaning.text == meaning.steps.map(step => step.ranked_word()).join("'s ")
-    expect meaning.rankings.is_empty() and meaning.seniorities.is_empty()
+    expect meaning.unused_ranks.is_empty() and meaning.seniorities.is_empty()
     meaning.text
   })
 }
@@ -227,5 +227,5 @@ test "no other word numbers a marriage" {
   expect texts(vocabulary, word) fails Unreadable { .. }
 
   meaning = vocabulary.meanings([each("eldest wife", "elder bharya", "second either")])[0]
-  expect meaning.steps[0].number is none and meaning.rankings.size == 1
+  expect meaning.steps[0].number is none and meaning.unused_ranks.size == 1
 }
