@@ -5,7 +5,7 @@
 // People are known by their ids. A listed person's id is their entry's position. The people who've
 // been joined form a set, whose root holds all that's known about them.
 import ./household { Count, Household, Link, Member, MemberRank, Parents, SpouseNumber }
-import ./kinship { Ordinal, Sex, Step }
+import ./kinship { Ordinal, Rank, Sex, Step }
 import ./listing { Description, Entry, Reading }
 import ./marriage_order
 import ./tree { Marriage, PersonFacts, Tree }
@@ -27,8 +27,11 @@ type Source = line(Int) | ranks(Grounds, is_strict: Bool) | choice
 
 fn Elder.is_strict(self) -> Bool { @source is not :ranks(_, false) }
 
-// That the holder is this ranked or numbered relative of `of`, as a line of the list says.
-pub data KnownRank { holder: Int, of: Int, step: Step, line: Int }
+// That the holder is this ranked child or sibling of `of`, as a line of the list says.
+data KnownRank { holder: Int, of: Int, step: Step, rank: Rank, line: Int }
+
+// That the holder is this numbered wife or husband of `of`, as a line of the list says.
+pub data KnownNumber { holder: Int, of: Int, step: Step, number: Ordinal, line: Int }
 
 // The ids in here may since have been joined to others, so pass them to `root`.
 type Node {
@@ -43,13 +46,13 @@ type Node {
   children: List<Int> = [],
   siblings: List<Int> = [],  // Just those that a description gave, who must stay other people.
   elders: List<Elder> = [],
-  ranks: List<KnownRank> = [],    // Those that this person holds.
-  numbers: List<KnownRank> = [],  // Those of this person's marriages, as either partner counts.
+  ranks: List<KnownRank> = [],      // Those that this person holds.
+  numbers: List<KnownNumber> = [],  // Those of this person's marriages, as either partner counts.
 }
 
 // Two ids that have to be one person, because they're both this relative of `of`.
 data Join { a: Int, b: Int, of: Int, role: Role }
-type Role = oneself | father | mother | spouse | numbered(KnownRank)
+type Role = oneself | father | mother | spouse | numbered(KnownNumber)
 
 pub type Family {
   pub readonly entries: List<Entry>,
@@ -107,24 +110,23 @@ pub fn Family.link(edit self, subject: Int, reading: Reading) -> Conflict? {
 // If what's known already makes the reading true, records its ranks and returns its marriages'
 // numbers, which add nothing. A rank that follows from others may still show more than they do,
 // since the rules don't try every sex and order. If it shows a conflict, nothing changes.
-pub fn Family.confirm(edit self, subject: Int, reading: Reading) -> List<KnownRank>? {
+pub fn Family.confirm(edit self, subject: Int, reading: Reading) -> List<KnownNumber>? {
   claim terminates
   claim @is_same_as(old self) or (result is not none and @has_ranks and @has_people_of(old self))
 
-  shown = try @ranks_shown(subject, reading)
-  ranks = shown.filter(known => known.step.rank is not none)
-  if ranks.is_empty() { return shown }
+  shown = try @already_shown(subject, reading)
+  if shown.ranks.is_empty() { return shown.numbers }
 
   start = @checkpoint()
   @line = @entries[subject].line.number
-  for rank in ranks { @add_rank(rank) }
+  for rank in shown.ranks { @add_rank(rank) }
   @follow_ranks(start) catch _ {
     @roll_back(start)
     return none
   }
 
   @undo_log.clear()
-  shown.filter(known => known.step.rank is none)
+  shown.numbers
 }
 
 // Returns what would stop `link` from recording the reading, and changes nothing.
@@ -269,11 +271,30 @@ pub fn Family.label(self, id: Int) -> Text {
 
 // Names a rank for the user, as in "the eldest son of Rao (line 1)".
 fn Family.rank_label(self, rank: KnownRank) -> Text {
-  "the {rank.step.ranked_word()} of {@label(rank.of)}"
+  "the {rank.step.wording()} of {@label(rank.of)}"
 }
 
-pub fn Family.rank_sentence(self, rank: KnownRank) -> Text {
+fn Family.rank_sentence(self, rank: KnownRank) -> Text {
   "{@label(rank.holder)} is {@rank_label(rank)}"
+}
+
+// Names a marriage's number for the user, as in "the second wife of Rao (line 1)".
+fn Family.number_label(self, number: KnownNumber) -> Text {
+  "the {number.step.wording()} of {@label(number.of)}"
+}
+
+pub fn Family.number_sentence(self, number: KnownNumber) -> Text {
+  "{@label(number.holder)} is {@number_label(number)}"
+}
+
+// Names two people who'd have one rank or one number. As in other reasons, the person whose
+// description is being followed comes last.
+fn Family.both_holders(self, a: Int, b: Int) -> Text {
+  pair = [@root(a), @root(b)].sorted_by(root => {
+    (@entries.get(@nodes[root].first)?.line.number == @line, @nodes[root].first)
+  })
+
+  "both {@label(pair[0])} and {@label(pair[1])}"
 }
 
 fn Family.short_label(self, id: Int) -> Text {
@@ -281,7 +302,7 @@ fn Family.short_label(self, id: Int) -> Text {
   while @nodes[first].origin is :relative(of, step, _) {
     decreases first
 
-    path = "'s {step.ranked_word()}{path}"
+    path = "'s {step.wording()}{path}"
     first = @node(of).first
   }
 
@@ -352,11 +373,13 @@ fn Family.relate(edit self, from: Int, step: Step, to: Int) {
     :sibling => @make_siblings(from, to)
   }
 
-  if step.rank is not none {
-    @add_rank(KnownRank { holder: to, of: from, step, line: @line })
+  if step.rank is some(rank) {
+    @add_rank(KnownRank { holder: to, of: from, step, rank, line: @line })
   }
 
-  if step.number is not none { @number_marriage(from, step, to) }
+  if step.number is some(number) {
+    @add_number(KnownNumber { holder: to, of: from, step, number, line: @line })
+  }
 }
 
 fn Family.add_rank(edit self, rank: KnownRank) {

@@ -23,7 +23,7 @@ fn Family.two_people(self, join: Join) -> Conflict {
     :father => "the father of {@label(join.of)} would be {both}"
     :mother => "the mother of {@label(join.of)} would be {both}"
     :spouse => "{@label(join.of)}, who isn't marked as remarried, would be married to {both}"
-    :numbered(known) => return @two_holders(RankedJoin { a: join.a, b: join.b, ranks: [known] })
+    :numbered(known) => "{@number_label(known)} would be {@both_holders(join.a, join.b)}"
   }
 
   Conflict { reason }

@@ -91,12 +91,11 @@ fn Family.both_parents(self, child: Int) -> Parents {
 }
 
 fn Family.member_rank(self, known: KnownRank, positions: Map<Int, Int>) -> MemberRank {
-  rank = known.step.rank else panic("a known rank comes from a ranked step")
   holder = positions.get(@root(known.holder)) else panic("a rank's holder is a member")
   var count = Count { parents: @both_parents(known.holder), sex: known.step.to }
   if known.step.move == :sibling {
     pivot = positions.get(@root(known.of)) else panic("a brother or sister is a member too")
-    count.scope = match rank.among {
+    count.scope = match known.rank.among {
       :all => :without(pivot)
       :elder => :before(pivot)
       :younger => :after(pivot)
@@ -105,17 +104,17 @@ fn Family.member_rank(self, known: KnownRank, positions: Map<Int, Int>) -> Membe
     if @sex(known.of) == :male { count.parents.mother = none } else { count.parents.father = none }
   }
 
-  MemberRank { holder, place: rank.place, count }
+  MemberRank { holder, place: known.rank.place, count }
 }
 
 // Returns the one of these people who's known to be the ranked relative that the step leads to.
 // They all have the right parents and sex.
-fn Family.known_holder(self, of: Int, step: Step, candidates: [Int]) -> Int? {
+fn Family.known_holder(self, of: Int, step: Step, rank: Rank, candidates: [Int]) -> Int? {
   holder = try candidates.first()
   heads = if step.move == :child { [of] } else { @heads_over(holder) }
   for head in heads {
     mapped = @household_under(head) else continue
-    asked = @member_rank(KnownRank { holder, of, step, line: @line }, mapped.positions)
+    asked = @member_rank(KnownRank { holder, of, step, rank, line: @line }, mapped.positions)
     at = mapped.household.holder_of(asked.place, asked.count) else continue
     found = mapped.household.members[at].id
     return if candidates.has(found) { found } else { none }

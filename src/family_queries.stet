@@ -1,19 +1,23 @@
 // Questions about the family, which add nothing to it.
 part of family
 
-// Returns the ranks and numbers of a reading, with who holds each, if what's known already makes
-// the reading true, whoever is joined later.
-fn Family.ranks_shown(self, subject: Int, reading: Reading) -> List<KnownRank>? {
+// The ranks and the marriages' numbers in a reading, with who holds each.
+data Holders { ranks: List<KnownRank> = [], numbers: List<KnownNumber> = [] }
+
+// Returns none unless what's known already makes the reading true, whoever is joined later.
+fn Family.already_shown(self, subject: Int, reading: Reading) -> Holders? {
   path = try @path_to(subject, reading)
-  (steps, line) = (reading.meaning.steps, @entries[subject].line.number)
-  List
-    .filled_by(steps.size, at => KnownRank {
-      holder: path[at + 1],
-      of: path[at],
-      step: steps[at],
-      line,
-    })
-    .filter(rank => rank.step.rank is not none or rank.step.number is not none)
+  line = @entries[subject].line.number
+  var shown = Holders {}
+  for at, step in reading.meaning.steps {
+    (of, holder) = (path[at], path[at + 1])
+    if step.rank is some(rank) { shown.ranks.push(KnownRank { holder, of, step, rank, line }) }
+    if step.number is some(number) {
+      shown.numbers.push(KnownNumber { holder, of, step, number, line })
+    }
+  }
+
+  shown
 }
 
 // Returns the anchor and the person whom each step is known to lead to. It keeps one path to each
@@ -27,8 +31,8 @@ fn Family.path_to(self, subject: Int, reading: Reading) -> List<Int>? {
     for path in paths {
       var relatives = @relatives(path[index], step)
       if is_last { relatives.retain(next => next == @root(subject)) }
-      if step.rank is not none {
-        holder = @known_holder(path[index], step, relatives) else continue
+      if step.rank is some(rank) {
+        holder = @known_holder(path[index], step, rank, relatives) else continue
         relatives = [holder]
       }
 
@@ -97,9 +101,16 @@ pub fn Family.seniorities(self) -> List<KnownSeniority> {
   found
 }
 
-// Returns each rank that a description in the tree gave, and each number that a link gave.
-pub fn Family.ranks(self) -> List<KnownRank> {
-  @everyone().flat_map(root => @nodes[root].ranks + @numbered_spouses(root))
+// Returns a sentence for each rank that a description in the tree gave, and for each marriage's
+// number that a link gave. Each comes with the line that said so.
+pub fn Family.rank_and_number_sentences(self) -> List<(Int, Text)> {
+  var found = List<(Int, Text)>()
+  for root in @everyone() {
+    for rank in @nodes[root].ranks { found.push((rank.line, @rank_sentence(rank))) }
+    for number in @numbered_spouses(root) { found.push((number.line, @number_sentence(number))) }
+  }
+
+  found
 }
 
 // Returns the roots of the people whom this step is known to lead to, apart from any rank.

@@ -150,12 +150,7 @@ fn Family.check_ranked(self, changed: [Int], joined_by: Set<Text>) {
 }
 
 fn Family.two_holders(self, join: RankedJoin) -> Conflict {
-  // As in other reasons, the person whose description is being followed comes last.
-  pair = [@root(join.a), @root(join.b)].sorted_by(root => {
-    (@entries.get(@nodes[root].first)?.line.number == @line, @nodes[root].first)
-  })
-
-  both = "both {@label(pair[0])} and {@label(pair[1])}"
+  (pair, both) = ([@root(join.a), @root(join.b)], @both_holders(join.a, join.b))
   held = join.ranks.first_where(rank => pair.has(@root(rank.holder)))
     else return Conflict { reason: "one person would be {both}" }.since(@sentences(join.ranks))
   others = join.ranks.filter(rank => rank != held)

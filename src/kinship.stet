@@ -93,7 +93,7 @@ pub table Step.word(self) -> Str {
 }
 
 // Returns the step's word along with any rank or number, as in "second elder brother".
-pub fn Step.ranked_word(self) -> Text {
+pub fn Step.wording(self) -> Text {
   if @number is some(number) { return "{number.name} {@word()}" }
   rank = @rank else return @word()
   if rank.among == :all { return "{rank.place.name} {@word()}" }
@@ -191,13 +191,9 @@ fn Meaning.compared(self, word: Str, comparison: Comparison) -> Meaning {
   compared
 }
 
-// Puts a word such as "second" before a kinship word. Returns none if no meaning can use it, unless
-// it's a word that may go unused.
+// Puts a rank such as "second" before a kinship word. Returns none if no meaning can use it, unless
+// it's a rank that may go unused.
 pub fn rank(meanings: [Meaning], word: Str, place: Place) -> List<Meaning>? {
-  if Ordinal.from_name(word) is some(number) and meanings.all(one => one.is_plain_spouse()) {
-    return meanings.map(meaning => meaning.numbered(number))
-  }
-
   var ranked = List<Meaning>(), unused = 0
   for meaning in meanings {
     if meaning.step_to_rank() is some(at) {
@@ -229,6 +225,14 @@ fn Meaning.ranked(self, at: Int, place: Place) -> Meaning {
   ranked.steps[at].rank = Rank { place, among: @among(at) }
   ranked.text = @text_with(place.name, at)
   ranked
+}
+
+// Puts a marriage's number such as "second" before a kinship word. Returns none if that isn't a
+// number, or if any meaning can't take one.
+pub fn number_marriage(meanings: [Meaning], word: Str) -> List<Meaning>? {
+  number = try Ordinal.from_name(word)
+  if not meanings.all(meaning => meaning.is_plain_spouse()) { return none }
+  meanings.map(meaning => meaning.numbered(number))
 }
 
 // Returns true for a wife or a husband who has no number or rank yet.

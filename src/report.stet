@@ -67,12 +67,11 @@ fn seniority_lines(listing: Listing, resolution: Resolution) -> List<Text> {
     found.push((fact.line, "{comparison}: {fate}"))
   }
 
-  var ranks = known.ranks()
+  found.append(known.rank_and_number_sentences())
   for outcome in resolution.outcomes {
-    if outcome is :already_true(_, numbers) { ranks.extend(numbers) }
+    :already_true(_, numbers) = outcome else continue
+    for number in numbers { found.push((number.line, known.number_sentence(number))) }
   }
-
-  for rank in ranks { found.push((rank.line, known.rank_sentence(rank))) }
 
   for at, description in listing.descriptions {
     :linked(reading) | :already_true(reading, _) = resolution.outcomes[at] else continue

@@ -1,5 +1,5 @@
 // Decides what to do with each description: link it, or leave it out and say why.
-import ./family { Conflict, Family, KnownRank, PossibleDouble }
+import ./family { Conflict, Family, KnownNumber, PossibleDouble }
 import ./kinship { Sex }
 import ./listing { Description, Listing, Reading, sole_anchor }
 
@@ -7,7 +7,7 @@ import ./listing { Description, Listing, Reading, sole_anchor }
 // out, if anything does.
 pub type Outcome =
   | linked(reading: Int)
-  | already_true(reading: Int, numbers: List<KnownRank>)  // The other entries say as much.
+  | already_true(reading: Int, numbers: List<KnownNumber>)  // The other entries say as much.
   | ambiguous(conflicts: List<Conflict?>)
   | contradicted(conflicts: List<Conflict?>)
 

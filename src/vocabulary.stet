@@ -90,9 +90,9 @@ fn definition_order(definitions: Map<Text, Definition>) -> List<Text> {
 // Returns the defined word in one such as "second elder cousin", if there is one.
 fn defined_part(definitions: Map<Text, Definition>, key: Str) -> Text? {
   if definitions.has(key) { return key }
-  unranked = if cut_rank(key) is some((_, _, rest)) { rest } else { key }
-  if definitions.has(unranked) { return unranked }
-  (_, _, plain) = try cut_comparison(unranked)
+  without_place = if cut_place(key) is some((_, _, rest)) { rest } else { key }
+  if definitions.has(without_place) { return without_place }
+  (_, _, plain) = try cut_comparison(without_place)
   if definitions.has(plain) { plain } else { none }
 }
 
@@ -132,10 +132,9 @@ pub fn Vocabulary.meanings(self, words: [Text]) -> List<Meaning> {
 fn Vocabulary.word_meanings(self, word: Str) -> List<Meaning> {
   key = source.key(word)
   if @look_up_compared(key) is some(meanings) { return meanings }
-  if cut_rank(key) is some((prefix, place, rest))
-      and @look_up_compared(rest) is some(meanings)
-      and kinship.rank(meanings, prefix, place) is some(ranked) {
-    return ranked
+  if cut_place(key) is some((prefix, place, rest)) and @look_up_compared(rest) is some(meanings) {
+    if kinship.number_marriage(meanings, prefix) is some(numbered) { return numbered }
+    if kinship.rank(meanings, prefix, place) is some(ranked) { return ranked }
   }
 
   fail Unreadable { message: "\"{word}\" isn't a kinship word that has been defined" }
@@ -158,8 +157,9 @@ fn cut_comparison(key: Str) -> (Str, kinship.Comparison, Str)? {
   (prefix, try kinship.comparison_named(prefix), try rest)
 }
 
-// Splits "second elder brother" into "second", what that says, and "elder brother".
-fn cut_rank(key: Str) -> (Str, kinship.Place, Str)? {
+// Splits "second elder brother" into "second", what that says as a rank, and "elder brother".
+// Each marriage's number is also the name of a place, so this splits "first wife" too.
+fn cut_place(key: Str) -> (Str, kinship.Place, Str)? {
   (prefix, rest) = key.cut(' ')
   (prefix, try kinship.place_named(prefix), try rest)
 }

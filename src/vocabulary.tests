@@ -106,7 +106,7 @@ const ranked_terms = """
 // Returns the words of the first meaning's steps.
 fn steps_of(phrase: Str) -> Text {
   meaning = parse(ranked_terms).meanings(source.split_possessives(phrase))[0]
-  meaning.steps.map(step => step.ranked_word()).join("'s ")
+  meaning.steps.map(step => step.wording()).join("'s ")
 }
 
 test "each rank goes before each word for a child or a sibling" {
@@ -130,7 +130,7 @@ test "a rank before our own word goes to its one step to a child or a sibling" {
 
 test "a rank counts everyone if it was there before elder or younger" {
   [meaning] = parse("last = youngest brother").meanings(["elder last"]) else panic("expected one")
-  expect meaning.steps[0].ranked_word() == "youngest brother" and meaning.seniorities.size == 1
+  expect meaning.steps[0].wording() == "youngest brother" and meaning.seniorities.size == 1
 }
 
 test "a rank is unused if there's no step for it, or several, or a rank already" {
@@ -188,7 +188,7 @@ const spouse_terms = """
 // Returns the words of each meaning's steps, and checks that its text says the same.
 fn numbered(phrase: Str) -> List<Text> {
   parse(spouse_terms).meanings(source.split_possessives(phrase)).map(meaning => {
-    expect meaning.text == meaning.steps.map(step => step.ranked_word()).join("'s ")
+    expect meaning.text == meaning.steps.map(step => step.wording()).join("'s ")
     expect meaning.unused_ranks.is_empty() and meaning.seniorities.is_empty()
     meaning.text
   })
