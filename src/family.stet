@@ -31,7 +31,7 @@ fn Elder.is_strict(self) -> Bool { @source is not :ranks(_, false) }
 data KnownRank { holder: Int, of: Int, step: Step, rank: Rank, line: Int }
 
 // That the holder is this numbered wife or husband of `of`, as a line of the list says.
-pub data KnownNumber { holder: Int, of: Int, step: Step, number: Ordinal, line: Int }
+data KnownNumber { holder: Int, of: Int, step: Step, number: Ordinal, line: Int }
 
 // The ids in here may since have been joined to others, so pass them to `root`.
 type Node {
@@ -58,6 +58,9 @@ pub type Family {
   pub readonly entries: List<Entry>,
   remarried_marks: Set<Sex?>,  // The sex, if any, that's marked on each remarried person's line.
   nodes: List<Node>,
+  // The numbers in descriptions that were already true, each with its description's position.
+  // Nothing new follows from them, so they're kept out of the nodes, and only reported.
+  confirmed_numbers: List<(Int, KnownNumber)> = [],
   undo_log: List<(Int, Node)> = [],
   line: Int = 0,  // The line whose description is being followed.
   // Whether a rank was ever followed. Until then, none is looked for.
@@ -107,26 +110,38 @@ pub fn Family.link(edit self, subject: Int, reading: Reading) -> Conflict? {
   conflict
 }
 
-// If what's known already makes the reading true, records its ranks and returns its marriages'
-// numbers, which add nothing. A rank that follows from others may still show more than they do,
-// since the rules don't try every sex and order. If it shows a conflict, nothing changes.
-pub fn Family.confirm(edit self, subject: Int, reading: Reading) -> List<KnownNumber>? {
+// Whether what's known already makes a reading true.
+pub type Confirmation =
+  | not_shown
+  | ranks_conflict  // It's shown, but following its ranks leads to a conflict.
+  | confirmed(has_added_ranks: Bool)
+
+// If what's known already makes the reading true, records its ranks and numbers, and adds nobody.
+// Otherwise it changes nothing.
+pub fn Family.confirm(edit self, description: Description, reading: Reading) -> Confirmation {
   claim terminates
-  claim @is_same_as(old self) or (result is not none and @has_ranks and @has_people_of(old self))
+  claim @is_same_as(old self)
+    or (result is :confirmed(true) and @has_ranks and @has_people_of(old self))
+  claim result is :confirmed(_) or @confirmed_numbers == old @confirmed_numbers
 
-  shown = try @already_shown(subject, reading)
-  if shown.ranks.is_empty() { return shown.numbers }
+  shown = @already_shown(description.subject, reading) else return :not_shown
 
-  start = @checkpoint()
-  @line = @entries[subject].line.number
-  for rank in shown.ranks { @add_rank(rank) }
-  @follow_ranks(start) catch _ {
-    @roll_back(start)
-    return none
+  // A rank that follows from others may still show more than they do, since the rules don't try
+  // every sex and order.
+  if not shown.ranks.is_empty() {
+    start = @checkpoint()
+    @line = @entries[description.subject].line.number
+    for rank in shown.ranks { @add_rank(rank) }
+    @follow_ranks(start) catch _ {
+      @roll_back(start)
+      return :ranks_conflict
+    }
+
+    @undo_log.clear()
   }
 
-  @undo_log.clear()
-  shown.numbers
+  for number in shown.numbers { @confirmed_numbers.push((description.position, number)) }
+  :confirmed(not shown.ranks.is_empty())
 }
 
 // Returns what would stop `link` from recording the reading, and changes nothing.
@@ -283,7 +298,7 @@ fn Family.number_label(self, number: KnownNumber) -> Text {
   "the {number.step.wording()} of {@label(number.of)}"
 }
 
-pub fn Family.number_sentence(self, number: KnownNumber) -> Text {
+fn Family.number_sentence(self, number: KnownNumber) -> Text {
   "{@label(number.holder)} is {@number_label(number)}"
 }
 

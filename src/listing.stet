@@ -26,7 +26,12 @@ pub fn Entry.title(self) -> Text {
 pub data Reading { anchor: Int, meaning: Meaning }
 
 // Says how the subject, which is an entry's position, is related to someone else.
-pub data Description { subject: Int, text: Text, readings: List<Reading> }
+pub data Description {
+  position: Int,  // Among all of the list's descriptions.
+  subject: Int,
+  text: Text,
+  readings: List<Reading>,
+}
 
 // Returns the entry that all of these readings start from, or none if they start from namesakes.
 pub fn sole_anchor(readings: [Reading]) -> Int? {
@@ -76,12 +81,12 @@ pub fn parse(text: Str, vocabulary: Vocabulary) -> Listing {
   directory = directory_of(entries)
   var descriptions = List<Description>()
   for (subject, phrase) in phrases {
-    description = parse_description(subject, phrase, directory, vocabulary) catch e {
+    readings = readings_of(phrase, directory, vocabulary) catch e {
       mistakes.push(Mistake { line: entries[subject].line.number, message: e.message })
       continue
     }
 
-    descriptions.push(description)
+    descriptions.push(Description { position: descriptions.size, subject, text: phrase, readings })
   }
 
   source.fail_if_any(mistakes)
@@ -154,12 +159,7 @@ fn directory_of(entries: [Entry]) -> Directory {
   directory
 }
 
-fn parse_description(
-  subject: Int,
-  phrase: Str,
-  directory: Directory,
-  vocabulary: Vocabulary,
-) -> Description {
+fn readings_of(phrase: Str, directory: Directory, vocabulary: Vocabulary) -> List<Reading> {
   parts = split_description(phrase)
   if parts.size < 2 or parts.any(part => part.is_empty()) {
     fail Unreadable { message: "expected a description like \"Ravi's father\", not \"{phrase}\"" }
@@ -171,6 +171,5 @@ fn parse_description(
   meanings = vocabulary.meanings(parts[1..])
 
   // A shared name may stand for any of its owners, even the one who's being described.
-  readings = namesakes.flat_map(anchor => meanings.map(meaning => Reading { anchor, meaning }))
-  Description { subject, text: phrase, readings }
+  namesakes.flat_map(anchor => meanings.map(meaning => Reading { anchor, meaning }))
 }

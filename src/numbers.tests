@@ -40,6 +40,21 @@ test "a wife is already the first wife only if her husband married once" {
   expect marriages_of("Rao (m, remarried){rest_unnamed}") == ["Rao+?>Anil"]
 }
 
+test "numbers that the tree already shows come after a line's ranks, in the order they were written" {
+  list = """
+    Rao (m)
+    Sita: Rao's wife
+    Ravi (m): Rao's son
+    Anil: Rao's son; Ravi's mother's first husband's son; Rao's first wife's son; Rao's second son
+    """
+  expect report_of(list) == """
+    Seniority that the tree has no field for:
+      line 4: Anil (line 4) is the second son of Rao (line 1)
+      line 4: Rao (line 1) is the first husband of Sita (line 2)
+      line 4: Sita (line 2) is the first wife of Rao (line 1)
+    """
+}
+
 test "one number is one wife, whether she's listed or not" {
   list = """
     Rao (m, remarried)

@@ -36,7 +36,7 @@ pub fn write(listing: Listing, resolution: Resolution) -> Report {
       == every done in 0..at { not is_left_out(resolution.outcomes[done]) }
 
     match resolution.outcomes[at] {
-      :linked(reading) | :already_true(reading, _) => if not description.has_one_meaning() {
+      :linked(reading) | :already_true(reading) => if not description.has_one_meaning() {
         words = in_words(listing, description, description.readings[reading])
         settled.push("{heading(listing, description)}: {words}")
       }
@@ -68,13 +68,9 @@ fn seniority_lines(listing: Listing, resolution: Resolution) -> List<Text> {
   }
 
   found.append(known.rank_and_number_sentences())
-  for outcome in resolution.outcomes {
-    :already_true(_, numbers) = outcome else continue
-    for number in numbers { found.push((number.line, known.number_sentence(number))) }
-  }
 
   for at, description in listing.descriptions {
-    :linked(reading) | :already_true(reading, _) = resolution.outcomes[at] else continue
+    :linked(reading) | :already_true(reading) = resolution.outcomes[at] else continue
     line = listing.entries[description.subject].line.number
     for unused in description.readings[reading].meaning.unused_ranks {
       found.push((line, "\"{unused}\" doesn't say who is compared, so its rank is not kept"))

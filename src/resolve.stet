@@ -1,5 +1,5 @@
 // Decides what to do with each description: link it, or leave it out and say why.
-import ./family { Conflict, Family, KnownNumber, PossibleDouble }
+import ./family { Conflict, Family, PossibleDouble }
 import ./kinship { Sex }
 import ./listing { Description, Listing, Reading, sole_anchor }
 
@@ -7,7 +7,7 @@ import ./listing { Description, Listing, Reading, sole_anchor }
 // out, if anything does.
 pub type Outcome =
   | linked(reading: Int)
-  | already_true(reading: Int, numbers: List<KnownNumber>)  // The other entries say as much.
+  | already_true(reading: Int)  // The other entries say as much.
   | ambiguous(conflicts: List<Conflict?>)
   | contradicted(conflicts: List<Conflict?>)
 
@@ -210,14 +210,19 @@ fn Resolver.decide(edit self, at: Int, rivals: Rivals) -> Bool {
     or @family.has_links_of(old @family)
     or (@family.has_ranks
       and @family.has_people_of(old @family)
-      and (@outcomes[at] is some(:already_true(_, _))
+      and (@outcomes[at] is some(:already_true(_))
         or @family.unknown_sexes() < (old @family).unknown_sexes()))
 
   description = @descriptions[at]
   for position, reading in description.readings {
-    numbers = @family.confirm(description.subject, reading) else continue
-    @outcomes[at] = :already_true(position, numbers)
-    return reading.meaning.steps.any(step => step.rank is not none)
+    match @family.confirm(description, reading) {
+      :confirmed(has_added_ranks) => {
+        @outcomes[at] = :already_true(position)
+        return has_added_ranks  // They may join or order people, and so settle other descriptions.
+      }
+      // Either way the reading has to be weighed, which finds the reason for any conflict.
+      :not_shown | :ranks_conflict => {}
+    }
   }
 
   outcome = @weigh(at, rivals)
@@ -269,7 +274,7 @@ fn apply(edit family: Family, description: Description, outcome: Outcome) -> Boo
     :ambiguous(conflicts) => {
       learn_sexes(edit family, description.subject, possible_readings(description, conflicts))
     }
-    :already_true(_, _) | :contradicted(_) => false
+    :already_true(_) | :contradicted(_) => false
   }
 }
 

@@ -29,7 +29,7 @@ pub fn Trial.new(text: Str) -> Trial {
     (choice, readings) = (made.choices[at], list.descriptions[at].readings)
     match resolution.outcomes[at] {
       :linked(chosen) => Fate.linked(statement_of(readings[chosen], choice))
-      :already_true(chosen, _) => :already_true(statement_of(readings[chosen], choice))
+      :already_true(chosen) => :already_true(statement_of(readings[chosen], choice))
       :ambiguous(_) => :ambiguous
       :contradicted(_) => :contradicted
     }
