@@ -11,7 +11,7 @@ import ./marriage_order
 import ./tree { Marriage, PersonFacts, Tree }
 
 part family_checks, family_descent, family_doubles, family_households, family_numbers
-part family_queries, family_ranks, family_tree, family_undo
+part family_queries, family_ranks, family_specs, family_tree, family_undo
 
 // Why a reading can't be true, in the user's words.
 pub data Conflict { reason: Text, blames_listed_sex: Bool = false }
@@ -82,12 +82,6 @@ spec fn has_no_endless_path(nodes: [Node]) -> Bool {
       }
   }
 }
-
-spec fn Family.people_count(self) -> Int { @nodes.count(node => node.joined_to is none) }
-
-pub spec fn Family.unknown_sexes(self) -> Int { @nodes.count(node => node.sex is none) }
-
-data Checkpoint { node_count: Int, log_size: Int, nodes: ProofOnly<List<Node>> }
 
 pub fn Family.new(entries: [Entry]) -> Family {
   nodes = List.filled_by(entries.size, id => {
@@ -196,52 +190,6 @@ pub fn Family.learn_sex(edit self, id: Int, sex: Sex) -> Bool {
   true
 }
 
-fn Family.checkpoint(self) -> Checkpoint {
-  Checkpoint { node_count: @nodes.size, log_size: @undo_log.size, nodes: proof_only(@nodes) }
-}
-
-fn Family.roll_back(edit self, to: Checkpoint) {
-  proved require 0 <= to.log_size <= @undo_log.size
-  proved require to.nodes.size == to.node_count <= @nodes.size and has_no_endless_path(to.nodes)
-  proved require every id, node in to.nodes {
-    node == (saved(@undo_log, to.log_size, id) else @nodes[id])
-  }
-
-  claim @nodes == to.nodes and @undo_log == (old @undo_log)[..to.log_size]
-
-  changes = @undo_log.split_off(to.log_size)
-  for at, change in reverse changes {
-    invariant every id, node in @nodes {
-      node == (saved(old @undo_log, to.log_size + at, id) else (old @nodes)[id])
-    }
-
-    @nodes[change.0] = change.1
-  }
-
-  @nodes.truncate(to.node_count)
-}
-
-// While a reading is being followed, every change to a node has to come after this, so that it's
-// checked and can be rolled back. Returns the root to change.
-fn Family.prepare_change(edit self, id: Int) -> Int {
-  claim @nodes == old @nodes
-    and 0 <= result < @nodes.size
-    and @undo_log == old @undo_log + [(result, @nodes[result])]
-  claim every from in 0..=(old @undo_log).size {
-    every other in 0..@nodes.size {
-      saved(@undo_log, from, other)
-        == (saved(old @undo_log, from, other)
-          else if other == result { some(@nodes[other]) } else { none })
-    }
-  } by {
-    saved_after_push(old @undo_log, (result, @nodes[result]), from, other)
-  }
-
-  root = @root(id)
-  @undo_log.push((root, @nodes[root]))
-  root
-}
-
 pub fn Family.root(self, id: Int) -> Int {
   claim 0 <= result < @nodes.size and @nodes[result].joined_to is none
   claim @nodes[result].first <= id
@@ -342,10 +290,6 @@ fn Family.complete(edit self, start: Checkpoint) -> Conflict? {
   if @impossibility(@changed_since(start.log_size)) is some(conflict) { return conflict }
   @follow_ranks(start) catch conflict { return conflict }
   none
-}
-
-fn Family.changed_since(self, log_size: Int) -> List<Int> {
-  Set.of(@undo_log[log_size..].map(change => @root(change.0))).keys()
 }
 
 fn Family.follow(edit self, subject: Int, reading: Reading) {

@@ -1,23 +1,57 @@
-// The terms of the claims that trying something out leaves no trace in the family.
+// Undoes changes to the family, so that trying something out leaves no trace. Each node is copied
+// to a log before it's changed, and rolling back restores the copies.
 part of family
 
-// Returns true if the two know just the same of everyone.
-pub spec fn Family.is_same_as(self, other: Family) -> Bool {
-  @nodes == other.nodes and @undo_log == other.undo_log
+data Checkpoint { node_count: Int, log_size: Int, nodes: ProofOnly<List<Node>> }
+
+fn Family.checkpoint(self) -> Checkpoint {
+  Checkpoint { node_count: @nodes.size, log_size: @undo_log.size, nodes: proof_only(@nodes) }
 }
 
-// Returns true if this family has no placeholder that the other lacks.
-pub spec fn Family.has_people_of(self, other: Family) -> Bool { @nodes.size == other.nodes.size }
+// While a reading is being followed, every change to a node has to come after this, so that it's
+// checked and can be rolled back. Returns the root to change.
+fn Family.prepare_change(edit self, id: Int) -> Int {
+  claim @nodes == old @nodes
+    and 0 <= result < @nodes.size
+    and @undo_log == old @undo_log + [(result, @nodes[result])]
+  claim every from in 0..=(old @undo_log).size {
+    every other in 0..@nodes.size {
+      saved(@undo_log, from, other)
+        == (saved(old @undo_log, from, other)
+          else if other == result { some(@nodes[other]) } else { none })
+    }
+  } by {
+    saved_after_push(old @undo_log, (result, @nodes[result]), from, other)
+  }
 
-// Returns true if no placeholder has been added since the earlier family, and no sex forgotten.
-spec fn Family.has_only_narrowed(self, earlier: Family) -> Bool {
-  @has_people_of(earlier) and @unknown_sexes() <= earlier.unknown_sexes()
+  root = @root(id)
+  @undo_log.push((root, @nodes[root]))
+  root
 }
 
-// Returns true if the two have the same people, joins and links, and differ at most in sexes.
-pub spec fn Family.has_links_of(self, other: Family) -> Bool {
-  @nodes.size == other.nodes.size
-    and every id, node in @nodes { node == Node { ..other.nodes[id], sex: node.sex } }
+fn Family.changed_since(self, log_size: Int) -> List<Int> {
+  Set.of(@undo_log[log_size..].map(change => @root(change.0))).keys()
+}
+
+fn Family.roll_back(edit self, to: Checkpoint) {
+  proved require 0 <= to.log_size <= @undo_log.size
+  proved require to.nodes.size == to.node_count <= @nodes.size and has_no_endless_path(to.nodes)
+  proved require every id, node in to.nodes {
+    node == (saved(@undo_log, to.log_size, id) else @nodes[id])
+  }
+
+  claim @nodes == to.nodes and @undo_log == (old @undo_log)[..to.log_size]
+
+  changes = @undo_log.split_off(to.log_size)
+  for at, change in reverse changes {
+    invariant every id, node in @nodes {
+      node == (saved(old @undo_log, to.log_size + at, id) else (old @nodes)[id])
+    }
+
+    @nodes[change.0] = change.1
+  }
+
+  @nodes.truncate(to.node_count)
 }
 
 // Returns true if rolling back to any checkpoint of the earlier family would undo all that has been
