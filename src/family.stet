@@ -10,8 +10,9 @@ import ./listing { Description, Entry, Reading }
 import ./marriage_order
 import ./tree { Marriage, PersonFacts, Tree }
 
-part family_checks, family_descent, family_doubles, family_households, family_numbers
-part family_queries, family_ranks, family_specs, family_tree, family_undo
+part family_checks, family_descent, family_doubles, family_households, family_joins
+part family_labels, family_numbers, family_queries, family_ranks, family_specs, family_tree
+part family_undo
 
 // Why a reading can't be true, in the user's words.
 pub data Conflict { reason: Text, blames_listed_sex: Bool = false }
@@ -49,10 +50,6 @@ type Node {
   ranks: List<KnownRank> = [],      // Those that this person holds.
   numbers: List<KnownNumber> = [],  // Those of this person's marriages, as either partner counts.
 }
-
-// Two ids that have to be one person, because they're both this relative of `of`.
-data Join { a: Int, b: Int, of: Int, role: Role }
-type Role = oneself | father | mother | spouse | numbered(KnownNumber)
 
 pub type Family {
   pub readonly entries: List<Entry>,
@@ -223,55 +220,6 @@ fn Family.may_remarry(self, id: Int) -> Bool {
   @remarried_marks.has(none) or @remarried_marks.has(@sex(id))
 }
 
-// Names a person for the user, as in "Ravi (line 1)" or "Ravi's father (unnamed, line 3)".
-pub fn Family.label(self, id: Int) -> Text {
-  first = @node(id).first
-  match @nodes[first].origin {
-    :listed => "{@short_label(id)} (line {@entries[first].line.number})"
-    :relative(_, _, line) => "{@short_label(id)} (unnamed, line {line})"
-  }
-}
-
-// Names a rank for the user, as in "the eldest son of Rao (line 1)".
-fn Family.rank_label(self, rank: KnownRank) -> Text {
-  "the {rank.step.wording()} of {@label(rank.of)}"
-}
-
-fn Family.rank_sentence(self, rank: KnownRank) -> Text {
-  "{@label(rank.holder)} is {@rank_label(rank)}"
-}
-
-// Names a marriage's number for the user, as in "the second wife of Rao (line 1)".
-fn Family.number_label(self, number: KnownNumber) -> Text {
-  "the {number.step.wording()} of {@label(number.of)}"
-}
-
-fn Family.number_sentence(self, number: KnownNumber) -> Text {
-  "{@label(number.holder)} is {@number_label(number)}"
-}
-
-// Names two people who'd have one rank or one number. As in other reasons, the person whose
-// description is being followed comes last.
-fn Family.both_holders(self, a: Int, b: Int) -> Text {
-  pair = [@root(a), @root(b)].sorted_by(root => {
-    (@entries.get(@nodes[root].first)?.line.number == @line, @nodes[root].first)
-  })
-
-  "both {@label(pair[0])} and {@label(pair[1])}"
-}
-
-fn Family.short_label(self, id: Int) -> Text {
-  var first = @node(id).first, path = ""
-  while @nodes[first].origin is :relative(of, step, _) {
-    decreases first
-
-    path = "'s {step.wording()}{path}"
-    first = @node(of).first
-  }
-
-  @entries[first].title() + path
-}
-
 // Adds the reading's facts. After a conflict they're half added, and the caller has to roll back.
 fn Family.suppose(edit self, subject: Int, reading: Reading) -> Conflict? {
   claim @can_return_to(old self)
@@ -410,70 +358,4 @@ fn Family.make_siblings(edit self, a: Int, b: Int) {
   }
 
   @join_all(parent_joins(@ensure_parents(a), @ensure_parents(b), b))
-}
-
-fn parent_joins(a: Couple, b: Couple, of: Int) -> List<Join> {
-  [
-    Join { a: a.husband, b: b.husband, of, role: :father },
-    Join { a: a.wife, b: b.wife, of, role: :mother },
-  ]
-}
-
-// Leaves someone who married once with one spouse, and returns the joins that make up for that.
-// The caller has already prepared the root for a change.
-fn Family.limit_marriages(edit self, root: Int) -> List<Join> {
-  if @may_remarry(root) or @nodes[root].spouses.size <= 1 { return [] }
-  spouse = @nodes[root].spouses[0]
-  others = @nodes[root].spouses.split_off(1)
-  others.map(other => Join { a: spouse, b: other, of: root, role: :spouse })
-}
-
-// Makes these joins, and all that follow from them.
-fn Family.join_all(edit self, take joins: List<Join>) {
-  claim @can_return_to(old self) and @has_only_narrowed(old self)
-
-  var done = 0
-  while done < joins.size {
-    decreases (@people_count(), joins.size - done)
-
-    further = @join_one(joins[done])
-    joins.append(further)
-    done += 1
-  }
-}
-
-// Returns the further joins that this one requires.
-fn Family.join_one(edit self, join: Join) -> List<Join> {
-  claim if succeeds {
-    @people_count() < (old self).people_count() or (result.is_empty() and @is_same_as(old self))
-  }
-
-  claim @can_return_to(old self) and @has_only_narrowed(old self)
-
-  if @root(join.a) == @root(join.b) { return [] }
-  if @obstacle_to(join) is some(conflict) { fail conflict }
-
-  var root = @prepare_change(join.a), other = @prepare_change(join.b)
-  if @nodes[root].set_size < @nodes[other].set_size { swap(edit root, edit other) }
-  absorbed = copy @nodes[other]
-  @nodes[other].joined_to = root
-
-  edit node = @nodes[root]
-  var further = List<Join>()
-  if node.parents is some(ours) and absorbed.parents is some(theirs) {
-    further = parent_joins(ours, theirs, root)
-  }
-
-  node.first = min(node.first, absorbed.first)
-  node.set_size += absorbed.set_size
-  node.is_mentioned = node.is_mentioned or absorbed.is_mentioned
-  node.sex = node.sex else absorbed.sex
-  node.parents = node.parents else absorbed.parents
-  node.spouses.extend(absorbed.spouses)
-  node.children.extend(absorbed.children)
-  node.siblings.extend(absorbed.siblings)
-  node.elders.extend(absorbed.elders)
-  node.ranks.extend(absorbed.ranks)
-  node.numbers.extend(absorbed.numbers)
-  further + @limit_marriages(root) + @number_joins(root)
 }

@@ -101,23 +101,6 @@ pub fn Family.seniorities(self) -> List<KnownSeniority> {
   found
 }
 
-// Returns a sentence for each rank and each marriage's number that a description in the tree gave,
-// along with that description's line.
-pub fn Family.rank_and_number_sentences(self) -> List<(Int, Text)> {
-  var found = List<(Int, Text)>()
-  for root in @everyone() {
-    for rank in @nodes[root].ranks { found.push((rank.line, @rank_sentence(rank))) }
-    for number in @numbered_spouses(root) { found.push((number.line, @number_sentence(number))) }
-  }
-
-  // These were confirmed plainest first, and are reported in the list's order.
-  for (_, number) in @confirmed_numbers.sorted_by(((position, _)) => position) {
-    found.push((number.line, @number_sentence(number)))
-  }
-
-  found
-}
-
 // Returns the roots of the people whom this step is known to lead to, apart from any rank.
 fn Family.relatives(self, from: Int, step: Step) -> List<Int> {
   if not @is_known_to_be(from, step.from) { return [] }

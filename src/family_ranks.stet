@@ -168,7 +168,3 @@ fn Conflict.since(self, sentences: Set<Text>) -> Conflict {
   if sentences.is_empty() { return self }
   Conflict { ..self, reason: "{@reason}, since {sentences.keys().join(" and ")}" }
 }
-
-fn Family.sentences(self, ranks: [KnownRank]) -> Set<Text> {
-  Set.of(ranks.map(rank => @rank_sentence(rank)))
-}
