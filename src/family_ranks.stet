@@ -18,6 +18,14 @@ data RankedJoin { a: Int, b: Int, ranks: List<KnownRank> }
 // person.
 data News { joins: List<RankedJoin> = [], elders: Map<Int, List<Elder>> = Map() }
 
+fn Family.add_rank(edit self, rank: KnownRank) {
+  claim @can_return_to(old self) and @has_people_of(old self) and @has_ranks
+
+  @has_ranks = true
+  holder = @prepare_change(rank.holder)
+  @nodes[holder].ranks.push(rank)
+}
+
 // Adds all that the ranks make of the changes since the checkpoint, or fails with a conflict.
 fn Family.follow_ranks(edit self, start: Checkpoint) {
   claim @can_return_to(old self) and @has_only_narrowed(old self)

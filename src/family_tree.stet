@@ -59,16 +59,6 @@ fn marriages_of(couples: Map<Couple, List<Int>>, positions: Map<Int, Int>) -> Li
   })
 }
 
-// Returns each person's root: the listed people in order, and then the placeholders.
-fn Family.everyone(self) -> List<Int> {
-  var roots = List<Int>()
-  for id in 0..@nodes.size {
-    if @node(id).first == id { roots.push(@root(id)) }
-  }
-
-  roots
-}
-
 // Everyone has two parents, but one that no description mentions is only needed to connect brothers
 // and sisters who'd otherwise have none.
 fn Family.is_needed(self, root: Int) -> Bool {
