@@ -14,7 +14,7 @@ import ./tree { Marriage, PersonFacts, Tree }
 part family_changes, family_steps, family_joins, family_undo, family_specs
 
 // These work out what follows from it, and what's impossible.
-part family_ranks, family_households, family_numbers, family_checks, family_descent
+part family_ranks, family_households, family_numbers, family_births, family_checks, family_descent
 
 // These give the results.
 part family_queries, family_labels, family_doubles, family_tree

@@ -14,7 +14,8 @@ fn Family.marriage_to_ancestor(self, changed: [Int], earlier: [Int]) -> Conflict
   for suspect in suspects {
     if not @nodes[suspect].spouses.any(spouse => remarried.has(@root(spouse))) { continue }
     spouses = @spouses_of([suspect])
-    ancestor = @with_ancestors([suspect]).first_where(root => spouses.has(root)) else continue
+    ancestor =
+      @eldest_first([suspect], :descent).first_where(root => spouses.has(root)) else continue
     return Conflict {
       reason: "{@label(suspect)} would be married to an ancestor, {@label(ancestor)}",
     }
@@ -55,7 +56,7 @@ fn Family.with_descendants(self, roots: [Int], limit: Int) -> List<Int>? {
 fn Family.spouses_descended_from(self, roots: [Int], married: [Int]) -> List<Int> {
   spouses = @spouses_of(married)
   var descended = Set.of(roots)
-  for root in @with_ancestors(spouses) {
+  for root in @eldest_first(spouses, :descent) {
     parents = @parents(root) else continue
     if descended.has(parents.husband) or descended.has(parents.wife) { descended.add(root) }
   }
@@ -66,9 +67,4 @@ fn Family.spouses_descended_from(self, roots: [Int], married: [Int]) -> List<Int
 // Returns each root once. The node of someone who may remarry can name one spouse many times.
 fn Family.spouses_of(self, roots: [Int]) -> List<Int> {
   Set.of(roots.flat_map(root => @nodes[root].spouses.map(spouse => @root(spouse)))).keys()
-}
-
-// Returns the roots of these people and of their ancestors, with each one after their parents.
-fn Family.with_ancestors(self, people: [Int]) -> List<Int> {
-  @birth_order(people, :descent) catch _ { panic("a loop of births is looked for first") }
 }

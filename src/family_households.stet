@@ -29,7 +29,7 @@ fn Family.household_under(self, parent: Int) -> MappedHousehold? {
 // The children stay in this order, as far as their ages allow.
 fn Family.household_of(self, children: [Int], ties: Ties) -> MappedHousehold {
   is_child = Set.of(children)
-  by_age = @birth_order(children, ties) catch _ { panic("a loop of ages is looked for first") }
+  by_age = @eldest_first(children, ties)
 
   // A cousin matters only if they were born after one of the children, and before another.
   var members = List<Member>(), links = List<Link>(), positions = Map<Int, Int>()
@@ -137,7 +137,7 @@ fn Family.ranked_apart_from(self, child: Int) -> List<Int> {
 pub fn Family.choose_orders(edit self) {
   if not @has_ranks { return }
   var children_by_head = Map<Int, List<Int>>()
-  for child in @eldest_first(@everyone()) {
+  for child in @eldest_first(@everyone(), :all) {
     for head in @heads_over(child) { children_by_head.get_or_insert(head, []).push(child) }
   }
 

@@ -58,7 +58,7 @@ fn Family.has_seniorities(self, path: [Int], meaning: kinship.Meaning) -> Bool {
 }
 
 fn Family.is_older(self, elder: Int, younger: Int) -> Bool {
-  earlier = @eldest_first([younger])
+  earlier = @eldest_first([younger], :all)
   if @root(elder) == @root(younger) or not earlier.has(@root(elder)) { return false }
   if not @has_ranks or @are_known_to_differ(elder, younger) { return true }
 
@@ -74,11 +74,6 @@ fn Family.is_older(self, elder: Int, younger: Int) -> Bool {
   }
 
   surely_older.has(@root(elder))
-}
-
-// `birth_order`, for use when no reading is being followed.
-fn Family.eldest_first(self, people: [Int]) -> List<Int> {
-  @birth_order(people, :all) catch _ { panic("`link` refuses a loop of births") }
 }
 
 // Returns true if nothing links this person to anyone.

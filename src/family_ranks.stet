@@ -100,7 +100,7 @@ fn Family.heads_near(self, changed: [Int], by_age: [Int]) -> List<Int> {
 // Returns the parents who have one child before this person, and may have another after them. That
 // one would have a cousin or a half-sibling for an elder.
 fn Family.heads_around(self, root: Int) -> List<Int> {
-  by_age = @birth_order([root], :ages) catch _ { panic("a loop of ages is looked for first") }
+  by_age = @eldest_first([root], :ages)
   outsiders = by_age.filter(elder => @parents(elder) != @parents(root))
   earlier = Set.of(by_age)
   Set.of(outsiders.flat_map(elder => @heads_over(elder))).keys().filter(head => {

@@ -6,7 +6,7 @@ pub fn Family.tree(self) -> Tree {
   claim tree.has_each_entry_once(result, @entries)
 
   everyone = @everyone()
-  born = @eldest_first(everyone)
+  born = @eldest_first(everyone, :all)
   shown = everyone.filter(root => @is_needed(root))
   positions = positions_in(shown)
   for id in 0..@entries.size {
