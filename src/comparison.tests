@@ -1,5 +1,4 @@
 // Compares the program with the model, on small random lists that are often contradictory.
-import system
 import ./gedcom
 import ./label_checks
 import ./listing
@@ -10,7 +9,7 @@ import ./report_checks
 import ./resolve
 import ./samples
 import ./sex_checks
-import ./trial { Trial }
+import ./trial { Trial, logged_trial }
 import ./tree_checks
 import ./vocabulary
 
@@ -52,10 +51,10 @@ fn check_decisions(tried: Trial) {
 
 // Runs the program on the list, and checks all that it did.
 fn compare(text: Str) -> Trial {
-  for line in text.lines() { Log.line("{system.unquoted_line(line)}") }  // A failure shows this.
-  tried = Trial(text)
+  tried = logged_trial(text)
   tree_checks.check_joins(tried)
   tree_checks.check_kept_are_true(tried)
+  tree_checks.check_already_true(tried)
   tree_checks.check_people(tried)
   sex_checks.check_none_is_invented(tried)
   sex_checks.check_none_is_lost(tried)

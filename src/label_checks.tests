@@ -96,7 +96,7 @@ pub fn check_seniority(tried: Trial) {
 
   for fate in tried.fates {
     :already_true(statement) = fate else continue
-    route = route_that_shows(world, statement) else panic("check_kept_are_true found one")
+    route = route_that_shows(world, statement) else panic("check_already_true found one")
     for held in statement.holdings(route) { holdings.push((statement.subject + 1, held)) }
   }
 

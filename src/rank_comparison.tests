@@ -1,28 +1,22 @@
 // Compares the program with the model on random lists that are full of ranks. The program may do a
 // longer count than the model, so this checks that it finds at least as much. true_families.tests
 // checks that it finds nothing false.
-import system
 import ./label_checks
 import ./model { World }
 import ./report_checks { section_lines }
 import ./samples
 import ./tree_checks { meetings }
-import ./trial { Trial }
+import ./trial { Trial, logged_trial }
 
 fn compare(text: Str) -> Trial {
-  for line in text.lines() { Log.line("{system.unquoted_line(line)}") }  // A failure shows this.
-  tried = Trial(text)
+  tried = logged_trial(text)
   count = tried.made.people.size
   required = tried.along_with([])
   expect required.is_possible() and tried.written.is_possible()
   made_one = meetings(tried.written, count)
   for at, must_meet in meetings(required, count) { expect made_one[at] or not must_meet }
 
-  for statement in tried.kept() {
-    routes = tried.written.routes(statement.anchor, statement.words)
-    expect routes.any(route => route.last() == statement.subject)
-  }
-
+  tree_checks.check_kept_are_true(tried)
   for choice in tried.choices_that_are(:ambiguous) {
     expect choice.ways.count(way => tried.along_with([way]).is_possible()) > 1
   }

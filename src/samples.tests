@@ -43,6 +43,11 @@ pub fn with_remarriage(seed: u32, is_male: Bool?) -> Text {
   list_of(seed, marriage_words, max_chain: 3) + "Remarried {marks(is_male, is_remarried: true)}:"
 }
 
+// Picks another of this many people.
+fn anyone_but(edit rng: random.Rng, person: Int, count: Int) -> Int {
+  (person + 1 + rng.below(count - 1)) % count
+}
+
 fn list_of(seed: u32, pool: [Text], max_chain: Int) -> Text {
   var rng = random.new(seed), text = ""
   count = 2 + rng.below(4)
@@ -51,7 +56,7 @@ fn list_of(seed: u32, pool: [Text], max_chain: Int) -> Text {
     is_male: Bool? = if rng.below(3) == 0 { rng.below(2) == 0 } else { none }
     text.add("{name} {marks(is_male, is_remarried: rng.below(10) == 0)}:")
     for _ in 0..rng.below(3) {
-      other = (subject + 1 + rng.below(count - 1)) % count
+      other = anyone_but(edit rng, subject, count)
       chain = List.filled_by(1 + rng.below(max_chain), _ => copy pool[rng.below(pool.size)])
       text.add(" {names[other]}'s {chain.join("'s ")};")
     }
@@ -69,7 +74,7 @@ pub fn with_rivals(seed: u32) -> Text {
   for subject in 0..count {
     text.add("P{subject}:")
     for _ in 0..1 + rng.below(2) {
-      other = (subject + 1 + rng.below(count - 1)) % count
+      other = anyone_but(edit rng, subject, count)
       start = if rng.below(3) == 0 { "son's " } else { "" }
       text.add(" P{other}'s {start}{ambiguous_words[rng.below(ambiguous_words.size)]};")
     }
@@ -101,7 +106,7 @@ pub fn with_descent(seed: u32) -> Text {
 
   for _ in 0..1 + rng.below(2) {
     subject = rng.below(count)
-    other = (subject + 1 + rng.below(count - 1)) % count
+    other = anyone_but(edit rng, subject, count)
     described[subject].add(" P{other}'s {partner_words[rng.below(partner_words.size)]};")
   }
 
@@ -175,7 +180,7 @@ fn around_marriages(seed: u32, pool: [Text]) -> Text {
       other = if subject > 0 and rng.below(3) > 0 {
         0
       } else {
-        (subject + 1 + rng.below(count - 1)) % count
+        anyone_but(edit rng, subject, count)
       }
 
       text.add(" P{other}'s {pool[rng.below(pool.size)]};")
@@ -307,7 +312,8 @@ fn tag_words(edit rng: random.Rng, depth: Int) -> Text {
   text
 }
 
-fn marks(is_male: Bool?, is_remarried: Bool) -> Text {
+// Returns the marks on a line, as in "(m,remarried)".
+pub fn marks(is_male: Bool?, is_remarried: Bool) -> Text {
   var found = List<Text>()
   if is_male is some(male) {
     found.push(if male { "m" } else { "f" })

@@ -45,7 +45,10 @@ pub fn check_kept_are_true(tried: Trial) {
     routes = tried.written.routes(statement.anchor, statement.words)
     expect routes.any(route => route.last() == statement.subject)
   }
+}
 
+// A description that's taken to be true already follows from the links alone.
+pub fn check_already_true(tried: Trial) {
   for fate in tried.fates {
     :already_true(statement) = fate else continue
     expect route_that_shows(tried.linked_world(), statement) is not none

@@ -1,4 +1,5 @@
 // What the program made of one list, in the model's terms.
+import system
 import ./gedcom
 import ./listing { Reading }
 import ./model { Statement, World }
@@ -48,6 +49,12 @@ pub fn Trial.new(text: Str) -> Trial {
     written,
     sexes,
   }
+}
+
+// Logs the list first, so that a test which fails shows it.
+pub fn logged_trial(text: Str) -> Trial {
+  for line in text.lines() { Log.line("{system.unquoted_line(line)}") }
+  Trial(text)
 }
 
 // Returns the model's statement for one of the program's readings.

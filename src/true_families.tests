@@ -2,9 +2,9 @@
 // and numbered marriages. That order is one that the list allows, so no rank or number may join or
 // rule out anything against it.
 import random
-import system
 import ./model { Holding, World }
-import ./trial { Trial }
+import ./samples
+import ./trial { Trial, logged_trial }
 
 // People are numbered in the order they were born.
 data Real {
@@ -182,11 +182,15 @@ fn Style.name(self, id: Int) -> Text {
   "P{if @name_count is some(count) { id % count } else { id }}"
 }
 
+fn Real.marks(self, id: Int, shows_sex: Bool) -> Text {
+  is_male: Bool? = if shows_sex { @is_male[id] } else { none }
+  samples.marks(is_male, is_remarried: @spouses(id).size > 1)
+}
+
 fn Real.list(self, edit rng: random.Rng, listed: [Int], style: Style) -> Text {
   var lines = listed.map(id => {
-    sex = if @is_male[id] { "m" } else { "f" }
-    mark = if @spouses(id).size > 1 { "{sex}, remarried" } else { ["", sex][rng.below(2)] }
-    "{style.name(id)} ({mark}):"
+    shows_sex = @spouses(id).size > 1 or rng.below(2) == 1
+    "{style.name(id)} {@marks(id, shows_sex)}:"
   })
 
   for _ in 0..20 + rng.below(80) {
@@ -271,11 +275,6 @@ fn check_true_list(edit rng: random.Rng, real: Real, style: Style) {
   check_is_true(real.list(edit rng, listed, style), real, listed)
 }
 
-fn logged_trial(text: Str) -> Trial {
-  for line in text.lines() { Log.line("{system.unquoted_line(line)}") }  // A failure shows this.
-  Trial(text)
-}
-
 // `listed` says whom each line is about.
 fn check_is_true(text: Str, real: Real, listed: [Int]) {
   tried = logged_trial(text)
@@ -342,9 +341,7 @@ fn Real.shuffled_list(
   for id in listed {
     var own = descriptions.filter(one => one.0 == id).map(one => copy one.1)
     rng.shuffle(edit own)
-    sex = if @is_male[id] { "m" } else { "f" }
-    marks: List<Text> = ["", sex, "{sex}, remarried"]
-    lines.push("P{id} ({marks[@spouses(id).size]}): {own.join("; ")}")
+    lines.push("P{id} {@marks(id, shows_sex: not @spouses(id).is_empty())}: {own.join("; ")}")
   }
 
   lines.join("\n")
