@@ -1,5 +1,6 @@
 // Compares the program with the model, on small random lists that are often contradictory.
 import ./gedcom
+import ./gedcom_reader
 import ./label_checks
 import ./listing
 import ./model { Statement }
@@ -263,5 +264,5 @@ test "a damaged list is refused or gives a possible tree" (seed: u32, position: 
   at = Int(position) % damaged.size
   if byte is some(replacement) { damaged[at] = replacement } else { damaged.truncate(at) }
   list = listing.parse(damaged.utf8_lossy(), vocabulary.parse(terms)) catch _ { return }
-  expect model.read_gedcom(gedcom.write(resolve.resolve(list).family.tree())).is_possible()
+  expect gedcom_reader.world_of(gedcom.write(resolve.resolve(list).family.tree())).is_possible()
 }

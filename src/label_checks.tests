@@ -1,5 +1,6 @@
 // Checks the parts of the report and the tree that speak of unnamed relatives, by labels such as
 // "Ravi's brother (unnamed, line 3)". Two relatives may have the same label.
+import ./gedcom_reader
 import ./model { Holding, World }
 import ./report_checks { section_lines }
 import ./tree_checks { route_that_shows }
@@ -49,7 +50,7 @@ fn fits(tried: Trial, world: World, label: Str, id: Int) -> Bool {
 
 // Returns the label in each person's record.
 fn written_labels(tried: Trial) -> List<Text> {
-  notes = model.values(tried.records, "NOTE")
+  notes = gedcom_reader.values(tried.records, "NOTE")
   List.filled_by(notes.size, id => {
     if tried.made.namings.get(id) is some(naming) { return "{naming.title} (line {id + 1})" }
     "{notes[id].trim_prefix("Connecting relative: ")}"
@@ -59,7 +60,7 @@ fn written_labels(tried: Trial) -> List<Text> {
 // A listed person's note is their line, and a connecting relative's is a path that leads to them.
 pub fn check_notes(tried: Trial) {
   lines = tried.made.text.lines()
-  for id, note in model.values(tried.records, "NOTE") {
+  for id, note in gedcom_reader.values(tried.records, "NOTE") {
     if lines.get(id) is some(line) {
       expect note == "Line {id + 1}: {line.trim()}"
     } else {
@@ -151,7 +152,7 @@ pub fn check_marriage_order(tried: Trial) {
       candidates =
         List.filled_by(labels.size, id => id).filter(id => fits(tried, world, labels[id], early.of))
       expect candidates.any(id => {
-        spouses = model.listed_spouses(tried.records, id)
+        spouses = gedcom_reader.listed_spouses(tried.records, id)
         any at, one in spouses {
           spouses[at + 1..].any(other => {
             fits(tried, world, labels[one.0], early.holder)

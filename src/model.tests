@@ -88,12 +88,12 @@ fn World.add_holding(edit self, held: Holding) {
   if held.is_number() { @numbers.push(held) } else { @ranks.push(held) }
 }
 
-fn World.someone(edit self) -> Int {
+pub fn World.someone(edit self) -> Int {
   @labels.push(@labels.size)
   @labels.size - 1
 }
 
-fn World.wed(edit self, husband: Int, wife: Int) {
+pub fn World.wed(edit self, husband: Int, wife: Int) {
   @marriages.push((husband, wife))
   @sexes.extend([(husband, true), (wife, false)])
 }
@@ -346,53 +346,4 @@ pub fn is_possible(
   if not World(listed, given, sexes).is_possible() { return false }
   choice = choices.first() else return true
   choice.any(statement => is_possible(listed, given + [statement], choices[1..], sexes))
-}
-
-// Reads a GEDCOM file's people, in order, and its marriages. A missing partner becomes someone new.
-pub fn read_gedcom(text: Str) -> World {
-  records = text.split_text("\n0 ")
-  var world = World { listed: [], labels: [] }
-  for record in records.filter(record => record.contains("@ INDI\n")) {
-    expect record.starts_with("@I{world.labels.size + 1}@ ")
-    id = world.someone()
-    if not record.contains("1 SEX U") { world.sexes.push((id, record.contains("1 SEX M"))) }
-  }
-
-  for record in records.filter(record => record.contains("@ FAM\n")) {
-    expect pointers(record, "HUSB").all(id => world.has_sex(id, true))
-    expect pointers(record, "WIFE").all(id => world.has_sex(id, false))
-    husband = pointers(record, "HUSB").first() else world.someone()
-    wife = pointers(record, "WIFE").first() else world.someone()
-    world.wed(husband, wife)
-    children = pointers(record, "CHIL")
-    for child in children { world.births.push((child, husband, wife)) }
-    for at in 1..children.size { world.ages.push((children[at - 1], children[at])) }
-  }
-
-  world
-}
-
-// Returns a person's spouses in the order that their record lists them, each with the position of
-// the marriage's record.
-pub fn listed_spouses(text: Str, id: Int) -> List<(Int, Int)> {
-  records = text.split_text("\n0 ")
-  marriages = records.filter(record => record.contains("@ FAM\n"))
-  own = records.filter(record => record.contains("@ INDI\n"))[id]
-  values(own, "FAMS").flat_map(pointer => {
-    at = marriages.find_where(record => record.starts_with(pointer)) else panic("there's a record")
-    partners = pointers(marriages[at], "HUSB") + pointers(marriages[at], "WIFE")
-    partners.filter(partner => partner != id).map(partner => (partner, at))
-  })
-}
-
-// Returns the value on each first-level line that has this tag.
-pub fn values(text: Str, tag: Str) -> List<Str> {
-  text.lines().filter_map(line => line.strip_prefix("1 {tag} "))
-}
-
-fn pointers(record: Str, tag: Str) -> List<Int> {
-  record.lines().filter_map(line => {
-    number = try (try line.strip_prefix("1 {tag} @I")).strip_suffix("@")
-    (try number.to_int()) - 1
-  })
 }

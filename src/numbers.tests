@@ -1,5 +1,6 @@
 // What numbered marriages do to the tree and the report, on lists that are written by hand.
 import ./gedcom
+import ./gedcom_reader { marriage_pointers }
 import ./helpers { marriages_as_written, marriages_of, reasons, report_of, tree_of }
 
 test "each number gets a seniority line, and an unnamed relative's path shows it" {
@@ -206,14 +207,7 @@ test "a wife with no number is written before a second wife, but not before a fi
   expect marriages_as_written("{list} first wife") == ["Rao+Gita>", "Rao+Uma>"]
 }
 
-// Returns the marriages that each person's record points to, with "FAMC" for their parents'.
-fn pointers_in(list: Str) -> List<Text> {
-  records = gedcom.write(tree_of(list)).split_text("\n0 ").filter(one => one.contains("@ INDI\n"))
-  records.map(record => {
-    pointers = record.lines().filter(line => line.starts_with("1 FAM"))
-    pointers.map(line => if line.starts_with("1 FAMC") { "FAMC" } else { line[7..] }).join(" ")
-  })
-}
+fn pointers_in(list: Str) -> List<Text> { marriage_pointers(gedcom.write(tree_of(list))) }
 
 test "a woman's record lists her marriages in order, wherever her husbands are in the list" {
   list = """

@@ -1,4 +1,5 @@
 // Checks the written tree against the model.
+import ./gedcom_reader
 import ./model { Statement, World }
 import ./trial { Trial }
 
@@ -80,7 +81,7 @@ pub fn check_people(tried: Trial) {
   })
 
   names = tried.made.namings.map(naming => naming.name) + unnamed.map(_ => Text())
-  expect model.values(tried.records, "NAME")[1..]
+  expect gedcom_reader.values(tried.records, "NAME")[1..]
     == names.map(name => if name.is_empty() { "Unknown" } else { name[..] })
 }
 

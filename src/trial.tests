@@ -1,6 +1,7 @@
 // What the program made of one list, in the model's terms.
 import system
 import ./gedcom
+import ./gedcom_reader
 import ./listing { Reading }
 import ./model { Statement, World }
 import ./model_list { Choice, Sample, read_list, terms }
@@ -37,7 +38,7 @@ pub fn Trial.new(text: Str) -> Trial {
   })
 
   records = gedcom.write(resolution.family.tree())
-  written = model.read_gedcom(records)
+  written = gedcom_reader.world_of(records)
   sexes = written.sexes.filter(sex => sex.0 < made.people.size)
   findings = report.write(list, resolution)
   Trial {
