@@ -109,7 +109,7 @@ test "no sex follows from a meaning that only a contradicted description chose" 
 test "a contradiction that rested on the description's own say leaves it ambiguous" {
   tried = compare("""
     P0: P2's babai; P1's parent
-    P1: P0's parent; P2's cousin
+    P1: P0's parent; P2's parallel-cousin
     P2: P0's thatha; P0's son's thatha
     """)
   expect tried.is_doubted[4] and tried.fates[4] == :ambiguous and tried.fates[0] == :ambiguous
@@ -137,7 +137,7 @@ test "the order that's chosen for ranked children keeps a father before his son'
     P0:
     P1: P0's youngest anna
     P2: P0's older sibling
-    P3 (m): P2's elder cousin; P2's bidda
+    P3 (m): P2's elder parallel-cousin; P2's bidda
     """)
 }
 
@@ -154,7 +154,7 @@ test "a reason may name an unnamed relative as the person whom the reading would
   _ = compare("""
     P0 (m): P2's elder sibling's youngest brother
     P1: P2's thatha's eldest son
-    P2 (m): P1's younger cousin
+    P2 (m): P1's younger parallel-cousin
     P3: P0's younger brother
     """)
 }

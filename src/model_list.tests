@@ -7,7 +7,7 @@ pub const terms = """
   babai = father's younger brother | mother's sister's husband
   vadina = elder brother's wife | spouse's sister
   menalludu = man's sister's son | woman's brother's son
-  cousin = father's brother's child | mother's elder sister's child
+  parallel-cousin = father's brother's child | mother's elder sister's child
   dayadi = father's brother's child
   bidda = daughter | brother's child
   anna = elder brother
@@ -16,32 +16,32 @@ pub const terms = """
   half-brother = father's son
   thammudu = younger brother | younger half-brother
   chelli = man's younger sister
-  bava = elder cousin | elder sister's husband
+  bava = elder parallel-cousin | elder sister's husband
   bharya = wife
   thalli = father's first wife | father's second bharya
   """
 
 // The model's own account of each word, with | between its meanings.
 table definition(word: Str) -> Str? {
-  "parent"       => "father|mother"
-  "spouse"       => "husband|wife"
-  "thatha"       => "father's father|mother's father"
-  "babai"        => "father's younger brother|mother's sister's husband"
-  "vadina"       => "elder brother's wife|spouse's sister"
-  "menalludu"    => "man's sister's son|woman's brother's son"
-  "cousin"       => "father's brother's child|mother's elder sister's child"
-  "dayadi"       => "father's brother's child"
-  "bidda"        => "daughter|brother's child"
-  "anna"         => "elder brother"
-  "annayya"      => "elder brother|father's elder brother's son"
-  "thambi"       => "younger brother|father's younger brother's son"
-  "half-brother" => "father's son"
-  "thammudu"     => "younger brother|younger half-brother"
-  "chelli"       => "man's younger sister"
-  "bava"         => "elder cousin|elder sister's husband"
-  "bharya"       => "wife"
-  "thalli"       => "father's first wife|father's second wife"
-  else           => none
+  "parent"          => "father|mother"
+  "spouse"          => "husband|wife"
+  "thatha"          => "father's father|mother's father"
+  "babai"           => "father's younger brother|mother's sister's husband"
+  "vadina"          => "elder brother's wife|spouse's sister"
+  "menalludu"       => "man's sister's son|woman's brother's son"
+  "parallel-cousin" => "father's brother's child|mother's elder sister's child"
+  "dayadi"          => "father's brother's child"
+  "bidda"           => "daughter|brother's child"
+  "anna"            => "elder brother"
+  "annayya"         => "elder brother|father's elder brother's son"
+  "thambi"          => "younger brother|father's younger brother's son"
+  "half-brother"    => "father's son"
+  "thammudu"        => "younger brother|younger half-brother"
+  "chelli"          => "man's younger sister"
+  "bava"            => "elder parallel-cousin|elder sister's husband"
+  "bharya"          => "wife"
+  "thalli"          => "father's first wife|father's second wife"
+  else              => none
 }
 
 // One way to read some words. `words`, `ages` and `places` are as in a Statement, and `wording` and
@@ -98,7 +98,8 @@ fn Sense.compared(self, prefix: Str, noun: Str) -> Sense {
 
   wording = if @words.size == 1 { "{prefix} {@wording}" } else { "{prefix} ({@wording})" }
   if is_rank
-      or noun is not "brother" | "sister" | "sibling" | "cousin" | "dayadi" | "half-brother" {
+      or noun is not "brother" | "sister" | "sibling" | "parallel-cousin" | "dayadi"
+        | "half-brother" {
     return Sense { ..self, wording, unused_ranks: @unused_ranks + [copy wording] }
   }
 

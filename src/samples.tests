@@ -14,20 +14,46 @@ const child_words: List<Text> = ["son", "daughter", "son", "father", "mother", "
 
 // The words that the other pools lack, and enough plain ones to settle them.
 const varied_words: List<Text> = [
-  "child", "sibling", "elder sibling", "older sister", "younger brother", "man's son",
-  "woman's child", "menalludu", "cousin", "elder cousin", "younger cousin", "eldest son",
-  "younger wife", "elder daughter", "youngest brother", "oldest child", "father", "father",
-  "mother", "mother", "husband", "wife", "brother", "sister", "son", "parent", "thatha", "bidda",
+  "child",
+  "sibling",
+  "elder sibling",
+  "older sister",
+  "younger brother",
+  "man's son",
+  "woman's child",
+  "menalludu",
+  "parallel-cousin",
+  "elder parallel-cousin",
+  "younger parallel-cousin",
+  "eldest son",
+  "younger wife",
+  "elder daughter",
+  "youngest brother",
+  "oldest child",
+  "father",
+  "father",
+  "mother",
+  "mother",
+  "husband",
+  "wife",
+  "brother",
+  "sister",
+  "son",
+  "parent",
+  "thatha",
+  "bidda",
 ]
 
 const comparisons: List<Text> = ["", "elder ", "older ", "younger ", "eldest ", "youngest "]
 
 const compared_words: List<Text> = [
-  "brother", "sibling", "cousin", "son", "wife", "babai", "vadina", "menalludu", "bidda", "anna",
-  "chelli", "bava", "annayya", "thambi", "half-brother", "thammudu",
+  "brother", "sibling", "parallel-cousin", "son", "wife", "babai", "vadina", "menalludu", "bidda",
+  "anna", "chelli", "bava", "annayya", "thambi", "half-brother", "thammudu",
 ]
 
-const ambiguous_words: List<Text> = ["thatha", "thatha", "babai", "parent", "spouse", "cousin"]
+const ambiguous_words: List<Text> = [
+  "thatha", "thatha", "babai", "parent", "spouse", "parallel-cousin",
+]
 
 // Each of these makes a marriage, between listed people or unnamed ones.
 const partner_words: List<Text> = [

@@ -90,7 +90,7 @@ fn Real.relatives(self, of: Int, word: Str) -> List<Int> {
       "father" | "mother" => @parents[of] is some(pair) and (pair.0 == id or pair.1 == id)
       "husband" | "wife" => @spouses(of).has(id)
       "son" | "daughter" | "child" => @parents[id] is some(pair) and (pair.0 == of or pair.1 == of)
-      "cousin" => @relatives(of, "father").any(father => {
+      "dayadi" => @relatives(of, "father").any(father => {
         @relatives(father, "brother").any(uncle => @relatives(uncle, "child").has(id))
       })
       "half-brother" => @parents[of] is some(ours)
@@ -102,13 +102,13 @@ fn Real.relatives(self, of: Int, word: Str) -> List<Int> {
 
     is_kin
       and not word.starts_with(if id < of { "younger" } else { "elder" })
-      and (noun is "child" | "sibling" | "cousin"
+      and (noun is "child" | "sibling" | "dayadi"
         or @is_male[id] == (noun is "father" | "husband" | "son" | "brother" | "half-brother"))
   })
 }
 
 const plain_words: List<Text> = [
-  "father", "mother", "husband", "wife", "wife", "elder cousin", "younger cousin",
+  "father", "mother", "husband", "wife", "wife", "elder dayadi", "younger dayadi",
 ]
 
 const rankable_words: List<Text> = [
@@ -160,6 +160,11 @@ fn Real.step(self, edit rng: random.Rng, from: Int, own_words: [Text]) -> (Int, 
   at = rng.below(found.size)
   if word is "husband" | "wife" and rng.below(2) == 0 {
     return (found[at], "{["first", "second"][at]} {word}")
+  }
+
+  // The list uses a wider word than dayadi, so that the program has two meanings to weigh.
+  if word.ends_with("dayadi") {
+    return (found[at], word.replace("dayadi", "parallel-cousin"))
   }
 
   if plain_words.has(word) or rng.below(3) == 0 { return (found[at], word) }
@@ -387,7 +392,7 @@ fn check_intermarried(edit rng: random.Rng) {
     }
 
     told.append(real.ranks(id).filter(_ => rng.below(8) == 0))
-    for cousin in real.relatives(id, "younger cousin") {
+    for cousin in real.relatives(id, "younger dayadi") {
       is_told = rng.below(if real.spouses(cousin).is_empty() { 12 } else { 2 }) == 0
       if is_told { told.push((cousin, "P{id}'s younger dayadi")) }
     }
