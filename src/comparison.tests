@@ -1,18 +1,18 @@
 // Compares the program with the model, on small random lists that are often contradictory.
 import ./gedcom
-import ./gedcom_reader
-import ./label_checks
 import ./listing
-import ./model { Statement }
-import ./model_list { Choice, terms }
-import ./reason_checks { false_reasons }
-import ./report_checks
 import ./resolve
-import ./samples
-import ./sex_checks
-import ./trial { Trial, logged_trial }
-import ./tree_checks
 import ./vocabulary
+import ./testing/gedcom_reader
+import ./testing/label_checks
+import ./testing/model { Statement }
+import ./testing/model_list { Choice, terms }
+import ./testing/reason_checks { false_reasons }
+import ./testing/report_checks
+import ./testing/samples
+import ./testing/sex_checks
+import ./testing/tree_checks
+import ./testing/trial { Trial, logged_trial }
 
 // A contradiction anywhere in a list makes every reading of the whole list impossible. So this asks
 // for less to stand in a meaning's way: the other links, and one more description at most.

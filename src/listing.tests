@@ -1,5 +1,5 @@
-import ./model_list
-import ./samples
+import ./testing/model_list
+import ./testing/samples
 
 fn mistakes_in(text: Str) -> List<Text> {
   _ = parse(text, vocabulary.basic()) catch e {

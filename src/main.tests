@@ -1,8 +1,8 @@
 // These tests run the real main on a simulated machine.
 import server/scenarios { CommandResult, check_all_or_nothing, read_file, run_command, write_file }
-import ./model_list
-import ./samples
-import ./trial { Trial }
+import ./testing/model_list
+import ./testing/samples
+import ./testing/trial { Trial }
 
 fn with_list(list: Str, scene: fn()) {
   scenarios.run(main, autostart: false, files: [("list", list.bytes)], scene)

@@ -1,7 +1,7 @@
 // What numbered marriages do to the tree and the report, on lists that are written by hand.
 import ./gedcom
-import ./gedcom_reader { marriage_pointers }
-import ./helpers { marriages_as_written, marriages_of, reasons, report_of, tree_of }
+import ./testing/gedcom_reader { marriage_pointers }
+import ./testing/helpers { marriages_as_written, marriages_of, reasons, report_of, tree_of }
 
 test "each number gets a seniority line, and an unnamed relative's path shows it" {
   list = "Rao (m, remarried)\nGita: Rao's second wife\nAnil: Rao's first wife's son"

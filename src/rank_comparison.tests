@@ -1,12 +1,12 @@
 // Compares the program with the model on random lists that are full of ranks. The program may do a
 // longer count than the model, so this checks that it finds at least as much. true_families.tests
 // checks that it finds nothing false.
-import ./label_checks
-import ./model { World }
-import ./report_checks { section_lines }
-import ./samples
-import ./tree_checks { meetings }
-import ./trial { Trial, logged_trial }
+import ./testing/label_checks
+import ./testing/model { World }
+import ./testing/report_checks { section_lines }
+import ./testing/samples
+import ./testing/tree_checks { meetings }
+import ./testing/trial { Trial, logged_trial }
 
 fn compare(text: Str) -> Trial {
   tried = logged_trial(text)

@@ -1,5 +1,5 @@
 // What ranks do to the tree and the report, on lists that are written by hand.
-import ./helpers { marriages_of, reasons, report_of, tree_of }
+import ./testing/helpers { marriages_of, reasons, report_of, tree_of }
 
 test "a ranked relative who's mentioned again is the same person" {
   list = """

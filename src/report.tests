@@ -1,4 +1,4 @@
-import ./helpers { reasons, report_of }
+import ./testing/helpers { reasons, report_of }
 
 test "an unnamed brother is offered as each brother whom he could be" {
   list = """

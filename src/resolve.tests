@@ -1,4 +1,4 @@
-import ./helpers { marriages_of, report_of, tree_of }
+import ./testing/helpers { marriages_of, report_of, tree_of }
 
 test "an ambiguous word links nobody, but gives the sex that its meanings share" {
   tree = tree_of("Ravi\nVenkat: Ravi's uncle")

@@ -1,10 +1,10 @@
 // Tries the program on true lists of made-up families. A family's order of births is one that its
 // list allows, so no rank or number may join or rule out anything against it.
 import random
-import ./real_family { Real }
-import ./trial { logged_trial }
-import ./true_lists { Style, random_list, ranks_under, shuffled_list }
-import ./truth_checks { check_is_true }
+import ./testing/real_family { Real }
+import ./testing/trial { logged_trial }
+import ./testing/true_lists { Style, random_list, ranks_under, shuffled_list }
+import ./testing/truth_checks { check_is_true }
 
 // Describes some of the family, and checks what the program makes of that.
 fn check_true_list(edit rng: random.Rng, real: Real, style: Style) {

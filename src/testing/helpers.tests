@@ -1,8 +1,9 @@
-import ./listing
-import ./report
-import ./resolve
-import ./tree { Tree }
-import ./vocabulary
+// Runs the program on a list that's written by hand, with the kinship words below.
+import ../listing
+import ../report
+import ../resolve
+import ../tree { Tree }
+import ../vocabulary
 
 pub const terms = """
   uncle = father's brother | mother's brother

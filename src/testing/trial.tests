@@ -1,13 +1,13 @@
 // What the program made of one list, in the model's terms.
 import system
-import ./gedcom
+import ../gedcom
+import ../listing { Reading }
+import ../report { Report }
+import ../resolve
+import ../vocabulary
 import ./gedcom_reader
-import ./listing { Reading }
 import ./model { Statement, World }
 import ./model_list { Choice, Sample, read_list, terms }
-import ./report { Report }
-import ./resolve
-import ./vocabulary
 
 pub type Fate = linked(Statement) | already_true(Statement) | ambiguous | contradicted
 
