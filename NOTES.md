@@ -40,7 +40,7 @@ These are the rules that neither SPEC.md nor README.md gives.
 ### Ranks
 - An unused rank is still a rank, so "second elder son", "second younger anna" and "second elder wife" are mistakes. For "younger anna" to be one, a meaning has to say who is older by `elder` or `younger`, all the way from the person to their relative. "Elder sister's elder brother" does, and "father" and "father's elder brother's son" don't. A rank before a word for a parent's child is unused even if `man's` or `woman's` comes between those two steps.
 - The rules for ranks hold whichever comes last: the rank, a link, a join or a sex. That includes a sex from an ambiguous description, which links nobody itself, though a rank may then join an unnamed relative to that person.
-- An unnamed son may be Ravi himself, so a rank counts him among Ravi's brothers only once he's known to differ: by his sex, his age, his one wife, his number among a woman's husbands, or being called a brother. If a rank leaves him no place among them, he is Ravi, unless that would give a listed Ravi a sex.
+- An unnamed son may be Ravi himself, so a rank counts him among Ravi's brothers only once he's known to differ: by his sex, his age, his one wife, his number among a woman's husbands, or being called a brother. If a rank leaves him no place among them, he is Ravi, unless that would give a listed Ravi a sex. Only ranks go by his one wife: she doesn't show that a description which calls him Ravi's brother is already true.
 
 ### The tree
 - A parent whom no description passes through is left out of the tree, unless brothers and sisters would otherwise have no parent. A description that was already true doesn't count for this.

@@ -103,3 +103,26 @@ test "a man may marry his brother's descendant but not his own, whichever link c
   expect wedding_conflicts("Rao", generations, last)
     == ["Bride (line {bride_line}) would be married to an ancestor, Rao (line 1)"]
 }
+
+test "ranks tell two people apart on the same grounds as the family, and by an only spouse too" {
+  (family, reasons) = build("""
+    Uma (f, remarried)
+    Ravi: Uma's first husband's son
+    Sita: Ravi's wife
+    Gita: Uma's second husband's son's wife
+    Anil: Ravi's brother's son
+    """)
+  expect reasons.is_empty()
+
+  var by_spouse_alone = List<Text>()
+  for a in family.everyone() {
+    for b in family.everyone() {
+      (one, other) = (family.member(a, is_child: false), family.member(b, is_child: false))
+      are_two = family.are_known_to_differ(a, b)
+      expect Member { ..one, only_spouse: none }.counts_apart_from(other) == are_two
+      if one.counts_apart_from(other) != are_two { by_spouse_alone.push(family.label(a)) }
+    }
+  }
+
+  expect by_spouse_alone.has("Uma's second husband's son (unnamed, line 4)")
+}

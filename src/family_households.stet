@@ -37,7 +37,7 @@ fn Family.household_of(self, children: [Int], ties: Ties) -> MappedHousehold {
     (member, earlier_links) = (@member(root, is_child.has(root)), links.size)
     for elder in @nodes[root].elders {
       at = positions.get(@root(elder.id)) else continue
-      is_strict = elder.is_strict() or member.differs_from(members[at])
+      is_strict = elder.is_strict() or member.counts_apart_from(members[at])
       links.push(Link { elder: at, younger: members.size, is_strict })
     }
 

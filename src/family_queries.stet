@@ -130,6 +130,10 @@ fn Family.known_siblings(self, id: Int) -> List<Int> {
   })
 }
 
+// Returns true if the two are known to be two people, when asking if a description is already true.
+// Unlike ranks, which go by `Member.counts_apart_from`, this takes no account of an only spouse.
+// That's the cautious answer, since the description is then weighed like any other. Counting a
+// spouse here would settle some descriptions that are now reported as ambiguous.
 fn Family.are_known_to_differ(self, a: Int, b: Int) -> Bool {
   if @root(a) == @root(b) { return false }
   (@is_listed(a) and @is_listed(b))

@@ -35,13 +35,21 @@ pub fn have_different_numbers(ours: [SpouseNumber], theirs: [SpouseNumber]) -> B
 
 fn Member.is_child(self) -> Bool { @parents != Parents {} }
 
-pub fn Member.differs_from(self, other: Member) -> Bool {
+// Returns true if ranks count the two as different people. They take one more ground for that than
+// the rest of the program does: each married once, and to a different listed person.
+pub fn Member.counts_apart_from(self, other: Member) -> Bool {
+  @has_other_only_spouse_than(other) or @is_known_to_differ_from(other)
+}
+
+fn Member.has_other_only_spouse_than(self, other: Member) -> Bool {
+  @only_spouse is some(ours) and other.only_spouse is some(theirs) and ours != theirs
+}
+
+// This has just the grounds of `Family.are_known_to_differ`, as a test in family.tests checks.
+fn Member.is_known_to_differ_from(self, other: Member) -> Bool {
   if @id == other.id { return false }
   (@is_listed and other.is_listed)
     or (@sex is not none and other.sex is not none and @sex != other.sex)
-    or (@only_spouse is not none
-      and other.only_spouse is not none
-      and @only_spouse != other.only_spouse)
     or have_different_numbers(@numbers, other.numbers)
     or if @siblings.size < other.siblings.size {
       @siblings.has(other.id)
@@ -92,7 +100,9 @@ fn Age.is_no_younger(self) -> Bool { self is :older | :older_or_same | :same }
 
 fn Age.is_no_older(self) -> Bool { self is :younger | :younger_or_same | :same }
 
-fn Household.differ(self, a: Int, b: Int) -> Bool { @members[a].differs_from(@members[b]) }
+fn Household.count_apart(self, a: Int, b: Int) -> Bool {
+  @members[a].counts_apart_from(@members[b])
+}
 
 // Returns how each member compares with this one.
 fn Household.ages_from(self, pivot: Int) -> List<Age> {
@@ -100,13 +110,13 @@ fn Household.ages_from(self, pivot: Int) -> List<Age> {
   ages[pivot] = :same
   for link in @links {
     if not ages[link.elder].is_no_older() or ages[link.younger] == :younger { continue }
-    is_strict = link.is_strict or ages[link.elder] == :younger or @differ(pivot, link.younger)
+    is_strict = link.is_strict or ages[link.elder] == :younger or @count_apart(pivot, link.younger)
     ages[link.younger] = if is_strict { :younger } else { :younger_or_same }
   }
 
   for link in reverse @links {
     if not ages[link.younger].is_no_younger() or ages[link.elder] == :older { continue }
-    is_strict = link.is_strict or ages[link.younger] == :older or @differ(pivot, link.elder)
+    is_strict = link.is_strict or ages[link.younger] == :older or @count_apart(pivot, link.elder)
     ages[link.elder] = if is_strict { :older } else { :older_or_same }
   }
 
@@ -121,7 +131,7 @@ fn Household.counted(self, count: Count) -> List<Bool> {
     count.fits(@members[at]) and match count.scope {
       :before(_) => ages[at] == :older
       :after(_) => ages[at] == :younger
-      :without(_) | :all => ages[at] is :older | :younger or @differ(at, pivot)
+      :without(_) | :all => ages[at] is :older | :younger or @count_apart(at, pivot)
     }
   })
 }

@@ -117,7 +117,7 @@ fn Household.uncounted_by(self, rank: MemberRank) -> List<Fact> {
   for at, member in @members {
     is_left_out = (rank.place.number == 1 and from_holder[at] == :older)
       or (rank.place.is_last and from_holder[at] == :younger)
-      or (rank.place == :only and @differ(at, rank.holder))
+      or (rank.place == :only and @count_apart(at, rank.holder))
     if at == pivot or not rank.count.fits(member) or not is_left_out { continue }
 
     match rank.count.scope {
@@ -127,7 +127,7 @@ fn Household.uncounted_by(self, rank: MemberRank) -> List<Fact> {
         // A rank gives no other listed child a sex.
         gives_sex =
           @members[pivot].is_listed and @members[pivot].sex is none and member.sex is not none
-        if not gives_sex and not @differ(at, pivot) { found.push(:same(pivot, at)) }
+        if not gives_sex and not @count_apart(at, pivot) { found.push(:same(pivot, at)) }
       }
     }
   }

@@ -150,7 +150,7 @@ fn Household.narrow_by_age(self, edit tally: Tally) -> Bool {
     for rank in tally.numbered {
       if tally.is_counted[at]
           and tally.before[at].low.people == @number(rank) - 1
-          and @differ(at, @ranks[rank].holder) {
+          and @count_apart(at, @ranks[rank].holder) {
         _ = tally.before[at].narrow(Bounds { low: Limit { people: @number(rank), rank } })
         has_changed = true
       }

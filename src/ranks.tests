@@ -57,6 +57,19 @@ test "a son may be the man himself and not his only brother, until he's known to
   expect marriages_of("{list}\nSita: Prasad's brother's wife").has("Prasad+Gita>")
 }
 
+test "a son with another wife is a man's brother for a rank, but that alone settles no word" {
+  list = """
+    Rao (m)
+    Ravi: Rao's son
+    Sita: Ravi's wife
+    Gita: Rao's son's wife
+    Anil: Gita's son
+    Teja: Sita's son; Anil's cousin
+    """
+  expect report_of(list).starts_with("Ambiguous, so not linked:\n  line 6: Teja is Anil's cousin")
+  expect marriages_of("{list}\nPrasad: Ravi's only brother").has("Prasad+Gita>Anil")
+}
+
 test "an eldest son has no elder brother, which settles his child's pedananna" {
   list = "Rao (m)\nSuresh: Rao's eldest son\nRavi: Suresh's son\nMurthy: Ravi's pedananna"
   expect report_of(list)
