@@ -68,8 +68,8 @@ pub data Meaning {
   unused_ranks: List<Text> = [],  // Such as "elder son", which doesn't say who is compared.
 } where steps.size > 0
 
-// A word that may come before a kinship word.
-pub type Comparison = elder | younger | ranking
+// What "elder" or "younger" says before a kinship word.
+pub type Comparison = elder | younger
 
 pub table comparison_named(word: Str) -> Comparison? {
   "elder" or "older" => :elder
@@ -167,28 +167,45 @@ fn Meaning.then(self, next: Meaning) -> Meaning {
   }
 }
 
-// Puts a word such as "elder" before a kinship word. If a meaning already says who is older, as
-// anna does, and none says the opposite, then the younger anna is the younger of those who are
-// called anna. That's just a ranking, in every meaning.
+// Puts a word such as "elder" before a kinship word.
 pub fn compare(meanings: [Meaning], word: Str, comparison: Comparison) -> List<Meaning> {
-  is_ranking = meanings.any(one => one.says(:elder)) != meanings.any(one => one.says(:younger))
-  meanings.map(meaning => meaning.compared(word, if is_ranking { :ranking } else { comparison }))
-}
-
-// Puts a word such as "elder" before the meaning. Ravi's elder brother or cousin is older than
-// Ravi, but his elder son or wife is older than someone who isn't named, so that's just a ranking.
-fn Meaning.compared(self, word: Str, comparison: Comparison) -> Meaning {
-  var compared = copy self
-  compared.text = if @steps.size == 1 { "{word} {@text}" } else { "{word} ({@text})" }
-  match comparison {
-    :elder | :younger if @says(comparison) => {}
-    :elder if @is_peer() => compared.seniorities.push(Seniority { elder: @steps.size, younger: 0 })
-    :younger if @is_peer() =>
-      compared.seniorities.push(Seniority { elder: 0, younger: @steps.size })
-    else => compared.unused_ranks.push(compared.text)
+  // If a meaning already says who is older, as anna does, and none says the opposite, then the
+  // younger anna is the younger of those who are called anna.
+  if meanings.any(one => one.says(:elder)) != meanings.any(one => one.says(:younger)) {
+    return meanings.map(meaning => meaning.with_unused_rank(word))
   }
 
+  // Ravi's elder brother or cousin is older than Ravi, but his elder son or wife is older than
+  // someone who isn't named.
+  meanings.map(meaning => {
+    if meaning.is_peer() {
+      meaning.compared(word, comparison)
+    } else {
+      meaning.with_unused_rank(word)
+    }
+  })
+}
+
+// Makes the relative older, or younger, than the person they're counted from.
+fn Meaning.compared(self, word: Str, comparison: Comparison) -> Meaning {
+  var compared = Meaning { ..self, text: @text_after(word) }
+  if @says(comparison) { return compared }
+  compared.seniorities.push(match comparison {
+    :elder => Seniority { elder: @steps.size, younger: 0 }
+    :younger => Seniority { elder: 0, younger: @steps.size }
+  })
+
   compared
+}
+
+fn Meaning.with_unused_rank(self, word: Str) -> Meaning {
+  text = @text_after(word)
+  Meaning { ..self, text, unused_ranks: @unused_ranks + [text] }
+}
+
+// Returns the text with a word before the whole of it, as in "elder (father's brother's son)".
+fn Meaning.text_after(self, word: Str) -> Text {
+  if @steps.size == 1 { "{word} {@text}" } else { "{word} ({@text})" }
 }
 
 // Puts a rank such as "second" before a kinship word. Returns none if no meaning can use it, unless
@@ -199,7 +216,7 @@ pub fn rank(meanings: [Meaning], word: Str, place: Place) -> List<Meaning>? {
     if meaning.step_to_rank() is some(at) {
       ranked.push(meaning.ranked(at, place))
     } else {
-      ranked.push(meaning.compared(word, :ranking))
+      ranked.push(meaning.with_unused_rank(word))
       unused += 1
     }
   }

@@ -144,15 +144,18 @@ fn explain(
   for words, objections in ruled_out {
     if possible.has(words) { continue }
     reason = real_reason(objections)
-    is_as_written = with_eldest(words) == with_eldest(description.text)
+    is_as_written = spelling_key(words) == spelling_key(description.text)
     lines.push(if is_as_written { "  but {reason}" } else { "  not {words}: {reason}" })
   }
 
   lines
 }
 
-// A meaning says "eldest" for all three spellings of that rank.
-fn with_eldest(words: Str) -> Text {
+// A meaning says "eldest son" where the list may say "oldest son" or "first son", so those get one
+// key. It goes by the text alone, so "first wife" gets the key of "eldest wife" too, though they
+// mean different things. That's harmless, since a key is never shown, and only decides whether a
+// reason repeats the meaning's words.
+fn spelling_key(words: Str) -> Text {
   words.replace("'s oldest ", "'s eldest ").replace("'s first ", "'s eldest ")
 }
 

@@ -123,3 +123,11 @@ test "a reason doesn't repeat a description just to respell its rank" {
   expect reasons("Rao (m)\nSita (f): Rao's {each("eldest", "oldest", "first")} son")
     == ["but Sita (line 2) would be both a man and a woman"]
 }
+
+test "a reason doesn't repeat a description of a first wife, or call her the eldest" {
+  expect report_of("Rao (m)\nAnil (m): Rao's first wife").starts_with("""
+    Contradictions, left out of the tree:
+      line 2: Anil is Rao's first wife
+        but Anil (line 2) would be both a man and a woman
+    """)
+}

@@ -95,8 +95,11 @@ fn attempt(listing: Listing, is_doubted: [Bool]) -> Resolver {
   resolver
 }
 
-// Returns true if the description has one meaning. "Ravi: Ravi's son" has if there's just one other
-// Ravi, since it takes no other entry to show that he isn't his own son.
+// Returns true if the description has one meaning, not counting impossible ones that start from the
+// person it describes. With two Ravis, "Ravi: Ravi's son" is plain, since nobody is their own son.
+//
+// A reading is only found impossible by trying it in a family and rolling it back. `unlinked` is a
+// spare family that knows just the marks, so that no other description affects the answer.
 fn is_plain(description: Description, edit unlinked: Family) -> Bool {
   if description.has_one_anchor() { return description.has_one_meaning() }
   own = description.readings.filter(reading => reading.anchor == description.subject)
