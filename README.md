@@ -180,7 +180,7 @@ NOTES.md has the finer rules.
 The proofs start from the entries and meanings that were read. Reading the two files, working out what a word may mean, finding what rules a meaning out, and making the right links for it are only tested.
 - A description adds a link only when exactly one of its meanings isn't ruled out, and then by that meaning.
 - Trying out a meaning, or looking for people who may be one, changes no person or link.
-- A description that isn't linked adds nobody. In a list without ranks, it can change nothing but people's sexes. With ranks, a sex that it gives may also join people or put them in order, and so may its own ranks if it was true already. That part is only tested.
+- A description that isn't linked adds nobody. In a list without ranks, it changes no link, and nothing about a person but their sex. With ranks, a sex that it gives may also join people or put them in order, and so may its own ranks if it was true already. That part is only tested.
 - The search for two children with the same rank, or two spouses with the same number, misses no pair among the ranks and numbers that it's given. Giving it all of them, telling that two wordings mean the same people, and acting on what it finds are only tested, as are the other rules for ranks and numbers. So it isn't proved that a rank has only one holder.
 - Sorting a person's marriages loses none, and puts none before one with a lower number. That the records then follow this order is only tested.
 - The tree has exactly one person for each entry, under that entry's name.
@@ -197,7 +197,7 @@ The proofs start from the entries and meanings that were read. Reading the two f
 - No name or note has a line break, which could let it pass for a record.
 
 **Only tested**
-- A separate, plain model reads random lists of up to six people, with tags, eldest and youngest, numbered marriages, shared names, lines without a name and every basic word. It checks that:
+- A separate, plain model in src/testing/ reads random lists of up to six people, with tags, eldest and youngest, numbered marriages, shared names, lines without a name and every basic word. It checks that:
   - placeholders are joined just when the facts require it, and each description that isn't reported as left out is true in the written tree;
   - nobody in the written tree is married to their own ancestor;
   - each listed person has a sex only if the list gives it, and has each one that their marks or the kept descriptions give;

@@ -41,7 +41,7 @@ fn Family.rank_sentence(self, rank: KnownRank) -> Text {
   "{@label(rank.holder)} is {@rank_label(rank)}"
 }
 
-fn Family.sentences(self, ranks: [KnownRank]) -> Set<Text> {
+fn Family.rank_sentences(self, ranks: [KnownRank]) -> Set<Text> {
   Set.of(ranks.map(rank => @rank_sentence(rank)))
 }
 

@@ -115,7 +115,7 @@ fn Family.join_by_rank(edit self, ranked: RankedJoin) -> Set<Text> {
   if @root(ranked.a) == @root(ranked.b) { return Set() }
   join = Join { a: ranked.a, b: ranked.b, of: ranked.a, role: :oneself }
   if @obstacle_to(join) is not none { fail @two_holders(ranked) }
-  sentences = @sentences(ranked.ranks)
+  sentences = @rank_sentences(ranked.ranks)
   @join_all([join]) catch conflict { fail conflict.since(sentences) }
   sentences
 }
@@ -138,8 +138,8 @@ fn Family.close_loop(self, found: BirthLoop, joined_by: Set<Text>) -> RankedJoin
 
   (elder, younger) = ranked_pair else fail @explain_loop(found).since(joined_by)
   if not is_strict { return RankedJoin { a: elder, b: younger, ranks } }
-  if elder == younger { fail @explain_loop(found).since(@sentences(ranks)) }
-  against = @sentences(ranks).keys().join(" and ")
+  if elder == younger { fail @explain_loop(found).since(@rank_sentences(ranks)) }
+  against = @rank_sentences(ranks).keys().join(" and ")
   fail Conflict {
     reason: "{@label(younger)} would be older than {@label(elder)}, though {against}",
   }
@@ -160,15 +160,15 @@ fn Family.check_ranked(self, changed: [Int], joined_by: Set<Text>) {
 fn Family.two_holders(self, join: RankedJoin) -> Conflict {
   (pair, both) = ([@root(join.a), @root(join.b)], @both_holders(join.a, join.b))
   held = join.ranks.first_where(rank => pair.has(@root(rank.holder)))
-    else return Conflict { reason: "one person would be {both}" }.since(@sentences(join.ranks))
+    else return Conflict { reason: "one person would be {both}" }.since(@rank_sentences(join.ranks))
   others = join.ranks.filter(rank => rank != held)
-  Conflict { reason: "{@rank_label(held)} would be {both}" }.since(@sentences(others))
+  Conflict { reason: "{@rank_label(held)} would be {both}" }.since(@rank_sentences(others))
 }
 
 fn Family.crowded(self, grounds: Grounds) -> Conflict {
   rank = grounds.rank
   reason = "{@label(rank.holder)} would have too many elders to be {@rank_label(rank)}"
-  Conflict { reason }.since(@sentences(grounds.ranks()[1..]))
+  Conflict { reason }.since(@rank_sentences(grounds.ranks()[1..]))
 }
 
 // Adds the ranks that led to the conflict to its reason.

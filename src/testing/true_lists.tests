@@ -67,9 +67,8 @@ pub fn shuffled_list(
   for id in listed {
     var own = descriptions.filter(one => one.0 == id).map(one => copy one.1)
     rng.shuffle(edit own)
-    lines.push(
-      "P{id} {marks(real, id, shows_sex: not real.spouses(id).is_empty())}: {own.join("; ")}"
-    )
+    shows_sex = not real.spouses(id).is_empty()
+    lines.push("P{id} {marks(real, id, shows_sex)}: {own.join("; ")}")
   }
 
   lines.join("\n")
